@@ -34,10 +34,9 @@ pub table FitProblem | message: Str {
   too_steep          | "fades too little in the cooler ovens to tell how heat affects it"
 }
 
-// Returns how many days of storage one day at `temperature` is worth.
-pub fn acceleration(energy: F64, storage: Temperature, temperature: Temperature) -> F64 {
-  coolness = 1.0 / (celsius(storage) + zero_celsius) - 1.0 / (celsius(temperature) + zero_celsius)
-  (energy / gas_constant * coolness).exp()
+// Returns how many days at `from_c` degrees one day at `to_c` is worth.
+pub fn acceleration(energy: F64, from_c: F64, to_c: F64) -> F64 {
+  (energy / gas_constant * (1.0 / (from_c + zero_celsius) - 1.0 / (to_c + zero_celsius))).exp()
 }
 
 // The least-squares line through the origin, of a sample's loss against its days of storage.
@@ -47,7 +46,8 @@ fn loss(percent_left: F64) -> F64 { (100.0 / percent_left).ln() }
 
 fn best_line(samples: [Sample], storage: Temperature, energy: F64) -> Line {
   points = samples.map(sample => {
-    (sample.days * acceleration(energy, storage, sample.oven), loss(sample.percent_left))
+    speed = acceleration(energy, celsius(storage), celsius(sample.oven))
+    (sample.days * speed, loss(sample.percent_left))
   })
 
   daily_loss = points.sum(((x, y)) => x * y) / points.sum(((x, _)) => x * x)

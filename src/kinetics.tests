@@ -7,7 +7,7 @@ test "a rate that doubles in ten degrees" {
   found = fit(samples([(25_000, 200.0, 50.0), (35_000, 100.0, 50.0)]), 25_000, 25.0)
   expect found.energy.is_near(52.95, 0.01)
   expect found.life_days.is_near(400.0, 0.001)
-  expect acceleration(found.energy, 25_000, 35_000).is_near(2.0, 0.00001)
+  expect acceleration(found.energy, 25.0, 35.0).is_near(2.0, 0.00001)
   expect found.hottest_oven == 35_000 and not found.is_weak
 }
 
