@@ -1,0 +1,77 @@
+// Parses a logger's file, which arrives in chunks. It has a header, and then a line such as
+// `2027-03-01T09:00:00Z,21.5` for each reading.
+import ./input { BadInput }
+import ./readings { Readings }
+import ./units { Minute, Temperature }
+
+const header_form = "the first line must be time,temp_c"
+
+pub fn name(logger: Str) -> Text { "logs/{logger}.csv" }
+
+pub type Parser {
+  file: Text,
+  lines_read: Int = 0,
+  unfinished_line: List<u8> = [],
+  minutes: List<Minute> = [],
+  temperatures: List<Temperature> = [],
+}
+
+pub fn Parser.new(logger: Str) -> Parser { Parser { file: name(logger) } }
+
+// A chunk may end anywhere in a line.
+pub fn Parser.add(edit self, chunk: [u8]) {
+  (first, more) = chunk.cut('\n')
+  @unfinished_line.extend(first)
+  rest = more else return
+  @add_line(replace(edit @unfinished_line, []))
+
+  whole = if rest.find_last('\n') is some(at) { at + 1 } else { 0 }
+  @add_lines(rest[..whole])
+  @unfinished_line.extend(rest[whole..])
+}
+
+pub fn Parser.finish(take self) -> Readings {
+  @add_line(replace(edit @unfinished_line, []))
+  Readings(take @minutes, take @temperatures)
+}
+
+// Each of the lines ends with a line feed.
+fn Parser.add_lines(edit self, lines: [u8]) {
+  var at = 0
+  while at < lines.size {
+    size = lines[at..].find_or_end('\n')
+    @add_line(lines[at..at + size])
+    at += size + 1
+  }
+}
+
+fn Parser.add_line(edit self, line: [u8]) {
+  @lines_read += 1
+  if @lines_read == 1 {
+    if not is_header(line.strip_prefix("\u{feff}") else line) { fail @error(header_form) }
+    return
+  }
+
+  if line.trim().is_empty() { return }
+  (time, some(degrees)) = line.cut(',') else fail @error("expected a time and a temperature")
+  minute = units.parse_minute(cell(time)) else fail @error("time {units.time_form}")
+  temperature =
+    units.parse_temperature(cell(degrees)) else fail @error("temp_c {units.temperature_form}")
+  @minutes.push(minute)
+  @temperatures.push(temperature)
+}
+
+fn Parser.error(self, message: Str) -> BadInput {
+  BadInput { file: @file, line: @lines_read, message }
+}
+
+// The header names the unit, so that a log in Fahrenheit isn't mistaken for one in Celsius.
+fn is_header(line: [u8]) -> Bool {
+  (first, some(second)) = line.cut(',') else return false
+  cell(first).equals_no_case_ascii("time") and cell(second).equals_no_case_ascii("temp_c")
+}
+
+fn cell(text: [u8]) -> [u8] {
+  trimmed = text.trim()
+  trimmed.strip_prefix("\"")?.strip_suffix("\"") else trimmed
+}
