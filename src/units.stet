@@ -35,7 +35,9 @@ pub fn parse_minute(text: [u8]) -> Minute? {
 
 pub fn celsius(temperature: Temperature) -> F64 { F64(temperature) / 1000.0 }
 
-pub fn minute_text(minute: Minute) -> Text { time.format(Moment.from_seconds(Int(minute) * 60)) }
+pub fn minute_text(minute: Minute) -> Text {
+  "{time.Timestamp.of(Moment.from_seconds(Int(minute) * 60))}"
+}
 
 test parse_temperature {
   "21.5"     => 21_500
