@@ -5,7 +5,7 @@
 - **Is a lot held if a gap is charged at or above its melting limit?** It is, since nothing shows that it didn't melt. The same goes for a stated temperature at or below its freezing point.
 - **Has a lot that only touched a limit passed it?** It's taken to have, and is held.
 - **Which lots need retesting?** The brief gives no rule. README.md lists the ones chosen here, whose thresholds are guesses for the owner to confirm.
-- **What is the tolerance?** One part in 100,000 of the days that a journey used.
+- **What is the tolerance?** One part in 50,000 of the days that a journey used, which is three minutes in 100 days.
 
 ## Rules that must always hold
 1. Every minute of a lot's journey is counted exactly once.

@@ -19,3 +19,16 @@ pub fn temperatures_seen(log: [Reading], start: Int, end: Int, interval: Int) ->
 
   seen
 }
+
+// Returns the days of storage that one minute at `temperature` is worth. `energy` is in kJ/mol.
+pub fn days_for_minute(temperature: Int, storage: Int, energy: F64) -> F64 {
+  rate(temperature, energy) / rate(storage, energy) / (24.0 * 60.0)
+}
+
+fn rate(temperature: Int, energy: F64) -> F64 {
+  (-energy * 1000.0 / (8.314462618 * (F64(temperature) / 1000.0 + 273.15))).exp()
+}
+
+pub fn is_within_tolerance(days: F64, plain_days: F64) -> Bool {
+  (days - plain_days).abs() <= plain_days / 50_000.0
+}

@@ -1,0 +1,77 @@
+// The vector loop that turns readings into equivalent days of storage.
+//
+// Arrhenius's law makes the rate at t degrees, as a multiple of the rate at 0, equal to
+// 2^(steepness * t / (t + 273.15)). In that form nothing cancels, and the power stays between -111
+// and 68 for every Temperature and Energy, so F32 lanes have both the precision and the range.
+import ./kinetics { Energy, acceleration, gas_constant, zero_celsius }
+import ./units { Temperature, celsius, minutes_per_day }
+
+const lanes = 16
+
+// An F32 sum loses a little with each term, so each block's sums are moved to an F64.
+const block_size = 32 * lanes
+
+const ln_2 = F64(2.0).ln()
+
+// Returns the days of storage that would do as much as `minutes[i]` at each `temperatures[i]`.
+pub fn storage_days(
+  temperatures: [Temperature],
+  minutes: [u32],
+  energy: Energy,
+  storage: Temperature,
+) -> F64 {
+  require temperatures.size == minutes.size
+
+  steepness = F32(energy / (gas_constant * zero_celsius * ln_2))
+  days_at_zero = minutes_at_zero(temperatures, minutes, steepness) / F64(minutes_per_day)
+  days_at_zero * acceleration(energy, celsius(storage), 0.0)
+}
+
+simd fn minutes_at_zero(temperatures: [Temperature], minutes: [u32], steepness: F32) -> F64 {
+  require temperatures.size == minutes.size
+
+  var totals = [0.0; lanes], at: Size = 0
+  while at + lanes <= minutes.size {
+    block_end = min(at + block_size, minutes.size)
+    var sums = [F32(0); lanes]
+    while at + lanes <= block_end {
+      for k in 0..lanes {
+        rate = relative_rate(temperatures[at + k], steepness)
+        sums[k] = rate.mul_add(F32(minutes[at + k]), sums[k])
+      }
+
+      at += lanes
+    }
+
+    for k in 0..lanes { totals[k] += F64(sums[k]) }
+  }
+
+  var total = totals.sum()
+  for i in at..minutes.size {
+    total += F64(relative_rate(temperatures[i], steepness)) * F64(minutes[i])
+  }
+
+  total
+}
+
+inline fn relative_rate(temperature: Temperature, steepness: F32) -> F32 {
+  power_of_two(steepness * (F32(temperature) / F32(temperature + 273_150)))
+}
+
+// Adding this rounds an F32 to a whole number, and leaves that number plus the exponent's bias in
+// the low bits.
+const rounder: F32 = 12_582_912.0 + 127.0
+
+// The Taylor series of 2^x, from its last term to its first: ln(2)^n / n!.
+const series: [F32; 7] = [
+  0.000_154_035_3, 0.001_333_355_8, 0.009_618_129, 0.055_504_11, 0.240_226_5, 0.693_147_2, 1.0,
+]
+
+// Right to 3 parts in 10 million, for a power from -126 to 127.
+inline fn power_of_two(power: F32) -> F32 {
+  rounded = power + rounder
+  fraction = power - (rounded - rounder)
+  var value = series[0]
+  for n in 1..series.size { value = value.mul_add(fraction, series[n]) }
+  value * F32.from_bits(rounded.bits() <<% 23)
+}
