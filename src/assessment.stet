@@ -1,0 +1,133 @@
+// Works out a lot's remaining life, and whether it may be released.
+import ./catalog { Product, Quality }
+import ./passage { Passage }
+import ./units { Temperature }
+
+pub type Verdict = release | retest | hold
+
+// A concern's message is followed by the legs or the qualities that raised it.
+pub table Concern   | verdict: Verdict | message: Str {
+  froze             | :hold            | "froze on"
+  melted            | :hold            | "reached its melting limit on"
+  may_have_frozen   | :hold            | "may have frozen in a gap on"
+  may_have_melted   | :hold            | "may have melted in a gap on"
+  expired           | :hold            | "no life is left for"
+  little_left       | :retest          | "little life is left for"
+  much_used         | :retest          | "the journey used too much of the life of"
+  beyond_ovens      | :retest          | "got hotter than the oven tests of"
+  weak_fit          | :retest          | "the oven results give a weak fit for"
+  worst_understated | :retest          | "gaps may be undercharged, as readings passed worst_c on"
+}
+
+// The exporter's thresholds for a retest.
+pub data Policy { min_days_left: F64, max_percent_used: F64 }
+
+// One quality's shelf life, in days of storage. `costliest_leg` is an index.
+pub data Life { quality: Text, total: F64, used: F64, left: F64, costliest_leg: Int }
+
+// `subject` names the leg or the quality.
+pub data Finding { concern: Concern, subject: Text }
+
+pub data Assessment {
+  lot: Text,
+  product: Text,
+  age_days: F64,
+  passages: List<Passage>,
+  lives: List<Life>,
+  findings: List<Finding>,
+}
+
+pub fn assess(
+  lot: Str,
+  product: Product,
+  age_days: F64,
+  take passages: List<Passage>,
+  policy: Policy,
+) -> Assessment {
+  require passages.size > 0
+
+  var findings = List<Finding>(), lives = List<Life>()
+  for index, passage in passages {
+    for concern in leg_concerns(product, passage) {
+      findings.push(Finding { concern, subject: leg_label(index, passage) })
+    }
+  }
+
+  for index, quality in product.qualities {
+    life = life_of(quality, age_days, passages.map(passage => passage.days_used[index]))
+    for concern in quality_concerns(quality, life, passages, policy) {
+      findings.push(Finding { concern, subject: quality.name })
+    }
+
+    lives.push(life)
+  }
+
+  Assessment { lot, product: product.name, age_days, passages, lives, findings }
+}
+
+pub fn Assessment.verdict(self) -> Verdict {
+  if @findings.any(finding => finding.concern.verdict is :hold) { return :hold }
+  if @findings.is_empty() { :release } else { :retest }
+}
+
+// The life of the quality that will run out first, which is the lot's.
+pub fn Assessment.shortest_life(self) -> read Life {
+  @lives.min_by(life => life.left) else panic("a product has a quality")
+}
+
+// Legs are numbered, since a journey may have two with one name.
+pub fn leg_label(index: Int, passage: Passage) -> Text { "leg {index + 1} ({passage.leg.name})" }
+
+fn life_of(quality: Quality, age_days: F64, used_by_leg: [F64]) -> Life {
+  used = used_by_leg.sum()
+  Life {
+    quality: quality.name,
+    total: quality.fit.life_days,
+    used,
+    left: quality.fit.life_days - age_days - used,
+    costliest_leg: used_by_leg.find_max_by(days => days) else panic("a journey has a leg"),
+  }
+}
+
+fn leg_concerns(product: Product, passage: Passage) -> List<Concern> {
+  var concerns = List<Concern>()
+  if passage.logged is some(logged) {
+    if logged.coldest <= product.freezes_at { concerns.push(:froze) }
+    if logged.hottest >= product.melts_at { concerns.push(:melted) }
+  }
+
+  if passage.gap_temperature() is some(worst) {
+    if worst <= product.freezes_at { concerns.push(:may_have_frozen) }
+    if worst >= product.melts_at { concerns.push(:may_have_melted) }
+    if is_hotter_than(passage, worst) { concerns.push(:worst_understated) }
+  }
+
+  concerns
+}
+
+fn quality_concerns(
+  quality: Quality,
+  life: Life,
+  passages: [Passage],
+  policy: Policy,
+) -> List<Concern> {
+  var concerns = List<Concern>()
+  if life.left < 1.0 {
+    concerns.push(:expired)
+  } else if life.left < policy.min_days_left {
+    concerns.push(:little_left)
+  }
+
+  if life.used > life.total * policy.max_percent_used / 100.0 { concerns.push(:much_used) }
+  if passages.any(passage => is_hotter_than(passage, quality.fit.hottest_oven)) {
+    concerns.push(:beyond_ovens)
+  }
+
+  if quality.fit.is_weak { concerns.push(:weak_fit) }
+  concerns
+}
+
+fn is_hotter_than(passage: Passage, limit: Temperature) -> Bool {
+  (passage.logged is some(logged) and logged.hottest > limit)
+    or (passage.gap_temperature() is some(worst) and worst > limit)
+}

@@ -1,0 +1,77 @@
+import ./kinetics { Fit }
+import ./manifest { Leg, Logger, Period }
+import ./passage as passages
+import ./readings { Readings }
+
+const policy = Policy { min_days_left: 180.0, max_percent_used: 10.0 }
+
+// The scent fades twice as fast at 35 degrees as in storage, and the color four times.
+fn cream(is_weak: Bool = false) -> Product {
+  fit = Fit { energy: 52.9488, life_days: 400.0, r_squared: 1.0, hottest_oven: 45_000, is_weak }
+  Product {
+    name: "cream",
+    storage: 25_000,
+    freezes_at: 0,
+    melts_at: 50_000,
+    qualities: [
+      Quality { name: "scent", fit },
+      Quality { name: "color", fit: Fit { ..fit, energy: 105.8976, life_days: 600.0 } },
+    ],
+  }
+}
+
+// A leg with a reading a day, for as many days as there are temperatures.
+fn daily(days: u32, temperatures: [Temperature], worst: Temperature = 35_000) -> Passage {
+  logger = Logger { name: "a", interval: 1440 }
+  leg = Leg { name: "sea", period: Period { start: 0, end: days * 1440 }, logger, worst }
+  log = Readings(List.filled_by(temperatures.size, day => u32(day * 1440)), temperatures)
+  passages.measure(cream(), leg, log)
+}
+
+fn findings(take legs: List<Passage>, age_days: F64 = 0.0) -> Text {
+  found = assess("A", cream(), age_days, legs, policy)
+  "{found.verdict().name}: {found.findings.map(f => "{f.concern.name} {f.subject}").join(", ")}"
+}
+
+test "each quality is charged for readings and gaps at its own rate" {
+  found = assess("A", cream(), 30.0, [daily(5, [25_000; 5]), daily(3, [25_000])], policy)
+  [scent, color] = found.lives else panic("there are two qualities")
+  expect scent.used.is_near(10.0, 0.001) and scent.left.is_near(360.0, 0.001)
+  expect color.used.is_near(14.0, 0.001) and color.left.is_near(556.0, 0.001)
+  expect color.costliest_leg == 1
+  expect found.shortest_life().quality == "scent" and found.verdict() == :release
+}
+
+test "of two legs that cost the same, the first is named" {
+  found = assess("A", cream(), 0.0, [daily(1, [5000]), daily(2, []), daily(2, [])], policy)
+  expect found.shortest_life().costliest_leg == 1
+}
+
+test "a lot is held from the moment that it touches a limit" {
+  expect findings([daily(2, [1, 25_000])]) == "release: "
+  expect findings([daily(1, [9000]), daily(2, [0, 25_000])]) == "hold: froze leg 2 (sea)"
+  expect findings([daily(1, [25_000, 49_999])]) == "retest: beyond_ovens scent, beyond_ovens color"
+  expect findings([daily(1, [25_000, 50_000])])
+    == "hold: melted leg 1 (sea), beyond_ovens scent, beyond_ovens color"
+}
+
+test "the stated worst temperature only matters if there's a gap" {
+  expect findings([daily(1, [25_000], worst: each(0, 20_000, 50_000))]) == "release: "
+  expect findings([daily(1, [], worst: 0)]) == "hold: may_have_frozen leg 1 (sea)"
+  expect findings([daily(1, [], worst: 50_000)])
+    == "hold: may_have_melted leg 1 (sea), beyond_ovens scent, beyond_ovens color"
+  expect findings([daily(2, [35_000])]) == "release: "
+  expect findings([daily(2, [35_001])]) == "retest: worst_understated leg 1 (sea)"
+}
+
+test "a lot that's running out of life is retested, and then held" {
+  expect findings([daily(1, [25_000])], 218.9) == "release: "
+  expect findings([daily(1, [25_000])], each(219.1, 397.9)) == "retest: little_left scent"
+  expect findings([daily(1, [25_000])], 398.1) == "hold: expired scent"
+}
+
+test "a hard journey or a weak fit calls for a retest" {
+  expect findings([daily(14, [])]) == "release: "
+  expect findings([daily(16, [])]) == "retest: much_used color"
+  expect assess("A", cream(is_weak: true), 0.0, [daily(1, [])], policy).verdict() == :retest
+}
