@@ -1,5 +1,6 @@
 // These tests run the real main on a simulated machine.
 import server/scenarios { CommandResult, run_command, write_file }
+import ./units
 
 // The scent fades twice as fast at 35 degrees as in storage, and the color four times.
 const oven = """
@@ -10,6 +11,14 @@ const oven = """
   cream,color,35,150.125,90
   """
 
+const manifest_header = "lot,product,age_days,leg,start,end,logger,interval_min,worst_c\n"
+
+const two_legs = manifest_header
+  + "A,cream,30,truck,2027-03-01T00:00:00Z,2027-03-04T00:00:00Z,t1,1440,35\n"
+  + "A,cream,30,dock,2027-03-04T00:00:00Z,2027-03-09T00:00:00Z,,,35\n"
+
+const mild_log = "time,temp_c\n2027-03-01T00:00:00Z,25\n2027-03-03T00:00:00Z,35\n"
+
 fn with_cream(scene: fn()) {
   scenarios.run(
     main,
@@ -18,6 +27,8 @@ fn with_cream(scene: fn()) {
       ("d/products.csv", "product,storage_c,freeze_c,melt_c\ncream,25,0,50\n"),
       ("d/limits.csv", "product,quality,min_percent\ncream,scent,80\ncream,color,90\n"),
       ("d/oven.csv", oven),
+      ("d/manifest.csv", two_legs),
+      ("d/logs/t1.csv", mild_log),
     ],
     scene,
   )
@@ -45,5 +56,62 @@ test "a missing or mistaken file gets an error and no output" with scenarios {
     expect run_command("fit x") == refusal("x/products.csv: no such file or folder")
     write_file("d/limits.csv", "product,quality\n")
     expect run_command("fit d") == refusal("limits.csv:1: there's no column called min_percent")
+  })
+}
+
+// The truck has a day at 25 degrees, a day's gap and a day at 35. The dock has five days at 35.
+test "report shows what each leg cost each quality" with scenarios {
+  with_cream(() => {
+    expect run_command("report d") == CommandResult {
+      stdout: """
+        A (cream): RELEASE
+          Days left: 355, limited by scent, which lost most on leg 2 (dock)
+
+          leg                   minutes     in gaps  logged °C  scent  color
+          1 truck                  4320  1440 at 35   25 to 35    5.0    9.0
+          2 dock                   7200  7200 at 35       none   10.0   20.0
+          days used in transit                                   15.0   29.0
+          days used before                                       30.0   30.0
+          shelf life                                            400.5  600.5
+          days left                                             355.5  541.5
+
+        Lots to hold: none
+        Lots to retest: none
+
+        """,
+    }
+  })
+}
+
+test "the thresholds for a retest can be set" with scenarios {
+  with_cream(() => {
+    result = run_command("report d --min-days-left 356 --max-percent-used 3")
+    expect result.exit_code == 1
+    expect result.stdout.starts_with("""
+      A (cream): RETEST
+        ! little life is left for scent
+        ! the journey used too much of the life of scent, color
+      """)
+    expect result.stdout.ends_with("Lots to hold: none\nLots to retest: A\n")
+    expect run_command("report d --max-percent-used 101").exit_code == 2
+  })
+}
+
+test "ten seconds of frost hold a lot" with scenarios {
+  with_cream(() => {
+    write_file("d/logs/t1.csv", "{mild_log}2027-03-02T00:00:10Z,-0.1\n2027-03-02T00:00:20Z,25\n")
+    result = run_command("report d")
+    expect result.exit_code == 1
+    expect result.stdout.starts_with("A (cream): HOLD\n  ! froze on leg 1 (truck)\n")
+    expect result.stdout.ends_with("Lots to hold: A\nLots to retest: none\n")
+  })
+}
+
+test "a missing or damaged log gets an error and no report" with scenarios {
+  with_cream(() => {
+    write_file("d/logs/t1.csv", "{mild_log}2027-03-03T01:00:00Z,ERR\n")
+    expect run_command("report d") == refusal("logs/t1.csv:4: temp_c {units.temperature_form}")
+    write_file("d/manifest.csv", two_legs.replace("t1", "t2"))
+    expect run_command("report d") == refusal("d/logs/t2.csv: no such file or folder")
   })
 }

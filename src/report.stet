@@ -1,5 +1,6 @@
 // Lays out the results.
 import unicode
+import ./assessment { Assessment, Concern, Life, Verdict, leg_label }
 import ./catalog { Catalog }
 import ./kinetics
 import ./units { celsius }
@@ -30,4 +31,74 @@ pub fn fits(products: Catalog) -> Text {
   }
 
   unicode.format_table(rows, [:left, :left, :right, :right, :right, :right, :right])
+}
+
+// A section for each lot, and then the lots to act on.
+pub fn lots(assessments: [Assessment]) -> Text {
+  var text = ""
+  for lot in assessments { text.add("{lot_section(lot)}\n") }
+  for verdict in [Verdict.hold, :retest] {
+    names = assessments.filter_map(lot => if lot.verdict() == verdict { lot.lot } else { none })
+    text.add("Lots to {verdict.name}: {if names.is_empty() { "none" } else { names.join(", ") }}\n")
+  }
+
+  text
+}
+
+fn lot_section(lot: Assessment) -> Text {
+  life = lot.shortest_life()
+  var text = "{lot.lot} ({lot.product}): {lot.verdict().name.upper_ascii()}\n"
+  for reason in reasons(lot) { text.add("  ! {reason}\n") }
+  text.add("  Days left: {whole_days(life.left)}, limited by {life.quality}, ")
+  text.add("which lost most on {costliest_leg(lot, life)}\n\n")
+  for line in days_table(lot).lines() { text.add("  {line}\n") }
+  text
+}
+
+// One sentence for each concern, with the gravest first.
+fn reasons(lot: Assessment) -> List<Text> {
+  Concern.all.filter_map(concern => {
+    subjects = lot.findings.filter(each => each.concern == concern).map(each => each.subject)
+    if subjects.is_empty() { none } else { "{concern.message} {subjects.join(", ")}" }
+  })
+}
+
+fn costliest_leg(lot: Assessment, life: Life) -> Text {
+  leg_label(life.costliest_leg, lot.passages[life.costliest_leg])
+}
+
+// A row for each leg, and a column of days for each quality.
+fn days_table(lot: Assessment) -> Text {
+  headings: List<Text> = ["leg", "minutes", "in gaps", "logged °C"]
+  var rows: List<List<Text>> = [headings + lot.lives.map(life => life.quality)]
+  for index, passage in lot.passages {
+    cells: List<Text> = [
+      "{index + 1} {passage.leg.name}",
+      "{passage.leg.period.minutes()}",
+      if passage.gap_temperature() is some(worst) {
+        "{passage.gap_minutes} at {celsius(worst)}"
+      } else {
+        "0"
+      },
+      if passage.logged is some(logged) {
+        "{celsius(logged.coldest)} to {celsius(logged.hottest)}"
+      } else {
+        "none"
+      },
+    ]
+
+    rows.push(cells + passage.days_used.map(days => days.to_fixed(1)))
+  }
+
+  rows.push(total_row("days used in transit", lot, life => life.used))
+  rows.push(total_row("days used before", lot, _ => lot.age_days))
+  rows.push(total_row("shelf life", lot, life => life.total))
+  rows.push(total_row("days left", lot, life => life.left))
+  alignments = List.filled_by(rows[0].size, i => if i == 0 { unicode.Align.left } else { :right })
+  unicode.format_table(rows, alignments)
+}
+
+fn total_row(title: Str, lot: Assessment, days: fn(Life) -> F64) -> List<Text> {
+  cells: List<Text> = [title, "", "", ""]
+  cells + lot.lives.map(life => days(life).to_fixed(1))
 }
