@@ -1,0 +1,123 @@
+// Compares whole shipments, from the text of their files, with the plain version.
+import random
+import ./log_file
+import ./plain { Reading }
+import ./units { Minute, minute_text }
+
+const products = catalog.parse(
+  "product,storage_c,freeze_c,melt_c\ncream,25,0,50\nbalm,20,-10,45",
+  "product,quality,min_percent\ncream,scent,80\ncream,retinol,90\nbalm,color,90",
+  """
+    product,quality,oven_c,day,percent_left
+    cream,scent,35,60,95
+    cream,scent,45,60,90
+    cream,retinol,35,60,97
+    cream,retinol,45,60,85
+    balm,color,30,60,97
+    balm,color,40,60,92
+    """,
+)
+
+// `logger` indexes the logs.
+data PlainLeg { start: Int, end: Int, logger: Int?, interval: Int, worst: Int }
+data PlainLot { product: Text, age_days: Int, legs: List<PlainLeg> }
+
+fn random_log(edit rng: random.Rng) -> List<Reading> {
+  List.filled_by(rng.below(90), _ => {
+    is_extreme = rng.below(40) == 0
+    tenths = if is_extreme { (rng.below(15) - 3) * 50 } else { 1 + rng.below(440) }
+    Reading { minute: rng.below(150), temperature: tenths * 100 }
+  })
+}
+
+// There are few choices, so that lots often share a leg, or differ in just one of its columns.
+fn random_lot(edit rng: random.Rng) -> PlainLot {
+  var legs = List<PlainLeg>(), start = 10
+  for _ in 0..=rng.below(3) {
+    end = start + [1, 60][rng.below(2)]
+    logger: Int? = if rng.below(5) == 0 { none } else { rng.below(2) }
+    worst = [40_000, 45_000][rng.below(2)]
+    legs.push(PlainLeg { start, end, logger, interval: [2, 9][rng.below(2)], worst })
+    start = end
+  }
+
+  PlainLot { product: ["cream", "balm"][rng.below(2)], age_days: rng.below(100), legs }
+}
+
+fn manifest_text(lots: [PlainLot]) -> Text {
+  var text = "lot,product,age_days,leg,start,end,logger,interval_min,worst_c\n"
+  for index, lot in lots {
+    for leg in reverse lot.legs {
+      times = "{minute_text(Minute(leg.start))},{minute_text(Minute(leg.end))}"
+      logger = "{leg.logger.map(n => "{n}") else ""},{leg.interval}"
+      text.add("{index},{lot.product},{lot.age_days},sea,{times},{logger},{leg.worst / 1000}\n")
+    }
+  }
+
+  text
+}
+
+fn parse_log(log: [Reading]) -> Readings {
+  var parser = log_file.Parser("a")
+  parser.add(
+    "time,temp_c\n"
+      + log
+        .map(reading => {
+          "{minute_text(Minute(reading.minute))},{F64(reading.temperature) / 1000.0}\n"
+        })
+        .join("")
+  )
+  parser.finish()
+}
+
+fn assess_shipment(plain_lots: [PlainLot], logs: [List<Reading>]) -> List<Assessment> {
+  lots = manifest.parse(manifest_text(plain_lots), products)
+  measured = jobs(lots).map(job => {
+    job.measure(products, parse_log(if job.logger?.to_int() is some(n) { logs[n] } else { [] }))
+  })
+
+  assess_all(lots, products, measured, Policy { min_days_left: 0.0, max_percent_used: 100.0 })
+}
+
+fn PlainLeg.log(self, logs: [List<Reading>]) -> List<Reading> {
+  if @logger is some(n) { logs[n] } else { [] }
+}
+
+fn PlainLeg.each_minute(self, logs: [List<Reading>]) -> List<Int> {
+  log = @log(logs)
+  List.filled_by(@end - @start, i => plain.temperature_at(log, @start + i, @interval) else @worst)
+}
+
+test "a shipment's lots get the plain version's lives and holds" (seed: u64) {
+  var rng = random.new(seed)
+  logs = List.filled_by(2, _ => random_log(edit rng))
+  lots = List.filled_by(5, _ => random_lot(edit rng))
+  assessments = assess_shipment(lots, logs)
+  expect assessments.size == lots.size
+
+  for index, lot in lots {
+    (found, product) = (assessments[index], find(products, lot.product))
+    by_leg = lot.legs.map(leg => leg.each_minute(logs))
+    for position, quality in product.qualities {
+      costs = by_leg.map(minutes => {
+        minutes.sum(each => plain.days_for_minute(each, product.storage, quality.fit.energy))
+      })
+
+      life = found.lives[position]
+      expect plain.is_within_tolerance(
+        quality.fit.life_days - F64(lot.age_days) - life.left,
+        costs.sum(),
+      )
+      expect costs.all(cost => cost <= costs[life.costliest_leg] * 1.0001)
+      expect found.shortest_life().left <= life.left
+    }
+
+    seen = lot.legs.flat_map(leg => {
+      plain.temperatures_seen(leg.log(logs), leg.start, leg.end, leg.interval)
+    })
+
+    is_spoiled =
+      (seen + by_leg.flatten()).any(each => each <= product.freezes_at or each >= product.melts_at)
+    expect (found.verdict() == :hold) == is_spoiled
+  }
+}
