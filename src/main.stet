@@ -21,6 +21,7 @@ type Command =
   | report(folder: cli.File, ReportOptions)
 
 data ReportOptions {
+  csv: Bool,                         // print CSV, with a row for each quality of each lot
   min_days_left: Days = 180.0,       // retest a lot that has less life left than this
   max_percent_used: Percent = 10.0,  // retest a lot whose journey used more of a quality's life
 }
@@ -63,10 +64,10 @@ fn assess_lots(folder: Path, policy: Policy) -> List<Assessment> {
 }
 
 fn report_lots(folder: Path, options: ReportOptions) -> Outcome {
-  ReportOptions { min_days_left, max_percent_used } = options
+  ReportOptions { csv, min_days_left, max_percent_used } = options
   lots = assess_lots(folder, Policy { min_days_left, max_percent_used })
   Outcome {
-    output: report.lots(lots),
+    output: if csv { report.lots_csv(lots) } else { report.lots(lots) },
     exit_code: if lots.all(lot => lot.verdict() is :release) { 0 } else { exit_not_all_released },
   }
 }

@@ -115,3 +115,26 @@ test "a missing or damaged log gets an error and no report" with scenarios {
     expect run_command("report d") == refusal("d/logs/t2.csv: no such file or folder")
   })
 }
+
+test "--csv gives a row for each quality of each lot" with scenarios {
+  with_cream(() => {
+    write_file(
+      "d/manifest.csv",
+      two_legs + "=B,cream,400,van,2027-03-01T00:00:00Z,2027-03-02T00:00:00Z,,,25",
+    )
+    expect run_command("report d --csv") == CommandResult {
+      exit_code: 1,
+      stdout: [
+        "lot,product,verdict,quality,life_days,age_days,transit_days,days_left,costliest_leg,",
+        "minutes,gap_minutes,reasons\n",
+        "A,cream,release,scent,400.500,30.000,15.000,355.500,leg 2 (dock),11520,8640,\n",
+        "A,cream,release,color,600.500,30.000,29.000,541.500,leg 2 (dock),11520,8640,\n",
+        // A name that a spreadsheet would run as a formula is marked, and its row is quoted.
+        `"'=B","cream","hold","scent","400.500","400.000","1.000","-0.500","leg 1 (van)",`,
+        `"1440","1440","no life is left for scent"` + "\n",
+        `"'=B","cream","hold","color","600.500","400.000","1.000","199.500","leg 1 (van)",`,
+        `"1440","1440","no life is left for scent"` + "\n",
+      ].join(""),
+    }
+  })
+}

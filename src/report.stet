@@ -1,4 +1,5 @@
 // Lays out the results.
+import csv
 import unicode
 import ./assessment { Assessment, Concern, Life, Verdict, leg_label }
 import ./catalog { Catalog }
@@ -101,4 +102,37 @@ fn days_table(lot: Assessment) -> Text {
 fn total_row(title: Str, lot: Assessment, days: fn(Life) -> F64) -> List<Text> {
   cells: List<Text> = [title, "", "", ""]
   cells + lot.lives.map(life => days(life).to_fixed(1))
+}
+
+// A row for each quality of each lot.
+pub fn lots_csv(assessments: [Assessment]) -> Text {
+  var sheet = csv.Writer.for_people(',', line_ending: :lf)
+  sheet.write_row([
+    "lot", "product", "verdict", "quality", "life_days", "age_days", "transit_days", "days_left",
+    "costliest_leg", "minutes", "gap_minutes", "reasons",
+  ])
+
+  for lot in assessments {
+    minutes = lot.passages.sum(passage => passage.leg.period.minutes())
+    gap_minutes = lot.passages.sum(passage => passage.gap_minutes)
+    why = reasons(lot).join("; ")
+    for life in lot.lives {
+      sheet.write_row([
+        lot.lot,
+        lot.product,
+        lot.verdict().name,
+        life.quality,
+        life.total.to_fixed(3),
+        lot.age_days.to_fixed(3),
+        life.used.to_fixed(3),
+        life.left.to_fixed(3),
+        costliest_leg(lot, life),
+        "{minutes}",
+        "{gap_minutes}",
+        why,
+      ])
+    }
+  }
+
+  sheet.take_text()
 }
