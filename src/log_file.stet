@@ -1,6 +1,7 @@
 // Parses a logger's file, which arrives in chunks. It has a header, and then a line such as
 // `2027-03-01T09:00:00Z,21.5` for each reading.
 import ./input { BadInput }
+import ./quick_lines { Pattern }
 import ./readings { Readings }
 import ./units { Minute, Temperature }
 
@@ -23,7 +24,7 @@ pub fn Parser.add(edit self, chunk: [u8]) {
   (first, more) = chunk.cut('\n')
   @unfinished_line.extend(first)
   rest = more else return
-  @add_line(replace(edit @unfinished_line, []))
+  _ = @add_line(replace(edit @unfinished_line, []))
 
   whole = if rest.find_last('\n') is some(at) { at + 1 } else { 0 }
   @add_lines(rest[..whole])
@@ -31,7 +32,7 @@ pub fn Parser.add(edit self, chunk: [u8]) {
 }
 
 pub fn Parser.finish(take self) -> Readings {
-  @add_line(replace(edit @unfinished_line, []))
+  _ = @add_line(replace(edit @unfinished_line, []))
   Readings(take @minutes, take @temperatures)
 }
 
@@ -39,26 +40,33 @@ pub fn Parser.finish(take self) -> Readings {
 fn Parser.add_lines(edit self, lines: [u8]) {
   var at = 0
   while at < lines.size {
-    size = lines[at..].find_or_end('\n')
-    @add_line(lines[at..at + size])
+    rest = lines[at..]
+    size = rest.find_or_end('\n')
     at += size + 1
+    if @add_line(rest[..size]) is some(minute) and Pattern.of(rest, minute) is some(pattern) {
+      count = @minutes.size
+      at += pattern.read_lines(lines[at..], edit @minutes, edit @temperatures)
+      @lines_read += @minutes.size - count
+    }
   }
 }
 
-fn Parser.add_line(edit self, line: [u8]) {
+// The full parser. Returns the minute of the line's reading, if it has one.
+fn Parser.add_line(edit self, line: [u8]) -> Minute? {
   @lines_read += 1
   if @lines_read == 1 {
     if not is_header(line.strip_prefix("\u{feff}") else line) { fail @error(header_form) }
-    return
+    return none
   }
 
-  if line.trim().is_empty() { return }
+  if line.trim().is_empty() { return none }
   (time, some(degrees)) = line.cut(',') else fail @error("expected a time and a temperature")
   minute = units.parse_minute(cell(time)) else fail @error("time {units.time_form}")
   temperature =
     units.parse_temperature(cell(degrees)) else fail @error("temp_c {units.temperature_form}")
   @minutes.push(minute)
   @temperatures.push(temperature)
+  minute
 }
 
 fn Parser.error(self, message: Str) -> BadInput {

@@ -32,3 +32,62 @@ test "a damaged line is refused by its number" {
   expect parsed("{start}2027-03-01T09:10:00Z,{each("", "-999", "21,5", "ERR")}\n")
     == "logs/a.csv:4: temp_c {units.temperature_form}"
 }
+
+// With chunks of one byte, every line goes to the full parser.
+fn is_same_without_fast_path(text: [u8]) -> Bool { parsed(text) == parsed(text, chunk_size: 1) }
+
+// The fast path sees `line` after `first`, and there's enough text after it for its margin.
+fn log_around(first: Str, line: [u8]) -> List<u8> {
+  concat(["time,temp_c\n{first}\n", line, "\n{first}\n{first}\n{first}\n"])
+}
+
+test "the fast path agrees with the full parser when any byte of a line is changed" {
+  line = each(
+    "2027-03-01T19:50:59Z,21.5",
+    "2027-03-01T23:09:00-03:30,-9.0625\r",
+    "1970-01-01T01:00:00+01:00,0",
+    "9999-12-31T22:59:00-01:00,99.99",
+  )
+
+  for at in 0..line.size {
+    for byte in 0..256 {
+      var changed = copy line.bytes
+      changed[at] = u8(byte)
+      expect is_same_without_fast_path(log_around(line, changed))
+    }
+  }
+}
+
+test "the fast path agrees with the full parser on unusual lines, in either order" {
+  lines = [
+    "2016-12-31T23:59:60Z,1",
+    "2016-12-31T23:59:59Z,-0",
+    "2016-12-31T00:00:00Z,100.5",
+    "2016-12-31T10:00:00Z,07.123456",
+    "2016-12-31T10:00:00Z ,+7",
+    "2016-12-31 10:00:00z,7.",
+    "2016-12-31T10:00:00.999Z,-",
+    "2016-12-31T11:00:00.999Z,5",
+    "2016-12-31T10:00:00.123+14:00,5",
+    " 2016-12-31T10:00:00Z,5",
+    "\"2016-12-31T10:00:00Z\",5",
+    "",
+  ]
+
+  for first in lines {
+    for line in lines { expect is_same_without_fast_path(log_around(first, line)) }
+  }
+}
+
+test "every minute of a day, with temperatures of every length, is read as it was written" {
+  ending = each("\n", "\r\n")
+  var text = "time,temp_c{ending}", expected = List<Text>()
+  for minute in 0..1500 {
+    temperature = minute * 125 - 60_000
+    text.add("{units.minute_text(Minute(minute))},{F64(temperature) / 1000.0}{ending}")
+    expected.push("{minute}={temperature}")
+  }
+
+  expect parsed(text, 4096) == expected.join(" ")
+  expect parsed("{text}x\n").starts_with("logs/a.csv:1502: ")
+}
