@@ -17,6 +17,7 @@ pub data Logger { name: Text, interval: Interval }
 
 pub data Leg { name: Text, period: Period, logger: Logger?, worst: Temperature }
 
+// Every minute from the first leg's start to the last one's end is in exactly one leg.
 pub type Journey { pub readonly legs: List<Leg> }
   claim @legs.size > 0
   claim every i in 1..@legs.size { @legs[i - 1].period.end == @legs[i].period.start }
@@ -26,6 +27,7 @@ pub data BrokenJourney { index: Int }
 
 pub fn Journey.new(take legs: List<Leg>) -> Journey {
   require legs.size > 0
+  claim if succeeds { result.legs == old legs }
 
   for index in 1..legs.size {
     if legs[index - 1].period.end != legs[index].period.start { fail BrokenJourney { index } }

@@ -16,6 +16,16 @@ pub data Passage {
 
 // `log` is from the leg's logger, and is ignored if it had none.
 pub fn measure(product: Product, leg: Leg, log: Readings) -> Passage {
+  claim result.leg == leg and result.days_used.size == product.qualities.size
+  claim result.gap_minutes
+    == leg.period.end
+      - leg.period.start
+      - if leg.logger is some(logger) {
+        coverage.count_logged(log.minutes, logger.interval, leg.period.start, leg.period.end)
+      } else {
+        0
+      }
+
   covered = if leg.logger is some(logger) {
     coverage.cover(log, leg.period, logger.interval)
   } else {
