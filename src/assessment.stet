@@ -1,6 +1,8 @@
 // Works out a lot's remaining life, and whether it may be released.
 import ./catalog { Product, Quality }
-import ./passage { Passage }
+import ./manifest { Leg }
+import ./passage { Passage, measure }
+import ./readings { Readings }
 import ./units { Temperature }
 
 pub type Verdict = release | retest | hold
@@ -37,6 +39,16 @@ pub data Assessment {
   findings: List<Finding>,
 }
 
+spec fn is_spoiling(product: Product, temperature: Int) -> Bool {
+  not (product.freezes_at < temperature < product.melts_at)
+}
+
+spec fn reached_limit(product: Product, passage: Passage) -> Bool {
+  (passage.logged is some(logged)
+      and (logged.coldest <= product.freezes_at or logged.hottest >= product.melts_at))
+    or (passage.gap_minutes > 0 and is_spoiling(product, passage.leg.worst))
+}
+
 pub fn assess(
   lot: Str,
   product: Product,
@@ -45,6 +57,13 @@ pub fn assess(
   policy: Policy,
 ) -> Assessment {
   require passages.size > 0
+  require passages.all(passage => passage.days_used.size == product.qualities.size)
+  claim result.lives.size == product.qualities.size
+
+  // A lot is held exactly if it reached a limit on some leg, or has less than a day of life left.
+  claim (result.verdict() == :hold)
+    == ((old passages).any(passage => reached_limit(product, passage))
+      or result.lives.any(life => life.left < 1.0))
 
   var findings = List<Finding>(), lives = List<Life>()
   for index, passage in passages {
@@ -90,6 +109,8 @@ fn life_of(quality: Quality, age_days: F64, used_by_leg: [F64]) -> Life {
 }
 
 fn leg_concerns(product: Product, passage: Passage) -> List<Concern> {
+  claim result.any(concern => concern.verdict is :hold) == reached_limit(product, passage)
+
   var concerns = List<Concern>()
   if passage.logged is some(logged) {
     if logged.coldest <= product.freezes_at { concerns.push(:froze) }
@@ -111,6 +132,8 @@ fn quality_concerns(
   passages: [Passage],
   policy: Policy,
 ) -> List<Concern> {
+  claim result.any(concern => concern.verdict is :hold) == (life.left < 1.0)
+
   var concerns = List<Concern>()
   if life.left < 1.0 {
     concerns.push(:expired)
@@ -130,4 +153,24 @@ fn quality_concerns(
 fn is_hotter_than(passage: Passage, limit: Temperature) -> Bool {
   (passage.logged is some(logged) and logged.hottest > limit)
     or (passage.gap_temperature() is some(worst) and worst > limit)
+}
+
+// The harm: one reading at a limit, on any leg, holds the lot whatever else is true of it.
+pub proof fn one_spoiling_reading_holds_a_lot(
+  lot: Str,
+  product: Product,
+  leg: Leg,
+  log: Readings,
+  reading: Int,
+  passages: List<Passage>,
+  index: Int,
+  age_days: F64,
+  policy: Policy,
+) {
+  require leg.logger is not none, 0 <= reading < log.minutes.size
+  require leg.period.start <= log.minutes[reading] <= leg.period.end
+  require is_spoiling(product, log.temperatures[reading])
+  require 0 <= index < passages.size, identical(passages[index], measure(product, leg, log))
+  require passages.all(passage => passage.days_used.size == product.qualities.size)
+  claim assess(lot, product, age_days, passages, policy).verdict() == :hold
 }

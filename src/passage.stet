@@ -26,6 +26,13 @@ pub fn measure(product: Product, leg: Leg, log: Readings) -> Passage {
         0
       }
 
+  // Every reading that was taken during the leg is within its extremes.
+  claim every i, minute in log.minutes {
+    if leg.logger is not none and leg.period.start <= minute <= leg.period.end {
+      result.logged is some(logged) and logged.coldest <= log.temperatures[i] <= logged.hottest
+    }
+  }
+
   covered = if leg.logger is some(logger) {
     coverage.cover(log, leg.period, logger.interval)
   } else {
