@@ -70,12 +70,6 @@ simd fn share_out(times: [Minute], period: Period, interval: Interval) -> List<u
   }
 
   var minutes = List<u32>.filled(times.size, 0)
-  proof none_logged_before_first(
-    times,
-    interval,
-    period.start,
-    if times.is_empty() { period.end } else { max(times[0], period.start) },
-  )
   last = times.last() else return minutes
   for i in 0..times.size - 1 {
     invariant minutes[..i].sum()
@@ -116,14 +110,6 @@ pub simd fn extremes(temperatures: [Temperature]) -> Extremes? {
   }
 
   Extremes { coldest, hottest }
-}
-
-proof fn none_logged_before_first(times: [Minute], interval: Int, start: Int, end: Int) {
-  require every taken in times { end <= max(taken, start) }
-  claim count_logged(times, interval, start, end) == 0
-  decreases max(end - start, 0)
-
-  if end > start { none_logged_before_first(times, interval, start, end - 1) }
 }
 
 // From reading `i` until the next one, a minute is logged only while its interval lasts.
