@@ -1,5 +1,36 @@
 #!/bin/sh
-# Runs the built program, $PROGRAM, in an empty folder.
-set -e
+# Runs the built program, $PROGRAM, on README.md's example, and checks each exit code.
+set -eu
 
-"$PROGRAM" --help | grep -q usage
+expect_exit() {
+  expected=$1
+  shift
+  code=0
+  "$PROGRAM" "$@" > out 2> err || code=$?
+  [ "$code" = "$expected" ] || { echo "$*: exit code $code, not $expected: $(cat err)"; exit 1; }
+}
+
+expect_line() {
+  grep -qxF -- "$2" "$1" || { echo "expected '$2', but got: $(cat "$1")"; exit 1; }
+}
+
+cp -R "$(dirname "$0")/../example" example
+
+expect_exit 0 fit example
+expect_line out 'rose cream  retinol          25           989   111.2      ×4.29  1.000  good'
+
+expect_exit 1 report example
+expect_line out '  Days left: 743, limited by scent, which lost most on leg 3 (Jebel Ali dock)'
+expect_line out 'Lots to hold: LB-207'
+expect_line out 'Lots to retest: RC-101'
+
+if [ -w /dev/full ]; then
+  code=0
+  "$PROGRAM" report example > /dev/full 2> err || code=$?
+  [ "$code" = 3 ] || { echo "lost output gave exit code $code"; exit 1; }
+fi
+
+rm example/logs/box-22.csv
+expect_exit 2 report example
+expect_line err 'shelflife: example/logs/box-22.csv: no such file or folder'
+[ ! -s out ]

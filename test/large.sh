@@ -1,0 +1,71 @@
+#!/bin/sh
+# Runs the built program on a season's exports: 5,000 lots, and 500 loggers that each took a reading
+# a minute for 60 days, with some gaps. Every lot is compared with a sum that awk makes minute by
+# minute. The logs are links to five files, so the 43 million readings take little room.
+set -eu
+
+mkdir -p season/logs
+cd season
+printf 'product,storage_c,freeze_c,melt_c\ncream,25,0,50\n' > products.csv
+printf 'product,quality,min_percent\ncream,scent,80\n' > limits.csv
+
+# The scent lasts 2,000 days in storage, and a tenth of that at 45 degrees.
+printf 'product,quality,oven_c,day,percent_left\ncream,scent,25,2000,80\ncream,scent,45,200,80\n' \
+  > oven.csv
+
+awk '
+  function stamp(m, day) {
+    day = int(m / 1440)
+    return sprintf("2026-%02d-%02dT%02d:%02d:00Z", 7 + int(day / 31), 1 + day % 31, m % 1440 / 60, m % 60)
+  }
+
+  BEGIN {
+    steepness = log(10) / (1 / 298.15 - 1 / 318.15)
+    for (n = 0; n < 5; n++) {
+      file = "logs/" n ".csv"
+      print "time,temp_c" > file
+      days = gaps = 0
+      for (m = 0; m < 86400; m++) {
+        degrees = sprintf("%.2f", 18 + 2 * n + 14 * sin(m / 229) + 2 * rand())
+        if (n == 3 && m == 71234) degrees = "-0.01"
+        if (m % 5000 >= 4990 - n) { degrees = 44; gaps++ } else print stamp(m) "," degrees > file
+        days += exp(steepness * (1 / 298.15 - 1 / (degrees + 273.15))) / 1440
+      }
+
+      printf "%.6f,%d,%s\n", days, gaps, (n == 3 ? "hold" : "release") > "../expected"
+    }
+
+    print "lot,product,age_days,leg,start,end,logger,interval_min,worst_c"
+    for (lot = 0; lot < 5000; lot++) {
+      for (m = 0; m < 86400; m += 14400) {
+        print lot ",cream,30,sea," stamp(m) "," stamp(m + 14400) "," lot % 500 ",1,44"
+      }
+    }
+  }' > manifest.csv
+
+for logger in $(seq 5 499); do ln "logs/$((logger % 5)).csv" "logs/$logger.csv"; done
+cd ..
+
+code=0
+"$PROGRAM" report season --csv > out || code=$?
+[ "$code" = 1 ]
+
+# The margin is the tolerance, plus the rounding of the three decimals that are printed.
+awk -F, '
+  NR == FNR { days[NR - 1] = $1; gaps[NR - 1] = $2; verdict[NR - 1] = $3; next }
+  FNR > 1 {
+    n = $1 % 5
+    error = $8 - (2000 - 30 - days[n])
+    margin = days[n] / 50000 + 0.0005
+    if (error > margin || -error > margin || $3 != verdict[n] || $10 != 86400 || $11 != gaps[n]) {
+      print "expected " days[n] " days used, " gaps[n] " in gaps and " verdict[n] ", but got " $0
+      exit 1
+    }
+
+    lots++
+  }
+
+  END { if (lots != 5000) exit 1 }' expected out
+
+# The report doesn't depend on how many cores made it.
+STET_CORES=1 "$PROGRAM" report season --csv | cmp - out
