@@ -14,3 +14,19 @@
 4. Remaining life matches the plain, minute-by-minute version within the tolerance.
 5. A lot has only as much life left as the first of its qualities to run out, and a lot with none left is never released.
 6. Input that is damaged, missing or contradictory gets an error and no report, so that no lot is released on part of the evidence.
+
+## Other rules that a user would notice
+- Seconds are dropped from every time, and digits after the third decimal from every temperature.
+- A reading in the very minute that a leg ends isn't charged to that leg, but it's in the leg's logged range and can hold the lot. So one at a handover may be reported for both legs.
+- Readings outside a lot's journey are ignored, apart from one that still stands for its first minutes. They have to be valid all the same.
+- An empty or out-of-range reading, such as -999, is an error and not a gap. Delete its line to have it charged as one.
+- A log that the manifest names has to exist. One with only its header is all gap.
+- A link may not lead out of the folder.
+- A log has just its two columns, in order. In the other files, columns may come in any order and extra ones are ignored. Names of products, qualities and lots are matched exactly.
+- Every row of a lot has to give the same product and `age_days`, and a manifest with no lots is an error.
+- Times are from 1970 on, and `interval_min` is at most a week.
+- A quality is refused if it doesn't fade, doesn't fade faster with heat, or would need an activation energy above 299 kJ/mol.
+- Shelf life comes from the fit alone, and isn't capped by a date on the label.
+- The lot's costliest leg is the one that cost its limiting quality the most. The CSV gives it for each quality. Ties go to the first leg, and to the first quality in limits.csv.
+- A lot's headline rounds its days left down. They're negative if it's past its life.
+- In the CSV, a name that a spreadsheet would run as a formula gets a ' before it.

@@ -1,3 +1,66 @@
 # shelflife
 
-Converts shipping temperature logs into shelf life used up, separately for each way a cosmetic can spoil.
+Converts shipping temperature logs into shelf life used up, separately for each way a cosmetic can spoil. It fits how quickly each *quality* (the scent, the color, an active ingredient) fades with heat, turns every reading into equivalent days of storage, and says which lots to release, retest or hold.
+
+    stet build                       # writes tmp/main
+    tmp/main fit example             # each quality's shelf life, and how heat affects it
+    tmp/main report example          # each lot's remaining life and verdict
+    tmp/main report example --csv    # a row for each quality of each lot
+
+The report begins:
+
+    RC-101 (rose cream): RETEST
+      ! the journey used too much of the life of retinol
+      Days left: 743, limited by scent, which lost most on leg 3 (Jebel Ali dock)
+
+      leg                   minutes     in gaps     logged °C  scent   color  retinol
+      1 truck to Genoa         1440           0  18.4 to 25.7    0.8     0.8      0.7
+      2 sea                   17280  1440 at 38  24.6 to 34.6   16.4    15.2     21.6
+      3 Jebel Ali dock        10080           0  34.6 to 47.2   30.1    22.0     82.1
+      days used in transit                                      47.3    38.0    104.5
+      days used before                                          30.0    30.0     30.0
+      shelf life                                               820.9  1038.8    989.4
+      days left                                                743.6   970.8    854.9
+
+It exits with 0 if every lot is released, 1 if any is to be held or retested, 2 for bad input, and 3 if its output was lost.
+
+## The folder
+example/ has each of these, with made-up data. Temperatures are in °C, from -100 to 150. Times carry their zone, as in `2026-07-01T09:00:00Z` or `2026-07-01T11:00:00+02:00`.
+
+| File | Columns | A row for each |
+|-|-|-|
+| products.csv | `product,storage_c,freeze_c,melt_c` | product |
+| limits.csv | `product,quality,min_percent` | quality, whose life ends when it's down to `min_percent` |
+| oven.csv | `product,quality,oven_c,day,percent_left` | oven result, where day 0 is 100 percent. A quality needs two oven temperatures or more |
+| manifest.csv | `lot,product,age_days,leg,start,end,logger,interval_min,worst_c` | leg of a lot's journey. Each has to start when the one before it ends |
+| logs/LOGGER.csv | `time,temp_c` | reading, in any order |
+
+`age_days` is how long the lot had been in storage when it set out. For a leg with no logger, leave `logger` and `interval_min` empty.
+
+## How life is counted
+A quality is taken to lose a fixed share of what's left each day, at a rate that follows Arrhenius's law. Its shelf life is how long that takes to reach `min_percent` at `storage_c`.
+
+A reading stands for its own minute and those after it, until the next reading or for `interval_min` minutes, whichever is sooner. If several share a minute, the hottest is charged. Any other minute is a gap, and is charged at the leg's `worst_c`. A lot's remaining life, on arrival, is the least that any of its qualities has.
+
+A lot is **held** if a reading or a gap reached `freeze_c` or `melt_c`, or it has less than a day left. Otherwise it needs a **retest** if:
+- it has less than 180 days left (`--min-days-left`)
+- the journey used more than 10% of any quality's life (`--max-percent-used`)
+- it got hotter than a quality's hottest oven, where the fit is a guess
+- a fit is weak: its R² is below 0.95, or fewer than two ovens saw a loss of 2%
+- a leg has gaps, and readings that were hotter than its `worst_c`
+
+## What's proved, and what's tested
+Proved, for all inputs:
+- A leg's readings are given exactly as many minutes as were logged, and its gaps get all the rest. No reading's minutes run past its interval, the next reading or the leg's end.
+- If any reading taken during a leg reached the freezing or the melting limit, a lot that's assessed with that leg is held. So is one with a gap charged at such a temperature, or with less than a day left.
+
+Checked on every run: a journey's legs join up, with no overlap and no hole.
+
+Only tested:
+- Remaining life matches a plain minute-by-minute version (src/plain.tests), to within 1 part in 50,000 of the days used. That includes charging each minute at the right temperature.
+- Reading the files, keeping each reading with its time when a log is sorted, and matching logs and legs to lots. The proofs start after those.
+- That a reading from just before a leg, which stands for its first minutes, can hold a lot too.
+- The fit, the rules for a retest, the costliest leg, and what's printed.
+
+## Speed
+Logs are parsed as they stream in, one on each core, and the days are summed in 16 vector lanes (src/aging.stet). On four cores of an AMD EPYC, 5,000 lots with 43 million readings (1.1 GB, already cached) take about 0.1 s and 25 MB. One core takes about 0.35 s.
