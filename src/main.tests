@@ -138,3 +138,88 @@ test "--csv gives a row for each quality of each lot" with scenarios {
     }
   })
 }
+
+// Writes the folder lab, with these oven results and a lot that's 700 days old.
+fn write_lab(results: [Str]) {
+  write_file("lab/products.csv", "product,storage_c,freeze_c,melt_c\ncream,25,0,55\n")
+  write_file("lab/limits.csv", "product,quality,min_percent\ncream,retinol,90\n")
+  write_file(
+    "lab/oven.csv",
+    "product,quality,oven_c,day,percent_left\n" + results.map(row => "cream,{row}\n").join(""),
+  )
+  write_file(
+    "lab/manifest.csv",
+    "{manifest_header}A1,cream,700,truck,2026-07-01T00:00:00Z,2026-07-02T00:00:00Z,,,25\n",
+  )
+}
+
+fn day_zero_refusal(line: Int) -> CommandResult {
+  refusal(
+    "oven.csv:{line}: percent_left must be 100 on day 0, so give the results and the limit as "
+      + "percentages of the day-0 result"
+  )
+}
+
+test "a day-0 result that isn't 100 gets an error and no output" with scenarios {
+  command = each("fit lab", "report lab", "report lab --csv")
+  with_cream(() => {
+    write_lab(["retinol,40,0,103", "retinol,40,90,94.76", "retinol,50,30,94.76"])
+    expect run_command(command) == day_zero_refusal(2)
+
+    write_lab(["retinol,40,0,100", "retinol,40,90,92", "retinol,50,30,92", "retinol,50,0.0,99.9"])
+    expect run_command(command) == day_zero_refusal(5)
+
+    write_lab([
+      "retinol,40,0,100", "retinol,40,90,92", "retinol,50,30,92",
+      "scent,40,90,90", "scent,50,30,88", "scent,25,0,97", "scent,50,0,101",
+    ])
+    write_file("lab/limits.csv", "product,quality,min_percent\ncream,retinol,90\ncream,scent,80\n")
+    expect run_command(command) == day_zero_refusal(7)
+  })
+}
+
+test "a batch that lost 8% of its day-0 result has its old lot held" with scenarios {
+  with_cream(() => {
+    write_lab(["retinol,40,0,100", "retinol,40,90,92", "retinol,50,30,92"])
+    expect run_command("report lab") == CommandResult {
+      exit_code: 1,
+      stdout: """
+        A1 (cream): HOLD
+          ! no life is left for retinol
+          Days left: -23, limited by retinol, which lost most on leg 1 (truck)
+
+          leg                   minutes     in gaps  logged °C  retinol
+          1 truck                  1440  1440 at 25       none      1.0
+          days used in transit                                      1.0
+          days used before                                        700.0
+          shelf life                                              678.5
+          days left                                               -22.5
+
+        Lots to hold: A1
+        Lots to retest: none
+
+        """,
+    }
+  })
+}
+
+test "day-0 results of 100 are optional, and a later result may be above 100" with scenarios {
+  header = "product  quality  storage °C  life in days  kJ/mol  per 10 °C     R²  fit\n"
+  with_cream(() => {
+    same = CommandResult {
+      stdout: "{header}cream    retinol          25           678    92.4      ×3.35  1.000  good\n",
+    }
+
+    write_lab(["retinol,40,90,92", "retinol,50,30,92"])
+    expect run_command("fit lab") == same
+    write_lab([
+      "retinol,40,0,100.0", "retinol,50,0.0,100.00", "retinol,40,90,92", "retinol,50,30,92",
+    ])
+    expect run_command("fit lab") == same
+
+    write_lab(["retinol,30,0,100", "retinol,30,7,100.3", "retinol,40,90,92", "retinol,50,30,92"])
+    expect run_command("fit lab") == CommandResult {
+      stdout: "{header}cream    retinol          25           685    92.8      ×3.37  0.998  good\n",
+    }
+  })
+}
