@@ -79,11 +79,12 @@ fn add_samples(edit drafts: Map<Text, Draft>, text: Str) {
     edit draft = drafts.get(product) else fail row.error("{product} isn't in {products_file}")
     edit study = draft.studies.get(quality)
       else fail row.error("{quality} of {product} isn't in {limits_file}")
-    study.samples.push(Sample {
-      oven: row.temperature("oven_c"),
-      days: row.number("day", "from 0 up", n => n >= 0.0),
-      percent_left: row.number("percent_left", "above 0", n => n > 0.0),
-    })
+    sample = Sample.of(
+      row.temperature("oven_c"),
+      row.number("day", "from 0 up", n => n >= 0.0),
+      row.number("percent_left", "above 0", n => n > 0.0),
+    ) else panic("every result is taken")
+    study.samples.push(sample)
   })
 }
 

@@ -1,3 +1,5 @@
+import random
+
 // Adds rows to a valid catalog, and returns the error.
 fn error_after(products: Str, limits: Str, oven: Str) -> Text {
   _ = parse(
@@ -39,4 +41,64 @@ test "mistakes in the oven results" {
     == "oven.csv:4: day must be a number from 0 up"
   expect error_after("", "", "cream,scent,35,1,0")
     == "oven.csv:4: percent_left must be a number above 0"
+}
+
+const studies: [Str; 3] = ["cream,scent", "cream,color", "balm,scent"]
+
+// Each study has these results, which are enough for a fit.
+const usual_rows = studies.flat_map(study => {
+  ["35,60,95", "45,30,94", "45,60,88"].map(row => "{study},{row}")
+})
+
+// Returns every quality's fit, in the order of `studies`.
+fn fits_of(rows: [Text]) -> List<Fit> {
+  products = parse(
+    "product,storage_c,freeze_c,melt_c\ncream,25,0,50\nbalm,20,-10,45",
+    "product,quality,min_percent\n" + studies.map(study => "{study},80\n").join(""),
+    "product,quality,oven_c,day,percent_left\n" + rows.join("\n"),
+  )
+
+  products.values().flat_map(product => product.qualities.map(quality => quality.fit))
+}
+
+fn pick(edit rng: random.Rng, choices: [Str]) -> Text { choices[rng.below(choices.size)] }
+
+fn random_day_zero(edit rng: random.Rng) -> Text {
+  pick(edit rng, ["0", "0.0", "00", "-0", "+0", "0e3", " 0 "])
+}
+
+// The usual rows, with up to five day-0 results of 100 among them.
+fn random_rows(edit rng: random.Rng) -> List<Text> {
+  var rows = copy usual_rows
+  for _ in 0..rng.below(6) {
+    hundred = pick(edit rng, ["100", "100.00", "+100", "1e2"])
+    row = "{pick(edit rng, studies)},{20 + rng.below(50)},{random_day_zero(edit rng)},{hundred}"
+    rows.insert(rng.below(rows.size + 1), row)
+  }
+
+  rows
+}
+
+test "day-0 results of 100 change no fit" (seed: u64) {
+  var rng = random.new(seed)
+  expect fits_of(random_rows(edit rng)) == fits_of(usual_rows)
+}
+
+test "any other result changes its quality's fit, or is refused by its line" (seed: u64) {
+  var rng = random.new(seed)
+  var rows = random_rows(edit rng)
+  before = fits_of(rows)
+  (study, position) = (rng.below(studies.size), rng.below(rows.size + 1))
+  is_day_zero = rng.below(2) == 0
+  day = if is_day_zero { random_day_zero(edit rng) } else { pick(edit rng, ["0.001", "1", "7"]) }
+  percent = pick(edit rng, ["97", "99.9", "99.999999999", "100.000000001", "100.3", "103"])
+  rows.insert(position, "{studies[study]},{20 + rng.below(25)},{day},{percent}")
+
+  after = fits_of(rows) catch e {
+    expect is_day_zero and "{e}".starts_with("oven.csv:{position + 2}: ")
+    return
+  }
+
+  expect not is_day_zero
+  for index, fit in after { expect (fit != before[index]) == (index == study) }
 }

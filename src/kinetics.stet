@@ -17,7 +17,12 @@ const min_r_squared = 0.95
 const clear_loss_percent = 2.0
 
 // What was left of a quality after some days in an oven, if it had 100 percent at the start.
-pub data Sample { oven: Temperature, days: F64, percent_left: F64 }
+pub type Sample { oven: Temperature, days: F64, percent_left: F64 }
+  claim @days > 0.0 or @percent_left == 100.0
+
+pub fn Sample.of(oven: Temperature, days: F64, percent_left: F64) -> Sample? {
+  Sample { oven, days, percent_left }
+}
 
 pub data Fit {
   energy: Energy,
@@ -71,8 +76,16 @@ fn best_energy(samples: [Sample], storage: Temperature) -> F64 {
 
 fn count_ovens(samples: [Sample]) -> Int { Set.of(samples.map(sample => sample.oven)).size }
 
+fn samples_to_fit(samples: [Sample]) -> List<Sample> {
+  // A result is left out only if it repeats the starting level.
+  claim result.count(sample => sample.percent_left != 100.0)
+    == samples.count(sample => sample.percent_left != 100.0)
+
+  samples.filter(sample => sample.days > 0.0)
+}
+
 pub fn fit(all_samples: [Sample], storage: Temperature, limit_percent: F64) -> Fit {
-  samples = all_samples.filter(sample => sample.days > 0.0)
+  samples = samples_to_fit(all_samples)
   if count_ovens(samples) < 2 { fail FitProblem.too_few_ovens }
 
   energy = best_energy(samples, storage)
