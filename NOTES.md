@@ -14,6 +14,7 @@
 4. Remaining life matches the plain, minute-by-minute version within the tolerance.
 5. A lot has only as much life left as the first of its qualities to run out, and a lot with none left is never released.
 6. Input that is damaged, missing or contradictory gets an error and no report, so that no lot is released on part of the evidence.
+7. No oven result that contradicts the starting level is silently left out. A day-0 result that isn't exactly 100 is refused and never rescaled, since the input can't tell whether the limit is a share of the label or of the start.
 
 ## Other rules that a user would notice
 - Seconds are dropped from every time, and digits after the third decimal from every temperature.
@@ -25,6 +26,7 @@
 - A log has just its two columns, in order. In the other files, columns may come in any order and extra ones are ignored. Names of products, qualities and lots are matched exactly.
 - Every row of a lot has to give the same product and `age_days`, and a manifest with no lots is an error.
 - Times are from 1970 on, and `interval_min` is at most a week.
+- An oven result's `day` and `percent_left` are compared as numbers, to about 16 digits, so `0.0` is day 0 and `100.00` is 100.
 - A quality is refused if it doesn't fade, doesn't fade faster with heat, or would need an activation energy above 299 kJ/mol.
 - Shelf life comes from the fit alone, and isn't capped by a date on the label.
 - The lot's costliest leg is the one that cost its limiting quality the most. The CSV gives it for each quality. Ties go to the first leg, and to the first quality in limits.csv.

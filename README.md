@@ -35,6 +35,12 @@ example/ has each of these, with made-up data. Temperatures are in °C, from -10
 | manifest.csv | `lot,product,age_days,leg,start,end,logger,interval_min,worst_c` | leg of a lot's journey. Each has to start when the one before it ends |
 | logs/LOGGER.csv | `time,temp_c` | reading, in any order |
 
+Oven results and `min_percent` are percentages of the day-0 result. A row for day 0 is optional, and is refused unless its `percent_left` is exactly 100. A later result may be above 100. If your lab reports percent of the label's claim, convert its figures, even if you give no row for day 0:
+
+    × 100 / 103:  103 on day 0 → 100,  94.76 later → 92,  a limit of 90% of the label → 87.38
+
+A limit that's already a share of the start stays as it is.
+
 `age_days` is how long the lot had been in storage when it set out. For a leg with no logger, leave `logger` and `interval_min` empty.
 
 ## How life is counted
@@ -53,12 +59,14 @@ A lot is **held** if a reading or a gap reached `freeze_c` or `melt_c`, or it ha
 Proved, for all inputs:
 - A leg's readings are given exactly as many minutes as were logged, and its gaps get all the rest. No reading's minutes run past its interval, the next reading or the leg's end.
 - If any reading taken during a leg reached the freezing or the melting limit, a lot that's assessed with that leg is held. So is one with a gap charged at such a temperature, or with less than a day left.
+- No fit is given a day-0 result other than 100, and the step that picks which results to fit keeps every one that isn't 100.
 
 Checked on every run: a journey's legs join up, with no overlap and no hole.
 
 Only tested:
 - Remaining life matches a plain minute-by-minute version (src/plain.tests), to within 1 part in 50,000 of the days used. That includes charging each minute at the right temperature.
 - Reading the files, keeping each reading with its time when a log is sorted, and matching logs and legs to lots. The proofs start after those.
+- That a day-0 result other than 100 gets an error that names its line, that one of 100 changes no answer, and that each later result counts in its quality's fit.
 - That a reading from just before a leg, which stands for its first minutes, can hold a lot too.
 - The fit, the rules for a retest, the costliest leg, and what's printed.
 

@@ -1,5 +1,5 @@
 // The exporter's products, each with its limits and a fit for every way that it can spoil.
-import ./input { BadInput, each_row }
+import ./input { BadInput, Row, each_row }
 import ./kinetics { Fit, Sample }
 import ./units { Temperature }
 
@@ -79,13 +79,20 @@ fn add_samples(edit drafts: Map<Text, Draft>, text: Str) {
     edit draft = drafts.get(product) else fail row.error("{product} isn't in {products_file}")
     edit study = draft.studies.get(quality)
       else fail row.error("{quality} of {product} isn't in {limits_file}")
-    sample = Sample.of(
-      row.temperature("oven_c"),
-      row.number("day", "from 0 up", n => n >= 0.0),
-      row.number("percent_left", "above 0", n => n > 0.0),
-    ) else panic("every result is taken")
-    study.samples.push(sample)
+    study.samples.push(parse_sample(row))
   })
+}
+
+fn parse_sample(row: Row) -> Sample {
+  oven = row.temperature("oven_c")
+  days = row.number("day", "from 0 up", n => n >= 0.0)
+
+  // On day 0, every wrong number gets the error below, which says what's right.
+  percent_left = row.number("percent_left", "above 0", n => n > 0.0 or days == 0.0)
+  Sample.of(oven, days, percent_left) else fail row.error(
+    "percent_left must be 100 on day 0, so give the results and the limit as percentages of the "
+      + "day-0 result"
+  )
 }
 
 fn fit_product(name: Str, draft: Draft) -> Product {

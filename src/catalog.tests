@@ -41,6 +41,9 @@ test "mistakes in the oven results" {
     == "oven.csv:4: day must be a number from 0 up"
   expect error_after("", "", "cream,scent,35,1,0")
     == "oven.csv:4: percent_left must be a number above 0"
+  expect error_after("", "", "cream,scent,35,0,{each("103", "99.9", "0", "-100")}")
+    == "oven.csv:4: percent_left must be 100 on day 0, so give the results and the limit as "
+      + "percentages of the day-0 result"
 }
 
 const studies: [Str; 3] = ["cream,scent", "cream,color", "balm,scent"]

@@ -20,8 +20,9 @@ const clear_loss_percent = 2.0
 pub type Sample { oven: Temperature, days: F64, percent_left: F64 }
   claim @days > 0.0 or @percent_left == 100.0
 
+// Returns none for a result that contradicts the starting level.
 pub fn Sample.of(oven: Temperature, days: F64, percent_left: F64) -> Sample? {
-  Sample { oven, days, percent_left }
+  if days > 0.0 or percent_left == 100.0 { Sample { oven, days, percent_left } } else { none }
 }
 
 pub data Fit {
