@@ -1,4 +1,5 @@
 // The exporter's products, each with its limits and a fit for every way that it can spoil.
+import parallel
 import ./input { BadInput, Row, each_row }
 import ./kinetics { Fit, Sample }
 import ./units { Temperature }
@@ -36,9 +37,11 @@ pub fn parse(products: Str, limits: Str, oven: Str) -> Catalog {
   add_limits(edit drafts, limits)
   add_samples(edit drafts, oven)
 
-  var catalog = Map<Text, Product>()
-  for name, draft in drafts { catalog[name] = fit_product(name, draft) }
-  catalog
+  named = drafts.map((name, draft) => (name, draft))
+  Map.of(
+    parallel.map(named, ((name, draft)) => fit_product(name, draft)),
+    each => (each.name, each),
+  )
 }
 
 fn parse_products(text: Str) -> Map<Text, Draft> {

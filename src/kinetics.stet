@@ -40,42 +40,90 @@ pub table FitProblem | message: Str {
   too_steep          | "fades too little in the cooler ovens to tell how heat affects it"
 }
 
-// Returns how many days at `from_c` degrees one day at `to_c` is worth.
-pub fn acceleration(energy: F64, from_c: F64, to_c: F64) -> F64 {
-  (energy / gas_constant * (1.0 / (from_c + zero_celsius) - 1.0 / (to_c + zero_celsius))).exp()
+fn warming(from_c: F64, to_c: F64) -> F64 {
+  1.0 / (from_c + zero_celsius) - 1.0 / (to_c + zero_celsius)
 }
 
-// The least-squares line through the origin, of a sample's loss against its days of storage.
-data Line { daily_loss: F64, squared_error: F64 }
+// Returns how many days at `from_c` degrees one day at `to_c` is worth.
+pub fn acceleration(energy: F64, from_c: F64, to_c: F64) -> F64 {
+  (energy / gas_constant * warming(from_c, to_c)).exp()
+}
 
 fn loss(percent_left: F64) -> F64 { (100.0 / percent_left).ln() }
 
-fn best_line(samples: [Sample], storage: Temperature, energy: F64) -> Line {
+// The samples, with all that doesn't depend on the energy worked out once. `ovens` has each oven's
+// distance from the storage temperature, in reciprocal kelvins, and a point's `oven` indexes it.
+data Study { ovens: List<F64>, points: List<Point> }
+data Point { oven: Size, days: F64, loss: F64 }
+
+fn Study.of(samples: [Sample], storage: Temperature) -> Study {
+  var ovens = Map<Temperature, Size>()
   points = samples.map(sample => {
-    speed = acceleration(energy, celsius(storage), celsius(sample.oven))
-    (sample.days * speed, loss(sample.percent_left))
+    oven = ovens.get_or_insert(sample.oven, ovens.size)
+    Point { oven, days: sample.days, loss: loss(sample.percent_left) }
   })
 
-  daily_loss = points.sum(((x, y)) => x * y) / points.sum(((x, _)) => x * x)
-  Line { daily_loss, squared_error: points.sum(((x, y)) => (y - daily_loss * x).powi(2)) }
+  Study { ovens: ovens.map((oven, _) => warming(celsius(storage), celsius(oven))), points }
 }
 
+// For each of `n` energies, the least-squares line through the origin, of a sample's loss against
+// its days of storage.
+data Lines<n> { daily_loss: [F64; n], squared_error: [F64; n] }
+
+// Each energy has a lane. `speeds` is scratch space, with a row for each oven.
+inline fn Study.lines<n>(self, energies: [F64; n], edit speeds: [[F64; n]]) -> Lines<n> {
+  require speeds.size == @ovens.size
+
+  for index, oven in @ovens {
+    for k in 0..n { speeds[index][k] = (energies[k] / gas_constant * oven).exp() }
+  }
+
+  var products = [0.0; n], squares = [0.0; n]
+  for point in @points {
+    for k in 0..n {
+      days = point.days * speeds[point.oven][k]
+      products[k] += days * point.loss
+      squares[k] += days * days
+    }
+  }
+
+  var daily_loss = [0.0; n], squared_error = [0.0; n]
+  for k in 0..n { daily_loss[k] = products[k] / squares[k] }
+  for point in @points {
+    for k in 0..n {
+      error = point.loss - daily_loss[k] * (point.days * speeds[point.oven][k])
+      squared_error[k] += error * error
+    }
+  }
+
+  Lines { daily_loss, squared_error }
+}
+
+const lanes = 16
+
 // The error can have several dips, so this tries every whole number before it narrows in on one.
-fn best_energy(samples: [Sample], storage: Temperature) -> F64 {
-  errors = List.filled_by(max_energy + 1, n => best_line(samples, storage, F64(n)).squared_error)
+simd fn Study.best_energy(self) -> F64 {
+  var errors = List<F64>(), wide = List.filled(@ovens.size, [0.0; lanes])
+  for first in 0..=max_energy by lanes {
+    var energies = [0.0; lanes]
+    for k in 0..lanes { energies[k] = F64(first + k) }
+    errors.extend(@lines(energies, edit wide).squared_error)
+  }
+
+  errors.truncate(max_energy + 1)
   nearest = errors.find_min_by(error => error) else panic("there's an error for each energy")
   var low = F64(nearest) - 1.0, high = F64(nearest) + 1.0
+  var narrow = List.filled(@ovens.size, [0.0; 2])
   for _ in 0..60 {
     third = (high - low) / 3.0
-    left = best_line(samples, storage, low + third)
-    right = best_line(samples, storage, high - third)
-    if left.squared_error < right.squared_error { high -= third } else { low += third }
+    sides = @lines([low + third, high - third], edit narrow).squared_error
+    if sides[0] < sides[1] { high -= third } else { low += third }
   }
 
   (low + high) / 2.0
 }
 
-fn count_ovens(samples: [Sample]) -> Int { Set.of(samples.map(sample => sample.oven)).size }
+fn has_two_ovens(samples: [Sample]) -> Bool { samples.any(each => each.oven != samples[0].oven) }
 
 fn samples_to_fit(samples: [Sample]) -> List<Sample> {
   // A result is left out only if it repeats the starting level.
@@ -87,22 +135,24 @@ fn samples_to_fit(samples: [Sample]) -> List<Sample> {
 
 pub fn fit(all_samples: [Sample], storage: Temperature, limit_percent: F64) -> Fit {
   samples = samples_to_fit(all_samples)
-  if count_ovens(samples) < 2 { fail FitProblem.too_few_ovens }
+  if not has_two_ovens(samples) { fail FitProblem.too_few_ovens }
 
-  energy = best_energy(samples, storage)
-  line = best_line(samples, storage, energy)
-  life_days = loss(limit_percent) / line.daily_loss
+  study = Study.of(samples, storage)
+  energy = study.best_energy()
+  var speeds = List.filled(study.ovens.size, [0.0])
+  line = study.lines([energy], edit speeds)
+  life_days = loss(limit_percent) / line.daily_loss[0]
   if not (life_days > 0.0 and life_days.is_finite()) { fail FitProblem.no_fading }
   if energy < 1.0 { fail FitProblem.not_faster_in_heat }
   if energy > F64(max_energy - 1) { fail FitProblem.too_steep }
 
-  r_squared = 1.0 - line.squared_error / samples.sum(sample => loss(sample.percent_left).powi(2))
+  r_squared = 1.0 - line.squared_error[0] / study.points.sum(point => point.loss.powi(2))
   clear_losses = samples.filter(sample => sample.percent_left <= 100.0 - clear_loss_percent)
   Fit {
     energy,
     life_days,
     r_squared,
     hottest_oven: samples.map(sample => sample.oven).max() else panic("there are two ovens"),
-    is_weak: not (r_squared >= min_r_squared and count_ovens(clear_losses) >= 2),
+    is_weak: not (r_squared >= min_r_squared and has_two_ovens(clear_losses)),
   }
 }

@@ -1,3 +1,5 @@
+import random
+
 fn samples(rows: [(Temperature, F64, F64)]) -> List<Sample> {
   rows.map(((oven, days, percent_left)) => Sample { oven, days, percent_left })
 }
@@ -59,4 +61,52 @@ test "results that can't be fitted are refused" {
   expect fit_two_ovens(90.0, 90.0) fails :not_faster_in_heat
   expect fit_two_ovens(80.0, 90.0) fails :not_faster_in_heat
   expect fit_two_ovens(100.0, 90.0) fails :too_steep
+}
+
+// The plain version of the search, which tries one energy at a time.
+data PlainLine { daily_loss: F64, squared_error: F64 }
+
+fn plain_line(samples: [Sample], storage: Temperature, energy: F64) -> PlainLine {
+  points = samples.map(sample => {
+    speed = acceleration(energy, celsius(storage), celsius(sample.oven))
+    (sample.days * speed, loss(sample.percent_left))
+  })
+
+  daily_loss = points.sum(((x, y)) => x * y) / points.sum(((x, _)) => x * x)
+  PlainLine { daily_loss, squared_error: points.sum(((x, y)) => (y - daily_loss * x).powi(2)) }
+}
+
+// The error can have several dips, so this tries every whole number before it narrows in on one.
+fn plain_energy(samples: [Sample], storage: Temperature) -> F64 {
+  errors = List.filled_by(max_energy + 1, n => plain_line(samples, storage, F64(n)).squared_error)
+  nearest = errors.find_min_by(error => error) else panic("there's an error for each energy")
+  var low = F64(nearest) - 1.0, high = F64(nearest) + 1.0
+  for _ in 0..60 {
+    third = (high - low) / 3.0
+    left = plain_line(samples, storage, low + third)
+    right = plain_line(samples, storage, high - third)
+    if left.squared_error < right.squared_error { high -= third } else { low += third }
+  }
+
+  (low + high) / 2.0
+}
+
+test "a fit has exactly the plain version's numbers" (seed: u64) {
+  var rng = random.new(seed)
+  (storage, noise) = (Temperature(rng.below(30_000)), [0.0, 0.3, 20.0][rng.below(3)])
+  ovens = List.filled_by(2 + rng.below(5), n => Temperature(30_000 + 5000 * n + rng.below(5000)))
+  given = List.filled_by(2 + rng.below(30), n => {
+    (oven, days) = (ovens[n % ovens.size], 1.0 + 90.0 * rng.float())
+    left = 100.0 * 0.9.pow(days * acceleration(80.0, 25.0, celsius(oven)) / 900.0)
+    Sample { oven, days, percent_left: left + noise * rng.float() }
+  })
+
+  energy = plain_energy(given, storage)
+  expect Study.of(given, storage).best_energy() == energy
+
+  found = fit(given, storage, 90.0) catch _ { return }
+  line = plain_line(given, storage, energy)
+  expect found.life_days == loss(90.0) / line.daily_loss
+  expect found.r_squared
+    == 1.0 - line.squared_error / given.sum(sample => loss(sample.percent_left).powi(2))
 }
