@@ -27,6 +27,11 @@ pub fn storage_days(
   days_at_zero * acceleration(energy, celsius(storage), 0.0)
 }
 
+// Returns the days of storage that would do as much as `minutes` at one temperature.
+pub fn gap_days(minutes: Int, worst: Temperature, energy: Energy, storage: Temperature) -> F64 {
+  F64(minutes) / F64(minutes_per_day) * acceleration(energy, celsius(storage), celsius(worst))
+}
+
 simd fn minutes_at_zero(temperatures: [Temperature], minutes: [u32], steepness: F32) -> F64 {
   require temperatures.size == minutes.size
 

@@ -8,36 +8,30 @@ import ./units { Temperature }
 pub type Verdict = release | retest | hold
 
 // A concern's message is followed by the legs or the qualities that raised it.
-pub table Concern   | verdict: Verdict | message: Str {
-  froze             | :hold            | "froze on"
-  melted            | :hold            | "reached its melting limit on"
-  may_have_frozen   | :hold            | "may have frozen in a gap on"
-  may_have_melted   | :hold            | "may have melted in a gap on"
-  expired           | :hold            | "no life is left for"
-  little_left       | :retest          | "little life is left for"
-  much_used         | :retest          | "the journey used too much of the life of"
-  beyond_ovens      | :retest          | "got hotter than the oven tests of"
-  weak_fit          | :retest          | "the oven results give a weak fit for"
-  worst_understated | :retest          | "gaps may be undercharged, as readings passed worst_c on"
+pub table Concern   | verdict: Verdict | of_leg: Bool | message: Str {
+  froze             | :hold            | true         | "froze on"
+  melted            | :hold            | true         | "reached its melting limit on"
+  may_have_frozen   | :hold            | true         | "may have frozen in a gap on"
+  may_have_melted   | :hold            | true         | "may have melted in a gap on"
+  expired           | :hold            | false        | "no life is left for"
+  little_left       | :retest          | false        | "little life is left for"
+  much_used         | :retest          | false        | "the journey used too much of the life of"
+  beyond_ovens      | :retest          | false        | "got hotter than the oven tests of"
+  weak_fit          | :retest          | false        | "the oven results give a weak fit for"
+  worst_understated | :retest          | true         | "gaps may be undercharged, as readings passed worst_c on"
 }
 
 // The exporter's thresholds for a retest.
 pub data Policy { min_days_left: F64, max_percent_used: F64 }
 
 // One quality's shelf life, in days of storage. `costliest_leg` is an index.
-pub data Life { quality: Text, total: F64, used: F64, left: F64, costliest_leg: Int }
+pub data Life { total: F64, used: F64, left: F64, costliest_leg: Int }
 
-// `subject` names the leg or the quality.
-pub data Finding { concern: Concern, subject: Text }
+// `subject` is the index of the leg, if the concern is `of_leg`, and otherwise of the quality.
+pub data Finding { concern: Concern, subject: Int }
 
-pub data Assessment {
-  lot: Text,
-  product: Text,
-  age_days: F64,
-  passages: List<Passage>,
-  lives: List<Life>,
-  findings: List<Finding>,
-}
+// There's a life for each of the product's qualities.
+pub data Assessment { lives: List<Life>, findings: List<Finding> }
 
 spec fn is_spoiling(product: Product, temperature: Int) -> Bool {
   not (product.freezes_at < temperature < product.melts_at)
@@ -49,39 +43,39 @@ spec fn reached_limit(product: Product, passage: Passage) -> Bool {
     or (passage.gap_minutes > 0 and is_spoiling(product, passage.leg.worst))
 }
 
+// `days_used` has a row for each quality, with what each leg cost it in days of storage.
 pub fn assess(
-  lot: Str,
   product: Product,
   age_days: F64,
-  take passages: List<Passage>,
+  passages: [Passage],
+  days_used: [F64],
   policy: Policy,
 ) -> Assessment {
-  require passages.size > 0
-  require passages.all(passage => passage.days_used.size == product.qualities.size)
+  require passages.size > 0, days_used.size == product.qualities.size * passages.size
   claim result.lives.size == product.qualities.size
 
   // A lot is held exactly if it reached a limit on some leg, or has less than a day of life left.
   claim (result.verdict() == :hold)
-    == ((old passages).any(passage => reached_limit(product, passage))
+    == (passages.any(passage => reached_limit(product, passage))
       or result.lives.any(life => life.left < 1.0))
 
   var findings = List<Finding>(), lives = List<Life>()
   for index, passage in passages {
     for concern in leg_concerns(product, passage) {
-      findings.push(Finding { concern, subject: leg_label(index, passage) })
+      findings.push(Finding { concern, subject: index })
     }
   }
 
   for index, quality in product.qualities {
-    life = life_of(quality, age_days, passages.map(passage => passage.days_used[index]))
+    life = life_of(quality, age_days, days_used.chunk(index, passages.size))
     for concern in quality_concerns(quality, life, passages, policy) {
-      findings.push(Finding { concern, subject: quality.name })
+      findings.push(Finding { concern, subject: index })
     }
 
     lives.push(life)
   }
 
-  Assessment { lot, product: product.name, age_days, passages, lives, findings }
+  Assessment { lives, findings }
 }
 
 pub fn Assessment.verdict(self) -> Verdict {
@@ -89,18 +83,14 @@ pub fn Assessment.verdict(self) -> Verdict {
   if @findings.is_empty() { :release } else { :retest }
 }
 
-// The life of the quality that will run out first, which is the lot's.
-pub fn Assessment.shortest_life(self) -> read Life {
-  @lives.min_by(life => life.left) else panic("a product has a quality")
+// The index of the quality that will run out first, whose life is the lot's.
+pub fn Assessment.limiting_quality(self) -> Int {
+  @lives.find_min_by(life => life.left) else panic("a product has a quality")
 }
-
-// Legs are numbered, since a journey may have two with one name.
-pub fn leg_label(index: Int, passage: Passage) -> Text { "leg {index + 1} ({passage.leg.name})" }
 
 fn life_of(quality: Quality, age_days: F64, used_by_leg: [F64]) -> Life {
   used = used_by_leg.sum()
   Life {
-    quality: quality.name,
     total: quality.fit.life_days,
     used,
     left: quality.fit.life_days - age_days - used,
@@ -157,20 +147,20 @@ fn is_hotter_than(passage: Passage, limit: Temperature) -> Bool {
 
 // The harm: one reading at a limit, on any leg, holds the lot whatever else is true of it.
 pub proof fn one_spoiling_reading_holds_a_lot(
-  lot: Str,
   product: Product,
   leg: Leg,
   log: Readings,
   reading: Int,
-  passages: List<Passage>,
+  passages: [Passage],
   index: Int,
+  days_used: [F64],
   age_days: F64,
   policy: Policy,
 ) {
   require leg.logger is not none, 0 <= reading < log.minutes.size
   require leg.period.start <= log.minutes[reading] <= leg.period.end
   require is_spoiling(product, log.temperatures[reading])
-  require 0 <= index < passages.size, identical(passages[index], measure(product, leg, log))
-  require passages.all(passage => passage.days_used.size == product.qualities.size)
-  claim assess(lot, product, age_days, passages, policy).verdict() == :hold
+  require 0 <= index < passages.size, passages[index].logged == measure(leg, log).passage.logged
+  require days_used.size == product.qualities.size * passages.size
+  claim assess(product, age_days, passages, days_used, policy).verdict() == :hold
 }

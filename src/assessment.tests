@@ -1,6 +1,6 @@
+import ./aging
 import ./kinetics { Fit }
 import ./manifest { Leg, Logger, Period }
-import ./passage as passages
 import ./readings { Readings }
 
 const policy = Policy { min_days_left: 180.0, max_percent_used: 10.0 }
@@ -20,48 +20,70 @@ fn cream(is_weak: Bool = false) -> Product {
   }
 }
 
+data Trip { leg: Leg, log: Readings }
+
 // A leg with a reading a day, for as many days as there are temperatures.
-fn daily(days: u32, temperatures: [Temperature], worst: Temperature = 35_000) -> Passage {
-  logger = Logger { name: "a", interval: 1440 }
-  leg = Leg { name: "sea", period: Period { start: 0, end: days * 1440 }, logger, worst }
-  log = Readings(List.filled_by(temperatures.size, day => u32(day * 1440)), temperatures)
-  passages.measure(cream(), leg, log)
+fn daily(days: u32, temperatures: [Temperature], worst: Temperature = 35_000) -> Trip {
+  logger = Logger { name: 0, interval: 1440 }
+  Trip {
+    leg: Leg { name: 0, period: Period { start: 0, end: days * 1440 }, logger, worst },
+    log: Readings(List.filled_by(temperatures.size, day => u32(day * 1440)), temperatures),
+  }
 }
 
-fn findings(take legs: List<Passage>, age_days: F64 = 0.0) -> Text {
-  found = assess("A", cream(), age_days, legs, policy)
-  "{found.verdict().name}: {found.findings.map(f => "{f.concern.name} {f.subject}").join(", ")}"
+fn assess_trips(product: Product, age_days: F64, trips: [Trip]) -> Assessment {
+  measured = trips.map(trip => measure(trip.leg, trip.log))
+  days_used = product.qualities.flat_map(quality => {
+    measured.map(each => {
+      (covered, energy) = (each.covered, quality.fit.energy)
+      aging.storage_days(covered.temperatures, covered.minutes, energy, product.storage)
+        + aging.gap_days(covered.gap_minutes, each.passage.leg.worst, energy, product.storage)
+    })
+  })
+
+  assess(product, age_days, measured.map(each => each.passage), days_used, policy)
+}
+
+fn findings(trips: [Trip], age_days: F64 = 0.0) -> Text {
+  found = assess_trips(cream(), age_days, trips)
+  listed = found.findings.map(finding => {
+    Finding { concern, subject } = finding
+    name = if concern.of_leg { "leg {subject + 1}" } else { copy cream().qualities[subject].name }
+    "{concern.name} {name}"
+  })
+
+  "{found.verdict().name}: {listed.join(", ")}"
 }
 
 test "each quality is charged for readings and gaps at its own rate" {
-  found = assess("A", cream(), 30.0, [daily(5, [25_000; 5]), daily(3, [25_000])], policy)
+  found = assess_trips(cream(), 30.0, [daily(5, [25_000; 5]), daily(3, [25_000])])
   [scent, color] = found.lives else panic("there are two qualities")
   expect scent.used.is_near(10.0, 0.001) and scent.left.is_near(360.0, 0.001)
   expect color.used.is_near(14.0, 0.001) and color.left.is_near(556.0, 0.001)
   expect color.costliest_leg == 1
-  expect found.shortest_life().quality == "scent" and found.verdict() == :release
+  expect found.limiting_quality() == 0 and found.verdict() == :release
 }
 
 test "of two legs that cost the same, the first is named" {
-  found = assess("A", cream(), 0.0, [daily(1, [5000]), daily(2, []), daily(2, [])], policy)
-  expect found.shortest_life().costliest_leg == 1
+  found = assess_trips(cream(), 0.0, [daily(1, [5000]), daily(2, []), daily(2, [])])
+  expect found.lives[found.limiting_quality()].costliest_leg == 1
 }
 
 test "a lot is held from the moment that it touches a limit" {
   expect findings([daily(2, [1, 25_000])]) == "release: "
-  expect findings([daily(1, [9000]), daily(2, [0, 25_000])]) == "hold: froze leg 2 (sea)"
+  expect findings([daily(1, [9000]), daily(2, [0, 25_000])]) == "hold: froze leg 2"
   expect findings([daily(1, [25_000, 49_999])]) == "retest: beyond_ovens scent, beyond_ovens color"
   expect findings([daily(1, [25_000, 50_000])])
-    == "hold: melted leg 1 (sea), beyond_ovens scent, beyond_ovens color"
+    == "hold: melted leg 1, beyond_ovens scent, beyond_ovens color"
 }
 
 test "the stated worst temperature only matters if there's a gap" {
   expect findings([daily(1, [25_000], worst: each(0, 20_000, 50_000))]) == "release: "
-  expect findings([daily(1, [], worst: 0)]) == "hold: may_have_frozen leg 1 (sea)"
+  expect findings([daily(1, [], worst: 0)]) == "hold: may_have_frozen leg 1"
   expect findings([daily(1, [], worst: 50_000)])
-    == "hold: may_have_melted leg 1 (sea), beyond_ovens scent, beyond_ovens color"
+    == "hold: may_have_melted leg 1, beyond_ovens scent, beyond_ovens color"
   expect findings([daily(2, [35_000])]) == "release: "
-  expect findings([daily(2, [35_001])]) == "retest: worst_understated leg 1 (sea)"
+  expect findings([daily(2, [35_001])]) == "retest: worst_understated leg 1"
 }
 
 test "a lot that's running out of life is retested, and then held" {
@@ -73,5 +95,5 @@ test "a lot that's running out of life is retested, and then held" {
 test "a hard journey or a weak fit calls for a retest" {
   expect findings([daily(14, [])]) == "release: "
   expect findings([daily(16, [])]) == "retest: much_used color"
-  expect assess("A", cream(is_weak: true), 0.0, [daily(1, [])], policy).verdict() == :retest
+  expect assess_trips(cream(is_weak: true), 0.0, [daily(1, [])]).verdict() == :retest
 }

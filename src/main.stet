@@ -3,14 +3,14 @@ import cli
 import cores
 import io
 import system
-import ./assessment { Assessment, Policy }
+import ./assessment { Policy }
 import ./catalog { Catalog }
 import ./input { BadInput }
 import ./log_file
 import ./manifest
 import ./readings { Readings }
-import ./report
-import ./shipment
+import ./report { Format, Summary }
+import ./shipment { Shipment }
 
 // Converts shipping temperature logs into shelf life used up.
 data Options { command: Command }
@@ -36,7 +36,8 @@ const exit_not_all_released: u8 = 1
 const exit_bad_input: u8 = 2
 const exit_output_lost: u8 = 3
 
-data Outcome { output: Text, exit_code: u8 = 0 }
+// Nothing is printed until all the input has been read, and found to be sound.
+type Results = fits(Catalog) | lots(Shipment, ReportOptions)
 
 fn read_catalog(folder: Path) -> Catalog {
   catalog.parse(
@@ -52,30 +53,54 @@ fn read_log(folder: Path, logger: Str) -> Readings {
   parser.finish()
 }
 
-fn assess_lots(folder: Path, policy: Policy) -> List<Assessment> {
+fn read_shipment(folder: Path) -> Shipment {
   products = read_catalog(folder)
   lots = manifest.parse(io.read_text("{folder}/{manifest.manifest_file}"), products)
-  measured = cores.map(shipment.jobs(lots), job => {
-    log = if job.logger is some(logger) { read_log(folder, logger) } else { Readings([], []) }
-    job.measure(products, log)
+  var shipment = Shipment(products, lots)
+  jobs = shipment.jobs()
+  measured = cores.map(jobs, job => {
+    shipment.measure(job, read_log(folder, shipment.manifest.names.loggers.key_at(job.logger)))
   })
 
-  shipment.assess_all(lots, products, measured, policy)
+  for index, crossings in take measured { shipment.record(jobs[index], crossings) }
+  shipment
 }
 
-fn report_lots(folder: Path, options: ReportOptions) -> Outcome {
-  ReportOptions { csv, min_days_left, max_percent_used } = options
-  lots = assess_lots(folder, Policy { min_days_left, max_percent_used })
-  Outcome {
-    output: if csv { report.lots_csv(lots) } else { report.lots(lots) },
-    exit_code: if lots.all(lot => lot.verdict() is :release) { 0 } else { exit_not_all_released },
+fn read_input(command: Command) -> Results {
+  match command {
+    :fit(folder) => :fits(read_catalog(folder.path()))
+    :report(folder, options) => :lots(read_shipment(folder.path()), options)
   }
 }
 
-fn run(command: Command) -> Outcome {
-  match command {
-    :fit(folder) => Outcome { output: report.fits(read_catalog(folder.path())) }
-    :report(folder, options) => report_lots(folder.path(), options)
+// Returns the exit code. Parts of the report are laid out on all cores, and printed as they're due.
+fn print_report(shipment: Shipment, options: ReportOptions) -> u8 {
+  ReportOptions { csv, min_days_left, max_percent_used } = options
+  policy = Policy { min_days_left, max_percent_used }
+  format = if csv { Format.csv } else { :text }
+  Stdout.write(report.opening(format))
+  summary = cores.fold(
+    report.batches(shipment),
+    :in_order,
+    Summary(),
+    batch => report.part_of(shipment, batch, format, policy),
+    (edit so_far, take done) => {
+      Stdout.write(done.output)
+      so_far.append(done.summary)
+    },
+  )
+
+  io.with_stdout(add => add(report.ending(format, summary)))
+  if summary.is_all_released() { 0 } else { exit_not_all_released }
+}
+
+fn print(results: Results) -> u8 {
+  match results {
+    :fits(products) => {
+      io.with_stdout(add => add(report.fits(products)))
+      0
+    }
+    :lots(shipment, options) => print_report(shipment, options)
   }
 }
 
@@ -85,16 +110,14 @@ fn report_error(exit_code: u8, message: Str) -> u8 {
 
 fn main() -> u8 {
   options = cli.read<Options>("shelflife") catch e { return cli.report(e) }
-  outcome = run(options.command) catch e {
+  results = read_input(options.command) catch e {
     return match e {
       BadInput(mistake) => report_error(exit_bad_input, "{mistake}")
       io.Error(failure) => report_error(exit_bad_input, "{failure.unquoted()}")
     }
   }
 
-  io.with_stdout(add => add(outcome.output)) catch e {
-    return report_error(exit_output_lost, "the output is incomplete: {e}")
+  print(results) catch e {
+    report_error(exit_output_lost, "the output is incomplete: {e}")
   }
-
-  outcome.exit_code
 }

@@ -13,9 +13,19 @@ pub fn Period.minutes(self) -> Int { Int(@end) - Int(@start) }
 // The most minutes that one reading stands for. A week is longer than any logger's setting.
 pub type Interval = u32 where 1 <= it <= 10_080
 
-pub data Logger { name: Text, interval: Interval }
+// The names that legs share. A leg has their positions here, which keeps it small and plain.
+pub data Names { legs: Set<Text> = Set(), loggers: Set<Text> = Set() }
 
-pub data Leg { name: Text, period: Period, logger: Logger?, worst: Temperature }
+pub data Logger { name: u32, interval: Interval }
+
+pub data Leg { name: u32, period: Period, logger: Logger?, worst: Temperature }
+
+// Returns the position of `name`, which is added if it's new.
+fn number_in(edit names: Set<Text>, name: Str) -> u32 {
+  if names.position(name) is some(position) { return u32(position) }
+  names.add(name)
+  u32(names.size - 1)
+}
 
 // Every minute from the first leg's start to the last one's end is in exactly one leg.
 pub type Journey { pub readonly legs: List<Leg> }
@@ -36,51 +46,101 @@ pub fn Journey.new(take legs: List<Leg>) -> Journey {
   Journey { legs }
 }
 
-// `age_days` is how long the lot had been in storage when its journey began.
-pub data Lot { name: Text, product: Text, age_days: F64, journey: Journey }
+// `product` is a position in the catalog. `age_days` is how long the lot had been in storage when
+// its journey began.
+pub data Lot { product: u32, age_days: F64 }
+
+// Lots that made the same journey, and stand together in the manifest from `first_lot` on.
+pub data Consignment { journey: Journey, first_lot: Size, lot_count: Size }
+
+// A longer run of lots is split, so that cores can share the work of reporting on it.
+const max_consignment_lots = 64
+
+// The lots are in the order that they're first named.
+pub type Manifest {
+  pub readonly names: Names,
+  pub readonly lots: List<Lot> = [],
+  pub readonly consignments: List<Consignment> = [],
+  lot_names: Text = "",
+  lot_name_ends: List<Size> = [],
+}
+
+pub fn Manifest.lot_name(self, index: Int) -> Str {
+  @lot_names[if index == 0 { 0 } else { @lot_name_ends[index - 1] }..@lot_name_ends[index]]
+}
+
+pub fn Manifest.lots_of(self, consignment: Consignment) -> [Lot] {
+  from self
+
+  @lots[consignment.first_lot..consignment.first_lot + consignment.lot_count]
+}
+
+// `legs` are in order of time.
+fn Manifest.add(edit self, name: Str, lot: Lot, legs: [Leg]) {
+  require legs.size > 0
+
+  if edit @consignments.last() is some(last)
+      and last.lot_count < max_consignment_lots
+      and last.journey.legs[..] == legs {
+    last.lot_count += 1
+  } else {
+    @consignments.push(Consignment { journey: Journey(legs), first_lot: @lots.size, lot_count: 1 })
+  }
+
+  @lots.push(lot)
+  @lot_names.add(name)
+  @lot_name_ends.push(@lot_names.size)
+}
 
 // A lot, while its rows are still being read.
-data Draft { product: Text, age_days: F64, legs: List<ListedLeg> = [] }
+data Draft { lot: Lot, legs: List<ListedLeg> = [] }
 data ListedLeg { leg: Leg, line: Int }
 
 const columns: [Str; 9] = [
   "lot", "product", "age_days", "leg", "start", "end", "logger", "interval_min", "worst_c",
 ]
 
-// The rows may come in any order. Lots are returned in the order that they're first named.
-pub fn parse(text: Str, products: Catalog) -> List<Lot> {
-  var drafts = Map<Text, Draft>()
+// The rows may come in any order.
+pub fn parse(text: Str, products: Catalog) -> Manifest {
+  var drafts = Map<Text, Draft>(), names = Names {}
   each_row(manifest_file, text, columns, row => {
-    (name, product) = (row.name("lot"), row.name("product"))
-    if not products.has(product) { fail row.error("{product} isn't in {catalog.products_file}") }
-    age_days = row.number("age_days", "from 0 up", n => n >= 0.0)
-    edit draft = drafts.get_or_insert(name, Draft { product, age_days })
-    if draft.product != product or draft.age_days != age_days {
+    name = row.name("lot")
+    lot = parse_lot(row, products)
+    edit draft = drafts.get_or_insert(name, Draft { lot })
+    if draft.lot != lot {
       fail row.error("{name} has another product or age_days on an earlier line")
     }
 
-    draft.legs.push(ListedLeg { leg: parse_leg(row), line: row.line() })
+    draft.legs.push(ListedLeg { leg: parse_leg(row, edit names), line: row.line() })
   })
 
   if drafts.is_empty() {
     fail BadInput { file: manifest_file, line: none, message: "there are no lots" }
   }
 
-  drafts.map((name, draft) => finish_lot(name, draft))
+  var manifest = Manifest { names }
+  for name, draft in drafts { manifest.add_draft(name, draft) }
+  manifest
 }
 
-fn parse_leg(row: Row) -> Leg {
+fn parse_lot(row: Row, products: Catalog) -> Lot {
+  name = row.name("product")
+  product = products.position(name) else fail row.error("{name} isn't in {catalog.products_file}")
+  Lot { product: u32(product), age_days: row.number("age_days", "from 0 up", n => n >= 0.0) }
+}
+
+fn parse_leg(row: Row, edit names: Names) -> Leg {
   (start, end) = (row.minute("start"), row.minute("end"))
   if start >= end { fail row.error("end must be at least a minute after start") }
   Leg {
-    name: row.name("leg"),
+    name: number_in(edit names.legs, row.name("leg")),
     period: Period { start, end },
-    logger: parse_logger(row),
+    logger: parse_logger(row, edit names),
     worst: row.temperature("worst_c"),
   }
 }
 
-fn parse_logger(row: Row) -> Logger? {
+fn parse_logger(row: Row, edit names: Names) -> Logger? {
   if row.cell("logger").is_empty() { return none }
   name = row.name("logger")
   if name.has('/') {
@@ -88,23 +148,24 @@ fn parse_logger(row: Row) -> Logger? {
   }
 
   if row.cell("interval_min").to_int() is some(minutes) and Interval.of(minutes) is some(interval) {
-    return Logger { name, interval }
+    return Logger { name: number_in(edit names.loggers, name), interval }
   }
 
   fail row.error("interval_min must be a whole number from 1 to 10080")
 }
 
-fn finish_lot(name: Str, draft: Draft) -> Lot {
+fn Manifest.add_draft(edit self, name: Str, draft: Draft) {
   listed = draft.legs.sorted_by(each => each.leg.period.start)
-  journey = Journey(listed.map(each => each.leg)) catch e {
-    message = describe_break(listed[e.index - 1].leg, listed[e.index].leg)
+  @add(name, draft.lot, listed.map(each => each.leg)) catch e {
+    message = describe_break(listed[e.index - 1].leg, listed[e.index].leg, @names.legs)
     fail BadInput { file: manifest_file, line: listed[e.index].line, message: "{name}: {message}" }
   }
-
-  Lot { name, product: draft.product, age_days: draft.age_days, journey }
 }
 
-fn describe_break(before: Leg, after: Leg) -> Text {
-  if after.period.start < before.period.end { return "{after.name} overlaps {before.name}" }
+fn describe_break(before: Leg, after: Leg, names: Set<Text>) -> Text {
+  if after.period.start < before.period.end {
+    return "{names.key_at(after.name)} overlaps {names.key_at(before.name)}"
+  }
+
   "no leg covers {minute_text(before.period.end)} to {minute_text(after.period.start)}"
 }

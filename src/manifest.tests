@@ -1,4 +1,4 @@
-fn parse_rows(rows: [Str]) -> List<Lot> {
+fn parse_rows(rows: [Str]) -> Manifest {
   products = catalog.parse(
     "product,storage_c,freeze_c,melt_c\ncream,25,0,50",
     "product,quality,min_percent\ncream,scent,80",
@@ -20,18 +20,31 @@ fn error_of(row: Str) -> Text {
 fn at(clock: Str) -> Text { "1970-01-01T{clock}:00Z" }
 
 test "a lot's rows are gathered and put in order" {
-  lots = parse_rows([
+  found = parse_rows([
     "B,cream,7.5,dock,{at("02:00")},{at("03:00")},,,45",
     "A,cream,0,van,{at("00:00")},{at("00:01")},v,1,20",
     "B,cream,7.5,truck,{at("01:00")},1970-01-01T03:00:00+01:00,t1,10,30",
   ])
 
-  expect lots.map(lot => "{lot.name} {lot.age_days}").join(", ") == "B 7.5, A 0"
-  logger = Logger { name: "t1", interval: 10 }
-  expect lots[0].journey.legs == [
-    Leg { name: "truck", period: Period { start: 60, end: 120 }, logger, worst: 30_000 },
-    Leg { name: "dock", period: Period { start: 120, end: 180 }, logger: none, worst: 45_000 },
+  expect found.lot_name(0) == "B" and found.lot_name(1) == "A"
+  expect found.lots == [Lot { product: 0, age_days: 7.5 }, Lot { product: 0, age_days: 0.0 }]
+  expect found.names.legs.keys() == ["dock", "van", "truck"]
+  expect found.names.loggers.keys() == ["v", "t1"]
+  logger = Logger { name: 1, interval: 10 }
+  expect found.consignments[0].journey.legs == [
+    Leg { name: 2, period: Period { start: 60, end: 120 }, logger, worst: 30_000 },
+    Leg { name: 0, period: Period { start: 120, end: 180 }, logger: none, worst: 45_000 },
   ]
+}
+
+test "neighbors that made the same journey share a consignment, up to its limit" {
+  rows: List<Text> = List.filled_by(70, lot => {
+    "{lot},cream,7,van,{at("01:00")},{at("02:00")},,,{if lot == 2 { 31 } else { 30 }}"
+  })
+
+  found = parse_rows([rows.join("\n")])
+  expect found.consignments.map(each => (each.first_lot, each.lot_count))
+    == [(0, 2), (2, 1), (3, 64), (67, 3)]
 }
 
 test "legs that would count a minute twice, or miss one, are refused" {

@@ -1,53 +1,169 @@
-// Groups the work by logger, so that each log is read once and can then be dropped. Lots of one
-// product that travel together share their measurements.
+// Groups the work by logger, so that each log is read once and can then be dropped. What's kept of
+// a log is a few numbers for each leg and quality, and a lot is assessed only when it's reported.
+import ./aging
 import ./assessment { Assessment, Policy }
 import ./catalog { Catalog, Product }
-import ./manifest { Leg, Lot }
+import ./manifest { Consignment, Leg, Lot, Manifest }
 import ./passage { Passage }
 import ./readings { Readings }
 
-data Crossing { product: Text, leg: Leg }
+// One leg of one consignment, by their indexes.
+data Stop { consignment: u32, leg: u32 }
 
-// All that has to be measured from one log. The legs that had no logger make a job too.
-pub type Job { pub readonly logger: Text?, crossings: Set<Crossing> }
-pub type Measurements { passages: List<(Crossing, Passage)> }
+Stop is Ordered
 
-pub fn jobs(lots: [Lot]) -> List<Job> {
-  var by_logger = Map<Text?, Set<Crossing>>()
-  for lot in lots {
-    for leg in lot.journey.legs {
-      by_logger.get_or_insert(leg.logger?.name, Set()).add(Crossing { product: lot.product, leg })
+// All that has to be measured from one log.
+pub type Job { pub readonly logger: u32, stops: List<Stop> }
+
+// `logged_days` has what the stop's readings cost each quality of each lot, in that order.
+pub type Crossing { stop: Stop, passage: Passage, logged_days: List<F64> }
+
+pub type Shipment {
+  pub readonly products: Catalog,
+  pub readonly manifest: Manifest,
+  crossings: List<List<Crossing>>,  // for each logger, in order of their stops
+}
+
+pub fn Shipment.new(take products: Catalog, take lots: Manifest) -> Shipment {
+  Shipment { products, crossings: List.filled(lots.names.loggers.size, []), manifest: lots }
+}
+
+// The jobs are in the order that the lots need them, which decides whose error is reported.
+pub fn Shipment.jobs(self) -> List<Job> {
+  var stops = Map<u32, List<Stop>>()
+  for consignment, each in @manifest.consignments {
+    for index, leg in each.journey.legs {
+      logger = leg.logger else continue
+      stop = Stop { consignment: u32(consignment), leg: u32(index) }
+      stops.get_or_insert(logger.name, []).push(stop)
     }
   }
 
-  by_logger.map((logger, crossings) => Job { logger, crossings })
+  stops.map((logger, its_stops) => Job { logger, stops: its_stops })
 }
 
-pub fn Job.measure(self, products: Catalog, log: Readings) -> Measurements {
-  Measurements {
-    passages: @crossings.map(crossing => {
-      (crossing, passage.measure(find(products, crossing.product), crossing.leg, log))
-    }),
-  }
-}
+// Stops at which the log is read in the same way, and the products that went through them.
+data Stretch { stops: [Stop], products: List<u32> }
 
-// `measured` has the result of each of the lots' jobs.
-pub fn assess_all(
-  lots: [Lot],
-  products: Catalog,
-  measured: [Measurements],
-  policy: Policy,
-) -> List<Assessment> {
-  by_crossing = Map.of_pairs(measured.flat_map(each => each.passages))
-  lots.map(lot => {
-    passages = lot.journey.legs.map(leg => {
-      by_crossing.get(Crossing { product: lot.product, leg }) else panic("each leg was in a job")
+pub fn Shipment.measure(self, job: Job, log: Readings) -> List<Crossing> {
+  var crossings = List<Crossing>()
+  crossings.reserve_exact(job.stops.size)
+  by_time = job.stops.sorted_by(stop => timing(@leg_at(stop)))
+  for stops in by_time.chunks_by(stop => timing(@leg_at(stop))) {
+    stretch = Stretch { stops, products: @products_at(stops) }
+    measured = passage.measure(@leg_at(stops[0]), log)
+    days = stretch.products.map(index => {
+      product = @products.value_at(index)
+      product.qualities.map(quality => {
+        covered = measured.covered
+        aging.storage_days(
+          covered.temperatures, covered.minutes, quality.fit.energy, product.storage,
+        )
+      })
     })
 
-    assessment.assess(lot.name, find(products, lot.product), lot.age_days, passages, policy)
-  })
+    for stop in stops {
+      crossings.push(Crossing {
+        stop,
+        passage: Passage { ..measured.passage, leg: @leg_at(stop) },
+        logged_days: @lots_at(stop).flat_map(lot => {
+          days[stretch.products.partition_point(index => index < lot.product)]
+        }),
+      })
+    }
+  }
+
+  crossings.sort_by(crossing => crossing.stop)
+  crossings
 }
 
-fn find(products: Catalog, name: Str) -> read Product {
-  products.get(name) else panic("the manifest names only known products")
+// All of a leg that decides what a log says of it.
+fn timing(leg: Leg) -> (u32, u32, u32) {
+  logger = leg.logger else panic("a job has only legs that were logged")
+  (leg.period.start, leg.period.end, logger.interval)
+}
+
+fn Shipment.leg_at(self, stop: Stop) -> Leg {
+  @manifest.consignments[stop.consignment].journey.legs[stop.leg]
+}
+
+fn Shipment.lots_at(self, stop: Stop) -> [Lot] {
+  @manifest.lots_of(@manifest.consignments[stop.consignment])
+}
+
+// In order, and each once.
+fn Shipment.products_at(self, stops: [Stop]) -> List<u32> {
+  var products = stops.flat_map(stop => @lots_at(stop).map(lot => lot.product))
+  products.sort()
+  products.dedup()
+  products
+}
+
+// Keeps what `measure` returned for the job.
+pub fn Shipment.record(edit self, job: Job, take crossings: List<Crossing>) {
+  @crossings[job.logger] = crossings
+}
+
+// A consignment's journey as it was measured, with a passage and a row of `logged_days` for each
+// leg. The row is empty for a leg with no logger.
+pub type Voyage {
+  consignment: read Consignment,
+  pub readonly passages: List<Passage>,
+  logged_days: List<[F64]>,
+}
+
+// Every job has to have been recorded.
+pub fn Shipment.voyage(self, consignment: Int) -> Voyage {
+  var passages = List<Passage>(), logged_days = List<[F64]>()
+  for index, leg in @manifest.consignments[consignment].journey.legs {
+    if leg.logger is some(logger) {
+      stop = Stop { consignment: u32(consignment), leg: u32(index) }
+      crossings = @crossings[logger.name]
+      crossing = crossings[crossings.partition_point(each => each.stop < stop)]
+      passages.push(crossing.passage)
+      logged_days.push(crossing.logged_days)
+    } else {
+      passages.push(passage.unlogged(leg))
+      logged_days.push([])
+    }
+  }
+
+  Voyage { consignment: @manifest.consignments[consignment], passages, logged_days }
+}
+
+// `days_used` has a row for each quality, with what each leg cost it.
+pub data AssessedLot {
+  name: Str,
+  product: read Product,
+  age_days: F64,
+  days_used: [F64],
+  assessment: Assessment,
+}
+
+pub fn Shipment.assess_each(self, voyage: Voyage, policy: Policy, handle: fn(AssessedLot)) {
+  var days_used = List<F64>(), column = 0
+  for index, lot in @manifest.lots_of(voyage.consignment) {
+    product = @products.value_at(lot.product)
+    days_used.clear()
+    for quality in product.qualities {
+      for leg, each in voyage.passages {
+        var days = if each.leg.logger is none { 0.0 } else { voyage.logged_days[leg][column] }
+        if each.gap_temperature() is some(worst) {
+          days += aging.gap_days(each.gap_minutes, worst, quality.fit.energy, product.storage)
+        }
+
+        days_used.push(days)
+      }
+
+      column += 1
+    }
+
+    handle(AssessedLot {
+      name: @manifest.lot_name(voyage.consignment.first_lot + index),
+      product,
+      age_days: lot.age_days,
+      days_used,
+      assessment: assessment.assess(product, lot.age_days, voyage.passages, days_used, policy),
+    })
+  }
 }

@@ -71,12 +71,21 @@ fn parse_log(log: [Reading]) -> Readings {
 }
 
 fn assess_shipment(plain_lots: [PlainLot], logs: [List<Reading>]) -> List<Assessment> {
-  lots = manifest.parse(manifest_text(plain_lots), products)
-  measured = jobs(lots).map(job => {
-    job.measure(products, parse_log(if job.logger?.to_int() is some(n) { logs[n] } else { [] }))
-  })
+  var shipment = Shipment(products, manifest.parse(manifest_text(plain_lots), products))
+  for job in shipment.jobs() {
+    logger = shipment.manifest.names.loggers.key_at(job.logger).to_int() else panic("it's a number")
+    shipment.record(job, shipment.measure(job, parse_log(logs[logger])))
+  }
 
-  assess_all(lots, products, measured, Policy { min_days_left: 0.0, max_percent_used: 100.0 })
+  policy = Policy { min_days_left: 0.0, max_percent_used: 100.0 }
+  var assessments = List<Assessment>()
+  for consignment in 0..shipment.manifest.consignments.size {
+    shipment.assess_each(shipment.voyage(consignment), policy, lot => {
+      assessments.push(lot.assessment)
+    })
+  }
+
+  assessments
 }
 
 fn PlainLeg.log(self, logs: [List<Reading>]) -> List<Reading> {
@@ -91,12 +100,19 @@ fn PlainLeg.each_minute(self, logs: [List<Reading>]) -> List<Int> {
 test "a shipment's lots get the plain version's lives and holds" (seed: u64) {
   var rng = random.new(seed)
   logs = List.filled_by(2, _ => random_log(edit rng))
-  lots = List.filled_by(5, _ => random_lot(edit rng))
+  var lots = List.filled_by(5, _ => random_lot(edit rng))
+
+  // Some get a neighbor on the same journey, with which they share a consignment.
+  for _ in 0..rng.below(4) {
+    index = rng.below(lots.size)
+    lots.insert(index, PlainLot { ..random_lot(edit rng), legs: lots[index].legs })
+  }
+
   assessments = assess_shipment(lots, logs)
   expect assessments.size == lots.size
 
   for index, lot in lots {
-    (found, product) = (assessments[index], find(products, lot.product))
+    (found, product) = (assessments[index], products.get(lot.product) else panic("it's known"))
     by_leg = lot.legs.map(leg => leg.each_minute(logs))
     for position, quality in product.qualities {
       costs = by_leg.map(minutes => {
@@ -109,7 +125,7 @@ test "a shipment's lots get the plain version's lives and holds" (seed: u64) {
         costs.sum(),
       )
       expect costs.all(cost => cost <= costs[life.costliest_leg] * 1.0001)
-      expect found.shortest_life().left <= life.left
+      expect found.lives[found.limiting_quality()].left <= life.left
     }
 
     seen = lot.legs.flat_map(leg => {
