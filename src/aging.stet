@@ -3,28 +3,35 @@
 // Arrhenius's law makes the rate at t degrees, as a multiple of the rate at 0, equal to
 // 2^(steepness * t / (t + 273.15)). In that form nothing cancels, and the power stays between -111
 // and 68 for every Temperature and Energy, so F32 lanes have both the precision and the range.
+import cpu/simd512
 import ./kinetics { Energy, acceleration, gas_constant, zero_celsius }
 import ./units { Temperature, celsius, minutes_per_day }
 
-const lanes = 16
+pub const lanes = 16
 
 // An F32 sum loses a little with each term, so each block's sums are moved to an F64.
-const block_size = 32 * lanes
+pub const block_size = 32 * lanes
 
 const ln_2 = F64(2.0).ln()
 
+// How one quality's rate depends on heat. `at_zero` is the days of storage in a day at 0 degrees.
+pub data Pace { steepness: F32, at_zero: F64 }
+
+pub fn Pace.of(energy: Energy, storage: Temperature) -> Pace {
+  Pace {
+    steepness: F32(energy / (gas_constant * zero_celsius * ln_2)),
+    at_zero: acceleration(energy, celsius(storage), 0.0),
+  }
+}
+
+// Turns minutes at 0 degrees into days of storage.
+pub fn Pace.days(self, minutes: F64) -> F64 { minutes / F64(minutes_per_day) * @at_zero }
+
 // Returns the days of storage that would do as much as `minutes[i]` at each `temperatures[i]`.
-pub fn storage_days(
-  temperatures: [Temperature],
-  minutes: [u32],
-  energy: Energy,
-  storage: Temperature,
-) -> F64 {
+pub fn storage_days(temperatures: [Temperature], minutes: [u32], pace: Pace) -> F64 {
   require temperatures.size == minutes.size
 
-  steepness = F32(energy / (gas_constant * zero_celsius * ln_2))
-  days_at_zero = minutes_at_zero(temperatures, minutes, steepness) / F64(minutes_per_day)
-  days_at_zero * acceleration(energy, celsius(storage), 0.0)
+  pace.days(minutes_at_zero(temperatures, minutes, pace.steepness))
 }
 
 // Returns the days of storage that would do as much as `minutes` at one temperature.
@@ -35,6 +42,7 @@ pub fn gap_days(minutes: Int, worst: Temperature, energy: Energy, storage: Tempe
 simd fn minutes_at_zero(temperatures: [Temperature], minutes: [u32], steepness: F32) -> F64 {
   require temperatures.size == minutes.size
 
+  simd512.enable()
   var totals = [0.0; lanes], at: Size = 0
   while at + lanes <= minutes.size {
     block_end = min(at + block_size, minutes.size)
@@ -59,8 +67,12 @@ simd fn minutes_at_zero(temperatures: [Temperature], minutes: [u32], steepness: 
   total
 }
 
+pub inline fn warmth(temperature: Temperature) -> F32 {
+  F32(temperature) / F32(temperature + 273_150)
+}
+
 inline fn relative_rate(temperature: Temperature, steepness: F32) -> F32 {
-  power_of_two(steepness * (F32(temperature) / F32(temperature + 273_150)))
+  power_of_two(steepness * warmth(temperature))
 }
 
 // Adding this rounds an F32 to a whole number, and leaves that number plus the exponent's bias in
@@ -73,7 +85,7 @@ const series: [F32; 7] = [
 ]
 
 // Right to 3 parts in 10 million, for a power from -126 to 127.
-inline fn power_of_two(power: F32) -> F32 {
+pub inline fn power_of_two(power: F32) -> F32 {
   rounded = power + rounder
   fraction = power - (rounded - rounder)
   var value = series[0]

@@ -12,11 +12,12 @@ fn matches_plain(
     expected += F64(minutes[i]) * plain.days_for_minute(temperature, storage, energy)
   }
 
-  plain.is_within_tolerance(storage_days(temperatures, minutes, energy, storage), expected)
+  plain.is_within_tolerance(storage_days(temperatures, minutes, Pace.of(energy, storage)), expected)
 }
 
 test "a day at the storage temperature is a day" (energy: Energy, storage: Temperature) {
-  days = storage_days(List.filled(144, storage), List<u32>.filled(144, 10), energy, storage)
+  days =
+    storage_days(List.filled(144, storage), List<u32>.filled(144, 10), Pace.of(energy, storage))
   expect plain.is_within_tolerance(days, 1.0)
 }
 

@@ -36,8 +36,11 @@ fn assess_trips(product: Product, age_days: F64, trips: [Trip]) -> Assessment {
   days_used = product.qualities.flat_map(quality => {
     measured.map(each => {
       (covered, energy) = (each.covered, quality.fit.energy)
-      aging.storage_days(covered.temperatures, covered.minutes, energy, product.storage)
-        + aging.gap_days(covered.gap_minutes, each.passage.leg.worst, energy, product.storage)
+      aging.storage_days(
+        covered.temperatures,
+        covered.minutes,
+        aging.Pace.of(energy, product.storage),
+      ) + aging.gap_days(covered.gap_minutes, each.passage.leg.worst, energy, product.storage)
     })
   })
 

@@ -1,10 +1,11 @@
 // Groups the work by logger, so that each log is read once and can then be dropped. What's kept of
 // a log is a few numbers for each leg and quality, and a lot is assessed only when it's reported.
-import ./aging
+import ./aging { Pace }
 import ./assessment { Assessment, Policy }
 import ./catalog { Catalog, Product }
 import ./manifest { Consignment, Leg, Lot, Manifest }
 import ./passage { Passage }
+import ./rate_table
 import ./readings { Readings }
 
 // One leg of one consignment, by their indexes.
@@ -21,11 +22,16 @@ pub type Crossing { stop: Stop, passage: Passage, logged_days: List<F64> }
 pub type Shipment {
   pub readonly products: Catalog,
   pub readonly manifest: Manifest,
+  paces: List<List<Pace>>,          // for each product, of its qualities
   crossings: List<List<Crossing>>,  // for each logger, in order of their stops
 }
 
 pub fn Shipment.new(take products: Catalog, take lots: Manifest) -> Shipment {
-  Shipment { products, crossings: List.filled(lots.names.loggers.size, []), manifest: lots }
+  paces = products.map((_, product) => {
+    product.qualities.map(quality => Pace.of(quality.fit.energy, product.storage))
+  })
+
+  Shipment { products, paces, crossings: List.filled(lots.names.loggers.size, []), manifest: lots }
 }
 
 // The jobs are in the order that the lots need them, which decides whose error is reported.
@@ -45,36 +51,52 @@ pub fn Shipment.jobs(self) -> List<Job> {
 // Stops at which the log is read in the same way, and the products that went through them.
 data Stretch { stops: [Stop], products: List<u32> }
 
+// Stretches can overlap, and each holds a list as long as its readings while it's measured.
+const max_stretches_at_once = 8
+
 pub fn Shipment.measure(self, job: Job, log: Readings) -> List<Crossing> {
+  by_time = job.stops.sorted_by(stop => timing(@leg_at(stop)))
+  stretches = by_time
+    .chunks_by(stop => timing(@leg_at(stop)))
+    .map(stops => Stretch { stops, products: @products_at(stops) })
+
   var crossings = List<Crossing>()
   crossings.reserve_exact(job.stops.size)
-  by_time = job.stops.sorted_by(stop => timing(@leg_at(stop)))
-  for stops in by_time.chunks_by(stop => timing(@leg_at(stop))) {
-    stretch = Stretch { stops, products: @products_at(stops) }
-    measured = passage.measure(@leg_at(stops[0]), log)
-    days = stretch.products.map(index => {
-      product = @products.value_at(index)
-      product.qualities.map(quality => {
-        covered = measured.covered
-        aging.storage_days(
-          covered.temperatures, covered.minutes, quality.fit.energy, product.storage,
-        )
-      })
-    })
-
-    for stop in stops {
-      crossings.push(Crossing {
-        stop,
-        passage: Passage { ..measured.passage, leg: @leg_at(stop) },
-        logged_days: @lots_at(stop).flat_map(lot => {
-          days[stretch.products.partition_point(index => index < lot.product)]
-        }),
-      })
+  for alike in stretches.chunks_by(stretch => stretch.products[..]) {
+    for some_alike in alike.chunks(max_stretches_at_once) {
+      @measure_alike(some_alike, log, edit crossings)
     }
   }
 
   crossings.sort_by(crossing => crossing.stop)
   crossings
+}
+
+// The stretches have the same products, and so can share a table of rates.
+fn Shipment.measure_alike(self, stretches: [Stretch], log: Readings, edit found: List<Crossing>) {
+  products = stretches[0].products
+  var paces = List<Pace>(), columns: List<Size> = [0]
+  for product in products {
+    paces.extend(@paces[product])
+    columns.push(paces.size)
+  }
+
+  measured = stretches.map(stretch => passage.measure(@leg_at(stretch.stops[0]), log))
+  days = rate_table.storage_days(measured, paces)
+  for index, stretch in stretches {
+    row = days.chunk(index, paces.size)
+    for stop in stretch.stops {
+      var logged_days = List<F64>()
+      logged_days.reserve_exact(@lots_at(stop).sum(lot => @paces[lot.product].size))
+      for lot in @lots_at(stop) {
+        position = products.partition_point(product => product < lot.product)
+        logged_days.extend(row[columns[position]..columns[position + 1]])
+      }
+
+      its_passage = Passage { ..measured[index].passage, leg: @leg_at(stop) }
+      found.push(Crossing { stop, passage: its_passage, logged_days })
+    }
+  }
 }
 
 // All of a leg that decides what a log says of it.
