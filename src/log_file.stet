@@ -4,6 +4,7 @@ import ./input { BadInput }
 import ./quick_lines { Pattern }
 import ./readings { Readings }
 import ./units { Minute, Temperature }
+import ./vector_lines { Layout }
 
 const header_form = "the first line must be time,temp_c"
 
@@ -43,11 +44,17 @@ fn Parser.add_lines(edit self, lines: [u8]) {
     rest = lines[at..]
     size = rest.find_or_end('\n')
     at += size + 1
-    if @add_line(rest[..size]) is some(minute) and Pattern.of(rest, minute) is some(pattern) {
-      count = @minutes.size
-      at += pattern.read_lines(lines[at..], edit @minutes, edit @temperatures)
-      @lines_read += @minutes.size - count
+    minute = @add_line(rest[..size]) else continue
+    count = @minutes.size
+    if Layout.of(rest[..size], minute) is some(layout) {
+      at += layout.read_lines(rest, size + 1, edit @minutes, edit @temperatures)
     }
+
+    if @minutes.size == count and Pattern.of(rest, minute) is some(pattern) {
+      at += pattern.read_lines(lines[at..], edit @minutes, edit @temperatures)
+    }
+
+    @lines_read += @minutes.size - count
   }
 }
 

@@ -1,4 +1,5 @@
 // One logger's readings, in columns so that vector loops can run over them.
+import cpu/simd512
 import ./units { Minute, Temperature }
 
 // In order of time. Of several readings in one minute, the hottest comes last.
@@ -13,6 +14,13 @@ pub type Readings {
 pub fn Readings.new(take minutes: List<Minute>, take temperatures: List<Temperature>) -> Readings {
   require minutes.size == temperatures.size
 
+  // Nearly every log is in order, or newest first, and has one reading a minute at most.
+  if minutes.size > 1 and minutes[0] > minutes[minutes.size - 1] and is_falling(minutes) {
+    minutes.reverse()
+    temperatures.reverse()
+  }
+
+  if is_rising(minutes) { return Readings { minutes, temperatures } }
   if not minutes.is_sorted() {
     var order = List.filled_by(minutes.size, i => i)
     order.sort_by_int(i => Int(minutes[i]))
@@ -27,6 +35,22 @@ pub fn Readings.new(take minutes: List<Minute>, take temperatures: List<Temperat
   }
 
   Readings { minutes, temperatures }
+}
+
+simd fn is_rising(minutes: [Minute]) -> Bool {
+  tested claim if result { minutes.is_sorted() }
+
+  simd512.enable()
+  var misses: u32 = 0
+  for i in 1..minutes.size { misses |= u32(minutes[i - 1] >= minutes[i]) }
+  misses == 0
+}
+
+simd fn is_falling(minutes: [Minute]) -> Bool {
+  simd512.enable()
+  var misses: u32 = 0
+  for i in 1..minutes.size { misses |= u32(minutes[i - 1] <= minutes[i]) }
+  misses == 0
 }
 
 type FewMinutes = u32 where it < 4
