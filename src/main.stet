@@ -78,12 +78,13 @@ fn print_report(shipment: Shipment, options: ReportOptions) -> u8 {
   ReportOptions { csv, min_days_left, max_percent_used } = options
   policy = Policy { min_days_left, max_percent_used }
   format = if csv { Format.csv } else { :text }
+  writer = report.Writer(shipment, format, policy)
   Stdout.write(report.opening(format))
   summary = cores.fold(
     report.batches(shipment),
     :in_order,
     Summary(),
-    batch => report.part_of(shipment, batch, format, policy),
+    batch => writer.part_of(batch),
     (edit so_far, take done) => {
       Stdout.write(done.output)
       so_far.append(done.summary)

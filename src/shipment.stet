@@ -157,6 +157,7 @@ pub fn Shipment.voyage(self, consignment: Int) -> Voyage {
 pub data AssessedLot {
   name: Str,
   product: read Product,
+  product_index: u32,
   age_days: F64,
   days_used: [F64],
   assessment: Assessment,
@@ -183,6 +184,7 @@ pub fn Shipment.assess_each(self, voyage: Voyage, policy: Policy, handle: fn(Ass
     handle(AssessedLot {
       name: @manifest.lot_name(voyage.consignment.first_lot + index),
       product,
+      product_index: lot.product,
       age_days: lot.age_days,
       days_used,
       assessment: assessment.assess(product, lot.age_days, voyage.passages, days_used, policy),

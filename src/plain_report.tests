@@ -1,0 +1,105 @@
+// The plain version of the report's layout, which leaves all the work to the libraries.
+import csv
+import unicode
+import ./assessment { Concern, Life }
+import ./passage { Passage }
+import ./shipment { AssessedLot }
+import ./units { celsius }
+
+fn whole_days(days: F64) -> Text { days.floor().to_fixed(0) }
+
+pub data Legs { passages: [Passage], names: read Set<Text> }
+
+fn Legs.name(self, index: Int) -> Str { @names.key_at(@passages[index].leg.name) }
+
+// Legs are numbered, since a journey may have two with one name.
+fn Legs.label(self, index: Int) -> Text { "leg {index + 1} ({@name(index)})" }
+
+pub fn lot_section(lot: AssessedLot, legs: Legs) -> Text {
+  limiting = lot.assessment.limiting_quality()
+  (life, quality) = (lot.assessment.lives[limiting], lot.product.qualities[limiting])
+  var text = "{lot.name} ({lot.product.name}): {lot.assessment.verdict().name.upper_ascii()}\n"
+  for reason in reasons(lot, legs) { text.add("  ! {reason}\n") }
+  text.add("  Days left: {whole_days(life.left)}, limited by {quality.name}, ")
+  text.add("which lost most on {legs.label(life.costliest_leg)}\n\n")
+  for line in days_table(lot, legs).lines() { text.add("  {line}\n") }
+  text + "\n"
+}
+
+// One sentence for each concern, with the gravest first.
+fn reasons(lot: AssessedLot, legs: Legs) -> List<Text> {
+  Concern.all.filter_map(concern => {
+    subjects = lot.assessment.findings.filter(each => each.concern == concern).map(each => {
+      if concern.of_leg {
+        legs.label(each.subject)
+      } else {
+        lot.product.qualities[each.subject].name
+      }
+    })
+
+    if subjects.is_empty() { none } else { "{concern.message} {subjects.join(", ")}" }
+  })
+}
+
+// A row for each leg, and a column of days for each quality.
+fn days_table(lot: AssessedLot, legs: Legs) -> Text {
+  headings: List<Text> = ["leg", "minutes", "in gaps", "logged °C"]
+  var rows: List<List<Text>> = [headings + lot.product.qualities.map(quality => quality.name)]
+  for index, passage in legs.passages {
+    cells: List<Text> = [
+      "{index + 1} {legs.name(index)}",
+      "{passage.leg.period.minutes()}",
+      if passage.gap_temperature() is some(worst) {
+        "{passage.gap_minutes} at {celsius(worst)}"
+      } else {
+        "0"
+      },
+      if passage.logged is some(logged) {
+        "{celsius(logged.coldest)} to {celsius(logged.hottest)}"
+      } else {
+        "none"
+      },
+    ]
+
+    by_quality = lot.days_used.chunks(legs.passages.size)
+    rows.push(cells + by_quality.map(by_leg => by_leg[index].to_fixed(1)))
+  }
+
+  rows.push(total_row("days used in transit", lot, life => life.used))
+  rows.push(total_row("days used before", lot, _ => lot.age_days))
+  rows.push(total_row("shelf life", lot, life => life.total))
+  rows.push(total_row("days left", lot, life => life.left))
+  alignments = List.filled_by(rows[0].size, i => if i == 0 { unicode.Align.left } else { :right })
+  unicode.format_table(rows, alignments)
+}
+
+fn total_row(title: Str, lot: AssessedLot, days: fn(Life) -> F64) -> List<Text> {
+  cells: List<Text> = [title, "", "", ""]
+  cells + lot.assessment.lives.map(life => days(life).to_fixed(1))
+}
+
+// A row for each quality.
+pub fn lot_rows(lot: AssessedLot, legs: Legs) -> Text {
+  var sheet = csv.Writer.for_people(',', line_ending: :lf)
+  minutes = legs.passages.sum(passage => passage.leg.period.minutes())
+  gap_minutes = legs.passages.sum(passage => passage.gap_minutes)
+  why = reasons(lot, legs).join("; ")
+  for index, life in lot.assessment.lives {
+    sheet.write_row([
+      lot.name,
+      lot.product.name,
+      lot.assessment.verdict().name,
+      lot.product.qualities[index].name,
+      life.total.to_fixed(3),
+      lot.age_days.to_fixed(3),
+      life.used.to_fixed(3),
+      life.left.to_fixed(3),
+      legs.label(life.costliest_leg),
+      "{minutes}",
+      "{gap_minutes}",
+      why,
+    ])
+  }
+
+  sheet.take_text()
+}

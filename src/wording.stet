@@ -1,0 +1,45 @@
+// The phrases that both forms of the report use.
+import ./assessment { Concern }
+import ./manifest { Names }
+import ./passage { Passage }
+import ./shipment { AssessedLot }
+
+// Life is rounded down, so that a report never promises more than there is.
+pub fn add_whole_days(edit out: List<u8>, days: F64) {
+  if days.floor().to_int() is some(whole) and whole.abs() < 1 << 53 {
+    out.extend_number(whole, 10)
+  } else {
+    out.extend(days.floor().to_fixed(0))
+  }
+}
+
+// Legs are numbered, since a journey may have two with one name.
+pub fn leg_labels(passages: [Passage], names: Names) -> List<Text> {
+  List.filled_by(passages.size, i => "leg {i + 1} ({names.legs.key_at(passages[i].leg.name)})")
+}
+
+// Adds one sentence for each of the lot's concerns, with the gravest first.
+pub fn add_reasons(edit out: List<u8>, lot: AssessedLot, leg_labels: [Text], between: Str) {
+  var raised = 0
+  for finding in lot.assessment.findings { raised |= 1 << Int(finding.concern) }
+  while raised != 0 {
+    concern = Concern.all[raised.trailing_zeros()]
+    out.extend(concern.message)
+    var separator: Str = " "
+    for finding in lot.assessment.findings {
+      if finding.concern != concern { continue }
+      out.extend(separator)
+      out.extend(
+        if concern.of_leg {
+          leg_labels[finding.subject]
+        } else {
+          lot.product.qualities[finding.subject].name
+        }
+      )
+      separator = ", "
+    }
+
+    raised &= raised - 1
+    if raised != 0 { out.extend(between) }
+  }
+}
