@@ -37,11 +37,8 @@ pub fn parse(products: Str, limits: Str, oven: Str) -> Catalog {
   add_limits(edit drafts, limits)
   add_samples(edit drafts, oven)
 
-  named = drafts.map((name, draft) => (name, draft))
-  Map.of(
-    parallel.map(named, ((name, draft)) => fit_product(name, draft)),
-    each => (each.name, each),
-  )
+  fitted = parallel.filled_by(drafts.size, i => fit_product(drafts.key_at(i), drafts.value_at(i)))
+  Map.of(fitted, product => (product.name, product))
 }
 
 fn parse_products(text: Str) -> Map<Text, Draft> {
@@ -50,7 +47,7 @@ fn parse_products(text: Str) -> Map<Text, Draft> {
     name = row.name("product")
     if drafts.has(name) { fail row.error("{name} is listed twice") }
     draft = Draft {
-      line: row.line(),
+      line: row.line,
       storage: row.temperature("storage_c"),
       freezes_at: row.temperature("freeze_c"),
       melts_at: row.temperature("melt_c"),
@@ -76,14 +73,50 @@ fn add_limits(edit drafts: Map<Text, Draft>, text: Str) {
   })
 }
 
+const oven_columns: [Str; 5] = ["product", "quality", "oven_c", "day", "percent_left"]
+const oven_piece_size = 64 * 1024
+
+// Results for one quality that stand together in the file, with its position and its product's.
+data Series { product: Size, quality: Size, samples: List<Sample> = [] }
+
 fn add_samples(edit drafts: Map<Text, Draft>, text: Str) {
-  each_row(oven_file, text, ["product", "quality", "oven_c", "day", "percent_left"], row => {
-    (product, quality) = (row.name("product"), row.name("quality"))
-    edit draft = drafts.get(product) else fail row.error("{product} isn't in {products_file}")
-    edit study = draft.studies.get(quality)
-      else fail row.error("{quality} of {product} isn't in {limits_file}")
-    study.samples.push(parse_sample(row))
-  })
+  pieces = input.read_in_pieces<Series>(
+    oven_file,
+    text,
+    oven_columns,
+    oven_piece_size,
+    (edit found, row) => {
+      if not (found.last()?.is_continued_by(row, drafts) else false) {
+        found.push(Series.of(row, drafts))
+      }
+
+      found[found.size - 1].samples.push(parse_sample(row))
+    },
+  )
+
+  for piece in take pieces {
+    for series in take piece {
+      edit samples = drafts.value_at(series.product).studies.value_at(series.quality).samples
+      if samples.is_empty() {
+        samples = take series.samples
+      } else {
+        samples.extend(series.samples)
+      }
+    }
+  }
+}
+
+fn Series.of(row: Row, drafts: Map<Text, Draft>) -> Series {
+  (name, quality_name) = (row.name("product"), row.name("quality"))
+  product = drafts.position(name) else fail row.error("{name} isn't in {products_file}")
+  quality = drafts.value_at(product).studies.position(quality_name)
+    else fail row.error("{quality_name} of {name} isn't in {limits_file}")
+  Series { product, quality }
+}
+
+fn Series.is_continued_by(self, row: Row, drafts: Map<Text, Draft>) -> Bool {
+  row.cell("product") == drafts.key_at(@product)
+    and row.cell("quality") == drafts.value_at(@product).studies.key_at(@quality)
 }
 
 fn parse_sample(row: Row) -> Sample {

@@ -1,5 +1,6 @@
 // Reads the rows of the exporter's CSV files, and says where a mistake is.
 import csv
+import parallel
 import ./units { Minute, Temperature }
 
 pub data BadInput { file: Text, line: Int?, message: Text }
@@ -10,49 +11,70 @@ pub BadInput is Shown {
   }
 }
 
-pub type Row { file: Str, reader: read csv.Reader }
+// `names` are the columns' names, in the order of `cells`.
+pub data Row { file: Str, line: Int, names: [Text], cells: [Str] }
 
 // Columns are found by name, whatever their case and order, and any others are ignored.
+fn open(file: Str, text: Str, columns: [Str]) -> csv.Reader {
+  from text
+
+  var reader = csv.named_reader(text, ',')
+  reader.rename_columns(name => name.trim().lower_ascii())
+  for column in columns {
+    if not reader.names.any(name => name == column) {
+      fail BadInput { file, line: 1, message: "there's no column called {column}" }
+    }
+  }
+
+  reader
+}
+
 pub fn each_row(file: Str, text: Str, columns: [Str], handle: fn(Row) fails BadInput) {
   {
-    var reader = csv.named_reader(text, ',')
-    reader.rename_columns(name => name.trim().lower_ascii())
-    for column in columns {
-      if not reader.names.any(name => name == column) {
-        fail BadInput { file, line: 1, message: "there's no column called {column}" }
-      }
-    }
-
+    var reader = open(file, text, columns)
     while reader.next() {
-      // A spreadsheet saves a blank row as commas.
-      if reader.row.any(cell => not cell.is_blank()) { handle(Row { file, reader }) }
+      cells = reader.row.map(cell => cell[..])
+      if not is_blank(cells) {
+        handle(Row { file, line: reader.line, names: reader.names, cells })
+      }
     }
   } catch csv.ParseError(e) {
     fail BadInput { file, line: e.line, message: "{e.kind.message()}" }
   }
 }
 
-pub fn Row.line(self) -> Int { @reader.line }
+// A spreadsheet saves a blank row as commas.
+pub fn is_blank(cells: [Str]) -> Bool { cells.all(cell => cell.is_blank()) }
 
-pub fn Row.error(self, message: Str) -> BadInput {
-  BadInput { file: @file, line: @line(), message }
+pub fn Row.error(self, message: Str) -> BadInput { BadInput { file: @file, line: @line, message } }
+
+pub inline fn Row.cell(self, column: Str) -> Str {
+  from self
+
+  @cells[@names.find_where(name => name == column) else panic("the columns were checked")].trim()
 }
 
-pub fn Row.cell(self, column: Str) -> Text {
-  (@reader.get(column) else panic("each_row wasn't told of this column")).trim()
-}
+const printable_ascii = ascii_set_where(byte => byte is ' '..='~')
 
 // A name is printed in reports, so it can't hold what would garble a terminal.
-pub fn Row.name(self, column: Str) -> Text {
+pub inline fn Row.name(self, column: Str) -> Str {
+  from self
+
   name = @cell(column)
   if name.is_empty() { fail @error("{column} is empty") }
-  for character in name.chars {
-    if character < ' ' or character.is_unsafe_to_print() {
-      fail @error("{column} has a control character")
-    }
+  if not name.bytes.all(byte => printable_ascii.has(byte)) and has_control_character(name) {
+    fail @error("{column} has a control character")
   }
 
   name
+}
+
+fn has_control_character(name: Str) -> Bool {
+  for character in name.chars {
+    if character < ' ' or character.is_unsafe_to_print() { return true }
+  }
+
+  false
 }
 
 pub fn Row.temperature(self, column: Str) -> Temperature {
@@ -70,6 +92,72 @@ pub fn Row.number(self, column: Str, range: Str, is_in_range: fn(F64) -> Bool) -
   }
 
   fail @error("{column} must be a number {range}")
+}
+
+// Passes each row to `add`, as `each_row` would, but reads a large file in pieces on all cores.
+// Returns the list that was made of each piece.
+pub fn read_in_pieces<T: Owned>(
+  file: Str,
+  text: Str,
+  columns: [Str],
+  piece_size: Size,
+  add: pure fn(edit List<T>, Row) fails BadInput,
+) -> List<List<T>> {
+  require piece_size > 0
+
+  // Each piece is read as a file of its own. One that was cut inside quotes fails. So does one with
+  // a mistake, and either way the file is read again as a whole, for the right line numbers.
+  header = text.cut('\n').0
+  if text.size > piece_size and not header.has('"') and header.has(',') {
+    pieces = split_at_lines(text[min(header.size + 1, text.size)..], piece_size)
+    {
+      return parallel.map(pieces, piece => list_of(file, "{header}\n{piece}", columns, add))
+    } catch _ {}
+  }
+
+  [list_of(file, text, columns, add)]
+}
+
+fn list_of<T: Owned>(
+  file: Str,
+  text: Str,
+  columns: [Str],
+  add: fn(edit List<T>, Row) fails BadInput,
+) -> List<T> {
+  var found = List<T>()
+  each_row(file, text, columns, row => add(edit found, row))
+  found
+}
+
+// There's always a piece, even for an empty text.
+fn split_at_lines(text: Str, piece_size: Size) -> List<Str> {
+  var pieces = List<Str>(), rest = text
+  while rest.size > piece_size and rest.bytes[piece_size..].find('\n') is some(at) {
+    pieces.push(rest[..piece_size + at + 1])
+    rest = rest[piece_size + at + 1..]
+  }
+
+  pieces.push(rest)
+  pieces
+}
+
+test "a file's rows and its first mistake are the same, wherever it's cut into pieces" {
+  header = each("x,n\n", "\u{feff}X, N\r\n", "\nx,n\n", "\"x\ny\",n\n", "x,m\n")
+  middle = each("", ",\n\n", "\"a\n,3\nb\",4\n", "a,b\n", "\"a,5\n", "a\n", "\u{feff},\n")
+  text = "{header}a,1\n{middle}b,2\r\nc,3"
+  for piece_size in 1..text.size {
+    expect numbers_in(text, piece_size) == numbers_in(text, text.size)
+  }
+}
+
+fn numbers_in(text: Str, piece_size: Size) -> Text {
+  pieces = read_in_pieces<Int>("a.csv", text, ["n"], piece_size, (edit found, row) => {
+    found.push(row.temperature("n"))
+  }) catch e {
+    return "{e}"
+  }
+
+  "{pieces.flatten()}"
 }
 
 fn names_in(text: Str) -> Text {

@@ -111,7 +111,7 @@ pub fn parse(text: Str, products: Catalog) -> Manifest {
       fail row.error("{name} has another product or age_days on an earlier line")
     }
 
-    draft.legs.push(ListedLeg { leg: parse_leg(row, edit names), line: row.line() })
+    draft.legs.push(ListedLeg { leg: parse_leg(row, edit names), line: row.line })
   })
 
   if drafts.is_empty() {
