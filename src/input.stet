@@ -29,6 +29,11 @@ fn open(file: Str, text: Str, columns: [Str]) -> csv.Reader {
   reader
 }
 
+// Returns the names in a file's first line, unless it's mistaken or lacks one of `columns`.
+pub fn column_names(header: Str, columns: [Str]) -> List<Text>? {
+  open("", header, columns).names catch _ { none }
+}
+
 pub fn each_row(file: Str, text: Str, columns: [Str], handle: fn(Row) fails BadInput) {
   {
     var reader = open(file, text, columns)

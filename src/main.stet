@@ -7,7 +7,7 @@ import ./assessment { Policy }
 import ./catalog { Catalog }
 import ./input { BadInput }
 import ./log_file
-import ./manifest
+import ./manifest { Header, Joiner, Manifest, Piece, Unusual }
 import ./readings { Readings }
 import ./report { Format, Summary }
 import ./shipment { Shipment }
@@ -47,6 +47,41 @@ fn read_catalog(folder: Path) -> Catalog {
   )
 }
 
+const manifest_piece_size = 256 * 1024
+
+fn read_manifest(path: Path, products: Catalog) -> Manifest {
+  // The full parser meets whatever stopped the fast path, and reports it if it's a mistake.
+  read_in_pieces(path, products) catch _ { manifest.parse(io.read_text(path), products) }
+}
+
+fn read_in_pieces(path: Path, products: Catalog) -> Manifest {
+  // A pipe couldn't be read a second time.
+  if io.stat(path)?.kind != :file { fail Unusual {} }
+  file = io.open(path)
+  file.fail_if_changed(() => {
+    size = file.size()
+    header = Header.of(read_part(file, 0, min(size, manifest.overhang)))
+    count = (size - header.size).ceil_div(manifest_piece_size)
+    joiner = cores.fold(
+      List.filled_by(count, index => header.size + index * manifest_piece_size),
+      :in_order,
+      Joiner(),
+      start => {
+        own_end = min(start + manifest_piece_size, size)
+        end = min(own_end + manifest.overhang, size)
+        Piece.of(read_part(file, start - 1, end), own_end - start, end == size, header, products)
+      },
+      (edit so_far, take piece) => so_far.add(piece),
+    )
+
+    joiner.finish()
+  })
+}
+
+fn read_part(file: io.File, start: Int, end: Int) -> List<u8> {
+  file.read_exact(start, end - start) else fail Unusual {}
+}
+
 fn read_log(folder: Path, logger: Str) -> Readings {
   var parser = log_file.Parser(logger)
   io.open("{folder}/logs/{logger}.csv").read_with(chunk => parser.add(chunk))
@@ -55,7 +90,7 @@ fn read_log(folder: Path, logger: Str) -> Readings {
 
 fn read_shipment(folder: Path) -> Shipment {
   products = read_catalog(folder)
-  lots = manifest.parse(io.read_text("{folder}/{manifest.manifest_file}"), products)
+  lots = read_manifest("{folder}/{manifest.manifest_file}", products)
   var shipment = Shipment(products, lots)
   jobs = shipment.jobs()
   measured = cores.map(jobs, job => {

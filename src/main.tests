@@ -223,3 +223,34 @@ test "day-0 results of 100 are optional, and a later result may be above 100" wi
     }
   })
 }
+
+// A lot on each line, and enough of them for several pieces of the manifest and of the report.
+fn many_lots(count: Int) -> Text {
+  manifest_header
+    + List
+      .filled_by(count, lot => {
+        "{lot},cream,{if lot % 70 == 0 { 400 } else { 0 }},van,2027-03-01T00:00:00Z,2027-03-02T00:00:00Z,,,25,"
+          + "n".repeat(1500)
+      })
+      .join("\n")
+}
+
+test "a long manifest is reported in order, and its mistakes by their lines" with scenarios {
+  with_cream(() => {
+    text = many_lots(250).replace_first("worst_c", "worst_c,notes")
+    write_file("d/manifest.csv", text)
+    result = run_command("report d")
+    titles = result.stdout.lines().filter(line => line.contains("(cream)"))
+    expect titles.map(title => title.cut(' ').0.to_int()) == List.filled_by(250, lot => some(lot))
+    expect result.stdout.ends_with("Lots to hold: 0, 70, 140, 210\nLots to retest: none\n")
+    expect result.exit_code == 1
+
+    // A note on two lines is valid, but only the full parser reads it.
+    write_file("d/manifest.csv", text.replace_first(",{"n".repeat(1500)}", ",\"a\nb\""))
+    expect run_command("report d") == result
+
+    write_file("d/manifest.csv", text.replace("\n240,cream,0", "\n3,cream,1"))
+    expect run_command("report d")
+      == refusal("manifest.csv:242: 3 has another product or age_days on an earlier line")
+  })
+}

@@ -1,4 +1,7 @@
 // The lots that were shipped, and the legs of each one's journey.
+part quick_manifest
+
+import fnv
 import ./catalog { Catalog }
 import ./input { BadInput, Row, each_row }
 import ./units { Minute, Temperature, minute_text }
@@ -75,21 +78,31 @@ pub fn Manifest.lots_of(self, consignment: Consignment) -> [Lot] {
   @lots[consignment.first_lot..consignment.first_lot + consignment.lot_count]
 }
 
-// `legs` are in order of time.
-fn Manifest.add(edit self, name: Str, lot: Lot, legs: [Leg]) {
-  require legs.size > 0
-
-  if edit @consignments.last() is some(last)
-      and last.lot_count < max_consignment_lots
-      and last.journey.legs[..] == legs {
-    last.lot_count += 1
-  } else {
-    @consignments.push(Consignment { journey: Journey(legs), first_lot: @lots.size, lot_count: 1 })
-  }
-
+fn Manifest.add_lot(edit self, name: Str, lot: Lot) {
   @lots.push(lot)
   @lot_names.add(name)
   @lot_name_ends.push(@lot_names.size)
+}
+
+// Gives a journey to the first lot that has none. `legs` are in order of time.
+fn Manifest.add_journey(edit self, legs: [Leg]) {
+  require legs.size > 0
+
+  var first_lot: Size = 0
+  if @consignments.last() is some(last) {
+    first_lot = last.first_lot + last.lot_count
+    if last.journey.legs[..] == legs and @extend_consignment() { return }
+  }
+
+  @consignments.push(Consignment { journey: Journey(legs), first_lot, lot_count: 1 })
+}
+
+// Adds the next lot to the last consignment, unless that's full.
+fn Manifest.extend_consignment(edit self) -> Bool {
+  edit last = @consignments.last() else return false
+  if last.lot_count >= max_consignment_lots { return false }
+  last.lot_count += 1
+  true
 }
 
 // A lot, while its rows are still being read.
@@ -156,7 +169,8 @@ fn parse_logger(row: Row, edit names: Names) -> Logger? {
 
 fn Manifest.add_draft(edit self, name: Str, draft: Draft) {
   listed = draft.legs.sorted_by(each => each.leg.period.start)
-  @add(name, draft.lot, listed.map(each => each.leg)) catch e {
+  @add_lot(name, draft.lot)
+  @add_journey(listed.map(each => each.leg)) catch e {
     message = describe_break(listed[e.index - 1].leg, listed[e.index].leg, @names.legs)
     fail BadInput { file: manifest_file, line: listed[e.index].line, message: "{name}: {message}" }
   }

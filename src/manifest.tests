@@ -1,11 +1,14 @@
-fn parse_rows(rows: [Str]) -> Manifest {
-  products = catalog.parse(
-    "product,storage_c,freeze_c,melt_c\ncream,25,0,50",
-    "product,quality,min_percent\ncream,scent,80",
-    "product,quality,oven_c,day,percent_left\ncream,scent,35,60,95\ncream,scent,45,60,88",
-  )
+import random
 
-  parse("{columns.join(",")}\n{rows.join("\n")}", products)
+const known_products = catalog.parse(
+  "product,storage_c,freeze_c,melt_c\ncream,25,0,50\ngel,25,0,50",
+  "product,quality,min_percent\ncream,scent,80\ngel,scent,80",
+  "product,quality,oven_c,day,percent_left\n"
+    + "cream,scent,35,60,95\ncream,scent,45,60,88\ngel,scent,35,60,95\ngel,scent,45,60,88",
+)
+
+fn parse_rows(rows: [Str]) -> Manifest {
+  parse("{columns.join(",")}\n{rows.join("\n")}", known_products)
 }
 
 // Returns the error for a row that follows a valid one.
@@ -70,4 +73,79 @@ test "other mistakes in a manifest" {
   expect error_of("B,cream,7,dock,{times},t1,{each("", "0", "10081", "1.5")},45")
     == "interval_min must be a whole number from 1 to 10080"
   expect error_of("B,cream,7,dock,{times},t1,10,") == "worst_c {units.temperature_form}"
+}
+
+// Cuts the text as main cuts the file.
+fn parse_in_pieces(text: [u8], piece_size: Size) -> Manifest {
+  header = Header.of(text)
+  var joiner = Joiner()
+  for start in header.size..text.size by piece_size {
+    own_end = min(start + piece_size, text.size)
+    end = min(own_end + overhang, text.size)
+    bytes = text[start - 1..end]
+    joiner.add(Piece.of(bytes, own_end - start, end == text.size, header, known_products))
+  }
+
+  joiner.finish()
+}
+
+fn is_same(a: Manifest, b: Manifest) -> Bool {
+  a == b
+    and a.names.legs.keys() == b.names.legs.keys()
+    and a.names.loggers.keys() == b.names.loggers.keys()
+}
+
+// A valid manifest, with a column of notes, in which lots often have the legs of the one before.
+fn random_manifest(edit rng: random.Rng) -> Text {
+  var rows = List<List<Text>>(), legs = List<List<Text>>()
+  for lot in 0..1 + rng.below(8) {
+    if lot == 0 or rng.below(3) == 0 {
+      legs = List.filled_by(1 + rng.below(3), hour => {
+        (name, logger) = (["van", "quai é"][rng.below(2)], ["", "t1", "t2"][rng.below(3)])
+        leg: List<Text> = [name, at("0{hour}:00"), at("0{hour + 1}:00"), logger, "5", "40", "note"]
+        leg
+      })
+    }
+
+    head: List<Text> = ["L{lot}", ["cream", " gel"][rng.below(2)], "{rng.below(2)}"]
+    for leg in legs[..if rng.below(4) == 0 { 1 } else { legs.size }] { rows.push(head + leg) }
+  }
+
+  if rng.below(3) == 0 { rng.shuffle(edit rows) }
+  if rng.below(3) == 0 { rows.insert(rng.below(rows.size + 1), List.filled(10, "")) }
+  rows.insert(0, columns.map(column => "{column}") + ["notes"])
+  var order = List.filled_by(10, i => i)
+  if rng.below(3) == 0 { rng.shuffle(edit order) }
+  (quote, ending) = (["", "\""][rng.below(2)], ["\n", "\r\n", "\n\n"][rng.below(3)])
+  lines = rows.map(row => order.map(i => "{quote}{row[i]}{quote}").join(","))
+  lines.join(ending) + [ending, ""][rng.below(2)]
+}
+
+test "the fast path reads a valid manifest as the full parser does, wherever it's cut" (seed: u64) {
+  var rng = random.new(seed)
+  text = random_manifest(edit rng)
+  expected = parse(text, known_products)
+  for piece_size in [1, 1 + rng.below(300), text.size] {
+    expect is_same(parse_in_pieces(text, piece_size), expected)
+  }
+}
+
+test "the fast path accepts a changed manifest only if the full parser agrees" (seed: u64) {
+  var rng = random.new(seed)
+  text = random_manifest(edit rng)
+  for _ in 0..20 {
+    var changed = copy text.bytes
+    position = rng.below(changed.size)
+    added = ["", ",", "\"", "\"\"", "\r", "\n", " ", "0", "1", "\u{feff}", "\t"][rng.below(11)]
+    changed.replace_range(position, position + rng.below(2), copy added.bytes)
+    found = parse_in_pieces(changed, 1 + rng.below(2000)) catch _ { continue }
+    expect is_same(found, parse(changed.utf8() else panic("it wasn't text"), known_products))
+  }
+}
+
+test "a row that's longer than the overhang is left to the full parser" {
+  text =
+    "{columns.join(",")}\nA,cream,7,{"x".repeat(2 * overhang)},{at("01:00")},{at("02:00")},,,30\n"
+  expect parse_in_pieces(text, 10) fails Unusual {}
+  expect is_same(parse_in_pieces(text, text.size), parse(text, known_products))
 }
