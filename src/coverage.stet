@@ -2,6 +2,7 @@
 //
 // A reading stands for its own minute and those after it, until the next reading is taken or the
 // logger's interval is up. A minute that no reading stands for is part of a gap.
+import cpu/simd512
 import ./manifest { Interval, Period }
 import ./readings { Readings }
 import ./units { Minute, Temperature }
@@ -69,6 +70,7 @@ simd fn share_out(times: [Minute], period: Period, interval: Interval) -> List<u
         and (i + 1 == times.size or end <= times[i + 1]))
   }
 
+  simd512.enable()
   var minutes = List<u32>.filled(times.size, 0)
   last = times.last() else return minutes
   for i in 0..times.size - 1 {
@@ -92,6 +94,7 @@ inline fn minutes_stood_for(taken: Minute, next: Minute, start: Minute, interval
 simd fn total(minutes: [u32]) -> Int {
   claim result == minutes.sum()
 
+  simd512.enable()
   var sum = 0
   for count in minutes { sum += Int(count) }
   sum
@@ -103,6 +106,7 @@ pub simd fn extremes(temperatures: [Temperature]) -> Extremes? {
     every temperature in temperatures { found.coldest <= temperature <= found.hottest }
   }
 
+  simd512.enable()
   var coldest = try temperatures.first(), hottest = coldest
   for temperature in temperatures {
     coldest = min(coldest, temperature)

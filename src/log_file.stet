@@ -18,7 +18,17 @@ pub type Parser {
   temperatures: List<Temperature> = [],
 }
 
-pub fn Parser.new(logger: Str) -> Parser { Parser { file: name(logger) } }
+// The size of a line such as `2027-03-01T09:00:00Z,9.5`, which few logs' lines are shorter than.
+const short_line_size = 25
+
+// `file_size` only serves to set room aside, and a larger log makes more as it's read.
+pub fn Parser.new(logger: Str, file_size: Size = 0) -> Parser {
+  var parser = Parser { file: name(logger) }
+  room = min(file_size / short_line_size, 1 << 20)
+  parser.minutes.reserve(room)
+  parser.temperatures.reserve(room)
+  parser
+}
 
 // A chunk may end anywhere in a line.
 pub fn Parser.add(edit self, chunk: [u8]) {

@@ -83,8 +83,9 @@ fn read_part(file: io.File, start: Int, end: Int) -> List<u8> {
 }
 
 fn read_log(folder: Path, logger: Str) -> Readings {
-  var parser = log_file.Parser(logger)
-  io.open("{folder}/logs/{logger}.csv").read_with(chunk => parser.add(chunk))
+  file = io.open("{folder}/logs/{logger}.csv")
+  var parser = log_file.Parser(logger, file.size())
+  file.read_with(chunk => parser.add(chunk))
   parser.finish()
 }
 

@@ -11,17 +11,27 @@ import ./passage { Measured }
 import ./units { Temperature }
 
 const tenth = 100
-const table_size = 1024
+const max_rows = 1024
 
-// Tenths of a degree above the table's coldest temperature.
-type Step = u16 where it < table_size
+// It has a row for each tenth of a degree, and a lane in each row for each quality.
+const table_size = max_rows * lanes
+type Table = [F32; table_size]
 
-// A row for each step, and a lane for each quality.
-type Table = [[F32; lanes]; table_size]
+// Where two readings' rows begin, in 16 bits each. The sums are limited by their number of loads,
+// so they run faster with one load for both.
+type Pair = u32 where it <= ((table_size - lanes) << 16) + 0xffff
 
-// A leg's readings. They're summed in groups of 16, and `is_even` says of each group whether all
-// of its readings stand for the `usual` number of minutes.
-data Steps { steps: List<Step>, minutes: [u32], usual: u32, is_even: List<Bool> }
+// A leg's readings. They're summed in groups of 16, and a group `is_even` if all of its readings
+// stand for the `usual` number of minutes. `rest` has the rows of those after the last group.
+data Lookups { groups: List<Group>, rest: List<u32>, minutes: [u32], usual: u32 }
+
+data Group { pairs: [Pair; lanes / 2], is_even: Bool }
+
+inline fn Group.row(self, i: Int) -> Int {
+  require 0 <= i < lanes
+
+  if i < lanes / 2 { @pairs[i] & (table_size - lanes) } else { @pairs[i - lanes / 2] >> 16 }
+}
 
 // Returns a row for each leg, with the days of storage that its readings cost at each pace.
 pub fn storage_days(legs: [Measured], paces: [Pace]) -> List<F64> {
@@ -37,56 +47,69 @@ fn days_by_table(legs: [Measured], paces: [Pace]) -> List<F64>? {
   coldest = try extremes.map(each => each.coldest).min()
   rows = (try extremes.map(each => each.hottest).max() - coldest) / tenth + 1
   readings = legs.sum(leg => leg.covered.minutes.size)
-  if rows > table_size or (16 * rows + 3 * readings) >= min(paces.size, lanes) * readings {
+  if rows > max_rows or (16 * rows + 3 * readings) >= min(paces.size, lanes) * readings {
     return none
   }
 
-  var stepped = List<Steps>()
+  var lookups = List<Lookups>()
   for leg in legs {
-    stepped.push(try Steps.of(leg.covered.temperatures, leg.covered.minutes, coldest))
+    lookups.push(try Lookups.of(leg.covered.temperatures, leg.covered.minutes, coldest))
   }
 
-  sum_all(stepped, paces, coldest, rows)
+  sum_all(lookups, paces, coldest, rows)
 }
 
-// Returns none unless each temperature is a step above `coldest`.
-simd fn Steps.of(temperatures: [Temperature], minutes: [u32], coldest: Temperature) -> Steps? {
+// Returns the row of a temperature that's this far above the coldest, if it has one.
+inline fn likely_row(above: u32) -> u32 { ((above *% 5243) >> 19) % max_rows }
+
+// Returns none unless each temperature has a row.
+simd fn Lookups.of(temperatures: [Temperature], minutes: [u32], coldest: Temperature) -> Lookups? {
   require temperatures.size == minutes.size
 
   simd512.enable()
-  var steps = List<Step>(), misfits: u32 = 0
-  for temperature in temperatures {
-    above = u32.wrap(temperature - coldest)
-    step = ((above *% 5243) >> 19) % table_size  // This divides any whole step by 100.
-    misfits |= (step * tenth) ^ above
-    steps.push(Step(step))
-  }
-
-  if misfits != 0 { return none }
   usual = minutes.get(minutes.size / 2) else 0
-  var is_even = List.filled(minutes.size / lanes, false)
-  for group, edit flag in is_even {
-    counts = minutes[group * lanes..group * lanes + lanes]
-    flag = masks.bitmask_x16(k => counts[k] != usual) == 0
+  var groups = List<Group>(), misfits = [u32(0); lanes]
+  groups.reserve_exact(minutes.size / lanes)
+  for index in 0..minutes.size / lanes {
+    (degrees, counts) = (temperatures.chunk(index, lanes), minutes.chunk(index, lanes))
+    var rows = [u32(0); lanes], pairs: [Pair; lanes / 2] = [0; lanes / 2]
+    for k in 0..lanes {
+      above = u32.wrap(degrees[k] - coldest)
+      rows[k] = likely_row(above)
+      misfits[k] |= (rows[k] * tenth) ^ above
+    }
+
+    for k in 0..lanes / 2 { pairs[k] = (rows[k] + (rows[k + lanes / 2] << 16)) * lanes }
+    groups.push(Group { pairs, is_even: masks.bitmask_x16(k => counts[k] != usual) == 0 })
   }
 
-  Steps { steps, minutes, usual, is_even }
+  if misfits.any(misfit => misfit != 0) { return none }
+  var rest = List<u32>()
+  for temperature in temperatures[groups.size * lanes..] {
+    above = u32.wrap(temperature - coldest)
+    if likely_row(above) * tenth != above { return none }
+    rest.push(likely_row(above) * lanes)
+  }
+
+  Lookups { groups, rest, minutes, usual }
 }
 
-simd fn sum_all(legs: [Steps], paces: [Pace], coldest: Temperature, rows: Int) -> List<F64> {
-  require 0 <= rows <= table_size
+simd fn sum_all(legs: [Lookups], paces: [Pace], coldest: Temperature, rows: Int) -> List<F64> {
+  require 0 <= rows <= max_rows
 
   simd512.enable()
   var days = List.filled(legs.size * paces.size, 0.0)
-  var rates = [[F32(0); lanes]; table_size]
-  var warmths = [F32(0); table_size]
+  var rates = [F32(0); table_size]
+  var warmths = [F32(0); max_rows]
   for step in 0..rows { warmths[step] = warmth(Temperature(coldest + step * tenth)) }
   for first in 0..paces.size by lanes {
     count = min(lanes, paces.size - first)
     var steepness = [F32(0); lanes]
     for k in 0..count { steepness[k] = paces[first + k].steepness }
     for step in 0..rows {
-      for k in 0..lanes { rates[step][k] = power_of_two(steepness[k] * warmths[step]) }
+      for k in 0..lanes {
+        rates[step * lanes + k] = power_of_two(steepness[k] * warmths[step])
+      }
     }
 
     for index, leg in legs {
@@ -100,23 +123,25 @@ simd fn sum_all(legs: [Steps], paces: [Pace], coldest: Temperature, rows: Int) -
   days
 }
 
-inline fn Steps.minutes_at_zero(self, rates: Table) -> [F64; lanes] {
+inline fn Lookups.minutes_at_zero(self, rates: Table) -> [F64; lanes] {
   var totals = [0.0; lanes]
   usual = F32(@usual)
-  for first in 0..@is_even.size by block_size / lanes {
+  for first in 0..@groups.size by block_size / lanes {
     // There's a sum for each place in a group.
     var sums = [[F32(0); lanes]; lanes]
-    for group in first..min(first + block_size / lanes, @is_even.size) {
-      steps = @steps.chunk(group, lanes)
-      if @is_even[group] {
+    for group in first..min(first + block_size / lanes, @groups.size) {
+      rows = @groups[group]
+      if rows.is_even {
         for i in 0..lanes {
-          for k in 0..lanes { sums[i][k] = rates[steps[i]][k].mul_add(usual, sums[i][k]) }
+          for k in 0..lanes {
+            sums[i][k] = rates[rows.row(i) + k].mul_add(usual, sums[i][k])
+          }
         }
       } else {
         counts = @minutes[group * lanes..group * lanes + lanes]
         for i in 0..lanes {
           for k in 0..lanes {
-            sums[i][k] = rates[steps[i]][k].mul_add(F32(counts[i]), sums[i][k])
+            sums[i][k] = rates[rows.row(i) + k].mul_add(F32(counts[i]), sums[i][k])
           }
         }
       }
@@ -127,8 +152,9 @@ inline fn Steps.minutes_at_zero(self, rates: Table) -> [F64; lanes] {
     }
   }
 
-  for i in @is_even.size * lanes..@minutes.size {
-    for k in 0..lanes { totals[k] += F64(rates[@steps[i]][k]) * F64(@minutes[i]) }
+  for i, row in @rest {
+    count = @minutes[@groups.size * lanes + i]
+    for k in 0..lanes { totals[k] += F64(rates[row + k]) * F64(count) }
   }
 
   totals

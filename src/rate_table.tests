@@ -50,10 +50,10 @@ test "a table gives each quality the days that it gets by itself" (seed: u64) {
   expect plain.is_within_tolerance(days[0], expected)
 }
 
-test "exactly the whole tenths within the table are steps" {
+test "exactly the whole tenths within the table have rows" {
   for above in 0..=250_000 {
-    found = Steps.of([Temperature(above - 100_000)], [1], -100_000).map(each => Int(each.steps[0]))
-    expect found == if above % 100 == 0 and above < 102_400 { above / 100 } else { none }
+    found = Lookups.of([Temperature(above - 100_000)], [1], -100_000).map(each => Int(each.rest[0]))
+    expect found == if above % 100 == 0 and above < 102_400 { above / 100 * lanes } else { none }
   }
 }
 
