@@ -15,12 +15,14 @@ pub const block_size = 32 * lanes
 const ln_2 = F64(2.0).ln()
 
 // How one quality's rate depends on heat. `at_zero` is the days of storage in a day at 0 degrees.
-pub data Pace { steepness: F32, at_zero: F64 }
+pub data Pace { steepness: F32, at_zero: F64, energy: F64, storage_c: F64 }
 
 pub fn Pace.of(energy: Energy, storage: Temperature) -> Pace {
   Pace {
     steepness: F32(energy / (gas_constant * zero_celsius * ln_2)),
     at_zero: acceleration(energy, celsius(storage), 0.0),
+    energy,
+    storage_c: celsius(storage),
   }
 }
 
@@ -34,9 +36,15 @@ pub fn storage_days(temperatures: [Temperature], minutes: [u32], pace: Pace) -> 
   pace.days(minutes_at_zero(temperatures, minutes, pace.steepness))
 }
 
-// Returns the days of storage that would do as much as `minutes` at one temperature.
-pub fn gap_days(minutes: Int, worst: Temperature, energy: Energy, storage: Temperature) -> F64 {
-  F64(minutes) / F64(minutes_per_day) * acceleration(energy, celsius(storage), celsius(worst))
+// Adds to each of `days` what `minutes` at the `worst` temperature cost at its pace.
+pub simd fn add_gap(edit days: [F64], paces: [Pace], minutes: Int, worst: Temperature) {
+  require days.size == paces.size
+
+  simd512.enable()
+  (gap_days, worst_c) = (F64(minutes) / F64(minutes_per_day), celsius(worst))
+  for i in 0..days.size {
+    days[i] += gap_days * acceleration(paces[i].energy, paces[i].storage_c, worst_c)
+  }
 }
 
 simd fn minutes_at_zero(temperatures: [Temperature], minutes: [u32], steepness: F32) -> F64 {

@@ -60,6 +60,7 @@ pub fn assess(
       or result.lives.any(life => life.left < 1.0))
 
   var findings = List<Finding>(), lives = List<Life>()
+  lives.reserve_exact(product.qualities.size)
   for index, passage in passages {
     for concern in leg_concerns(product, passage) {
       findings.push(Finding { concern, subject: index })

@@ -35,12 +35,10 @@ fn assess_trips(product: Product, age_days: F64, trips: [Trip]) -> Assessment {
   measured = trips.map(trip => measure(trip.leg, trip.log))
   days_used = product.qualities.flat_map(quality => {
     measured.map(each => {
-      (covered, energy) = (each.covered, quality.fit.energy)
-      aging.storage_days(
-        covered.temperatures,
-        covered.minutes,
-        aging.Pace.of(energy, product.storage),
-      ) + aging.gap_days(covered.gap_minutes, each.passage.leg.worst, energy, product.storage)
+      (covered, pace) = (each.covered, aging.Pace.of(quality.fit.energy, product.storage))
+      var days = [aging.storage_days(covered.temperatures, covered.minutes, pace)]
+      aging.add_gap(edit days, [pace], covered.gap_minutes, each.passage.leg.worst)
+      days[0]
     })
   })
 

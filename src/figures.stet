@@ -1,63 +1,64 @@
-// Writes numbers just as `to_fixed` does, without allocating for those of up to eight characters.
+// Writes numbers just as `to_fixed` does, without allocating for those from 0 to 9,999.
 
 const spaces: u64 = 0x20_20_20_20_20_20_20_20
-const zeros: u64 = 0x30_30_30_30_30_30_30_30
 
 type Places = Int where it == 1 or it == 3
 
-// A number's characters, in little-endian order and padded with spaces on the left.
-pub data Figure { bytes: u64, size: Int }
+// The four characters of each number below 10,000, in little-endian order, with spaces before it.
+const wholes: List<u32> = List.filled_by(10_000, n => "{n}".pad_start(4).bytes.load_le32(0))
 
-// Returns none for a number that's too long, or so near a tie that it has to be rounded with care.
-pub inline fn Figure.of(number: F64, places: Places) -> Figure? {
-  scaled = number.abs() * if places == 1 { 10.0 } else { 1000.0 }
-  limit = if number < 0.0 { 999_999.0 } else { 9_999_999.0 }
+// A point and then three digits, for each number of thousandths.
+const fractions: List<u32> = List.filled_by(1000, n => ".{n.zero_pad(3)}".bytes.load_le32(0))
+
+// Returns a number's eight characters, with spaces before it. Returns none if it's negative, too
+// long, or so near a tie that it has to be rounded with care.
+inline fn packed(number: F64, places: Places) -> u64? {
+  scale: u32 = if places == 1 { 10 } else { 1000 }
+  scaled = number * F64(scale)
 
   // Adding 2^52 rounds to a whole number, which is then in the low bits.
   shifted = scaled + 4_503_599_627_370_496.0
-  rounded = shifted - 4_503_599_627_370_496.0
-  if not (scaled < limit) or (scaled - rounded).abs() == 0.5 { return none }
+  error = scaled - (shifted - 4_503_599_627_370_496.0)
+  if not (0.0 <= scaled < F64(scale * 10_000 - 1) and error.abs() < 0.5) { return none }
 
-  // The first of the eight digits is 0, so the whole part can move down to make room for the point.
-  digits = eight_digits(u32.wrap(shifted.bits()))
-  point_at = 8 * (7 - places)
-  whole = (digits >> 8) & ((u64(1) << point_at) - 1)
-  fraction = digits & ~((u64(1) << (point_at + 8)) - 1)
-  padding = (whole | (u64(1) << (point_at - 8))).trailing_zeros() / 8
-  bytes = (whole | fraction | zeros) ^ (u64(0x1e) << point_at)  // That makes a 0 into a point.
-  padded = bytes ^ ((zeros ^ spaces) & ((u64(1) << (8 * padding)) - 1))
-  if number < 0.0 {
-    return Figure { bytes: padded | (u64(0x0d) << (8 * (padding - 1))), size: 9 - padding }
-  }
-
-  Figure { bytes: padded, size: 8 - padding }
+  units = u32.wrap(shifted.bits())
+  text = u64(wholes[units / scale]) | (u64(fractions[units % scale * (1000 / scale)]) << 32)
+  if places == 1 { (text <<% 16) | (spaces >> 48) } else { text }
 }
 
-// Returns a digit's value in each byte, for a number below 100 million. Each step splits every part
-// of the number in two, and divides by multiplying.
-inline fn eight_digits(number: u32) -> u64 {
-  fours = u64(number / 10_000) | (u64(number % 10_000) << 32)
-  hundreds = ((fours *% 10_486) >> 20) & 0x7f_0000_007f
-  twos = hundreds | ((fours -% hundreds *% 100) <<% 16)
-  tens = ((twos *% 103) >> 10) & 0x0f_000f_000f_000f
-  tens | ((twos -% tens *% 10) <<% 8)
+inline fn padding(text: u64) -> Int { (text ^ spaces).trailing_zeros() / 8 }
+
+pub inline fn size(number: F64, places: Places) -> Int {
+  if packed(number, places) is some(text) {
+    8 - padding(text)
+  } else {
+    number.to_fixed(places).size
+  }
+}
+
+// Writes the number so that it ends at `end`. Any of the eight bytes before that may become spaces.
+pub inline fn write_before(edit out: [u8], end: Int, number: F64, places: Places) {
+  if packed(number, places) is some(text) { return out.store_le64(end - 8, text) }
+  text = number.to_fixed(places)
+  out[end - text.size..end].copy_from(text)
 }
 
 pub inline fn add(edit out: List<u8>, number: F64, places: Places) {
-  if Figure.of(number, places) is some(figure) {
-    end = out.size + figure.size
-    out.put_le64(figure.bytes >> (8 * (8 - figure.size)))
-    out.truncate(end)
-  } else {
-    out.extend(number.to_fixed(places))
-  }
+  text = packed(number, places) else return out.extend(number.to_fixed(places))
+  end = out.size + 8 - padding(text)
+  out.put_le64(text >> (8 * padding(text)))
+  out.truncate(end)
 }
 
 fn is_written_as_usual(number: F64) -> Bool {
   var found = List<u8>()
   add(edit found, number, 1)
   add(edit found, number, 3)
+  var padded = List<u8>.filled(320, ' ')
+  write_before(edit padded, 320, number, 1)
   found == (number.to_fixed(1) + number.to_fixed(3)).bytes
+    and padded == number.to_fixed(1).pad_start(320).bytes
+    and size(number, 1) == number.to_fixed(1).size
 }
 
 test "any number is written as to_fixed writes it" (number: F64) {
@@ -75,13 +76,6 @@ test "so are those at and around each tie, and each change of length" (start: u1
   }
 }
 
-test "every group of four digits is split rightly" {
-  for n in 0..10_000 {
-    number = n * 10_000 + 9999 - n
-    expect (eight_digits(u32(number)) | zeros).le_bytes()[..] == number.zero_pad(8).bytes
-  }
-}
-
-test "a figure is padded with spaces" {
-  expect Figure.of(-21.54, 1)?.bytes == "   -21.5".bytes.load_le64(0)
+test "and so is every whole part and every fraction" {
+  for n in 0..10_000 { expect is_written_as_usual(F64(n) + F64(n % 1000) / 1000.0) }
 }

@@ -45,7 +45,7 @@ fn warming(from_c: F64, to_c: F64) -> F64 {
 }
 
 // Returns how many days at `from_c` degrees one day at `to_c` is worth.
-pub fn acceleration(energy: F64, from_c: F64, to_c: F64) -> F64 {
+pub inline fn acceleration(energy: F64, from_c: F64, to_c: F64) -> F64 {
   (energy / gas_constant * warming(from_c, to_c)).exp()
 }
 

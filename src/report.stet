@@ -117,6 +117,7 @@ pub fn Writer.new(measured: Shipment, format: Format, policy: Policy) -> Writer 
 
 pub fn Writer.part_of(self, batch: Batch) -> Part {
   var output = List<u8>(), summary = Summary()
+  output.reserve_exact(batch_lots * if @format is :csv { 640 } else { 1536 })
   names = @measured.manifest.names
   for consignment in batch.first..batch.end {
     voyage = @measured.voyage(consignment)

@@ -2,7 +2,7 @@
 // for each quality. The columns before those are the same for a whole consignment, so they're laid
 // out just once.
 import unicode
-import ./figures { Figure }
+import ./figures
 import ./manifest { Names }
 import ./passage { Passage }
 import ./shipment { AssessedLot }
@@ -100,15 +100,8 @@ fn Cells.aligned(self) -> Margin {
   Margin { text, bounds }
 }
 
-// Writes the sections of one consignment's lots. `cells` and `widths` are scratch space.
-pub type Sections {
-  leg_labels: List<Text>,
-  margin: Margin,
-  cells: List<Days> = [],
-  widths: List<Int> = [],
-}
-
-data Days { number: F64, figure: Figure? }
+// Writes the sections of one consignment's lots. `widths` is scratch space.
+pub type Sections { leg_labels: List<Text>, margin: Margin, widths: List<Int> = [] }
 
 pub fn Sections.new(passages: [Passage], names: Names) -> Sections {
   Sections { leg_labels: wording.leg_labels(passages, names), margin: Margin.of(passages, names) }
@@ -134,64 +127,59 @@ pub fn Sections.add(edit self, edit out: List<u8>, lot: AssessedLot) {
   out.extend(", which lost most on ")
   out.extend(@leg_labels[life.costliest_leg])
   out.extend("\n\n")
-  @measure_columns(lot)
-  @add_table(edit out, lot)
+  @add_headings(edit out, lot)
+  @margin.add_rows(edit out, lot, @widths)
   out.push('\n')
 }
 
-// Fills `cells` a column at a time, and `widths`, each of which includes its gutter.
-fn Sections.measure_columns(edit self, lot: AssessedLot) {
-  @cells.clear()
+// Also works out `widths`, each of which includes its gutter.
+fn Sections.add_headings(edit self, edit out: List<u8>, lot: AssessedLot) {
+  out.extend(@margin.row(0))
   @widths.clear()
   for index, life in lot.assessment.lives {
-    var width = display_width(lot.product.qualities[index].name)
-    for days in lot.days_used.chunk(index, @leg_labels.size) { width = max(width, @add_cell(days)) }
-    for days in [life.used, lot.age_days, life.total, life.left] {
-      width = max(width, @add_cell(days))
-    }
+    name = lot.product.qualities[index].name
+    name_width = display_width(name)
 
+    // No leg's days are more than their total, and the days left are less than the shelf life.
+    var width = max(name_width, figures.size(max(life.used, max(lot.age_days, life.total)), 1))
+    if life.left < 0.0 { width = max(width, figures.size(life.left, 1)) }
     @widths.push(gutter + width)
-  }
-}
-
-// Returns the cell's width.
-inline fn Sections.add_cell(edit self, number: F64) -> Int {
-  figure = Figure.of(number, 1)
-  @cells.push(Days { number, figure })
-  figure?.size else number.to_fixed(1).size
-}
-
-fn Sections.add_table(self, edit out: List<u8>, lot: AssessedLot) {
-  out.extend(@margin.row(0))
-  for index, quality in lot.product.qualities {
-    out.grow_by(@widths[index] - display_width(quality.name), ' ')
-    out.extend(quality.name)
+    out.grow_by(gutter + width - name_width, ' ')
+    out.extend(name)
   }
 
   out.push('\n')
-  rows = @leg_labels.size + total_titles.size
-  width = @widths.sum()
-  var at = out.size
-  out.grow_by(@margin.text.size - @margin.bounds[1] + rows * (width + 1), ' ')
+}
 
-  // A figure's padding can reach into the cell before it, so a row is written from right to left.
-  for row in 0..rows {
-    margin = @margin.row(row + 1)
-    var end = at + margin.size + width
-    out[end] = '\n'
-    for column in reverse 0..@widths.size {
-      cell = @cells[column * rows + row]
-      if cell.figure is some(figure) {
-        out.store_le64(end - 8, figure.bytes)
-      } else {
-        text = cell.number.to_fixed(1)
-        out[end - text.size..end].copy_from(text)
-      }
+// A number's padding can reach into the cell before it, so the rows are written from right to left.
+fn Margin.add_rows(self, edit out: List<u8>, lot: AssessedLot, widths: [Int]) {
+  ends = @bounds[2..]
+  legs = ends.size - total_titles.size
+  line_size = widths.sum() + 1
+  start = out.size - @bounds[1]
+  out.grow_by(@text.size - @bounds[1] + ends.size * line_size, ' ')
 
-      end -= @widths[column]
+  // The column that's being written ends this far after each row's margin.
+  var offset = line_size - 1
+  for column, width in reverse widths {
+    life = lot.assessment.lives[column]
+    var at = start + offset
+    for row, days in lot.days_used.chunk(column, legs) {
+      figures.write_before(edit out, at + ends[row], days, 1)
+      at += line_size
     }
 
-    out[at..end].copy_from(margin)
-    at += margin.size + width + 1
+    for row, days in [life.used, lot.age_days, life.total, life.left] {
+      figures.write_before(edit out, at + ends[legs + row], days, 1)
+      at += line_size
+    }
+
+    offset -= width
+  }
+
+  for row, end in ends {
+    at = start + row * line_size
+    out[at + @bounds[row + 1]..at + end].copy_from(@row(row + 1))
+    out[at + end + line_size - 1] = '\n'
   }
 }

@@ -87,7 +87,7 @@ fn Shipment.measure_alike(self, stretches: [Stretch], log: Readings, edit found:
     row = days.chunk(index, paces.size)
     for stop in stretch.stops {
       var logged_days = List<F64>()
-      logged_days.reserve_exact(@lots_at(stop).sum(lot => @paces[lot.product].size))
+      logged_days.reserve_exact(@quality_count(@manifest.consignments[stop.consignment]))
       for lot in @lots_at(stop) {
         position = products.partition_point(product => product < lot.product)
         logged_days.extend(row[columns[position]..columns[position + 1]])
@@ -126,31 +126,44 @@ pub fn Shipment.record(edit self, job: Job, take crossings: List<Crossing>) {
   @crossings[job.logger] = crossings
 }
 
-// A consignment's journey as it was measured, with a passage and a row of `logged_days` for each
-// leg. The row is empty for a leg with no logger.
+// A consignment's journey as it was measured. `days_used` has a row for each leg, with what its
+// readings and its gaps cost each quality of each lot.
 pub type Voyage {
   consignment: read Consignment,
   pub readonly passages: List<Passage>,
-  logged_days: List<[F64]>,
+  days_used: List<F64>,
 }
 
 // Every job has to have been recorded.
-pub fn Shipment.voyage(self, consignment: Int) -> Voyage {
-  var passages = List<Passage>(), logged_days = List<[F64]>()
-  for index, leg in @manifest.consignments[consignment].journey.legs {
+pub fn Shipment.voyage(self, index: Int) -> Voyage {
+  consignment = @manifest.consignments[index]
+  var paces = List<Pace>(), passages = List<Passage>(), days_used = List<F64>()
+  paces.reserve_exact(@quality_count(consignment))
+  for lot in @manifest.lots_of(consignment) { paces.extend(@paces[lot.product]) }
+  days_used.reserve_exact(paces.size * consignment.journey.legs.size)
+  for position, leg in consignment.journey.legs {
     if leg.logger is some(logger) {
-      stop = Stop { consignment: u32(consignment), leg: u32(index) }
+      stop = Stop { consignment: u32(index), leg: u32(position) }
       crossings = @crossings[logger.name]
       crossing = crossings[crossings.partition_point(each => each.stop < stop)]
       passages.push(crossing.passage)
-      logged_days.push(crossing.logged_days)
+      days_used.extend(crossing.logged_days)
     } else {
       passages.push(passage.unlogged(leg))
-      logged_days.push([])
+      days_used.grow_by(paces.size, 0.0)
+    }
+
+    if passages[position].gap_temperature() is some(worst) {
+      gap_minutes = passages[position].gap_minutes
+      aging.add_gap(edit days_used.chunk(position, paces.size), paces, gap_minutes, worst)
     }
   }
 
-  Voyage { consignment: @manifest.consignments[consignment], passages, logged_days }
+  Voyage { consignment, passages, days_used }
+}
+
+fn Shipment.quality_count(self, consignment: Consignment) -> Int {
+  @manifest.lots_of(consignment).sum(lot => @paces[lot.product].size)
 }
 
 // `days_used` has a row for each quality, with what each leg cost it.
@@ -164,23 +177,17 @@ pub data AssessedLot {
 }
 
 pub fn Shipment.assess_each(self, voyage: Voyage, policy: Policy, handle: fn(AssessedLot)) {
-  var days_used = List<F64>(), column = 0
+  legs = voyage.passages.size
+  columns = voyage.days_used.size / legs
+  var days_used = List<F64>(), first_column = 0
   for index, lot in @manifest.lots_of(voyage.consignment) {
     product = @products.value_at(lot.product)
     days_used.clear()
-    for quality in product.qualities {
-      for leg, each in voyage.passages {
-        var days = if each.leg.logger is none { 0.0 } else { voyage.logged_days[leg][column] }
-        if each.gap_temperature() is some(worst) {
-          days += aging.gap_days(each.gap_minutes, worst, quality.fit.energy, product.storage)
-        }
-
-        days_used.push(days)
-      }
-
-      column += 1
+    for column in first_column..first_column + product.qualities.size {
+      for leg in 0..legs { days_used.push(voyage.days_used[leg * columns + column]) }
     }
 
+    first_column += product.qualities.size
     handle(AssessedLot {
       name: @manifest.lot_name(voyage.consignment.first_lot + index),
       product,
