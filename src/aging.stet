@@ -15,14 +15,12 @@ pub const block_size = 32 * lanes
 const ln_2 = F64(2.0).ln()
 
 // How one quality's rate depends on heat. `at_zero` is the days of storage in a day at 0 degrees.
-pub data Pace { steepness: F32, at_zero: F64, energy: F64, storage_c: F64 }
+pub data Pace { steepness: F32, at_zero: F64 }
 
 pub fn Pace.of(energy: Energy, storage: Temperature) -> Pace {
   Pace {
     steepness: F32(energy / (gas_constant * zero_celsius * ln_2)),
     at_zero: acceleration(energy, celsius(storage), 0.0),
-    energy,
-    storage_c: celsius(storage),
   }
 }
 
@@ -36,14 +34,21 @@ pub fn storage_days(temperatures: [Temperature], minutes: [u32], pace: Pace) -> 
   pace.days(minutes_at_zero(temperatures, minutes, pace.steepness))
 }
 
-// Adds to each of `days` what `minutes` at the `worst` temperature cost at its pace.
-pub simd fn add_gap(edit days: [F64], paces: [Pace], minutes: Int, worst: Temperature) {
-  require days.size == paces.size
+// Adds to each of `days` what `minutes` at the `worst` temperature cost a quality with that energy
+// and storage temperature.
+pub simd fn add_gap(
+  edit days: [F64],
+  energies: [F64],
+  storages_c: [F64],
+  minutes: Int,
+  worst: Temperature,
+) {
+  require days.size == energies.size, days.size == storages_c.size
 
   simd512.enable()
   (gap_days, worst_c) = (F64(minutes) / F64(minutes_per_day), celsius(worst))
   for i in 0..days.size {
-    days[i] += gap_days * acceleration(paces[i].energy, paces[i].storage_c, worst_c)
+    days[i] += gap_days * acceleration(energies[i], storages_c[i], worst_c)
   }
 }
 

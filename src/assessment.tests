@@ -37,7 +37,14 @@ fn assess_trips(product: Product, age_days: F64, trips: [Trip]) -> Assessment {
     measured.map(each => {
       (covered, pace) = (each.covered, aging.Pace.of(quality.fit.energy, product.storage))
       var days = [aging.storage_days(covered.temperatures, covered.minutes, pace)]
-      aging.add_gap(edit days, [pace], covered.gap_minutes, each.passage.leg.worst)
+      storage_c = F64(product.storage) / 1000.0
+      aging.add_gap(
+        edit days,
+        [quality.fit.energy],
+        [storage_c],
+        covered.gap_minutes,
+        each.passage.leg.worst,
+      )
       days[0]
     })
   })

@@ -56,7 +56,7 @@ fn Parser.add_lines(edit self, lines: [u8]) {
     at += size + 1
     minute = @add_line(rest[..size]) else continue
     count = @minutes.size
-    if Layout.of(rest[..size], minute) is some(layout) {
+    if rest.size >= vector_lines.min_size and Layout.of(rest[..size], minute) is some(layout) {
       at += layout.read_lines(rest, size + 1, edit @minutes, edit @temperatures)
     }
 

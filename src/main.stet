@@ -65,7 +65,7 @@ fn read_in_pieces(path: Path, products: Catalog) -> Manifest {
     joiner = cores.fold(
       List.filled_by(count, index => header.size + index * manifest_piece_size),
       :in_order,
-      Joiner(),
+      Joiner(count),
       start => {
         own_end = min(start + manifest_piece_size, size)
         end = min(own_end + manifest.overhang, size)

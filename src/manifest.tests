@@ -78,7 +78,7 @@ test "other mistakes in a manifest" {
 // Cuts the text as main cuts the file.
 fn parse_in_pieces(text: [u8], piece_size: Size) -> Manifest {
   header = Header.of(text)
-  var joiner = Joiner()
+  var joiner = Joiner((text.size - header.size).ceil_div(piece_size))
   for start in header.size..text.size by piece_size {
     own_end = min(start + piece_size, text.size)
     end = min(own_end + overhang, text.size)

@@ -169,6 +169,7 @@ fn blank_row_size(text: Str, count: Size) -> Size {
 
 // Joins the pieces, in order. `found` has the lots so far, but no consignments until the end.
 pub type Joiner {
+  piece_count: Size,
   found: Manifest = Manifest { names: Names {} },
   lots_by_hash: Map<u64, u32> = Map(),
   legs: List<Leg> = [],
@@ -176,9 +177,10 @@ pub type Joiner {
   more_legs: List<(u32, Span)> = [],  // from later runs, with the index of their lot
 }
 
-pub fn Joiner.new() -> Joiner { Joiner {} }
+pub fn Joiner.new(piece_count: Size) -> Joiner { Joiner { piece_count } }
 
 pub fn Joiner.add(edit self, piece: Piece) {
+  if @first_legs.is_empty() { @reserve_for(piece) }
   leg_names = piece.names.legs.map(name => number_in(edit @found.names.legs, name))
   loggers = piece.names.loggers.map(name => number_in(edit @found.names.loggers, name))
   offset = @legs.size
@@ -202,6 +204,18 @@ pub fn Joiner.add(edit self, piece: Piece) {
       fail Unusual {}
     }
   }
+}
+
+// Only one core joins at a time, so the lists are spared from growing, by a guess that the other
+// pieces are like the first.
+fn Joiner.reserve_for(edit self, first: Piece) {
+  lots = Set.of(first.runs.map(run => run.name_hash)).size * @piece_count
+  @found.lots.reserve(lots)
+  @found.lot_name_ends.reserve(lots)
+  @found.lot_names.reserve(first.lot_names.size * @piece_count)
+  @lots_by_hash.reserve(lots)
+  @first_legs.reserve(lots)
+  @legs.reserve(first.legs.size * @piece_count)
 }
 
 pub fn Joiner.finish(take self) -> Manifest {

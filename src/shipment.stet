@@ -7,6 +7,7 @@ import ./manifest { Consignment, Leg, Lot, Manifest }
 import ./passage { Passage }
 import ./rate_table
 import ./readings { Readings }
+import ./units { celsius }
 
 // One leg of one consignment, by their indexes.
 data Stop { consignment: u32, leg: u32 }
@@ -56,9 +57,16 @@ const max_stretches_at_once = 8
 
 pub fn Shipment.measure(self, job: Job, log: Readings) -> List<Crossing> {
   by_time = job.stops.sorted_by(stop => timing(@leg_at(stop)))
-  stretches = by_time
-    .chunks_by(stop => timing(@leg_at(stop)))
-    .map(stops => Stretch { stops, products: @products_at(stops) })
+  var stretches = List<Stretch>()
+  for stops in by_time.chunks_by(stop => timing(@leg_at(stop))) {
+    products = if stretches.last() is some(last) and have_same_lots(last.stops, stops) {
+      copy last.products
+    } else {
+      @products_at(stops)
+    }
+
+    stretches.push(Stretch { stops, products })
+  }
 
   var crossings = List<Crossing>()
   crossings.reserve_exact(job.stops.size)
@@ -76,6 +84,7 @@ pub fn Shipment.measure(self, job: Job, log: Readings) -> List<Crossing> {
 fn Shipment.measure_alike(self, stretches: [Stretch], log: Readings, edit found: List<Crossing>) {
   products = stretches[0].products
   var paces = List<Pace>(), columns: List<Size> = [0]
+  paces.reserve_exact(products.sum(product => @paces[product].size))
   for product in products {
     paces.extend(@paces[product])
     columns.push(paces.size)
@@ -97,6 +106,10 @@ fn Shipment.measure_alike(self, stretches: [Stretch], log: Readings, edit found:
       found.push(Crossing { stop, passage: its_passage, logged_days })
     }
   }
+}
+
+fn have_same_lots(a: [Stop], b: [Stop]) -> Bool {
+  a.map(stop => stop.consignment) == b.map(stop => stop.consignment)
 }
 
 // All of a leg that decides what a log says of it.
@@ -137,10 +150,18 @@ pub type Voyage {
 // Every job has to have been recorded.
 pub fn Shipment.voyage(self, index: Int) -> Voyage {
   consignment = @manifest.consignments[index]
-  var paces = List<Pace>(), passages = List<Passage>(), days_used = List<F64>()
-  paces.reserve_exact(@quality_count(consignment))
-  for lot in @manifest.lots_of(consignment) { paces.extend(@paces[lot.product]) }
-  days_used.reserve_exact(paces.size * consignment.journey.legs.size)
+  columns = @quality_count(consignment)
+  var energies = List.filled(columns, 0.0), storages_c = List.filled(columns, 0.0), column = 0
+  for lot in @manifest.lots_of(consignment) {
+    product = @products.value_at(lot.product)
+    for quality in product.qualities {
+      (energies[column], storages_c[column]) = (quality.fit.energy, celsius(product.storage))
+      column += 1
+    }
+  }
+
+  var passages = List<Passage>(), days_used = List<F64>()
+  days_used.reserve_exact(columns * consignment.journey.legs.size)
   for position, leg in consignment.journey.legs {
     if leg.logger is some(logger) {
       stop = Stop { consignment: u32(index), leg: u32(position) }
@@ -150,12 +171,18 @@ pub fn Shipment.voyage(self, index: Int) -> Voyage {
       days_used.extend(crossing.logged_days)
     } else {
       passages.push(passage.unlogged(leg))
-      days_used.grow_by(paces.size, 0.0)
+      days_used.grow_by(columns, 0.0)
     }
 
     if passages[position].gap_temperature() is some(worst) {
       gap_minutes = passages[position].gap_minutes
-      aging.add_gap(edit days_used.chunk(position, paces.size), paces, gap_minutes, worst)
+      aging.add_gap(
+        edit days_used.chunk(position, columns),
+        energies,
+        storages_c,
+        gap_minutes,
+        worst,
+      )
     }
   }
 

@@ -117,16 +117,12 @@ inline fn Layout.decode(self, bytes: [u8], stride: Int) -> Group {
     minutes[k] = @day_zero + days[k] * minutes_per_day + hours[k] * 60 + minute
 
     degrees = (words[0][k] >> shift) | (words[1][k] <<% 24)
-    firsts[k] = degrees & 0xff
-    rest = i32(((degrees & 0xffff_ff00) *% 0x0a_0001) >> 24) * 100
-    first = firsts[k]
-    temperatures[k] = if first == minus {
-      -rest
-    } else if first <= 9 {
-      i32(first) * 10_000 + rest
-    } else {
-      rest
-    }
+    first = degrees & 0xff
+    tens = if first <= 9 { first * 100 } else { 0 }
+    rest = ((degrees & 0xffff_ff00) *% 0x0a_0001) >> 24
+    tenths = i32(tens + rest)
+    temperatures[k] = if first == minus { -100 * i32(rest) } else { 100 * tenths }
+    firsts[k] = first
   }
 
   wrong = masks.bitmask_x64(k => largest[k] > @limits[k]) | masks.bitmask_x16(k => {
@@ -140,6 +136,9 @@ inline fn Layout.decode(self, bytes: [u8], stride: Int) -> Group {
 // A temperature's first byte is a digit, a minus sign, or the comma if it has three characters.
 const comma: u32 = 0x2c ^ 0x30
 const minus: u32 = 0x2d ^ 0x30
+
+// It takes this many bytes to read any lines.
+pub const min_size = (lanes + 1) * window_size
 
 // How many lines are read at once where their sizes differ.
 const batch_lines = 64
@@ -161,7 +160,7 @@ pub simd fn Layout.read_lines(
   var windows = [u8(0); (batch_lines + 32) * window_size]
   loop {
     // While the lines have one size, the windows can be read where they lie.
-    while at + (lanes + 1) * window_size <= lines.size {
+    while at + min_size <= lines.size {
       group = @decode(lines[at + stride - lead..], stride)
       if not group.fits or group.size != lanes * stride { break }
       minutes.extend(group.minutes)
