@@ -24,8 +24,8 @@ pub table Concern   | verdict: Verdict | of_leg: Bool | message: Str {
 // The exporter's thresholds for a retest.
 pub data Policy { min_days_left: F64, max_percent_used: F64 }
 
-// One quality's shelf life, in days of storage. `costliest_leg` is an index.
-pub data Life { total: F64, used: F64, left: F64, costliest_leg: Int }
+// One quality's shelf life, in days of storage.
+pub data Life { total: F64, used: F64, left: F64 }
 
 // `subject` is the index of the leg, if the concern is `of_leg`, and otherwise of the quality.
 pub data Finding { concern: Concern, subject: Int }
@@ -43,7 +43,7 @@ spec fn reached_limit(product: Product, passage: Passage) -> Bool {
     or (passage.gap_minutes > 0 and is_spoiling(product, passage.leg.worst))
 }
 
-// `days_used` has a row for each quality, with what each leg cost it in days of storage.
+// `days_used` has what the whole journey cost each quality, in days of storage.
 pub fn assess(
   product: Product,
   age_days: F64,
@@ -51,7 +51,7 @@ pub fn assess(
   days_used: [F64],
   policy: Policy,
 ) -> Assessment {
-  require passages.size > 0, days_used.size == product.qualities.size * passages.size
+  require days_used.size == product.qualities.size
   claim result.lives.size == product.qualities.size
 
   // A lot is held exactly if it reached a limit on some leg, or has less than a day of life left.
@@ -68,7 +68,7 @@ pub fn assess(
   }
 
   for index, quality in product.qualities {
-    life = life_of(quality, age_days, days_used.chunk(index, passages.size))
+    life = life_of(quality, age_days, days_used[index])
     for concern in quality_concerns(quality, life, passages, policy) {
       findings.push(Finding { concern, subject: index })
     }
@@ -89,14 +89,8 @@ pub fn Assessment.limiting_quality(self) -> Int {
   @lives.find_min_by(life => life.left) else panic("a product has a quality")
 }
 
-fn life_of(quality: Quality, age_days: F64, used_by_leg: [F64]) -> Life {
-  used = used_by_leg.sum()
-  Life {
-    total: quality.fit.life_days,
-    used,
-    left: quality.fit.life_days - age_days - used,
-    costliest_leg: used_by_leg.find_max_by(days => days) else panic("a journey has a leg"),
-  }
+fn life_of(quality: Quality, age_days: F64, used: F64) -> Life {
+  Life { total: quality.fit.life_days, used, left: quality.fit.life_days - age_days - used }
 }
 
 fn leg_concerns(product: Product, passage: Passage) -> List<Concern> {
@@ -162,6 +156,6 @@ pub proof fn one_spoiling_reading_holds_a_lot(
   require leg.period.start <= log.minutes[reading] <= leg.period.end
   require is_spoiling(product, log.temperatures[reading])
   require 0 <= index < passages.size, passages[index].logged == measure(leg, log).passage.logged
-  require days_used.size == product.qualities.size * passages.size
+  require days_used.size == product.qualities.size
   claim assess(product, age_days, passages, days_used, policy).verdict() == :hold
 }

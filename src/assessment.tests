@@ -1,7 +1,9 @@
-import ./aging
+import ./aging { Pace }
 import ./kinetics { Fit }
 import ./manifest { Leg, Logger, Period }
+import ./rate_table
 import ./readings { Readings }
+import ./voyage { Voyage }
 
 const policy = Policy { min_days_left: 180.0, max_percent_used: 10.0 }
 
@@ -31,25 +33,16 @@ fn daily(days: u32, temperatures: [Temperature], worst: Temperature = 35_000) ->
   }
 }
 
-fn assess_trips(product: Product, age_days: F64, trips: [Trip]) -> Assessment {
+fn voyage_of(product: Product, trips: [Trip]) -> Voyage {
   measured = trips.map(trip => measure(trip.leg, trip.log))
-  days_used = product.qualities.flat_map(quality => {
-    measured.map(each => {
-      (covered, pace) = (each.covered, aging.Pace.of(quality.fit.energy, product.storage))
-      var days = [aging.storage_days(covered.temperatures, covered.minutes, pace)]
-      storage_c = F64(product.storage) / 1000.0
-      aging.add_gap(
-        edit days,
-        [quality.fit.energy],
-        [storage_c],
-        covered.gap_minutes,
-        each.passage.leg.worst,
-      )
-      days[0]
-    })
-  })
+  paces = product.qualities.map(quality => Pace.of(quality.fit.energy, product.storage))
+  days = rate_table.storage_days(measured, paces)
+  Voyage([product], measured.map(each => each.passage), days, :totals)
+}
 
-  assess(product, age_days, measured.map(each => each.passage), days_used, policy)
+fn assess_trips(product: Product, age_days: F64, trips: [Trip]) -> Assessment {
+  made = voyage_of(product, trips)
+  assess(product, age_days, made.passages, made.days_used, policy)
 }
 
 fn findings(trips: [Trip], age_days: F64 = 0.0) -> Text {
@@ -64,17 +57,17 @@ fn findings(trips: [Trip], age_days: F64 = 0.0) -> Text {
 }
 
 test "each quality is charged for readings and gaps at its own rate" {
-  found = assess_trips(cream(), 30.0, [daily(5, [25_000; 5]), daily(3, [25_000])])
+  trips = [daily(5, [25_000; 5]), daily(3, [25_000])]
+  found = assess_trips(cream(), 30.0, trips)
   [scent, color] = found.lives else panic("there are two qualities")
   expect scent.used.is_near(10.0, 0.001) and scent.left.is_near(360.0, 0.001)
   expect color.used.is_near(14.0, 0.001) and color.left.is_near(556.0, 0.001)
-  expect color.costliest_leg == 1
+  expect voyage_of(cream(), trips).costliest_legs[1] == 1
   expect found.limiting_quality() == 0 and found.verdict() == :release
 }
 
 test "of two legs that cost the same, the first is named" {
-  found = assess_trips(cream(), 0.0, [daily(1, [5000]), daily(2, []), daily(2, [])])
-  expect found.lives[found.limiting_quality()].costliest_leg == 1
+  expect voyage_of(cream(), [daily(1, [5000]), daily(2, []), daily(2, [])]).costliest_legs == [1, 1]
 }
 
 test "a lot is held from the moment that it touches a limit" {

@@ -10,18 +10,21 @@ const wholes: List<u32> = List.filled_by(10_000, n => "{n}".pad_start(4).bytes.l
 // A point and then three digits, for each number of thousandths.
 const fractions: List<u32> = List.filled_by(1000, n => ".{n.zero_pad(3)}".bytes.load_le32(0))
 
+// Returns the nearest whole number, and whether that can be used. It can't if `scaled` isn't from 0
+// up to `limit`, or lies halfway, where the rounding that made it may have decided the side.
+pub inline fn rounded(scaled: F64, limit: F64) -> (u32, Bool) {
+  // Adding 2^52 rounds to a whole number, which is then in the low bits.
+  shifted = scaled + 4_503_599_627_370_496.0
+  error = scaled - (shifted - 4_503_599_627_370_496.0)
+  (u32.wrap(shifted.bits()), (0.0 <= scaled) & (scaled < limit) & (error.abs() < 0.5))
+}
+
 // Returns a number's eight characters, with spaces before it. Returns none if it's negative, too
 // long, or so near a tie that it has to be rounded with care.
 inline fn packed(number: F64, places: Places) -> u64? {
   scale: u32 = if places == 1 { 10 } else { 1000 }
-  scaled = number * F64(scale)
-
-  // Adding 2^52 rounds to a whole number, which is then in the low bits.
-  shifted = scaled + 4_503_599_627_370_496.0
-  error = scaled - (shifted - 4_503_599_627_370_496.0)
-  if not (0.0 <= scaled < F64(scale * 10_000 - 1) and error.abs() < 0.5) { return none }
-
-  units = u32.wrap(shifted.bits())
+  (units, fits) = rounded(number * F64(scale), F64(scale * 10_000 - 1))
+  if not fits { return none }
   text = u64(wholes[units / scale]) | (u64(fractions[units % scale * (1000 / scale)]) << 32)
   if places == 1 { (text <<% 16) | (spaces >> 48) } else { text }
 }

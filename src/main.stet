@@ -11,6 +11,7 @@ import ./manifest { Header, Joiner, Manifest, Piece, Unusual }
 import ./readings { Readings }
 import ./report { Format, Summary }
 import ./shipment { Shipment }
+import ./voyage { Detail }
 
 // Converts shipping temperature logs into shelf life used up.
 data Options { command: Command }
@@ -47,7 +48,7 @@ fn read_catalog(folder: Path) -> Catalog {
   )
 }
 
-const manifest_piece_size = 256 * 1024
+const manifest_piece_size = 128 * 1024
 
 fn read_manifest(path: Path, products: Catalog) -> Manifest {
   // The full parser meets whatever stopped the fast path, and reports it if it's a mistake.
@@ -89,23 +90,26 @@ fn read_log(folder: Path, logger: Str) -> Readings {
   parser.finish()
 }
 
-fn read_shipment(folder: Path) -> Shipment {
+fn read_shipment(folder: Path, detail: Detail) -> Shipment {
   products = read_catalog(folder)
   lots = read_manifest("{folder}/{manifest.manifest_file}", products)
-  var shipment = Shipment(products, lots)
+  var shipment = Shipment(products, lots, detail)
   jobs = shipment.jobs()
   measured = cores.map(jobs, job => {
     shipment.measure(job, read_log(folder, shipment.manifest.names.loggers.key_at(job.logger)))
   })
 
-  for index, crossings in take measured { shipment.record(jobs[index], crossings) }
+  for index, findings in take measured { shipment.record(jobs[index], findings) }
   shipment
 }
 
 fn read_input(command: Command) -> Results {
   match command {
     :fit(folder) => :fits(read_catalog(folder.path()))
-    :report(folder, options) => :lots(read_shipment(folder.path()), options)
+    :report(folder, options) => {
+      detail = if options.csv { Detail.totals } else { :each_leg }
+      :lots(read_shipment(folder.path(), detail), options)
+    }
   }
 }
 

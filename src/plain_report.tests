@@ -21,7 +21,7 @@ pub fn lot_section(lot: AssessedLot, legs: Legs) -> Text {
   var text = "{lot.name} ({lot.product.name}): {lot.assessment.verdict().name.upper_ascii()}\n"
   for reason in reasons(lot, legs) { text.add("  ! {reason}\n") }
   text.add("  Days left: {whole_days(life.left)}, limited by {quality.name}, ")
-  text.add("which lost most on {legs.label(life.costliest_leg)}\n\n")
+  text.add("which lost most on {legs.label(lot.costliest_leg(limiting))}\n\n")
   for line in days_table(lot, legs).lines() { text.add("  {line}\n") }
   text + "\n"
 }
@@ -61,8 +61,8 @@ fn days_table(lot: AssessedLot, legs: Legs) -> Text {
       },
     ]
 
-    by_quality = lot.days_used.chunks(legs.passages.size)
-    rows.push(cells + by_quality.map(by_leg => by_leg[index].to_fixed(1)))
+    qualities = lot.product.qualities.size
+    rows.push(cells + List.filled_by(qualities, each => lot.leg_days(index, each).to_fixed(1)))
   }
 
   rows.push(total_row("days used in transit", lot, life => life.used))
@@ -94,7 +94,7 @@ pub fn lot_rows(lot: AssessedLot, legs: Legs) -> Text {
       lot.age_days.to_fixed(3),
       life.used.to_fixed(3),
       life.left.to_fixed(3),
-      legs.label(life.costliest_leg),
+      legs.label(lot.costliest_leg(index)),
       "{minutes}",
       "{gap_minutes}",
       why,

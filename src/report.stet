@@ -120,18 +120,18 @@ pub fn Writer.part_of(self, batch: Batch) -> Part {
   output.reserve_exact(batch_lots * if @format is :csv { 640 } else { 1536 })
   names = @measured.manifest.names
   for consignment in batch.first..batch.end {
-    voyage = @measured.voyage(consignment)
+    voyage = @measured.voyage_of(consignment)
     match @format {
       :text => {
         var layout = Sections(voyage.passages, names)
-        @measured.assess_each(voyage, @policy, lot => {
+        @measured.assess_each(consignment, voyage, @policy, lot => {
           summary.add(lot.name, lot.assessment.verdict())
           layout.add(edit output, lot)
         })
       }
       :csv => {
         var rows = sheet.Rows(voyage.passages, names)
-        @measured.assess_each(voyage, @policy, lot => {
+        @measured.assess_each(consignment, voyage, @policy, lot => {
           summary.add(lot.name, lot.assessment.verdict())
           rows.add(edit output, lot, @ordinary_products[lot.product_index])
         })

@@ -98,7 +98,7 @@ fn random_shipment(edit rng: random.Rng) -> Shipment {
   }
 
   header = "lot,product,age_days,leg,start,end,logger,interval_min,worst_c"
-  var measured = Shipment(products, manifest.parse(file_of(header, rows), products))
+  var measured = Shipment(products, manifest.parse(file_of(header, rows), products), :each_leg)
   unit = [1000, 100, 1][rng.below(3)]
   temperatures = List.filled_by(8, _ => Temperature((rng.below(56_000) - 6000) / unit * unit))
   log = Readings(List.filled_by(8, i => Minute(i * 900)), temperatures)
@@ -112,9 +112,9 @@ test "both forms of the report are laid out as their plain versions are" (seed: 
   policy = Policy { min_days_left: 180.0, max_percent_used: 10.0 }
   var text = "", rows = ""
   for consignment in 0..measured.manifest.consignments.size {
-    voyage = measured.voyage(consignment)
+    voyage = measured.voyage_of(consignment)
     legs = Legs { passages: voyage.passages, names: measured.manifest.names.legs }
-    measured.assess_each(voyage, policy, lot => {
+    measured.assess_each(consignment, voyage, policy, lot => {
       text.add(plain_report.lot_section(lot, legs))
       rows.add(plain_report.lot_rows(lot, legs))
     })

@@ -125,7 +125,7 @@ pub fn Sections.add(edit self, edit out: List<u8>, lot: AssessedLot) {
   out.extend(", limited by ")
   out.extend(lot.product.qualities[limiting].name)
   out.extend(", which lost most on ")
-  out.extend(@leg_labels[life.costliest_leg])
+  out.extend(@leg_labels[lot.costliest_leg(limiting)])
   out.extend("\n\n")
   @add_headings(edit out, lot)
   @margin.add_rows(edit out, lot, @widths)
@@ -164,8 +164,8 @@ fn Margin.add_rows(self, edit out: List<u8>, lot: AssessedLot, widths: [Int]) {
   for column, width in reverse widths {
     life = lot.assessment.lives[column]
     var at = start + offset
-    for row, days in lot.days_used.chunk(column, legs) {
-      figures.write_before(edit out, at + ends[row], days, 1)
+    for row in 0..legs {
+      figures.write_before(edit out, at + ends[row], lot.leg_days(row, column), 1)
       at += line_size
     }
 

@@ -102,7 +102,7 @@ inline fn Rows.add_cells(
     out.extend(separator)
   }
 
-  for text in [@leg_labels[life.costliest_leg][..], @minutes[..], @gap_minutes[..]] {
+  for text in [@leg_labels[lot.costliest_leg(quality)][..], @minutes[..], @gap_minutes[..]] {
     out.extend(text)
     out.extend(separator)
   }
@@ -120,7 +120,7 @@ fn Rows.add_by_library(self, edit out: List<u8>, lot: AssessedLot) {
       lot.age_days.to_fixed(3),
       life.used.to_fixed(3),
       life.left.to_fixed(3),
-      @leg_labels[life.costliest_leg],
+      @leg_labels[lot.costliest_leg(index)],
       @minutes,
       @gap_minutes,
       @reasons.utf8() else panic("reasons are made of text"),

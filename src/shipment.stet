@@ -1,5 +1,6 @@
-// Groups the work by logger, so that each log is read once and can then be dropped. What's kept of
-// a log is a few numbers for each leg and quality, and a lot is assessed only when it's reported.
+// Groups the work by logger, so that each log is read once and can then be dropped. A consignment
+// whose legs all have that logger, or none, is then boiled down to its voyage. One with several
+// loggers keeps its crossings until it's reported, which is also when each lot is assessed.
 import ./aging { Pace }
 import ./assessment { Assessment, Policy }
 import ./catalog { Catalog, Product }
@@ -7,7 +8,7 @@ import ./manifest { Consignment, Leg, Lot, Manifest }
 import ./passage { Passage }
 import ./rate_table
 import ./readings { Readings }
-import ./units { celsius }
+import ./voyage { Detail, Voyage }
 
 // One leg of one consignment, by their indexes.
 data Stop { consignment: u32, leg: u32 }
@@ -18,21 +19,28 @@ Stop is Ordered
 pub type Job { pub readonly logger: u32, stops: List<Stop> }
 
 // `logged_days` has what the stop's readings cost each quality of each lot, in that order.
-pub type Crossing { stop: Stop, passage: Passage, logged_days: List<F64> }
+type Crossing { stop: Stop, passage: Passage, logged_days: List<F64> }
+
+// What a log gave, with the index of each voyage's consignment.
+pub type Findings { voyages: List<(u32, Voyage)>, crossings: List<Crossing> }
 
 pub type Shipment {
   pub readonly products: Catalog,
   pub readonly manifest: Manifest,
-  paces: List<List<Pace>>,          // for each product, of its qualities
+  paces: List<List<Pace>>,  // for each product, of its qualities
+  detail: Detail,
+  voyages: List<Voyage?>,           // for each consignment
   crossings: List<List<Crossing>>,  // for each logger, in order of their stops
 }
 
-pub fn Shipment.new(take products: Catalog, take lots: Manifest) -> Shipment {
+pub fn Shipment.new(take products: Catalog, take lots: Manifest, detail: Detail) -> Shipment {
   paces = products.map((_, product) => {
     product.qualities.map(quality => Pace.of(quality.fit.energy, product.storage))
   })
 
-  Shipment { products, paces, crossings: List.filled(lots.names.loggers.size, []), manifest: lots }
+  voyages = List<Voyage?>.filled(lots.consignments.size, none)
+  crossings = List<List<Crossing>>.filled(lots.names.loggers.size, [])
+  Shipment { products, manifest: lots, paces, detail, voyages, crossings }
 }
 
 // The jobs are in the order that the lots need them, which decides whose error is reported.
@@ -55,7 +63,24 @@ data Stretch { stops: [Stop], products: List<u32> }
 // Stretches can overlap, and each holds a list as long as its readings while it's measured.
 const max_stretches_at_once = 8
 
-pub fn Shipment.measure(self, job: Job, log: Readings) -> List<Crossing> {
+pub fn Shipment.measure(self, job: Job, log: Readings) -> Findings {
+  crossings = @crossings_of(job, log)
+  var findings = Findings { voyages: [], crossings: [] }
+  for its_crossings in crossings.chunks_by(crossing => crossing.stop.consignment) {
+    index = its_crossings[0].stop.consignment
+    legs = @manifest.consignments[index].journey.legs
+    if legs.count(leg => leg.logger is not none) == its_crossings.size {
+      findings.voyages.push((index, @make_voyage(index, its_crossings)))
+    } else {
+      findings.crossings.extend(its_crossings)
+    }
+  }
+
+  findings
+}
+
+// They're in order of their stops.
+fn Shipment.crossings_of(self, job: Job, log: Readings) -> List<Crossing> {
   by_time = job.stops.sorted_by(stop => timing(@leg_at(stop)))
   var stretches = List<Stretch>()
   for stops in by_time.chunks_by(stop => timing(@leg_at(stop))) {
@@ -135,93 +160,86 @@ fn Shipment.products_at(self, stops: [Stop]) -> List<u32> {
 }
 
 // Keeps what `measure` returned for the job.
-pub fn Shipment.record(edit self, job: Job, take crossings: List<Crossing>) {
-  @crossings[job.logger] = crossings
-}
-
-// A consignment's journey as it was measured. `days_used` has a row for each leg, with what its
-// readings and its gaps cost each quality of each lot.
-pub type Voyage {
-  consignment: read Consignment,
-  pub readonly passages: List<Passage>,
-  days_used: List<F64>,
+pub fn Shipment.record(edit self, job: Job, take findings: Findings) {
+  for (index, made) in take findings.voyages { @voyages[index] = made }
+  @crossings[job.logger] = take findings.crossings
 }
 
 // Every job has to have been recorded.
-pub fn Shipment.voyage(self, index: Int) -> Voyage {
+pub fn Shipment.voyage_of(self, index: Int) -> Voyage {
+  if @voyages[index] is some(made) { return made }
+  var found = List<Crossing>()
+  for position, leg in @manifest.consignments[index].journey.legs {
+    crossings = @crossings[(leg.logger else continue).name]
+    stop = Stop { consignment: u32(index), leg: u32(position) }
+    found.push(crossings[crossings.partition_point(each => each.stop < stop)])
+  }
+
+  @make_voyage(index, found)
+}
+
+// There's a crossing for each of the consignment's legs that had a logger, in order.
+fn Shipment.make_voyage(self, index: Int, crossings: [Crossing]) -> Voyage {
   consignment = @manifest.consignments[index]
-  columns = @quality_count(consignment)
-  var energies = List.filled(columns, 0.0), storages_c = List.filled(columns, 0.0), column = 0
-  for lot in @manifest.lots_of(consignment) {
-    product = @products.value_at(lot.product)
-    for quality in product.qualities {
-      (energies[column], storages_c[column]) = (quality.fit.energy, celsius(product.storage))
-      column += 1
-    }
+  (legs, columns) = (consignment.journey.legs, @quality_count(consignment))
+  var passages = legs.map(leg => passage.unlogged(leg))
+  var days = List.filled(legs.size * columns, 0.0)
+  for crossing in crossings {
+    passages[crossing.stop.leg] = crossing.passage
+    days.chunk(crossing.stop.leg, columns).copy_from(crossing.logged_days)
   }
 
-  var passages = List<Passage>(), days_used = List<F64>()
-  days_used.reserve_exact(columns * consignment.journey.legs.size)
-  for position, leg in consignment.journey.legs {
-    if leg.logger is some(logger) {
-      stop = Stop { consignment: u32(index), leg: u32(position) }
-      crossings = @crossings[logger.name]
-      crossing = crossings[crossings.partition_point(each => each.stop < stop)]
-      passages.push(crossing.passage)
-      days_used.extend(crossing.logged_days)
-    } else {
-      passages.push(passage.unlogged(leg))
-      days_used.grow_by(columns, 0.0)
-    }
-
-    if passages[position].gap_temperature() is some(worst) {
-      gap_minutes = passages[position].gap_minutes
-      aging.add_gap(
-        edit days_used.chunk(position, columns),
-        energies,
-        storages_c,
-        gap_minutes,
-        worst,
-      )
-    }
-  }
-
-  Voyage { consignment, passages, days_used }
+  var products = List<read Product>()
+  for lot in @manifest.lots_of(consignment) { products.push(@products.value_at(lot.product)) }
+  Voyage(products, passages, days, @detail)
 }
 
 fn Shipment.quality_count(self, consignment: Consignment) -> Int {
   @manifest.lots_of(consignment).sum(lot => @paces[lot.product].size)
 }
 
-// `days_used` has a row for each quality, with what each leg cost it.
+// The lot's qualities have the columns of its `voyage` from `first_column` on.
 pub data AssessedLot {
   name: Str,
   product: read Product,
   product_index: u32,
   age_days: F64,
-  days_used: [F64],
+  voyage: read Voyage,
+  first_column: Size,
   assessment: Assessment,
 }
 
-pub fn Shipment.assess_each(self, voyage: Voyage, policy: Policy, handle: fn(AssessedLot)) {
-  legs = voyage.passages.size
-  columns = voyage.days_used.size / legs
-  var days_used = List<F64>(), first_column = 0
-  for index, lot in @manifest.lots_of(voyage.consignment) {
-    product = @products.value_at(lot.product)
-    days_used.clear()
-    for column in first_column..first_column + product.qualities.size {
-      for leg in 0..legs { days_used.push(voyage.days_used[leg * columns + column]) }
-    }
+pub fn AssessedLot.costliest_leg(self, quality: Int) -> Int {
+  @voyage.costliest_legs[@first_column + quality]
+}
 
-    first_column += product.qualities.size
+pub inline fn AssessedLot.leg_days(self, leg: Int, quality: Int) -> F64 {
+  @voyage.leg_days(leg, @first_column + quality)
+}
+
+// `made` is the voyage of the consignment at `index`.
+pub fn Shipment.assess_each(
+  self,
+  index: Int,
+  made: Voyage,
+  policy: Policy,
+  handle: fn(AssessedLot),
+) {
+  consignment = @manifest.consignments[index]
+  var first_column: Size = 0
+  for position, lot in @manifest.lots_of(consignment) {
+    product = @products.value_at(lot.product)
+    days_used = made.days_used[first_column..first_column + product.qualities.size]
     handle(AssessedLot {
-      name: @manifest.lot_name(voyage.consignment.first_lot + index),
+      name: @manifest.lot_name(consignment.first_lot + position),
       product,
       product_index: lot.product,
       age_days: lot.age_days,
-      days_used,
-      assessment: assessment.assess(product, lot.age_days, voyage.passages, days_used, policy),
+      voyage: made,
+      first_column,
+      assessment: assessment.assess(product, lot.age_days, made.passages, days_used, policy),
     })
+
+    first_column += product.qualities.size
   }
 }

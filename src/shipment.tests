@@ -70,18 +70,29 @@ fn parse_log(log: [Reading]) -> Readings {
   parser.finish()
 }
 
-fn assess_shipment(plain_lots: [PlainLot], logs: [List<Reading>]) -> List<Assessment> {
-  var shipment = Shipment(products, manifest.parse(manifest_text(plain_lots), products))
+// `leg_days` has a list for each quality.
+data Outcome { assessment: Assessment, costliest_legs: List<Int>, leg_days: List<List<F64>> }
+
+fn assess_shipment(plain_lots: [PlainLot], logs: [List<Reading>]) -> List<Outcome> {
+  var shipment = Shipment(products, manifest.parse(manifest_text(plain_lots), products), :each_leg)
   for job in shipment.jobs() {
     logger = shipment.manifest.names.loggers.key_at(job.logger).to_int() else panic("it's a number")
     shipment.record(job, shipment.measure(job, parse_log(logs[logger])))
   }
 
   policy = Policy { min_days_left: 0.0, max_percent_used: 100.0 }
-  var assessments = List<Assessment>()
+  var assessments = List<Outcome>()
   for consignment in 0..shipment.manifest.consignments.size {
-    shipment.assess_each(shipment.voyage(consignment), policy, lot => {
-      assessments.push(lot.assessment)
+    made = shipment.voyage_of(consignment)
+    shipment.assess_each(consignment, made, policy, lot => {
+      qualities = List.filled_by(lot.product.qualities.size, quality => quality)
+      assessments.push(Outcome {
+        assessment: lot.assessment,
+        costliest_legs: qualities.map(quality => lot.costliest_leg(quality)),
+        leg_days: qualities.map(quality => {
+          List.filled_by(made.passages.size, leg => lot.leg_days(leg, quality))
+        }),
+      })
     })
   }
 
@@ -112,7 +123,8 @@ test "a shipment's lots get the plain version's lives and holds" (seed: u64) {
   expect assessments.size == lots.size
 
   for index, lot in lots {
-    (found, product) = (assessments[index], products.get(lot.product) else panic("it's known"))
+    (found, product) =
+      (assessments[index].assessment, products.get(lot.product) else panic("it's known"))
     by_leg = lot.legs.map(leg => leg.each_minute(logs))
     for position, quality in product.qualities {
       costs = by_leg.map(minutes => {
@@ -124,7 +136,12 @@ test "a shipment's lots get the plain version's lives and holds" (seed: u64) {
         quality.fit.life_days - F64(lot.age_days) - life.left,
         costs.sum(),
       )
-      expect costs.all(cost => cost <= costs[life.costliest_leg] * 1.0001)
+      Outcome { costliest_legs, leg_days, .. } = assessments[index]
+      expect costs.all(cost => cost <= costs[costliest_legs[position]] * 1.0001)
+      for leg, cost in costs {
+        expect leg_days[position][leg].is_near(cost, 0.05 + cost / 50_000.0)
+      }
+
       expect found.lives[found.limiting_quality()].left <= life.left
     }
 
