@@ -48,7 +48,7 @@ fn read_catalog(folder: Path) -> Catalog {
   )
 }
 
-const manifest_piece_size = 128 * 1024
+const manifest_piece_size = 256 * 1024
 
 fn read_manifest(path: Path, products: Catalog) -> Manifest {
   // The full parser meets whatever stopped the fast path, and reports it if it's a mistake.

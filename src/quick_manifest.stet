@@ -171,10 +171,10 @@ fn blank_row_size(text: Str, count: Size) -> Size {
 pub type Joiner {
   piece_count: Size,
   found: Manifest = Manifest { names: Names {} },
-  lots_by_hash: Map<u64, u32> = Map(),
+  name_hashes: Set<u64> = Set(),  // in the order of the lots
   legs: List<Leg> = [],
-  first_legs: List<Span> = [],        // from each lot's first run
-  more_legs: List<(u32, Span)> = [],  // from later runs, with the index of their lot
+  first_legs: List<(Span, Size)> = [],  // from each lot's first run, and how many lots in a row
+  more_legs: List<(Size, Span)> = [],   // from later runs, with the index of their lot
 }
 
 pub fn Joiner.new(piece_count: Size) -> Joiner { Joiner { piece_count } }
@@ -194,14 +194,17 @@ pub fn Joiner.add(edit self, piece: Piece) {
     name = piece.lot_names[name_start..run.name_end]
     name_start = run.name_end
     span = Span { start: offset + run.legs.start, end: offset + run.legs.end }
-    index = @lots_by_hash.get_or_insert(run.name_hash, u32(@found.lots.size))
-    if index == @found.lots.size {
+    if @name_hashes.add(run.name_hash) {
       @found.add_lot(name, run.lot)
-      @first_legs.push(span)
-    } else if @found.lot_name(index) == name and @found.lots[index] == run.lot {
-      @more_legs.push((index, span))
+      if edit @first_legs.last() is some(last) and last.0 == span {
+        last.1 += 1
+      } else {
+        @first_legs.push((span, 1))
+      }
     } else {
-      fail Unusual {}
+      index = @name_hashes.position(run.name_hash) else panic("it wasn't new")
+      if @found.lot_name(index) != name or @found.lots[index] != run.lot { fail Unusual {} }
+      @more_legs.push((index, span))
     }
   }
 }
@@ -213,29 +216,33 @@ fn Joiner.reserve_for(edit self, first: Piece) {
   @found.lots.reserve(lots)
   @found.lot_name_ends.reserve(lots)
   @found.lot_names.reserve(first.lot_names.size * @piece_count)
-  @lots_by_hash.reserve(lots)
-  @first_legs.reserve(lots)
+  @name_hashes.reserve(lots)
   @legs.reserve(first.legs.size * @piece_count)
 }
 
 pub fn Joiner.finish(take self) -> Manifest {
   if @first_legs.is_empty() { fail Unusual {} }
-  @more_legs.sort_by_int(((lot, _)) => Int(lot))
-  var legs = List<Leg>(), next: Size = 0, sole_span: Span? = none
-  for lot, span in @first_legs {
-    has_more = @more_legs.get(next)?.0 == u32(lot)
-    if not has_more and sole_span == span and @found.extend_consignment() { continue }
+  @more_legs.sort_by_int(((lot, _)) => lot)
+  var legs = List<Leg>(), lot: Size = 0, next: Size = 0
+  for (span, count) in @first_legs {
+    var follows_same_legs = false
+    for _ in 0..count {
+      has_more = @more_legs.get(next)?.0 == lot
+      if has_more or not follows_same_legs or not @found.extend_consignment() {
+        legs.clear()
+        legs.extend(@legs[span.start..span.end])
+        while @more_legs.get(next) is some((its_lot, more)) and its_lot == lot {
+          legs.extend(@legs[more.start..more.end])
+          next += 1
+        }
 
-    legs.clear()
-    legs.extend(@legs[span.start..span.end])
-    while @more_legs.get(next) is some((its_lot, more)) and its_lot == lot {
-      legs.extend(@legs[more.start..more.end])
-      next += 1
+        legs.sort_by(leg => leg.period.start)
+        @found.add_journey(legs) catch _ { fail Unusual {} }
+      }
+
+      follows_same_legs = not has_more
+      lot += 1
     }
-
-    legs.sort_by(leg => leg.period.start)
-    @found.add_journey(legs) catch _ { fail Unusual {} }
-    sole_span = if has_more { none } else { span }
   }
 
   take @found
