@@ -41,10 +41,10 @@ pub fn cover(log: Readings, period: Period, interval: Interval) -> Coverage {
   first = first_reading(log.minutes, period.start, interval)
   end = log.minutes.partition_point(minute => minute <= period.end)
   proof same_count(log.minutes, log.minutes[first..end], interval, period.start, period.end)
-  (minutes, logged) = share_out(log.minutes[first..end], period, interval)
+  minutes = share_out(log.minutes[first..end], period, interval)
   Coverage {
     temperatures: log.temperatures[first..end],
-    gap_minutes: period.minutes() - logged,
+    gap_minutes: period.minutes() - total(minutes),
     minutes,
   }
 }
@@ -56,14 +56,13 @@ fn first_reading(times: [Minute], start: Minute, interval: Interval) -> Int {
   if is_carried_over { first - 1 } else { first }
 }
 
-// Returns each reading's minutes, and their sum.
-simd fn share_out(times: [Minute], period: Period, interval: Interval) -> (List<u32>, Int) {
+simd fn share_out(times: [Minute], period: Period, interval: Interval) -> List<u32> {
   proved require times.is_sorted() and every minute in times { minute <= period.end }
-  claim result.0.size == times.size and result.1 == result.0.sum()
-  claim result.0.sum() == count_logged(times, interval, period.start, period.end)
+  claim result.size == times.size
+  claim result.sum() == count_logged(times, interval, period.start, period.end)
 
   // No reading's minutes run past its interval, the leg's end or the next reading.
-  claim every i, count in result.0 {
+  claim every i, count in result {
     end = max(times[i], period.start) + count
     count == 0
       or (end <= times[i] + interval
@@ -72,28 +71,33 @@ simd fn share_out(times: [Minute], period: Period, interval: Interval) -> (List<
   }
 
   simd512.enable()
-  var minutes = List<u32>(), sum = 0
-  last = times.last() else return (minutes, sum)
-  minutes.reserve_exact(times.size)
+  var minutes = List<u32>.filled(times.size, 0)
+  last = times.last() else return minutes
   for i in 0..times.size - 1 {
-    invariant minutes.size == i and sum == minutes.sum()
-    invariant sum == count_logged(times, interval, period.start, max(times[i], period.start))
+    invariant minutes[..i].sum()
+      == count_logged(times, interval, period.start, max(times[i], period.start))
 
     proof logged_after_reading(times, interval, period.start, i, max(times[i + 1], period.start))
-    count = minutes_stood_for(times[i], times[i + 1], period.start, interval)
-    minutes.push(count)
-    sum += Int(count)
+    minutes[i] = minutes_stood_for(times[i], times[i + 1], period.start, interval)
   }
 
   proof logged_after_reading(times, interval, period.start, times.size - 1, period.end)
-  count = minutes_stood_for(last, period.end, period.start, interval)
-  minutes.push(count)
-  (minutes, sum + count)
+  minutes[times.size - 1] = minutes_stood_for(last, period.end, period.start, interval)
+  minutes
 }
 
 inline fn minutes_stood_for(taken: Minute, next: Minute, start: Minute, interval: Interval) -> u32 {
   from = max(taken, start)
   max(min(next, taken + interval), from) - from
+}
+
+simd fn total(minutes: [u32]) -> Int {
+  claim result == minutes.sum()
+
+  simd512.enable()
+  var sum = 0
+  for count in minutes { sum += Int(count) }
+  sum
 }
 
 pub simd fn extremes(temperatures: [Temperature]) -> Extremes? {

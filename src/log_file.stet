@@ -57,7 +57,7 @@ fn Parser.add_lines(edit self, lines: [u8]) {
     minute = @add_line(rest[..size]) else continue
     count = @minutes.size
     if rest.size >= vector_lines.min_size and Layout.of(rest[..size], minute) is some(layout) {
-      at += layout.read_lines(rest, size + 1, edit @minutes, edit @temperatures)
+      at += layout.read_lines(rest, edit @minutes, edit @temperatures)
     }
 
     if @minutes.size == count and Pattern.of(rest, minute) is some(pattern) {

@@ -114,7 +114,7 @@ test "the vector path reads nearly all of a usual log, whether or not its lines 
   text = lines.join("")
   layout = Layout.of(lines[0].trim_suffix("\n"), march) else panic("it's a usual line")
   var minutes: List<Minute> = [march], found = [Temperature(tenths[0] * 100)].list()
-  size = layout.read_lines(text, lines[0].size, edit minutes, edit found)
+  size = layout.read_lines(text, edit minutes, edit found)
   expect minutes.size > 900 and size == lines[1..minutes.size].sum(line => line.size)
   expect minutes == List.filled_by(minutes.size, i => Minute(march + 10 * i))
   expect found == tenths[..minutes.size].map(each => Temperature(each * 100))

@@ -30,7 +30,7 @@ data Group { pairs: [Pair; lanes / 2], is_even: Bool }
 inline fn Group.row(self, i: Int) -> Int {
   require 0 <= i < lanes
 
-  if i < lanes / 2 { @pairs[i] & (table_size - lanes) } else { @pairs[i - lanes / 2] >> 16 }
+  if i % 2 == 0 { @pairs[i / 2] & (table_size - lanes) } else { @pairs[i / 2] >> 16 }
 }
 
 // Returns a row for each leg, with the days of storage that its readings cost at each pace.
@@ -59,7 +59,8 @@ fn days_by_table(legs: [Measured], paces: [Pace]) -> List<F64>? {
   sum_all(lookups, paces, coldest, rows)
 }
 
-// Returns the row of a temperature that's this far above the coldest, if it has one.
+// Divides by 100, for a temperature that's this far above the coldest and has a row. For any other,
+// it returns some row that isn't that temperature's, which is how the callers tell.
 inline fn likely_row(above: u32) -> u32 { ((above *% 5243) >> 19) % max_rows }
 
 // Returns none unless each temperature has a row.
@@ -79,7 +80,7 @@ simd fn Lookups.of(temperatures: [Temperature], minutes: [u32], coldest: Tempera
       misfits[k] |= (rows[k] * tenth) ^ above
     }
 
-    for k in 0..lanes / 2 { pairs[k] = (rows[k] + (rows[k + lanes / 2] << 16)) * lanes }
+    for k in 0..lanes / 2 { pairs[k] = (rows[2 * k] + (rows[2 * k + 1] << 16)) * lanes }
     groups.push(Group { pairs, is_even: masks.bitmask_x16(k => counts[k] != usual) == 0 })
   }
 
@@ -123,32 +124,17 @@ simd fn sum_all(legs: [Lookups], paces: [Pace], coldest: Temperature, rows: Int)
   days
 }
 
+// Each place in a group has its own sums. AVX2 has too few registers for all 16 at once.
+const places_at_once = 8
+
 inline fn Lookups.minutes_at_zero(self, rates: Table) -> [F64; lanes] {
   var totals = [0.0; lanes]
-  usual = F32(@usual)
   for first in 0..@groups.size by block_size / lanes {
-    // There's a sum for each place in a group.
-    var sums = [[F32(0); lanes]; lanes]
-    for group in first..min(first + block_size / lanes, @groups.size) {
-      rows = @groups[group]
-      if rows.is_even {
-        for i in 0..lanes {
-          for k in 0..lanes {
-            sums[i][k] = rates[rows.row(i) + k].mul_add(usual, sums[i][k])
-          }
-        }
-      } else {
-        counts = @minutes[group * lanes..group * lanes + lanes]
-        for i in 0..lanes {
-          for k in 0..lanes {
-            sums[i][k] = rates[rows.row(i) + k].mul_add(F32(counts[i]), sums[i][k])
-          }
-        }
+    end = min(first + block_size / lanes, @groups.size)
+    for half in 0..lanes / places_at_once {
+      for sums in @sum_places(first, end, half * places_at_once, rates) {
+        for k in 0..lanes { totals[k] += F64(sums[k]) }
       }
-    }
-
-    for i in 0..lanes {
-      for k in 0..lanes { totals[k] += F64(sums[i][k]) }
     }
   }
 
@@ -158,4 +144,35 @@ inline fn Lookups.minutes_at_zero(self, rates: Table) -> [F64; lanes] {
   }
 
   totals
+}
+
+// Sums the readings at eight places in each of the groups from `first` up to `end`.
+inline fn Lookups.sum_places(
+  self,
+  first: Int,
+  end: Int,
+  place: Int,
+  rates: Table,
+) -> [[F32; lanes]; places_at_once] {
+  require place == 0 or place == places_at_once
+
+  var sums = [[F32(0); lanes]; places_at_once]
+  usual = F32(@usual)
+  for index in first..end {
+    group = @groups[index]
+    if group.is_even {
+      for i in 0..places_at_once {
+        row = group.row(place + i)
+        for k in 0..lanes { sums[i][k] = rates[row + k].mul_add(usual, sums[i][k]) }
+      }
+    } else {
+      counts = @minutes.chunk(index, lanes)
+      for i in 0..places_at_once {
+        (row, count) = (group.row(place + i), F32(counts[place + i]))
+        for k in 0..lanes { sums[i][k] = rates[row + k].mul_add(count, sums[i][k]) }
+      }
+    }
+  }
+
+  sums
 }

@@ -38,11 +38,16 @@ pub fn Readings.new(take minutes: List<Minute>, take temperatures: List<Temperat
 }
 
 simd fn is_rising(minutes: [Minute]) -> Bool {
-  tested claim if result { minutes.is_sorted() }
+  claim if result { minutes.is_sorted() }
 
   simd512.enable()
   var misses: u32 = 0
-  for i in 1..minutes.size { misses |= u32(minutes[i - 1] >= minutes[i]) }
+  for i in 1..minutes.size {
+    invariant if misses == 0 { minutes[..i].is_sorted() }
+
+    misses |= u32(minutes[i - 1] >= minutes[i])
+  }
+
   misses == 0
 }
 

@@ -33,13 +33,14 @@ pub type Layout {
   expected: [u8; 2 * window_size],
   limits: [u8; 2 * window_size],
   ending_size: EndingSize,
-  line_size: LineSize,  // with a temperature of four characters
+  line_size: LineSize,   // with a temperature of four characters
+  first_size: LineSize,  // of the line that the layout was made from
   last_day: u32,
   day_zero: DayZero,  // the midnight that begins the day before the month's first
 }
 
 type EndingSize = Int where 1 <= it <= 2
-type LineSize = Int where 26 <= it <= 32
+type LineSize = Int where 25 <= it <= window_size
 type DayZero = u32 where it < 4_222_000_000
 
 // `line` has no line feed, and the full parser took it to be from `minute`.
@@ -74,6 +75,7 @@ pub fn Layout.of(line: [u8], minute: Minute) -> Layout? {
     limits,
     ending_size: ending.size,
     line_size,
+    first_size: line.size + 1,
     last_day: u32(date.year_month().last_day().day),
     day_zero: try DayZero.of(Int(minute) - two_digits(line, 8) * minutes_per_day - clock),
   }
@@ -148,7 +150,6 @@ const batch_lines = 64
 pub simd fn Layout.read_lines(
   self,
   lines: [u8],
-  first_size: Size,
   edit minutes: List<Minute>,
   edit temperatures: List<Temperature>,
 ) -> Size {
@@ -156,7 +157,7 @@ pub simd fn Layout.read_lines(
 
   // The windows get the times from one line further on than the temperatures.
   known = temperatures.pop() else panic("the first line was read")
-  var at: Size = 0, stride = min(first_size, window_size)
+  var at: Size = 0, stride = @first_size
   var windows = [u8(0); (batch_lines + 32) * window_size]
   loop {
     // While the lines have one size, the windows can be read where they lie.
@@ -194,7 +195,7 @@ pub simd fn Layout.read_lines(
   }
 
   minutes.pop()
-  at - first_size
+  at - @first_size
 }
 
 // Copies the window of each of a batch of lines after the first, and returns where the last begins.
