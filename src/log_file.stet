@@ -13,6 +13,7 @@ pub fn name(logger: Str) -> Text { "logs/{logger}.csv" }
 pub type Parser {
   file: Text,
   lines_read: Int = 0,
+  vectors_paused_until: Int = 0,  // a line's number
   unfinished_line: List<u8> = [],
   minutes: List<Minute> = [],
   temperatures: List<Temperature> = [],
@@ -47,6 +48,10 @@ pub fn Parser.finish(take self) -> Readings {
   Readings(take @minutes, take @temperatures)
 }
 
+// A try that reads nothing costs as much as several lines do, so a log that doesn't suit the vector
+// path, such as one in no order, is only tried once in this many.
+const vector_pause = 64
+
 // Each of the lines ends with a line feed.
 fn Parser.add_lines(edit self, lines: [u8]) {
   var at = 0
@@ -56,8 +61,11 @@ fn Parser.add_lines(edit self, lines: [u8]) {
     at += size + 1
     minute = @add_line(rest[..size]) else continue
     count = @minutes.size
-    if rest.size >= vector_lines.min_size and Layout.of(rest[..size], minute) is some(layout) {
+    if @lines_read >= @vectors_paused_until
+        and rest.size >= vector_lines.min_size
+        and Layout.of(rest[..size], minute) is some(layout) {
       at += layout.read_lines(rest, edit @minutes, edit @temperatures)
+      if @minutes.size == count { @vectors_paused_until = @lines_read + vector_pause }
     }
 
     if @minutes.size == count and Pattern.of(rest, minute) is some(pattern) {

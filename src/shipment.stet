@@ -43,7 +43,7 @@ pub fn Shipment.new(take products: Catalog, take lots: Manifest, detail: Detail)
   Shipment { products, manifest: lots, paces, detail, voyages, crossings }
 }
 
-// The jobs are in the order that the lots need them, which decides whose error is reported.
+// The jobs are in the order that the lots need them.
 pub fn Shipment.jobs(self) -> List<Job> {
   var stops = Map<u32, List<Stop>>()
   for consignment, each in @manifest.consignments {
