@@ -52,10 +52,10 @@ const manifest_piece_size = 256 * 1024
 
 fn read_manifest(path: Path, products: Catalog) -> Manifest {
   // The full parser meets whatever stopped the fast path, and reports it if it's a mistake.
-  read_in_pieces(path, products) catch _ { manifest.parse(io.read_text(path), products) }
+  read_manifest_quickly(path, products) catch _ { manifest.parse(io.read_text(path), products) }
 }
 
-fn read_in_pieces(path: Path, products: Catalog) -> Manifest {
+fn read_manifest_quickly(path: Path, products: Catalog) -> Manifest {
   // A pipe couldn't be read a second time.
   if io.stat(path)?.kind != :file { fail Unusual {} }
   file = io.open(path)

@@ -12,7 +12,10 @@ pub data Passage {
 
 pub data Measured { passage: Passage, covered: Coverage }
 
+// A leg with no logger is all gap.
 pub fn unlogged(leg: Leg) -> Passage {
+  claim result.leg == leg and result.gap_minutes == leg.period.end - leg.period.start
+
   Passage { leg, gap_minutes: leg.period.minutes(), logged: none }
 }
 

@@ -43,7 +43,7 @@ simd fn is_rising(minutes: [Minute]) -> Bool {
   simd512.enable()
   var misses: u32 = 0
   for i in 1..minutes.size {
-    invariant if misses == 0 { minutes[..i].is_sorted() }
+    invariant if misses == 0 { minutes.first_items(i).is_sorted() }
 
     misses |= u32(minutes[i - 1] >= minutes[i])
   }
