@@ -226,13 +226,12 @@ test "day-0 results of 100 are optional, and a later result may be above 100" wi
 
 // A lot on each line, and enough of them for several pieces of the manifest and of the report.
 fn many_lots(count: Int) -> Text {
-  manifest_header
-    + List
-      .filled_by(count, lot => {
-        "{lot},cream,{if lot % 70 == 0 { 400 } else { 0 }},van,2027-03-01T00:00:00Z,2027-03-02T00:00:00Z,,,25,"
-          + "n".repeat(1500)
-      })
-      .join("\n")
+  leg = "van,2027-03-01T00:00:00Z,2027-03-02T00:00:00Z,,,25"
+  rows = List.filled_by(count, lot => {
+    "{lot},cream,{if lot % 70 == 0 { 400 } else { 0 }},{leg},{"n".repeat(1500)}"
+  })
+
+  manifest_header + rows.join("\n")
 }
 
 test "a long manifest is reported in order, and its mistakes by their lines" with scenarios {

@@ -38,9 +38,9 @@ const odd_pieces: [Str; 24] = [
 
 fn random_name(edit rng: random.Rng, odds: Int, number: Int) -> Text {
   if rng.below(odds) > 0 { return "{usual_names[rng.below(usual_names.size)]}{number}" }
-  pieces = List.filled_by(rng.below(4), _ => odd_pieces[rng.below(odd_pieces.size)])
-  cut = rng.below(pieces.size + 1)
-  "{pieces[..cut].map(piece => "{piece}").join("")}{number}{pieces[cut..].map(piece => "{piece}").join("")}".trim()
+  var pieces = List.filled_by(rng.below(4), _ => "{odd_pieces[rng.below(odd_pieces.size)]}")
+  pieces.insert(rng.below(pieces.size + 1), "{number}")
+  pieces.join("").trim()
 }
 
 fn file_of(header: Str, rows: [List<Text>]) -> Text {
