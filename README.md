@@ -69,6 +69,25 @@ Only tested:
 - That a day-0 result other than 100 gets an error that names its line, that one of 100 changes no answer, and that each later result counts in its quality's fit.
 - That a reading from just before a leg, which stands for its first minutes, can hold a lot too.
 - The fit, the rules for a retest, the costliest leg, and what's printed.
+- That each fast path below agrees with its plain version, and that legs with the same logger, times and interval may share one measurement.
 
 ## Speed
-Logs are parsed as they stream in, one on each core, and the days are summed in 16 vector lanes (src/aging.stet). On four cores of an AMD EPYC, 5,000 lots with 43 million readings (1.1 GB, already cached) take about 0.1 s and 25 MB. One core takes about 0.35 s.
+`python3 bench/make_load.py FOLDER` writes two years of exports: 80,000 lots of 300 products, in 4,000 containers with 105 million readings (3 GB). On four cores of an AMD EPYC, with the files already cached and the output discarded:
+
+| | Time | Memory |
+|-|-|-|
+| `report` | 0.16 s | 30 MB |
+| `report --csv` | 0.16 s | 26 MB |
+| `report`, on one core | 0.55 s | 21 MB |
+| `report`, without AVX-512 | 0.21 s | 30 MB |
+
+Over a quarter of that time is the system copying the files. The logs are read one on each core, and nothing is printed until all of them have been. Input that misses a fast path gets the same answers, more slowly.
+
+| Fast path | What it needs | Otherwise |
+|-|-|-|
+| src/vector_lines.stet parses 16 lines of a log at once | One decimal, from -9.9 to 99.9 | src/quick_lines.stet, and then the full parser in src/log_file.stet |
+| src/rate_table.stet turns a reading into days for 16 qualities at once | Temperatures that are whole tenths apart, and several qualities on a leg | src/aging.stet, which takes 16 readings at once |
+| src/quick_manifest.stet reads the manifest on all cores | No line break or quote inside a cell, and rows of up to 4 KB | The full parser in src/manifest.stet |
+| src/sheet.stet writes the CSV directly | Names that need no quotes | The CSV library |
+
+A run is quickest, and smallest, when lots that traveled together stand together in the manifest.
