@@ -9,43 +9,102 @@ pub type Readings {
 }
   claim @minutes.size == @temperatures.size
   claim @minutes.is_sorted()
+  claim is_hottest_last(@minutes, @temperatures, @minutes.size)
+
+// Among the first `count` readings, the last of each minute is as hot as any other in that minute.
+spec fn is_hottest_last(minutes: [Minute], temperatures: [Temperature], count: Int) -> Bool {
+  require count <= minutes.size, minutes.size == temperatures.size
+
+  every last in 0..count {
+    every i in 0..last {
+      if minutes[i] == minutes[last] and (last + 1 == count or minutes[last + 1] != minutes[last]) {
+        temperatures[i] <= temperatures[last]
+      }
+    }
+  }
+}
+
+pub spec fn paired(minutes: [Minute], temperatures: [Temperature]) -> [(Minute, Temperature)] {
+  require minutes.size == temperatures.size
+
+  range_list(0, minutes.size).map(i => (minutes[i], temperatures[i]))
+}
 
 // Takes the readings in any order.
 pub fn Readings.new(take minutes: List<Minute>, take temperatures: List<Temperature>) -> Readings {
   require minutes.size == temperatures.size
 
+  // Each reading keeps its time, and none is lost, repeated or made up.
+  claim is_permutation(
+    paired(result.minutes, result.temperatures),
+    paired(old minutes, old temperatures),
+  )
+
   // Nearly every log is in order, or newest first, and has one reading a minute at most.
   if minutes.size > 1 and minutes[0] > minutes[minutes.size - 1] and is_falling(minutes) {
     minutes.reverse()
     temperatures.reverse()
+    prove paired(minutes, temperatures) == paired(old minutes, old temperatures).reversed()
   }
 
   if is_rising(minutes) { return Readings { minutes, temperatures } }
-  if not minutes.is_sorted() {
-    var order = List.filled_by(minutes.size, i => i)
-    order.sort_by_int(i => Int(minutes[i]))
-    temperatures = order.map(i => temperatures[i])
-    minutes.sort()
-  }
-
-  for i in 1..minutes.size {
-    if minutes[i - 1] == minutes[i] and temperatures[i - 1] > temperatures[i] {
-      temperatures.swap(i - 1, i)
-    }
-  }
-
+  if not minutes.is_sorted() { sort_by_time(edit minutes, edit temperatures) }
+  put_hottest_last(minutes, edit temperatures)
   Readings { minutes, temperatures }
 }
 
+fn sort_by_time(edit minutes: List<Minute>, edit temperatures: List<Temperature>) {
+  require minutes.size == temperatures.size
+  claim minutes.size == temperatures.size and minutes.is_sorted()
+  claim is_permutation(paired(minutes, temperatures), paired(old minutes, old temperatures))
+
+  var order = List.filled_by(minutes.size, i => i)
+  prove order == range_list(0, minutes.size)
+  order.sort_by_int(i => Int(minutes[i]))
+  spec given = paired(minutes, temperatures)
+  proof permutation_map(order, range_list(0, minutes.size), i => given.get(i) else (0, 0))
+  prove range_list(0, minutes.size).map(i => given.get(i) else (0, 0)) == given
+  temperatures = order.map(i => temperatures[i])
+  minutes = order.map(i => minutes[i])
+  prove order.map(i => given.get(i) else (0, 0)) == paired(minutes, temperatures)
+}
+
+fn put_hottest_last(minutes: [Minute], edit temperatures: [Temperature]) {
+  require minutes.size == temperatures.size
+  proved require minutes.is_sorted()
+  claim is_hottest_last(minutes, temperatures, minutes.size)
+  claim is_permutation(paired(minutes, temperatures), paired(minutes, old temperatures))
+
+  for i in 1..minutes.size {
+    invariant is_hottest_last(minutes, temperatures, min(i, minutes.size))
+    invariant is_permutation(paired(minutes, temperatures), paired(minutes, old temperatures))
+
+    if minutes[i - 1] == minutes[i] and temperatures[i - 1] > temperatures[i] {
+      spec was = paired(minutes, temperatures)
+      temperatures.swap(i - 1, i)
+      prove paired(minutes, temperatures)
+        == was.with_item_at(i - 1, was[i]).with_item_at(i, was[i - 1])
+    }
+  }
+}
+
 simd fn is_rising(minutes: [Minute]) -> Bool {
-  claim if result { minutes.is_sorted() }
+  claim if result {
+    every j in 0..minutes.size {
+      every i in 0..j { minutes[i] < minutes[j] }
+    }
+  }
 
   simd512.enable()
   var misses: u32 = 0
-  for i in 1..minutes.size {
-    invariant if misses == 0 { minutes.first_items(i).is_sorted() }
+  for next in 1..minutes.size {
+    invariant if misses == 0 {
+      every j in 0..min(next, minutes.size) {
+        every i in 0..j { minutes[i] < minutes[j] }
+      }
+    }
 
-    misses |= u32(minutes[i - 1] >= minutes[i])
+    misses |= u32(minutes[next - 1] >= minutes[next])
   }
 
   misses == 0
