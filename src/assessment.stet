@@ -1,5 +1,6 @@
 // Works out a lot's remaining life, and whether it may be released.
 import ./catalog { Product, Quality }
+import ./coverage
 import ./manifest { Leg }
 import ./passage { Passage, measure }
 import ./readings { Readings }
@@ -140,7 +141,8 @@ fn is_hotter_than(passage: Passage, limit: Temperature) -> Bool {
     or (passage.gap_temperature() is some(worst) and worst > limit)
 }
 
-// The harm: one reading at a limit, on any leg, holds the lot whatever else is true of it.
+// The harm: one reading at a limit, on any leg, holds the lot whatever else is true of it. That
+// includes one from before the leg, which still stands for its first minute.
 pub proof fn one_spoiling_reading_holds_a_lot(
   product: Product,
   leg: Leg,
@@ -152,8 +154,10 @@ pub proof fn one_spoiling_reading_holds_a_lot(
   age_days: F64,
   policy: Policy,
 ) {
-  require leg.logger is not none, 0 <= reading < log.minutes.size
-  require leg.period.start <= log.minutes[reading] <= leg.period.end
+  require 0 <= reading < log.minutes.size
+  require leg.logger is some(logger)
+    and (leg.period.start <= log.minutes[reading] <= leg.period.end
+      or coverage.stands_for(log.minutes, reading, logger.interval, leg.period.start))
   require is_spoiling(product, log.temperatures[reading])
   require 0 <= index < passages.size, passages[index].logged == measure(leg, log).passage.logged
   require days_used.size == product.qualities.size

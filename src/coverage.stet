@@ -2,6 +2,8 @@
 //
 // A reading stands for its own minute and those after it, until the next reading is taken or the
 // logger's interval is up. A minute that no reading stands for is part of a gap.
+part proofs/coverage
+
 import cpu/simd512
 import ./manifest { Interval, Period }
 import ./readings { Readings }
@@ -27,21 +29,109 @@ pub spec fn count_logged(times: [Minute], interval: Int, start: Int, end: Int) -
     + if is_logged(times, interval, end - 1) { 1 } else { 0 }
 }
 
+// Whether the minute is within the reading's interval, and no later reading had been taken by then.
+pub spec fn stands_for(times: [Minute], reading: Int, interval: Int, minute: Int) -> Bool {
+  0 <= reading < times.size
+    and times[reading] <= minute < times[reading] + interval
+    and every later in reading + 1..times.size { minute < times[later] }
+}
+
+// Whether the reading was taken during the leg, or stands for one of its minutes.
+pub spec fn bears_on(times: [Minute], reading: Int, period: Period, interval: Int) -> Bool {
+  (0 <= reading < times.size and period.start <= times[reading] <= period.end)
+    or any minute in Int(period.start)..Int(period.end) {
+      stands_for(times, reading, interval, minute)
+    }
+}
+
+// Counts the minutes that the reading stands for, from `start` up to `end`, one at a time.
+spec fn count_stood_for(times: [Minute], reading: Int, interval: Int, start: Int, end: Int) -> Int {
+  claim 0 <= result <= max(end - start, 0)
+  decreases max(end - start, 0)
+
+  if end <= start { return 0 }
+  count_stood_for(times, reading, interval, start, end - 1)
+    + if stands_for(times, reading, interval, end - 1) { 1 } else { 0 }
+}
+
+// The positions of the readings that bear on a leg.
+spec fn bearing(times: [Minute], period: Period, interval: Int) -> [Int] {
+  claim every reading in result { 0 <= reading < times.size }
+
+  range_list(0, times.size).filter(reading => bears_on(times, reading, period, interval))
+}
+
+// What a leg is to be charged: each of these temperatures, for as long as `due_minutes` says.
+pub spec fn due_temperatures(log: Readings, period: Period, interval: Int) -> [Temperature] {
+  // No reading that bears on the leg is left out, and no other is let in.
+  claim every i, temperature in log.temperatures {
+    if bears_on(log.minutes, i, period, interval) { result.has(temperature) }
+  }
+
+  claim every temperature in result {
+    any i, its_temperature in log.temperatures {
+      bears_on(log.minutes, i, period, interval) and its_temperature == temperature
+    }
+  }
+
+  bearing(log.minutes, period, interval).map(reading => log.temperatures.get(reading) else 0)
+}
+
+pub spec fn due_minutes(log: Readings, period: Period, interval: Int) -> [u32] {
+  bearing(log.minutes, period, interval)
+    .map(reading => u32(count_stood_for(log.minutes, reading, interval, period.start, period.end)))
+}
+
+// A logged minute has just one reading. It's the latest by then, and the hottest of its own minute.
+pub proof fn each_minute_has_one_reading(log: Readings, interval: Int, minute: Int) {
+  claim is_logged(log.minutes, interval, minute)
+    == any reading in 0..log.minutes.size { stands_for(log.minutes, reading, interval, minute) }
+
+  claim every reading, taken in log.minutes {
+    every other, other_taken in log.minutes {
+      if stands_for(log.minutes, reading, interval, minute) and other != reading {
+        not stands_for(log.minutes, other, interval, minute)
+          and not (taken < other_taken <= minute)
+          and (other_taken != taken or log.temperatures[other] <= log.temperatures[reading])
+      }
+    }
+  }
+
+  latest = log.minutes.partition_point(taken => taken <= minute) - 1
+  prove if is_logged(log.minutes, interval, minute) {
+    stands_for(log.minutes, latest, interval, minute)
+  }
+}
+
 pub fn cover(log: Readings, period: Period, interval: Interval) -> Coverage {
   // The readings get as many minutes as were logged, and the gaps get the rest of the leg.
   claim result.minutes.sum() == count_logged(log.minutes, interval, period.start, period.end)
   claim result.minutes.sum() + result.gap_minutes == period.end - period.start
   claim result.minutes.size == result.temperatures.size
 
-  // No reading that was taken during the leg is left out.
-  claim every i, minute in log.minutes {
-    if period.start <= minute <= period.end { result.temperatures.has(log.temperatures[i]) }
-  }
+  // Each reading is charged at its own temperature, for just the minutes that it stands for.
+  claim result.temperatures == due_temperatures(log, period, interval)
+  claim result.minutes == due_minutes(log, period, interval)
 
   first = first_reading(log.minutes, period.start, interval)
   end = log.minutes.partition_point(minute => minute <= period.end)
   proof same_count(log.minutes, log.minutes[first..end], interval, period.start, period.end)
   minutes = share_out(log.minutes[first..end], period, interval)
+  prove if first < end {
+    stands_for(log.minutes, first, interval, period.start) or period.start <= log.minutes[first]
+  }
+
+  prove every i in 0..log.minutes.size {
+    bears_on(log.minutes, i, period, interval) == (first <= i < end)
+  }
+
+  proof bearing_is_range(log.minutes, period, interval, first, end, log.minutes.size)
+  prove every i in 0..end - first {
+    minutes[i] == count_stood_for(log.minutes, first + i, interval, period.start, period.end)
+  } by {
+    stood_for_until(log.minutes, first + i, interval, period.start, period.end)
+  }
+
   Coverage {
     temperatures: log.temperatures[first..end],
     gap_minutes: period.minutes() - total(minutes),
@@ -68,6 +158,11 @@ simd fn share_out(times: [Minute], period: Period, interval: Interval) -> List<u
       or (end <= times[i] + interval
         and end <= period.end
         and (i + 1 == times.size or end <= times[i + 1]))
+  }
+
+  claim every i, count in result {
+    next = if i + 1 < times.size { times[i + 1] } else { period.end }
+    count == max(min(next, times[i] + interval) - max(times[i], period.start), 0)
   }
 
   simd512.enable()
@@ -106,6 +201,10 @@ pub simd fn extremes(temperatures: [Temperature]) -> Extremes? {
     every temperature in temperatures { found.coldest <= temperature <= found.hottest }
   }
 
+  claim if result is some(found) {
+    temperatures.has(found.coldest) and temperatures.has(found.hottest)
+  }
+
   simd512.enable()
   var coldest = try temperatures.first(), hottest = coldest
   for temperature in temperatures {
@@ -114,27 +213,4 @@ pub simd fn extremes(temperatures: [Temperature]) -> Extremes? {
   }
 
   Extremes { coldest, hottest }
-}
-
-// From reading `i` until the next one, a minute is logged only while its interval lasts.
-proof fn logged_after_reading(times: [Minute], interval: Int, start: Int, i: Int, end: Int) {
-  require times.is_sorted(), 0 <= i < times.size, max(times[i], start) <= end
-  require i + 1 == times.size or end <= max(times[i + 1], start)
-
-  spec from = max(times[i], start)
-  claim count_logged(times, interval, start, end)
-    == count_logged(times, interval, start, from) + max(min(end, times[i] + interval) - from, 0)
-
-  if end > from { logged_after_reading(times, interval, start, i, end - 1) }
-}
-
-proof fn same_count(a: [Minute], b: [Minute], interval: Int, start: Int, end: Int) {
-  require every minute in start..end {
-    is_logged(a, interval, minute) == is_logged(b, interval, minute)
-  }
-
-  claim count_logged(a, interval, start, end) == count_logged(b, interval, start, end)
-  decreases max(end - start, 0)
-
-  if end > start { same_count(a, b, interval, start, end - 1) }
 }

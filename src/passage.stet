@@ -12,32 +12,74 @@ pub data Passage {
 
 pub data Measured { passage: Passage, covered: Coverage }
 
+// In each of these, `log` is from the leg's logger, and is ignored if it had none.
+pub spec fn bears_on(leg: Leg, log: Readings, reading: Int) -> Bool {
+  leg.logger is some(logger)
+    and coverage.bears_on(log.minutes, reading, leg.period, logger.interval)
+}
+
+pub spec fn due_temperatures(leg: Leg, log: Readings) -> [Temperature] {
+  logger = leg.logger else return []
+  coverage.due_temperatures(log, leg.period, logger.interval)
+}
+
+pub spec fn due_minutes(leg: Leg, log: Readings) -> [u32] {
+  claim result.size == due_temperatures(leg, log).size
+
+  logger = leg.logger else return []
+  coverage.due_minutes(log, leg.period, logger.interval)
+}
+
+pub spec fn due_gap(leg: Leg, log: Readings) -> Int {
+  claim 0 <= result <= leg.period.end - leg.period.start
+
+  (start, end) = (leg.period.start, leg.period.end)
+  logger = leg.logger else return end - start
+  end - start - coverage.count_logged(log.minutes, logger.interval, start, end)
+}
+
+spec fn extremes_of(temperatures: [Temperature]) -> Extremes? {
+  claim (result is none) == temperatures.is_empty()
+  claim if result is some(found) {
+    temperatures.has(found.coldest)
+      and temperatures.has(found.hottest)
+      and every temperature in temperatures { found.coldest <= temperature <= found.hottest }
+  }
+
+  last = temperatures.last() else return none
+  others = extremes_of(temperatures[..temperatures.size - 1])
+    else Extremes { coldest: last, hottest: last }
+  Extremes { coldest: min(others.coldest, last), hottest: max(others.hottest, last) }
+}
+
+pub spec fn due_passage(leg: Leg, log: Readings) -> Passage {
+  // Every reading that bears on the leg is within its extremes.
+  claim every i, temperature in log.temperatures {
+    if bears_on(leg, log, i) {
+      result.logged is some(logged) and logged.coldest <= temperature <= logged.hottest
+    }
+  }
+
+  Passage { leg, gap_minutes: due_gap(leg, log), logged: extremes_of(due_temperatures(leg, log)) }
+}
+
 // A leg with no logger is all gap.
 pub fn unlogged(leg: Leg) -> Passage {
   claim result.leg == leg and result.gap_minutes == leg.period.end - leg.period.start
+  claim result.logged is none
 
   Passage { leg, gap_minutes: leg.period.minutes(), logged: none }
 }
 
 // `log` is from the leg's logger, and is ignored if it had none.
 pub fn measure(leg: Leg, log: Readings) -> Measured {
-  claim result.passage.leg == leg
-  claim result.passage.gap_minutes
-    == leg.period.end
-      - leg.period.start
-      - if leg.logger is some(logger) {
-        coverage.count_logged(log.minutes, logger.interval, leg.period.start, leg.period.end)
-      } else {
-        0
-      }
+  claim result.passage == due_passage(leg, log)
+  claim result.covered.temperatures == due_temperatures(leg, log)
+  claim result.covered.minutes == due_minutes(leg, log)
 
-  // Every reading that was taken during the leg is within its extremes.
-  claim every i, minute in log.minutes {
-    if leg.logger is not none and leg.period.start <= minute <= leg.period.end {
-      result.passage.logged is some(logged)
-        and logged.coldest <= log.temperatures[i] <= logged.hottest
-    }
-  }
+  // The readings that are handed on, and the gaps, come to just the leg's minutes.
+  claim result.covered.minutes.sum() + result.passage.gap_minutes
+    == leg.period.end - leg.period.start
 
   covered = if leg.logger is some(logger) {
     coverage.cover(log, leg.period, logger.interval)
