@@ -44,6 +44,67 @@ spec fn reached_limit(product: Product, passage: Passage) -> Bool {
     or (passage.gap_minutes > 0 and is_spoiling(product, passage.leg.worst))
 }
 
+// Whether a reading was hotter than `limit`, or a gap was charged at more than it.
+spec fn got_hotter(passage: Passage, limit: Int) -> Bool {
+  (passage.logged is some(logged) and logged.hottest > limit)
+    or (passage.gap_minutes > 0 and passage.leg.worst > limit)
+}
+
+spec fn is_expired(life: Life) -> Bool { not (life.left >= 1.0) }
+
+// A lot is released only if all of its qualities and legs are sound. These have README.md's list.
+spec fn is_sound_quality(
+  quality: Quality,
+  life: Life,
+  passages: [Passage],
+  policy: Policy,
+) -> Bool {
+  not (is_expired(life)
+    or life.left < policy.min_days_left
+    or life.used > life.total * policy.max_percent_used / 100.0
+    or passages.any(passage => got_hotter(passage, quality.fit.hottest_oven))
+    or quality.fit.is_weak)
+}
+
+spec fn is_sound_leg(product: Product, passage: Passage) -> Bool {
+  not (reached_limit(product, passage)
+    or (passage.gap_minutes > 0
+      and passage.logged is some(logged)
+      and logged.hottest > passage.leg.worst))
+}
+
+// What's left of each quality, once the lot's age and the journey are taken off its shelf life.
+pub spec fn due_lives(product: Product, age_days: F64, days_used: [F64]) -> [Life] {
+  claim result.size == product.qualities.size
+
+  range_list(0, product.qualities.size).map(i => {
+    total = product.qualities.get(i)?.fit.life_days else 0.0
+    used = days_used.get(i) else 0.0
+    Life { total, used, left: total - age_days - used }
+  })
+}
+
+pub spec fn due_verdict(
+  product: Product,
+  passages: [Passage],
+  lives: [Life],
+  policy: Policy,
+) -> Verdict {
+  require lives.size == product.qualities.size
+
+  if passages.any(passage => reached_limit(product, passage))
+      or lives.any(life => is_expired(life)) {
+    return :hold
+  }
+
+  is_sound = passages.all(passage => is_sound_leg(product, passage))
+    and every i, quality in product.qualities {
+      is_sound_quality(quality, lives[i], passages, policy)
+    }
+
+  if is_sound { :release } else { :retest }
+}
+
 // `days_used` has what the whole journey cost each quality, in days of storage.
 pub fn assess(
   product: Product,
@@ -53,31 +114,52 @@ pub fn assess(
   policy: Policy,
 ) -> Assessment {
   require days_used.size == product.qualities.size
-  claim result.lives.size == product.qualities.size
+  claim identical(result.lives, due_lives(product, age_days, days_used))
+  claim result.verdict() == due_verdict(product, passages, result.lives, policy)
 
-  // A lot is held exactly if it reached a limit on some leg, or has less than a day of life left.
-  claim (result.verdict() == :hold)
-    == (passages.any(passage => reached_limit(product, passage))
-      or result.lives.any(life => life.left < 1.0))
+  // The harm: no lot is released with a quality that has run out, or is about to.
+  claim if result.verdict() == :release {
+    every life in result.lives { life.left >= 1.0 and not (life.left < policy.min_days_left) }
+  }
 
   var findings = List<Finding>(), lives = List<Life>()
   lives.reserve_exact(product.qualities.size)
   for index, passage in passages {
-    for concern in leg_concerns(product, passage) {
-      findings.push(Finding { concern, subject: index })
-    }
+    invariant has_hold(findings) == any i in 0..index { reached_limit(product, passages[i]) }
+    invariant findings.is_empty() == every i in 0..index { is_sound_leg(product, passages[i]) }
+
+    add_findings(edit findings, leg_concerns(product, passage), index)
   }
 
+  spec of_legs = findings
+  spec due = due_lives(product, age_days, days_used)
   for index, quality in product.qualities {
-    life = life_of(quality, age_days, days_used[index])
-    for concern in quality_concerns(quality, life, passages, policy) {
-      findings.push(Finding { concern, subject: index })
-    }
+    invariant identical(lives, due[..index])
+    invariant has_hold(findings) == (has_hold(of_legs) or any i in 0..index { is_expired(due[i]) })
+    invariant findings.is_empty()
+      == (of_legs.is_empty() and every i in 0..index {
+        is_sound_quality(product.qualities[i], due[i], passages, policy)
+      })
 
+    life = life_of(quality, age_days, days_used[index])
+    prove identical(life, due[index])
+    add_findings(edit findings, quality_concerns(quality, life, passages, policy), index)
     lives.push(life)
   }
 
   Assessment { lives, findings }
+}
+
+spec fn has_hold(findings: [Finding]) -> Bool {
+  findings.any(finding => finding.concern.verdict is :hold)
+}
+
+inline fn add_findings(edit findings: List<Finding>, concerns: [Concern], subject: Int) {
+  claim findings.size == old findings.size + concerns.size
+  claim has_hold(findings)
+    == (has_hold(old findings) or concerns.any(concern => concern.verdict is :hold))
+
+  for concern in concerns { findings.push(Finding { concern, subject }) }
 }
 
 pub fn Assessment.verdict(self) -> Verdict {
@@ -87,6 +169,9 @@ pub fn Assessment.verdict(self) -> Verdict {
 
 // The index of the quality that will run out first, whose life is the lot's.
 pub fn Assessment.limiting_quality(self) -> Int {
+  claim 0 <= result < @lives.size
+  claim every life in @lives { not (life.left < @lives[result].left) }
+
   @lives.find_min_by(life => life.left) else panic("a product has a quality")
 }
 
@@ -96,6 +181,7 @@ fn life_of(quality: Quality, age_days: F64, used: F64) -> Life {
 
 fn leg_concerns(product: Product, passage: Passage) -> List<Concern> {
   claim result.any(concern => concern.verdict is :hold) == reached_limit(product, passage)
+  claim result.is_empty() == is_sound_leg(product, passage)
 
   var concerns = List<Concern>()
   if passage.logged is some(logged) {
@@ -118,10 +204,12 @@ fn quality_concerns(
   passages: [Passage],
   policy: Policy,
 ) -> List<Concern> {
-  claim result.any(concern => concern.verdict is :hold) == (life.left < 1.0)
+  claim result.any(concern => concern.verdict is :hold) == is_expired(life)
+  claim result.is_empty() == is_sound_quality(quality, life, passages, policy)
 
+  // Written this way round, a life that isn't a number would hold the lot too.
   var concerns = List<Concern>()
-  if life.left < 1.0 {
+  if not (life.left >= 1.0) {
     concerns.push(:expired)
   } else if life.left < policy.min_days_left {
     concerns.push(:little_left)

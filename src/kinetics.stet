@@ -125,15 +125,43 @@ simd fn Study.best_energy(self) -> F64 {
 
 fn has_two_ovens(samples: [Sample]) -> Bool { samples.any(each => each.oven != samples[0].oven) }
 
+spec fn two_ovens_lost_2_percent(samples: [Sample]) -> Bool {
+  any a in samples {
+    any b in samples {
+      a.oven != b.oven and a.percent_left <= 98.0 and b.percent_left <= 98.0
+    }
+  }
+}
+
+fn has_clear_losses(samples: [Sample]) -> Bool {
+  claim result == two_ovens_lost_2_percent(samples)
+
+  has_two_ovens(samples.filter(sample => sample.percent_left <= 100.0 - clear_loss_percent))
+}
+
 fn samples_to_fit(samples: [Sample]) -> List<Sample> {
   // A result is left out only if it repeats the starting level.
   claim result.count(sample => sample.percent_left != 100.0)
     == samples.count(sample => sample.percent_left != 100.0)
+  claim two_ovens_lost_2_percent(result) == two_ovens_lost_2_percent(samples)
 
   samples.filter(sample => sample.days > 0.0)
 }
 
 pub fn fit(all_samples: [Sample], storage: Temperature, limit_percent: F64) -> Fit {
+  // A fit is trusted only if its R² is 0.95 or more, and two ovens saw a loss of 2%.
+  claim if succeeds {
+    result.is_weak == not (result.r_squared >= 0.95 and two_ovens_lost_2_percent(all_samples))
+  }
+
+  // A result from day 0 doesn't count as an oven test.
+  claim if succeeds {
+    (any sample in all_samples { sample.days > 0.0 and sample.oven == result.hottest_oven })
+      and every sample in all_samples {
+        if sample.days > 0.0 { sample.oven <= result.hottest_oven }
+      }
+  }
+
   samples = samples_to_fit(all_samples)
   if not has_two_ovens(samples) { fail FitProblem.too_few_ovens }
 
@@ -147,12 +175,11 @@ pub fn fit(all_samples: [Sample], storage: Temperature, limit_percent: F64) -> F
   if energy > F64(max_energy - 1) { fail FitProblem.too_steep }
 
   r_squared = 1.0 - line.squared_error[0] / study.points.sum(point => point.loss.powi(2))
-  clear_losses = samples.filter(sample => sample.percent_left <= 100.0 - clear_loss_percent)
   Fit {
     energy,
     life_days,
     r_squared,
     hottest_oven: samples.map(sample => sample.oven).max() else panic("there are two ovens"),
-    is_weak: not (r_squared >= min_r_squared and has_two_ovens(clear_losses)),
+    is_weak: not (r_squared >= min_r_squared and has_clear_losses(samples)),
   }
 }
