@@ -6,7 +6,7 @@
 // it was shipped with.
 import masks
 import cpu/simd512
-import ./aging { Pace, block_size, lanes, power_of_two, warmth }
+import ./aging { Pace, block_groups, lanes, power_of_two, warmth }
 import ./passage { Measured }
 import ./units { Temperature }
 
@@ -129,8 +129,8 @@ const places_at_once = 8
 
 inline fn Lookups.minutes_at_zero(self, rates: Table) -> [F64; lanes] {
   var totals = [0.0; lanes]
-  for first in 0..@groups.size by block_size / lanes {
-    end = min(first + block_size / lanes, @groups.size)
+  for first in 0..@groups.size by block_groups {
+    end = min(first + block_groups, @groups.size)
     for half in 0..lanes / places_at_once {
       for sums in @sum_places(first, end, half * places_at_once, rates) {
         for k in 0..lanes { totals[k] += F64(sums[k]) }
