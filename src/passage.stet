@@ -12,6 +12,12 @@ pub data Passage {
 
 pub data Measured { passage: Passage, covered: Coverage }
 
+pub spec fn Measured.is_within_extremes(self) -> Bool {
+  every temperature in @covered.temperatures {
+    @passage.logged is some(logged) and logged.coldest <= temperature <= logged.hottest
+  }
+}
+
 // In each of these, `log` is from the leg's logger, and is ignored if it had none.
 pub spec fn bears_on(leg: Leg, log: Readings, reading: Int) -> Bool {
   leg.logger is some(logger)
@@ -76,6 +82,7 @@ pub fn measure(leg: Leg, log: Readings) -> Measured {
   claim result.passage == due_passage(leg, log)
   claim result.covered.temperatures == due_temperatures(leg, log)
   claim result.covered.minutes == due_minutes(leg, log)
+  claim result.is_within_extremes()
 
   // The readings that are handed on, and the gaps, come to just the leg's minutes.
   claim result.covered.minutes.sum() + result.passage.gap_minutes

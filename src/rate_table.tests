@@ -12,16 +12,12 @@ fn measured(temperatures: [Temperature], take minutes: List<u32>) -> Measured {
   }
 }
 
-// The F64 totals are added in another order, which can only change their last bits.
 fn is_same_as_one_by_one(legs: [Measured], paces: [Pace], found: [F64]) -> Bool {
   expected = legs.flat_map(leg => {
     paces.map(pace => aging.storage_days(leg.covered.temperatures, leg.covered.minutes, pace))
   })
 
-  found.size == expected.size
-    and List
-      .filled_by(found.size, i => i)
-      .all(i => found[i].is_near(expected[i], expected[i] * 1e-14))
+  found == expected
 }
 
 test "a table gives each quality the days that it gets by itself" (seed: u64) {
