@@ -85,6 +85,12 @@ pub fn storage_days(temperatures: [Temperature], minutes: [u32], pace: Pace) -> 
   pace.days(minutes_at_zero(temperatures, minutes, pace.steepness))
 }
 
+pub spec fn gap_days(energy: F64, storage_c: F64, minutes: Int, worst: Temperature) -> F64 {
+  require 0 <= minutes <= Int.max_value()
+
+  F64(minutes) / 1440.0 * acceleration(energy, storage_c, celsius(worst))
+}
+
 // Adds to each of `days` what `minutes` at the `worst` temperature cost a quality with that energy
 // and storage temperature.
 pub simd fn add_gap(
@@ -94,12 +100,15 @@ pub simd fn add_gap(
   minutes: Int,
   worst: Temperature,
 ) {
-  require days.size == energies.size, days.size == storages_c.size
+  require days.size == energies.size, days.size == storages_c.size, minutes >= 0
+  claim every i, before in old days {
+    identical(days[i], before + gap_days(energies[i], storages_c[i], minutes, worst))
+  }
 
   simd512.enable()
-  (gap_days, worst_c) = (F64(minutes) / F64(minutes_per_day), celsius(worst))
+  (length, worst_c) = (F64(minutes) / F64(minutes_per_day), celsius(worst))
   for i in 0..days.size {
-    days[i] += gap_days * acceleration(energies[i], storages_c[i], worst_c)
+    days[i] += length * acceleration(energies[i], storages_c[i], worst_c)
   }
 }
 

@@ -2,8 +2,9 @@
 import ./aging
 import ./catalog { Product }
 import ./figures
+import ./kinetics { Energy }
 import ./passage { Passage }
-import ./units { celsius }
+import ./units { Temperature, celsius }
 
 // Only the report's tables show what each leg cost.
 pub type Detail = totals | each_leg
@@ -19,6 +20,37 @@ pub type Voyage {
 // A row for each leg. The days are shown to one decimal, so tenths are enough wherever they fit.
 type LegDays = dropped | tenths(List<u16>) | exact(List<F64>)
 
+// All that decides what heat costs one quality of one lot.
+pub spec data Column { energy: Energy, storage: Temperature }
+
+pub spec fn columns_of(product: Product) -> [Column] {
+  product.qualities.map(quality => Column { energy: quality.fit.energy, storage: product.storage })
+}
+
+// What a leg costs in all, if its readings cost `logged_days`.
+pub spec fn Column.with_gaps(self, logged_days: F64, passage: Passage) -> F64 {
+  if not (0 < passage.gap_minutes <= Int.max_value()) { return logged_days }
+  logged_days + aging.gap_days(@energy, celsius(@storage), passage.gap_minutes, passage.leg.worst)
+}
+
+// Adds up the legs' costs, from first to last.
+pub spec fn total(costs: [F64]) -> F64 {
+  last = costs.last() else return 0.0
+  total(costs[..costs.size - 1]) + last
+}
+
+// What each leg costs the column at `index`.
+pub spec fn leg_costs(passages: [Passage], days: [F64], columns: [Column], index: Int) -> [F64] {
+  require 0 <= index < columns.size, days.size == passages.size * columns.size
+  claim result.size == passages.size
+  claim every leg, each in passages {
+    identical(result[leg], columns[index].with_gaps(days[leg * columns.size + index], each))
+  }
+
+  range_list(0, passages.size)
+    .map(leg => columns[index].with_gaps(days[leg * columns.size + index], passages[leg]))
+}
+
 // `days` has a row for each passage, with what its readings cost. Its gaps are charged here.
 pub fn Voyage.new(
   products: [read Product],
@@ -26,21 +58,35 @@ pub fn Voyage.new(
   take days: List<F64>,
   detail: Detail,
 ) -> Voyage {
-  columns = products.sum(product => product.qualities.size)
-  var energies = List.filled(columns, 0.0), storages_c = List.filled(columns, 0.0), column = 0
-  for product in products {
-    for quality in product.qualities {
-      (energies[column], storages_c[column]) = (quality.fit.energy, celsius(product.storage))
-      column += 1
-    }
+  require days.size == passages.size * products.sum(product => product.qualities.size)
+
+  spec due = products.flat_map(product => columns_of(product))
+  claim result.passages == old passages
+
+  // Each column is charged once for each leg's readings, and once for its gaps.
+  claim result.days_used.size == due.size
+  claim every i in 0..due.size {
+    identical(result.days_used[i], total(leg_costs(old passages, old days, due, i)))
   }
 
+  GapRates { energies, storages_c } = GapRates.of(products)
+  columns = energies.size
   var days_used = List.filled(columns, 0.0), costliest_legs = List<u32>.filled(columns, 0)
   var most = List.filled(columns, 0.0)
   for leg, each in passages {
+    invariant days.size == old days.size
+      and every at in leg * columns..days.size { identical(days[at], (old days)[at]) }
+    invariant every i in 0..columns {
+      identical(days_used[i], total(leg_costs(passages, old days, due, i)[..leg]))
+    }
+
     edit row = days.chunk(leg, columns)
     if each.gap_temperature() is some(worst) {
       aging.add_gap(edit row, energies, storages_c, each.gap_minutes, worst)
+    }
+
+    prove every i in 0..columns {
+      identical(row[i], leg_costs(passages, old days, due, i)[leg])
     }
 
     add_leg(u32(leg), row, edit days_used, edit most, edit costliest_legs)
@@ -48,6 +94,42 @@ pub fn Voyage.new(
 
   by_leg = if detail is :totals { LegDays.dropped } else { LegDays.of(days) }
   Voyage { passages, days_used, costliest_legs, by_leg }
+}
+
+// The columns, laid out for the vector loop that charges gaps.
+data GapRates { energies: List<F64>, storages_c: List<F64> }
+
+spec fn GapRates.begins_with(self, columns: [Column]) -> Bool {
+  columns.size <= @energies.size == @storages_c.size and every i, column in columns {
+    identical(@energies[i], column.energy) and identical(@storages_c[i], celsius(column.storage))
+  }
+}
+
+fn GapRates.of(products: [read Product]) -> GapRates {
+  spec due = products.flat_map(product => columns_of(product))
+  claim result.energies.size == due.size and result.begins_with(due)
+
+  count = products.sum(product => product.qualities.size)
+  var found = GapRates { energies: List.filled(count, 0.0), storages_c: List.filled(count, 0.0) }
+  var column = 0
+  for index, product in products {
+    spec done = products[..index].flat_map(each => columns_of(each))
+
+    invariant column == done.size and found.begins_with(done) and found.energies.size == count
+    invariant column == products[..index].sum(each => each.qualities.size)
+
+    for position, quality in product.qualities {
+      invariant column == done.size + position
+        and found.begins_with(done + columns_of(product)[..position])
+        and found.energies.size == count
+
+      (found.energies[column], found.storages_c[column]) =
+        (quality.fit.energy, celsius(product.storage))
+      column += 1
+    }
+  }
+
+  found
 }
 
 simd fn add_leg(
@@ -58,6 +140,7 @@ simd fn add_leg(
   edit costliest: [u32],
 ) {
   require totals.size == days.size, most.size == days.size, costliest.size == days.size
+  claim every i, before in old totals { identical(totals[i], before + days[i]) }
 
   for i in 0..days.size {
     totals[i] += days[i]
