@@ -99,7 +99,7 @@ fn read_shipment(folder: Path, detail: Detail) -> Shipment {
     shipment.measure(job, read_log(folder, shipment.manifest.names.loggers.key_at(job.logger)))
   })
 
-  for index, findings in take measured { shipment.record(jobs[index], findings) }
+  for findings in take measured { shipment.record(findings) }
   shipment
 }
 

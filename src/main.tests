@@ -253,3 +253,32 @@ test "a long manifest is reported in order, and its mistakes by their lines" wit
       == refusal("manifest.csv:242: 3 has another product or age_days on an earlier line")
   })
 }
+
+// B changes loggers on the way, so its journey is put together from two logs, which are read at
+// the same time. A and C share its legs, and D's first reading was taken before it set out.
+test "a frost holds just the lots that were with that logger" with scenarios {
+  (truck, ship) = (
+    "truck,2027-03-01T00:00:00Z,2027-03-02T00:00:00Z",
+    "ship,2027-03-02T00:00:00Z,2027-03-03T00:00:00Z",
+  )
+  rows = [
+    "A,cream,0,{truck},t1,1440,25",
+    "A,cream,0,{ship},t1,1440,25",
+    "B,cream,0,{truck},t1,1440,25",
+    "B,cream,0,{ship},t2,1440,25",
+    "C,cream,0,{truck},t2,1440,25",
+    "C,cream,0,{ship},,,25",
+    "D,cream,0,van,2027-03-02T12:01:00Z,2027-03-03T00:00:00Z,t2,2,25",
+    "E,cream,0,van,2027-03-02T12:01:00Z,2027-03-03T00:00:00Z,t2,1,25",
+  ]
+
+  with_cream(() => {
+    write_file("d/manifest.csv", manifest_header + rows.join("\n"))
+    write_file("d/logs/t1.csv", "time,temp_c\n2027-03-01T00:00:00Z,25\n2027-03-02T00:00:00Z,25\n")
+    write_file("d/logs/t2.csv", "time,temp_c\n2027-03-02T12:00:00Z,0\n2027-03-01T00:00:00Z,25\n")
+    result = run_command("report d")
+    expect result.exit_code == 1
+    expect result.stdout.contains("B (cream): HOLD\n  ! froze on leg 2 (ship)\n")
+    expect result.stdout.ends_with("Lots to hold: B, D\nLots to retest: none\n")
+  })
+}

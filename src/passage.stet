@@ -71,6 +71,7 @@ pub spec fn due_passage(leg: Leg, log: Readings) -> Passage {
 
 // A leg with no logger is all gap.
 pub fn unlogged(leg: Leg) -> Passage {
+  proved require leg.logger is none
   claim result.leg == leg and result.gap_minutes == leg.period.end - leg.period.start
   claim result.logged is none
 

@@ -102,7 +102,7 @@ fn random_shipment(edit rng: random.Rng) -> Shipment {
   unit = [1000, 100, 1][rng.below(3)]
   temperatures = List.filled_by(8, _ => Temperature((rng.below(56_000) - 6000) / unit * unit))
   log = Readings(List.filled_by(8, i => Minute(i * 900)), temperatures)
-  for job in measured.jobs() { measured.record(job, measured.measure(job, log)) }
+  for job in measured.jobs() { measured.record(measured.measure(job, log)) }
   measured
 }
 

@@ -4,7 +4,7 @@
 import ./aging { Pace }
 import ./assessment { Assessment, Policy }
 import ./catalog { Catalog, Product }
-import ./manifest { Consignment, Leg, Lot, Manifest }
+import ./manifest { Consignment, Leg, Logger, Lot, Manifest }
 import ./passage { Passage }
 import ./rate_table
 import ./readings { Readings }
@@ -21,16 +21,15 @@ pub type Job { pub readonly logger: u32, stops: List<Stop> }
 // `logged_days` has what the stop's readings cost each quality of each lot, in that order.
 type Crossing { stop: Stop, passage: Passage, logged_days: List<F64> }
 
-// What a log gave, with the index of each voyage's consignment.
-pub type Findings { voyages: List<(u32, Voyage)>, crossings: List<Crossing> }
+// What a log gave: voyages with their consignments' indexes, and crossings. Both are in order.
+pub type Findings { logger: u32, voyages: List<(u32, Voyage)> = [], crossings: List<Crossing> = [] }
 
 pub type Shipment {
   pub readonly products: Catalog,
   pub readonly manifest: Manifest,
   paces: List<List<Pace>>,  // for each product, of its qualities
   detail: Detail,
-  voyages: List<Voyage?>,           // for each consignment
-  crossings: List<List<Crossing>>,  // for each logger, in order of their stops
+  findings: List<Findings?>,  // for each logger
 }
 
 pub fn Shipment.new(take products: Catalog, take lots: Manifest, detail: Detail) -> Shipment {
@@ -38,9 +37,8 @@ pub fn Shipment.new(take products: Catalog, take lots: Manifest, detail: Detail)
     product.qualities.map(quality => Pace.of(quality.fit.energy, product.storage))
   })
 
-  voyages = List<Voyage?>.filled(lots.consignments.size, none)
-  crossings = List<List<Crossing>>.filled(lots.names.loggers.size, [])
-  Shipment { products, manifest: lots, paces, detail, voyages, crossings }
+  findings = List<Findings?>.filled(lots.names.loggers.size, none)
+  Shipment { products, manifest: lots, paces, detail, findings }
 }
 
 // The jobs are in the order that the lots need them.
@@ -65,7 +63,7 @@ const max_stretches_at_once = 8
 
 pub fn Shipment.measure(self, job: Job, log: Readings) -> Findings {
   crossings = @crossings_of(job, log)
-  var findings = Findings { voyages: [], crossings: [] }
+  var findings = Findings { logger: job.logger }
   for its_crossings in crossings.chunks_by(crossing => crossing.stop.consignment) {
     index = its_crossings[0].stop.consignment
     legs = @manifest.consignments[index].journey.legs
@@ -159,34 +157,57 @@ fn Shipment.products_at(self, stops: [Stop]) -> List<u32> {
   products
 }
 
-// Keeps what `measure` returned for the job.
-pub fn Shipment.record(edit self, job: Job, take findings: Findings) {
-  for (index, made) in take findings.voyages { @voyages[index] = made }
-  @crossings[job.logger] = take findings.crossings
+// Keeps what `measure` returned for a job.
+pub fn Shipment.record(edit self, take findings: Findings) {
+  logger = findings.logger
+  @findings[logger] = findings
+}
+
+fn Shipment.findings_of(self, logger: Logger) -> read Findings {
+  @findings[logger.name] else panic("every job has been recorded")
 }
 
 // Every job has to have been recorded.
 pub fn Shipment.voyage_of(self, index: Int) -> Voyage {
-  if @voyages[index] is some(made) { return made }
   var found = List<Crossing>()
   for position, leg in @manifest.consignments[index].journey.legs {
-    crossings = @crossings[(leg.logger else continue).name]
+    findings = @findings_of(leg.logger else continue)
+    if findings.voyage_of(index) is some(made) { return made }
     stop = Stop { consignment: u32(index), leg: u32(position) }
-    found.push(crossings[crossings.partition_point(each => each.stop < stop)])
+    found.push(findings.crossings[findings.crossings.partition_point(each => each.stop < stop)])
   }
 
   @make_voyage(index, found)
 }
 
-// There's a crossing for each of the consignment's legs that had a logger, in order.
+fn Findings.voyage_of(self, index: Int) -> read Voyage? {
+  entry = try @voyages.get(@voyages.partition_point(each => each.0 < index))
+  if entry.0 == index { entry.1 } else { none }
+}
+
+// There has to be a crossing for each of the consignment's legs that had a logger, in order. If one
+// were missing, this would panic, since a leg that was taken for a gap could hide a frost.
 fn Shipment.make_voyage(self, index: Int, crossings: [Crossing]) -> Voyage {
   consignment = @manifest.consignments[index]
   (legs, columns) = (consignment.journey.legs, @quality_count(consignment))
-  var passages = legs.map(leg => passage.unlogged(leg))
-  var days = List.filled(legs.size * columns, 0.0)
-  for crossing in crossings {
-    passages[crossing.stop.leg] = crossing.passage
-    days.chunk(crossing.stop.leg, columns).copy_from(crossing.logged_days)
+  var passages = List<Passage>(), days = List<F64>(), next: Size = 0
+  passages.reserve_exact(legs.size)
+  days.reserve_exact(legs.size * columns)
+  for position, leg in legs {
+    if leg.logger is none {
+      passages.push(passage.unlogged(leg))
+      days.grow_by(columns, 0.0)
+      continue
+    }
+
+    crossing = crossings[next]
+    if crossing.stop.consignment != index or crossing.stop.leg != position {
+      panic("a leg's measurement went astray")
+    }
+
+    passages.push(crossing.passage)
+    days.extend(crossing.logged_days)
+    next += 1
   }
 
   var products = List<read Product>()

@@ -77,7 +77,7 @@ fn assess_shipment(plain_lots: [PlainLot], logs: [List<Reading>]) -> List<Outcom
   var shipment = Shipment(products, manifest.parse(manifest_text(plain_lots), products), :each_leg)
   for job in shipment.jobs() {
     logger = shipment.manifest.names.loggers.key_at(job.logger).to_int() else panic("it's a number")
-    shipment.record(job, shipment.measure(job, parse_log(logs[logger])))
+    shipment.record(shipment.measure(job, parse_log(logs[logger])))
   }
 
   policy = Policy { min_days_left: 0.0, max_percent_used: 100.0 }
