@@ -1,6 +1,8 @@
 // Groups the work by logger, so that each log is read once and can then be dropped. A consignment
 // whose legs all have that logger, or none, is then boiled down to its voyage. One with several
 // loggers keeps its crossings until it's reported, which is also when each lot is assessed.
+part proofs/shipment
+
 import ./aging { Pace }
 import ./assessment { Assessment, Policy }
 import ./catalog { Catalog, Product }
@@ -8,7 +10,7 @@ import ./manifest { Consignment, Leg, Logger, Lot, Manifest }
 import ./passage { Passage }
 import ./rate_table
 import ./readings { Readings }
-import ./voyage { Detail, Voyage }
+import ./voyage { Column, Detail, Voyage }
 
 // One leg of one consignment, by their indexes.
 data Stop { consignment: u32, leg: u32 }
@@ -17,6 +19,11 @@ Stop is Ordered
 
 // All that has to be measured from one log.
 pub type Job { pub readonly logger: u32, stops: List<Stop> }
+
+// Whether each of the job's stops is a leg that had its logger.
+pub spec fn Job.is_in(self, lots: Manifest) -> Bool {
+  every stop in @stops { stop.is_logged_by(@logger, lots) }
+}
 
 // `logged_days` has what the stop's readings cost each quality of each lot, in that order.
 type Crossing { stop: Stop, passage: Passage, logged_days: List<F64> }
@@ -31,6 +38,7 @@ pub type Shipment {
   detail: Detail,
   findings: List<Findings?>,  // for each logger
 }
+  claim are_paces_of(@paces, @products)
 
 pub fn Shipment.new(take products: Catalog, take lots: Manifest, detail: Detail) -> Shipment {
   paces = products.map((_, product) => {
@@ -43,9 +51,19 @@ pub fn Shipment.new(take products: Catalog, take lots: Manifest, detail: Detail)
 
 // The jobs are in the order that the lots need them.
 pub fn Shipment.jobs(self) -> List<Job> {
+  claim every job in result { job.is_in(@manifest) }
+
   var stops = Map<u32, List<Stop>>()
   for consignment, each in @manifest.consignments {
+    invariant every name, its_stops in stops {
+      every stop in its_stops { stop.is_logged_by(name, @manifest) }
+    }
+
     for index, leg in each.journey.legs {
+      invariant every name, its_stops in stops {
+        every stop in its_stops { stop.is_logged_by(name, @manifest) }
+      }
+
       logger = leg.logger else continue
       stop = Stop { consignment: u32(consignment), leg: u32(index) }
       stops.get_or_insert(logger.name, []).push(stop)
@@ -62,6 +80,8 @@ data Stretch { stops: [Stop], products: List<u32> }
 const max_stretches_at_once = 8
 
 pub fn Shipment.measure(self, job: Job, log: Readings) -> Findings {
+  proved require job.is_in(@manifest)
+
   crossings = @crossings_of(job, log)
   var findings = Findings { logger: job.logger }
   for its_crossings in crossings.chunks_by(crossing => crossing.stop.consignment) {
@@ -79,23 +99,24 @@ pub fn Shipment.measure(self, job: Job, log: Readings) -> Findings {
 
 // They're in order of their stops.
 fn Shipment.crossings_of(self, job: Job, log: Readings) -> List<Crossing> {
+  proved require job.is_in(@manifest)
+  claim every crossing in result { crossing.is_due(job.logger, log, @products, @manifest) }
+
   by_time = job.stops.sorted_by(stop => timing(@leg_at(stop)))
-  var stretches = List<Stretch>()
-  for stops in by_time.chunks_by(stop => timing(@leg_at(stop))) {
-    products = if stretches.last() is some(last) and have_same_lots(last.stops, stops) {
-      copy last.products
-    } else {
-      @products_at(stops)
-    }
-
-    stretches.push(Stretch { stops, products })
-  }
-
+  stretches = @stretches_of(by_time, proof_only(job.logger))
   var crossings = List<Crossing>()
   crossings.reserve_exact(job.stops.size)
   for alike in stretches.chunks_by(stretch => stretch.products[..]) {
+    invariant every crossing in crossings { crossing.is_due(job.logger, log, @products, @manifest) }
+
+    prove every stretch in alike { stretch.is_true(job.logger, @manifest) }
+    prove every stretch in alike { stretch.products == alike[0].products }
     for some_alike in alike.chunks(max_stretches_at_once) {
-      @measure_alike(some_alike, log, edit crossings)
+      invariant every crossing in crossings {
+        crossing.is_due(job.logger, log, @products, @manifest)
+      }
+
+      @measure_alike(some_alike, proof_only(job.logger), log, edit crossings)
     }
   }
 
@@ -103,35 +124,150 @@ fn Shipment.crossings_of(self, job: Job, log: Readings) -> List<Crossing> {
   crossings
 }
 
-// The stretches have the same products, and so can share a table of rates.
-fn Shipment.measure_alike(self, stretches: [Stretch], log: Readings, edit found: List<Crossing>) {
-  products = stretches[0].products
-  var paces = List<Pace>(), columns: List<Size> = [0]
-  paces.reserve_exact(products.sum(product => @paces[product].size))
-  for product in products {
-    paces.extend(@paces[product])
-    columns.push(paces.size)
+fn Shipment.stretches_of(self, by_time: [Stop], logger: ProofOnly<u32>) -> List<Stretch> {
+  from by_time
+  proved require every stop in by_time { stop.is_logged_by(logger, @manifest) }
+  claim every stretch in result { stretch.is_true(logger, @manifest) }
+
+  var stretches = List<Stretch>(), start: Size = 0
+  while start < by_time.size {
+    invariant every stretch in stretches { stretch.is_true(logger, @manifest) }
+
+    stops = by_time[start..start + @count_timed_alike(by_time[start..])]
+    products = if stretches.last() is some(last) and have_same_lots(last.stops, stops) {
+      copy last.products
+    } else {
+      @products_at(stops)
+    }
+
+    prove is_rising(products)
+    prove every stop in stops { stop.has_only(products, @manifest) }
+    stretches.push(Stretch { stops, products })
+    start += stops.size
   }
 
-  measured = stretches.map(stretch => passage.measure(@leg_at(stretch.stops[0]), log))
-  days = rate_table.storage_days(measured, paces)
-  for index, stretch in stretches {
-    row = days.chunk(index, paces.size)
-    for stop in stretch.stops {
-      var logged_days = List<F64>()
-      logged_days.reserve_exact(@quality_count(@manifest.consignments[stop.consignment]))
-      for lot in @lots_at(stop) {
-        position = products.partition_point(product => product < lot.product)
-        logged_days.extend(row[columns[position]..columns[position + 1]])
-      }
+  stretches
+}
 
-      its_passage = Passage { ..measured[index].passage, leg: @leg_at(stop) }
-      found.push(Crossing { stop, passage: its_passage, logged_days })
+// Counts the stops in a row that have the first one's timing.
+fn Shipment.count_timed_alike(self, stops: [Stop]) -> Int {
+  claim 0 < result <= stops.size
+  claim every i in 0..result { stops[i].is_timed_like(stops[0], @manifest) }
+
+  first = timing(@leg_at(stops[0]))
+  for i in 1..stops.size {
+    invariant every j in 0..i { stops[j].is_timed_like(stops[0], @manifest) }
+
+    if timing(@leg_at(stops[i])) != first { return i }
+  }
+
+  stops.size
+}
+
+// The stretches have the same products, and so can share a table of rates.
+fn Shipment.measure_alike(
+  self,
+  stretches: [Stretch],
+  logger: ProofOnly<u32>,
+  log: Readings,
+  edit found: List<Crossing>,
+) {
+  proved require every stretch in stretches {
+    stretch.is_true(logger, @manifest) and stretch.products == stretches[0].products
+  }
+
+  proved require every crossing in found { crossing.is_due(logger, log, @products, @manifest) }
+  claim every crossing in found { crossing.is_due(logger, log, @products, @manifest) }
+
+  shared = @share_paces(stretches[0].products)
+  measured = stretches.map(stretch => passage.measure(@leg_at(stretch.stops[0]), log))
+  days = rate_table.storage_days(measured, shared.paces)
+  for index, stretch in stretches {
+    invariant every crossing in found { crossing.is_due(logger, log, @products, @manifest) }
+
+    row = days.chunk(index, shared.paces.size)
+    spec first_leg = stretch.stops[0].leg_in(@manifest)
+    prove is_row_for(row, shared.paces, first_leg, log)
+    for stop in stretch.stops {
+      invariant every crossing in found { crossing.is_due(logger, log, @products, @manifest) }
+
+      leg = @leg_at(stop)
+      proof alike_legs_measure_alike(leg, first_leg, log)
+      logged_days = @pick_columns(row, shared, stop, proof_only(leg), proof_only(log))
+      found.push(Crossing {
+        stop,
+        passage: Passage { ..measured[index].passage, leg },
+        logged_days,
+      })
     }
   }
 }
 
+// The paces of some products' qualities. Each product's are from its `starts` up to the next one.
+data SharedPaces { products: [u32], paces: List<Pace>, starts: List<Size> }
+
+fn Shipment.share_paces(self, products: [u32]) -> SharedPaces {
+  from products
+  claim result.products == products and result.is_true(@products)
+
+  var paces = List<Pace>(), starts: List<Size> = [0]
+  paces.reserve_exact(products.sum(product => @paces[product].size))
+  for index, product in products {
+    invariant starts.size == index + 1 and starts[index] == paces.size
+    invariant every i in 0..index {
+      are_at(paces, starts[i], starts[i + 1], columns_of(@products, products[i]))
+    }
+
+    paces.extend(@paces[product])
+    starts.push(paces.size)
+  }
+
+  SharedPaces { products, paces, starts }
+}
+
+// `row` has what the leg's readings cost at each shared pace. Returns those of the stop's lots.
+fn Shipment.pick_columns(
+  self,
+  row: [F64],
+  shared: SharedPaces,
+  stop: Stop,
+  leg: ProofOnly<Leg>,
+  log: ProofOnly<Readings>,
+) -> List<F64> {
+  proved require shared.is_true(@products) and is_rising(shared.products)
+  proved require stop.has_only(shared.products, @manifest)
+  proved require is_row_for(row, shared.paces, leg, log)
+  claim are_logged_days(result, columns_at(@products, @manifest, stop.consignment), leg, log)
+
+  var days = List<F64>()
+  days.reserve_exact(@quality_count(@manifest.consignments[stop.consignment]))
+  lots = @lots_at(stop)
+  for index, lot in lots {
+    invariant are_logged_days(days, columns_of_lots(@products, lots[..index]), leg, log)
+
+    position = shared.products.partition_point(product => product < lot.product)
+    prove position < shared.products.size and shared.products[position] == lot.product
+    prove are_logged_days(
+      row[shared.starts[position]..shared.starts[position + 1]],
+      columns_of(@products, lot.product),
+      leg,
+      log,
+    )
+    prove identical(
+      columns_of_lots(@products, lots[..index + 1]),
+      columns_of_lots(@products, lots[..index]) + columns_of(@products, lot.product),
+    )
+    days.extend(row[shared.starts[position]..shared.starts[position + 1]])
+  }
+
+  days
+}
+
 fn have_same_lots(a: [Stop], b: [Stop]) -> Bool {
+  claim if result {
+    a.size == b.size and every i, stop in b { stop.consignment == a[i].consignment }
+  }
+
   a.map(stop => stop.consignment) == b.map(stop => stop.consignment)
 }
 
@@ -151,6 +287,8 @@ fn Shipment.lots_at(self, stop: Stop) -> [Lot] {
 
 // In order, and each once.
 fn Shipment.products_at(self, stops: [Stop]) -> List<u32> {
+  claim is_rising(result) and every stop in stops { stop.has_only(result, @manifest) }
+
   var products = stops.flat_map(stop => @lots_at(stop).map(lot => lot.product))
   products.sort()
   products.dedup()

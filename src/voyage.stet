@@ -1,9 +1,11 @@
 // What's kept of a consignment's journey, from when it has been measured until it's reported.
-import ./aging
+import ./aging { Pace }
 import ./catalog { Product }
 import ./figures
 import ./kinetics { Energy }
+import ./manifest { Leg }
 import ./passage { Passage }
+import ./readings { Readings }
 import ./units { Temperature, celsius }
 
 // Only the report's tables show what each leg cost.
@@ -25,6 +27,14 @@ pub spec data Column { energy: Energy, storage: Temperature }
 
 pub spec fn columns_of(product: Product) -> [Column] {
   product.qualities.map(quality => Column { energy: quality.fit.energy, storage: product.storage })
+}
+
+pub spec fn Column.pace(self) -> Pace { Pace.of(@energy, @storage) }
+
+// What the leg's readings cost. `log` is from its logger, and is ignored if it had none.
+pub spec fn Column.logged_days(self, leg: Leg, log: Readings) -> F64 {
+  if leg.logger is none { return 0.0 }
+  aging.due_days(passage.due_temperatures(leg, log), passage.due_minutes(leg, log), @pace())
 }
 
 // What a leg costs in all, if its readings cost `logged_days`.
