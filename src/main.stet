@@ -10,7 +10,7 @@ import ./log_file
 import ./manifest { Header, Joiner, Manifest, Piece, Unusual }
 import ./readings { Readings }
 import ./report { Format, Summary }
-import ./shipment { Shipment }
+import ./shipment { Findings, Job, Shipment }
 import ./voyage { Detail }
 
 // Converts shipping temperature logs into shelf life used up.
@@ -90,16 +90,42 @@ fn read_log(folder: Path, logger: Str) -> Readings {
   parser.finish()
 }
 
+fn measure_log(folder: Path, shipment: Shipment, job: Job) -> Findings {
+  proved require job.is_in(shipment.manifest)
+  claim if succeeds {
+    result.logger == job.logger and result.are_due(shipment.products, shipment.manifest)
+  }
+
+  // The findings are from the log of the logger that they name.
+  claim if succeeds {
+    any read_log(_, name) returned log {
+      log == result.log and name == shipment.manifest.names.loggers.key_at(result.logger)
+    }
+  }
+
+  shipment.measure(job, read_log(folder, shipment.manifest.names.loggers.key_at(job.logger)))
+}
+
+fn measure_logs(folder: Path, shipment: Shipment) -> List<Findings> {
+  claim if succeeds {
+    every findings in result { findings.are_due(shipment.products, shipment.manifest) }
+  }
+
+  cores.map(shipment.jobs(), job => measure_log(folder, shipment, job))
+}
+
 fn read_shipment(folder: Path, detail: Detail) -> Shipment {
   products = read_catalog(folder)
   lots = read_manifest("{folder}/{manifest.manifest_file}", products)
   var shipment = Shipment(products, lots, detail)
-  jobs = shipment.jobs()
-  measured = cores.map(jobs, job => {
-    shipment.measure(job, read_log(folder, shipment.manifest.names.loggers.key_at(job.logger)))
-  })
+  spec planned = shipment
+  for findings in take measure_logs(folder, shipment) {
+    invariant identical(shipment.products, planned.products)
+      and identical(shipment.manifest, planned.manifest)
 
-  for findings in take measured { shipment.record(findings) }
+    shipment.record(findings)
+  }
+
   shipment
 }
 

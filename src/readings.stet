@@ -24,11 +24,13 @@ spec fn is_hottest_last(minutes: [Minute], temperatures: [Temperature], count: I
   }
 }
 
-pub spec fn paired(minutes: [Minute], temperatures: [Temperature]) -> [(Minute, Temperature)] {
+spec fn paired(minutes: [Minute], temperatures: [Temperature]) -> [(Minute, Temperature)] {
   require minutes.size == temperatures.size
 
   range_list(0, minutes.size).map(i => (minutes[i], temperatures[i]))
 }
+
+pub spec fn empty() -> Readings { Readings { minutes: [], temperatures: [] } }
 
 // Takes the readings in any order.
 pub fn Readings.new(take minutes: List<Minute>, take temperatures: List<Temperature>) -> Readings {

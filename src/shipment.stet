@@ -10,7 +10,7 @@ import ./manifest { Consignment, Leg, Logger, Lot, Manifest }
 import ./passage { Passage }
 import ./rate_table
 import ./readings { Readings }
-import ./voyage { Column, Detail, Voyage }
+import ./voyage { Column, Detail, Trip, Voyage }
 
 // One leg of one consignment, by their indexes.
 data Stop { consignment: u32, leg: u32 }
@@ -29,7 +29,23 @@ pub spec fn Job.is_in(self, lots: Manifest) -> Bool {
 type Crossing { stop: Stop, passage: Passage, logged_days: List<F64> }
 
 // What a log gave: voyages with their consignments' indexes, and crossings. Both are in order.
-pub type Findings { logger: u32, voyages: List<(u32, Voyage)> = [], crossings: List<Crossing> = [] }
+pub type Findings {
+  pub readonly logger: u32,
+  pub readonly log: ProofOnly<Readings>,
+  voyages: List<(u32, Voyage)> = [],
+  crossings: List<Crossing> = [],
+}
+
+// Whether each voyage and crossing is just what its own legs and lots are due, by the log.
+pub spec fn Findings.are_due(self, products: Catalog, lots: Manifest) -> Bool {
+  (every crossing in @crossings { crossing.is_due(@logger, @log, products, lots) })
+    and every (index, made) in @voyages {
+      legs = legs_in(lots, index)
+      (every leg in legs {
+        if leg.logger is some(logger) { logger.name == @logger }
+      }) and made.is_due(columns_at(products, lots, index), trips_with(legs, @log))
+    }
+}
 
 pub type Shipment {
   pub readonly products: Catalog,
@@ -39,6 +55,28 @@ pub type Shipment {
   findings: List<Findings?>,  // for each logger
 }
   claim are_paces_of(@paces, @products)
+  claim every logger, recorded in @findings {
+    if recorded is some(found) {
+      found.logger == logger and found.are_due(@products, @manifest)
+    }
+  }
+
+// The log that the logger's findings were measured from. Only proofs still have it.
+pub spec fn Shipment.log_of(self, logger: Int) -> Readings? {
+  if @findings.get(logger) is some(some(found)) { found.log } else { none }
+}
+
+// Each of a consignment's legs, with its own logger's log.
+pub spec fn Shipment.trips(self, index: Int) -> [Trip] {
+  legs_in(@manifest, index).map(leg => {
+    log = if leg.logger is some(logger) { @log_of(logger.name) } else { none }
+    Trip { leg, log: log else readings.empty() }
+  })
+}
+
+pub spec fn Shipment.is_voyage_of(self, index: Int, made: Voyage) -> Bool {
+  made.is_due(columns_at(@products, @manifest, index), @trips(index))
+}
 
 pub fn Shipment.new(take products: Catalog, take lots: Manifest, detail: Detail) -> Shipment {
   paces = products.map((_, product) => {
@@ -81,14 +119,21 @@ const max_stretches_at_once = 8
 
 pub fn Shipment.measure(self, job: Job, log: Readings) -> Findings {
   proved require job.is_in(@manifest)
+  claim result.logger == job.logger and result.log == log and result.are_due(@products, @manifest)
 
   crossings = @crossings_of(job, log)
-  var findings = Findings { logger: job.logger }
+  var findings = Findings { logger: job.logger, log: proof_only(log) }
   for its_crossings in crossings.chunks_by(crossing => crossing.stop.consignment) {
+    invariant findings.logger == job.logger
+      and findings.log == log
+      and findings.are_due(@products, @manifest)
+
+    prove every crossing in its_crossings { crossing.is_due(job.logger, log, @products, @manifest) }
     index = its_crossings[0].stop.consignment
     legs = @manifest.consignments[index].journey.legs
     if legs.count(leg => leg.logger is not none) == its_crossings.size {
-      findings.voyages.push((index, @make_voyage(index, its_crossings)))
+      made = @make_voyage(index, its_crossings, proof_only(trips_with(legs, log)))
+      findings.voyages.push((index, made))
     } else {
       findings.crossings.extend(its_crossings)
     }
@@ -240,7 +285,7 @@ fn Shipment.pick_columns(
   claim are_logged_days(result, columns_at(@products, @manifest, stop.consignment), leg, log)
 
   var days = List<F64>()
-  days.reserve_exact(@quality_count(@manifest.consignments[stop.consignment]))
+  days.reserve_exact(@quality_count(stop.consignment))
   lots = @lots_at(stop)
   for index, lot in lots {
     invariant are_logged_days(days, columns_of_lots(@products, lots[..index]), leg, log)
@@ -297,6 +342,17 @@ fn Shipment.products_at(self, stops: [Stop]) -> List<u32> {
 
 // Keeps what `measure` returned for a job.
 pub fn Shipment.record(edit self, take findings: Findings) {
+  proved require findings.are_due(@products, @manifest)
+  claim identical(@products, old @products) and identical(@manifest, old @manifest)
+  claim every logger: u32 {
+    @log_of(logger)
+      == if logger == old findings.logger {
+        some(old findings.log)
+      } else {
+        (old self).log_of(logger)
+      }
+  }
+
   logger = findings.logger
   @findings[logger] = findings
 }
@@ -307,15 +363,26 @@ fn Shipment.findings_of(self, logger: Logger) -> read Findings {
 
 // Every job has to have been recorded.
 pub fn Shipment.voyage_of(self, index: Int) -> Voyage {
+  claim @is_voyage_of(index, result)
+
   var found = List<Crossing>()
+  spec legs = legs_in(@manifest, index)
   for position, leg in @manifest.consignments[index].journey.legs {
+    invariant every crossing in found {
+      crossing.is_due_on(index, @trips(index), @products, @manifest)
+    }
+
     findings = @findings_of(leg.logger else continue)
-    if findings.voyage_of(index) is some(made) { return made }
+    if findings.voyage_of(index) is some(made) {
+      prove identical(@trips(index), trips_with(legs, findings.log))
+      return made
+    }
+
     stop = Stop { consignment: u32(index), leg: u32(position) }
     found.push(findings.crossings[findings.crossings.partition_point(each => each.stop < stop)])
   }
 
-  @make_voyage(index, found)
+  @make_voyage(index, found, proof_only(@trips(index)))
 }
 
 fn Findings.voyage_of(self, index: Int) -> read Voyage? {
@@ -325,16 +392,43 @@ fn Findings.voyage_of(self, index: Int) -> read Voyage? {
 
 // There has to be a crossing for each of the consignment's legs that had a logger, in order. If one
 // were missing, this would panic, since a leg that was taken for a gap could hide a frost.
-fn Shipment.make_voyage(self, index: Int, crossings: [Crossing]) -> Voyage {
-  consignment = @manifest.consignments[index]
-  (legs, columns) = (consignment.journey.legs, @quality_count(consignment))
+fn Shipment.make_voyage(
+  self,
+  index: Int,
+  crossings: [Crossing],
+  trips: ProofOnly<List<Trip>>,
+) -> Voyage {
+  proved require trips.map(trip => trip.leg) == legs_in(@manifest, index)
+  proved require every crossing in crossings {
+    crossing.is_due_on(index, trips, @products, @manifest)
+  }
+
+  spec due = columns_at(@products, @manifest, index)
+  claim result.is_due(due, trips)
+  claim every position, leg in legs_in(@manifest, index) {
+    leg.logger is none or any crossing in crossings {
+      crossing.stop.consignment == index and crossing.stop.leg == position
+    }
+  }
+
+  (legs, columns) = (@manifest.consignments[index].journey.legs, @quality_count(index))
   var passages = List<Passage>(), days = List<F64>(), next: Size = 0
   passages.reserve_exact(legs.size)
   days.reserve_exact(legs.size * columns)
   for position, leg in legs {
+    invariant passages == voyage.due_passages(trips)[..position]
+    invariant are_rows_of(days, due, trips, position)
+    invariant every i in 0..position {
+      legs[i].logger is none or any crossing in crossings {
+        crossing.stop.consignment == index and crossing.stop.leg == i
+      }
+    }
+
+    spec earlier = days
     if leg.logger is none {
       passages.push(passage.unlogged(leg))
       days.grow_by(columns, 0.0)
+      proof one_more_row(earlier, days[earlier.size..], due, trips, position)
       continue
     }
 
@@ -345,16 +439,47 @@ fn Shipment.make_voyage(self, index: Int, crossings: [Crossing]) -> Voyage {
 
     passages.push(crossing.passage)
     days.extend(crossing.logged_days)
+    proof one_more_row(earlier, crossing.logged_days, due, trips, position)
     next += 1
   }
 
-  var products = List<read Product>()
-  for lot in @manifest.lots_of(consignment) { products.push(@products.value_at(lot.product)) }
+  products = @products_of(index)
+  proof rows_give_due_costs(days, due, trips)
   Voyage(products, passages, days, @detail)
 }
 
-fn Shipment.quality_count(self, consignment: Consignment) -> Int {
-  @manifest.lots_of(consignment).sum(lot => @paces[lot.product].size)
+fn Shipment.products_of(self, index: Int) -> List<read Product> {
+  claim identical(
+    result.flat_map(product => voyage.columns_of(product)),
+    columns_at(@products, @manifest, index),
+  )
+
+  var products = List<read Product>()
+  lots = @manifest.lots_of(@manifest.consignments[index])
+  for position, lot in lots {
+    invariant identical(
+      products.flat_map(product => voyage.columns_of(product)),
+      columns_of_lots(@products, lots[..position]),
+    )
+
+    products.push(@products.value_at(lot.product))
+  }
+
+  products
+}
+
+fn Shipment.quality_count(self, index: Int) -> Int {
+  claim result == columns_at(@products, @manifest, index).size
+
+  var count = 0
+  lots = @manifest.lots_of(@manifest.consignments[index])
+  for position, lot in lots {
+    invariant count == columns_of_lots(@products, lots[..position]).size
+
+    count += @paces[lot.product].size
+  }
+
+  count
 }
 
 // The lot's qualities have the columns of its `voyage` from `first_column` on.

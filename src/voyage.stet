@@ -49,6 +49,27 @@ pub spec fn total(costs: [F64]) -> F64 {
   total(costs[..costs.size - 1]) + last
 }
 
+// A leg, with all that its logger recorded. The log is empty if it had no logger.
+pub spec data Trip { leg: Leg, log: Readings }
+
+pub spec fn due_passages(trips: [Trip]) -> [Passage] {
+  trips.map(trip => passage.due_passage(trip.leg, trip.log))
+}
+
+pub spec fn Column.due_costs(self, trips: [Trip]) -> [F64] {
+  trips.map(
+    trip => @with_gaps(@logged_days(trip.leg, trip.log), passage.due_passage(trip.leg, trip.log))
+  )
+}
+
+pub spec fn due_days_used(columns: [Column], trips: [Trip]) -> [F64] {
+  columns.map(column => total(column.due_costs(trips)))
+}
+
+pub spec fn Voyage.is_due(self, columns: [Column], trips: [Trip]) -> Bool {
+  @passages == due_passages(trips) and identical(@days_used, due_days_used(columns, trips))
+}
+
 // What each leg costs the column at `index`.
 pub spec fn leg_costs(passages: [Passage], days: [F64], columns: [Column], index: Int) -> [F64] {
   require 0 <= index < columns.size, days.size == passages.size * columns.size

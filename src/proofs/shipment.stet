@@ -15,6 +15,16 @@ spec fn lots_in(lots: Manifest, index: Int) -> [Lot] {
   if end <= lots.lots.size { lots.lots[consignment.first_lot..end] } else { [] }
 }
 
+spec fn legs_in(lots: Manifest, index: Int) -> [Leg] {
+  consignment = lots.consignments.get(index) else return []
+  consignment.journey.legs
+}
+
+// The trips of a journey that had just one logger.
+spec fn trips_with(legs: [Leg], log: Readings) -> [Trip] {
+  legs.map(leg => Trip { leg, log: if leg.logger is none { readings.empty() } else { log } })
+}
+
 spec fn columns_at(products: Catalog, lots: Manifest, index: Int) -> [Column] {
   columns_of_lots(products, lots_in(lots, index))
 }
@@ -118,4 +128,42 @@ proof fn alike_legs_measure_alike(a: Leg, b: Leg, log: Readings) {
   claim passage.due_temperatures(a, log) == passage.due_temperatures(b, log)
   claim passage.due_minutes(a, log) == passage.due_minutes(b, log)
   claim passage.due_passage(a, log) == Passage { ..passage.due_passage(b, log), leg: a }
+}
+
+// Whether the crossing is due by its trip's log, if it's one of the consignment's at `index`.
+spec fn Crossing.is_due_on(
+  self,
+  index: Int,
+  trips: [Trip],
+  products: Catalog,
+  lots: Manifest,
+) -> Bool {
+  if @stop.consignment == index and trips.get(@stop.leg) is some(trip) {
+    trip.leg.logger is some(logger) and @is_due(logger.name, trip.log, products, lots)
+  }
+}
+
+// Whether `days` has a row for each of the first `count` trips, with what its readings cost.
+spec fn are_rows_of(days: [F64], columns: [Column], trips: [Trip], count: Int) -> Bool {
+  0 <= count <= trips.size and days.size == count * columns.size and every row in 0..count {
+    every i, column in columns {
+      identical(days[row * columns.size + i], column.logged_days(trips[row].leg, trips[row].log))
+    }
+  }
+}
+
+proof fn one_more_row(days: [F64], row: [F64], columns: [Column], trips: [Trip], count: Int) {
+  require are_rows_of(days, columns, trips, count), count < trips.size
+  require are_logged_days(row, columns, trips[count].leg, trips[count].log)
+  claim are_rows_of(days + row, columns, trips, count + 1)
+}
+
+proof fn rows_give_due_costs(days: [F64], columns: [Column], trips: [Trip]) {
+  require are_rows_of(days, columns, trips, trips.size)
+  claim every i, column in columns {
+    identical(
+      voyage.leg_costs(voyage.due_passages(trips), days, columns, i),
+      column.due_costs(trips),
+    )
+  }
 }
