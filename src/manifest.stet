@@ -68,7 +68,15 @@ pub type Manifest {
   lot_name_ends: List<Size> = [],
 }
 
+pub spec fn Manifest.name_at(self, index: Int) -> [u8] {
+  end = @lot_name_ends.get(index) else return []
+  start = @lot_name_ends.get(index - 1) else 0
+  if start <= end <= @lot_names.size { @lot_names.bytes[start..end] } else { [] }
+}
+
 pub fn Manifest.lot_name(self, index: Int) -> Str {
+  claim result.bytes == @name_at(index)
+
   @lot_names[if index == 0 { 0 } else { @lot_name_ends[index - 1] }..@lot_name_ends[index]]
 }
 

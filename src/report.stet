@@ -124,17 +124,17 @@ pub fn Writer.part_of(self, batch: Batch) -> Part {
     match @format {
       :text => {
         var layout = Sections(voyage.passages, names)
-        @measured.assess_each(consignment, voyage, @policy, lot => {
+        for lot in @measured.assess_lots(consignment, voyage, @policy) {
           summary.add(lot.name, lot.assessment.verdict())
           layout.add(edit output, lot)
-        })
+        }
       }
       :csv => {
         var rows = sheet.Rows(voyage.passages, names)
-        @measured.assess_each(consignment, voyage, @policy, lot => {
+        for lot in @measured.assess_lots(consignment, voyage, @policy) {
           summary.add(lot.name, lot.assessment.verdict())
           rows.add(edit output, lot, @ordinary_products[lot.product_index])
-        })
+        }
       }
     }
   }

@@ -114,10 +114,10 @@ test "both forms of the report are laid out as their plain versions are" (seed: 
   for consignment in 0..measured.manifest.consignments.size {
     voyage = measured.voyage_of(consignment)
     legs = Legs { passages: voyage.passages, names: measured.manifest.names.legs }
-    measured.assess_each(consignment, voyage, policy, lot => {
+    for lot in measured.assess_lots(consignment, voyage, policy) {
       text.add(plain_report.lot_section(lot, legs))
       rows.add(plain_report.lot_rows(lot, legs))
-    })
+    }
   }
 
   [batch] = batches(measured) else panic("a few lots make one batch")

@@ -4,7 +4,7 @@
 part proofs/shipment
 
 import ./aging { Pace }
-import ./assessment { Assessment, Policy }
+import ./assessment { Assessment, Life, Policy, Verdict }
 import ./catalog { Catalog, Product }
 import ./manifest { Consignment, Leg, Logger, Lot, Manifest }
 import ./passage { Passage }
@@ -74,8 +74,12 @@ pub spec fn Shipment.trips(self, index: Int) -> [Trip] {
   })
 }
 
+// Whether every logged leg has a log, and the voyage is just what those logs give.
 pub spec fn Shipment.is_voyage_of(self, index: Int, made: Voyage) -> Bool {
   made.is_due(columns_at(@products, @manifest, index), @trips(index))
+    and every leg in legs_in(@manifest, index) {
+      if leg.logger is some(logger) { @log_of(logger.name) is not none }
+    }
 }
 
 pub fn Shipment.new(take products: Catalog, take lots: Manifest, detail: Detail) -> Shipment {
@@ -501,20 +505,100 @@ pub inline fn AssessedLot.leg_days(self, leg: Int, quality: Int) -> F64 {
   @voyage.leg_days(leg, @first_column + quality)
 }
 
-// `made` is the voyage of the consignment at `index`.
-pub fn Shipment.assess_each(
-  self,
-  index: Int,
-  made: Voyage,
+// What a report has to say of a lot.
+pub spec data Outcome { lot: [u8], product: [u8], lives: [Life], verdict: Verdict }
+
+pub spec fn AssessedLot.outcome(self) -> Outcome {
+  Outcome {
+    lot: @name.bytes,
+    product: @product.name.bytes,
+    lives: @assessment.lives,
+    verdict: @assessment.verdict(),
+  }
+}
+
+// A lot's outcome depends on its product, its age and its trips, and on no other lot.
+pub spec fn due_outcome(
+  name: [u8],
+  product: Product,
+  age_days: F64,
+  trips: [Trip],
   policy: Policy,
-  handle: fn(AssessedLot),
+) -> Outcome {
+  days_used = voyage.due_days_used(voyage.columns_of(product), trips)
+  lives = assessment.due_lives(product, age_days, days_used)
+  verdict = assessment.due_verdict(product, voyage.due_passages(trips), lives, policy)
+  Outcome { lot: name, product: product.name.bytes, lives, verdict }
+}
+
+// The harm: a frost or a melt in the log of any leg's logger holds every lot that it would spoil,
+// whatever the other legs, the other loggers and the other lots were.
+pub proof fn a_spoiled_lot_is_held(
+  shipment: Shipment,
+  index: Int,
+  position: Int,
+  leg: Leg,
+  log: Readings,
+  reading: Int,
+  policy: Policy,
 ) {
+  spec lots = lots_in(shipment.manifest, index)
+
+  require 0 <= position < lots.size, every lot in lots { lot.product < shipment.products.size }
+  require legs_in(shipment.manifest, index).has(leg), passage.bears_on(leg, log, reading)
+  require leg.logger is some(logger) and shipment.log_of(logger.name) == log
+
+  spec product = shipment.products.value_at(lots[position].product)
+  claim if not (product.freezes_at < log.temperatures[reading] < product.melts_at) {
+    shipment.due_outcomes(index, policy).get(position)?.verdict == :hold
+  }
+
+  outcome_at(shipment, index, position, lots.size, policy)
+  prove every i, each in legs_in(shipment.manifest, index) {
+    if each == leg {
+      voyage.due_passages(shipment.trips(index))[i] == passage.due_passage(leg, log)
+    }
+  }
+}
+
+// The outcomes of the first `count` lots of the consignment at `index`.
+spec fn Shipment.first_outcomes(self, index: Int, count: Int, policy: Policy) -> [Outcome] {
+  decreases max(count, 0)
+
+  lot = lots_in(@manifest, index).get(count - 1) else return []
+  if lot.product >= @products.size { return [] }
+  name = @manifest.name_at(@manifest.consignments[index].first_lot + count - 1)
+  @first_outcomes(index, count - 1, policy)
+    + [due_outcome(name, @products.value_at(lot.product), lot.age_days, @trips(index), policy)]
+}
+
+pub spec fn Shipment.due_outcomes(self, index: Int, policy: Policy) -> [Outcome] {
+  @first_outcomes(index, lots_in(@manifest, index).size, policy)
+}
+
+// `made` is the voyage of the consignment at `index`.
+pub fn Shipment.assess_lots(self, index: Int, made: Voyage, policy: Policy) -> List<AssessedLot> {
+  from self, made
+  proved require @is_voyage_of(index, made)
+  claim identical(result.map(lot => lot.outcome()), @due_outcomes(index, policy))
+  claim result.size == lots_in(@manifest, index).size
+
   consignment = @manifest.consignments[index]
-  var first_column: Size = 0
-  for position, lot in @manifest.lots_of(consignment) {
+  lots = @manifest.lots_of(consignment)
+  var assessed = List<AssessedLot>(), first_column: Size = 0
+  assessed.reserve_exact(lots.size)
+  for position, lot in lots {
+    invariant first_column == columns_of_lots(@products, lots[..position]).size
+    invariant identical(
+      assessed.map(each => each.outcome()),
+      @first_outcomes(index, position, policy),
+    )
+
     product = @products.value_at(lot.product)
     days_used = made.days_used[first_column..first_column + product.qualities.size]
-    handle(AssessedLot {
+    proof columns_are_own(@products, lots, position)
+    prove identical(days_used, voyage.due_days_used(voyage.columns_of(product), @trips(index)))
+    assessed.push(AssessedLot {
       name: @manifest.lot_name(consignment.first_lot + position),
       product,
       product_index: lot.product,
@@ -526,4 +610,6 @@ pub fn Shipment.assess_each(
 
     first_column += product.qualities.size
   }
+
+  assessed
 }

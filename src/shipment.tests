@@ -71,9 +71,9 @@ fn parse_log(log: [Reading]) -> Readings {
 }
 
 // `leg_days` has a list for each quality.
-data Outcome { assessment: Assessment, costliest_legs: List<Int>, leg_days: List<List<F64>> }
+data Found { assessment: Assessment, costliest_legs: List<Int>, leg_days: List<List<F64>> }
 
-fn assess_shipment(plain_lots: [PlainLot], logs: [List<Reading>]) -> List<Outcome> {
+fn assess_shipment(plain_lots: [PlainLot], logs: [List<Reading>]) -> List<Found> {
   var shipment = Shipment(products, manifest.parse(manifest_text(plain_lots), products), :each_leg)
   for job in shipment.jobs() {
     logger = shipment.manifest.names.loggers.key_at(job.logger).to_int() else panic("it's a number")
@@ -81,19 +81,19 @@ fn assess_shipment(plain_lots: [PlainLot], logs: [List<Reading>]) -> List<Outcom
   }
 
   policy = Policy { min_days_left: 0.0, max_percent_used: 100.0 }
-  var assessments = List<Outcome>()
+  var assessments = List<Found>()
   for consignment in 0..shipment.manifest.consignments.size {
     made = shipment.voyage_of(consignment)
-    shipment.assess_each(consignment, made, policy, lot => {
+    for lot in shipment.assess_lots(consignment, made, policy) {
       qualities = List.filled_by(lot.product.qualities.size, quality => quality)
-      assessments.push(Outcome {
+      assessments.push(Found {
         assessment: lot.assessment,
         costliest_legs: qualities.map(quality => lot.costliest_leg(quality)),
         leg_days: qualities.map(quality => {
           List.filled_by(made.passages.size, leg => lot.leg_days(leg, quality))
         }),
       })
-    })
+    }
   }
 
   assessments
@@ -136,7 +136,7 @@ test "a shipment's lots get the plain version's lives and holds" (seed: u64) {
         quality.fit.life_days - F64(lot.age_days) - life.left,
         costs.sum(),
       )
-      Outcome { costliest_legs, leg_days, .. } = assessments[index]
+      Found { costliest_legs, leg_days, .. } = assessments[index]
       expect costs.all(cost => cost <= costs[costliest_legs[position]] * 1.0001)
       for leg, cost in costs {
         expect leg_days[position][leg].is_near(cost, 0.05 + cost / 50_000.0)

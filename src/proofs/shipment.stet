@@ -167,3 +167,43 @@ proof fn rows_give_due_costs(days: [F64], columns: [Column], trips: [Trip]) {
     )
   }
 }
+
+// A lot's columns come straight after those of the lots before it.
+proof fn columns_are_own(products: Catalog, lots: [Lot], position: Int) {
+  require 0 <= position < lots.size
+
+  spec before = columns_of_lots(products, lots[..position])
+  spec own = columns_of(products, lots[position].product)
+  claim identical(columns_of_lots(products, lots[..position + 1]), before + own)
+  claim identical(
+    columns_of_lots(products, lots),
+    before + own + columns_of_lots(products, lots[position + 1..]),
+  )
+
+  prove identical(lots, lots[..position + 1] + lots[position + 1..])
+  flat_map_join(
+    lots[..position + 1],
+    lots[position + 1..],
+    lot => columns_of(products, lot.product),
+  )
+}
+
+proof fn outcome_at(shipment: Shipment, index: Int, position: Int, count: Int, policy: Policy) {
+  spec lots = lots_in(shipment.manifest, index)
+
+  require 0 <= position < count <= lots.size,
+    every lot in lots { lot.product < shipment.products.size }
+
+  spec lot = lots[position]
+  spec name = shipment.manifest.name_at(shipment.manifest.consignments[index].first_lot + position)
+  spec product = shipment.products.value_at(lot.product)
+  claim shipment.first_outcomes(index, count, policy).size == count
+  claim identical(
+    shipment.first_outcomes(index, count, policy)[position],
+    due_outcome(name, product, lot.age_days, shipment.trips(index), policy),
+  )
+
+  if count > 1 {
+    outcome_at(shipment, index, min(position, count - 2), count - 1, policy)
+  }
+}
