@@ -47,6 +47,8 @@ pub inline fn write_before(edit out: [u8], end: Int, number: F64, places: Places
 }
 
 pub inline fn add(edit out: List<u8>, number: F64, places: Places) {
+  claim (old out).is_prefix_of(out)
+
   text = packed(number, places) else return out.extend(number.to_fixed(places))
   end = out.size + 8 - padding(text)
   out.put_le64(text >> (8 * padding(text)))

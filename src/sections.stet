@@ -5,7 +5,7 @@ import unicode
 import ./figures
 import ./manifest { Names }
 import ./passage { Passage }
-import ./shipment { AssessedLot }
+import ./shipment { AssessedLot, Outcome }
 import ./units { Temperature, celsius }
 import ./wording
 
@@ -107,7 +107,20 @@ pub fn Sections.new(passages: [Passage], names: Names) -> Sections {
   Sections { leg_labels: wording.leg_labels(passages, names), margin: Margin.of(passages, names) }
 }
 
+// Whether `text` begins with the lot's name, its product and its verdict.
+pub spec fn is_section(text: [u8], outcome: Outcome) -> Bool {
+  verdict = match outcome.verdict {
+    :release => "RELEASE"
+    :retest => "RETEST"
+    :hold => "HOLD"
+  }
+
+  text.starts_with(outcome.lot + " (" + outcome.product + "): " + verdict)
+}
+
 pub fn Sections.add(edit self, edit out: List<u8>, lot: AssessedLot) {
+  claim (old out).is_prefix_of(out) and is_section(out[old out.size..], lot.outcome())
+
   out.extend(lot.name)
   out.extend(" (")
   out.extend(lot.product.name)
@@ -116,6 +129,13 @@ pub fn Sections.add(edit self, edit out: List<u8>, lot: AssessedLot) {
     :retest => "): RETEST\n  ! "
     :hold => "): HOLD\n  ! "
   })
+
+  prove is_section(out[old out.size..], lot.outcome())
+  @add_details(edit out, lot)
+}
+
+fn Sections.add_details(edit self, edit out: List<u8>, lot: AssessedLot) {
+  claim (old out).is_prefix_of(out)
 
   wording.add_reasons(edit out, lot, @leg_labels, "\n  ! ")
   limiting = lot.assessment.limiting_quality()
@@ -134,6 +154,8 @@ pub fn Sections.add(edit self, edit out: List<u8>, lot: AssessedLot) {
 
 // Also works out `widths`, each of which includes its gutter.
 fn Sections.add_headings(edit self, edit out: List<u8>, lot: AssessedLot) {
+  claim (old out).is_prefix_of(out)
+
   out.extend(@margin.row(0))
   @widths.clear()
   for index, life in lot.assessment.lives {
@@ -151,13 +173,21 @@ fn Sections.add_headings(edit self, edit out: List<u8>, lot: AssessedLot) {
   out.push('\n')
 }
 
-// A number's padding can reach into the cell before it, so the rows are written from right to left.
 fn Margin.add_rows(self, edit out: List<u8>, lot: AssessedLot, widths: [Int]) {
+  claim (old out).is_prefix_of(out)
+
+  start = out.size
+  out.grow_by(@text.size - @bounds[1] + (@bounds.size - 2) * (widths.sum() + 1), ' ')
+  @fill_rows(edit out[start..], lot, widths)
+}
+
+// A number's padding can reach into the cell before it, so the rows are written from right to left.
+// `out` is just the rows, so that nothing can be written over an earlier line.
+fn Margin.fill_rows(self, edit out: [u8], lot: AssessedLot, widths: [Int]) {
   ends = @bounds[2..]
   legs = ends.size - total_titles.size
   line_size = widths.sum() + 1
-  start = out.size - @bounds[1]
-  out.grow_by(@text.size - @bounds[1] + ends.size * line_size, ' ')
+  start = -@bounds[1]
 
   // The column that's being written ends this far after each row's margin.
   var offset = line_size - 1

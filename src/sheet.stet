@@ -3,11 +3,12 @@
 // The CSV library guards against cells that a spreadsheet would run as formulas, and looks at every
 // byte to do so. A lot whose names are all ordinary is written here instead, in just the same way.
 import csv
+import ./assessment { Verdict }
 import ./catalog { Product }
 import ./figures
 import ./manifest { Names }
 import ./passage { Passage }
-import ./shipment { AssessedLot }
+import ./shipment { AssessedLot, Outcome }
 import ./wording
 
 pub const header = "lot,product,verdict,quality,life_days,age_days,transit_days,days_left,"
@@ -55,31 +56,114 @@ pub fn Rows.new(passages: [Passage], names: Names) -> Rows {
   }
 }
 
+spec fn verdict_cell(verdict: Verdict) -> [u8] {
+  match verdict {
+    :release => "release"
+    :retest => "retest"
+    :hold => "hold"
+  }
+}
+
+spec fn first_cells(outcome: Outcome, separator: [u8]) -> [u8] {
+  outcome.lot + separator + outcome.product + separator + verdict_cell(outcome.verdict) + separator
+}
+
+// The library may add quotes and apostrophes to a row.
+spec fn is_library_row(text: [u8], cells: [Text], outcome: Outcome) -> Bool {
+  cells.size > 3
+    and cells[0].bytes == outcome.lot
+    and cells[1].bytes == outcome.product
+    and cells[2].bytes == verdict_cell(outcome.verdict)
+    and csv.appends_ignoring_quotes(text, [], csv.join_cells(cells, cells.size, ',') + "\n")
+}
+
+// Whether `text` begins with the lot's name, its product and its verdict.
+spec fn is_row(text: [u8], outcome: Outcome) -> Bool {
+  text.starts_with(first_cells(outcome, ","))
+    or text.starts_with("\"".bytes + first_cells(outcome, `","`))
+    or any cells: List<Text> { is_library_row(text, cells, outcome) }
+}
+
+// Whether `text` is `count` such rows.
+pub spec fn are_rows(text: [u8], outcome: Outcome, count: Int) -> Bool {
+  decreases max(count, 0)
+
+  if count <= 0 { return text.is_empty() }
+  any at in 0..=text.size {
+    are_rows(text[..at], outcome, count - 1) and is_row(text[at..], outcome)
+  }
+}
+
+proof fn one_more_row(text: [u8], longer: [u8], outcome: Outcome, count: Int) {
+  require count >= 0, are_rows(text, outcome, count)
+  require text.is_prefix_of(longer), is_row(longer[text.size..], outcome)
+  claim are_rows(longer, outcome, count + 1)
+
+  prove longer[..text.size] == text
+}
+
 pub fn Rows.add(edit self, edit out: List<u8>, lot: AssessedLot, is_ordinary_product: Bool) {
+  claim (old out).is_prefix_of(out)
+    and are_rows(out[old out.size..], lot.outcome(), lot.assessment.lives.size)
+
   @reasons.clear()
   wording.add_reasons(edit @reasons, lot, @leg_labels, "; ")
-  if not (is_ordinary_product and @has_ordinary_legs and is_ordinary(lot.name)) {
-    return @add_by_library(edit out, lot)
-  }
+  is_direct = is_ordinary_product and @has_ordinary_legs and is_ordinary(lot.name)
 
   // A semicolon or a minus sign puts every cell of its row in quotes, and a comma only its own.
   (has_semicolon, has_comma) = (@reasons.has(';'), @reasons.has(','))
-  verdict = lot.assessment.verdict().name
+  verdict = lot.assessment.verdict()
   for index, life in lot.assessment.lives {
-    if has_semicolon or life.left < 0.0 {
-      out.push('"')
-      @add_cells(edit out, lot, verdict, index, `","`)
-      out.extend(@reasons)
-      out.push('"')
+    invariant (old out).is_prefix_of(out) and are_rows(out[old out.size..], lot.outcome(), index)
+
+    spec earlier = out
+    if not is_direct {
+      @add_by_library(edit out, lot, index)
+    } else if has_semicolon or life.left < 0.0 {
+      @add_quoted(edit out, lot, verdict, index)
     } else {
-      @add_cells(edit out, lot, verdict, index, ",")
-      if has_comma { out.push('"') }
-      out.extend(@reasons)
-      if has_comma { out.push('"') }
+      @add_plain(edit out, lot, verdict, index, has_comma)
     }
 
-    out.push('\n')
+    prove out[old out.size..][earlier.size - old out.size..] == out[earlier.size..]
+    proof one_more_row(earlier[old out.size..], out[old out.size..], lot.outcome(), index)
   }
+}
+
+inline fn Rows.add_quoted(
+  self,
+  edit out: List<u8>,
+  lot: AssessedLot,
+  verdict: Verdict,
+  quality: Int,
+) {
+  proved require verdict == lot.outcome().verdict
+  claim (old out).is_prefix_of(out) and is_row(out[old out.size..], lot.outcome())
+
+  out.push('"')
+  @add_cells(edit out, lot, verdict, quality, `","`)
+  out.extend(@reasons)
+  out.extend("\"\n")
+  prove out[old out.size..].starts_with("\"".bytes + first_cells(lot.outcome(), `","`))
+}
+
+inline fn Rows.add_plain(
+  self,
+  edit out: List<u8>,
+  lot: AssessedLot,
+  verdict: Verdict,
+  quality: Int,
+  has_comma: Bool,
+) {
+  proved require verdict == lot.outcome().verdict
+  claim (old out).is_prefix_of(out) and is_row(out[old out.size..], lot.outcome())
+
+  @add_cells(edit out, lot, verdict, quality, ",")
+  if has_comma { out.push('"') }
+  out.extend(@reasons)
+  if has_comma { out.push('"') }
+  out.push('\n')
+  prove out[old out.size..].starts_with(first_cells(lot.outcome(), ","))
 }
 
 // Adds all of a row's cells but its reasons, with `separator` after each.
@@ -87,16 +171,22 @@ inline fn Rows.add_cells(
   self,
   edit out: List<u8>,
   lot: AssessedLot,
-  verdict: Str,
+  verdict: Verdict,
   quality: Int,
   separator: Str,
 ) {
+  proved require verdict == lot.outcome().verdict
+  claim (old out + first_cells(lot.outcome(), separator)).is_prefix_of(out)
+
   life = lot.assessment.lives[quality]
-  for text in [lot.name, lot.product.name[..], verdict, lot.product.qualities[quality].name[..]] {
+  for text in [lot.name, lot.product.name[..], verdict.name] {
     out.extend(text)
     out.extend(separator)
   }
 
+  prove out == old out + first_cells(lot.outcome(), separator)
+  out.extend(lot.product.qualities[quality].name)
+  out.extend(separator)
   for days in [life.total, lot.age_days, life.used, life.left] {
     figures.add(edit out, days, 3)
     out.extend(separator)
@@ -108,24 +198,29 @@ inline fn Rows.add_cells(
   }
 }
 
-fn Rows.add_by_library(self, edit out: List<u8>, lot: AssessedLot) {
-  var writer = csv.Writer.for_people(',', line_ending: :lf)
-  for index, life in lot.assessment.lives {
-    writer.write_row([
-      lot.name,
-      lot.product.name,
-      lot.assessment.verdict().name,
-      lot.product.qualities[index].name,
-      life.total.to_fixed(3),
-      lot.age_days.to_fixed(3),
-      life.used.to_fixed(3),
-      life.left.to_fixed(3),
-      @leg_labels[lot.costliest_leg(index)],
-      @minutes,
-      @gap_minutes,
-      @reasons.utf8() else panic("reasons are made of text"),
-    ])
-  }
+fn Rows.add_by_library(self, edit out: List<u8>, lot: AssessedLot, quality: Int) {
+  claim (old out).is_prefix_of(out) and is_row(out[old out.size..], lot.outcome())
 
-  out.extend(writer.take_text())
+  life = lot.assessment.lives[quality]
+  cells: List<Text> = [
+    lot.name,
+    lot.product.name,
+    lot.assessment.verdict().name,
+    lot.product.qualities[quality].name,
+    life.total.to_fixed(3),
+    lot.age_days.to_fixed(3),
+    life.used.to_fixed(3),
+    life.left.to_fixed(3),
+    @leg_labels[lot.costliest_leg(quality)],
+    @minutes,
+    @gap_minutes,
+    @reasons.utf8() else panic("reasons are made of text"),
+  ]
+
+  var writer = csv.Writer.for_people(',', line_ending: :lf)
+  writer.write_row(cells)
+  row = writer.take_text()
+  prove is_library_row(row, cells, lot.outcome())
+  out.extend(row)
+  prove out[old out.size..] == row.bytes
 }

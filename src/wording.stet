@@ -6,6 +6,8 @@ import ./shipment { AssessedLot }
 
 // Life is rounded down, so that a report never promises more than there is.
 pub fn add_whole_days(edit out: List<u8>, days: F64) {
+  claim (old out).is_prefix_of(out)
+
   if days.floor().to_int() is some(whole) and whole.abs() < 1 << 53 {
     out.extend_number(whole, 10)
   } else {
@@ -20,6 +22,8 @@ pub fn leg_labels(passages: [Passage], names: Names) -> List<Text> {
 
 // Adds one sentence for each of the lot's concerns, with the gravest first.
 pub fn add_reasons(edit out: List<u8>, lot: AssessedLot, leg_labels: [Text], between: Str) {
+  claim (old out).is_prefix_of(out)
+
   var raised = 0
   for finding in lot.assessment.findings { raised |= 1 << Int(finding.concern) }
   while raised != 0 {
