@@ -1,11 +1,14 @@
 // Lays out the results.
+part proofs/report
+
 import unicode
 import ./assessment { Policy, Verdict }
 import ./catalog { Catalog }
 import ./kinetics
+import ./passage { Passage }
 import ./sections { Sections }
 import ./sheet
-import ./shipment { Shipment }
+import ./shipment { AssessedLot, Outcome, Shipment }
 import ./units { celsius }
 import ./wording
 
@@ -42,27 +45,66 @@ pub fn fits(products: Catalog) -> Text {
 
 pub type Format = text | csv
 
-// The lots to act on, as lists of names with commas between them.
-pub type Summary { to_hold: Text = "", to_retest: Text = "" }
+spec fn joined(names: [u8], more: [u8]) -> [u8] {
+  if names.is_empty() or more.is_empty() { names + more } else { names + ", " + more }
+}
+
+// The names of the lots that got this verdict, in order, with commas between them.
+spec fn listed(outcomes: [Outcome], verdict: Verdict) -> [u8] {
+  last = outcomes.last() else return []
+  earlier = listed(outcomes[..outcomes.size - 1], verdict)
+  if last.verdict == verdict { joined(earlier, last.lot) } else { earlier }
+}
+
+pub spec fn are_all_released(outcomes: [Outcome]) -> Bool {
+  every outcome in outcomes { outcome.verdict == :release }
+}
+
+// The lots to act on, out of those whose `outcomes` it has been given.
+pub type Summary {
+  pub readonly outcomes: ProofOnly<List<Outcome>> = proof_only([]),
+  to_hold: Text = "",
+  to_retest: Text = "",
+}
+  claim @to_hold.bytes == listed(@outcomes, :hold)
+    and @to_retest.bytes == listed(@outcomes, :retest)
+  claim (@to_hold.is_empty() and @to_retest.is_empty()) == are_all_released(@outcomes)
 
 pub fn Summary.new() -> Summary { Summary {} }
 
-pub fn Summary.is_all_released(self) -> Bool { @to_hold.is_empty() and @to_retest.is_empty() }
+pub fn Summary.is_all_released(self) -> Bool {
+  claim result == are_all_released(@outcomes)
 
-pub fn Summary.append(edit self, later: Summary) {
-  add_names(edit @to_hold, later.to_hold)
-  add_names(edit @to_retest, later.to_retest)
+  @to_hold.is_empty() and @to_retest.is_empty()
 }
 
-fn Summary.add(edit self, lot: Str, verdict: Verdict) {
-  match verdict {
-    :hold => add_names(edit @to_hold, lot)
-    :retest => add_names(edit @to_retest, lot)
+pub fn Summary.append(edit self, later: Summary) {
+  claim identical(@outcomes, old @outcomes + later.outcomes)
+
+  proof lists_join(@outcomes, later.outcomes, :hold)
+  proof lists_join(@outcomes, later.outcomes, :retest)
+  add_names(edit @to_hold, later.to_hold)
+  add_names(edit @to_retest, later.to_retest)
+  @outcomes = proof_only(@outcomes + later.outcomes)
+}
+
+fn Summary.add(edit self, lot: AssessedLot) {
+  // The manifest refuses a lot with no name, which these lists would lose.
+  require not lot.name.is_empty()
+  claim identical(@outcomes, old @outcomes + [lot.outcome()])
+
+  match lot.assessment.verdict() {
+    :hold => add_names(edit @to_hold, lot.name)
+    :retest => add_names(edit @to_retest, lot.name)
     :release => {}
   }
+
+  @outcomes = proof_only(@outcomes + [lot.outcome()])
 }
 
 fn add_names(edit list: Text, names: Str) {
+  claim list.bytes == joined((old list).bytes, names)
+
   if not list.is_empty() and not names.is_empty() { list.add(", ") }
   list.add(names)
 }
@@ -72,7 +114,19 @@ pub fn opening(format: Format) -> Str {
   if format is :csv { sheet.header } else { "" }
 }
 
+pub spec fn due_ending(format: Format, outcomes: [Outcome]) -> [u8] {
+  if format is :csv { return [] }
+  (held, retested) = (listed(outcomes, :hold), listed(outcomes, :retest))
+  "Lots to hold: ".bytes
+    + (if held.is_empty() { "none".bytes } else { held })
+    + "\nLots to retest: "
+    + (if retested.is_empty() { "none".bytes } else { retested })
+    + "\n"
+}
+
 pub fn ending(format: Format, summary: Summary) -> Text {
+  claim result.bytes == due_ending(format, summary.outcomes)
+
   if format is :csv { return "" }
   "Lots to hold: {or_none(summary.to_hold)}\nLots to retest: {or_none(summary.to_retest)}\n"
 }
@@ -84,12 +138,42 @@ fn or_none(names: Str) -> Str {
 // The consignments from `first` up to `end`, which one core reports on at a time.
 pub type Batch { first: Size, end: Size }
 
+// The outcomes of the lots in the consignments from `first` up to `end`.
+spec fn outcomes_between(measured: Shipment, first: Int, end: Int, policy: Policy) -> [Outcome] {
+  decreases max(end - first, 0)
+
+  if end <= first { return [] }
+  outcomes_between(measured, first, end - 1, policy) + measured.due_outcomes(end - 1, policy)
+}
+
+pub spec fn all_outcomes(measured: Shipment, policy: Policy) -> [Outcome] {
+  outcomes_between(measured, 0, measured.manifest.consignments.size, policy)
+}
+
+pub spec fn Batch.outcomes(self, measured: Shipment, policy: Policy) -> [Outcome] {
+  outcomes_between(measured, @first, @end, policy)
+}
+
 const batch_lots = 100
 
 pub fn batches(measured: Shipment) -> List<Batch> {
+  // Between them, they have each lot once, in order.
+  claim every policy: Policy {
+    identical(
+      result.flat_map(batch => batch.outcomes(measured, policy)),
+      all_outcomes(measured, policy),
+    )
+  } by {
+    batches_join(result, measured, policy, measured.manifest.consignments.size)
+  }
+
   var found = List<Batch>(), first: Size = 0, lots = 0
   consignments = measured.manifest.consignments
   for index, consignment in consignments {
+    invariant first <= index
+      and run_up_to(found, first)
+      and (index < consignments.size or first == index)
+
     lots += consignment.lot_count
     if lots >= batch_lots or index + 1 == consignments.size {
       found.push(Batch { first, end: index + 1 })
@@ -100,13 +184,31 @@ pub fn batches(measured: Shipment) -> List<Batch> {
   found
 }
 
+// Whether `text` has an entry for each outcome, in order: its section, or a row for each quality.
+pub spec fn is_listing(text: [u8], format: Format, outcomes: [Outcome]) -> Bool {
+  decreases outcomes.size
+
+  last = outcomes.last() else return text.is_empty()
+  any at in 0..=text.size {
+    is_listing(text[..at], format, outcomes[..outcomes.size - 1])
+      and is_entry(text[at..], format, last)
+  }
+}
+
+spec fn is_entry(text: [u8], format: Format, outcome: Outcome) -> Bool {
+  match format {
+    :text => sections.is_section(text, outcome)
+    :csv => sheet.are_rows(text, outcome, outcome.lives.size)
+  }
+}
+
 pub data Part { output: List<u8>, summary: Summary }
 
 // Lays out a shipment's report, a batch at a time.
 pub type Writer {
-  measured: read Shipment,
-  format: Format,
-  policy: Policy,
+  pub readonly measured: read Shipment,
+  pub readonly format: Format,
+  pub readonly policy: Policy,
   ordinary_products: List<Bool>,
 }
 
@@ -116,28 +218,54 @@ pub fn Writer.new(measured: Shipment, format: Format, policy: Policy) -> Writer 
 }
 
 pub fn Writer.part_of(self, batch: Batch) -> Part {
-  var output = List<u8>(), summary = Summary()
-  output.reserve_exact(batch_lots * if @format is :csv { 640 } else { 1536 })
-  names = @measured.manifest.names
+  claim identical(result.summary.outcomes, batch.outcomes(@measured, @policy))
+  claim is_listing(result.output, @format, result.summary.outcomes)
+
+  var made = Part { output: [], summary: Summary() }
+  made.output.reserve_exact(batch_lots * if @format is :csv { 640 } else { 1536 })
   for consignment in batch.first..batch.end {
+    invariant identical(
+      made.summary.outcomes,
+      outcomes_between(@measured, batch.first, consignment, @policy),
+    )
+    invariant is_listing(made.output, @format, made.summary.outcomes)
+
     voyage = @measured.voyage_of(consignment)
-    match @format {
-      :text => {
-        var layout = Sections(voyage.passages, names)
-        for lot in @measured.assess_lots(consignment, voyage, @policy) {
-          summary.add(lot.name, lot.assessment.verdict())
-          layout.add(edit output, lot)
-        }
-      }
-      :csv => {
-        var rows = sheet.Rows(voyage.passages, names)
-        for lot in @measured.assess_lots(consignment, voyage, @policy) {
-          summary.add(lot.name, lot.assessment.verdict())
-          rows.add(edit output, lot, @ordinary_products[lot.product_index])
-        }
-      }
-    }
+    @add_lots(edit made, voyage.passages, @measured.assess_lots(consignment, voyage, @policy))
   }
 
-  Part { output, summary }
+  made
 }
+
+fn Writer.add_lots(self, edit made: Part, passages: [Passage], lots: [AssessedLot]) {
+  proved require is_listing(made.output, @format, made.summary.outcomes)
+  claim identical(made.summary.outcomes, old made.summary.outcomes + lots.map(lot => lot.outcome()))
+  claim is_listing(made.output, @format, made.summary.outcomes)
+
+  names = @measured.manifest.names
+  var layout = match @format {
+    :text => Layout.text(Sections(passages, names))
+    :csv => :csv(sheet.Rows(passages, names))
+  }
+
+  for index, lot in lots {
+    invariant (layout is :csv(_)) == (@format is :csv)
+    invariant identical(
+      made.summary.outcomes,
+      old made.summary.outcomes + lots[..index].map(each => each.outcome()),
+    )
+    invariant is_listing(made.output, @format, made.summary.outcomes)
+
+    spec earlier = made.output
+    match edit layout {
+      :text(its_sections) => its_sections.add(edit made.output, lot)
+      :csv(rows) => rows.add(edit made.output, lot, @ordinary_products[lot.product_index])
+    }
+
+    proof one_more_entry(earlier, made.output, @format, made.summary.outcomes, lot.outcome())
+    made.summary.add(lot)
+  }
+}
+
+// What's shared by the entries of one consignment's lots.
+type Layout = text(Sections) | csv(sheet.Rows)

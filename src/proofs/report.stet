@@ -1,0 +1,56 @@
+part of report
+
+proof fn lists_join(a: [Outcome], b: [Outcome], verdict: Verdict) {
+  claim listed(a + b, verdict) == joined(listed(a, verdict), listed(b, verdict))
+
+  if b.size > 0 {
+    lists_join(a, b[..b.size - 1], verdict)
+    prove identical((a + b)[..a.size + b.size - 1], a + b[..b.size - 1])
+  }
+}
+
+// Whether each batch starts where the one before it ends, from 0 up to `end`.
+spec fn run_up_to(found: [Batch], end: Int) -> Bool {
+  decreases found.size
+
+  last = found.last() else return end == 0
+  last.first <= last.end == end and run_up_to(found[..found.size - 1], last.first)
+}
+
+proof fn outcomes_join(measured: Shipment, middle: Int, end: Int, policy: Policy) {
+  require 0 <= middle <= end
+  claim identical(
+    outcomes_between(measured, 0, end, policy),
+    outcomes_between(measured, 0, middle, policy) + outcomes_between(measured, middle, end, policy),
+  )
+
+  if end > middle { outcomes_join(measured, middle, end - 1, policy) }
+}
+
+proof fn batches_join(found: [Batch], measured: Shipment, policy: Policy, end: Int) {
+  require run_up_to(found, end)
+  claim identical(
+    found.flat_map(batch => batch.outcomes(measured, policy)),
+    outcomes_between(measured, 0, end, policy),
+  )
+
+  if found.last() is some(last) {
+    batches_join(found[..found.size - 1], measured, policy, last.first)
+    outcomes_join(measured, last.first, end, policy)
+  }
+}
+
+proof fn one_more_entry(
+  text: [u8],
+  longer: [u8],
+  format: Format,
+  outcomes: [Outcome],
+  next: Outcome,
+) {
+  require is_listing(text, format, outcomes)
+  require text.is_prefix_of(longer), is_entry(longer[text.size..], format, next)
+  claim is_listing(longer, format, outcomes + [next])
+
+  prove longer[..text.size] == text
+  prove identical((outcomes + [next])[..outcomes.size], outcomes)
+}
