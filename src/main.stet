@@ -9,7 +9,7 @@ import ./input { BadInput }
 import ./log_file
 import ./manifest { Header, Joiner, Manifest, Piece, Unusual }
 import ./readings { Readings }
-import ./report { Format, Summary }
+import ./report { Batch, Format, Part, Summary, Writer }
 import ./shipment { Findings, Job, Shipment }
 import ./voyage { Detail }
 
@@ -139,25 +139,60 @@ fn read_input(command: Command) -> Results {
   }
 }
 
-// Returns the exit code. Parts of the report are laid out on all cores, and printed as they're due.
-fn print_report(shipment: Shipment, options: ReportOptions) -> u8 {
-  ReportOptions { csv, min_days_left, max_percent_used } = options
-  policy = Policy { min_days_left, max_percent_used }
-  format = if csv { Format.csv } else { :text }
-  writer = report.Writer(shipment, format, policy)
-  Stdout.write(report.opening(format))
-  summary = cores.fold(
-    report.batches(shipment),
+fn print_part(edit summary: Summary, done: Part) {
+  claim io.printed() is some(text) and report.is_listing(text, done.format, done.summary.outcomes)
+  claim identical(summary.outcomes, old summary.outcomes + done.summary.outcomes)
+
+  Stdout.write(done.output)
+  summary.append(done.summary)
+}
+
+// Parts of the report are laid out on all cores, and printed as they're due.
+fn print_parts(writer: Writer, batches: [Batch]) -> Summary {
+  claim identical(
+    result.outcomes,
+    batches.flat_map(batch => batch.outcomes(writer.measured, writer.policy)),
+  )
+
+  // A lot only gets into the summary by being printed.
+  claim never uses Summary.append except [print_part]
+
+  cores.fold(
+    batches,
     :in_order,
     Summary(),
     batch => writer.part_of(batch),
-    (edit so_far, take done) => {
-      Stdout.write(done.output)
-      so_far.append(done.summary)
-    },
+    (edit so_far, take done) => print_part(edit so_far, done),
   )
+}
+
+fn print_ending(format: Format, summary: Summary) {
+  claim if succeeds { io.printed() == report.due_ending(format, summary.outcomes) }
 
   io.with_stdout(add => add(report.ending(format, summary)))
+}
+
+// Returns the exit code.
+fn print_report(shipment: Shipment, options: ReportOptions) -> u8 {
+  spec outcomes = report.all_outcomes(shipment, Policy {
+    min_days_left: options.min_days_left,
+    max_percent_used: options.max_percent_used,
+  })
+
+  claim if succeeds {
+    result == if report.are_all_released(outcomes) { 0 } else { 1 }
+  }
+
+  claim if succeeds {
+    any print_ending(_, summary) returned _ { identical(summary.outcomes, outcomes) }
+  }
+
+  ReportOptions { csv, min_days_left, max_percent_used } = options
+  format = if csv { Format.csv } else { :text }
+  writer = Writer(shipment, format, Policy { min_days_left, max_percent_used })
+  Stdout.write(report.opening(format))
+  summary = print_parts(writer, report.batches(shipment))
+  print_ending(format, summary)
   if summary.is_all_released() { 0 } else { exit_not_all_released }
 }
 
@@ -176,6 +211,17 @@ fn report_error(exit_code: u8, message: Str) -> u8 {
 }
 
 fn main() -> u8 {
+  // A report is printed and its exit code is passed on, unless its output was lost.
+  claim after read_input(_) returned :lots(_, _) { print_report called }
+  claim every print_report(_, _) returned code { result == code }
+  claim if print_report failed _ { result == 3 }
+
+  // Nothing is reported on part of the evidence.
+  claim if read_input failed _ { result == 2 and print never called }
+  claim before print(_) {
+    read_catalog never failed and read_manifest never failed and measure_logs never failed
+  }
+
   options = cli.read<Options>("shelflife") catch e { return cli.report(e) }
   results = read_input(options.command) catch e {
     return match e {

@@ -202,7 +202,12 @@ spec fn is_entry(text: [u8], format: Format, outcome: Outcome) -> Bool {
   }
 }
 
-pub data Part { output: List<u8>, summary: Summary }
+pub type Part {
+  pub readonly format: Format,
+  pub readonly output: List<u8>,
+  pub readonly summary: Summary,
+}
+  claim is_listing(@output, @format, @summary.outcomes)
 
 // Lays out a shipment's report, a batch at a time.
 pub type Writer {
@@ -213,22 +218,26 @@ pub type Writer {
 }
 
 pub fn Writer.new(measured: Shipment, format: Format, policy: Policy) -> Writer {
+  claim identical(result.measured, measured)
+    and result.format == format
+    and identical(result.policy, policy)
+
   ordinary_products = measured.products.map((_, product) => sheet.has_ordinary_names(product))
   Writer { measured, format, policy, ordinary_products }
 }
 
 pub fn Writer.part_of(self, batch: Batch) -> Part {
   claim identical(result.summary.outcomes, batch.outcomes(@measured, @policy))
-  claim is_listing(result.output, @format, result.summary.outcomes)
+  claim result.format == @format
 
-  var made = Part { output: [], summary: Summary() }
+  var made = Part { format: @format, output: [], summary: Summary() }
   made.output.reserve_exact(batch_lots * if @format is :csv { 640 } else { 1536 })
   for consignment in batch.first..batch.end {
     invariant identical(
       made.summary.outcomes,
       outcomes_between(@measured, batch.first, consignment, @policy),
     )
-    invariant is_listing(made.output, @format, made.summary.outcomes)
+    invariant made.format == @format
 
     voyage = @measured.voyage_of(consignment)
     @add_lots(edit made, voyage.passages, @measured.assess_lots(consignment, voyage, @policy))
@@ -238,23 +247,22 @@ pub fn Writer.part_of(self, batch: Batch) -> Part {
 }
 
 fn Writer.add_lots(self, edit made: Part, passages: [Passage], lots: [AssessedLot]) {
-  proved require is_listing(made.output, @format, made.summary.outcomes)
   claim identical(made.summary.outcomes, old made.summary.outcomes + lots.map(lot => lot.outcome()))
-  claim is_listing(made.output, @format, made.summary.outcomes)
+  claim made.format == old made.format
 
   names = @measured.manifest.names
-  var layout = match @format {
+  var layout = match made.format {
     :text => Layout.text(Sections(passages, names))
     :csv => :csv(sheet.Rows(passages, names))
   }
 
   for index, lot in lots {
-    invariant (layout is :csv(_)) == (@format is :csv)
+    invariant (layout is :csv(_)) == (made.format is :csv)
     invariant identical(
       made.summary.outcomes,
       old made.summary.outcomes + lots[..index].map(each => each.outcome()),
     )
-    invariant is_listing(made.output, @format, made.summary.outcomes)
+    invariant is_listing(made.output, made.format, made.summary.outcomes)
 
     spec earlier = made.output
     match edit layout {
@@ -262,7 +270,7 @@ fn Writer.add_lots(self, edit made: Part, passages: [Passage], lots: [AssessedLo
       :csv(rows) => rows.add(edit made.output, lot, @ordinary_products[lot.product_index])
     }
 
-    proof one_more_entry(earlier, made.output, @format, made.summary.outcomes, lot.outcome())
+    proof one_more_entry(earlier, made.output, made.format, made.summary.outcomes, lot.outcome())
     made.summary.add(lot)
   }
 }
