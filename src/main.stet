@@ -51,11 +51,15 @@ fn read_catalog(folder: Path) -> Catalog {
 const manifest_piece_size = 256 * 1024
 
 fn read_manifest(path: Path, products: Catalog) -> Manifest {
+  claim if succeeds { result.is_complete() }
+
   // The full parser meets whatever stopped the fast path, and reports it if it's a mistake.
   read_manifest_quickly(path, products) catch _ { manifest.parse(io.read_text(path), products) }
 }
 
 fn read_manifest_quickly(path: Path, products: Catalog) -> Manifest {
+  claim if succeeds { result.is_complete() }
+
   // A pipe couldn't be read a second time.
   if io.stat(path)?.kind != :file { fail Unusual {} }
   file = io.open(path)

@@ -41,12 +41,25 @@ pub data BrokenJourney { index: Int }
 pub fn Journey.new(take legs: List<Leg>) -> Journey {
   require legs.size > 0
   claim if succeeds { result.legs == old legs }
+  claim succeeds
+    == every i in 1..old legs.size { (old legs)[i - 1].period.end == (old legs)[i].period.start }
 
   for index in 1..legs.size {
     if legs[index - 1].period.end != legs[index].period.start { fail BrokenJourney { index } }
   }
 
   Journey { legs }
+}
+
+pub proof fn legs_add_up_to_the_journey(journey: Journey) {
+  spec legs = journey.legs
+  claim legs.sum(leg => leg.period.end - leg.period.start)
+    == legs[legs.size - 1].period.end - legs[0].period.start
+
+  prove every n in 1..legs.size + 1 {
+    legs[..n].sum(leg => leg.period.end - leg.period.start)
+      == legs[n - 1].period.end - legs[0].period.start
+  }
 }
 
 // `product` is a position in the catalog. `age_days` is how long the lot had been in storage when
@@ -67,6 +80,18 @@ pub type Manifest {
   lot_names: Text = "",
   lot_name_ends: List<Size> = [],
 }
+  claim every i, consignment in @consignments {
+    consignment.first_lot == count_lots(@consignments[..i])
+  }
+
+// The position after the last lot of these consignments.
+pub spec fn count_lots(consignments: [Consignment]) -> Int {
+  last = consignments.last() else return 0
+  last.first_lot + last.lot_count
+}
+
+// Whether every lot has been given its journey, and so is in just one consignment.
+pub spec fn Manifest.is_complete(self) -> Bool { count_lots(@consignments) == @lots.size }
 
 pub spec fn Manifest.name_at(self, index: Int) -> [u8] {
   end = @lot_name_ends.get(index) else return []
@@ -95,6 +120,10 @@ fn Manifest.add_lot(edit self, name: Str, lot: Lot) {
 // Gives a journey to the first lot that has none. `legs` are in order of time.
 fn Manifest.add_journey(edit self, legs: [Leg]) {
   require legs.size > 0
+  claim if succeeds {
+    count_lots(@consignments) == count_lots(old @consignments) + 1
+      and @consignments.last()?.journey.legs == legs
+  }
 
   var first_lot: Size = 0
   if @consignments.last() is some(last) {
@@ -123,6 +152,8 @@ const columns: [Str; 9] = [
 
 // The rows may come in any order.
 pub fn parse(text: Str, products: Catalog) -> Manifest {
+  claim if succeeds { result.is_complete() }
+
   var drafts = Map<Text, Draft>(), names = Names {}
   each_row(manifest_file, text, columns, row => {
     name = row.name("lot")

@@ -176,6 +176,8 @@ pub type Joiner {
   first_legs: List<(Span, Size)> = [],  // from each lot's first run, and how many lots in a row
   more_legs: List<(Size, Span)> = [],   // from later runs, with the index of their lot
 }
+  claim @found.consignments.is_empty()
+    and @first_legs.sum(((_, count)) => count) == @found.lots.size
 
 pub fn Joiner.new(piece_count: Size) -> Joiner { Joiner { piece_count } }
 
@@ -221,12 +223,21 @@ fn Joiner.reserve_for(edit self, first: Piece) {
 }
 
 pub fn Joiner.finish(take self) -> Manifest {
+  claim if succeeds { result.is_complete() }
+
   if @first_legs.is_empty() { fail Unusual {} }
   @more_legs.sort_by_int(((lot, _)) => lot)
   var legs = List<Leg>(), lot: Size = 0, next: Size = 0
-  for (span, count) in @first_legs {
+  spec lot_count = @found.lots.size
+  for index, (span, count) in @first_legs {
+    invariant count_lots(@found.consignments) == lot and @found.lots.size == lot_count
+    invariant lot == @first_legs[..index].sum(each => each.1)
+
     var follows_same_legs = false
-    for _ in 0..count {
+    for done in 0..count {
+      invariant count_lots(@found.consignments) == lot and @found.lots.size == lot_count
+      invariant lot == @first_legs[..index].sum(each => each.1) + done
+
       has_more = @more_legs.get(next)?.0 == lot
       if has_more or not follows_same_legs or not @found.extend_consignment() {
         legs.clear()

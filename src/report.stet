@@ -5,6 +5,7 @@ import unicode
 import ./assessment { Policy, Verdict }
 import ./catalog { Catalog }
 import ./kinetics
+import ./manifest
 import ./passage { Passage }
 import ./sections { Sections }
 import ./sheet
@@ -148,6 +149,15 @@ spec fn outcomes_between(measured: Shipment, first: Int, end: Int, policy: Polic
 
 pub spec fn all_outcomes(measured: Shipment, policy: Policy) -> [Outcome] {
   outcomes_between(measured, 0, measured.manifest.consignments.size, policy)
+}
+
+// The harm: a lot that was left out would never be held.
+pub proof fn every_lot_has_one_outcome(measured: Shipment, policy: Policy) {
+  spec lots = measured.manifest
+  claim all_outcomes(measured, policy).map(outcome => outcome.lot)
+    == range_list(0, lots.lots.size).map(lot => lots.name_at(lot))
+
+  names_are_in_order(measured, lots.consignments.size, policy)
 }
 
 pub spec fn Batch.outcomes(self, measured: Shipment, policy: Policy) -> [Outcome] {

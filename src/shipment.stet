@@ -54,6 +54,7 @@ pub type Shipment {
   detail: Detail,
   findings: List<Findings?>,  // for each logger
 }
+  claim @manifest.is_complete()
   claim are_paces_of(@paces, @products)
   claim every logger, recorded in @findings {
     if recorded is some(found) {
@@ -83,6 +84,8 @@ pub spec fn Shipment.is_voyage_of(self, index: Int, made: Voyage) -> Bool {
 }
 
 pub fn Shipment.new(take products: Catalog, take lots: Manifest, detail: Detail) -> Shipment {
+  proved require lots.is_complete()
+
   paces = products.map((_, product) => {
     product.qualities.map(quality => Pace.of(quality.fit.energy, product.storage))
   })
@@ -544,7 +547,7 @@ pub proof fn a_spoiled_lot_is_held(
 ) {
   spec lots = lots_in(shipment.manifest, index)
 
-  require 0 <= position < lots.size, every lot in lots { lot.product < shipment.products.size }
+  require 0 <= position < lots.size, lots[position].product < shipment.products.size
   require legs_in(shipment.manifest, index).has(leg), passage.bears_on(leg, log, reading)
   require leg.logger is some(logger) and shipment.log_of(logger.name) == log
 
@@ -553,7 +556,6 @@ pub proof fn a_spoiled_lot_is_held(
     shipment.due_outcomes(index, policy).get(position)?.verdict == :hold
   }
 
-  outcome_at(shipment, index, position, lots.size, policy)
   prove every i, each in legs_in(shipment.manifest, index) {
     if each == leg {
       voyage.due_passages(shipment.trips(index))[i] == passage.due_passage(leg, log)
@@ -561,19 +563,23 @@ pub proof fn a_spoiled_lot_is_held(
   }
 }
 
-// The outcomes of the first `count` lots of the consignment at `index`.
-spec fn Shipment.first_outcomes(self, index: Int, count: Int, policy: Policy) -> [Outcome] {
-  decreases max(count, 0)
+// A product that isn't in the catalog would be a panic in `assess_lots`.
+spec fn Shipment.outcome_at(self, index: Int, position: Int, policy: Policy) -> Outcome {
+  require 0 <= position < lots_in(@manifest, index).size
 
-  lot = lots_in(@manifest, index).get(count - 1) else return []
-  if lot.product >= @products.size { return [] }
-  name = @manifest.name_at(@manifest.consignments[index].first_lot + count - 1)
-  @first_outcomes(index, count - 1, policy)
-    + [due_outcome(name, @products.value_at(lot.product), lot.age_days, @trips(index), policy)]
+  lot = lots_in(@manifest, index)[position]
+  name = @manifest.name_at(@manifest.consignments[index].first_lot + position)
+  if lot.product >= @products.size {
+    return Outcome { lot: name, product: [], lives: [], verdict: :hold }
+  }
+
+  due_outcome(name, @products.value_at(lot.product), lot.age_days, @trips(index), policy)
 }
 
+// The outcomes of the lots of the consignment at `index`.
 pub spec fn Shipment.due_outcomes(self, index: Int, policy: Policy) -> [Outcome] {
-  @first_outcomes(index, lots_in(@manifest, index).size, policy)
+  range_list(0, lots_in(@manifest, index).size)
+    .map(position => @outcome_at(index, position, policy))
 }
 
 // `made` is the voyage of the consignment at `index`.
@@ -581,7 +587,6 @@ pub fn Shipment.assess_lots(self, index: Int, made: Voyage, policy: Policy) -> L
   from self, made
   proved require @is_voyage_of(index, made)
   claim identical(result.map(lot => lot.outcome()), @due_outcomes(index, policy))
-  claim result.size == lots_in(@manifest, index).size
 
   consignment = @manifest.consignments[index]
   lots = @manifest.lots_of(consignment)
@@ -591,7 +596,7 @@ pub fn Shipment.assess_lots(self, index: Int, made: Voyage, policy: Policy) -> L
     invariant first_column == columns_of_lots(@products, lots[..position]).size
     invariant identical(
       assessed.map(each => each.outcome()),
-      @first_outcomes(index, position, policy),
+      @due_outcomes(index, policy)[..position],
     )
 
     product = @products.value_at(lot.product)

@@ -54,3 +54,24 @@ proof fn one_more_entry(
   prove longer[..text.size] == text
   prove identical((outcomes + [next])[..outcomes.size], outcomes)
 }
+
+proof fn names_are_in_order(measured: Shipment, end: Int, policy: Policy) {
+  spec lots = measured.manifest
+
+  require 0 <= end <= lots.consignments.size
+
+  spec outcomes = outcomes_between(measured, 0, end, policy)
+  claim outcomes.size == manifest.count_lots(lots.consignments[..end])
+  claim every i, outcome in outcomes { outcome.lot == lots.name_at(i) }
+
+  stays_within_lots(lots, end)
+  if end > 0 { names_are_in_order(measured, end - 1, policy) }
+}
+
+proof fn stays_within_lots(lots: manifest.Manifest, end: Int) {
+  require lots.is_complete(), 0 <= end <= lots.consignments.size
+  claim manifest.count_lots(lots.consignments[..end]) <= lots.lots.size
+  decreases lots.consignments.size - end
+
+  if end < lots.consignments.size { stays_within_lots(lots, end + 1) }
+}

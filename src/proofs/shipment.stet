@@ -187,23 +187,3 @@ proof fn columns_are_own(products: Catalog, lots: [Lot], position: Int) {
     lot => columns_of(products, lot.product),
   )
 }
-
-proof fn outcome_at(shipment: Shipment, index: Int, position: Int, count: Int, policy: Policy) {
-  spec lots = lots_in(shipment.manifest, index)
-
-  require 0 <= position < count <= lots.size,
-    every lot in lots { lot.product < shipment.products.size }
-
-  spec lot = lots[position]
-  spec name = shipment.manifest.name_at(shipment.manifest.consignments[index].first_lot + position)
-  spec product = shipment.products.value_at(lot.product)
-  claim shipment.first_outcomes(index, count, policy).size == count
-  claim identical(
-    shipment.first_outcomes(index, count, policy)[position],
-    due_outcome(name, product, lot.age_days, shipment.trips(index), policy),
-  )
-
-  if count > 1 {
-    outcome_at(shipment, index, min(position, count - 2), count - 1, policy)
-  }
-}
