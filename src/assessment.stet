@@ -134,7 +134,6 @@ pub fn assess(
   spec of_legs = findings
   spec due = due_lives(product, age_days, days_used)
   for index, quality in product.qualities {
-    invariant identical(lives, due[..index])
     invariant has_hold(findings) == (has_hold(of_legs) or any i in 0..index { is_expired(due[i]) })
     invariant findings.is_empty()
       == (of_legs.is_empty() and every i in 0..index {

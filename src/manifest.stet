@@ -55,11 +55,6 @@ pub proof fn legs_add_up_to_the_journey(journey: Journey) {
   spec legs = journey.legs
   claim legs.sum(leg => leg.period.end - leg.period.start)
     == legs[legs.size - 1].period.end - legs[0].period.start
-
-  prove every n in 1..legs.size + 1 {
-    legs[..n].sum(leg => leg.period.end - leg.period.start)
-      == legs[n - 1].period.end - legs[0].period.start
-  }
 }
 
 // `product` is a position in the catalog. `age_days` is how long the lot had been in storage when

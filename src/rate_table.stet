@@ -110,7 +110,6 @@ simd fn Lookups.of(temperatures: [Temperature], minutes: [u32], coldest: Tempera
     var rows = [u32(0); lanes], pairs: [Pair; lanes / 2] = [0; lanes / 2]
     spec earlier = misfits
     for k in 0..lanes {
-      invariant every j in k..lanes { misfits[j] == earlier[j] }
       invariant every j in 0..k {
         rows[j] < max_rows
           and if misfits[j] == 0 { earlier[j] == 0 and coldest + rows[j] * tenth == degrees[j] }
@@ -125,13 +124,6 @@ simd fn Lookups.of(temperatures: [Temperature], minutes: [u32], coldest: Tempera
     for k in 0..lanes / 2 { pairs[k] = (rows[2 * k] + (rows[2 * k + 1] << 16)) * lanes }
     group = Group { pairs, is_even: masks.bitmask_x16(k => counts[k] != usual) == 0 }
     prove every k in 0..lanes { group.row(k) == rows[k] * lanes }
-    prove every k in 0..lanes {
-      if misfits[k] == 0 { coldest + rows[k] * tenth == degrees[k] }
-    }
-
-    prove every k in 0..lanes {
-      if group.is_even { counts[k] == usual }
-    }
 
     groups.push(group)
   }
@@ -162,14 +154,7 @@ simd fn sum_all(legs: [Lookups], paces: [Pace], coldest: Temperature, rows: Int)
   var rates = [F32(0); table_size]
   var warmths = [F32(0); max_rows]
   for step in 0..rows { warmths[step] = warmth(Temperature(coldest + step * tenth)) }
-  prove every step in 0..rows {
-    coldest + step * tenth <= 150_000
-      and identical(warmths[step], warmth(Temperature(coldest + step * tenth)))
-  }
-
   for first in 0..paces.size by lanes {
-    invariant every i, leg in legs { leg.is_charged(days, i, paces, min(first, paces.size)) }
-
     count = min(lanes, paces.size - first)
     var steepness = [F32(0); lanes]
     for k in 0..count { steepness[k] = paces[first + k].steepness }
@@ -223,13 +208,9 @@ inline fn Lookups.minutes_at_zero(
 
   var by_place = [[0.0; lanes]; lanes]
   for block in 0..@groups.size.ceil_div(block_groups) {
-    invariant @are_totals(by_place, steepness, block, 0)
-
     first = block * block_groups
     end = min(first + block_groups, @groups.size)
     for half in 0..lanes / places_at_once {
-      invariant @are_totals(by_place, steepness, block, half * places_at_once)
-
       for i, sums in @sum_places(first, end, half * places_at_once, rates, steepness, coldest) {
         invariant @are_totals(by_place, steepness, block, half * places_at_once + i)
 
@@ -285,22 +266,8 @@ inline fn Lookups.sum_places(
 
   var sums = [[F32(0); lanes]; places_at_once]
   for index in first..end {
-    invariant every i in 0..places_at_once {
-      every k in 0..lanes {
-        identical(sums[i][k], @terms(steepness[k]).sum_place(first, index, place + i))
-      }
-    }
-
     group = @groups[index]
     prove group.is_true_to(@temperatures, @minutes, index, @usual, coldest)
-    prove every i in 0..places_at_once {
-      every k in 0..lanes {
-        identical(
-          rates[group.row(place + i) + k],
-          @terms(steepness[k]).rate(index * lanes + place + i),
-        )
-      }
-    }
 
     @add_group(edit sums, index, place, rates)
   }

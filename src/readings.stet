@@ -65,7 +65,6 @@ fn sort_by_time(edit minutes: List<Minute>, edit temperatures: List<Temperature>
   order.sort_by_int(i => Int(minutes[i]))
   spec given = paired(minutes, temperatures)
   proof permutation_map(order, range_list(0, minutes.size), i => given.get(i) else (0, 0))
-  prove range_list(0, minutes.size).map(i => given.get(i) else (0, 0)) == given
   temperatures = order.map(i => temperatures[i])
   minutes = order.map(i => minutes[i])
   prove order.map(i => given.get(i) else (0, 0)) == paired(minutes, temperatures)
@@ -78,8 +77,8 @@ fn put_hottest_last(minutes: [Minute], edit temperatures: [Temperature]) {
   claim is_permutation(paired(minutes, temperatures), paired(minutes, old temperatures))
 
   for i in 1..minutes.size {
+    // The hottest of a minute is carried along, until that minute's readings end.
     invariant is_hottest_last(minutes, temperatures, min(i, minutes.size))
-    invariant is_permutation(paired(minutes, temperatures), paired(minutes, old temperatures))
 
     if minutes[i - 1] == minutes[i] and temperatures[i - 1] > temperatures[i] {
       spec was = paired(minutes, temperatures)
@@ -99,15 +98,7 @@ simd fn is_rising(minutes: [Minute]) -> Bool {
 
   simd512.enable()
   var misses: u32 = 0
-  for next in 1..minutes.size {
-    invariant if misses == 0 {
-      every j in 0..min(next, minutes.size) {
-        every i in 0..j { minutes[i] < minutes[j] }
-      }
-    }
-
-    misses |= u32(minutes[next - 1] >= minutes[next])
-  }
+  for next in 1..minutes.size { misses |= u32(minutes[next - 1] >= minutes[next]) }
 
   misses == 0
 }

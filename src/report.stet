@@ -82,6 +82,7 @@ pub fn Summary.is_all_released(self) -> Bool {
 pub fn Summary.append(edit self, later: Summary) {
   claim identical(@outcomes, old @outcomes + later.outcomes)
 
+  // Joining two lists of names lists the lots of both.
   proof lists_join(@outcomes, later.outcomes, :hold)
   proof lists_join(@outcomes, later.outcomes, :retest)
   add_names(edit @to_hold, later.to_hold)
@@ -243,12 +244,6 @@ pub fn Writer.part_of(self, batch: Batch) -> Part {
   var made = Part { format: @format, output: [], summary: Summary() }
   made.output.reserve_exact(batch_lots * if @format is :csv { 640 } else { 1536 })
   for consignment in batch.first..batch.end {
-    invariant identical(
-      made.summary.outcomes,
-      outcomes_between(@measured, batch.first, consignment, @policy),
-    )
-    invariant made.format == @format
-
     voyage = @measured.voyage_of(consignment)
     @add_lots(edit made, voyage.passages, @measured.assess_lots(consignment, voyage, @policy))
   }
@@ -266,21 +261,14 @@ fn Writer.add_lots(self, edit made: Part, passages: [Passage], lots: [AssessedLo
     :csv => :csv(sheet.Rows(passages, names))
   }
 
-  for index, lot in lots {
+  for lot in lots {
     invariant (layout is :csv(_)) == (made.format is :csv)
-    invariant identical(
-      made.summary.outcomes,
-      old made.summary.outcomes + lots[..index].map(each => each.outcome()),
-    )
-    invariant is_listing(made.output, made.format, made.summary.outcomes)
 
-    spec earlier = made.output
     match edit layout {
       :text(its_sections) => its_sections.add(edit made.output, lot)
       :csv(rows) => rows.add(edit made.output, lot, @ordinary_products[lot.product_index])
     }
 
-    proof one_more_entry(earlier, made.output, made.format, made.summary.outcomes, lot.outcome())
     made.summary.add(lot)
   }
 }

@@ -130,7 +130,6 @@ pub fn Sections.add(edit self, edit out: List<u8>, lot: AssessedLot) {
     :hold => "): HOLD\n  ! "
   })
 
-  prove is_section(out[old out.size..], lot.outcome())
   @add_details(edit out, lot)
 }
 

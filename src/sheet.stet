@@ -94,14 +94,6 @@ pub spec fn are_rows(text: [u8], outcome: Outcome, count: Int) -> Bool {
   }
 }
 
-proof fn one_more_row(text: [u8], longer: [u8], outcome: Outcome, count: Int) {
-  require count >= 0, are_rows(text, outcome, count)
-  require text.is_prefix_of(longer), is_row(longer[text.size..], outcome)
-  claim are_rows(longer, outcome, count + 1)
-
-  prove longer[..text.size] == text
-}
-
 pub fn Rows.add(edit self, edit out: List<u8>, lot: AssessedLot, is_ordinary_product: Bool) {
   claim (old out).is_prefix_of(out)
     and are_rows(out[old out.size..], lot.outcome(), lot.assessment.lives.size)
@@ -116,7 +108,6 @@ pub fn Rows.add(edit self, edit out: List<u8>, lot: AssessedLot, is_ordinary_pro
   for index, life in lot.assessment.lives {
     invariant (old out).is_prefix_of(out) and are_rows(out[old out.size..], lot.outcome(), index)
 
-    spec earlier = out
     if not is_direct {
       @add_by_library(edit out, lot, index)
     } else if has_semicolon or life.left < 0.0 {
@@ -124,9 +115,6 @@ pub fn Rows.add(edit self, edit out: List<u8>, lot: AssessedLot, is_ordinary_pro
     } else {
       @add_plain(edit out, lot, verdict, index, has_comma)
     }
-
-    prove out[old out.size..][earlier.size - old out.size..] == out[earlier.size..]
-    proof one_more_row(earlier[old out.size..], out[old out.size..], lot.outcome(), index)
   }
 }
 
@@ -144,7 +132,6 @@ inline fn Rows.add_quoted(
   @add_cells(edit out, lot, verdict, quality, `","`)
   out.extend(@reasons)
   out.extend("\"\n")
-  prove out[old out.size..].starts_with("\"".bytes + first_cells(lot.outcome(), `","`))
 }
 
 inline fn Rows.add_plain(
@@ -163,7 +150,6 @@ inline fn Rows.add_plain(
   out.extend(@reasons)
   if has_comma { out.push('"') }
   out.push('\n')
-  prove out[old out.size..].starts_with(first_cells(lot.outcome(), ","))
 }
 
 // Adds all of a row's cells but its reasons, with `separator` after each.
@@ -219,8 +205,5 @@ fn Rows.add_by_library(self, edit out: List<u8>, lot: AssessedLot, quality: Int)
 
   var writer = csv.Writer.for_people(',', line_ending: :lf)
   writer.write_row(cells)
-  row = writer.take_text()
-  prove is_library_row(row, cells, lot.outcome())
-  out.extend(row)
-  prove out[old out.size..] == row.bytes
+  out.extend(writer.take_text())
 }

@@ -159,15 +159,7 @@ fn Shipment.crossings_of(self, job: Job, log: Readings) -> List<Crossing> {
   var crossings = List<Crossing>()
   crossings.reserve_exact(job.stops.size)
   for alike in stretches.chunks_by(stretch => stretch.products[..]) {
-    invariant every crossing in crossings { crossing.is_due(job.logger, log, @products, @manifest) }
-
-    prove every stretch in alike { stretch.is_true(job.logger, @manifest) }
-    prove every stretch in alike { stretch.products == alike[0].products }
     for some_alike in alike.chunks(max_stretches_at_once) {
-      invariant every crossing in crossings {
-        crossing.is_due(job.logger, log, @products, @manifest)
-      }
-
       @measure_alike(some_alike, proof_only(job.logger), log, edit crossings)
     }
   }
@@ -183,8 +175,6 @@ fn Shipment.stretches_of(self, by_time: [Stop], logger: ProofOnly<u32>) -> List<
 
   var stretches = List<Stretch>(), start: Size = 0
   while start < by_time.size {
-    invariant every stretch in stretches { stretch.is_true(logger, @manifest) }
-
     stops = by_time[start..start + @count_timed_alike(by_time[start..])]
     products = if stretches.last() is some(last) and have_same_lots(last.stops, stops) {
       copy last.products
@@ -192,8 +182,6 @@ fn Shipment.stretches_of(self, by_time: [Stop], logger: ProofOnly<u32>) -> List<
       @products_at(stops)
     }
 
-    prove is_rising(products)
-    prove every stop in stops { stop.has_only(products, @manifest) }
     stretches.push(Stretch { stops, products })
     start += stops.size
   }
@@ -208,8 +196,6 @@ fn Shipment.count_timed_alike(self, stops: [Stop]) -> Int {
 
   first = timing(@leg_at(stops[0]))
   for i in 1..stops.size {
-    invariant every j in 0..i { stops[j].is_timed_like(stops[0], @manifest) }
-
     if timing(@leg_at(stops[i])) != first { return i }
   }
 
@@ -241,8 +227,6 @@ fn Shipment.measure_alike(
     spec first_leg = stretch.stops[0].leg_in(@manifest)
     prove is_row_for(row, shared.paces, first_leg, log)
     for stop in stretch.stops {
-      invariant every crossing in found { crossing.is_due(logger, log, @products, @manifest) }
-
       leg = @leg_at(stop)
       proof alike_legs_measure_alike(leg, first_leg, log)
       logged_days = @pick_columns(row, shared, stop, proof_only(leg), proof_only(log))
@@ -266,9 +250,6 @@ fn Shipment.share_paces(self, products: [u32]) -> SharedPaces {
   paces.reserve_exact(products.sum(product => @paces[product].size))
   for index, product in products {
     invariant starts.size == index + 1 and starts[index] == paces.size
-    invariant every i in 0..index {
-      are_at(paces, starts[i], starts[i + 1], columns_of(@products, products[i]))
-    }
 
     paces.extend(@paces[product])
     starts.push(paces.size)
@@ -298,17 +279,6 @@ fn Shipment.pick_columns(
     invariant are_logged_days(days, columns_of_lots(@products, lots[..index]), leg, log)
 
     position = shared.products.partition_point(product => product < lot.product)
-    prove position < shared.products.size and shared.products[position] == lot.product
-    prove are_logged_days(
-      row[shared.starts[position]..shared.starts[position + 1]],
-      columns_of(@products, lot.product),
-      leg,
-      log,
-    )
-    prove identical(
-      columns_of_lots(@products, lots[..index + 1]),
-      columns_of_lots(@products, lots[..index]) + columns_of(@products, lot.product),
-    )
     days.extend(row[shared.starts[position]..shared.starts[position + 1]])
   }
 
@@ -425,17 +395,10 @@ fn Shipment.make_voyage(
   for position, leg in legs {
     invariant passages == voyage.due_passages(trips)[..position]
     invariant are_rows_of(days, due, trips, position)
-    invariant every i in 0..position {
-      legs[i].logger is none or any crossing in crossings {
-        crossing.stop.consignment == index and crossing.stop.leg == i
-      }
-    }
 
-    spec earlier = days
     if leg.logger is none {
       passages.push(passage.unlogged(leg))
       days.grow_by(columns, 0.0)
-      proof one_more_row(earlier, days[earlier.size..], due, trips, position)
       continue
     }
 
@@ -446,7 +409,6 @@ fn Shipment.make_voyage(
 
     passages.push(crossing.passage)
     days.extend(crossing.logged_days)
-    proof one_more_row(earlier, crossing.logged_days, due, trips, position)
     next += 1
   }
 
@@ -554,12 +516,6 @@ pub proof fn a_spoiled_lot_is_held(
   spec product = shipment.products.value_at(lots[position].product)
   claim if not (product.freezes_at < log.temperatures[reading] < product.melts_at) {
     shipment.due_outcomes(index, policy).get(position)?.verdict == :hold
-  }
-
-  prove every i, each in legs_in(shipment.manifest, index) {
-    if each == leg {
-      voyage.due_passages(shipment.trips(index))[i] == passage.due_passage(leg, log)
-    }
   }
 }
 

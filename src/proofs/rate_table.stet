@@ -104,9 +104,6 @@ proof fn has_whole_tenths(leg: Lookups, coldest: Int) {
         leg.usual,
         coldest,
       )
-      prove is_row_of(leg.groups[i / lanes].row(i % lanes), leg.temperatures[i], coldest)
-    } else {
-      prove is_row_of(leg.rest[i % lanes], leg.temperatures[i], coldest)
     }
   }
 }

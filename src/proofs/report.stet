@@ -3,10 +3,7 @@ part of report
 proof fn lists_join(a: [Outcome], b: [Outcome], verdict: Verdict) {
   claim listed(a + b, verdict) == joined(listed(a, verdict), listed(b, verdict))
 
-  if b.size > 0 {
-    lists_join(a, b[..b.size - 1], verdict)
-    prove identical((a + b)[..a.size + b.size - 1], a + b[..b.size - 1])
-  }
+  if b.size > 0 { lists_join(a, b[..b.size - 1], verdict) }
 }
 
 // Whether each batch starts where the one before it ends, from 0 up to `end`.
@@ -38,21 +35,6 @@ proof fn batches_join(found: [Batch], measured: Shipment, policy: Policy, end: I
     batches_join(found[..found.size - 1], measured, policy, last.first)
     outcomes_join(measured, last.first, end, policy)
   }
-}
-
-proof fn one_more_entry(
-  text: [u8],
-  longer: [u8],
-  format: Format,
-  outcomes: [Outcome],
-  next: Outcome,
-) {
-  require is_listing(text, format, outcomes)
-  require text.is_prefix_of(longer), is_entry(longer[text.size..], format, next)
-  claim is_listing(longer, format, outcomes + [next])
-
-  prove longer[..text.size] == text
-  prove identical((outcomes + [next])[..outcomes.size], outcomes)
 }
 
 proof fn names_are_in_order(measured: Shipment, end: Int, policy: Policy) {

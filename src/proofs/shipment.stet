@@ -152,12 +152,6 @@ spec fn are_rows_of(days: [F64], columns: [Column], trips: [Trip], count: Int) -
   }
 }
 
-proof fn one_more_row(days: [F64], row: [F64], columns: [Column], trips: [Trip], count: Int) {
-  require are_rows_of(days, columns, trips, count), count < trips.size
-  require are_logged_days(row, columns, trips[count].leg, trips[count].log)
-  claim are_rows_of(days + row, columns, trips, count + 1)
-}
-
 proof fn rows_give_due_costs(days: [F64], columns: [Column], trips: [Trip]) {
   require are_rows_of(days, columns, trips, trips.size)
   claim every i, column in columns {
@@ -178,12 +172,5 @@ proof fn columns_are_own(products: Catalog, lots: [Lot], position: Int) {
   claim identical(
     columns_of_lots(products, lots),
     before + own + columns_of_lots(products, lots[position + 1..]),
-  )
-
-  prove identical(lots, lots[..position + 1] + lots[position + 1..])
-  flat_map_join(
-    lots[..position + 1],
-    lots[position + 1..],
-    lot => columns_of(products, lot.product),
   )
 }
