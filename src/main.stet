@@ -94,6 +94,9 @@ fn read_log(folder: Path, logger: Str) -> Readings {
   parser.finish()
 }
 
+// No findings are made from any other readings than those that `measure_log` reads.
+claim never uses Shipment.measure except [measure_log]
+
 fn measure_log(folder: Path, shipment: Shipment, job: Job) -> Findings {
   proved require job.is_in(shipment.manifest)
   claim if succeeds {
@@ -187,8 +190,18 @@ fn print_report(shipment: Shipment, options: ReportOptions) -> u8 {
     result == if report.are_all_released(outcomes) { 0 } else { 1 }
   }
 
+  // Every lot is printed, and is in the summary that ends the report, in the form that was asked
+  // for.
   claim if succeeds {
-    any print_ending(_, summary) returned _ { identical(summary.outcomes, outcomes) }
+    any print_parts(writer, _) returned summary {
+      identical(summary.outcomes, outcomes) and (writer.format is :csv) == options.csv
+    }
+  }
+
+  claim if succeeds {
+    any print_ending(format, summary) returned _ {
+      identical(summary.outcomes, outcomes) and (format is :csv) == options.csv
+    }
   }
 
   ReportOptions { csv, min_days_left, max_percent_used } = options
