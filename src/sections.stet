@@ -186,7 +186,7 @@ fn Margin.fill_rows(self, edit out: [u8], lot: AssessedLot, widths: [Int]) {
   ends = @bounds[2..]
   legs = ends.size - total_titles.size
   line_size = widths.sum() + 1
-  start = -@bounds[1]
+  start = -@bounds[1]  // `bounds` counts the margin of the headings, which isn't in `out`
 
   // The column that's being written ends this far after each row's margin.
   var offset = line_size - 1
