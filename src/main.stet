@@ -229,6 +229,7 @@ fn report_error(exit_code: u8, message: Str) -> u8 {
 
 fn main() -> u8 {
   // A report is printed and its exit code is passed on, unless its output was lost.
+  claim after cli.read<Options>(_, _, _, _, _) returned _ { read_input called }
   claim after read_input(_) returned :lots(_, _) { print_report called }
   claim every print_report(_, _) returned code { result == code }
   claim if print_report failed _ { result == 3 }
