@@ -56,20 +56,30 @@ A lot is **held** if a reading or a gap reached `freeze_c` or `melt_c`, or it ha
 - a leg has gaps, and readings that were hotter than its `worst_c`
 
 ## What's proved, and what's tested
-Proved, for all inputs:
-- A leg's readings are given exactly as many minutes as were logged, and its gaps get all the rest. No reading's minutes run past its interval, the next reading or the leg's end.
-- If any reading taken during a leg reached the freezing or the melting limit, a lot that's assessed with that leg is held. So is one with a gap charged at such a temperature, or with less than a day left.
-- No fit is given a day-0 result other than 100, and the step that picks which results to fit keeps every one that isn't 100.
+The proofs start once the files have been parsed, and end with the verdicts that are printed and the exit code. They cover every run that finishes. In the code, a spec function named `due_…` says what an answer has to be, and src/proofs/ has the lemmas.
 
-Checked on every run: a journey's legs join up, with no overlap and no hole.
+Proved, for all inputs:
+- **Logs.** Putting a log in order keeps each reading with its time, loses none, and puts the hottest of a minute last.
+- **Minutes.** Each minute of a leg is either a gap or is given to exactly one reading: the latest by then, if its interval still lasts, and the hottest of its own minute. The legs' minutes add up to the journey's.
+- **Days.** A lot's days used have each leg's readings once, each at its own temperature for its own minutes, and each leg's gaps once, at its `worst_c`. They come from that leg's logger and that lot's product, whatever else was shipped with it. Both vector loops give the bits of one sum, which takes a reading at a time. That sum's accuracy is only tested.
+- **Life left.** It's the shelf life, less the lot's age and the days used. No quality has less left than the one that's picked as limiting the lot.
+- **Holds.** A lot is held exactly if a reading on one of its legs reached a limit, a gap was charged at or past one, or a quality has less than a day left. That includes a reading from just before a leg, which stands for its first minutes.
+- **Retests.** Any other lot needs a retest exactly if it meets a condition in the list above. The R² that makes a fit weak is taken as given.
+- **The report.** Each lot that was read from the manifest gets one section, or a CSV row for each quality, which begins with its name, its product and its verdict. Where the CSV library writes a row, that's proved apart from quotes and apostrophes. The summary names exactly the lots to hold and to retest. A finished report exits with 0 if every lot is released, and with 1 if not.
+- **Bad input.** If a file that's needed can't be read or is refused, no report is printed and the exit code is 2.
+- **Day 0.** No fit is given a day-0 result other than 100, and the step that picks which results to fit keeps every one that isn't 100.
+
+Checked on every run:
+- A journey's legs join up, with no overlap and no hole, or the manifest is refused.
+- Each leg that had a logger has its own measurement. If a bug lost one, the program would panic, and not take the leg for a gap. So would the summary, if a lot had no name.
 
 Only tested:
-- Remaining life matches a plain minute-by-minute version (src/plain.tests), to within 1 part in 50,000 of the days used. That includes charging each minute at the right temperature.
-- Reading the files, keeping each reading with its time when a log is sorted, and matching logs and legs to lots. The proofs start after those.
+- Remaining life matches a plain minute-by-minute version (src/plain.tests), to within 1 part in 50,000 of the days used. This is what checks the formula for a rate, which the claims share with the code, and the rounding.
+- Reading the files: which input is refused, that each line gives the right values, that a lot gets the legs on its own rows, and that a logger's name leads to its file. That includes the fast paths below for logs and the manifest, which are compared with the full parsers.
 - That a day-0 result other than 100 gets an error that names its line, that one of 100 changes no answer, and that each later result counts in its quality's fit.
-- That a reading from just before a leg, which stands for its first minutes, can hold a lot too.
-- The fit, the rules for a retest, the costliest leg, and what's printed.
-- That each fast path below agrees with its plain version, and that legs with the same logger, times and interval may share one measurement.
+- The fit's energy, shelf life and R², and all that `fit` prints.
+- The costliest leg, each leg's own days, and all that's printed after a lot's verdict: its reasons, numbers and table. These are compared with a plain layout (src/plain_report.tests).
+- That the report's parts reach the output in order, and the exit code if it's lost.
 
 ## Speed
 `python3 bench/make_load.py FOLDER` writes two years of exports: 80,000 lots of 300 products, in 4,000 containers with 105 million readings (3 GB). On four cores of an AMD EPYC, with the files already cached and the output discarded:
