@@ -282,3 +282,15 @@ test "a frost holds just the lots that were with that logger" with scenarios {
     expect result.stdout.ends_with("Lots to hold: B, D\nLots to retest: none\n")
   })
 }
+
+// The lot sets out at noon, and until the next reading the frost is the latest that's known.
+test "a frost just before a leg holds a lot, whatever shares its minute" with scenarios {
+  with_cream(() => {
+    leg = "van,2027-03-01T12:00:00Z,2027-03-01T13:00:00Z,t1,60,25"
+    write_file("d/manifest.csv", "{manifest_header}A,cream,0,{leg}")
+    write_file("d/logs/t1.csv", "time,temp_c\n2027-03-01T11:59:10Z,1\n2027-03-01T11:59:50Z,-5\n")
+    result = run_command("report d")
+    expect result.stdout.starts_with("A (cream): HOLD\n  ! froze on leg 1 (van)\n")
+    expect result.exit_code == 1
+  })
+}
