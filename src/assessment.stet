@@ -1,6 +1,5 @@
 // Works out a lot's remaining life, and whether it may be released.
 import ./catalog { Product, Quality }
-import ./coverage
 import ./manifest { Leg }
 import ./passage { Passage, measure }
 import ./readings { Readings }
@@ -229,7 +228,8 @@ fn is_hotter_than(passage: Passage, limit: Temperature) -> Bool {
 }
 
 // The harm: one reading at a limit, on any leg, holds the lot whatever else is true of it. That
-// includes one from before the leg, which still stands for its first minute.
+// includes one from before the leg, unless its interval was up or the log has a later minute by the
+// time that the leg began. No other reading's temperature matters.
 pub proof fn one_spoiling_reading_holds_a_lot(
   product: Product,
   leg: Leg,
@@ -242,11 +242,15 @@ pub proof fn one_spoiling_reading_holds_a_lot(
   policy: Policy,
 ) {
   require 0 <= reading < log.minutes.size
+
+  spec taken = log.minutes[reading]
+
   require leg.logger is some(logger)
-    and (leg.period.start <= log.minutes[reading] <= leg.period.end
-      or coverage.stands_for(log.minutes, reading, logger.interval, leg.period.start))
+    and leg.period.start - Int(logger.interval) < taken <= leg.period.end
+  require not any later in log.minutes { taken < later <= leg.period.start }
   require is_spoiling(product, log.temperatures[reading])
   require 0 <= index < passages.size, passages[index].logged == measure(leg, log).passage.logged
   require days_used.size == product.qualities.size
+
   claim assess(product, age_days, passages, days_used, policy).verdict() == :hold
 }

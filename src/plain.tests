@@ -11,10 +11,13 @@ pub fn temperature_at(log: [Reading], minute: Int, interval: Int) -> Int? {
 }
 
 // Returns every temperature that was taken during a leg, or that stands for one of its minutes.
+// Readings that share a minute all stand for the same ones, though only the hottest is charged.
 pub fn temperatures_seen(log: [Reading], start: Int, end: Int, interval: Int) -> List<Int> {
   var seen = log.filter(reading => start <= reading.minute <= end).map(each => each.temperature)
   for minute in start..end {
-    if temperature_at(log, minute, interval) is some(temperature) { seen.push(temperature) }
+    recent = log.filter(reading => minute - interval < reading.minute <= minute)
+    latest = recent.map(reading => reading.minute).max()
+    seen.extend(recent.filter(reading => reading.minute == latest).map(each => each.temperature))
   }
 
   seen
