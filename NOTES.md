@@ -16,7 +16,7 @@ None.
 ## Other rules that a user would notice
 - Seconds are dropped from every time, and digits after the third decimal from every temperature.
 - A reading in the very minute that a leg ends isn't charged to that leg, but it's in the leg's logged range and can hold the lot. So one at a handover may be reported for both legs.
-- Readings outside a lot's journey are ignored, apart from one that still stands for its first minutes. They have to be valid all the same.
+- Readings outside a lot's journey are ignored, apart from those that still stand for its first minutes. If several of those share a minute, any of them can hold the lot. Ignored readings have to be valid all the same.
 - An empty or out-of-range reading, such as -999, is an error and not a gap. Delete its line to have it charged as one.
 - A log that the manifest names has to exist. One with only its header is all gap.
 - A link may not lead out of the folder.

@@ -36,12 +36,12 @@ pub spec fn stands_for(times: [Minute], reading: Int, interval: Int, minute: Int
     and every later in reading + 1..times.size { minute < times[later] }
 }
 
-// Whether the reading was taken during the leg, or stands for one of its minutes.
+// Whether the reading was taken during the leg, or is from the latest minute by the leg's start and
+// its interval still lasts. That includes the colder readings of that minute, which aren't charged.
 pub spec fn bears_on(times: [Minute], reading: Int, period: Period, interval: Int) -> Bool {
-  (0 <= reading < times.size and period.start <= times[reading] <= period.end)
-    or any minute in Int(period.start)..Int(period.end) {
-      stands_for(times, reading, interval, minute)
-    }
+  0 <= reading < times.size
+    and period.start - interval < times[reading] <= period.end
+    and not any later in times { times[reading] < later <= period.start }
 }
 
 // Counts the minutes that the reading stands for, from `start` up to `end`, one at a time.
@@ -117,10 +117,6 @@ pub fn cover(log: Readings, period: Period, interval: Interval) -> Coverage {
   end = log.minutes.partition_point(minute => minute <= period.end)
   proof same_count(log.minutes, log.minutes[first..end], interval, period.start, period.end)
   minutes = share_out(log.minutes[first..end], period, interval)
-  prove if first < end {
-    stands_for(log.minutes, first, interval, period.start) or period.start <= log.minutes[first]
-  }
-
   prove every i in 0..log.minutes.size {
     bears_on(log.minutes, i, period, interval) == (first <= i < end)
   }
@@ -139,11 +135,11 @@ pub fn cover(log: Readings, period: Period, interval: Interval) -> Coverage {
   }
 }
 
-// A reading from before the leg counts if it still stands for the leg's first minute.
+// The readings of the last minute before the leg count, if they still stand for its first minute.
 fn first_reading(times: [Minute], start: Minute, interval: Interval) -> Int {
   first = times.partition_point(minute => minute < start)
   is_carried_over = first > 0 and times[first - 1] + interval > start and times.get(first) != start
-  if is_carried_over { first - 1 } else { first }
+  if is_carried_over { times.partition_point(minute => minute < times[first - 1]) } else { first }
 }
 
 simd fn share_out(times: [Minute], period: Period, interval: Interval) -> List<u32> {
