@@ -1,4 +1,5 @@
 // These tests run the real main on a simulated machine.
+import sim
 import server/scenarios { CommandResult, run_command, write_file }
 import ./units
 
@@ -292,5 +293,28 @@ test "a frost just before a leg holds a lot, whatever shares its minute" with sc
     result = run_command("report d")
     expect result.stdout.starts_with("A (cream): HOLD\n  ! froze on leg 1 (van)\n")
     expect result.exit_code == 1
+  })
+}
+
+// Both versions of the log have a frost. The new one's first lines are as long as the old log.
+test "a log that's rewritten during a run never releases a frozen lot" with scenarios {
+  frost = "2027-03-03T01:00:00Z,-5\n"
+  with_cream(() => {
+    write_file("d/logs/t1.csv", "{mild_log}{frost}")
+    operation = each(1..=40)
+    (result, rewrite) = sim.pause_at_file_operation(
+      operation,
+      1m,
+      () => run_command("report d"),
+      _ => write_file("d/logs/t1.csv", "{mild_log}2027-03-02T00:00:00Z,25\n{frost}"),
+    )
+
+    if operation == 40 { expect rewrite is none }  // So no operation was left out.
+    if result.exit_code == 2 {
+      expect rewrite is not none
+      expect result == refusal("d/logs/t1.csv: it changed while it was being read")
+    } else {
+      expect result.stdout.ends_with("Lots to hold: A\nLots to retest: none\n")
+    }
   })
 }
