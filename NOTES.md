@@ -18,7 +18,7 @@ None.
 - A reading in the very minute that a leg ends isn't charged to that leg, but it's in the leg's logged range and can hold the lot. So one at a handover may be reported for both legs.
 - Readings outside a lot's journey are ignored, apart from those that still stand for its first minutes. If several of those share a minute, any of them can hold the lot. Ignored readings have to be valid all the same.
 - An empty or out-of-range reading, such as -999, is an error and not a gap. Delete its line to have it charged as one.
-- A log that the manifest names has to exist. One with only its header is all gap.
+- A log that the manifest names has to exist, and is refused if it changes while it's being read. One with only its header is all gap.
 - A link may not lead out of the folder.
 - A log has just its two columns, in order. In the other files, columns may come in any order and extra ones are ignored. Names of products, qualities and lots are matched exactly.
 - Every row of a lot has to give the same product and `age_days`, and a manifest with no lots is an error.

@@ -89,9 +89,11 @@ fn read_part(file: io.File, start: Int, end: Int) -> List<u8> {
 
 fn read_log(folder: Path, logger: Str) -> Readings {
   file = io.open("{folder}/logs/{logger}.csv")
-  var parser = log_file.Parser(logger, file.size())
-  file.read_with(chunk => parser.add(chunk))
-  parser.finish()
+  file.fail_if_changed(() => {
+    var parser = log_file.Parser(logger, file.size())
+    file.read_with(chunk => parser.add(chunk))
+    parser.finish()
+  })
 }
 
 // No findings are made from any other readings than those that `measure_log` reads.

@@ -312,7 +312,7 @@ test "a log that's rewritten during a run never releases a frozen lot" with scen
     if operation == 40 { expect rewrite is none }  // So no operation was left out.
     if result.exit_code == 2 {
       expect rewrite is not none
-      expect result == refusal("d/logs/t1.csv: it changed while it was being read")
+      expect result == refusal("d/logs/t1.csv: it has changed since it was read")
     } else {
       expect result.stdout.ends_with("Lots to hold: A\nLots to retest: none\n")
     }
