@@ -173,8 +173,10 @@ fn names_in(text: Str) -> Text {
 
 test names_in {
   "\u{feff}x, Name\r\n1, crème \r\n,\r\n2,\"a,b\"" => "crème|a,b"
-  ""                    => "a.csv:1: there's no column called name"
-  "x,name\n1,\n"        => "a.csv:2: name is empty"
-  "name\na\n\"b\nc\"\n" => "a.csv:3: name has a control character"
-  "name\n\"a\n"         => "a.csv:2: a quote isn't closed"
+  ""                      => "a.csv:1: there's no column called name"
+  "x,name\n1,\n"          => "a.csv:2: name is empty"
+  "name\na\n\"b\nc\"\n"   => "a.csv:3: name has a control character"
+  "name\n\"a\n"           => "a.csv:2: a quote isn't closed"
+  "note,name,Note\n1,a,2" => "a"
+  "\n\nx,y\n1,2"          => "a.csv:3: there's no column called name"
 }
