@@ -14,34 +14,45 @@ pub BadInput is Shown {
 // `names` are the columns' names, in the order of `cells`.
 pub data Row { file: Str, line: Int, names: [Text], cells: [Str] }
 
-// Columns are found by name, whatever their case and order, and any others are ignored.
-fn open(file: Str, text: Str, columns: [Str]) -> csv.Reader {
-  from text
-
-  var reader = csv.named_reader(text, ',')
-  reader.rename_columns(name => name.trim().lower_ascii())
-  for column in columns {
-    if not reader.names.any(name => name == column) {
-      fail BadInput { file, line: 1, message: "there's no column called {column}" }
-    }
+// Returns the columns' names. They're found whatever their case and order, and any but `columns`
+// are ignored, so those may be repeated.
+fn read_header(file: Str, edit reader: csv.Reader, columns: [Str]) -> List<Text> {
+  names: List<Text> = if reader.next() {
+    reader.row.map(name => name.trim().lower_ascii())
+  } else {
+    []
   }
 
-  reader
+  for column in columns {
+    message: Text = match names.count(name => name == column) {
+      0 => "there's no column called {column}"
+      1 => continue
+      else => "{csv.ErrorKind.duplicate_column.message()}"
+    }
+
+    fail BadInput { file, line: reader.line, message }
+  }
+
+  names
 }
 
 // Returns the names in a file's first line, unless it's mistaken or lacks one of `columns`.
 pub fn column_names(header: Str, columns: [Str]) -> List<Text>? {
-  open("", header, columns).names catch _ { none }
+  var reader = csv.reader(header, ',')
+  read_header("", edit reader, columns) catch _ { none }
 }
 
 pub fn each_row(file: Str, text: Str, columns: [Str], handle: fn(Row) fails BadInput) {
   {
-    var reader = open(file, text, columns)
+    var reader = csv.reader(text, ',')
+    names = read_header(file, edit reader, columns)
     while reader.next() {
       cells = reader.row.map(cell => cell[..])
-      if not is_blank(cells) {
-        handle(Row { file, line: reader.line, names: reader.names, cells })
+      if cells.size != names.size {
+        fail csv.ParseError { line: reader.line, kind: :wrong_cell_count }
       }
+
+      if not is_blank(cells) { handle(Row { file, line: reader.line, names, cells }) }
     }
   } catch csv.ParseError(e) {
     fail BadInput { file, line: e.line, message: "{e.kind.message()}" }
