@@ -26,6 +26,6 @@ None.
 - An oven result's `day` and `percent_left` are compared as numbers, to about 16 digits, so `0.0` is day 0 and `100.00` is 100.
 - A quality is refused if it doesn't fade, doesn't fade faster with heat, or would need an activation energy above 299 kJ/mol.
 - Shelf life comes from the fit alone, and isn't capped by a date on the label.
-- The lot's costliest leg is the one that cost its limiting quality the most. The CSV gives it for each quality. Ties go to the first leg, and to the first quality in limits.csv.
+- The lot's costliest leg is the one that cost its limiting quality the most. The CSV gives it for each quality. Exact ties go to the first leg, and to the first quality in limits.csv. Of two legs whose costs are within the tolerance of each other, such as a logged day and a day's gap at one temperature, either may be named.
 - A lot's headline rounds its days left down. They're negative if it's past its life.
 - In the CSV, a name that a spreadsheet would run as a formula gets a ' before it.

@@ -63,7 +63,8 @@ Proved, for all inputs:
 - **Minutes.** Each minute of a leg is either a gap or is given to exactly one reading: the latest by then, if its interval still lasts, and the hottest of its own minute. The legs' minutes add up to the journey's.
 - **Days.** A lot's days used have each leg's readings once, each at its own temperature for its own minutes, and each leg's gaps once, at its `worst_c`. They come from that leg's logger and that lot's product, whatever else was shipped with it. Both vector loops give the bits of one sum, which takes a reading at a time. That sum's accuracy is only tested.
 - **Life left.** It's the shelf life, less the lot's age and the days used. No quality has less left than the one that's picked as limiting the lot.
-- **Holds.** A lot is held exactly if a reading on one of its legs reached a limit, a gap was charged at or past one, or a quality has less than a day left. That includes a reading from just before a leg, which stands for its first minutes.
+- **The costliest leg.** For each quality of each lot, no leg was charged more than the one that's picked, and no earlier leg as much.
+- **Holds.** A lot is held exactly if a reading on one of its legs reached a limit, a gap was charged at or past one, or a quality has less than a day left. That includes each reading of the last logged minute before a leg, if its interval reaches into the leg and none was taken in the leg's first minute.
 - **Retests.** Any other lot needs a retest exactly if it meets a condition in the list above. The R² that makes a fit weak is taken as given.
 - **The report.** Each lot that was read from the manifest gets one section, or a CSV row for each quality, which begins with its name, its product and its verdict. Where the CSV library writes a row, that's proved apart from quotes and apostrophes. The summary names exactly the lots to hold and to retest. A finished report exits with 0 if every lot is released, and with 1 if not.
 - **Bad input.** If a file that's needed can't be read or is refused, no report is printed and the exit code is 2.
@@ -78,7 +79,7 @@ Only tested:
 - Reading the files: which input is refused, that each line gives the right values, that a lot gets the legs on its own rows, and that a logger's name leads to its file. That includes the fast paths below for logs and the manifest, which are compared with the full parsers.
 - That a day-0 result other than 100 gets an error that names its line, that one of 100 changes no answer, and that each later result counts in its quality's fit.
 - The fit's energy, shelf life and R², and all that `fit` prints.
-- The costliest leg, each leg's own days, and all that's printed after a lot's verdict: its reasons, numbers and table. These are compared with a plain layout (src/plain_report.tests).
+- Each leg's own days, and all that's printed after a lot's verdict: its reasons, costliest leg, numbers and table. These are compared with a plain layout (src/plain_report.tests).
 - That the report's parts reach the output in order, and the exit code if it's lost.
 
 ## Speed

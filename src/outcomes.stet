@@ -16,6 +16,14 @@ pub fn AssessedLot.costliest_leg(self, quality: Int) -> Int {
   @voyage.costliest_legs[@first_column + quality]
 }
 
+// Whether each quality's costliest leg is the one that cost that quality the most on these trips.
+pub spec fn AssessedLot.has_costliest_legs(self, trips: [Trip]) -> Bool {
+  every quality, column in voyage.columns_of(@product) {
+    @voyage.costliest_legs.get(@first_column + quality) is some(leg)
+      and voyage.is_costliest(column.due_costs(trips), leg)
+  }
+}
+
 pub inline fn AssessedLot.leg_days(self, leg: Int, quality: Int) -> F64 {
   @voyage.leg_days(leg, @first_column + quality)
 }
@@ -93,6 +101,7 @@ pub fn Shipment.assess_lots(self, index: Int, made: Voyage, policy: Policy) -> L
   from self, made
   proved require @is_voyage_of(index, made)
   claim identical(result.map(lot => lot.outcome()), @due_outcomes(index, policy))
+  claim every lot in result { lot.has_costliest_legs(@trips(index)) }
 
   consignment = @manifest.consignments[index]
   lots = @manifest.lots_of(consignment)
@@ -104,6 +113,8 @@ pub fn Shipment.assess_lots(self, index: Int, made: Voyage, policy: Policy) -> L
       assessed.map(each => each.outcome()),
       @due_outcomes(index, policy)[..position],
     )
+
+    invariant every each in assessed { each.has_costliest_legs(@trips(index)) }
 
     product = @products.value_at(lot.product)
     days_used = made.days_used[first_column..first_column + product.qualities.size]

@@ -49,6 +49,14 @@ pub spec fn total(costs: [F64]) -> F64 {
   total(costs[..costs.size - 1]) + last
 }
 
+// Whether no leg cost more than this one, and none before it cost as much. If none cost anything,
+// it's the first.
+pub spec fn is_costliest(costs: [F64], leg: Int) -> Bool {
+  if not costs.any(cost => cost > 0.0) { return leg == 0 }
+  most = costs.get(leg) else return false
+  most > 0.0 and every other, cost in costs { not (cost > most or (other < leg and cost == most)) }
+}
+
 // A leg, with all that its logger recorded. The log is empty if it had no logger.
 pub spec data Trip { leg: Leg, log: Readings }
 
@@ -67,7 +75,10 @@ pub spec fn due_days_used(columns: [Column], trips: [Trip]) -> [F64] {
 }
 
 pub spec fn Voyage.is_due(self, columns: [Column], trips: [Trip]) -> Bool {
-  @passages == due_passages(trips) and identical(@days_used, due_days_used(columns, trips))
+  @passages == due_passages(trips)
+    and identical(@days_used, due_days_used(columns, trips))
+    and @costliest_legs.size == columns.size
+    and every i, column in columns { is_costliest(column.due_costs(trips), @costliest_legs[i]) }
 }
 
 // What each leg costs the column at `index`.
@@ -100,6 +111,11 @@ pub fn Voyage.new(
     identical(result.days_used[i], total(leg_costs(old passages, old days, due, i)))
   }
 
+  claim result.costliest_legs.size == due.size
+  claim every i in 0..due.size {
+    is_costliest(leg_costs(old passages, old days, due, i), result.costliest_legs[i])
+  }
+
   GapRates { energies, storages_c } = GapRates.of(products)
   columns = energies.size
   var days_used = List.filled(columns, 0.0), costliest_legs = List<u32>.filled(columns, 0)
@@ -109,6 +125,10 @@ pub fn Voyage.new(
       and every at in leg * columns..days.size { identical(days[at], (old days)[at]) }
     invariant every i in 0..columns {
       identical(days_used[i], total(leg_costs(passages, old days, due, i)[..leg]))
+    }
+
+    invariant every i in 0..columns {
+      is_most(leg_costs(passages, old days, due, i)[..leg], costliest_legs[i], most[i])
     }
 
     edit row = days.chunk(leg, columns)
@@ -163,6 +183,12 @@ fn GapRates.of(products: [read Product]) -> GapRates {
   found
 }
 
+// Whether `leg` is the costliest, and `most` is what the next leg would have to beat.
+spec fn is_most(costs: [F64], leg: Int, most: F64) -> Bool {
+  ((leg == 0 and most == 0.0) or (most > 0.0 and 0 <= leg < costs.size and costs[leg] == most))
+    and every other, cost in costs { not (cost > most or (other < leg and cost == most)) }
+}
+
 simd fn add_leg(
   leg: u32,
   days: [F64],
@@ -172,6 +198,13 @@ simd fn add_leg(
 ) {
   require totals.size == days.size, most.size == days.size, costliest.size == days.size
   claim every i, before in old totals { identical(totals[i], before + days[i]) }
+  claim every i, cost in days {
+    if cost > (old most)[i] {
+      costliest[i] == leg and identical(most[i], cost)
+    } else {
+      costliest[i] == (old costliest)[i] and identical(most[i], (old most)[i])
+    }
+  }
 
   for i in 0..days.size {
     totals[i] += days[i]
