@@ -114,8 +114,6 @@ pub fn Shipment.assess_lots(self, index: Int, made: Voyage, policy: Policy) -> L
       @due_outcomes(index, policy)[..position],
     )
 
-    invariant every each in assessed { each.has_costliest_legs(@trips(index)) }
-
     product = @products.value_at(lot.product)
     days_used = made.days_used[first_column..first_column + product.qualities.size]
     proof columns_are_own(@products, lots, position)

@@ -394,6 +394,8 @@ fn Shipment.make_voyage(
   days.reserve_exact(legs.size * columns)
   for position, leg in legs {
     invariant passages == voyage.due_passages(trips)[..position]
+
+    // Each leg so far has one row, with what its own readings cost.
     invariant are_rows_of(days, due, trips, position)
 
     if leg.logger is none {
