@@ -105,3 +105,35 @@ test "any other result changes its quality's fit, or is refused by its line" (se
   expect not is_day_zero
   for index, fit in after { expect (fit != before[index]) == (index == study) }
 }
+
+type Degrees = Int where 0 <= it <= 30
+
+// Other tests take a product's temperatures from the catalog, and so can't see a slip here.
+test "each product has its own temperatures, and each quality its own life" (
+  products: [(Degrees, Degrees, Degrees); 2],
+) {
+  var listed = "melt_c,product,freeze_c,storage_c\n", limits = "product,quality,min_percent\n"
+  var oven = "product,quality,oven_c,day,percent_left\n"
+  for p, (storage, below, above) in products {
+    listed.add("{storage + 1 + above},p{p},{storage - 1 - below},{storage}\n")
+    for q in 0..2 {
+      // The quality reaches its limit after this many days at the storage temperature.
+      (limit, life) = (90 - 10 * q - p, 400 + 100 * q + 10 * p)
+      limits.add("p{p},q{q},{limit}\n")
+      oven.add("p{p},q{q},{storage},{life},{limit}\np{p},q{q},{storage + 10},{life / 2},{limit}\n")
+    }
+  }
+
+  found = parse(listed, limits, oven)
+  expect found.keys() == ["p0", "p1"]
+  for p, (storage, below, above) in products {
+    product = found.value_at(p)
+    expect product.storage == 1000 * storage
+    expect product.freezes_at == 1000 * (storage - 1 - below)
+    expect product.melts_at == 1000 * (storage + 1 + above)
+    expect product.qualities.map(quality => quality.name) == ["q0", "q1"]
+    for q, quality in product.qualities {
+      expect quality.fit.life_days.is_near(F64(400 + 100 * q + 10 * p), 0.01)
+    }
+  }
+}
