@@ -318,3 +318,18 @@ test "a log that's rewritten during a run never releases a frozen lot" with scen
     }
   })
 }
+
+// The scent lasts 400.5 days, and a tenth of that is 40 days and 72 minutes.
+test "by default, a retest is due below 180 days left or above 10% used" with scenarios {
+  rows = [
+    "A,cream,219.49,van,2027-03-01T00:00:00Z,2027-03-02T00:00:00Z,,,25",
+    "B,cream,219.51,van,2027-03-01T00:00:00Z,2027-03-02T00:00:00Z,,,25",
+    "C,cream,0,van,2027-03-01T00:00:00Z,2027-04-10T01:11:00Z,,,25",
+    "D,cream,0,van,2027-03-01T00:00:00Z,2027-04-10T01:13:00Z,,,25",
+  ]
+
+  with_cream(() => {
+    write_file("d/manifest.csv", manifest_header + rows.join("\n"))
+    expect run_command("report d").stdout.ends_with("Lots to hold: none\nLots to retest: B, D\n")
+  })
+}
