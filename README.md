@@ -22,7 +22,7 @@ The report begins:
       shelf life                                               820.9  1038.8    989.4
       days left                                                743.6   970.8    854.9
 
-It exits with 0 if every lot is released, 1 if any is to be held or retested, 2 for bad input, and 3 if its output was lost.
+It exits with 0 if every lot is released, 1 if any is to be held or retested, 2 for bad input, and 3 if its output was lost. If a pipe's reader stops early, as with `| head`, it ends quietly with 141, as other commands do.
 
 ## The folder
 example/ has each of these, with made-up data. Temperatures are in °C, from -100 to 150. Times carry their zone, as in `2026-07-01T09:00:00Z` or `2026-07-01T11:00:00+02:00`.

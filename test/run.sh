@@ -25,10 +25,18 @@ expect_line out 'Lots to hold: LB-207'
 expect_line out 'Lots to retest: RC-101'
 
 if [ -w /dev/full ]; then
-  code=0
-  "$PROGRAM" report example > /dev/full 2> err || code=$?
-  [ "$code" = 3 ] || { echo "lost output gave exit code $code"; exit 1; }
+  for command in 'report example' 'report example --csv' 'fit example'; do
+    code=0
+    "$PROGRAM" $command > /dev/full 2> err || code=$?
+    [ "$code" = 3 ] || { echo "$command: lost output gave exit code $code"; exit 1; }
+  done
 fi
+
+# This pipe's only reader has closed it before the program starts.
+mkfifo pipe
+code=0
+(exec 3<> pipe 4> pipe 3<&-; exec "$PROGRAM" report example >&4) || code=$?
+[ "$code" = 141 ] || { echo "a closed pipe gave exit code $code"; exit 1; }
 
 rm example/logs/box-22.csv
 expect_exit 2 report example
