@@ -1,7 +1,10 @@
 # Notes
 
 ## Open questions about the spec
-None.
+1. **Should a fit be weak if a cool oven contradicts it?** The largest losses dominate the fit and its R². With a limit of 90%, results of 89% after 365 days at 25 °C, 70% after 90 days at 50 °C and 20% after 90 days at 60 °C give a "good" fit and 1,379 days at 25 °C. So a lot that's 700 days old is released, though the lab saw the limit passed within a year. The alternative is a retest whenever an oven lost clearly more than the fit predicts, which would add to the list in rule 8.
+2. **Should a file be refused if its last line has no line ending?** It's accepted, since many programs save CSV that way. But a log that was cut off inside its last reading, so that `56.3` became `5`, is then taken as whole, and a melt is missed. The same goes for the last number in any other file. Refusing would catch that, and some sound files too. A cut between lines can't be seen either way.
+3. **Should a leg with an `interval_min` and no `logger` be refused?** It's taken as having no logger, and charged at `worst_c`. If the name was deleted by mistake, that log's frost isn't seen. Refusing would also stop a manifest whose intervals were filled down the whole column.
+4. **Should a fit need more evidence to be "good"?** Two results always fit exactly, even from ovens 0.1 °C apart. And R² is measured from no loss, not from the mean loss, so results that stopped fading can pass: 90% at both 60 and 90 days at 40 °C, with 80% at both at 50 °C, give 0.962. The alternative is to ask for a third result, a least spread of ovens, or the stricter R².
 
 ## Rules that must always hold
 1. Every minute of a lot's journey is counted exactly once.
@@ -20,7 +23,7 @@ None.
 - An empty or out-of-range reading, such as -999, is an error and not a gap. Delete its line to have it charged as one.
 - A log that the manifest names has to exist, and is refused if it changes while it's being read. One with only its header is all gap.
 - A link may not lead out of the folder.
-- A log has just its two columns, in order. In the other files, columns may come in any order and extra ones are ignored. Names of products, qualities and lots are matched exactly.
+- A log has just its two columns, in order. In the other files, columns may come in any order and extra ones are ignored, even if they share a name. A needed column that's there twice is an error. Names of products, qualities and lots are matched exactly.
 - Every row of a lot has to give the same product and `age_days`, and a manifest with no lots is an error.
 - Times are from 1970 on, and `interval_min` is at most a week.
 - An oven result's `day` and `percent_left` are compared as numbers, to about 16 digits, so `0.0` is day 0 and `100.00` is 100.
@@ -28,4 +31,5 @@ None.
 - Shelf life comes from the fit alone, and isn't capped by a date on the label.
 - The lot's costliest leg is the one that cost its limiting quality the most. The CSV gives it for each quality. Exact ties go to the first leg, and to the first quality in limits.csv. Of two legs whose costs are within the tolerance of each other, such as a logged day and a day's gap at one temperature, either may be named.
 - A lot's headline rounds its days left down. They're negative if it's past its life.
+- The summary lists names as they are, so a lot that's called `none`, or has a comma in its name, can be misread there. Its own section and the exit code are unambiguous.
 - In the CSV, a name that a spreadsheet would run as a formula gets a ' before it.

@@ -76,9 +76,10 @@ Checked on every run:
 
 Only tested:
 - Remaining life matches a plain minute-by-minute version (src/plain.tests), to within 1 part in 50,000 of the days used. This is what checks the formula for a rate, which the claims share with the code, and the rounding.
-- Reading the files: which input is refused, that each line gives the right values, that a lot gets the legs on its own rows, and that a logger's name leads to its file. That includes the fast paths below for logs and the manifest, which are compared with the full parsers.
+- Reading the files: which input is refused, including a log that changes as it's read, that each line gives the right values, that a lot gets the legs on its own rows, and that a logger's name leads to its file. That includes the fast paths below for logs and the manifest, which are compared with the full parsers.
 - That a day-0 result other than 100 gets an error that names its line, that one of 100 changes no answer, and that each later result counts in its quality's fit.
-- The fit's energy, shelf life and R², and all that `fit` prints.
+- The fit's energy, shelf life and R², and all that `fit` prints. So is giving each product its own temperatures, limits and oven results.
+- That the thresholds for a retest are 180 days and 10% unless they're set.
 - Each leg's own days, and all that's printed after a lot's verdict: its reasons, costliest leg, numbers and table. These are compared with a plain layout (src/plain_report.tests).
 - That the report's parts reach the output in order, and the exit code if it's lost.
 
