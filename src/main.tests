@@ -333,3 +333,14 @@ test "by default, a retest is due below 180 days left or above 10% used" with sc
     expect run_command("report d").stdout.ends_with("Lots to hold: none\nLots to retest: B, D\n")
   })
 }
+
+// Some databases export a missing number as the largest integer.
+test "a lot whose age is the largest integer is held" with scenarios {
+  with_cream(() => {
+    write_file("d/manifest.csv", two_legs.replace(",30,", ",9223372036854775807,"))
+    result = run_command("report d")
+    expect result.stdout.contains("\n  Days left: -9223372036854775808, limited by scent")
+    expect result.stdout.ends_with("Lots to hold: A\nLots to retest: none\n")
+    expect result.exit_code == 1
+  })
+}
