@@ -7,6 +7,7 @@ import ./shipment { AssessedLot }
 // Life is rounded down, so that a report never promises more than there is.
 pub fn add_whole_days(edit out: List<u8>, days: F64) {
   claim (old out).is_prefix_of(out)
+  claim never panics
 
   if days.floor().to_int() is some(whole) and whole.abs() < 1 << 53 {
     out.extend_number(whole, 10)
