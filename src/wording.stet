@@ -9,7 +9,7 @@ pub fn add_whole_days(edit out: List<u8>, days: F64) {
   claim (old out).is_prefix_of(out)
   claim never panics
 
-  if days.floor().to_int() is some(whole) and whole.abs() < 1 << 53 {
+  if days.floor().to_int() is some(whole) and -(1 << 53) < whole < 1 << 53 {
     out.extend_number(whole, 10)
   } else {
     out.extend(days.floor().to_fixed(0))
