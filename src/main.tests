@@ -344,3 +344,68 @@ test "a lot whose age is the largest integer is held" with scenarios {
     expect result.exit_code == 1
   })
 }
+
+// The fit gives 1,379 days, though the lab saw the limit passed within a year.
+test "a lot is retested if a result contradicts its fit" with scenarios {
+  with_cream(() => {
+    write_lab(["retinol,25,365,89", "retinol,50,90,70", "retinol,60,90,20"])
+    expect run_command("report lab") == CommandResult {
+      exit_code: 1,
+      stdout: """
+        A1 (cream): RETEST
+          ! the oven results give a weak fit for retinol
+          Days left: 678, limited by retinol, which lost most on leg 1 (truck)
+
+          leg                   minutes     in gaps  logged °C  retinol
+          1 truck                  1440  1440 at 25       none      1.0
+          days used in transit                                      1.0
+          days used before                                        700.0
+          shelf life                                             1379.1
+          days left                                               678.1
+
+        Lots to hold: none
+        Lots to retest: A1
+
+        """,
+    }
+  })
+}
+
+fn write_limits(limits: [Str]) {
+  rows = limits.map(row => "cream,{row}\n")
+  write_file("lab/limits.csv", "product,quality,min_percent\n" + rows.join(""))
+}
+
+test "fit names the coolest oven that lost clearly more than was predicted" with scenarios {
+  with_cream(() => {
+    write_lab([
+      "retinol,25,365,89", "retinol,50,90,70", "retinol,60,90,20",
+      "scent,25,365,95", "scent,50,90,70", "scent,60,90,20",
+      "color,25,365,95.4", "color,50,90,70", "color,60,90,20",
+      "niacinamide,25,365,95", "niacinamide,50,90,70", "niacinamide,60,90,20",
+      "vitamin_c,25,365,101", "vitamin_c,50,90,70", "vitamin_c,60,90,20",
+      "vitamin_e,25,365,97.5", "vitamin_e,50,90,66", "vitamin_e,50,90,74", "vitamin_e,60,90,20",
+      "peptide,40,90,88", "peptide,30.5,365,87", "peptide,25,90,99",
+      "peptide,50,90,70", "peptide,60,90,20",
+      "caffeine,40,60,90", "caffeine,40,90,90", "caffeine,50,60,80", "caffeine,50,90,80",
+    ])
+    write_limits([
+      "retinol,90", "scent,90", "color,90", "niacinamide,80",
+      "vitamin_c,90", "vitamin_e,90", "peptide,90", "caffeine,90",
+    ])
+    expect run_command("fit lab") == CommandResult {
+      stdout: """
+        product  quality      storage °C  life in days  kJ/mol  per 10 °C     R²  fit
+        cream    retinol              25          1379   128.7      ×5.39  0.997  weak: contradicted at 25 °C
+        cream    scent                25          1662   133.1      ×5.71  1.000  weak: contradicted at 25 °C
+        cream    color                25          1680   133.4      ×5.73  1.000  good
+        cream    niacinamide          25          3520   133.1      ×5.71  1.000  good
+        cream    vitamin_c            25          1922   136.6      ×5.98  1.000  good
+        cream    vitamin_e            25          1750   134.4      ×5.81  0.998  good
+        cream    peptide              25          1066   122.5      ×4.97  0.998  weak: contradicted at 30.5 °C
+        cream    caffeine             25           264    63.1      ×2.29  0.962  weak: contradicted at 50 °C
+
+        """,
+    }
+  })
+}
