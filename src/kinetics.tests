@@ -110,3 +110,24 @@ test "a fit has exactly the plain version's numbers" (seed: u64) {
   expect found.r_squared
     == 1.0 - line.squared_error / given.sum(sample => loss(sample.percent_left).powi(2))
 }
+
+type Limit = Int where 50 <= it <= 99
+
+// The harm, which doesn't mention how a contradiction is found.
+test "a good fit's life is never half as long again as one that the lab saw end" (
+  seed: u64,
+  limit: Limit,
+) {
+  var rng = random.new(seed)
+  for _ in 0..20 {
+    (days, left) = (30.0 + 2000.0 * rng.float(), F64(limit) - rng.float())
+    rows: List<(Temperature, F64, F64)> = [
+      (25_000, days, left),
+      (50_000, 90.0, 50.0 + 40.0 * rng.float()),
+      (60_000, 90.0, 5.0 + 40.0 * rng.float()),
+    ]
+
+    found = fit(samples(rows), 25_000, F64(limit)) catch _ { continue }
+    expect found.is_weak or found.life_days < 1.5 * days
+  }
+}

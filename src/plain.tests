@@ -35,3 +35,28 @@ fn rate(temperature: Int, energy: F64) -> F64 {
 pub fn is_within_tolerance(days: F64, plain_days: F64) -> Bool {
   (days - plain_days).abs() <= plain_days / 50_000.0
 }
+
+// An oven result. A study is a list of these, in any order.
+pub data OvenResult { oven: Int, day: F64, percent_left: F64 }
+
+// A quality's limit and storage temperature, and the numbers that were fitted to its results.
+pub data Curve { min_percent: F64, storage: Int, energy: F64, life_days: F64, r_squared: F64 }
+
+fn Curve.is_contradicted_by(self, found: OvenResult) -> Bool {
+  storage_days = found.day * rate(found.oven, @energy) / rate(@storage, @energy)
+  predicted = 100.0 - 100.0 * (@min_percent / 100.0).pow(storage_days / @life_days)
+  excess = 100.0 - found.percent_left - predicted
+  4.0 * excess > predicted and 4.0 * excess > 100.0 - @min_percent
+}
+
+// Returns the last column of `fit`.
+pub fn Curve.label(self, study: [OvenResult]) -> Text {
+  later = study.filter(each => each.day > 0.0).sorted_by(each => each.oven)
+  if later.first_where(each => @is_contradicted_by(each)) is some(coolest) {
+    return "weak: contradicted at {F64(coolest.oven) / 1000.0} °C"
+  }
+
+  ovens = later.filter(each => 100.0 - each.percent_left >= 2.0).map(each => each.oven)
+  has_evidence = ovens.any(oven => oven > ovens[0])
+  if has_evidence and @r_squared >= 0.95 { "good" } else { "weak" }
+}

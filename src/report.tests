@@ -2,7 +2,9 @@
 import csv
 import random
 import ./catalog
+import ./kinetics { Fit }
 import ./manifest
+import ./plain { Curve, OvenResult }
 import ./plain_report { Legs }
 import ./readings { Readings }
 import ./units { Minute, Temperature, minute_text }
@@ -123,4 +125,73 @@ test "both forms of the report are laid out as their plain versions are" (seed: 
   [batch] = batches(measured) else panic("a few lots make one batch")
   expect Writer(measured, :text, policy).part_of(batch).output.utf8_lossy() == text
   expect Writer(measured, :csv, policy).part_of(batch).output.utf8_lossy() == rows
+}
+
+const lab_ovens = [25_000, 30_500, 35_300, 40_000, 40_300, 44_999, 45_000, 50_000, 60_000]
+
+// Results that follow Arrhenius's law, though some are far off it, or at a loss of about 2%.
+fn random_study(edit rng: random.Rng) -> List<OvenResult> {
+  (energy, daily_loss) = (60.0 + 60.0 * rng.float(), 0.000_02 + 0.000_2 * rng.float())
+  ovens = lab_ovens[rng.below(5)..].first_items(3 + rng.below(7))
+  List.filled_by(2 + rng.below(5), _ => {
+    (oven, day) = (ovens[rng.below(ovens.size)], [0.0, 7.0, 45.0, 90.0, 90.0, 365.0][rng.below(6)])
+    storage_days = day * 1440.0 * plain.days_for_minute(oven, 25_000, energy)
+    left = 100.0 * (-daily_loss * storage_days).exp()
+    percent_left = match rng.below(10) {
+      _ if day == 0.0 => 100.0
+      0 | 1 => left * (0.85 + 0.2 * rng.float())
+      2 => [98.0, 98.01][rng.below(2)]
+      else => left
+    }
+
+    OvenResult { oven, day, percent_left }
+  })
+}
+
+// Whether a new lot of the cream is released after one cool minute, which only its fits can stop.
+fn releases_new_lot(products: Catalog, format: Format) -> Bool {
+  text = "lot,product,age_days,leg,start,end,logger,interval_min,worst_c\n"
+    + "A,cream,0,van,{minute_text(0)},{minute_text(1)},,,5"
+  measured = Shipment(products, manifest.parse(text, products), :each_leg)
+  [batch] = batches(measured) else panic("one lot makes one batch")
+  policy = Policy { min_days_left: 0.0, max_percent_used: 100.0 }
+  Writer(measured, format, policy).part_of(batch).summary.is_all_released()
+}
+
+test "fits get the plain version's labels, and a lot is released only if all are good" (seed: u64) {
+  var rng = random.new(seed)
+  for _ in 0..20 {
+    storage = [20, 25][rng.below(2)]
+    studies = List.filled_by(1 + rng.below(2), _ => random_study(edit rng))
+    limits = studies.map(_ => [50.0, 80.0, 90.0, 95.0][rng.below(4)])
+    var limit_rows = "product,quality,min_percent\n"
+    var oven_rows = "product,quality,oven_c,day,percent_left\n"
+    for q, study in studies {
+      limit_rows.add("cream,q{q},{limits[q]}\n")
+      for each in study {
+        oven_rows.add("cream,q{q},{F64(each.oven) / 1000.0},{each.day},{each.percent_left}\n")
+      }
+    }
+
+    listed = "product,storage_c,freeze_c,melt_c\ncream,{storage},0,70"
+    products = catalog.parse(listed, limit_rows, oven_rows) catch _ { continue }
+    labels = List.filled_by(studies.size, q => {
+      Fit { energy, life_days, r_squared, .. } = products.value_at(0).qualities[q].fit
+      curve = Curve {
+        min_percent: limits[q],
+        storage: 1000 * storage,
+        energy,
+        life_days,
+        r_squared,
+      }
+
+      curve.label(studies[q])
+    })
+
+    printed = fits(products)
+    for q, line in printed.lines()[1..] { expect line.ends_with("  {labels[q]}") }
+    for format in Format.all {
+      expect releases_new_lot(products, format) == labels.all(label => label == "good")
+    }
+  }
 }
