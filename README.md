@@ -52,8 +52,15 @@ A lot is **held** if a reading or a gap reached `freeze_c` or `melt_c`, or it ha
 - it has less than 180 days left (`--min-days-left`)
 - the journey used more than 10% of any quality's life (`--max-percent-used`)
 - it got hotter than a quality's hottest oven, where the fit is a guess
-- a fit is weak: its R² is below 0.95, or fewer than two ovens saw a loss of 2%
+- a fit is weak
 - a leg has gaps, and readings that were hotter than its `worst_c`
+
+A fit is **weak** if:
+- a result contradicts it
+- its R² is below 0.95
+- fewer than two ovens saw a loss of 2%
+
+A result's loss is 100 less its `percent_left`, and the allowed loss is 100 less `min_percent`. A result after day 0 contradicts the fit if its loss exceeds the one that the fit predicts for that oven and day, by more than a quarter of the predicted or the allowed loss, whichever is larger. The last column of `fit` then names the coolest oven with such a result, as in `weak: contradicted at 25 °C`.
 
 ## What's proved, and what's tested
 The proofs start once the files have been parsed, and end with the verdicts that are printed and the exit code. They cover every run that finishes. In the code, a spec function named `due_…` says what an answer has to be, and src/proofs/ has the lemmas.

@@ -62,7 +62,7 @@ spec fn is_sound_quality(
     or life.left < policy.min_days_left
     or life.used > life.total * policy.max_percent_used / 100.0
     or passages.any(passage => got_hotter(passage, quality.fit.hottest_oven))
-    or quality.fit.is_weak)
+    or quality.fit.grade is not :good)
 }
 
 spec fn is_sound_leg(product: Product, passage: Passage) -> Bool {
@@ -119,6 +119,11 @@ pub fn assess(
   // The harm: no lot is released with a quality that has run out, or is about to.
   claim if result.verdict() == :release {
     every life in result.lives { life.left >= 1.0 and not (life.left < policy.min_days_left) }
+  }
+
+  // Nor is one released on any fit that isn't good.
+  claim if result.verdict() == :release {
+    every quality in product.qualities { quality.fit.grade is :good }
   }
 
   var findings = List<Finding>(), lives = List<Life>()
@@ -218,7 +223,7 @@ fn quality_concerns(
     concerns.push(:beyond_ovens)
   }
 
-  if quality.fit.is_weak { concerns.push(:weak_fit) }
+  if quality.fit.is_weak() { concerns.push(:weak_fit) }
   concerns
 }
 

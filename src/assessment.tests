@@ -1,5 +1,5 @@
 import ./aging { Pace }
-import ./kinetics { Fit }
+import ./kinetics { Fit, Grade }
 import ./manifest { Leg, Logger, Period }
 import ./rate_table
 import ./readings { Readings }
@@ -8,8 +8,8 @@ import ./voyage { Voyage }
 const policy = Policy { min_days_left: 180.0, max_percent_used: 10.0 }
 
 // The scent fades twice as fast at 35 degrees as in storage, and the color four times.
-fn cream(is_weak: Bool = false) -> Product {
-  fit = Fit { energy: 52.9488, life_days: 400.0, r_squared: 1.0, hottest_oven: 45_000, is_weak }
+fn cream(grade: Grade = :good) -> Product {
+  fit = Fit { energy: 52.9488, life_days: 400.0, r_squared: 1.0, hottest_oven: 45_000, grade }
   Product {
     name: "cream",
     storage: 25_000,
@@ -96,5 +96,6 @@ test "a lot that's running out of life is retested, and then held" {
 test "a hard journey or a weak fit calls for a retest" {
   expect findings([daily(14, [])]) == "release: "
   expect findings([daily(16, [])]) == "retest: much_used color"
-  expect assess_trips(cream(is_weak: true), 0.0, [daily(1, [])]).verdict() == :retest
+  grade = each(Grade.weak, Grade.contradicted(25_000))
+  expect assess_trips(cream(grade), 0.0, [daily(1, [])]).verdict() == :retest
 }

@@ -25,13 +25,18 @@ pub fn Sample.of(oven: Temperature, days: F64, percent_left: F64) -> Sample? {
   if days > 0.0 or percent_left == 100.0 { Sample { oven, days, percent_left } } else { none }
 }
 
+// A fit that's contradicted is weak too, and names the coolest oven whose results it doesn't match.
+pub type Grade = good | weak | contradicted(Temperature)
+
 pub data Fit {
   energy: Energy,
   life_days: F64,  // in storage, until the quality is down to its limit
   r_squared: F64,
   hottest_oven: Temperature,
-  is_weak: Bool,
+  grade: Grade,
 }
+
+pub fn Fit.is_weak(self) -> Bool { @grade is not :good }
 
 pub table FitProblem | message: Str {
   too_few_ovens      | "needs results after day 0 from at least two oven temperatures"
@@ -139,6 +144,32 @@ fn has_clear_losses(samples: [Sample]) -> Bool {
   has_two_ovens(samples.filter(sample => sample.percent_left <= 100.0 - clear_loss_percent))
 }
 
+// What a fit predicts: a quality is down to `limit_percent` after `life_days` in storage.
+data Curve { energy: F64, life_days: F64, storage: Temperature, limit_percent: F64 }
+
+// Whether the sample lost more than was predicted, by over a quarter of the predicted loss or of
+// the allowed one, whichever is larger. These losses are in percent, unlike those that are fitted.
+fn Curve.is_contradicted_by(self, sample: Sample) -> Bool {
+  storage_days = sample.days * acceleration(@energy, celsius(@storage), celsius(sample.oven))
+  predicted = 100.0 - 100.0 * (-loss(@limit_percent) * (storage_days / @life_days)).exp()
+  allowed = 100.0 - @limit_percent
+  100.0 - sample.percent_left - predicted > max(predicted, allowed) / 4.0
+}
+
+fn grade_of(curve: Curve, r_squared: F64, samples: [Sample]) -> Grade {
+  claim if result is :contradicted(oven) {
+    any sample in samples { sample.oven == oven and curve.is_contradicted_by(sample) }
+  }
+
+  claim every sample in samples {
+    if curve.is_contradicted_by(sample) { result is :contradicted(oven) and oven <= sample.oven }
+  }
+
+  against = samples.filter(sample => curve.is_contradicted_by(sample))
+  if against.map(sample => sample.oven).min() is some(coolest) { return :contradicted(coolest) }
+  if r_squared >= min_r_squared and has_clear_losses(samples) { :good } else { :weak }
+}
+
 fn samples_to_fit(samples: [Sample]) -> List<Sample> {
   // A result is left out only if it repeats the starting level.
   claim result.count(sample => sample.percent_left != 100.0)
@@ -149,9 +180,27 @@ fn samples_to_fit(samples: [Sample]) -> List<Sample> {
 }
 
 pub fn fit(all_samples: [Sample], storage: Temperature, limit_percent: F64) -> Fit {
-  // A fit is trusted only if its R² is 0.95 or more, and two ovens saw a loss of 2%.
+  // If any result after day 0 contradicts the fit, its grade names the coolest oven that has one.
   claim if succeeds {
-    result.is_weak == not (result.r_squared >= 0.95 and two_ovens_lost_2_percent(all_samples))
+    curve = Curve { energy: result.energy, life_days: result.life_days, storage, limit_percent }
+    every sample in all_samples {
+      if sample.days > 0.0 and curve.is_contradicted_by(sample) {
+        result.grade is :contradicted(oven) and oven <= sample.oven
+      }
+    }
+  }
+
+  // No oven is named without such a result.
+  claim if succeeds and result.grade is :contradicted(oven) {
+    curve = Curve { energy: result.energy, life_days: result.life_days, storage, limit_percent }
+    any sample in all_samples {
+      sample.days > 0.0 and sample.oven == oven and curve.is_contradicted_by(sample)
+    }
+  }
+
+  // Any other fit is good exactly if its R² is 0.95 or more, and two ovens saw a loss of 2%.
+  claim if succeeds and result.grade is not :contradicted(_) {
+    (result.grade is :good) == (result.r_squared >= 0.95 and two_ovens_lost_2_percent(all_samples))
   }
 
   // A result from day 0 doesn't count as an oven test.
@@ -180,6 +229,6 @@ pub fn fit(all_samples: [Sample], storage: Temperature, limit_percent: F64) -> F
     life_days,
     r_squared,
     hottest_oven: samples.map(sample => sample.oven).max() else panic("there are two ovens"),
-    is_weak: not (r_squared >= min_r_squared and has_clear_losses(samples)),
+    grade: grade_of(Curve { energy, life_days, storage, limit_percent }, r_squared, samples),
   }
 }

@@ -10,7 +10,7 @@ test "a rate that doubles in ten degrees" {
   expect found.energy.is_near(52.95, 0.01)
   expect found.life_days.is_near(400.0, 0.001)
   expect acceleration(found.energy, 25.0, 35.0).is_near(2.0, 0.00001)
-  expect found.hottest_oven == 35_000 and not found.is_weak
+  expect found.hottest_oven == 35_000 and not found.is_weak()
 }
 
 type RealEnergy = Int where 20 <= it <= 160
@@ -41,8 +41,8 @@ test "noise in a cool oven hardly moves the fit" {
 
 test "scattered results, or a clear loss in only one oven, make a weak fit" {
   scattered = samples([(40_000, 30.0, 80.0), (40_000, 60.0, 97.0), (50_000, 60.0, 75.0)])
-  expect fit(scattered, 25_000, 90.0).is_weak
-  expect fit(samples([(40_000, 60.0, 99.0), (50_000, 60.0, 90.0)]), 25_000, 90.0).is_weak
+  expect fit(scattered, 25_000, 90.0).is_weak()
+  expect fit(samples([(40_000, 60.0, 99.0), (50_000, 60.0, 90.0)]), 25_000, 90.0).is_weak()
 }
 
 fn fit_two_ovens(cool_percent: F64, hot_percent: F64) -> Fit {
@@ -128,6 +128,6 @@ test "a good fit's life is never half as long again as one that the lab saw end"
     ]
 
     found = fit(samples(rows), 25_000, F64(limit)) catch _ { continue }
-    expect found.is_weak or found.life_days < 1.5 * days
+    expect found.is_weak() or found.life_days < 1.5 * days
   }
 }

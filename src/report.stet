@@ -4,7 +4,7 @@ part proofs/report
 import unicode
 import ./assessment { Policy, Verdict }
 import ./catalog { Catalog }
-import ./kinetics
+import ./kinetics { Grade }
 import ./manifest
 import ./passage { Passage }
 import ./sections { Sections }
@@ -17,6 +17,14 @@ fn whole_days(days: F64) -> Text {
   var text = List<u8>()
   wording.add_whole_days(edit text, days)
   text.into_text_lossy()
+}
+
+fn grade_text(grade: Grade) -> Text {
+  match grade {
+    :good => "good"
+    :weak => "weak"
+    :contradicted(oven) => "weak: contradicted at {celsius(oven)} °C"
+  }
 }
 
 pub fn fits(products: Catalog) -> Text {
@@ -36,7 +44,7 @@ pub fn fits(products: Catalog) -> Text {
         fit.energy.to_fixed(1),
         "×{kinetics.acceleration(fit.energy, storage, storage + 10.0).to_fixed(2)}",
         fit.r_squared.to_fixed(3),
-        if fit.is_weak { "weak" } else { "good" },
+        grade_text(fit.grade),
       ])
     }
   }

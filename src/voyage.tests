@@ -4,7 +4,7 @@ import ./manifest { Leg, Period }
 
 // A voyage with no gaps, of one lot with one quality.
 fn voyage_of(days: [F64], detail: Detail) -> Voyage {
-  fit = Fit { energy: 80.0, life_days: 400.0, r_squared: 1.0, hottest_oven: 45_000, is_weak: false }
+  fit = Fit { energy: 80.0, life_days: 400.0, r_squared: 1.0, hottest_oven: 45_000, grade: :good }
   qualities: List<Quality> = [Quality { name: "scent", fit }]
   cream = Product { name: "cream", storage: 25_000, freezes_at: 0, melts_at: 50_000, qualities }
   leg = Leg { name: 0, period: Period { start: 0, end: 1 }, logger: none, worst: 0 }
