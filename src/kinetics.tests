@@ -6,7 +6,8 @@ fn samples(rows: [(Temperature, F64, F64)]) -> List<Sample> {
 
 // Textbooks give 52.9 kJ/mol for a rate that doubles from 25 to 35 degrees.
 test "a rate that doubles in ten degrees" {
-  found = fit(samples([(25_000, 200.0, 50.0), (35_000, 100.0, 50.0)]), 25_000, 25.0)
+  given = samples([(25_000, 200.0, 50.0), (35_000, 100.0, 50.0), (35_000, 200.0, 25.0)])
+  found = fit(given, 25_000, 25.0)
   expect found.energy.is_near(52.95, 0.01)
   expect found.life_days.is_near(400.0, 0.001)
   expect acceleration(found.energy, 25.0, 35.0).is_near(2.0, 0.00001)
@@ -42,7 +43,12 @@ test "noise in a cool oven hardly moves the fit" {
 test "scattered results, or a clear loss in only one oven, make a weak fit" {
   scattered = samples([(40_000, 30.0, 80.0), (40_000, 60.0, 97.0), (50_000, 60.0, 75.0)])
   expect fit(scattered, 25_000, 90.0).is_weak()
-  expect fit(samples([(40_000, 60.0, 99.0), (50_000, 60.0, 90.0)]), 25_000, 90.0).is_weak()
+
+  // With so much loss allowed, none of them contradicts the fit, and only its R² is against it.
+  expect fit(scattered, 25_000, 10.0).grade == :weak
+
+  faint = samples([(40_000, 60.0, 99.0), (50_000, 30.0, 95.0), (50_000, 60.0, 90.0)])
+  expect fit(faint, 25_000, 90.0).grade == :weak
 }
 
 fn fit_two_ovens(cool_percent: F64, hot_percent: F64) -> Fit {

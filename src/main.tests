@@ -8,8 +8,10 @@ const oven = """
   product,quality,oven_c,day,percent_left
   cream,scent,25,400.5,80
   cream,scent,35,200.25,80
+  cream,scent,35,400.5,64
   cream,color,25,600.5,90
   cream,color,35,150.125,90
+  cream,color,35,300.25,81
   """
 
 const manifest_header = "lot,product,age_days,leg,start,end,logger,interval_min,worst_c\n"

@@ -61,7 +61,7 @@ fn random_catalog(edit rng: random.Rng, odds: Int) -> Catalog {
       days = ["0.01", "30", "200", "5e7"][rng.below(4)]
       limits.push([product, quality, "90"])
       oven.push([product, quality, "35", days, ["97", "99"][rng.below(2)]])
-      oven.push([product, quality, "45", days, "90"])
+      for _ in 0..2 { oven.push([product, quality, "45", days, "90"]) }
     }
   }
 

@@ -12,6 +12,7 @@ printf 'product,quality,min_percent\ncream,scent,80\n' > limits.csv
 # The scent lasts 2,000 days in storage, and a tenth of that at 45 degrees.
 printf 'product,quality,oven_c,day,percent_left\ncream,scent,25,2000,80\ncream,scent,45,200,80\n' \
   > oven.csv
+printf 'cream,scent,45,400,64\n' >> oven.csv
 
 awk '
   function stamp(m, day) {

@@ -23,6 +23,7 @@ awk '
       print "p" p ",25,-20,50" > "products.csv"
       print "p" p ",scent,80" > "limits.csv"
       printf "p%d,scent,25,2000,80\np%d,scent,45,%.9f,80\n", p, p, 2000 / (p + 2) > "oven.csv"
+      printf "p%d,scent,45,%.9f,64\n", p, 4000 / (p + 2) > "oven.csv"
     }
 
     print "lot,product,age_days,leg,start,end,logger,interval_min,worst_c"
