@@ -189,6 +189,7 @@ test "a batch that lost 8% of its day-0 result has its old lot held" with scenar
       stdout: """
         A1 (cream): HOLD
           ! no life is left for retinol
+          ! the oven results give a weak fit for retinol
           Days left: -23, limited by retinol, which lost most on leg 1 (truck)
 
           leg                   minutes     in gaps  logged °C  retinol
@@ -210,7 +211,7 @@ test "day-0 results of 100 are optional, and a later result may be above 100" wi
   header = "product  quality  storage °C  life in days  kJ/mol  per 10 °C     R²  fit\n"
   with_cream(() => {
     same = CommandResult {
-      stdout: "{header}cream    retinol          25           678    92.4      ×3.35  1.000  good\n",
+      stdout: "{header}cream    retinol          25           678    92.4      ×3.35  1.000  weak\n",
     }
 
     write_lab(["retinol,40,90,92", "retinol,50,30,92"])
@@ -408,6 +409,61 @@ test "fit names the coolest oven that lost clearly more than was predicted" with
         cream    caffeine             25           264    63.1      ×2.29  0.962  weak: contradicted at 50 °C
 
         """,
+    }
+  })
+}
+
+test "a good fit needs three results, and losses of 2% in ovens 5 degrees apart" with scenarios {
+  with_cream(() => {
+    write_lab([
+      "retinol,40,90,92", "retinol,40.1,90,91.8",
+      "scent,40,45,96", "scent,40,90,92", "scent,45,90,86",
+      "color,40,45,96", "color,40,90,92", "color,44.9,90,86",
+      "niacinamide,30,45,99", "niacinamide,40,90,92", "niacinamide,42,90,90",
+      "vitamin_c,30,90,98", "vitamin_c,40,90,92", "vitamin_c,42,90,90",
+      "vitamin_e,40,90,92", "vitamin_e,50,30,92", "vitamin_e,50,30,92",
+      "peptide,40,90,92", "peptide,42,90,90", "peptide,42,45,95",
+      "peptide,40,180,84.6", "peptide,30,365,91.5", "peptide,30,30,92",
+    ])
+    write_limits([
+      "retinol,90", "scent,90", "color,90", "niacinamide,90",
+      "vitamin_c,90", "vitamin_e,90", "peptide,90",
+    ])
+    expect run_command("fit lab") == CommandResult {
+      stdout: """
+        product  quality      storage °C  life in days  kJ/mol  per 10 °C     R²  fit
+        cream    retinol              25          6596   210.1     ×15.66  1.000  weak
+        cream    scent                25           771    98.9      ×3.65  1.000  good
+        cream    color                25           801   100.9      ×3.75  1.000  weak
+        cream    niacinamide          25           842   103.0      ×3.85  1.000  weak
+        cream    vitamin_c            25           914   107.0      ×4.06  1.000  good
+        cream    vitamin_e            25           678    92.4      ×3.35  1.000  good
+        cream    peptide              25           782    99.7      ×3.69  0.909  weak: contradicted at 30 °C
+
+        """,
+    }
+  })
+}
+
+const four_results: [Str; 4] = [
+  "retinol,40,45,95.9", "retinol,40,90,92.2", "retinol,50,45,85.9", "retinol,50,90,73.4",
+]
+
+test "a lot is retested if one of its qualities has only two results" with scenarios {
+  with_cream(() => {
+    write_lab(["scent,40,90,91.3", "scent,50,90,81.6"] + four_results)
+    write_limits(["scent,80", "retinol,90"])
+    leg = "truck,2026-07-01T00:00:00Z,2026-07-02T00:00:00Z,,,25"
+    write_file("lab/manifest.csv", "{manifest_header}A1,cream,30,{leg}\n")
+    ending = "leg 1 (truck),1440,1440,the oven results give a weak fit for scent\n"
+    expect run_command("report lab --csv") == CommandResult {
+      exit_code: 1,
+      stdout: [
+        "lot,product,verdict,quality,life_days,age_days,transit_days,days_left,costliest_leg,",
+        "minutes,gap_minutes,reasons\n",
+        "A1,cream,retest,scent,815.148,30.000,1.000,784.148,{ending}",
+        "A1,cream,retest,retinol,1004.447,30.000,1.000,973.447,{ending}",
+      ].join(""),
     }
   })
 }
