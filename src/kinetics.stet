@@ -138,6 +138,14 @@ spec fn two_ovens_lost_2_percent(samples: [Sample]) -> Bool {
   }
 }
 
+spec fn has_enough_evidence(samples: [Sample]) -> Bool {
+  samples.count(sample => sample.days > 0.0) >= 3 and any a in samples {
+    any b in samples {
+      b.oven - a.oven >= 5000 and a.percent_left <= 98.0 and b.percent_left <= 98.0
+    }
+  }
+}
+
 fn has_clear_losses(samples: [Sample]) -> Bool {
   claim result == two_ovens_lost_2_percent(samples)
 
@@ -197,6 +205,9 @@ pub fn fit(all_samples: [Sample], storage: Temperature, limit_percent: F64) -> F
       sample.days > 0.0 and sample.oven == oven and curve.is_contradicted_by(sample)
     }
   }
+
+  // A good fit has three results after day 0, and losses of 2% in two ovens 5 degrees apart.
+  claim if succeeds and result.grade is :good { has_enough_evidence(all_samples) }
 
   // Any other fit is good exactly if its R² is 0.95 or more, and two ovens saw a loss of 2%.
   claim if succeeds and result.grade is not :contradicted(_) {

@@ -57,6 +57,6 @@ pub fn Curve.label(self, study: [OvenResult]) -> Text {
   }
 
   ovens = later.filter(each => 100.0 - each.percent_left >= 2.0).map(each => each.oven)
-  has_evidence = ovens.any(oven => oven > ovens[0])
+  has_evidence = later.size >= 3 and ovens.any(oven => oven - ovens[0] >= 5000)
   if has_evidence and @r_squared >= 0.95 { "good" } else { "weak" }
 }
