@@ -3,7 +3,6 @@
 ## Open questions about the spec
 1. **Should a file be refused if its last line has no line ending?** It's accepted, since many programs save CSV that way. But a log that was cut off inside its last reading, so that `56.3` became `5`, is then taken as whole, and a melt is missed. The same goes for the last number in any other file. Refusing would catch that, and some sound files too. A cut between lines can't be seen either way.
 2. **Should a leg with an `interval_min` and no `logger` be refused?** It's taken as having no logger, and charged at `worst_c`. If the name was deleted by mistake, that log's frost isn't seen. Refusing would also stop a manifest whose intervals were filled down the whole column.
-3. **Should a fit need more evidence to be "good"?** Two results always fit exactly, even from ovens 0.1 °C apart. And R² is measured from no loss, not from the mean loss, so results that stopped fading can pass: 90% at both 60 and 90 days at 40 °C, with 80% at both at 50 °C, give 0.962. The alternative is to ask for a third result, a least spread of ovens, or the stricter R².
 
 ## Rules that must always hold
 1. Every minute of a lot's journey is counted exactly once.
@@ -15,6 +14,7 @@
 7. No oven result that contradicts the starting level is silently left out. A day-0 result that isn't exactly 100 is refused and never rescaled, since the input can't tell whether the limit is a share of the label or of the start.
 8. A lot that isn't held needs a retest exactly if it meets one of the conditions that README.md lists.
 9. No lot is released if an oven result contradicts the fit of any of its qualities.
+10. A fit is good only with three results after day 0, and losses of 2% in two ovens at least 5 °C apart.
 
 ## Other rules that a user would notice
 - Seconds are dropped from every time, and digits after the third decimal from every temperature.

@@ -58,7 +58,8 @@ A lot is **held** if a reading or a gap reached `freeze_c` or `melt_c`, or it ha
 A fit is **weak** if:
 - a result contradicts it
 - its R² is below 0.95
-- fewer than two ovens saw a loss of 2%
+- it has fewer than three results after day 0. Each row counts, even a repeat of the same oven and day
+- no two ovens that each saw a loss of 2% or more are at least 5 °C apart
 
 A result's loss is 100 less its `percent_left`, and the allowed loss is 100 less `min_percent`. A result after day 0 contradicts the fit if its loss exceeds the one that the fit predicts for that oven and day, by more than a quarter of the predicted or the allowed loss, whichever is larger. The last column of `fit` then names the coolest oven with such a result, as in `weak: contradicted at 25 °C`.
 

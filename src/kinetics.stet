@@ -12,9 +12,11 @@ pub const zero_celsius = 273.15             // kelvin
 const max_energy = 300
 pub type Energy = F64 where 0.0 <= it <= 300.0
 
-// A fit that explains less of the loss than this, or rests on smaller losses, isn't trusted.
+// A fit that explains less of the loss than this, or rests on less evidence, isn't trusted.
 const min_r_squared = 0.95
+const min_results = 3
 const clear_loss_percent = 2.0
+const min_oven_spread: Temperature = 5000  // between two ovens that each saw a clear loss
 
 // What was left of a quality after some days in an oven, if it had 100 percent at the start.
 pub type Sample { oven: Temperature, days: F64, percent_left: F64 }
@@ -130,16 +132,8 @@ simd fn Study.best_energy(self) -> F64 {
 
 fn has_two_ovens(samples: [Sample]) -> Bool { samples.any(each => each.oven != samples[0].oven) }
 
-spec fn two_ovens_lost_2_percent(samples: [Sample]) -> Bool {
+spec fn ovens_5_apart_lost_2_percent(samples: [Sample]) -> Bool {
   any a in samples {
-    any b in samples {
-      a.oven != b.oven and a.percent_left <= 98.0 and b.percent_left <= 98.0
-    }
-  }
-}
-
-spec fn has_enough_evidence(samples: [Sample]) -> Bool {
-  samples.count(sample => sample.days > 0.0) >= 3 and any a in samples {
     any b in samples {
       b.oven - a.oven >= 5000 and a.percent_left <= 98.0 and b.percent_left <= 98.0
     }
@@ -147,9 +141,14 @@ spec fn has_enough_evidence(samples: [Sample]) -> Bool {
 }
 
 fn has_clear_losses(samples: [Sample]) -> Bool {
-  claim result == two_ovens_lost_2_percent(samples)
+  claim result == ovens_5_apart_lost_2_percent(samples)
 
-  has_two_ovens(samples.filter(sample => sample.percent_left <= 100.0 - clear_loss_percent))
+  ovens = samples
+    .filter(sample => sample.percent_left <= 100.0 - clear_loss_percent)
+    .map(sample => sample.oven)
+  ovens.min() is some(coolest)
+    and ovens.max() is some(hottest)
+    and hottest - coolest >= min_oven_spread
 }
 
 // What a fit predicts: a quality is down to `limit_percent` after `life_days` in storage.
@@ -175,14 +174,15 @@ fn grade_of(curve: Curve, r_squared: F64, samples: [Sample]) -> Grade {
 
   against = samples.filter(sample => curve.is_contradicted_by(sample))
   if against.map(sample => sample.oven).min() is some(coolest) { return :contradicted(coolest) }
-  if r_squared >= min_r_squared and has_clear_losses(samples) { :good } else { :weak }
+  has_evidence = samples.size >= min_results and has_clear_losses(samples)
+  if has_evidence and r_squared >= min_r_squared { :good } else { :weak }
 }
 
 fn samples_to_fit(samples: [Sample]) -> List<Sample> {
   // A result is left out only if it repeats the starting level.
   claim result.count(sample => sample.percent_left != 100.0)
     == samples.count(sample => sample.percent_left != 100.0)
-  claim two_ovens_lost_2_percent(result) == two_ovens_lost_2_percent(samples)
+  claim ovens_5_apart_lost_2_percent(result) == ovens_5_apart_lost_2_percent(samples)
 
   samples.filter(sample => sample.days > 0.0)
 }
@@ -206,12 +206,13 @@ pub fn fit(all_samples: [Sample], storage: Temperature, limit_percent: F64) -> F
     }
   }
 
-  // A good fit has three results after day 0, and losses of 2% in two ovens 5 degrees apart.
-  claim if succeeds and result.grade is :good { has_enough_evidence(all_samples) }
-
-  // Any other fit is good exactly if its R² is 0.95 or more, and two ovens saw a loss of 2%.
+  // Any other fit is good exactly if its R² is 0.95 or more, it has three results after day 0, and
+  // two ovens that are 5 degrees apart each saw a loss of 2%.
   claim if succeeds and result.grade is not :contradicted(_) {
-    (result.grade is :good) == (result.r_squared >= 0.95 and two_ovens_lost_2_percent(all_samples))
+    (result.grade is :good)
+      == (result.r_squared >= 0.95
+        and all_samples.count(sample => sample.days > 0.0) >= 3
+        and ovens_5_apart_lost_2_percent(all_samples))
   }
 
   // A result from day 0 doesn't count as an oven test.
