@@ -102,7 +102,9 @@ fn random_manifest(edit rng: random.Rng) -> Text {
     if lot == 0 or rng.below(3) == 0 {
       legs = List.filled_by(1 + rng.below(3), hour => {
         (name, logger) = (["van", "quai é"][rng.below(2)], ["", "t1", "t2"][rng.below(3)])
-        leg: List<Text> = [name, at("0{hour}:00"), at("0{hour + 1}:00"), logger, "5", "40", "note"]
+        (start, end) = (at("0{hour}:00"), at("0{hour + 1}:00"))
+        interval = if logger.is_empty() { "" } else { "5" }
+        leg: List<Text> = [name, start, end, logger, interval, "40", "note"]
         leg
       })
     }

@@ -80,14 +80,8 @@ fn random_shipment(edit rng: random.Rng) -> Shipment {
     legs = List.filled_by([1, 3, 11][rng.below(3)], index => {
       (start, end) = (minute_text(Minute(index * 2000)), minute_text(Minute(index * 2000 + 2000)))
       worst = ["30", "40.25", "-0.5", "-20", "150"][rng.below(2 + rng.below(4))]
-      leg: List<Text> = [
-        random_name(edit rng, odds, 0),
-        start,
-        end,
-        ["x", ""][rng.below(2)],
-        "900",
-        worst,
-      ]
+      (logger, interval) = [("x", "900"), ("", "")][rng.below(2)]
+      leg: List<Text> = [random_name(edit rng, odds, 0), start, end, logger, interval, worst]
       leg
     })
 

@@ -49,7 +49,7 @@ fn manifest_text(lots: [PlainLot]) -> Text {
   for index, lot in lots {
     for leg in reverse lot.legs {
       times = "{minute_text(Minute(leg.start))},{minute_text(Minute(leg.end))}"
-      logger = "{leg.logger.map(n => "{n}") else ""},{leg.interval}"
+      logger = leg.logger.map(n => "{n},{leg.interval}") else ","
       text.add("{index},{lot.product},{lot.age_days},sea,{times},{logger},{leg.worst / 1000}\n")
     }
   }
