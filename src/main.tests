@@ -467,3 +467,73 @@ test "a lot is retested if one of its qualities has only two results" with scena
     }
   })
 }
+
+// Writes the folder lab, with a good fit, these rows of the manifest and box-1's second reading.
+fn write_flight(rows: [Str], degrees: Str) {
+  write_lab(four_results)
+  write_file("lab/manifest.csv", manifest_header + rows.join("\n"))
+  write_file(
+    "lab/logs/box-1.csv",
+    "time,temp_c\n2026-07-02T00:00:00Z,25\n2026-07-02T01:00:00Z,{degrees}",
+  )
+}
+
+const first_day = "2026-07-01T00:00:00Z,2026-07-02T00:00:00Z"
+const two_hours = "2026-07-02T00:00:00Z,2026-07-02T02:00:00Z"
+
+fn lost_logger_refusal(line: Int) -> CommandResult {
+  refusal(
+    "manifest.csv:{line}: interval_min has no logger, so name the logger or empty interval_min"
+  )
+}
+
+test "a leg with an interval and no logger gets an error and no report" with scenarios {
+  command = each("report lab", "report lab --csv")
+  with_cream(() => {
+    write_flight(
+      ["A1,cream,30,truck,{first_day},,,25", "A1,cream,30,flight,{two_hours},,60,30\n"],
+      "-5\n",
+    )
+    expect run_command(command) == lost_logger_refusal(3)
+
+    write_flight(
+      [
+        "A1,cream,30,flight,{two_hours},box-1,60,30",
+        "A2,cream,30,flight,{two_hours},,,30",
+        "A3,cream,30,flight,{two_hours}, ,0,30\n",
+      ],
+      "-5\n",
+    )
+    expect run_command(command) == lost_logger_refusal(4)
+  })
+}
+
+test "cells of spaces are empty, and a file needs no final line ending" with scenarios {
+  with_cream(() => {
+    write_flight(
+      ["A1,cream,30,truck,{first_day}, , ,25", "A1,cream,30,dock,{two_hours},box-1,60,30"],
+      "56.3",
+    )
+    expect run_command("report lab") == CommandResult {
+      exit_code: 1,
+      stdout: """
+        A1 (cream): HOLD
+          ! reached its melting limit on leg 2 (dock)
+          ! got hotter than the oven tests of retinol
+          Days left: 970, limited by retinol, which lost most on leg 2 (dock)
+
+          leg                   minutes     in gaps   logged °C  retinol
+          1 truck                  1440  1440 at 25        none      1.0
+          2 dock                    120           0  25 to 56.3      3.1
+          days used in transit                                       4.1
+          days used before                                          30.0
+          shelf life                                              1004.4
+          days left                                                970.4
+
+        Lots to hold: A1
+        Lots to retest: none
+
+        """,
+    }
+  })
+}
