@@ -177,6 +177,12 @@ fn parse_lot(row: Row, products: Catalog) -> Lot {
 }
 
 fn parse_leg(row: Row, edit names: Names) -> Leg {
+  // The harm: a log that's passed over could hide a frost.
+  claim if succeeds {
+    (result.logger is none)
+      == (row.cell("logger").is_blank() and row.cell("interval_min").is_blank())
+  }
+
   (start, end) = (row.minute("start"), row.minute("end"))
   if start >= end { fail row.error("end must be at least a minute after start") }
   Leg {

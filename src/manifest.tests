@@ -95,8 +95,8 @@ fn is_same(a: Manifest, b: Manifest) -> Bool {
     and a.names.loggers.keys() == b.names.loggers.keys()
 }
 
-// A valid manifest, with a column of notes, in which lots often have the legs of the one before.
-fn random_manifest(edit rng: random.Rng) -> Text {
+// Valid rows, with a column of notes, in which lots often have the legs of the one before.
+fn random_rows(edit rng: random.Rng) -> List<List<Text>> {
   var rows = List<List<Text>>(), legs = List<List<Text>>()
   for lot in 0..1 + rng.below(8) {
     if lot == 0 or rng.below(3) == 0 {
@@ -113,6 +113,11 @@ fn random_manifest(edit rng: random.Rng) -> Text {
     for leg in legs[..if rng.below(4) == 0 { 1 } else { legs.size }] { rows.push(head + leg) }
   }
 
+  rows
+}
+
+// Writes the rows as a file, in one of the ways that a program might.
+fn random_file(edit rng: random.Rng, take rows: List<List<Text>>) -> Text {
   if rng.below(3) == 0 { rng.shuffle(edit rows) }
   if rng.below(3) == 0 { rows.insert(rng.below(rows.size + 1), List.filled(10, "")) }
   rows.insert(0, columns.map(column => "{column}") + ["notes"])
@@ -121,6 +126,11 @@ fn random_manifest(edit rng: random.Rng) -> Text {
   (quote, ending) = (["", "\""][rng.below(2)], ["\n", "\r\n", "\n\n"][rng.below(3)])
   lines = rows.map(row => order.map(i => "{quote}{row[i]}{quote}").join(","))
   lines.join(ending) + [ending, ""][rng.below(2)]
+}
+
+fn random_manifest(edit rng: random.Rng) -> Text {
+  rows = random_rows(edit rng)
+  random_file(edit rng, rows)
 }
 
 test "the fast path reads a valid manifest as the full parser does, wherever it's cut" (seed: u64) {
@@ -142,6 +152,33 @@ test "the fast path accepts a changed manifest only if the full parser agrees" (
     changed.replace_range(position, position + rng.below(2), copy added.bytes)
     found = parse_in_pieces(changed, 1 + rng.below(2000)) catch _ { continue }
     expect is_same(found, parse(changed.utf8() else panic("it wasn't text"), known_products))
+  }
+}
+
+test "a row with no logger is accepted only if it has no interval, by both parsers" (seed: u64) {
+  var rng = random.new(seed)
+  var rows = random_rows(edit rng)
+  blanks: [Str; 4] = ["", " ", " \t ", "\u{a0}"]
+  intervals: [Str; 6] = ["5", " 60 ", "0", "-1", "1.5", "n/a"]
+  has_interval = rng.below(3) > 0
+  edit row = rows[rng.below(rows.size)]
+  row[6] = blanks[rng.below(4)]
+  row[7] = if has_interval { intervals[rng.below(6)] } else { blanks[rng.below(4)] }
+  row[9] = "changed"
+  text = random_file(edit rng, rows)
+  piece_size = 1 + rng.below(text.size)
+
+  if has_interval {
+    index = text.lines().find_where(line => line.contains("changed")) else panic("it's there")
+    expect parse(text, known_products) fails BadInput {
+      file: manifest_file,
+      line: index + 1,
+      message: "interval_min has no logger, so name the logger or empty interval_min",
+    }
+
+    expect parse_in_pieces(text, piece_size) fails Unusual {}
+  } else {
+    expect is_same(parse_in_pieces(text, piece_size), parse(text, known_products))
   }
 }
 
