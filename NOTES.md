@@ -2,7 +2,6 @@
 
 ## Open questions about the spec
 1. **Should a file be refused if its last line has no line ending?** It's accepted, since many programs save CSV that way. But a log that was cut off inside its last reading, so that `56.3` became `5`, is then taken as whole, and a melt is missed. The same goes for the last number in any other file. Refusing would catch that, and some sound files too. A cut between lines can't be seen either way.
-2. **Should a leg with an `interval_min` and no `logger` be refused?** It's taken as having no logger, and charged at `worst_c`. If the name was deleted by mistake, that log's frost isn't seen. Refusing would also stop a manifest whose intervals were filled down the whole column.
 
 ## Rules that must always hold
 1. Every minute of a lot's journey is counted exactly once.
@@ -15,6 +14,7 @@
 8. A lot that isn't held needs a retest exactly if it meets one of the conditions that README.md lists.
 9. No lot is released if an oven result contradicts the fit of any of its qualities.
 10. A fit is good only with three results after day 0, and losses of 2% in two ovens at least 5 °C apart.
+11. No leg that states an interval is charged as if it had no logger.
 
 ## Other rules that a user would notice
 - Seconds are dropped from every time, and digits after the third decimal from every temperature.
@@ -22,6 +22,7 @@
 - Readings outside a lot's journey are ignored, apart from those that still stand for its first minutes. If several of those share a minute, any of them can hold the lot. Ignored readings have to be valid all the same.
 - An empty or out-of-range reading, such as -999, is an error and not a gap. Delete its line to have it charged as one.
 - A log that the manifest names has to exist, and is refused if it changes while it's being read. One with only its header is all gap.
+- In `logger` and `interval_min`, tabs and no-break or other Unicode spaces count as spaces, so a cell with nothing else is empty.
 - A link may not lead out of the folder.
 - A log has just its two columns, in order. In the other files, columns may come in any order and extra ones are ignored, even if they share a name. A needed column that's there twice is an error. Names of products, qualities and lots are matched exactly.
 - Every row of a lot has to give the same product and `age_days`, and a manifest with no lots is an error.

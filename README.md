@@ -41,7 +41,7 @@ Oven results and `min_percent` are percentages of the day-0 result. A row for da
 
 A limit that's already a share of the start stays as it is.
 
-`age_days` is how long the lot had been in storage when it set out. For a leg with no logger, leave `logger` and `interval_min` empty.
+`age_days` is how long the lot had been in storage when it set out. For a leg with no logger, leave `logger` and `interval_min` empty. A row with an `interval_min` and no `logger` is refused, and a cell of only spaces is empty.
 
 ## How life is counted
 A quality is taken to lose a fixed share of what's left each day, at a rate that follows Arrhenius's law. Its shelf life is how long that takes to reach `min_percent` at `storage_c`.

@@ -194,7 +194,11 @@ fn parse_leg(row: Row, edit names: Names) -> Leg {
 }
 
 fn parse_logger(row: Row, edit names: Names) -> Logger? {
-  if row.cell("logger").is_empty() { return none }
+  if row.cell("logger").is_blank() {
+    if row.cell("interval_min").is_blank() { return none }
+    fail row.error("interval_min has no logger, so name the logger or empty interval_min")
+  }
+
   name = row.name("logger")
   if name.has('/') {
     fail row.error("logger must be a file's name, with no folder")
