@@ -1,7 +1,7 @@
 # Notes
 
 ## Open questions about the spec
-1. **Should a file be refused if its last line has no line ending?** It's accepted, since many programs save CSV that way. But a log that was cut off inside its last reading, so that `56.3` became `5`, is then taken as whole, and a melt is missed. The same goes for the last number in any other file. Refusing would catch that, and some sound files too. A cut between lines can't be seen either way.
+1. **Should a lot be retested if it's older than a sample that the lab saw pass its limit?** A result can be past the limit and still too close to the fit to contradict it. With a limit of 90%, results of 89.9% after 1,000 days at 25 °C, 69% after 90 days at 50 °C and 20% after 90 days at 60 °C give a "good" fit of 1,268 days at 25 °C. So a lot that's 1,050 days old is released. The alternative is to call a fit weak whenever a result is past the limit and the fit says that it isn't yet, which would also catch results that differ only by the lab's scatter.
 
 ## Rules that must always hold
 1. Every minute of a lot's journey is counted exactly once.

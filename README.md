@@ -43,6 +43,8 @@ A limit that's already a share of the start stays as it is.
 
 `age_days` is how long the lot had been in storage when it set out. For a leg with no logger, leave `logger` and `interval_min` empty. A row with an `interval_min` and no `logger` is refused, and a cell of only spaces is empty.
 
+A file needs no final line ending, since many programs save CSV without one. So a file that was cut short, even inside its last number, may be read as whole.
+
 ## How life is counted
 A quality is taken to lose a fixed share of what's left each day, at a rate that follows Arrhenius's law. Its shelf life is how long that takes to reach `min_percent` at `storage_c`.
 
@@ -63,8 +65,10 @@ A fit is **weak** if:
 
 A result's loss is 100 less its `percent_left`, and the allowed loss is 100 less `min_percent`. A result after day 0 contradicts the fit if its loss exceeds the one that the fit predicts for that oven and day, by more than a quarter of the predicted or the allowed loss, whichever is larger. The last column of `fit` then names the coolest oven with such a result, as in `weak: contradicted at 25 °C`.
 
+Any other fit is **good**. A good fit is still an estimate, with no margin for the lab's scatter.
+
 ## What's proved, and what's tested
-The proofs start once the files have been parsed, and end with the verdicts that are printed and the exit code. They cover every run that finishes. In the code, a spec function named `due_…` says what an answer has to be, and src/proofs/ has the lemmas.
+Apart from the one on loggers, the proofs start once the files have been parsed, and end with the verdicts that are printed and the exit code. They cover every run that finishes. In the code, a spec function named `due_…` says what an answer has to be, and src/proofs/ has the lemmas.
 
 Proved, for all inputs:
 - **Logs.** Putting a log in order keeps each reading with its time, loses none, and puts the hottest of a minute last.
@@ -73,7 +77,9 @@ Proved, for all inputs:
 - **Life left.** It's the shelf life, less the lot's age and the days used. No quality has less left than the one that's picked as limiting the lot.
 - **The costliest leg.** For each quality of each lot, no leg was charged more than the one that's picked, and no earlier leg as much.
 - **Holds.** A lot is held exactly if a reading on one of its legs reached a limit, a gap was charged at or past one, or a quality has less than a day left. That includes each reading of the last logged minute before a leg, if its interval reaches into the leg and none was taken in the leg's first minute.
-- **Retests.** Any other lot needs a retest exactly if it meets a condition in the list above. The R² that makes a fit weak is taken as given.
+- **Retests.** Any other lot needs a retest exactly if it meets a condition in the list above. So no lot is released unless the fit of each of its qualities is good.
+- **Weak fits.** A fit is good exactly if it meets none of the conditions for a weak one. If any result contradicts it, it names the coolest oven that has one. The arithmetic that gives R², and says whether one result contradicts the fit, is only tested.
+- **Loggers.** A row of the manifest gives a leg with no logger only if `logger` and `interval_min` are both empty. Splitting the row into its cells is only tested, and so is the fast path's reuse of a leg whose text it has seen.
 - **The report.** Each lot that was read from the manifest gets one section, or a CSV row for each quality, which begins with its name, its product and its verdict. Where the CSV library writes a row, that's proved apart from quotes and apostrophes. The summary names exactly the lots to hold and to retest. A finished report exits with 0 if every lot is released, and with 1 if not.
 - **Bad input.** If a file that's needed can't be read or is refused, no report is printed and the exit code is 2.
 - **Day 0.** No fit is given a day-0 result other than 100, and the step that picks which results to fit keeps every one that isn't 100.
@@ -87,6 +93,7 @@ Only tested:
 - Reading the files: which input is refused, including a log that changes as it's read, that each line gives the right values, that a lot gets the legs on its own rows, and that a logger's name leads to its file. That includes the fast paths below for logs and the manifest, which are compared with the full parsers.
 - That a day-0 result other than 100 gets an error that names its line, that one of 100 changes no answer, and that each later result counts in its quality's fit.
 - The fit's energy, shelf life and R², and all that `fit` prints. So is giving each product its own temperatures, limits and oven results.
+- Whether a result contradicts a fit, which is compared with a plain version (src/plain.tests), since the claims share that formula with the code.
 - That the thresholds for a retest are 180 days and 10% unless they're set.
 - Each leg's own days, and all that's printed after a lot's verdict: its reasons, costliest leg, numbers and table. These are compared with a plain layout (src/plain_report.tests).
 - That the report's parts reach the output in order, and the exit code if it's lost.
