@@ -1,7 +1,7 @@
 # Notes
 
 ## Open questions about the spec
-1. **Should a lot be retested if it's older than a sample that the lab saw pass its limit?** A result can be past the limit and still too close to the fit to contradict it. With a limit of 90%, results of 89.9% after 1,000 days at 25 °C, 69% after 90 days at 50 °C and 20% after 90 days at 60 °C give a "good" fit of 1,268 days at 25 °C. So a lot that's 1,050 days old is released. The alternative is to call a fit weak whenever a result is past the limit and the fit says that it isn't yet, which would also catch results that differ only by the lab's scatter.
+None.
 
 ## Rules that must always hold
 1. Every minute of a lot's journey is counted exactly once.
@@ -15,6 +15,9 @@
 9. No lot is released if an oven result contradicts the fit of any of its qualities.
 10. A fit is good only with three results after day 0, and losses of 2% in two ovens at least 5 °C apart.
 11. No leg that states an interval is charged as if it had no logger.
+12. No shelf life runs past the day on which a sample that was kept no warmer than storage reached its limit.
+13. `--cautious` never gives a lot more days left, or a milder verdict.
+14. A labeled lot is released only if its label has a day left, and every quality lasts at least as long as the label.
 
 ## Other rules that a user would notice
 - Seconds are dropped from every time, and digits after the third decimal from every temperature.
@@ -22,15 +25,18 @@
 - Readings outside a lot's journey are ignored, apart from those that still stand for its first minutes. If several of those share a minute, any of them can hold the lot. Ignored readings have to be valid all the same.
 - An empty or out-of-range reading, such as -999, is an error and not a gap. Delete its line to have it charged as one.
 - A log that the manifest names has to exist, and is refused if it changes while it's being read. One with only its header is all gap.
-- In `logger` and `interval_min`, tabs and no-break or other Unicode spaces count as spaces, so a cell with nothing else is empty.
+- In `logger`, `interval_min` and `label_days`, tabs and no-break or other Unicode spaces count as spaces, so a cell with nothing else is empty.
 - A link may not lead out of the folder.
 - A log has just its two columns, in order. In the other files, columns may come in any order and extra ones are ignored, even if they share a name. A needed column that's there twice is an error. Names of products, qualities and lots are matched exactly.
 - Every row of a lot has to give the same product and `age_days`, and a manifest with no lots is an error.
 - Times are from 1970 on, and `interval_min` is at most a week.
 - An oven result's `day` and `percent_left` are compared as numbers, to about 16 digits, so `0.0` is day 0 and `100.00` is 100.
 - A quality is refused if it doesn't fade, doesn't fade faster with heat, or would need an activation energy above 299 kJ/mol.
-- Shelf life comes from the fit alone, and isn't capped by a date on the label.
+- `fit` doesn't say `capped by a result` if the cap took off less than a millionth of the life. That's only rounding, in a fit that passes through the failed result. The life is capped all the same.
+- If results are so lopsided that the cautious bound can't be worked out, the cautious life is 0.
+- `label_days` is written in digits, like `interval_min`, so `730.0` is refused.
+- A label can change a lot's verdict, but never its shelf life or its days left.
 - The lot's costliest leg is the one that cost its limiting quality the most. The CSV gives it for each quality. Exact ties go to the first leg, and to the first quality in limits.csv. Of two legs whose costs are within the tolerance of each other, such as a logged day and a day's gap at one temperature, either may be named.
-- A lot's headline rounds its days left down. They're negative if it's past its life.
+- A lot's headline rounds its days left down. They're negative if it's past its life, as its label's are if it's past its printed expiry.
 - The summary lists names as they are, so a lot that's called `none`, or has a comma in its name, can be misread there. Its own section and the exit code are unambiguous.
 - In the CSV, a name that a spreadsheet would run as a formula gets a ' before it.
