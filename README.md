@@ -46,7 +46,11 @@ A limit that's already a share of the start stays as it is.
 A file needs no final line ending, since many programs save CSV without one. So a file that was cut short, even inside its last number, may be read as whole.
 
 ## How life is counted
-A quality is taken to lose a fixed share of what's left each day, at a rate that follows Arrhenius's law. Its shelf life is how long that takes to reach `min_percent` at `storage_c`.
+A quality is taken to lose a fixed share of what's left each day, at a rate that follows Arrhenius's law. Its fitted life is how long that takes to reach `min_percent` at `storage_c`.
+
+A failed sample caps the life. If a result at or below `storage_c` is at or under `min_percent`, the life is at most the earliest such day. Where that shortens it, the last column of `fit` ends with `, capped by a result`.
+
+The resulting shelf life is the one that's printed, and used for days left, the limiting quality and both thresholds for a retest. Days used in transit, the energy, R², and whether a fit is weak or contradicted come from the best fit.
 
 A reading stands for its own minute and those after it, until the next reading or for `interval_min` minutes, whichever is sooner. If several share a minute, the hottest is charged. Any other minute is a gap, and is charged at the leg's `worst_c`. A lot's remaining life, on arrival, is the least that any of its qualities has.
 

@@ -77,7 +77,7 @@ pub spec fn due_lives(product: Product, age_days: F64, days_used: [F64]) -> [Lif
   claim result.size == product.qualities.size
 
   range_list(0, product.qualities.size).map(i => {
-    total = product.qualities.get(i)?.fit.life_days else 0.0
+    total = product.qualities.get(i)?.life.days else 0.0
     used = days_used.get(i) else 0.0
     Life { total, used, left: total - age_days - used }
   })
@@ -179,7 +179,7 @@ pub fn Assessment.limiting_quality(self) -> Int {
 }
 
 fn life_of(quality: Quality, age_days: F64, used: F64) -> Life {
-  Life { total: quality.fit.life_days, used, left: quality.fit.life_days - age_days - used }
+  Life { total: quality.life.days, used, left: quality.life.days - age_days - used }
 }
 
 fn leg_concerns(product: Product, passage: Passage) -> List<Concern> {

@@ -3,6 +3,7 @@ import ./kinetics { Fit, Grade }
 import ./manifest { Leg, Logger, Period }
 import ./rate_table
 import ./readings { Readings }
+import ./shelf_life { ShelfLife }
 import ./voyage { Voyage }
 
 const policy = Policy { min_days_left: 180.0, max_percent_used: 10.0 }
@@ -16,8 +17,12 @@ fn cream(grade: Grade = :good) -> Product {
     freezes_at: 0,
     melts_at: 50_000,
     qualities: [
-      Quality { name: "scent", fit },
-      Quality { name: "color", fit: Fit { ..fit, energy: 105.8976, life_days: 600.0 } },
+      Quality { name: "scent", fit, life: ShelfLife { days: 400.0 } },
+      Quality {
+        name: "color",
+        fit: Fit { ..fit, energy: 105.8976, life_days: 600.0 },
+        life: ShelfLife { days: 600.0 },
+      },
     ],
   }
 }

@@ -2,6 +2,7 @@
 import parallel
 import ./input { BadInput, Row, each_row }
 import ./kinetics { Fit, Sample }
+import ./shelf_life { ShelfLife }
 import ./units { Temperature }
 
 pub const products_file = "products.csv"
@@ -9,7 +10,7 @@ pub const limits_file = "limits.csv"
 pub const oven_file = "oven.csv"
 
 // Something that fades, such as the scent, the color or an active ingredient.
-pub data Quality { name: Text, fit: Fit }
+pub data Quality { name: Text, fit: Fit, life: ShelfLife }
 
 pub data Product {
   name: Text,
@@ -138,7 +139,8 @@ fn fit_product(name: Str, draft: Draft) -> Product {
       fail BadInput { file: oven_file, line: none, message: "{quality} of {name} {e.message}" }
     }
 
-    qualities.push(Quality { name: quality, fit })
+    life = ShelfLife.of(fit, study.samples, draft.storage, study.limit_percent)
+    qualities.push(Quality { name: quality, fit, life })
   }
 
   if qualities.is_empty() {

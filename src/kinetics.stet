@@ -19,7 +19,11 @@ const clear_loss_percent = 2.0
 const min_oven_spread: Temperature = 5000  // between two ovens that each saw a clear loss
 
 // What was left of a quality after some days in an oven, if it had 100 percent at the start.
-pub type Sample { oven: Temperature, days: F64, percent_left: F64 }
+pub type Sample {
+  pub readonly oven: Temperature,
+  pub readonly days: F64,
+  pub readonly percent_left: F64,
+}
   claim @days > 0.0 or @percent_left == 100.0
 
 // Returns none for a result that contradicts the starting level.
@@ -32,7 +36,7 @@ pub type Grade = good | weak | contradicted(Temperature)
 
 pub data Fit {
   energy: Energy,
-  life_days: F64,  // in storage, until the quality is down to its limit
+  life_days: F64,  // the best guess at how long it lasts in storage. Lots go by a ShelfLife
   r_squared: F64,
   hottest_oven: Temperature,
   grade: Grade,

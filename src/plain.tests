@@ -49,7 +49,13 @@ fn Curve.is_contradicted_by(self, found: OvenResult) -> Bool {
   4.0 * excess > predicted and 4.0 * excess > 100.0 - @min_percent
 }
 
-// Returns the last column of `fit`.
+// Returns the first day on which a sample that was kept no warmer than storage was at its limit.
+pub fn Curve.first_failure(self, study: [OvenResult]) -> F64? {
+  failed = study.filter(each => each.oven <= @storage and each.percent_left <= @min_percent)
+  failed.map(each => each.day).min()
+}
+
+// Returns the last column of `fit`, up to any note of a cap.
 pub fn Curve.label(self, study: [OvenResult]) -> Text {
   later = study.filter(each => each.day > 0.0).sorted_by(each => each.oven)
   if later.first_where(each => @is_contradicted_by(each)) is some(coolest) {

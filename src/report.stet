@@ -40,11 +40,11 @@ pub fn fits(products: Catalog) -> Text {
         product.name,
         quality.name,
         "{storage}",
-        whole_days(fit.life_days),
+        whole_days(quality.life.days),
         fit.energy.to_fixed(1),
         "×{kinetics.acceleration(fit.energy, storage, storage + 10.0).to_fixed(2)}",
         fit.r_squared.to_fixed(3),
-        grade_text(fit.grade),
+        grade_text(fit.grade) + if quality.life.is_capped { ", capped by a result" } else { "" },
       ])
     }
   }

@@ -152,7 +152,9 @@ fn releases_new_lot(products: Catalog, format: Format) -> Bool {
   Writer(measured, format, policy).part_of(batch).summary.is_all_released()
 }
 
-test "fits get the plain version's labels, and a lot is released only if all are good" (seed: u64) {
+test "fits get the plain version's lives and labels, and a lot is released only if all are good" (
+  seed: u64,
+) {
   var rng = random.new(seed)
   for _ in 0..20 {
     storage = [20, 25][rng.below(2)]
@@ -169,21 +171,22 @@ test "fits get the plain version's labels, and a lot is released only if all are
 
     listed = "product,storage_c,freeze_c,melt_c\ncream,{storage},0,70"
     products = catalog.parse(listed, limit_rows, oven_rows) catch _ { continue }
-    labels = List.filled_by(studies.size, q => {
-      Fit { energy, life_days, r_squared, .. } = products.value_at(0).qualities[q].fit
-      curve = Curve {
-        min_percent: limits[q],
-        storage: 1000 * storage,
-        energy,
-        life_days,
-        r_squared,
-      }
-
-      curve.label(studies[q])
+    qualities = products.value_at(0).qualities
+    curves = List.filled_by(studies.size, q => {
+      Fit { energy, life_days, r_squared, .. } = qualities[q].fit
+      Curve { min_percent: limits[q], storage: 1000 * storage, energy, life_days, r_squared }
     })
 
+    labels = List.filled_by(studies.size, q => curves[q].label(studies[q]))
     printed = fits(products)
-    for q, line in printed.lines()[1..] { expect line.ends_with("  {labels[q]}") }
+    for q, line in printed.lines()[1..] {
+      uncapped = curves[q].life_days
+      days = min(uncapped, curves[q].first_failure(studies[q]) else uncapped)
+      expect qualities[q].life.days == days
+      note = if days < 0.999_999 * uncapped { ", capped by a result" } else { "" }
+      expect line.ends_with("  {labels[q]}{note}")
+    }
+
     for format in Format.all {
       expect releases_new_lot(products, format) == labels.all(label => label == "good")
     }

@@ -133,7 +133,7 @@ test "a shipment's lots get the plain version's lives and holds" (seed: u64) {
 
       life = found.lives[position]
       expect plain.is_within_tolerance(
-        quality.fit.life_days - F64(lot.age_days) - life.left,
+        quality.life.days - F64(lot.age_days) - life.left,
         costs.sum(),
       )
       Found { costliest_legs, leg_days, .. } = assessments[index]
