@@ -7,6 +7,8 @@ Converts shipping temperature logs into shelf life used up, separately for each 
     tmp/main report example          # each lot's remaining life and verdict
     tmp/main report example --csv    # a row for each quality of each lot
 
+Add `--cautious` to any of these to go by a lower bound on each life, and not the fit's best guess.
+
 The report begins:
 
     RC-101 (rose cream): RETEST
@@ -48,7 +50,13 @@ A file needs no final line ending, since many programs save CSV without one. So 
 ## How life is counted
 A quality is taken to lose a fixed share of what's left each day, at a rate that follows Arrhenius's law. Its fitted life is how long that takes to reach `min_percent` at `storage_c`.
 
-A failed sample caps the life. If a result at or below `storage_c` is at or under `min_percent`, the life is at most the earliest such day. Where that shortens it, the last column of `fit` ends with `, capped by a result`.
+`--cautious` replaces each fitted life with its one-sided 95% lower bound:
+
+    life × exp(−t × √(S/(n−2) × C/(AC−B²)))
+
+Here n counts the quality's results after day 0. For each, m is ln(100/p), where p is the percent that the fit predicts, r is ln(100/`percent_left`) less m, and x is 1/storage − 1/oven, in kelvin. A, B, C and S are the sums of m², m²x, m²x² and r². t is Student's one-sided 95% value for n−2 degrees of freedom, to three decimals: 6.314 for 1, and 1.697 for 30 or more. Two results give no bound, so that life stays as fitted, and weak. **The bound covers the lab's scatter, and not a product that fades by another law.**
+
+A failed sample then caps the life, with or without the option. If a result at or below `storage_c` is at or under `min_percent`, the life is at most the earliest such day. Where that shortens it, the last column of `fit` ends with `, capped by a result`.
 
 The resulting shelf life is the one that's printed, and used for days left, the limiting quality and both thresholds for a retest. Days used in transit, the energy, R², and whether a fit is weak or contradicted come from the best fit.
 
@@ -69,7 +77,7 @@ A fit is **weak** if:
 
 A result's loss is 100 less its `percent_left`, and the allowed loss is 100 less `min_percent`. A result after day 0 contradicts the fit if its loss exceeds the one that the fit predicts for that oven and day, by more than a quarter of the predicted or the allowed loss, whichever is larger. The last column of `fit` then names the coolest oven with such a result, as in `weak: contradicted at 25 °C`.
 
-Any other fit is **good**. A good fit is still an estimate, with no margin for the lab's scatter.
+Any other fit is **good**. A good fit is still an estimate, with no margin for the lab's scatter unless you ask for `--cautious`.
 
 ## What's proved, and what's tested
 Apart from the one on loggers, the proofs start once the files have been parsed, and end with the verdicts that are printed and the exit code. They cover every run that finishes. In the code, a spec function named `due_…` says what an answer has to be, and src/proofs/ has the lemmas.

@@ -2,7 +2,7 @@
 import parallel
 import ./input { BadInput, Row, each_row }
 import ./kinetics { Fit, Sample }
-import ./shelf_life { ShelfLife }
+import ./shelf_life { Estimate, ShelfLife }
 import ./units { Temperature }
 
 pub const products_file = "products.csv"
@@ -33,12 +33,15 @@ data Draft {
 
 data Study { limit_percent: F64, samples: List<Sample> = [] }
 
-pub fn parse(products: Str, limits: Str, oven: Str) -> Catalog {
+pub fn parse(products: Str, limits: Str, oven: Str, estimate: Estimate = :best) -> Catalog {
   var drafts = parse_products(products)
   add_limits(edit drafts, limits)
   add_samples(edit drafts, oven)
 
-  fitted = parallel.filled_by(drafts.size, i => fit_product(drafts.key_at(i), drafts.value_at(i)))
+  fitted = parallel.filled_by(drafts.size, i => {
+    fit_product(drafts.key_at(i), drafts.value_at(i), estimate)
+  })
+
   Map.of(fitted, product => (product.name, product))
 }
 
@@ -132,14 +135,14 @@ fn parse_sample(row: Row) -> Sample {
   )
 }
 
-fn fit_product(name: Str, draft: Draft) -> Product {
+fn fit_product(name: Str, draft: Draft, estimate: Estimate) -> Product {
   var qualities = List<Quality>()
   for quality, study in draft.studies {
     fit = kinetics.fit(study.samples, draft.storage, study.limit_percent) catch e {
       fail BadInput { file: oven_file, line: none, message: "{quality} of {name} {e.message}" }
     }
 
-    life = ShelfLife.of(fit, study.samples, draft.storage, study.limit_percent)
+    life = ShelfLife.of(fit, study.samples, draft.storage, study.limit_percent, estimate)
     qualities.push(Quality { name: quality, fit, life })
   }
 

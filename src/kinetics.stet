@@ -51,7 +51,8 @@ pub table FitProblem | message: Str {
   too_steep          | "fades too little in the cooler ovens to tell how heat affects it"
 }
 
-fn warming(from_c: F64, to_c: F64) -> F64 {
+// Returns the distance between two temperatures, in reciprocal kelvins.
+pub fn warming(from_c: F64, to_c: F64) -> F64 {
   1.0 / (from_c + zero_celsius) - 1.0 / (to_c + zero_celsius)
 }
 
@@ -60,7 +61,7 @@ pub inline fn acceleration(energy: F64, from_c: F64, to_c: F64) -> F64 {
   (energy / gas_constant * warming(from_c, to_c)).exp()
 }
 
-fn loss(percent_left: F64) -> F64 { (100.0 / percent_left).ln() }
+pub fn loss(percent_left: F64) -> F64 { (100.0 / percent_left).ln() }
 
 // The samples, with all that doesn't depend on the energy worked out once. `ovens` has each oven's
 // distance from the storage temperature, in reciprocal kelvins, and a point's `oven` indexes it.

@@ -10,6 +10,7 @@ import ./log_file
 import ./manifest { Header, Joiner, Manifest, Piece, Unusual }
 import ./readings { Readings }
 import ./report { Batch, Format, Part, Summary, Writer }
+import ./shelf_life { Estimate }
 import ./shipment { Findings, Job, Shipment }
 import ./voyage { Detail }
 
@@ -17,12 +18,17 @@ import ./voyage { Detail }
 data Options { command: Command }
 
 type Command =
-  | fit(folder: cli.File)  // show how quickly each quality fades, by the oven results
+  | fit(folder: cli.File, FitOptions)  // show how quickly each quality fades, by the oven results
   // show each lot's remaining life, and what to do with it
   | report(folder: cli.File, ReportOptions)
 
+data FitOptions {
+  cautious: Bool,  // give each life's one-sided 95% lower bound
+}
+
 data ReportOptions {
   csv: Bool,                         // print CSV, with a row for each quality of each lot
+  cautious: Bool,                    // go by each life's one-sided 95% lower bound
   min_days_left: Days = 180.0,       // retest a lot that has less life left than this
   max_percent_used: Percent = 10.0,  // retest a lot whose journey used more of a quality's life
 }
@@ -31,6 +37,7 @@ type Days = F64 where it >= 0.0, "can't be negative"
 type Percent = F64 where 0.0 <= it <= 100.0, "must be from 0 to 100"
 
 Options is cli.Cli { command as "COMMAND" }
+FitOptions is cli.Cli
 ReportOptions is cli.Cli
 
 const exit_not_all_released: u8 = 1
@@ -40,11 +47,16 @@ const exit_output_lost: u8 = 3
 // Nothing is printed until all the input has been read, and found to be sound.
 type Results = fits(Catalog) | lots(Shipment, ReportOptions)
 
-fn read_catalog(folder: Path) -> Catalog {
+fn estimate_for(is_cautious: Bool) -> Estimate {
+  if is_cautious { :cautious } else { :best }
+}
+
+fn read_catalog(folder: Path, estimate: Estimate) -> Catalog {
   catalog.parse(
     io.read_text("{folder}/{catalog.products_file}"),
     io.read_text("{folder}/{catalog.limits_file}"),
     io.read_text("{folder}/{catalog.oven_file}"),
+    estimate,
   )
 }
 
@@ -123,8 +135,8 @@ fn measure_logs(folder: Path, shipment: Shipment) -> List<Findings> {
   cores.map(shipment.jobs(), job => measure_log(folder, shipment, job))
 }
 
-fn read_shipment(folder: Path, detail: Detail) -> Shipment {
-  products = read_catalog(folder)
+fn read_shipment(folder: Path, estimate: Estimate, detail: Detail) -> Shipment {
+  products = read_catalog(folder, estimate)
   lots = read_manifest("{folder}/{manifest.manifest_file}", products)
   var shipment = Shipment(products, lots, detail)
   spec planned = shipment
@@ -140,10 +152,10 @@ fn read_shipment(folder: Path, detail: Detail) -> Shipment {
 
 fn read_input(command: Command) -> Results {
   match command {
-    :fit(folder) => :fits(read_catalog(folder.path()))
+    :fit(folder, options) => :fits(read_catalog(folder.path(), estimate_for(options.cautious)))
     :report(folder, options) => {
       detail = if options.csv { Detail.totals } else { :each_leg }
-      :lots(read_shipment(folder.path(), detail), options)
+      :lots(read_shipment(folder.path(), estimate_for(options.cautious), detail), options)
     }
   }
 }
@@ -206,7 +218,7 @@ fn print_report(shipment: Shipment, options: ReportOptions) -> u8 {
     }
   }
 
-  ReportOptions { csv, min_days_left, max_percent_used } = options
+  ReportOptions { csv, min_days_left, max_percent_used, .. } = options
   format = if csv { Format.csv } else { :text }
   writer = Writer(shipment, format, Policy { min_days_left, max_percent_used })
   Stdout.write(report.opening(format))

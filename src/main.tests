@@ -627,3 +627,79 @@ test "lots are judged by a capped life" with scenarios {
     }
   })
 }
+
+test "fit --cautious gives each life's lower bound, and then caps it" with scenarios {
+  with_cream(() => {
+    write_long_study()
+    expect run_command("fit lab --cautious") == CommandResult {
+      stdout: """
+        product  quality      storage °C  life in days  kJ/mol  per 10 °C     R²  fit
+        cream    scent                25           684    92.3      ×3.35  0.992  good
+        cream    color                25           820   112.0      ×4.33  1.000  good
+        cream    retinol              25           678    92.4      ×3.35  1.000  weak
+        cream    peptide              25           772    84.8      ×3.04  0.994  good
+        cream    vitamin_c            25           294   126.7      ×5.25  1.000  good
+        cream    vitamin_e            25           925   125.8      ×5.19  0.999  weak: contradicted at 20 °C
+        cream    zinc                 25           780    95.1      ×3.47  1.000  good, capped by a result
+        cream    caffeine             25           313   126.8      ×5.26  1.000  good
+        cream    niacinamide          25           620    90.3      ×3.26  1.000  good
+
+        """,
+    }
+  })
+}
+
+const tight_results: [Str; 5] = [
+  "30,90,98.1", "40,45,97.2", "40,90,94.5", "50,45,92.7", "50,90,85.8",
+]
+
+const loose_results: [Str; 5] = [
+  "30,90,99.3", "40,45,96.9", "40,90,96.1", "50,45,93.4", "50,90,86.1",
+]
+
+// Each study is a product and a quality. A color has a longer life than a scent, but a less sure
+// one.
+fn write_studies(studies: [Str]) {
+  var limits = "product,quality,min_percent\n"
+  var results = "product,quality,oven_c,day,percent_left\n"
+  for study in studies {
+    limits.add("{study},90\n")
+    for row in if study.ends_with("color") { loose_results } else { tight_results } {
+      results.add("{study},{row}\n")
+    }
+  }
+
+  write_file("lab/limits.csv", limits)
+  write_file("lab/oven.csv", results)
+}
+
+fn write_sea_trip() {
+  write_file("lab/products.csv", "product,storage_c,freeze_c,melt_c\ncream,25,0,55\n")
+  write_studies(["cream,scent", "cream,color"])
+  write_file(
+    "lab/manifest.csv",
+    manifest_header
+      + "A1,cream,30,sea,2026-07-01T00:00:00Z,2026-07-15T00:00:00Z,box,10080,35\n"
+      + "A1,cream,30,dock,2026-07-15T00:00:00Z,2026-07-22T00:00:00Z,box,10080,50\n",
+  )
+  write_file(
+    "lab/logs/box.csv",
+    "time,temp_c\n2026-07-01T00:00:00Z,26.5\n2026-07-08T00:00:00Z,29.0\n2026-07-15T00:00:00Z,44.5\n",
+  )
+}
+
+test "a cautious life sets the limiting quality and both thresholds" with scenarios {
+  with_cream(() => {
+    write_sea_trip()
+    expect run_command("report lab --min-days-left 600").exit_code == 0
+    result = run_command("report lab --min-days-left 600 --cautious")
+    expect result.exit_code == 1
+    expect result.stdout.starts_with("""
+      A1 (cream): RETEST
+        ! little life is left for color
+        ! the journey used too much of the life of color
+        Days left: 555, limited by color
+      """)
+    expect run_command("report lab --csv --cautious").stdout.contains(",retest,color,699.318,")
+  })
+}

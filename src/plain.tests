@@ -42,11 +42,34 @@ pub data OvenResult { oven: Int, day: F64, percent_left: F64 }
 // A quality's limit and storage temperature, and the numbers that were fitted to its results.
 pub data Curve { min_percent: F64, storage: Int, energy: F64, life_days: F64, r_squared: F64 }
 
-fn Curve.is_contradicted_by(self, found: OvenResult) -> Bool {
+fn Curve.percent_predicted(self, found: OvenResult) -> F64 {
   storage_days = found.day * rate(found.oven, @energy) / rate(@storage, @energy)
-  predicted = 100.0 - 100.0 * (@min_percent / 100.0).pow(storage_days / @life_days)
+  100.0 * (@min_percent / 100.0).pow(storage_days / @life_days)
+}
+
+fn Curve.is_contradicted_by(self, found: OvenResult) -> Bool {
+  predicted = 100.0 - @percent_predicted(found)
   excess = 100.0 - found.percent_left - predicted
   4.0 * excess > predicted and 4.0 * excess > 100.0 - @min_percent
+}
+
+// Student's one-sided 95% values, for 1 to 4 degrees of freedom.
+const few_t = [6.314, 2.920, 2.353, 2.132]
+
+// Returns the life that --cautious starts from, for a study of up to six results.
+pub fn Curve.cautious_life(self, study: [OvenResult]) -> F64 {
+  later = study.filter(each => each.day > 0.0)
+  if later.size == 2 { return @life_days }
+  var a = 0.0, b = 0.0, c = 0.0, s = 0.0
+  for each in later {
+    m = (100.0 / @percent_predicted(each)).ln()
+    r = (100.0 / each.percent_left).ln() - m
+    x = 1.0 / (F64(@storage) / 1000.0 + 273.15) - 1.0 / (F64(each.oven) / 1000.0 + 273.15)
+    (a, b, c, s) = (a + m * m, b + m * m * x, c + m * m * x * x, s + r * r)
+  }
+
+  @life_days
+    * (-few_t[later.size - 3] * (s / F64(later.size - 2) * c / (a * c - b * b)).sqrt()).exp()
 }
 
 // Returns the first day on which a sample that was kept no warmer than storage was at its limit.

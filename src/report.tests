@@ -187,6 +187,14 @@ test "fits get the plain version's lives and labels, and a lot is released only 
       expect line.ends_with("  {labels[q]}{note}")
     }
 
+    for q, cautious in catalog.parse(listed, limit_rows, oven_rows, :cautious)
+        .value_at(0).qualities {
+      bound = curves[q].cautious_life(studies[q])
+      days = min(bound, curves[q].first_failure(studies[q]) else bound)
+      expect cautious.life.days.is_near(days, 0.000_001 * curves[q].life_days)
+      expect cautious.life.days <= qualities[q].life.days and cautious.fit == qualities[q].fit
+    }
+
     for format in Format.all {
       expect releases_new_lot(products, format) == labels.all(label => label == "good")
     }

@@ -1,6 +1,9 @@
 // Decides the shelf life that's printed, and that lots are judged by.
-import ./kinetics { Fit, Sample }
-import ./units { Temperature }
+import ./kinetics { Fit, Sample, acceleration, loss, warming }
+import ./units { Temperature, celsius }
+
+// Whether a life starts from the fit's best guess, or from its one-sided 95% lower bound.
+pub type Estimate = best | cautious
 
 // `is_capped` says that a failed sample cut it short.
 pub data ShelfLife { days: F64, is_capped: Bool = false }
@@ -25,10 +28,55 @@ pub fn ShelfLife.of(
   samples: [Sample],
   storage: Temperature,
   limit_percent: F64,
+  estimate: Estimate,
 ) -> ShelfLife {
   claim not outlasts_a_failure(result.days, samples, storage, limit_percent)
 
-  capped(fit.life_days, samples, storage, limit_percent)
+  life_days = match estimate {
+    :best => fit.life_days
+    :cautious => lower_bound(fit, samples, storage, limit_percent)
+  }
+
+  capped(life_days, samples, storage, limit_percent)
+}
+
+// Student's one-sided 95% values, from 1 degree of freedom up. The last serves for any more.
+const student_t = [
+  6.314, 2.920, 2.353, 2.132, 2.015, 1.943, 1.895, 1.860, 1.833, 1.812,
+  1.796, 1.782, 1.771, 1.761, 1.753, 1.746, 1.740, 1.734, 1.729, 1.725,
+  1.721, 1.717, 1.714, 1.711, 1.708, 1.706, 1.703, 1.701, 1.699, 1.697,
+]
+
+// A result's m², x and r in README.md's formula.
+data Term { weight: F64, warmth: F64, residual: F64 }
+
+fn lower_bound(fit: Fit, samples: [Sample], storage: Temperature, limit_percent: F64) -> F64 {
+  daily_loss = loss(limit_percent) / fit.life_days
+  terms = samples.filter(sample => sample.days > 0.0).map(sample => {
+    (storage_c, oven_c) = (celsius(storage), celsius(sample.oven))
+    predicted = daily_loss * (sample.days * acceleration(fit.energy, storage_c, oven_c))
+    Term {
+      weight: predicted * predicted,
+      warmth: warming(storage_c, oven_c),
+      residual: loss(sample.percent_left) - predicted,
+    }
+  })
+
+  freedom = terms.size - 2
+  if freedom < 1 { return fit.life_days }
+
+  // This is C/(AC − B²), in a form that doesn't cancel when one oven outweighs the others.
+  weight = terms.sum(term => term.weight)
+  center = terms.sum(term => term.weight * term.warmth) / weight
+  spread = terms.sum(term => term.weight * (term.warmth - center).powi(2))
+  leverage = 1.0 / weight + center * center / spread
+
+  scatter = terms.sum(term => term.residual.powi(2)) / F64(freedom)
+  t = student_t[min(freedom, student_t.size) - 1]
+  bound = fit.life_days * (-t * (scatter * leverage).sqrt()).exp()
+
+  // If all but one oven have no weight, the bound may not be a number, and no life is vouched for.
+  if bound <= fit.life_days { bound } else { 0.0 }
 }
 
 fn capped(

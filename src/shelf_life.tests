@@ -1,3 +1,6 @@
+import math { pi }
+import random
+
 fn samples(rows: [(Temperature, F64, F64)]) -> List<Sample> {
   rows.map(((oven, days, percent_left)) => Sample.of(oven, days, percent_left) else panic("valid"))
 }
@@ -28,6 +31,57 @@ type Day = Int where 300 <= it <= 3000
 test "a fit that passes through a failed sample isn't called capped" (day: Day, repeats: Bool) {
   given = samples([(25_000, F64(day), 90.0), (45_000, 90.0, 85.0), (45_000, 90.0, 80.0)])
   study = given.first_items(if repeats { 3 } else { 2 })
-  found = ShelfLife.of(kinetics.fit(study, 25_000, 90.0), study, 25_000, 90.0)
+  found = ShelfLife.of(kinetics.fit(study, 25_000, 90.0), study, 25_000, 90.0, :best)
   expect found.days <= F64(day) and found.days.is_near(F64(day), 0.001) and not found.is_capped
+}
+
+// The share of Student's distribution that's below `t`, by the midpoint rule.
+fn share_below(t: F64, freedom: F64) -> F64 {
+  (steps, power) = (2000, (freedom + 1.0) / 2.0)
+  heights = List.filled_by(steps, step => {
+    at = t * (F64(step) + 0.5) / F64(steps)
+    (1.0 + at * at / freedom).pow(-power)
+  })
+
+  scale = power.gamma() / (freedom / 2.0).gamma() / (freedom * pi).sqrt()
+  0.5 + scale * heights.sum() * t / F64(steps)
+}
+
+test "each of Student's values is right to three decimals" {
+  expect student_t.size == 30
+  for index, t in student_t {
+    expect share_below(t - 0.0005, F64(index + 1)) < 0.95 < share_below(t + 0.0005, F64(index + 1))
+  }
+}
+
+// Twelve weeks in three ovens, for a cream that lasts 900 days, with a scatter of half a percent.
+fn noisy_study(edit rng: random.Rng) -> List<Sample> {
+  var rows = List<(Temperature, F64, F64)>()
+  for oven in [25, 40, 45] {
+    for days in [28.0, 56.0, 84.0] {
+      left = 100.0 * 0.9.pow(days * acceleration(85.0, 25.0, F64(oven)) / 900.0)
+      noise = List.filled_by(12, _ => rng.float()).sum() - 6.0
+      rows.push((Temperature(oven * 1000), days, left + 0.5 * noise))
+    }
+  }
+
+  samples(rows)
+}
+
+// This doesn't depend on how the bound is worked out, and fails if it's too bold or too timid.
+test "about one cautious life in twenty is longer than the true one" {
+  var rng = random.new(1), too_long = 0
+  for _ in 0..1000 {
+    study = noisy_study(edit rng)
+    found = ShelfLife.of(kinetics.fit(study, 25_000, 90.0), study, 25_000, 90.0, :cautious)
+    if found.days > 900.0 { too_long += 1 }
+  }
+
+  expect 30 <= too_long <= 70
+}
+
+test "results that give no number for the bound give no life" {
+  fit = Fit { energy: 80.0, life_days: 900.0, r_squared: 1.0, hottest_oven: 45_000, grade: :weak }
+  study = samples([(25_000, 300.0, 96.0), (25_000, 600.0, 94.0), (45_000, 1e-200, 100.0)])
+  expect lower_bound(fit, study, 25_000, 90.0) == 0.0
 }
