@@ -31,7 +31,7 @@ example/ has each of these, with made-up data. Temperatures are in °C, from -10
 
 | File | Columns | A row for each |
 |-|-|-|
-| products.csv | `product,storage_c,freeze_c,melt_c` | product |
+| products.csv | `product,storage_c,freeze_c,melt_c`, and optionally `label_days` | product |
 | limits.csv | `product,quality,min_percent` | quality, whose life ends when it's down to `min_percent` |
 | oven.csv | `product,quality,oven_c,day,percent_left` | oven result, where day 0 is 100 percent. A quality needs two oven temperatures or more |
 | manifest.csv | `lot,product,age_days,leg,start,end,logger,interval_min,worst_c` | leg of a lot's journey. Each has to start when the one before it ends |
@@ -42,6 +42,8 @@ Oven results and `min_percent` are percentages of the day-0 result. A row for da
     × 100 / 103:  103 on day 0 → 100,  94.76 later → 92,  a limit of 90% of the label → 87.38
 
 A limit that's already a share of the start stays as it is.
+
+`label_days` is the days from manufacture to the printed expiry, as a whole number from 1 to 36500. A cell that's empty, or only spaces, means no label. Both commands refuse anything else, or the column twice.
 
 `age_days` is how long the lot had been in storage when it set out. For a leg with no logger, leave `logger` and `interval_min` empty. A row with an `interval_min` and no `logger` is refused, and a cell of only spaces is empty.
 

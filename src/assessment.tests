@@ -16,6 +16,7 @@ fn cream(grade: Grade = :good) -> Product {
     storage: 25_000,
     freezes_at: 0,
     melts_at: 50_000,
+    label: :no_column,
     qualities: [
       Quality { name: "scent", fit, life: ShelfLife { days: 400.0 } },
       Quality {

@@ -12,11 +12,18 @@ pub const oven_file = "oven.csv"
 // Something that fades, such as the scent, the color or an active ingredient.
 pub data Quality { name: Text, fit: Fit, life: ShelfLife }
 
+// The days from manufacture to the printed expiry.
+pub type LabelDays = Int where 1 <= it <= 36_500
+
+// What products.csv says of a product's label. If it has no such column, nor has the report.
+pub type Label = no_column | unlabeled | days(LabelDays)
+
 pub data Product {
   name: Text,
   storage: Temperature,
   freezes_at: Temperature,
   melts_at: Temperature,
+  label: Label,
   qualities: List<Quality>,
 } where qualities.size > 0
 
@@ -28,6 +35,7 @@ data Draft {
   storage: Temperature,
   freezes_at: Temperature,
   melts_at: Temperature,
+  label: Label,
   studies: Map<Text, Study> = Map(),
 }
 
@@ -47,7 +55,8 @@ pub fn parse(products: Str, limits: Str, oven: Str, estimate: Estimate = :best) 
 
 fn parse_products(text: Str) -> Map<Text, Draft> {
   var drafts = Map<Text, Draft>()
-  each_row(products_file, text, ["product", "storage_c", "freeze_c", "melt_c"], row => {
+  columns: [Str; 4] = ["product", "storage_c", "freeze_c", "melt_c"]
+  each_row(products_file, text, columns, optional: ["label_days"], handle: row => {
     name = row.name("product")
     if drafts.has(name) { fail row.error("{name} is listed twice") }
     draft = Draft {
@@ -55,6 +64,7 @@ fn parse_products(text: Str) -> Map<Text, Draft> {
       storage: row.temperature("storage_c"),
       freezes_at: row.temperature("freeze_c"),
       melts_at: row.temperature("melt_c"),
+      label: parse_label(row),
     }
 
     if not (draft.freezes_at < draft.storage < draft.melts_at) {
@@ -65,6 +75,19 @@ fn parse_products(text: Str) -> Map<Text, Draft> {
   })
 
   drafts
+}
+
+fn parse_label(row: Row) -> Label {
+  // The harm: a label that's passed over could let an expired lot out.
+  claim if succeeds {
+    (result is :days(_)) == (row.has_column("label_days") and not row.cell("label_days").is_blank())
+  }
+
+  if not row.has_column("label_days") { return :no_column }
+  cell = row.cell("label_days")
+  if cell.is_blank() { return :unlabeled }
+  if cell.to_int() is some(number) and LabelDays.of(number) is some(days) { return :days(days) }
+  fail row.error("label_days must be a whole number from 1 to 36500, or empty")
 }
 
 fn add_limits(edit drafts: Map<Text, Draft>, text: Str) {
@@ -156,6 +179,7 @@ fn fit_product(name: Str, draft: Draft, estimate: Estimate) -> Product {
     storage: draft.storage,
     freezes_at: draft.freezes_at,
     melts_at: draft.melts_at,
+    label: draft.label,
     qualities,
   }
 }

@@ -137,3 +137,36 @@ test "each product has its own temperatures, and each quality its own life" (
     }
   }
 }
+
+// Gives the cream these extra columns and cells, and returns its label or the error.
+fn label_from(columns: Str, cells: Str) -> Text {
+  found = parse(
+    "product,storage_c,freeze_c,melt_c,{columns}\ncream,25,0,50,{cells}",
+    "product,quality,min_percent\ncream,scent,80",
+    "product,quality,oven_c,day,percent_left\ncream,scent,35,60,95\ncream,scent,45,60,88",
+  ) catch e {
+    return "{e}"
+  }
+
+  match found.value_at(0).label {
+    :no_column => "no column"
+    :unlabeled => "no label"
+    :days(days) => "{days} days"
+  }
+}
+
+test "a label is a whole number of days from 1 to 36500, or is left empty" {
+  days = each(1, 730, 36_500)
+  expect label_from("label_days", "{days}") == "{days} days"
+  expect label_from("note, Label_Days ,note", "1, {days} ,2") == "{days} days"
+  expect label_from("label_days", each("", "  ", "\t\u{a0}")) == "no label"
+  expect label_from("note", "730") == "no column"
+}
+
+test "any other label is refused by its line, and so is a second column of them" {
+  cell = each("0", "-1", "36501", "730.5", "730.0", "1e3", "2 years", "NaN", "99999999999999999999")
+  expect label_from("label_days", cell)
+    == "products.csv:2: label_days must be a whole number from 1 to 36500, or empty"
+  expect label_from("label_days,LABEL_DAYS", each("730,730", ","))
+    == "products.csv:1: two columns have the same name"
+}

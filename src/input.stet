@@ -15,16 +15,22 @@ pub BadInput is Shown {
 pub data Row { file: Str, line: Int, names: [Text], cells: [Str] }
 
 // Returns the columns' names. They're found whatever their case and order, and any but `columns`
-// are ignored, so those may be repeated.
-fn read_header(file: Str, edit reader: csv.Reader, columns: [Str]) -> List<Text> {
+// and `optional` are ignored, so those may be repeated.
+fn read_header(
+  file: Str,
+  edit reader: csv.Reader,
+  columns: [Str],
+  optional: [Str] = [],
+) -> List<Text> {
   names: List<Text> = if reader.next() {
     reader.row.map(name => name.trim().lower_ascii())
   } else {
     []
   }
 
-  for column in columns {
+  for column in columns + optional {
     message: Text = match names.count(name => name == column) {
+      0 if optional.has(column) => continue
       0 => "there's no column called {column}"
       1 => continue
       else => "{csv.ErrorKind.duplicate_column.message()}"
@@ -42,10 +48,16 @@ pub fn column_names(header: Str, columns: [Str]) -> List<Text>? {
   read_header("", edit reader, columns) catch _ { none }
 }
 
-pub fn each_row(file: Str, text: Str, columns: [Str], handle: fn(Row) fails BadInput) {
+pub fn each_row(
+  file: Str,
+  text: Str,
+  columns: [Str],
+  handle: fn(Row) fails BadInput,
+  optional: [Str] = [],
+) {
   {
     var reader = csv.reader(text, ',')
-    names = read_header(file, edit reader, columns)
+    names = read_header(file, edit reader, columns, optional)
     while reader.next() {
       cells = reader.row.map(cell => cell[..])
       if cells.size != names.size {
@@ -63,6 +75,8 @@ pub fn each_row(file: Str, text: Str, columns: [Str], handle: fn(Row) fails BadI
 pub fn is_blank(cells: [Str]) -> Bool { cells.all(cell => cell.is_blank()) }
 
 pub fn Row.error(self, message: Str) -> BadInput { BadInput { file: @file, line: @line, message } }
+
+pub fn Row.has_column(self, column: Str) -> Bool { @names.any(name => name == column) }
 
 pub inline fn Row.cell(self, column: Str) -> Str {
   from self

@@ -703,3 +703,20 @@ test "a cautious life sets the limiting quality and both thresholds" with scenar
     expect run_command("report lab --csv --cautious").stdout.contains(",retest,color,699.318,")
   })
 }
+
+// Each label is a product's name and its cell.
+fn write_labels(labels: [(Str, Str)]) {
+  rows = labels.map(((product, cell)) => "{product},25,0,55,{cell}\n")
+  write_file("lab/products.csv", "product,storage_c,freeze_c,melt_c,label_days\n" + rows.join(""))
+}
+
+test "a mistaken label gets an error and no output, even if no lot has it" with scenarios {
+  command = each("fit lab", "report lab", "report lab --csv")
+  with_cream(() => {
+    write_labels([("cream", "730"), ("balm", "730.5")])
+    write_studies(["cream,scent", "balm,scent"])
+    write_file("lab/manifest.csv", "{manifest_header}A1,cream,30,truck,{first_day},,,30\n")
+    expect run_command(command)
+      == refusal("products.csv:3: label_days must be a whole number from 1 to 36500, or empty")
+  })
+}

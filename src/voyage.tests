@@ -7,7 +7,15 @@ import ./shelf_life { ShelfLife }
 fn voyage_of(days: [F64], detail: Detail) -> Voyage {
   fit = Fit { energy: 80.0, life_days: 400.0, r_squared: 1.0, hottest_oven: 45_000, grade: :good }
   qualities: List<Quality> = [Quality { name: "scent", fit, life: ShelfLife { days: 400.0 } }]
-  cream = Product { name: "cream", storage: 25_000, freezes_at: 0, melts_at: 50_000, qualities }
+  cream = Product {
+    name: "cream",
+    storage: 25_000,
+    freezes_at: 0,
+    melts_at: 50_000,
+    label: :no_column,
+    qualities,
+  }
+
   leg = Leg { name: 0, period: Period { start: 0, end: 1 }, logger: none, worst: 0 }
   Voyage([cream], days.map(_ => Passage { leg, gap_minutes: 0, logged: none }), days, detail)
 }
