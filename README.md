@@ -64,12 +64,16 @@ The resulting shelf life is the one that's printed, and used for days left, the 
 
 A reading stands for its own minute and those after it, until the next reading or for `interval_min` minutes, whichever is sooner. If several share a minute, the hottest is charged. Any other minute is a gap, and is charged at the leg's `worst_c`. A lot's remaining life, on arrival, is the least that any of its qualities has.
 
-A lot is **held** if a reading or a gap reached `freeze_c` or `melt_c`, or it has less than a day left. Otherwise it needs a **retest** if:
+A lot's label days left are `label_days`, less `age_days`, less the journey's length in days, whatever its temperatures. They're compared unrounded. A labeled lot's section gives them, rounded down, as in `Label days left: 680`. That's under its `Days left` line, which ignores the label.
+
+A lot is **held** if a reading or a gap reached `freeze_c` or `melt_c`, or if it or its label has less than a day left. Otherwise it needs a **retest** if:
 - it has less than 180 days left (`--min-days-left`)
 - the journey used more than 10% of any quality's life (`--max-percent-used`)
 - it got hotter than a quality's hottest oven, where the fit is a guess
 - a fit is weak
 - a leg has gaps, and readings that were hotter than its `worst_c`
+- its label has less than 180 days left (`--min-days-left` again)
+- its label has more days left than any one of its qualities
 
 A fit is **weak** if:
 - a result contradicts it

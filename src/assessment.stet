@@ -3,22 +3,28 @@ import ./catalog { Product, Quality }
 import ./manifest { Leg }
 import ./passage { Passage, measure }
 import ./readings { Readings }
-import ./units { Temperature }
+import ./units { Temperature, minutes_per_day }
 
 pub type Verdict = release | retest | hold
 
-// A concern's message is followed by the legs or the qualities that raised it.
-pub table Concern   | verdict: Verdict | of_leg: Bool | message: Str {
-  froze             | :hold            | true         | "froze on"
-  melted            | :hold            | true         | "reached its melting limit on"
-  may_have_frozen   | :hold            | true         | "may have frozen in a gap on"
-  may_have_melted   | :hold            | true         | "may have melted in a gap on"
-  expired           | :hold            | false        | "no life is left for"
-  little_left       | :retest          | false        | "little life is left for"
-  much_used         | :retest          | false        | "the journey used too much of the life of"
-  beyond_ovens      | :retest          | false        | "got hotter than the oven tests of"
-  weak_fit          | :retest          | false        | "the oven results give a weak fit for"
-  worst_understated | :retest          | true         | "gaps may be undercharged, as readings passed worst_c on"
+pub type Scope = leg | quality | lot
+
+// A concern's message is followed by the legs or the qualities that raised it, unless it's about
+// the whole lot.
+pub table Concern    | verdict: Verdict | scope: Scope | message: Str {
+  froze              | :hold            | :leg         | "froze on"
+  melted             | :hold            | :leg         | "reached its melting limit on"
+  may_have_frozen    | :hold            | :leg         | "may have frozen in a gap on"
+  may_have_melted    | :hold            | :leg         | "may have melted in a gap on"
+  expired            | :hold            | :quality     | "no life is left for"
+  label_expired      | :hold            | :lot         | "the label has expired"
+  little_left        | :retest          | :quality     | "little life is left for"
+  much_used          | :retest          | :quality     | "the journey used too much of the life of"
+  beyond_ovens       | :retest          | :quality     | "got hotter than the oven tests of"
+  weak_fit           | :retest          | :quality     | "the oven results give a weak fit for"
+  worst_understated  | :retest          | :leg         | "gaps may be undercharged, as readings passed worst_c on"
+  little_on_label    | :retest          | :lot         | "little time is left on the label"
+  label_overpromises | :retest          | :quality     | "the label promises more life than is left for"
 }
 
 // The exporter's thresholds for a retest.
@@ -27,11 +33,12 @@ pub data Policy { min_days_left: F64, max_percent_used: F64 }
 // One quality's shelf life, in days of storage.
 pub data Life { total: F64, used: F64, left: F64 }
 
-// `subject` is the index of the leg, if the concern is `of_leg`, and otherwise of the quality.
+// `subject` is the index of the leg or the quality, by the concern's scope. It's 0 for the lot.
 pub data Finding { concern: Concern, subject: Int }
 
-// There's a life for each of the product's qualities.
-pub data Assessment { lives: List<Life>, findings: List<Finding> }
+// There's a life for each of the product's qualities. `label_left` is the days until the printed
+// expiry, if it has a label.
+pub data Assessment { lives: List<Life>, label_left: F64?, findings: List<Finding> }
 
 spec fn is_spoiling(product: Product, temperature: Int) -> Bool {
   not (product.freezes_at < temperature < product.melts_at)
@@ -51,10 +58,20 @@ spec fn got_hotter(passage: Passage, limit: Int) -> Bool {
 
 spec fn is_expired(life: Life) -> Bool { not (life.left >= 1.0) }
 
-// A lot is released only if all of its qualities and legs are sound. These have README.md's list.
+spec fn is_expired_label(label_left: F64?) -> Bool {
+  label_left is some(days) and not (days >= 1.0)
+}
+
+// A lot is released only if its label and all of its qualities and legs are sound. These have
+// README.md's list.
+spec fn is_sound_label(label_left: F64?, policy: Policy) -> Bool {
+  not (is_expired_label(label_left) or (label_left is some(days) and days < policy.min_days_left))
+}
+
 spec fn is_sound_quality(
   quality: Quality,
   life: Life,
+  label_left: F64?,
   passages: [Passage],
   policy: Policy,
 ) -> Bool {
@@ -62,7 +79,8 @@ spec fn is_sound_quality(
     or life.left < policy.min_days_left
     or life.used > life.total * policy.max_percent_used / 100.0
     or passages.any(passage => got_hotter(passage, quality.fit.hottest_oven))
-    or quality.fit.grade is not :good)
+    or quality.fit.grade is not :good
+    or (label_left is some(days) and days >= 1.0 and days > life.left))
 }
 
 spec fn is_sound_leg(product: Product, passage: Passage) -> Bool {
@@ -83,22 +101,33 @@ pub spec fn due_lives(product: Product, age_days: F64, days_used: [F64]) -> [Lif
   })
 }
 
+// What's left on the label, once the lot's age and the journey's length are taken off it.
+pub spec fn due_label_left(product: Product, age_days: F64, passages: [Passage]) -> F64? {
+  :days(label_days) = product.label else return none
+  start = passages.first()?.leg.period.start else 0
+  end = passages.last()?.leg.period.end else 0
+  F64(label_days) - age_days - F64(Int(end) - Int(start)) / 1440.0
+}
+
 pub spec fn due_verdict(
   product: Product,
   passages: [Passage],
   lives: [Life],
+  label_left: F64?,
   policy: Policy,
 ) -> Verdict {
   require lives.size == product.qualities.size
 
   if passages.any(passage => reached_limit(product, passage))
-      or lives.any(life => is_expired(life)) {
+      or lives.any(life => is_expired(life))
+      or is_expired_label(label_left) {
     return :hold
   }
 
   is_sound = passages.all(passage => is_sound_leg(product, passage))
+    and is_sound_label(label_left, policy)
     and every i, quality in product.qualities {
-      is_sound_quality(quality, lives[i], passages, policy)
+      is_sound_quality(quality, lives[i], label_left, passages, policy)
     }
 
   if is_sound { :release } else { :retest }
@@ -114,7 +143,8 @@ pub fn assess(
 ) -> Assessment {
   require days_used.size == product.qualities.size
   claim identical(result.lives, due_lives(product, age_days, days_used))
-  claim result.verdict() == due_verdict(product, passages, result.lives, policy)
+  claim identical(result.label_left, due_label_left(product, age_days, passages))
+  claim result.verdict() == due_verdict(product, passages, result.lives, result.label_left, policy)
 
   // The harm: no lot is released with a quality that has run out, or is about to.
   claim if result.verdict() == :release {
@@ -126,6 +156,13 @@ pub fn assess(
     every quality in product.qualities { quality.fit.grade is :good }
   }
 
+  // Nor past its printed expiry, or with a quality that would run out before then.
+  claim if result.verdict() == :release and product.label is :days(_) {
+    result.label_left is some(days)
+      and days >= 1.0
+      and every life in result.lives { life.left >= days }
+  }
+
   var findings = List<Finding>(), lives = List<Life>()
   lives.reserve_exact(product.qualities.size)
   for index, passage in passages {
@@ -135,22 +172,29 @@ pub fn assess(
     add_findings(edit findings, leg_concerns(product, passage), index)
   }
 
-  spec of_legs = findings
+  label_left = label_left_of(product, age_days, passages)
+  add_findings(edit findings, label_concerns(label_left, policy), 0)
+
+  spec earlier = findings
   spec due = due_lives(product, age_days, days_used)
   for index, quality in product.qualities {
-    invariant has_hold(findings) == (has_hold(of_legs) or any i in 0..index { is_expired(due[i]) })
+    invariant has_hold(findings) == (has_hold(earlier) or any i in 0..index { is_expired(due[i]) })
     invariant findings.is_empty()
-      == (of_legs.is_empty() and every i in 0..index {
-        is_sound_quality(product.qualities[i], due[i], passages, policy)
+      == (earlier.is_empty() and every i in 0..index {
+        is_sound_quality(product.qualities[i], due[i], label_left, passages, policy)
       })
 
     life = life_of(quality, age_days, days_used[index])
     prove identical(life, due[index])
-    add_findings(edit findings, quality_concerns(quality, life, passages, policy), index)
+    add_findings(
+      edit findings,
+      quality_concerns(quality, life, label_left, passages, policy),
+      index,
+    )
     lives.push(life)
   }
 
-  Assessment { lives, findings }
+  Assessment { lives, label_left, findings }
 }
 
 spec fn has_hold(findings: [Finding]) -> Bool {
@@ -182,6 +226,22 @@ fn life_of(quality: Quality, age_days: F64, used: F64) -> Life {
   Life { total: quality.life.days, used, left: quality.life.days - age_days - used }
 }
 
+// A label's days pass at the same pace whatever the temperature.
+fn label_left_of(product: Product, age_days: F64, passages: [Passage]) -> F64? {
+  :days(label_days) = product.label else return none
+  minutes = Int(passages[passages.size - 1].leg.period.end) - Int(passages[0].leg.period.start)
+  F64(label_days) - age_days - F64(minutes) / F64(minutes_per_day)
+}
+
+fn label_concerns(label_left: F64?, policy: Policy) -> List<Concern> {
+  claim result.any(concern => concern.verdict is :hold) == is_expired_label(label_left)
+  claim result.is_empty() == is_sound_label(label_left, policy)
+
+  days = label_left else return []
+  if not (days >= 1.0) { return [:label_expired] }
+  if days < policy.min_days_left { [:little_on_label] } else { [] }
+}
+
 fn leg_concerns(product: Product, passage: Passage) -> List<Concern> {
   claim result.any(concern => concern.verdict is :hold) == reached_limit(product, passage)
   claim result.is_empty() == is_sound_leg(product, passage)
@@ -204,11 +264,12 @@ fn leg_concerns(product: Product, passage: Passage) -> List<Concern> {
 fn quality_concerns(
   quality: Quality,
   life: Life,
+  label_left: F64?,
   passages: [Passage],
   policy: Policy,
 ) -> List<Concern> {
   claim result.any(concern => concern.verdict is :hold) == is_expired(life)
-  claim result.is_empty() == is_sound_quality(quality, life, passages, policy)
+  claim result.is_empty() == is_sound_quality(quality, life, label_left, passages, policy)
 
   // Written this way round, a life that isn't a number would hold the lot too.
   var concerns = List<Concern>()
@@ -224,6 +285,12 @@ fn quality_concerns(
   }
 
   if quality.fit.is_weak() { concerns.push(:weak_fit) }
+
+  // A label that has expired promises nothing.
+  if label_left is some(days) and days >= 1.0 and days > life.left {
+    concerns.push(:label_overpromises)
+  }
+
   concerns
 }
 

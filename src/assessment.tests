@@ -1,4 +1,5 @@
 import ./aging { Pace }
+import ./catalog { Label }
 import ./kinetics { Fit, Grade }
 import ./manifest { Leg, Logger, Period }
 import ./rate_table
@@ -51,12 +52,15 @@ fn assess_trips(product: Product, age_days: F64, trips: [Trip]) -> Assessment {
   assess(product, age_days, made.passages, made.days_used, policy)
 }
 
-fn findings(trips: [Trip], age_days: F64 = 0.0) -> Text {
-  found = assess_trips(cream(), age_days, trips)
+fn findings(trips: [Trip], age_days: F64 = 0.0, label: Label = :no_column) -> Text {
+  found = assess_trips(Product { ..cream(), label }, age_days, trips)
   listed = found.findings.map(finding => {
     Finding { concern, subject } = finding
-    name = if concern.of_leg { "leg {subject + 1}" } else { copy cream().qualities[subject].name }
-    "{concern.name} {name}"
+    match concern.scope {
+      :leg => "{concern.name} leg {subject + 1}"
+      :quality => "{concern.name} {cream().qualities[subject].name}"
+      :lot => "{concern.name}"
+    }
   })
 
   "{found.verdict().name}: {listed.join(", ")}"
@@ -104,4 +108,23 @@ test "a hard journey or a weak fit calls for a retest" {
   expect findings([daily(16, [])]) == "retest: much_used color"
   grade = each(Grade.weak, Grade.contradicted(25_000))
   expect assess_trips(cream(grade), 0.0, [daily(1, [])]).verdict() == :retest
+}
+
+test "a lot that's running out of label is retested, and then held" {
+  (day, label) = ([daily(1, [])], Label.days(200))
+  expect findings(day, 19.0, label) == "release: "
+  expect findings(day, each(19.001, 198.0), label) == "retest: little_on_label"
+  expect findings(day, 198.001, label) == "hold: label_expired"
+}
+
+// A day's gap at the storage temperature costs the label and each quality exactly a day.
+test "a label may promise just the life that's left, and no more" {
+  day = [daily(1, [], worst: 25_000)]
+  expect findings(day, 0.0, :days(400)) == "release: "
+  expect findings(day, 0.0, :days(401)) == "retest: label_overpromises scent"
+  expect findings(day, 0.0, :days(601))
+    == "retest: label_overpromises scent, label_overpromises color"
+  expect findings(day, 448.0, :days(450))
+    == "hold: little_on_label, expired scent, label_overpromises scent, little_left color"
+  expect findings(day, 448.5, :days(450)) == "hold: label_expired, expired scent, little_left color"
 }

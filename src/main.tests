@@ -720,3 +720,160 @@ test "a mistaken label gets an error and no output, even if no lot has it" with 
       == refusal("products.csv:3: label_days must be a whole number from 1 to 36500, or empty")
   })
 }
+
+test "a label that the best guess bears out may outlast the cautious life" with scenarios {
+  with_cream(() => {
+    write_sea_trip()
+    write_labels([("cream", "730")])
+    expect run_command("report lab") == CommandResult {
+      stdout: """
+        A1 (cream): RELEASE
+          Days left: 744, limited by scent, which lost most on leg 2 (dock)
+          Label days left: 679
+
+          leg                   minutes  in gaps     logged °C  scent   color
+          1 sea                   20160        0  26.5 to 44.5   19.2    20.9
+          2 dock                  10080        0  44.5 to 44.5   55.8    93.2
+          days used in transit                                   75.1   114.0
+          days used before                                       30.0    30.0
+          shelf life                                            849.3  1680.0
+          days left                                             744.2  1536.0
+
+        Lots to hold: none
+        Lots to retest: none
+
+        """,
+    }
+
+    expect run_command("report lab --cautious") == CommandResult {
+      exit_code: 1,
+      stdout: """
+        A1 (cream): RETEST
+          ! the journey used too much of the life of color
+          ! the label promises more life than is left for color
+          Days left: 555, limited by color, which lost most on leg 2 (dock)
+          Label days left: 679
+
+          leg                   minutes  in gaps     logged °C  scent  color
+          1 sea                   20160        0  26.5 to 44.5   19.2   20.9
+          2 dock                  10080        0  44.5 to 44.5   55.8   93.2
+          days used in transit                                   75.1  114.0
+          days used before                                       30.0   30.0
+          shelf life                                            816.9  699.3
+          days left                                             711.9  555.3
+
+        Lots to hold: none
+        Lots to retest: A1
+
+        """,
+    }
+  })
+}
+
+test "a label's days pass in the cold too, and an unlabeled lot has none" with scenarios {
+  reefer = "reefer,2026-07-01T00:00:00Z,2026-07-11T12:00:00Z,,"
+  rows = [
+    "A1,cream,174.5,{reefer},8",
+    "A2,cream,353.5,{reefer},8",
+    "A3,cream,354,{reefer},8",
+    "A4,cream,900,{reefer},0",
+    "B1,balm,400,{reefer},8",
+  ]
+
+  with_cream(() => {
+    write_labels([("cream", "365"), ("balm", " ")])
+    write_studies(["cream,scent", "balm,scent"])
+    write_file("lab/manifest.csv", manifest_header + rows.join("\n"))
+    expect run_command("report lab") == CommandResult {
+      exit_code: 1,
+      stdout: """
+        A1 (cream): RELEASE
+          Days left: 673, limited by scent, which lost most on leg 1 (reefer)
+          Label days left: 180
+
+          leg                   minutes     in gaps  logged °C  scent
+          1 reefer                15120  15120 at 8       none    1.4
+          days used in transit                                    1.4
+          days used before                                      174.5
+          shelf life                                            849.3
+          days left                                             673.4
+
+        A2 (cream): RETEST
+          ! little time is left on the label
+          Days left: 494, limited by scent, which lost most on leg 1 (reefer)
+          Label days left: 1
+
+          leg                   minutes     in gaps  logged °C  scent
+          1 reefer                15120  15120 at 8       none    1.4
+          days used in transit                                    1.4
+          days used before                                      353.5
+          shelf life                                            849.3
+          days left                                             494.4
+
+        A3 (cream): HOLD
+          ! the label has expired
+          Days left: 493, limited by scent, which lost most on leg 1 (reefer)
+          Label days left: 0
+
+          leg                   minutes     in gaps  logged °C  scent
+          1 reefer                15120  15120 at 8       none    1.4
+          days used in transit                                    1.4
+          days used before                                      354.0
+          shelf life                                            849.3
+          days left                                             493.9
+
+        A4 (cream): HOLD
+          ! may have frozen in a gap on leg 1 (reefer)
+          ! no life is left for scent
+          ! the label has expired
+          Days left: -52, limited by scent, which lost most on leg 1 (reefer)
+          Label days left: -546
+
+          leg                   minutes     in gaps  logged °C  scent
+          1 reefer                15120  15120 at 0       none    0.5
+          days used in transit                                    0.5
+          days used before                                      900.0
+          shelf life                                            849.3
+          days left                                             -51.2
+
+        B1 (balm): RELEASE
+          Days left: 447, limited by scent, which lost most on leg 1 (reefer)
+
+          leg                   minutes     in gaps  logged °C  scent
+          1 reefer                15120  15120 at 8       none    1.4
+          days used in transit                                    1.4
+          days used before                                      400.0
+          shelf life                                            849.3
+          days left                                             447.9
+
+        Lots to hold: A3, A4
+        Lots to retest: A2
+
+        """,
+    }
+  })
+}
+
+// The gap is charged at less than the reading before it, and the fit has only two results.
+test "an expired label comes before the reasons for a retest, and its others last" with scenarios {
+  leg = "dock,{two_hours},box-1,30,20"
+  with_cream(() => {
+    write_flight(["A1,cream,680,{leg}", "A2,cream,700,{leg}"], "25")
+    write_file(
+      "lab/oven.csv",
+      "product,quality,oven_c,day,percent_left\ncream,retinol,40,90,92\ncream,retinol,50,30,92",
+    )
+    write_labels([("cream", "700")])
+    expect run_command("report lab").stdout.lines().filter(line => line.starts_with("  ! ")) == [
+      "  ! no life is left for retinol",
+      "  ! the oven results give a weak fit for retinol",
+      "  ! gaps may be undercharged, as readings passed worst_c on leg 1 (dock)",
+      "  ! little time is left on the label",
+      "  ! the label promises more life than is left for retinol",
+      "  ! no life is left for retinol",
+      "  ! the label has expired",
+      "  ! the oven results give a weak fit for retinol",
+      "  ! gaps may be undercharged, as readings passed worst_c on leg 1 (dock)",
+    ]
+  })
+}

@@ -29,13 +29,20 @@ pub inline fn AssessedLot.leg_days(self, leg: Int, quality: Int) -> F64 {
 }
 
 // What a report has to say of a lot.
-pub spec data Outcome { lot: [u8], product: [u8], lives: [Life], verdict: Verdict }
+pub spec data Outcome {
+  lot: [u8],
+  product: [u8],
+  lives: [Life],
+  label_left: F64?,
+  verdict: Verdict,
+}
 
 pub spec fn AssessedLot.outcome(self) -> Outcome {
   Outcome {
     lot: @name.bytes,
     product: @product.name.bytes,
     lives: @assessment.lives,
+    label_left: @assessment.label_left,
     verdict: @assessment.verdict(),
   }
 }
@@ -50,8 +57,10 @@ pub spec fn due_outcome(
 ) -> Outcome {
   days_used = voyage.due_days_used(voyage.columns_of(product), trips)
   lives = assessment.due_lives(product, age_days, days_used)
-  verdict = assessment.due_verdict(product, voyage.due_passages(trips), lives, policy)
-  Outcome { lot: name, product: product.name.bytes, lives, verdict }
+  passages = voyage.due_passages(trips)
+  label_left = assessment.due_label_left(product, age_days, passages)
+  verdict = assessment.due_verdict(product, passages, lives, label_left, policy)
+  Outcome { lot: name, product: product.name.bytes, lives, label_left, verdict }
 }
 
 // The harm: a frost or a melt in the log of any leg's logger holds every lot that it would spoil,
@@ -84,7 +93,7 @@ spec fn Shipment.outcome_at(self, index: Int, position: Int, policy: Policy) -> 
   lot = lots_in(@manifest, index)[position]
   name = @manifest.name_at(@manifest.consignments[index].first_lot + position)
   if lot.product >= @products.size {
-    return Outcome { lot: name, product: [], lives: [], verdict: :hold }
+    return Outcome { lot: name, product: [], lives: [], label_left: none, verdict: :hold }
   }
 
   due_outcome(name, @products.value_at(lot.product), lot.age_days, @trips(index), policy)

@@ -21,7 +21,9 @@ pub fn lot_section(lot: AssessedLot, legs: Legs) -> Text {
   var text = "{lot.name} ({lot.product.name}): {lot.assessment.verdict().name.upper_ascii()}\n"
   for reason in reasons(lot, legs) { text.add("  ! {reason}\n") }
   text.add("  Days left: {whole_days(life.left)}, limited by {quality.name}, ")
-  text.add("which lost most on {legs.label(lot.costliest_leg(limiting))}\n\n")
+  text.add("which lost most on {legs.label(lot.costliest_leg(limiting))}\n")
+  if lot.assessment.label_left is some(days) { text.add("  Label days left: {whole_days(days)}\n") }
+  text.add("\n")
   for line in days_table(lot, legs).lines() { text.add("  {line}\n") }
   text + "\n"
 }
@@ -29,8 +31,10 @@ pub fn lot_section(lot: AssessedLot, legs: Legs) -> Text {
 // One sentence for each concern, with the gravest first.
 fn reasons(lot: AssessedLot, legs: Legs) -> List<Text> {
   Concern.all.filter_map(concern => {
-    subjects = lot.assessment.findings.filter(each => each.concern == concern).map(each => {
-      if concern.of_leg {
+    found = lot.assessment.findings.filter(each => each.concern == concern)
+    if concern.scope is :lot and not found.is_empty() { return "{concern.message}" }
+    subjects = found.map(each => {
+      if concern.scope is :leg {
         legs.label(each.subject)
       } else {
         lot.product.qualities[each.subject].name

@@ -145,6 +145,11 @@ fn Sections.add_details(edit self, edit out: List<u8>, lot: AssessedLot) {
   out.extend(lot.product.qualities[limiting].name)
   out.extend(", which lost most on ")
   out.extend(@leg_labels[lot.costliest_leg(limiting)])
+  if lot.assessment.label_left is some(days) {
+    out.extend("\n  Label days left: ")
+    wording.add_whole_days(edit out, days)
+  }
+
   out.extend("\n\n")
   @add_headings(edit out, lot)
   @margin.add_rows(edit out, lot, @widths)

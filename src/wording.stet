@@ -33,14 +33,14 @@ pub fn add_reasons(edit out: List<u8>, lot: AssessedLot, leg_labels: [Text], bet
     var separator: Str = " "
     for finding in lot.assessment.findings {
       if finding.concern != concern { continue }
+      subject = match concern.scope {
+        :leg => leg_labels[finding.subject][..]
+        :quality => lot.product.qualities[finding.subject].name[..]
+        :lot => continue
+      }
+
       out.extend(separator)
-      out.extend(
-        if concern.of_leg {
-          leg_labels[finding.subject]
-        } else {
-          lot.product.qualities[finding.subject].name
-        }
-      )
+      out.extend(subject)
       separator = ", "
     }
 
