@@ -64,7 +64,7 @@ The resulting shelf life is the one that's printed, and used for days left, the 
 
 A reading stands for its own minute and those after it, until the next reading or for `interval_min` minutes, whichever is sooner. If several share a minute, the hottest is charged. Any other minute is a gap, and is charged at the leg's `worst_c`. A lot's remaining life, on arrival, is the least that any of its qualities has.
 
-A lot's label days left are `label_days`, less `age_days`, less the journey's length in days, whatever its temperatures. They're compared unrounded. A labeled lot's section gives them, rounded down, as in `Label days left: 680`. That's under its `Days left` line, which ignores the label.
+A lot's label days left are `label_days`, less `age_days`, less the journey's length in days, whatever its temperatures. They're compared unrounded. A labeled lot's section gives them, rounded down, as in `Label days left: 680`. That's under its `Days left` line, which ignores the label. If products.csv has the column, the CSV gets a last column, `label_days_left`, with three decimals, or empty for no label.
 
 A lot is **held** if a reading or a gap reached `freeze_c` or `melt_c`, or if it or its label has less than a day left. Otherwise it needs a **retest** if:
 - it has less than 180 days left (`--min-days-left`)

@@ -27,6 +27,8 @@ pub data Product {
   qualities: List<Quality>,
 } where qualities.size > 0
 
+pub fn Product.has_label_column(self) -> Bool { @label is not :no_column }
+
 pub type Catalog = Map<Text, Product>
 
 // A product and its qualities, while their rows are still being read.

@@ -221,7 +221,7 @@ fn print_report(shipment: Shipment, options: ReportOptions) -> u8 {
   ReportOptions { csv, min_days_left, max_percent_used, .. } = options
   format = if csv { Format.csv } else { :text }
   writer = Writer(shipment, format, Policy { min_days_left, max_percent_used })
-  Stdout.write(report.opening(format))
+  Stdout.write(report.opening(format, shipment.products))
   summary = print_parts(writer, report.batches(shipment))
   print_ending(format, summary)
   if summary.is_all_released() { 0 } else { exit_not_all_released }

@@ -877,3 +877,37 @@ test "an expired label comes before the reasons for a retest, and its others las
     ]
   })
 }
+
+test "the CSV ends with each label's days left" with scenarios {
+  rows = ["A1,cream,30", "B1,balm,30", "G1,gel,98.75", "G2,gel,99", "G3,gel,198.5"].map(
+    lot => "{lot},truck,2026-07-01T00:00:00Z,2026-07-02T06:00:00Z,,,30\n"
+  )
+  with_cream(() => {
+    write_labels([("cream", "1095"), ("balm", ""), ("gel", "200")])
+    write_studies(["cream,scent", "cream,color", "balm,scent", "gel,scent"])
+    write_file("lab/manifest.csv", manifest_header + rows.join(""))
+    expect run_command("report lab --csv --cautious --min-days-left 100") == CommandResult {
+      exit_code: 1,
+      stdout: """
+        lot,product,verdict,quality,life_days,age_days,transit_days,days_left,costliest_leg,minutes,gap_minutes,reasons,label_days_left
+        A1,cream,retest,scent,816.948,30.000,2.184,784.765,leg 1 (truck),1800,1800,"the label promises more life than is left for scent, color",1063.750
+        A1,cream,retest,color,699.318,30.000,2.506,666.812,leg 1 (truck),1800,1800,"the label promises more life than is left for scent, color",1063.750
+        B1,balm,release,scent,816.948,30.000,2.184,784.765,leg 1 (truck),1800,1800,,
+        G1,gel,release,scent,816.948,98.750,2.184,716.015,leg 1 (truck),1800,1800,,100.000
+        G2,gel,retest,scent,816.948,99.000,2.184,715.765,leg 1 (truck),1800,1800,little time is left on the label,99.750
+        G3,gel,hold,scent,816.948,198.500,2.184,616.265,leg 1 (truck),1800,1800,the label has expired,0.250
+
+        """,
+    }
+  })
+}
+
+test "the CSV has that column even if no product has a label" with scenarios {
+  with_cream(() => {
+    write_sea_trip()
+    without = run_command("report lab --csv").stdout.lines().map(line => copy line)
+    write_labels([("cream", "")])
+    expect run_command("report lab --csv").stdout
+      == "{without[0]},label_days_left\n{without[1]},\n{without[2]},\n"
+  })
+}

@@ -82,14 +82,15 @@ fn total_row(title: Str, lot: AssessedLot, days: fn(Life) -> F64) -> List<Text> 
   cells + lot.assessment.lives.map(life => days(life).to_fixed(1))
 }
 
-// A row for each quality.
-pub fn lot_rows(lot: AssessedLot, legs: Legs) -> Text {
+// A row for each quality. `has_labels` says whether products.csv has the column label_days.
+pub fn lot_rows(lot: AssessedLot, legs: Legs, has_labels: Bool) -> Text {
   var sheet = csv.Writer.for_people(',', line_ending: :lf)
   minutes = legs.passages.sum(passage => passage.leg.period.minutes())
   gap_minutes = legs.passages.sum(passage => passage.gap_minutes)
   why = reasons(lot, legs).join("; ")
+  label = lot.assessment.label_left.map(days => days.to_fixed(3)) else ""
   for index, life in lot.assessment.lives {
-    sheet.write_row([
+    cells: List<Text> = [
       lot.name,
       lot.product.name,
       lot.assessment.verdict().name,
@@ -102,7 +103,9 @@ pub fn lot_rows(lot: AssessedLot, legs: Legs) -> Text {
       "{minutes}",
       "{gap_minutes}",
       why,
-    ])
+    ]
+
+    sheet.write_row(if has_labels { cells + [label] } else { cells })
   }
 
   sheet.take_text()

@@ -120,8 +120,8 @@ fn add_names(edit list: Text, names: Str) {
 }
 
 // A report is its opening, then each batch's part, and then its ending.
-pub fn opening(format: Format) -> Str {
-  if format is :csv { sheet.header } else { "" }
+pub fn opening(format: Format, products: Catalog) -> Text {
+  if format is :csv { sheet.header(products) } else { "" }
 }
 
 pub spec fn due_ending(format: Format, outcomes: [Outcome]) -> [u8] {

@@ -51,11 +51,11 @@ fn file_of(header: Str, rows: [List<Text>]) -> Text {
   "{header}\n{writer.take_text()}"
 }
 
-fn random_catalog(edit rng: random.Rng, odds: Int) -> Catalog {
+fn random_catalog(edit rng: random.Rng, odds: Int, has_labels: Bool) -> Catalog {
   var products = List<List<Text>>(), limits = List<List<Text>>(), oven = List<List<Text>>()
   for number in 1..=2 {
     product = random_name(edit rng, odds, number)
-    products.push([product, "25", "-5", "48"])
+    products.push([product, "25", "-5", "48", ["", "1", "31", "160", "400", "36500"][rng.below(6)]])
     for position in 1..=1 + rng.below(3) {
       quality = random_name(edit rng, odds, position)
       days = ["0.01", "30", "200", "5e7"][rng.below(4)]
@@ -65,16 +65,17 @@ fn random_catalog(edit rng: random.Rng, odds: Int) -> Catalog {
     }
   }
 
+  last_column = if has_labels { "label_days" } else { "note" }
   catalog.parse(
-    file_of("product,storage_c,freeze_c,melt_c", products),
+    file_of("product,storage_c,freeze_c,melt_c,{last_column}", products),
     file_of("product,quality,min_percent", limits),
     file_of("product,quality,oven_c,day,percent_left", oven),
   )
 }
 
-fn random_shipment(edit rng: random.Rng) -> Shipment {
+fn random_shipment(edit rng: random.Rng, has_labels: Bool) -> Shipment {
   odds = [2, 8, 1000][rng.below(3)]
-  products = random_catalog(edit rng, odds)
+  products = random_catalog(edit rng, odds, has_labels)
   var rows = List<List<Text>>()
   for consignment in 1..=2 {
     legs = List.filled_by([1, 3, 11][rng.below(3)], index => {
@@ -104,7 +105,8 @@ fn random_shipment(edit rng: random.Rng) -> Shipment {
 
 test "both forms of the report are laid out as their plain versions are" (seed: u64) {
   var rng = random.new(seed)
-  measured = random_shipment(edit rng)
+  has_labels = each(false, true)
+  measured = random_shipment(edit rng, has_labels)
   policy = Policy { min_days_left: 180.0, max_percent_used: 10.0 }
   var text = "", rows = ""
   for consignment in 0..measured.manifest.consignments.size {
@@ -112,7 +114,7 @@ test "both forms of the report are laid out as their plain versions are" (seed: 
     legs = Legs { passages: voyage.passages, names: measured.manifest.names.legs }
     for lot in measured.assess_lots(consignment, voyage, policy) {
       text.add(plain_report.lot_section(lot, legs))
-      rows.add(plain_report.lot_rows(lot, legs))
+      rows.add(plain_report.lot_rows(lot, legs, has_labels))
     }
   }
 

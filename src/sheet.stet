@@ -4,15 +4,20 @@
 // byte to do so. A lot whose names are all ordinary is written here instead, in just the same way.
 import csv
 import ./assessment { Verdict }
-import ./catalog { Product }
+import ./catalog { Catalog, Product }
 import ./figures
 import ./manifest { Names }
 import ./passage { Passage }
 import ./shipment { AssessedLot, Outcome }
 import ./wording
 
-pub const header = "lot,product,verdict,quality,life_days,age_days,transit_days,days_left,"
-  + "costliest_leg,minutes,gap_minutes,reasons\n"
+const usual_columns = "lot,product,verdict,quality,life_days,age_days,transit_days,days_left,"
+  + "costliest_leg,minutes,gap_minutes,reasons"
+
+pub fn header(products: Catalog) -> Text {
+  has_labels = products.any((_, product) => product.has_label_column())
+  if has_labels { "{usual_columns},label_days_left\n" } else { "{usual_columns}\n" }
+}
 
 // Letters include those from À to the end of UTF-8's two-byte characters, such as Greek.
 const letters = ascii_set_where(byte => byte.is_letter() or byte.is_digit())
@@ -104,13 +109,14 @@ pub fn Rows.add(edit self, edit out: List<u8>, lot: AssessedLot, is_ordinary_pro
 
   // A semicolon or a minus sign puts every cell of its row in quotes, and a comma only its own.
   (has_semicolon, has_comma) = (@reasons.has(';'), @reasons.has(','))
+  is_past_label = lot.assessment.label_left is some(days) and days < 0.0
   verdict = lot.assessment.verdict()
   for index, life in lot.assessment.lives {
     invariant (old out).is_prefix_of(out) and are_rows(out[old out.size..], lot.outcome(), index)
 
     if not is_direct {
       @add_by_library(edit out, lot, index)
-    } else if has_semicolon or life.left < 0.0 {
+    } else if has_semicolon or is_past_label or life.left < 0.0 {
       @add_quoted(edit out, lot, verdict, index)
     } else {
       @add_plain(edit out, lot, verdict, index, has_comma)
@@ -131,6 +137,7 @@ inline fn Rows.add_quoted(
   out.push('"')
   @add_cells(edit out, lot, verdict, quality, `","`)
   out.extend(@reasons)
+  add_label_cell(edit out, lot, `","`)
   out.extend("\"\n")
 }
 
@@ -149,10 +156,18 @@ inline fn Rows.add_plain(
   if has_comma { out.push('"') }
   out.extend(@reasons)
   if has_comma { out.push('"') }
+  add_label_cell(edit out, lot, ",")
   out.push('\n')
 }
 
-// Adds all of a row's cells but its reasons, with `separator` after each.
+inline fn add_label_cell(edit out: List<u8>, lot: AssessedLot, separator: Str) {
+  claim (old out).is_prefix_of(out)
+
+  if lot.product.has_label_column() { out.extend(separator) }
+  if lot.assessment.label_left is some(days) { figures.add(edit out, days, 3) }
+}
+
+// Adds a row's cells up to its reasons, with `separator` after each.
 inline fn Rows.add_cells(
   self,
   edit out: List<u8>,
@@ -188,7 +203,7 @@ fn Rows.add_by_library(self, edit out: List<u8>, lot: AssessedLot, quality: Int)
   claim (old out).is_prefix_of(out) and is_row(out[old out.size..], lot.outcome())
 
   life = lot.assessment.lives[quality]
-  cells: List<Text> = [
+  var cells: List<Text> = [
     lot.name,
     lot.product.name,
     lot.assessment.verdict().name,
@@ -202,6 +217,10 @@ fn Rows.add_by_library(self, edit out: List<u8>, lot: AssessedLot, quality: Int)
     @gap_minutes,
     @reasons.utf8() else panic("reasons are made of text"),
   ]
+
+  if lot.product.has_label_column() {
+    cells.push(if lot.assessment.label_left is some(days) { days.to_fixed(3) } else { "" })
+  }
 
   var writer = csv.Writer.for_people(',', line_ending: :lf)
   writer.write_row(cells)
