@@ -141,7 +141,7 @@ pub fn assess(
   days_used: [F64],
   policy: Policy,
 ) -> Assessment {
-  require days_used.size == product.qualities.size
+  require days_used.size == product.qualities.size, passages.size > 0
   claim identical(result.lives, due_lives(product, age_days, days_used))
   claim identical(result.label_left, due_label_left(product, age_days, passages))
   claim result.verdict() == due_verdict(product, passages, result.lives, result.label_left, policy)
