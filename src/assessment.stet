@@ -1,4 +1,6 @@
 // Works out a lot's remaining life, and whether it may be released.
+part proofs/assessment
+
 import ./catalog { Product, Quality }
 import ./manifest { Leg }
 import ./passage { Passage, measure }
@@ -325,4 +327,51 @@ pub proof fn one_spoiling_reading_holds_a_lot(
   require days_used.size == product.qualities.size
 
   claim assess(product, age_days, passages, days_used, policy).verdict() == :hold
+}
+
+// Whether two products differ only in their shelf lives, and none of the first one's is longer.
+spec fn has_no_longer_lives(cautious: Product, best: Product) -> Bool {
+  identical(cautious, Product { ..best, qualities: cautious.qualities })
+    and cautious.qualities.size == best.qualities.size
+    and every i, quality in best.qualities {
+      identical(cautious.qualities[i].fit, quality.fit)
+        and cautious.qualities[i].life.days <= quality.life.days
+        and quality.life.days.is_finite()
+    }
+}
+
+// The harm: shorter shelf lives, which are all that --cautious brings, never give a lot more days
+// left or a milder verdict.
+pub proof fn shorter_lives_are_never_milder(
+  cautious: Product,
+  best: Product,
+  age_days: F64,
+  passages: [Passage],
+  days_used: [F64],
+  policy: Policy,
+) {
+  require has_no_longer_lives(cautious, best), 0.0 <= policy.max_percent_used <= 100.0
+  require days_used.size == best.qualities.size
+
+  spec shorter = due_lives(cautious, age_days, days_used)
+  spec longer = due_lives(best, age_days, days_used)
+  claim every i, life in shorter { not (life.left > longer[i].left) }
+
+  spec verdict =
+    due_verdict(cautious, passages, shorter, due_label_left(cautious, age_days, passages), policy)
+  claim match due_verdict(
+    best,
+    passages,
+    longer,
+    due_label_left(best, age_days, passages),
+    policy,
+  ) {
+    :hold => verdict == :hold
+    :retest => verdict != :release
+    :release => true
+  }
+
+  prove every i, life in shorter { is_no_better(life, longer[i], policy) } by {
+    rounding_keeps_order(life.total, longer[i].total, age_days, life.used, policy.max_percent_used)
+  }
 }

@@ -161,6 +161,16 @@ fn parse_sample(row: Row) -> Sample {
 }
 
 fn fit_product(name: Str, draft: Draft, estimate: Estimate) -> Product {
+  // No quality's life runs past a failure among its own results.
+  claim if succeeds {
+    result.qualities.size == draft.studies.size and every i, quality in result.qualities {
+      Study { samples, limit_percent } = draft.studies.value_at(i)
+      not shelf_life.outlasts_a_failure(quality.life.days, samples, draft.storage, limit_percent)
+    }
+  }
+
+  claim if succeeds { result.label == draft.label }
+
   var qualities = List<Quality>()
   for quality, study in draft.studies {
     fit = kinetics.fit(study.samples, draft.storage, study.limit_percent) catch e {

@@ -193,6 +193,8 @@ fn samples_to_fit(samples: [Sample]) -> List<Sample> {
 }
 
 pub fn fit(all_samples: [Sample], storage: Temperature, limit_percent: F64) -> Fit {
+  claim if succeeds { result.life_days > 0.0 and result.life_days.is_finite() }
+
   // If any result after day 0 contradicts the fit, its grade names the coolest oven that has one.
   claim if succeeds {
     curve = Curve { energy: result.energy, life_days: result.life_days, storage, limit_percent }

@@ -51,6 +51,8 @@ const student_t = [
 data Term { weight: F64, warmth: F64, residual: F64 }
 
 fn lower_bound(fit: Fit, samples: [Sample], storage: Temperature, limit_percent: F64) -> F64 {
+  claim if fit.life_days > 0.0 { result <= fit.life_days }
+
   daily_loss = loss(limit_percent) / fit.life_days
   terms = samples.filter(sample => sample.days > 0.0).map(sample => {
     (storage_c, oven_c) = (celsius(storage), celsius(sample.oven))
@@ -101,4 +103,17 @@ fn capped(
   }
 
   ShelfLife { days, is_capped: life_days - days > life_days * fit_rounding }
+}
+
+// The harm: with or without a cap, caution never makes a life longer.
+pub proof fn a_cautious_life_is_no_longer(
+  fit: Fit,
+  samples: [Sample],
+  storage: Temperature,
+  limit_percent: F64,
+) {
+  require fit.life_days > 0.0
+
+  claim ShelfLife.of(fit, samples, storage, limit_percent, :cautious).days
+    <= ShelfLife.of(fit, samples, storage, limit_percent, :best).days
 }
