@@ -1,12 +1,14 @@
 // Compares both forms of the report with their plain versions.
 import csv
 import random
+import ./assessment { Assessment }
 import ./catalog
 import ./kinetics { Fit }
 import ./manifest
 import ./plain { Curve, OvenResult }
 import ./plain_report { Legs }
 import ./readings { Readings }
+import ./shelf_life { Estimate }
 import ./units { Minute, Temperature, minute_text }
 
 const usual_names: [Str; 6] = ["a", "RC-101", "rose cream", "crème (2%)", "Ωμέγα 3", "No. 5/b"]
@@ -51,7 +53,12 @@ fn file_of(header: Str, rows: [List<Text>]) -> Text {
   "{header}\n{writer.take_text()}"
 }
 
-fn random_catalog(edit rng: random.Rng, odds: Int, has_labels: Bool) -> Catalog {
+fn random_catalog(
+  edit rng: random.Rng,
+  odds: Int,
+  has_labels: Bool,
+  estimate: Estimate,
+) -> Catalog {
   var products = List<List<Text>>(), limits = List<List<Text>>(), oven = List<List<Text>>()
   for number in 1..=2 {
     product = random_name(edit rng, odds, number)
@@ -61,7 +68,8 @@ fn random_catalog(edit rng: random.Rng, odds: Int, has_labels: Bool) -> Catalog 
       days = ["0.01", "30", "200", "5e7"][rng.below(4)]
       limits.push([product, quality, "90"])
       oven.push([product, quality, "35", days, ["97", "99"][rng.below(2)]])
-      for _ in 0..2 { oven.push([product, quality, "45", days, "90"]) }
+      oven.push([product, quality, "45", days, "90"])
+      oven.push([product, quality, "45", days, ["90", "89.9", "88"][rng.below(3)]])
     }
   }
 
@@ -70,12 +78,13 @@ fn random_catalog(edit rng: random.Rng, odds: Int, has_labels: Bool) -> Catalog 
     file_of("product,storage_c,freeze_c,melt_c,{last_column}", products),
     file_of("product,quality,min_percent", limits),
     file_of("product,quality,oven_c,day,percent_left", oven),
+    estimate,
   )
 }
 
-fn random_shipment(edit rng: random.Rng, has_labels: Bool) -> Shipment {
+fn random_shipment(edit rng: random.Rng, has_labels: Bool, estimate: Estimate = :best) -> Shipment {
   odds = [2, 8, 1000][rng.below(3)]
-  products = random_catalog(edit rng, odds, has_labels)
+  products = random_catalog(edit rng, odds, has_labels, estimate)
   var rows = List<List<Text>>()
   for consignment in 1..=2 {
     legs = List.filled_by([1, 3, 11][rng.below(3)], index => {
@@ -121,6 +130,33 @@ test "both forms of the report are laid out as their plain versions are" (seed: 
   [batch] = batches(measured) else panic("a few lots make one batch")
   expect Writer(measured, :text, policy).part_of(batch).output.utf8_lossy() == text
   expect Writer(measured, :csv, policy).part_of(batch).output.utf8_lossy() == rows
+}
+
+// The same seed gives the same files.
+fn assess_drawn_lots(seed: u64, estimate: Estimate, policy: Policy) -> List<Assessment> {
+  var rng = random.new(seed), found = List<Assessment>()
+  measured = random_shipment(edit rng, true, estimate)
+  for consignment in 0..measured.manifest.consignments.size {
+    voyage = measured.voyage_of(consignment)
+    for lot in measured.assess_lots(consignment, voyage, policy) { found.push(lot.assessment) }
+  }
+
+  found
+}
+
+test "caution changes no days used, and never gives more days left or a milder verdict" (
+  seed: u64,
+) {
+  policy = Policy { min_days_left: each(0.0, 180.0), max_percent_used: each(10.0, 100.0) }
+  best = assess_drawn_lots(seed, :best, policy)
+  for index, cautious in assess_drawn_lots(seed, :cautious, policy) {
+    expect Int(cautious.verdict()) >= Int(best[index].verdict())
+    expect cautious.label_left == best[index].label_left
+    for quality, life in cautious.lives {
+      expect life.used == best[index].lives[quality].used
+      expect life.left <= best[index].lives[quality].left
+    }
+  }
 }
 
 const lab_ovens = [25_000, 30_500, 35_300, 40_000, 40_300, 44_999, 45_000, 50_000, 60_000]

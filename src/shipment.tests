@@ -5,7 +5,7 @@ import ./plain { Reading }
 import ./units { Minute, minute_text }
 
 const products = catalog.parse(
-  "product,storage_c,freeze_c,melt_c\ncream,25,0,50\nbalm,20,-10,45",
+  "product,storage_c,freeze_c,melt_c,label_days\ncream,25,0,50,365\nbalm,20,-10,45,",
   "product,quality,min_percent\ncream,scent,80\ncream,retinol,90\nbalm,color,90",
   """
     product,quality,oven_c,day,percent_left
@@ -108,7 +108,7 @@ fn PlainLeg.each_minute(self, logs: [List<Reading>]) -> List<Int> {
   List.filled_by(@end - @start, i => plain.temperature_at(log, @start + i, @interval) else @worst)
 }
 
-test "a shipment's lots get the plain version's lives and holds" (seed: u64) {
+test "a shipment's lots get the plain version's lives, labels and holds" (seed: u64) {
   var rng = random.new(seed)
   logs = List.filled_by(2, _ => random_log(edit rng))
   var lots = List.filled_by(5, _ => random_lot(edit rng))
@@ -144,6 +144,9 @@ test "a shipment's lots get the plain version's lives and holds" (seed: u64) {
 
       expect found.lives[found.limiting_quality()].left <= life.left
     }
+
+    label_left = F64(365 - lot.age_days) - F64(by_leg.flatten().size) / 1440.0
+    expect found.label_left == if lot.product == "cream" { some(label_left) } else { none }
 
     seen = lot.legs.flat_map(leg => {
       plain.temperatures_seen(leg.log(logs), leg.start, leg.end, leg.interval)

@@ -70,3 +70,19 @@ awk -F, '
 
 # The report doesn't depend on how many cores made it.
 STET_CORES=1 "$PROGRAM" report season --csv | cmp - out
+
+# After 30 days in storage and 60 on the way, the label has 1,860 left. The warmer lots have fewer.
+printf 'product,storage_c,freeze_c,melt_c,label_days\ncream,25,0,50,1950\n' > season/products.csv
+code=0
+"$PROGRAM" report season --csv --cautious > labeled || code=$?
+[ "$code" = 1 ]
+
+awk -F, '
+  NR == FNR { verdict[FNR] = $3; left[FNR] = $8; next }
+  FNR > 1 {
+    due = verdict[FNR] == "release" && left[FNR] < 1860 ? "retest" : verdict[FNR]
+    if ($3 != due || $13 != "1860.000") { print "expected " due ", but got " $0; exit 1 }
+    lots[due]++
+  }
+
+  END { if (!lots["retest"] || !lots["release"] || FNR != 5001) exit 1 }' out labeled
