@@ -86,16 +86,19 @@ A result's loss is 100 less its `percent_left`, and the allowed loss is 100 less
 Any other fit is **good**. A good fit is still an estimate, with no margin for the lab's scatter unless you ask for `--cautious`.
 
 ## What's proved, and what's tested
-Apart from the one on loggers, the proofs start once the files have been parsed, and end with the verdicts that are printed and the exit code. They cover every run that finishes. In the code, a spec function named `due_…` says what an answer has to be, and src/proofs/ has the lemmas.
+Apart from those on loggers and on a label's cell, the proofs start once the files have been parsed, and end with the verdicts that are printed and the exit code. They cover every run that finishes. In the code, a spec function named `due_…` says what an answer has to be, and src/proofs/ has the lemmas.
 
 Proved, for all inputs:
 - **Logs.** Putting a log in order keeps each reading with its time, loses none, and puts the hottest of a minute last.
 - **Minutes.** Each minute of a leg is either a gap or is given to exactly one reading: the latest by then, if its interval still lasts, and the hottest of its own minute. The legs' minutes add up to the journey's.
 - **Days.** A lot's days used have each leg's readings once, each at its own temperature for its own minutes, and each leg's gaps once, at its `worst_c`. They come from that leg's logger and that lot's product, whatever else was shipped with it. Both vector loops give the bits of one sum, which takes a reading at a time. That sum's accuracy is only tested.
+- **The cap.** No quality's shelf life runs past the day of one of its results that's at or below `storage_c` and at or under `min_percent`. The cap shortens a life only to such a day.
+- **Caution.** For the same fit and results, the cautious life is never the longer one, capped or not. And a lot whose shelf lives are shorter, with all else the same, never has more days left or a milder verdict. That the option changes nothing else is only tested.
 - **Life left.** It's the shelf life, less the lot's age and the days used. No quality has less left than the one that's picked as limiting the lot.
 - **The costliest leg.** For each quality of each lot, no leg was charged more than the one that's picked, and no earlier leg as much.
-- **Holds.** A lot is held exactly if a reading on one of its legs reached a limit, a gap was charged at or past one, or a quality has less than a day left. That includes each reading of the last logged minute before a leg, if its interval reaches into the leg and none was taken in the leg's first minute.
+- **Holds.** A lot is held exactly if a reading on one of its legs reached a limit, a gap was charged at or past one, or a quality or its label has less than a day left. That includes each reading of the last logged minute before a leg, if its interval reaches into the leg and none was taken in the leg's first minute.
 - **Retests.** Any other lot needs a retest exactly if it meets a condition in the list above. So no lot is released unless the fit of each of its qualities is good.
+- **Labels.** A lot's label days left are its product's `label_days`, less its age and its journey's length. A labeled lot is released only if that's a day or more, and every quality has at least as many left. A `label_days` cell that isn't empty is never taken for no label.
 - **Weak fits.** A fit is good exactly if it meets none of the conditions for a weak one. If any result contradicts it, it names the coolest oven that has one. The arithmetic that gives R², and says whether one result contradicts the fit, is only tested.
 - **Loggers.** A row of the manifest gives a leg with no logger only if `logger` and `interval_min` are both empty. Splitting the row into its cells is only tested, and so is the fast path's reuse of a leg whose text it has seen.
 - **The report.** Each lot that was read from the manifest gets one section, or a CSV row for each quality, which begins with its name, its product and its verdict. Where the CSV library writes a row, that's proved apart from quotes and apostrophes. The summary names exactly the lots to hold and to retest. A finished report exits with 0 if every lot is released, and with 1 if not.
@@ -103,6 +106,7 @@ Proved, for all inputs:
 - **Day 0.** No fit is given a day-0 result other than 100, and the step that picks which results to fit keeps every one that isn't 100.
 
 Checked on every run:
+- The cautious bound is no more than the fitted life, or else it's 0. The proof on caution rests on this.
 - A journey's legs join up, with no overlap and no hole, or the manifest is refused.
 - Each leg that had a logger has its own measurement. If a bug lost one, the program would panic, and not take the leg for a gap. So would the summary, if a lot had no name.
 
@@ -110,10 +114,12 @@ Only tested:
 - Remaining life matches a plain minute-by-minute version (src/plain.tests), to within 1 part in 50,000 of the days used. This is what checks the formula for a rate, which the claims share with the code, and the rounding.
 - Reading the files: which input is refused, including a log that changes as it's read, that each line gives the right values, that a lot gets the legs on its own rows, and that a logger's name leads to its file. That includes the fast paths below for logs and the manifest, which are compared with the full parsers.
 - That a day-0 result other than 100 gets an error that names its line, that one of 100 changes no answer, and that each later result counts in its quality's fit.
-- The fit's energy, shelf life and R², and all that `fit` prints. So is giving each product its own temperatures, limits and oven results.
+- The fit's energy, life and R², and all that `fit` prints, including its note of a cap. So is giving each product its own temperatures, limits and oven results.
+- The value of the cautious bound. It's compared with the formula as it's written above (src/plain.tests), and with the true life in 1,000 simulated studies. Each value of t is checked against Student's distribution.
+- Which `label_days` cells are refused, and that the others give the right number.
 - Whether a result contradicts a fit, which is compared with a plain version (src/plain.tests), since the claims share that formula with the code.
 - That the thresholds for a retest are 180 days and 10% unless they're set.
-- Each leg's own days, and all that's printed after a lot's verdict: its reasons, costliest leg, numbers and table. These are compared with a plain layout (src/plain_report.tests).
+- Each leg's own days, and all that's printed after a lot's verdict: its reasons, costliest leg, numbers, label days and table. These are compared with a plain layout (src/plain_report.tests).
 - That the report's parts reach the output in order, and the exit code if it's lost.
 
 ## Speed
@@ -126,7 +132,7 @@ Only tested:
 | `report`, on one core | 0.55 s | 21 MB |
 | `report`, without AVX-512 | 0.21 s | 30 MB |
 
-Over a quarter of that time is the system copying the files. The logs are read one on each core, and nothing is printed until all of them have been. Input that misses a fast path gets the same answers, more slowly.
+Labels and `--cautious` make no difference to those times. Over a quarter of that time is the system copying the files. The logs are read one on each core, and nothing is printed until all of them have been. Input that misses a fast path gets the same answers, more slowly.
 
 | Fast path | What it needs | Otherwise |
 |-|-|-|
