@@ -1,12 +1,12 @@
 # Notes
 
 ## Open questions about the spec
-None.
+- Should `--smooth-spikes` excuse a spike that reached `melt_c`? The ticket doesn't name that limit, and SPEC.md says that such a lot is always held, so it still is. The spike is smoothed for all else, so the leg's `logged °C` may not show the reading that held the lot.
 
 ## Rules that must always hold
 1. Every minute of a lot's journey is counted exactly once.
 2. Each leg states its own worst temperature, and a minute that no reading covers is charged at it.
-3. A lot that froze or reached its melting limit is always held, however briefly it did, and however much life it has left. Touching a limit counts as passing it. A gap that's charged at or past either limit holds the lot too.
+3. A lot that froze or reached its melting limit is always held, however briefly it did, and however much life it has left. Touching a limit counts as passing it. A gap that's charged at or past either limit holds the lot too. So does a spike that was recorded at or past the melting limit, even with `--smooth-spikes`.
 4. Remaining life matches the plain, minute-by-minute version within one part in 50,000 of the days that the journey used.
 5. A lot has only as much life left as the first of its qualities to run out, and a lot with none left is never released.
 6. Input that is damaged, missing or contradictory gets an error and no report, so that no lot is released on part of the evidence.
@@ -18,6 +18,8 @@ None.
 12. No shelf life runs past the day on which a sample that was kept no warmer than storage reached its limit.
 13. `--cautious` never gives a lot more days left, or a milder verdict.
 14. A labeled lot is released only if its label has a day left, and every quality lasts at least as long as the label.
+15. Smoothing never changes a leg's minutes, or its minutes in gaps.
+16. A reading that isn't a spike keeps its own temperature.
 
 ## Other rules that a user would notice
 - Seconds are dropped from every time, and digits after the third decimal from every temperature.
@@ -35,6 +37,8 @@ None.
 - `fit` doesn't say `capped by a result` if the cap took off less than a millionth of the life. That's only rounding, in a fit that passes through the failed result. The life is capped all the same.
 - If results are so lopsided that the cautious bound can't be worked out, the cautious life is 0.
 - `label_days` is written in digits, like `interval_min`, so `730.0` is refused.
+- A spike that's smoothed to `freeze_c` or below holds the lot as frozen, even if neither of its neighbors bears on the journey.
+- A spike's neighbors count at their recorded temperatures, and a log is smoothed only once. So of 20, 35, 50, 20, only the 50 is a spike, and it becomes 35.
 - A label can change a lot's verdict, but never its shelf life or its days left.
 - The lot's costliest leg is the one that cost its limiting quality the most. The CSV gives it for each quality. Exact ties go to the first leg, and to the first quality in limits.csv. Of two legs whose costs are within the tolerance of each other, such as a logged day and a day's gap at one temperature, either may be named.
 - A lot's headline rounds its days left down. They're negative if it's past its life, as its label's are if it's past its printed expiry.
