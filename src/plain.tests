@@ -23,6 +23,24 @@ pub fn temperatures_seen(log: [Reading], start: Int, end: Int, interval: Int) ->
   seen
 }
 
+// Returns the log with each spike at the temperature of its hotter neighbor.
+pub fn smoothed(log: [Reading], degrees: Int) -> List<Reading> {
+  log.map(reading => {
+    last_minute = log.filter(each => each.minute < reading.minute).map(each => each.minute).max()
+    next_minute = log.filter(each => each.minute > reading.minute).map(each => each.minute).min()
+    neighbors = [last_minute, next_minute].filter_map(minute => {
+      log.filter(each => each.minute == minute).max_by(each => each.temperature).map(each => each)
+    })
+
+    is_spike = log.count(each => each.minute == reading.minute) == 1
+      and neighbors.size == 2
+      and neighbors.all(each => (each.minute - reading.minute).abs() <= 30)
+      and neighbors.all(each => reading.temperature - each.temperature > degrees * 1000)
+    if not is_spike { return reading }
+    Reading { ..reading, temperature: max(neighbors[0].temperature, neighbors[1].temperature) }
+  })
+}
+
 // Returns the days of storage that one minute at `temperature` is worth. `energy` is in kJ/mol.
 pub fn days_for_minute(temperature: Int, storage: Int, energy: F64) -> F64 {
   rate(temperature, energy) / rate(storage, energy) / (24.0 * 60.0)

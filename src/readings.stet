@@ -1,15 +1,23 @@
 // One logger's readings, in columns so that vector loops can run over them.
+part spikes
+
 import cpu/simd512
 import ./units { Minute, Temperature }
 
 // In order of time. Of several readings in one minute, the hottest comes last.
 pub type Readings {
   pub readonly minutes: List<Minute>,
-  pub readonly temperatures: List<Temperature>,
+  pub readonly temperatures: List<Temperature>,  // as they were recorded
+  smoothed: List<Temperature>? = none,           // none unless spikes are being smoothed
 }
   claim @minutes.size == @temperatures.size
   claim @minutes.is_sorted()
   claim is_hottest_last(@minutes, @temperatures, @minutes.size)
+
+// The temperature that each reading is charged at.
+pub fn Readings.charged(self) -> [Temperature] {
+  if @smoothed is some(smoothed) { smoothed } else { @temperatures }
+}
 
 // Among the first `count` readings, the last of each minute is as hot as any other in that minute.
 spec fn is_hottest_last(minutes: [Minute], temperatures: [Temperature], count: Int) -> Bool {
