@@ -47,8 +47,8 @@ spec fn is_spoiling(product: Product, temperature: Int) -> Bool {
 }
 
 spec fn reached_limit(product: Product, passage: Passage) -> Bool {
-  (passage.logged is some(logged)
-      and (logged.coldest <= product.freezes_at or logged.hottest >= product.melts_at))
+  (passage.logged is some(logged) and logged.coldest <= product.freezes_at)
+    or (passage.peak is some(peak) and peak >= product.melts_at)
     or (passage.gap_minutes > 0 and is_spoiling(product, passage.leg.worst))
 }
 
@@ -249,10 +249,12 @@ fn leg_concerns(product: Product, passage: Passage) -> List<Concern> {
   claim result.is_empty() == is_sound_leg(product, passage)
 
   var concerns = List<Concern>()
-  if passage.logged is some(logged) {
-    if logged.coldest <= product.freezes_at { concerns.push(:froze) }
-    if logged.hottest >= product.melts_at { concerns.push(:melted) }
+  if passage.logged is some(logged) and logged.coldest <= product.freezes_at {
+    concerns.push(:froze)
   }
+
+  // Smoothing a spike doesn't excuse it from the melting limit.
+  if passage.peak is some(peak) and peak >= product.melts_at { concerns.push(:melted) }
 
   if passage.gap_temperature() is some(worst) {
     if worst <= product.freezes_at { concerns.push(:may_have_frozen) }
@@ -303,7 +305,7 @@ fn is_hotter_than(passage: Passage, limit: Temperature) -> Bool {
 
 // The harm: one reading at a limit, on any leg, holds the lot whatever else is true of it. That
 // includes one from before the leg, unless its interval was up or the log has a later minute by the
-// time that the leg began. No other reading's temperature matters.
+// time that the leg began. No other reading's temperature matters, and nor does smoothing.
 pub proof fn one_spoiling_reading_holds_a_lot(
   product: Product,
   leg: Leg,
@@ -324,6 +326,7 @@ pub proof fn one_spoiling_reading_holds_a_lot(
   require not any later in log.minutes { taken < later <= leg.period.start }
   require is_spoiling(product, log.temperatures[reading])
   require 0 <= index < passages.size, passages[index].logged == measure(leg, log).passage.logged
+  require passages[index].peak == measure(leg, log).passage.peak
   require days_used.size == product.qualities.size
 
   claim assess(product, age_days, passages, days_used, policy).verdict() == :hold

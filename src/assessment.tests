@@ -128,3 +128,23 @@ test "a label may promise just the life that's left, and no more" {
     == "hold: little_on_label, expired scent, label_overpromises scent, little_left color"
   expect findings(day, 448.5, :days(450)) == "hold: label_expired, expired scent, little_left color"
 }
+
+// A leg from minute 10 to 15, whose one reading is a spike. Its neighbors don't bear on the leg.
+fn spike(temperature: Temperature, neighbors: Temperature) -> Trip {
+  var log = Readings([0, 10, 20], [neighbors, temperature, neighbors])
+  log.smooth_spikes(8)
+  logger = Logger { name: 0, interval: 1 }
+  Trip { leg: Leg { name: 0, period: Period { start: 10, end: 15 }, logger, worst: 35_000 }, log }
+}
+
+test "a spike is compared with the ovens and the stated worst once it's smoothed" {
+  expect findings([spike(49_999, 35_000)]) == "release: "
+  expect findings([spike(49_999, 35_001)]) == "retest: worst_understated leg 1"
+}
+
+test "a spike holds a lot if it's at a limit before or after it's smoothed" {
+  expect findings([spike(50_000, 25_000)]) == "hold: melted leg 1"
+  expect findings([spike(0, -10_000)]) == "hold: froze leg 1"
+  expect findings([spike(10_000, 0)]) == "hold: froze leg 1"
+  expect findings([spike(50_000, 0)]) == "hold: froze leg 1, melted leg 1"
+}

@@ -11,7 +11,12 @@ import ./units { Minute, Temperature }
 
 // The readings that bear on a leg, and how many of its minutes each stands for. That may be none,
 // for one that shares its minute with a hotter one or was taken in the minute that the leg ended.
-pub data Coverage { temperatures: [Temperature], minutes: List<u32>, gap_minutes: Int }
+pub data Coverage {
+  temperatures: [Temperature],  // as they're charged
+  recorded: [Temperature],      // the same, but with no spike smoothed
+  minutes: List<u32>,
+  gap_minutes: Int,
+}
 
 pub data Extremes { coldest: Temperature, hottest: Temperature }
 
@@ -61,20 +66,36 @@ spec fn bearing(times: [Minute], period: Period, interval: Int) -> [Int] {
   range_list(0, times.size).filter(reading => bears_on(times, reading, period, interval))
 }
 
-// What a leg is to be charged: each of these temperatures, for as long as `due_minutes` says.
-pub spec fn due_temperatures(log: Readings, period: Period, interval: Int) -> [Temperature] {
+// Picks a leg's readings out of `temperatures`, which has one for each of the `times`.
+spec fn on_leg(
+  times: [Minute],
+  temperatures: [Temperature],
+  period: Period,
+  interval: Int,
+) -> [Temperature] {
+  require temperatures.size == times.size
+
   // No reading that bears on the leg is left out, and no other is let in.
-  claim every i, temperature in log.temperatures {
-    if bears_on(log.minutes, i, period, interval) { result.has(temperature) }
+  claim every i, temperature in temperatures {
+    if bears_on(times, i, period, interval) { result.has(temperature) }
   }
 
   claim every temperature in result {
-    any i, its_temperature in log.temperatures {
-      bears_on(log.minutes, i, period, interval) and its_temperature == temperature
+    any i, its_temperature in temperatures {
+      bears_on(times, i, period, interval) and its_temperature == temperature
     }
   }
 
-  bearing(log.minutes, period, interval).map(reading => log.temperatures.get(reading) else 0)
+  bearing(times, period, interval).map(reading => temperatures.get(reading) else 0)
+}
+
+// What a leg is to be charged: each of these temperatures, for as long as `due_minutes` says.
+pub spec fn due_temperatures(log: Readings, period: Period, interval: Int) -> [Temperature] {
+  on_leg(log.minutes, log.charged(), period, interval)
+}
+
+pub spec fn due_recorded(log: Readings, period: Period, interval: Int) -> [Temperature] {
+  on_leg(log.minutes, log.temperatures, period, interval)
 }
 
 pub spec fn due_minutes(log: Readings, period: Period, interval: Int) -> [u32] {
@@ -92,7 +113,7 @@ pub proof fn each_minute_has_one_reading(log: Readings, interval: Int, minute: I
       if stands_for(log.minutes, reading, interval, minute) and other != reading {
         not stands_for(log.minutes, other, interval, minute)
           and not (taken < other_taken <= minute)
-          and (other_taken != taken or log.temperatures[other] <= log.temperatures[reading])
+          and (other_taken != taken or log.temperatures[other] <= log.charged()[reading])
       }
     }
   }
@@ -109,9 +130,11 @@ pub fn cover(log: Readings, period: Period, interval: Interval) -> Coverage {
   claim result.minutes.sum() + result.gap_minutes == period.end - period.start
   claim result.minutes.size == result.temperatures.size
 
-  // Each reading is charged at its own temperature, for just the minutes that it stands for.
+  // Each reading is charged at its own temperature, once any spikes are smoothed, for just the
+  // minutes that it stands for.
   claim result.temperatures == due_temperatures(log, period, interval)
   claim result.minutes == due_minutes(log, period, interval)
+  claim result.recorded == due_recorded(log, period, interval)
 
   first = first_reading(log.minutes, period.start, interval)
   end = log.minutes.partition_point(minute => minute <= period.end)
@@ -129,7 +152,8 @@ pub fn cover(log: Readings, period: Period, interval: Interval) -> Coverage {
   }
 
   Coverage {
-    temperatures: log.temperatures[first..end],
+    temperatures: log.charged()[first..end],
+    recorded: log.temperatures[first..end],
     gap_minutes: period.minutes() - total(minutes),
     minutes,
   }

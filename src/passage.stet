@@ -7,7 +7,8 @@ import ./units { Temperature }
 pub data Passage {
   leg: Leg,
   gap_minutes: Int,
-  logged: Extremes?,  // none if no reading bears on the leg
+  logged: Extremes?,   // as they're charged, or none if no reading bears on the leg
+  peak: Temperature?,  // the hottest that was recorded, even if it was a spike and was smoothed
 }
 
 pub data Measured { passage: Passage, covered: Coverage }
@@ -27,6 +28,11 @@ pub spec fn bears_on(leg: Leg, log: Readings, reading: Int) -> Bool {
 pub spec fn due_temperatures(leg: Leg, log: Readings) -> [Temperature] {
   logger = leg.logger else return []
   coverage.due_temperatures(log, leg.period, logger.interval)
+}
+
+spec fn due_recorded(leg: Leg, log: Readings) -> [Temperature] {
+  logger = leg.logger else return []
+  coverage.due_recorded(log, leg.period, logger.interval)
 }
 
 pub spec fn due_minutes(leg: Leg, log: Readings) -> [u32] {
@@ -60,22 +66,36 @@ spec fn extremes_of(temperatures: [Temperature]) -> Extremes? {
 
 pub spec fn due_passage(leg: Leg, log: Readings) -> Passage {
   // Every reading that bears on the leg is within its extremes.
-  claim every i, temperature in log.temperatures {
+  claim every i, temperature in log.charged() {
     if bears_on(leg, log, i) {
       result.logged is some(logged) and logged.coldest <= temperature <= logged.hottest
     }
   }
 
-  Passage { leg, gap_minutes: due_gap(leg, log), logged: extremes_of(due_temperatures(leg, log)) }
+  // As it was recorded, it's no colder than those, and no hotter than the peak.
+  claim every i, temperature in log.temperatures {
+    if bears_on(leg, log, i) {
+      result.logged is some(logged)
+        and result.peak is some(peak)
+        and logged.coldest <= temperature <= peak
+    }
+  }
+
+  Passage {
+    leg,
+    gap_minutes: due_gap(leg, log),
+    logged: extremes_of(due_temperatures(leg, log)),
+    peak: extremes_of(due_recorded(leg, log))?.hottest,
+  }
 }
 
 // A leg with no logger is all gap.
 pub fn unlogged(leg: Leg) -> Passage {
   proved require leg.logger is none
   claim result.leg == leg and result.gap_minutes == leg.period.end - leg.period.start
-  claim result.logged is none
+  claim result.logged is none and result.peak is none
 
-  Passage { leg, gap_minutes: leg.period.minutes(), logged: none }
+  Passage { leg, gap_minutes: leg.period.minutes(), logged: none, peak: none }
 }
 
 // `log` is from the leg's logger, and is ignored if it had none.
@@ -92,11 +112,13 @@ pub fn measure(leg: Leg, log: Readings) -> Measured {
   covered = if leg.logger is some(logger) {
     coverage.cover(log, leg.period, logger.interval)
   } else {
-    Coverage { temperatures: [], minutes: [], gap_minutes: leg.period.minutes() }
+    Coverage { temperatures: [], recorded: [], minutes: [], gap_minutes: leg.period.minutes() }
   }
 
   logged = coverage.extremes(covered.temperatures)
-  Measured { passage: Passage { leg, gap_minutes: covered.gap_minutes, logged }, covered }
+  recorded = if log.is_smoothed() { coverage.extremes(covered.recorded) } else { logged }
+  passage = Passage { leg, gap_minutes: covered.gap_minutes, logged, peak: recorded?.hottest }
+  Measured { passage, covered }
 }
 
 // The temperature that the leg's gaps were charged at, if it had any.

@@ -7,8 +7,13 @@ import ./plain
 fn measured(temperatures: [Temperature], take minutes: List<u32>) -> Measured {
   leg = Leg { name: 0, period: Period { start: 0, end: 1 }, logger: none, worst: 0 }
   Measured {
-    passage: Passage { leg, gap_minutes: 0, logged: coverage.extremes(temperatures) },
-    covered: Coverage { temperatures, minutes, gap_minutes: 0 },
+    passage: Passage {
+      leg,
+      gap_minutes: 0,
+      logged: coverage.extremes(temperatures),
+      peak: temperatures.max(),
+    },
+    covered: Coverage { temperatures, recorded: temperatures, minutes, gap_minutes: 0 },
   }
 }
 

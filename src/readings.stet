@@ -14,6 +14,8 @@ pub type Readings {
   claim @minutes.is_sorted()
   claim is_hottest_last(@minutes, @temperatures, @minutes.size)
 
+pub fn Readings.is_smoothed(self) -> Bool { @smoothed is not none }
+
 // The temperature that each reading is charged at.
 pub fn Readings.charged(self) -> [Temperature] {
   if @smoothed is some(smoothed) { smoothed } else { @temperatures }

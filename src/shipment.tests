@@ -2,6 +2,7 @@
 import random
 import ./log_file
 import ./plain { Reading }
+import ./readings { SpikeThreshold }
 import ./units { Minute, minute_text }
 
 const products = catalog.parse(
@@ -57,7 +58,7 @@ fn manifest_text(lots: [PlainLot]) -> Text {
   text
 }
 
-fn parse_log(log: [Reading]) -> Readings {
+fn parse_log(log: [Reading], threshold: SpikeThreshold?) -> Readings {
   var parser = log_file.Parser("a")
   parser.add(
     "time,temp_c\n"
@@ -67,17 +68,23 @@ fn parse_log(log: [Reading]) -> Readings {
         })
         .join("")
   )
-  parser.finish()
+  var parsed = parser.finish()
+  parsed.smooth_spikes(threshold)
+  parsed
 }
 
 // `leg_days` has a list for each quality.
 data Found { assessment: Assessment, costliest_legs: List<Int>, leg_days: List<List<F64>> }
 
-fn assess_shipment(plain_lots: [PlainLot], logs: [List<Reading>]) -> List<Found> {
+fn assess_shipment(
+  plain_lots: [PlainLot],
+  logs: [List<Reading>],
+  threshold: SpikeThreshold?,
+) -> List<Found> {
   var shipment = Shipment(products, manifest.parse(manifest_text(plain_lots), products), :each_leg)
   for job in shipment.jobs() {
     logger = shipment.manifest.names.loggers.key_at(job.logger).to_int() else panic("it's a number")
-    shipment.record(shipment.measure(job, parse_log(logs[logger])))
+    shipment.record(shipment.measure(job, parse_log(logs[logger], threshold)))
   }
 
   policy = Policy { min_days_left: 0.0, max_percent_used: 100.0 }
@@ -110,7 +117,10 @@ fn PlainLeg.each_minute(self, logs: [List<Reading>]) -> List<Int> {
 
 test "a shipment's lots get the plain version's lives, labels and holds" (seed: u64) {
   var rng = random.new(seed)
-  logs = List.filled_by(2, _ => random_log(edit rng))
+  threshold: SpikeThreshold? = each(none, 8)
+  recorded = List.filled_by(2, _ => random_log(edit rng))
+  logs =
+    recorded.map(log => if threshold is some(degrees) { plain.smoothed(log, degrees) } else { log })
   var lots = List.filled_by(5, _ => random_lot(edit rng))
 
   // Some get a neighbor on the same journey, with which they share a consignment.
@@ -119,7 +129,7 @@ test "a shipment's lots get the plain version's lives, labels and holds" (seed: 
     lots.insert(index, PlainLot { ..random_lot(edit rng), legs: lots[index].legs })
   }
 
-  assessments = assess_shipment(lots, logs)
+  assessments = assess_shipment(lots, recorded, threshold)
   expect assessments.size == lots.size
 
   for index, lot in lots {
@@ -149,7 +159,7 @@ test "a shipment's lots get the plain version's lives, labels and holds" (seed: 
     expect found.label_left == if lot.product == "cream" { some(label_left) } else { none }
 
     seen = lot.legs.flat_map(leg => {
-      plain.temperatures_seen(leg.log(logs), leg.start, leg.end, leg.interval)
+      plain.temperatures_seen(leg.log(recorded) + leg.log(logs), leg.start, leg.end, leg.interval)
     })
 
     is_spoiled =

@@ -17,7 +17,12 @@ fn voyage_of(days: [F64], detail: Detail) -> Voyage {
   }
 
   leg = Leg { name: 0, period: Period { start: 0, end: 1 }, logger: none, worst: 0 }
-  Voyage([cream], days.map(_ => Passage { leg, gap_minutes: 0, logged: none }), days, detail)
+  Voyage(
+    [cream],
+    days.map(_ => Passage { leg, gap_minutes: 0, logged: none, peak: none }),
+    days,
+    detail,
+  )
 }
 
 test "a leg's days are shown as if they had been kept exactly" (thousandths: List<u16>) {
