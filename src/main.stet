@@ -8,7 +8,7 @@ import ./catalog { Catalog }
 import ./input { BadInput }
 import ./log_file
 import ./manifest { Header, Joiner, Manifest, Piece, Unusual }
-import ./readings { Readings }
+import ./readings { Readings, SpikeThreshold }
 import ./report { Batch, Format, Part, Summary, Writer }
 import ./shelf_life { Estimate }
 import ./shipment { Findings, Job, Shipment }
@@ -31,6 +31,7 @@ data ReportOptions {
   cautious: Bool,                    // go by each life's one-sided 95% lower bound
   min_days_left: Days = 180.0,       // retest a lot that has less life left than this
   max_percent_used: Percent = 10.0,  // retest a lot whose journey used more of a quality's life
+  smooth_spikes: SpikeThreshold?,    // smooth a lone reading that's over N °C above both neighbors
 }
 
 type Days = F64 where it >= 0.0, "can't be negative"
@@ -111,7 +112,7 @@ fn read_log(folder: Path, logger: Str) -> Readings {
 // No findings are made from any other readings than those that `measure_log` reads.
 claim never uses Shipment.measure except [measure_log]
 
-fn measure_log(folder: Path, shipment: Shipment, job: Job) -> Findings {
+fn measure_log(folder: Path, shipment: Shipment, job: Job, spikes: SpikeThreshold?) -> Findings {
   proved require job.is_in(shipment.manifest)
   claim if succeeds {
     result.logger == job.logger and result.are_due(shipment.products, shipment.manifest)
@@ -120,27 +121,36 @@ fn measure_log(folder: Path, shipment: Shipment, job: Job) -> Findings {
   // The findings are from the log of the logger that they name.
   claim if succeeds {
     any read_log(_, name) returned log {
-      log == result.log and name == shipment.manifest.names.loggers.key_at(result.logger)
+      log.minutes == result.log.minutes
+        and log.temperatures == result.log.temperatures
+        and name == shipment.manifest.names.loggers.key_at(result.logger)
     }
   }
 
-  shipment.measure(job, read_log(folder, shipment.manifest.names.loggers.key_at(job.logger)))
+  var log = read_log(folder, shipment.manifest.names.loggers.key_at(job.logger))
+  log.smooth_spikes(spikes)
+  shipment.measure(job, log)
 }
 
-fn measure_logs(folder: Path, shipment: Shipment) -> List<Findings> {
+fn measure_logs(folder: Path, shipment: Shipment, spikes: SpikeThreshold?) -> List<Findings> {
   claim if succeeds {
     every findings in result { findings.are_due(shipment.products, shipment.manifest) }
   }
 
-  cores.map(shipment.jobs(), job => measure_log(folder, shipment, job))
+  cores.map(shipment.jobs(), job => measure_log(folder, shipment, job, spikes))
 }
 
-fn read_shipment(folder: Path, estimate: Estimate, detail: Detail) -> Shipment {
+fn read_shipment(
+  folder: Path,
+  estimate: Estimate,
+  detail: Detail,
+  spikes: SpikeThreshold?,
+) -> Shipment {
   products = read_catalog(folder, estimate)
   lots = read_manifest("{folder}/{manifest.manifest_file}", products)
   var shipment = Shipment(products, lots, detail)
   spec planned = shipment
-  for findings in take measure_logs(folder, shipment) {
+  for findings in take measure_logs(folder, shipment, spikes) {
     invariant identical(shipment.products, planned.products)
       and identical(shipment.manifest, planned.manifest)
 
@@ -155,7 +165,8 @@ fn read_input(command: Command) -> Results {
     :fit(folder, options) => :fits(read_catalog(folder.path(), estimate_for(options.cautious)))
     :report(folder, options) => {
       detail = if options.csv { Detail.totals } else { :each_leg }
-      :lots(read_shipment(folder.path(), estimate_for(options.cautious), detail), options)
+      estimate = estimate_for(options.cautious)
+      :lots(read_shipment(folder.path(), estimate, detail, options.smooth_spikes), options)
     }
   }
 }
@@ -187,10 +198,12 @@ fn print_parts(writer: Writer, batches: [Batch]) -> Summary {
   )
 }
 
-fn print_ending(format: Format, summary: Summary) {
-  claim if succeeds { io.printed() == report.due_ending(format, summary.outcomes) }
+fn print_ending(format: Format, summary: Summary, spikes: SpikeThreshold?) {
+  claim if succeeds {
+    io.printed() == report.due_ending(format, summary.outcomes, spikes)
+  }
 
-  io.with_stdout(add => add(report.ending(format, summary)))
+  io.with_stdout(add => add(report.ending(format, summary, spikes)))
 }
 
 // Returns the exit code.
@@ -213,8 +226,10 @@ fn print_report(shipment: Shipment, options: ReportOptions) -> u8 {
   }
 
   claim if succeeds {
-    any print_ending(format, summary) returned _ {
-      identical(summary.outcomes, outcomes) and (format is :csv) == options.csv
+    any print_ending(format, summary, spikes) returned _ {
+      identical(summary.outcomes, outcomes)
+        and (format is :csv) == options.csv
+        and spikes == options.smooth_spikes
     }
   }
 
@@ -223,7 +238,7 @@ fn print_report(shipment: Shipment, options: ReportOptions) -> u8 {
   writer = Writer(shipment, format, Policy { min_days_left, max_percent_used })
   Stdout.write(report.opening(format, shipment.products))
   summary = print_parts(writer, report.batches(shipment))
-  print_ending(format, summary)
+  print_ending(format, summary, options.smooth_spikes)
   if summary.is_all_released() { 0 } else { exit_not_all_released }
 }
 

@@ -7,6 +7,7 @@ import ./catalog { Catalog }
 import ./kinetics { Grade }
 import ./manifest
 import ./passage { Passage }
+import ./readings { SpikeThreshold }
 import ./sections { Sections }
 import ./sheet
 import ./shipment { AssessedLot, Outcome, Shipment }
@@ -124,7 +125,7 @@ pub fn opening(format: Format, products: Catalog) -> Text {
   if format is :csv { sheet.header(products) } else { "" }
 }
 
-pub spec fn due_ending(format: Format, outcomes: [Outcome]) -> [u8] {
+pub spec fn due_ending(format: Format, outcomes: [Outcome], spikes: SpikeThreshold?) -> [u8] {
   if format is :csv { return [] }
   (held, retested) = (listed(outcomes, :hold), listed(outcomes, :retest))
   "Lots to hold: ".bytes
@@ -132,13 +133,19 @@ pub spec fn due_ending(format: Format, outcomes: [Outcome]) -> [u8] {
     + "\nLots to retest: "
     + (if retested.is_empty() { "none".bytes } else { retested })
     + "\n"
+    + smoothing_line(spikes).bytes
 }
 
-pub fn ending(format: Format, summary: Summary) -> Text {
-  claim result.bytes == due_ending(format, summary.outcomes)
+pub fn ending(format: Format, summary: Summary, spikes: SpikeThreshold?) -> Text {
+  claim result.bytes == due_ending(format, summary.outcomes, spikes)
 
   if format is :csv { return "" }
   "Lots to hold: {or_none(summary.to_hold)}\nLots to retest: {or_none(summary.to_retest)}\n"
+    + smoothing_line(spikes)
+}
+
+fn smoothing_line(spikes: SpikeThreshold?) -> Text {
+  if spikes is some(degrees) { "Spikes smoothed: over {degrees} °C\n" } else { "" }
 }
 
 fn or_none(names: Str) -> Str {
