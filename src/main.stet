@@ -118,6 +118,8 @@ fn measure_log(folder: Path, shipment: Shipment, job: Job, spikes: SpikeThreshol
     result.logger == job.logger and result.are_due(shipment.products, shipment.manifest)
   }
 
+  claim if succeeds { result.log.is_smoothed_by(spikes) }
+
   // The findings are from the log of the logger that they name.
   claim if succeeds {
     any read_log(_, name) returned log {

@@ -121,6 +121,16 @@ pub fn measure(leg: Leg, log: Readings) -> Measured {
   Measured { passage, covered }
 }
 
+// The harm: smoothing leaves a log's times alone, so each reading has the same minutes as before,
+// and so do the leg and its gaps.
+pub proof fn smoothing_moves_no_minute(leg: Leg, log: Readings, smoothed: Readings) {
+  require smoothed.minutes == log.minutes
+
+  claim measure(leg, smoothed).covered.minutes == measure(leg, log).covered.minutes
+  claim measure(leg, smoothed).passage.gap_minutes == measure(leg, log).passage.gap_minutes
+  claim measure(leg, smoothed).passage.leg == leg
+}
+
 // The temperature that the leg's gaps were charged at, if it had any.
 pub fn Passage.gap_temperature(self) -> Temperature? {
   if @gap_minutes > 0 { @leg.worst } else { none }

@@ -13,6 +13,9 @@ pub type Readings {
   claim @minutes.size == @temperatures.size
   claim @minutes.is_sorted()
   claim is_hottest_last(@minutes, @temperatures, @minutes.size)
+  claim if @smoothed is some(smoothed) {
+    only_cools_lone_readings(@minutes, @temperatures, smoothed)
+  }
 
 pub fn Readings.is_smoothed(self) -> Bool { @smoothed is not none }
 
@@ -51,6 +54,8 @@ pub fn Readings.new(take minutes: List<Minute>, take temperatures: List<Temperat
     paired(result.minutes, result.temperatures),
     paired(old minutes, old temperatures),
   )
+
+  claim not result.is_smoothed()
 
   // Nearly every log is in order, or newest first, and has one reading a minute at most.
   if minutes.size > 1 and minutes[0] > minutes[minutes.size - 1] and is_falling(minutes) {
