@@ -118,6 +118,7 @@ pub proof fn each_minute_has_one_reading(log: Readings, interval: Int, minute: I
     }
   }
 
+  // The one that stands for a logged minute is the last that was taken by then.
   latest = log.minutes.partition_point(taken => taken <= minute) - 1
   prove if is_logged(log.minutes, interval, minute) {
     stands_for(log.minutes, latest, interval, minute)
