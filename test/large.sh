@@ -86,3 +86,32 @@ awk -F, '
   }
 
   END { if (!lots["retest"] || !lots["release"] || FNR != 5001) exit 1 }' out labeled
+
+# Smoothing gives the report that editing the logs by hand does. Here every reading is alone in its
+# minute, and no gap lasts 30 minutes. Each file is written over in place, so its links change too.
+code=0
+"$PROGRAM" report season --cautious --smooth-spikes 1 > smoothed || code=$?
+[ "$code" = 1 ]
+
+for n in 0 1 2 3 4; do
+  awk -F, '
+    { time[NR] = $1; text[NR] = $2; hundredths[NR] = sprintf("%.0f", $2 * 100) + 0 }
+
+    END {
+      for (i = 1; i <= NR; i++) {
+        hotter = hundredths[i - 1] > hundredths[i + 1] ? i - 1 : i + 1
+        is_spike = i > 2 && i < NR && hundredths[i] > hundredths[hotter] + 100
+        print time[i] "," text[is_spike ? hotter : i]
+        spikes += is_spike
+      }
+
+      if (spikes < 1000) exit 1
+    }' "season/logs/$n.csv" > edited
+  cat edited > "season/logs/$n.csv"
+done
+
+code=0
+"$PROGRAM" report season --cautious > by_hand || code=$?
+[ "$code" = 1 ]
+echo 'Spikes smoothed: over 1 °C' >> by_hand
+cmp smoothed by_hand
