@@ -7,7 +7,7 @@ Converts shipping temperature logs into shelf life used up, separately for each 
     tmp/main report example          # each lot's remaining life and verdict
     tmp/main report example --csv    # a row for each quality of each lot
 
-Add `--cautious` to any of these to go by a lower bound on each life, and not the fit's best guess.
+Add `--cautious` to any of these to go by a lower bound on each life, and not the fit's best guess. Add `--smooth-spikes 8` to either report to pass over lone hot readings, as described under Spikes.
 
 The report begins:
 
@@ -85,18 +85,33 @@ A result's loss is 100 less its `percent_left`, and the allowed loss is 100 less
 
 Any other fit is **good**. A good fit is still an estimate, with no margin for the lab's scatter unless you ask for `--cautious`.
 
+## Spikes
+A logger that's picked up at an inspection, or catches the sun, can record one hot reading that the cartons never felt. `report --smooth-spikes N` smooths those. N is a whole number of degrees from 1 to 100, and anything else exits with 2. `fit` doesn't take the option.
+
+A reading's two neighbors are the hottest reading of the last logged minute before it, and the hottest of the first logged minute after it. They come from the whole log, whichever leg they fall in, or none. A reading is a **spike** if all of these are true:
+- it's the only reading in its minute
+- it has both neighbors, and each is at most 30 minutes from it, once seconds are dropped
+- it's more than N degrees hotter than each of them
+
+So a log's first and last readings are never spikes, nor is a cold dip.
+
+A spike takes the temperature of its hotter neighbor, for the same minutes. That's what is charged, shown in `logged °C`, and compared with the hottest oven, `worst_c` and `freeze_c`. The text report ends with a line such as `Spikes smoothed: over 8 °C`, whether or not it found any. The CSV's columns don't change.
+
+**A spike that was recorded at or past `melt_c` still holds the lot.** It's smoothed for all else, so run the report without the option to see that reading in `logged °C`.
+
 ## What's proved, and what's tested
 Apart from those on loggers and on a label's cell, the proofs start once the files have been parsed, and end with the verdicts that are printed and the exit code. They cover every run that finishes. In the code, a spec function named `due_…` says what an answer has to be, and src/proofs/ has the lemmas.
 
 Proved, for all inputs:
 - **Logs.** Putting a log in order keeps each reading with its time, loses none, and puts the hottest of a minute last.
+- **Spikes.** Smoothing a log gives each spike its hotter neighbor's temperature, and leaves every other reading its own. With no threshold, it changes none. It never changes a reading's minutes, a leg's, or those in gaps. Below, a reading's temperature is the smoothed one unless it says otherwise.
 - **Minutes.** Each minute of a leg is either a gap or is given to exactly one reading: the latest by then, if its interval still lasts, and the hottest of its own minute. The legs' minutes add up to the journey's.
 - **Days.** A lot's days used have each leg's readings once, each at its own temperature for its own minutes, and each leg's gaps once, at its `worst_c`. They come from that leg's logger and that lot's product, whatever else was shipped with it. Both vector loops give the bits of one sum, which takes a reading at a time. That sum's accuracy is only tested.
 - **The cap.** No quality's shelf life runs past the day of one of its results that's at or below `storage_c` and at or under `min_percent`. The cap shortens a life only to such a day.
 - **Caution.** For the same fit and results, the cautious life is never the longer one, capped or not. And a lot whose shelf lives are shorter, with all else the same, never has more days left or a milder verdict. That the option changes nothing else is only tested.
 - **Life left.** It's the shelf life, less the lot's age and the days used. No quality has less left than the one that's picked as limiting the lot.
 - **The costliest leg.** For each quality of each lot, no leg was charged more than the one that's picked, and no earlier leg as much.
-- **Holds.** A lot is held exactly if a reading on one of its legs reached a limit, a gap was charged at or past one, or a quality or its label has less than a day left. That includes each reading of the last logged minute before a leg, if its interval reaches into the leg and none was taken in the leg's first minute.
+- **Holds.** A lot is held exactly if a reading on one of its legs reached a limit, a gap was charged at or past one, or a quality or its label has less than a day left. That includes each reading of the last logged minute before a leg, if its interval reaches into the leg and none was taken in the leg's first minute. A reading that reached a limit as it was recorded holds the lot, even if it's smoothed.
 - **Retests.** Any other lot needs a retest exactly if it meets a condition in the list above. So no lot is released unless the fit of each of its qualities is good.
 - **Labels.** A lot's label days left are its product's `label_days`, less its age and its journey's length. A labeled lot is released only if that's a day or more, and every quality has at least as many left. A `label_days` cell that isn't empty is never taken for no label.
 - **Weak fits.** A fit is good exactly if it meets none of the conditions for a weak one. If any result contradicts it, it names the coolest oven that has one. The arithmetic that gives R², and says whether one result contradicts the fit, is only tested.
@@ -118,6 +133,7 @@ Only tested:
 - The value of the cautious bound. It's compared with the formula as it's written above (src/plain.tests), and with the true life in 1,000 simulated studies. Each value of t is checked against Student's distribution.
 - Which `label_days` cells are refused, and that the others give the right number.
 - Whether a result contradicts a fit, which is compared with a plain version (src/plain.tests), since the claims share that formula with the code.
+- That the N of `--smooth-spikes` is the one that the logs are smoothed by, which values are refused, and the wording of its line. Smoothing is also compared with a plain version (src/plain.tests).
 - That the thresholds for a retest are 180 days and 10% unless they're set.
 - Each leg's own days, and all that's printed after a lot's verdict: its reasons, costliest leg, numbers, label days and table. These are compared with a plain layout (src/plain_report.tests).
 - That the report's parts reach the output in order, and the exit code if it's lost.
@@ -132,7 +148,7 @@ Only tested:
 | `report`, on one core | 0.55 s | 21 MB |
 | `report`, without AVX-512 | 0.21 s | 30 MB |
 
-Labels and `--cautious` make no difference to those times. Over a quarter of that time is the system copying the files. The logs are read one on each core, and nothing is printed until all of them have been. Input that misses a fast path gets the same answers, more slowly.
+Labels and `--cautious` make no difference to those times, and `--smooth-spikes` adds about a tenth. Over a quarter of the time is the system copying the files. The logs are read one on each core, and nothing is printed until all of them have been. Input that misses a fast path gets the same answers, more slowly.
 
 | Fast path | What it needs | Otherwise |
 |-|-|-|
