@@ -100,25 +100,25 @@ A spike takes the temperature of its hotter neighbor, for the same minutes. That
 **A spike that was recorded at or past `melt_c` still holds the lot.** It's smoothed for all else, so run the report without the option to see that reading in `logged °C`.
 
 ## What's proved, and what's tested
-Apart from those on loggers and on a label's cell, the proofs start once the files have been parsed, and end with the verdicts that are printed and the exit code. They cover every run that finishes. In the code, a spec function named `due_…` says what an answer has to be, and src/proofs/ has the lemmas.
+The proofs run from the values that were read out of the files to the printed verdicts and the exit code, for every run that finishes. Reading the files is only tested, apart from two rules below on empty cells. Days are worked out in floating point, so a lot that's exactly at a threshold may fall on either side of it. In the code, a spec function named `due_…` says what an answer has to be, and src/proofs/ has the lemmas.
 
 Proved, for all inputs:
 - **Logs.** Putting a log in order keeps each reading with its time, loses none, and puts the hottest of a minute last.
-- **Spikes.** Smoothing a log gives each spike its hotter neighbor's temperature, and leaves every other reading its own. With no threshold, it changes none. It never changes a reading's minutes, a leg's, or those in gaps. Below, a reading's temperature is the smoothed one unless it says otherwise.
+- **Spikes.** Smoothing a log gives each spike its hotter neighbor's temperature, and leaves every other reading its own. With no N to smooth by, it changes none. It never changes a reading's minutes, a leg's, or those in gaps. The rules below go by the smoothed temperatures, unless they say otherwise.
 - **Minutes.** Each minute of a leg is either a gap or is given to exactly one reading: the latest by then, if its interval still lasts, and the hottest of its own minute. The legs' minutes add up to the journey's.
-- **Days.** A lot's days used have each leg's readings once, each at its own temperature for its own minutes, and each leg's gaps once, at its `worst_c`. They come from that leg's logger and that lot's product, whatever else was shipped with it. Both vector loops give the bits of one sum, which takes a reading at a time. That sum's accuracy is only tested.
+- **Days.** A lot's days used have each leg's readings once, each at its own temperature for its own minutes, and each leg's gaps once, at its `worst_c`. They come from that leg's logger and that lot's product, whatever else was shipped with it. Both vector loops give exactly the same answer as a sum that takes one reading at a time. That sum's accuracy is only tested.
 - **The cap.** No quality's shelf life runs past the day of one of its results that's at or below `storage_c` and at or under `min_percent`. The cap shortens a life only to such a day.
-- **Caution.** For the same fit and results, the cautious life is never the longer one, capped or not. And a lot whose shelf lives are shorter, with all else the same, never has more days left or a milder verdict. That the option changes nothing else is only tested.
+- **Caution.** For the same fit and results, the cautious life is never the longer one, capped or not. And a lot whose shelf lives are shorter, with all else the same, never has more days left or a milder verdict.
 - **Life left.** It's the shelf life, less the lot's age and the days used. No quality has less left than the one that's picked as limiting the lot.
 - **The costliest leg.** For each quality of each lot, no leg was charged more than the one that's picked, and no earlier leg as much.
-- **Holds.** A lot is held exactly if a reading on one of its legs reached a limit, a gap was charged at or past one, or a quality or its label has less than a day left. That includes each reading of the last logged minute before a leg, if its interval reaches into the leg and none was taken in the leg's first minute. A reading that reached a limit as it was recorded holds the lot, even if it's smoothed.
-- **Retests.** Any other lot needs a retest exactly if it meets a condition in the list above. So no lot is released unless the fit of each of its qualities is good.
-- **Labels.** A lot's label days left are its product's `label_days`, less its age and its journey's length. A labeled lot is released only if that's a day or more, and every quality has at least as many left. A `label_days` cell that isn't empty is never taken for no label.
+- **Holds.** A lot is held exactly if a reading on one of its legs reached `freeze_c` or `melt_c`, as recorded or as smoothed, a gap was charged at or past either, or a quality or its label has less than a day left. If a leg has no reading in its first minute, those of the last logged minute before it count too, as long as their interval reaches into the leg.
+- **Retests.** Any other lot needs a retest exactly if it meets a condition listed under How life is counted. So no lot is released unless the fit of each of its qualities is good.
+- **Labels.** A lot's label days left are its product's `label_days`, less its age and its journey's length. A labeled lot is released only if that's a day or more, and every quality has at least as many left. Once the `label_days` column has been found, a cell that isn't empty is never taken for no label. Finding it is only tested: **a heading that's misspelled, or has a no-break space, is ignored, and then no lot's label is checked.**
 - **Weak fits.** A fit is good exactly if it meets none of the conditions for a weak one. If any result contradicts it, it names the coolest oven that has one. The arithmetic that gives R², and says whether one result contradicts the fit, is only tested.
 - **Loggers.** A row of the manifest gives a leg with no logger only if `logger` and `interval_min` are both empty. Splitting the row into its cells is only tested, and so is the fast path's reuse of a leg whose text it has seen.
-- **The report.** Each lot that was read from the manifest gets one section, or a CSV row for each quality, which begins with its name, its product and its verdict. Where the CSV library writes a row, that's proved apart from quotes and apostrophes. The summary names exactly the lots to hold and to retest. A finished report exits with 0 if every lot is released, and with 1 if not.
-- **Bad input.** If a file that's needed can't be read or is refused, no report is printed and the exit code is 2.
-- **Day 0.** No fit is given a day-0 result other than 100, and the step that picks which results to fit keeps every one that isn't 100.
+- **The report.** Each lot that was read from the manifest gets one section, or a CSV row for each quality, which begins with its name, its product and its verdict. For names with unusual characters, the proof leaves out the quotes and apostrophes that the CSV adds. The summary names exactly the lots to hold and to retest. A finished report exits with 0 if every lot is released, and with 1 if not.
+- **Bad input.** Once a file has been refused, no report is printed and the exit code is 2. Noticing that a file is missing, unreadable or mistaken is only tested.
+- **Day 0.** No fit is given a day-0 result other than 100. Of the results that it's given, it leaves out none but those of 100.
 
 Checked on every run:
 - The cautious bound is no more than the fitted life, or else it's 0. The proof on caution rests on this.
@@ -133,7 +133,8 @@ Only tested:
 - The value of the cautious bound. It's compared with the formula as it's written above (src/plain.tests), and with the true life in 1,000 simulated studies. Each value of t is checked against Student's distribution.
 - Which `label_days` cells are refused, and that the others give the right number.
 - Whether a result contradicts a fit, which is compared with a plain version (src/plain.tests), since the claims share that formula with the code.
-- That the N of `--smooth-spikes` is the one that the logs are smoothed by, which values are refused, and the wording of its line. Smoothing is also compared with a plain version (src/plain.tests).
+- That the options take effect: `--cautious` picks the cautious life and changes nothing else, and the logs are smoothed by the N of `--smooth-spikes`, or not at all without it.
+- Which values of N are refused, and the wording of its line. Smoothing is also compared with a plain version (src/plain.tests).
 - That the thresholds for a retest are 180 days and 10% unless they're set.
 - Each leg's own days, and all that's printed after a lot's verdict: its reasons, costliest leg, numbers, label days and table. These are compared with a plain layout (src/plain_report.tests).
 - That the report's parts reach the output in order, and the exit code if it's lost.
