@@ -1155,3 +1155,73 @@ test "a smoothed spike is compared with worst_c, along with the other options" w
     }
   })
 }
+
+// Writes the folder lab, for a cream whose scent has these results and a limit of 80.
+fn write_scent_lab(results: [Str], rows: [Str]) {
+  write_file("lab/products.csv", "product,storage_c,freeze_c,melt_c\ncream,25,-2,52\n")
+  write_limits(["scent,80"])
+  lines = results.map(row => "cream,scent,{row}\n")
+  write_file("lab/oven.csv", "product,quality,oven_c,day,percent_left\n" + lines.join(""))
+  write_file("lab/manifest.csv", manifest_header + rows.join("\n"))
+}
+
+// These give a good fit, and a life of 1,012 days.
+const three_ovens: [Str; 3] = ["30,90,97", "40,90,94", "50,90,88"]
+
+test "worse results from very hot ovens don't release a lot that was held" with scenarios {
+  lot = "A,cream,1200,van,{first_day},,,25"
+  with_cream(() => {
+    write_scent_lab(three_ovens, [lot])
+    expect run_command("report lab").stdout.starts_with("A (cream): HOLD\n")
+
+    write_scent_lab(three_ovens + ["60,90,50", "70,90,2"], [lot])
+    expect run_command("report lab").stdout.starts_with("A (cream): RETEST\n")
+    expect run_command("report lab --cautious") == CommandResult {
+      exit_code: 1,
+      stdout: """
+        A (cream): RETEST
+          ! the oven results give a weak fit for scent
+          Days left: 15955, limited by scent, which lost most on leg 1 (van)
+
+          leg                   minutes     in gaps  logged °C    scent
+          1 van                    1440  1440 at 25       none      1.0
+          days used in transit                                      1.0
+          days used before                                       1200.0
+          shelf life                                            17156.6
+          days left                                             15955.6
+
+        Lots to hold: none
+        Lots to retest: A
+
+        """,
+    }
+  })
+}
+
+test "a loss that's 2 points and half again over the prediction contradicts a fit" with scenarios {
+  with_cream(() => {
+    write_lab([
+      "scent,30,90,97", "scent,40,90,94", "scent,50,90,88", "scent,60,90,50", "scent,70,90,2",
+      "color,30,90,97", "color,40,90,94", "color,50,90,88",
+      "retinol,25,90,97.6", "retinol,50,90,85", "retinol,60,90,50",
+      "peptide,25,90,97.8", "peptide,50,90,85", "peptide,60,90,50",
+      "vitamin_c,40,90,91.4", "vitamin_c,50,90,80", "vitamin_c,60,90,40",
+      "vitamin_e,40,90,92", "vitamin_e,50,90,80", "vitamin_e,60,90,40",
+    ])
+    write_limits([
+      "scent,80", "color,80", "retinol,70", "peptide,70", "vitamin_c,70", "vitamin_e,70",
+    ])
+    expect run_command("fit lab") == CommandResult {
+      stdout: """
+        product  quality    storage °C  life in days  kJ/mol  per 10 °C     R²  fit
+        cream    scent              25         28986   163.3      ×8.48  1.000  weak: contradicted at 30 °C
+        cream    color              25          1012    59.6      ×2.18  1.000  good
+        cream    retinol            25         10970   129.0      ×5.41  0.999  weak: contradicted at 25 °C
+        cream    peptide            25         11007   129.1      ×5.42  0.999  good
+        cream    vitamin_c          25          5675   120.0      ×4.81  0.999  weak: contradicted at 40 °C
+        cream    vitamin_e          25          5935   121.1      ×4.88  0.999  good
+
+        """,
+    }
+  })
+}
