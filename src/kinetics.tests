@@ -137,3 +137,26 @@ test "a good fit's life is never half as long again as one that the lab saw end"
     expect found.is_weak() or found.life_days < 1.5 * days
   }
 }
+
+// The harm again, for samples that are still far from their limit. Above some temperature, this
+// product also fades in a second and quicker way, which the fit is drawn to.
+test "a good fit never gives much over twice the life that a clear loss points to" (
+  seed: u64,
+  limit: Limit,
+) {
+  var rng = random.new(seed)
+  (daily_loss, energy) = (0.000_1 + 0.000_3 * rng.float(), 40.0 + 30.0 * rng.float())
+  (onset, steepness) = (45.0 + 15.0 * rng.float(), 0.15 * rng.float())
+  given = [25, 30, 40, 50, 60, 70][rng.below(3)..].map(oven => {
+    speed = acceleration(energy, 25.0, F64(oven)) * (steepness * max(F64(oven) - onset, 0.0)).exp()
+    percent_left = 100.0 * (-daily_loss * 90.0 * speed).exp()
+    Sample { oven: Temperature(1000 * oven), days: 90.0, percent_left }
+  })
+
+  found = fit(given, 25_000, F64(limit))
+  for sample in given.filter(each => 70.0 <= each.percent_left <= 96.0) {
+    life_in_oven = found.life_days / acceleration(found.energy, 25.0, celsius(sample.oven))
+    life_at_its_pace = sample.days * loss(F64(limit)) / loss(sample.percent_left)
+    expect found.is_weak() or life_in_oven < 2.1 * life_at_its_pace
+  }
+}

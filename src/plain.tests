@@ -68,7 +68,8 @@ fn Curve.percent_predicted(self, found: OvenResult) -> F64 {
 fn Curve.is_contradicted_by(self, found: OvenResult) -> Bool {
   predicted = 100.0 - @percent_predicted(found)
   excess = 100.0 - found.percent_left - predicted
-  4.0 * excess > predicted and 4.0 * excess > 100.0 - @min_percent
+  (4.0 * excess > predicted and 4.0 * excess > 100.0 - @min_percent)
+    or (excess > 2.0 and 2.0 * excess > predicted)
 }
 
 // Student's one-sided 95% values, for 1 to 4 degrees of freedom.
