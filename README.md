@@ -81,7 +81,13 @@ A fit is **weak** if:
 - it has fewer than three results after day 0. Each row counts, even a repeat of the same oven and day
 - no two ovens that each saw a loss of 2% or more are at least 5 °C apart
 
-A result's loss is 100 less its `percent_left`, and the allowed loss is 100 less `min_percent`. A result after day 0 contradicts the fit if its loss exceeds the one that the fit predicts for that oven and day, by more than a quarter of the predicted or the allowed loss, whichever is larger. The last column of `fit` then names the coolest oven with such a result, as in `weak: contradicted at 25 °C`.
+A result's loss is 100 less its `percent_left`, and the allowed loss is 100 less `min_percent`. A result after day 0 contradicts the fit if its loss exceeds the one that the fit predicts for that oven and day, by either of these:
+- more than a quarter of the predicted or the allowed loss, whichever is larger
+- more than 2 points, and also more than half of the predicted loss
+
+The last column of `fit` then names the coolest oven with such a result, as in `weak: contradicted at 25 °C`. The life is still the fitted one.
+
+**This can't catch every product that fades differently when very hot.** The biggest losses count most in the fit, so a very hot oven can make a life far too long. If the cooler ovens lost too little to contradict it, the fit is still good.
 
 Any other fit is **good**. A good fit is still an estimate, with no margin for the lab's scatter unless you ask for `--cautious`.
 

@@ -159,13 +159,15 @@ fn has_clear_losses(samples: [Sample]) -> Bool {
 // What a fit predicts: a quality is down to `limit_percent` after `life_days` in storage.
 data Curve { energy: F64, life_days: F64, storage: Temperature, limit_percent: F64 }
 
-// Whether the sample lost more than was predicted, by over a quarter of the predicted loss or of
-// the allowed one, whichever is larger. These losses are in percent, unlike those that are fitted.
+// Whether the sample lost clearly more than was predicted. The second margin is for a small loss in
+// a cool oven, which the hot ones outweigh in the fit. These losses are in percent, unlike those
+// that are fitted.
 fn Curve.is_contradicted_by(self, sample: Sample) -> Bool {
   storage_days = sample.days * acceleration(@energy, celsius(@storage), celsius(sample.oven))
   predicted = 100.0 - 100.0 * (-loss(@limit_percent) * (storage_days / @life_days)).exp()
   allowed = 100.0 - @limit_percent
-  100.0 - sample.percent_left - predicted > max(predicted, allowed) / 4.0
+  excess = 100.0 - sample.percent_left - predicted
+  excess > max(predicted, allowed) / 4.0 or excess > max(predicted / 2.0, 2.0)
 }
 
 fn grade_of(curve: Curve, r_squared: F64, samples: [Sample]) -> Grade {

@@ -43,9 +43,11 @@ test "noise in a cool oven hardly moves the fit" {
 test "scattered results, or a clear loss in only one oven, make a weak fit" {
   scattered = samples([(40_000, 30.0, 80.0), (40_000, 60.0, 97.0), (50_000, 60.0, 75.0)])
   expect fit(scattered, 25_000, 90.0).is_weak()
+  expect fit(scattered, 25_000, 10.0).grade == :contradicted(40_000)
 
-  // With so much loss allowed, none of them contradicts the fit, and only its R² is against it.
-  expect fit(scattered, 25_000, 10.0).grade == :weak
+  // With so much loss allowed, none of these contradicts the fit, and only its R² is against it.
+  uneven = samples([(40_000, 60.0, 92.0), (50_000, 60.0, 75.0), (50_000, 60.0, 87.0)])
+  expect fit(uneven, 25_000, 10.0).grade == :weak
 
   faint = samples([(40_000, 60.0, 99.0), (50_000, 30.0, 95.0), (50_000, 60.0, 90.0)])
   expect fit(faint, 25_000, 90.0).grade == :weak

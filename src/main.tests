@@ -416,8 +416,8 @@ test "fit names the coolest oven that lost clearly more than was predicted" with
         product  quality      storage °C  life in days  kJ/mol  per 10 °C     R²  fit
         cream    retinol              25           365   128.7      ×5.39  0.997  weak: contradicted at 25 °C, capped by a result
         cream    scent                25          1662   133.1      ×5.71  1.000  weak: contradicted at 25 °C
-        cream    color                25          1680   133.4      ×5.73  1.000  good
-        cream    niacinamide          25          3520   133.1      ×5.71  1.000  good
+        cream    color                25          1680   133.4      ×5.73  1.000  weak: contradicted at 25 °C
+        cream    niacinamide          25          3520   133.1      ×5.71  1.000  weak: contradicted at 25 °C
         cream    vitamin_c            25          1922   136.6      ×5.98  1.000  good
         cream    vitamin_e            25          1750   134.4      ×5.81  0.998  good
         cream    peptide              25          1066   122.5      ×4.97  0.998  weak: contradicted at 30.5 °C
