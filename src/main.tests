@@ -1225,3 +1225,62 @@ test "a loss that's 2 points and half again over the prediction contradicts a fi
     }
   })
 }
+
+test "an expired lot is held even if the label's heading is slightly off" with scenarios {
+  heading = each("label_days", "label_days\u{a0}", "label days")
+  with_cream(() => {
+    write_scent_lab(three_ovens, ["A,cream,30,van,{first_day},,,25"])
+    write_file(
+      "lab/products.csv",
+      "product,storage_c,freeze_c,melt_c,{heading}\ncream,25,-2,52,20\n",
+    )
+    expect run_command("report lab") == CommandResult {
+      exit_code: 1,
+      stdout: """
+        A (cream): HOLD
+          ! the label has expired
+          Days left: 981, limited by scent, which lost most on leg 1 (van)
+          Label days left: -11
+
+          leg                   minutes     in gaps  logged °C   scent
+          1 van                    1440  1440 at 25       none     1.0
+          days used in transit                                     1.0
+          days used before                                        30.0
+          shelf life                                            1012.3
+          days left                                              981.3
+
+        Lots to hold: A
+        Lots to retest: none
+
+        """,
+    }
+  })
+}
+
+test "the label column is found by its letters and digits, and two are refused" with scenarios {
+  with_cream(() => {
+    write_scent_lab(three_ovens, [
+      "A,cream,30,van,{first_day},,,25",
+      "B,cream,600,van,{first_day},,,25",
+    ])
+    write_file(
+      "lab/products.csv",
+      "product,Label (days),storage_c,freeze_c,melt_c,label_days_2\ncream,730,25,-2,52,20\n",
+    )
+    expect run_command("report lab --csv") == CommandResult {
+      exit_code: 1,
+      stdout: """
+        lot,product,verdict,quality,life_days,age_days,transit_days,days_left,costliest_leg,minutes,gap_minutes,reasons,label_days_left
+        A,cream,release,scent,1012.326,30.000,1.000,981.326,leg 1 (van),1440,1440,,699.000
+        B,cream,retest,scent,1012.326,600.000,1.000,411.326,leg 1 (van),1440,1440,little time is left on the label,129.000
+
+        """,
+    }
+
+    write_file(
+      "lab/products.csv",
+      "product,storage_c,freeze_c,melt_c,label_days,label days\ncream,25,-2,52,730,20\n",
+    )
+    expect run_command("fit lab") == refusal("products.csv:1: two columns have the same name")
+  })
+}
