@@ -170,3 +170,44 @@ test "any other label is refused by its line, and so is a second column of them"
   expect label_from("label_days,LABEL_DAYS", each("730,730", ","))
     == "products.csv:1: two columns have the same name"
 }
+
+const heading_marks: [Str; 14] = [
+  " ",
+  "\t",
+  "\u{a0}",
+  "\u{2003}",
+  "\u{202f}",
+  "\u{3000}",
+  "\u{200b}",
+  "\u{feff}",
+  "_",
+  "-",
+  "(",
+  ".",
+  "é",
+  "²",
+]
+
+// Writes each of the letters in either case, with other characters among them.
+fn random_heading(edit rng: random.Rng, letters: Str) -> Text {
+  var heading = ""
+  for letter in letters.chars {
+    while rng.below(4) == 0 { heading.add(pick(edit rng, heading_marks)) }
+    heading.add(pick(edit rng, ["{letter}", "{letter}".upper_ascii()]))
+  }
+
+  while rng.below(2) == 0 { heading.add(pick(edit rng, heading_marks)) }
+  heading
+}
+
+test "only a heading's letters and digits decide whether it's the label's" (seed: u64) {
+  var rng = random.new(seed)
+  (label, again) = (random_heading(edit rng, "labeldays"), random_heading(edit rng, "labeldays"))
+  letters = each("labeldays2", "0labeldays", "labelday", "labelleddays", "dayslabel", "")
+  other = random_heading(edit rng, letters)
+  expect label_from(label, "730") == "730 days"
+  expect label_from(other, "20") == "no column"
+  expect label_from("{other},{label},{other}", "20,730,20") == "730 days"
+  expect label_from("{label},{again}", "730,730")
+    == "products.csv:1: two columns have the same name"
+}
