@@ -20,6 +20,7 @@
 14. A labeled lot is released only if its label has a day left, and every quality lasts at least as long as the label.
 15. Smoothing never changes a leg's minutes, or its minutes in gaps.
 16. A reading that isn't a spike keeps its own temperature.
+17. The kind of space in the label's heading never changes an answer.
 
 ## Other rules that a user would notice
 - Seconds are dropped from every time, and digits after the third decimal from every temperature.

@@ -43,7 +43,9 @@ Oven results and `min_percent` are percentages of the day-0 result. A row for da
 
 A limit that's already a share of the start stays as it is.
 
-`label_days` is the days from manufacture to the printed expiry, as a whole number from 1 to 36500. A cell that's empty, or only spaces, means no label. Both commands refuse anything else, or the column twice.
+`label_days` is the days from manufacture to the printed expiry, as a whole number from 1 to 36500. A cell that's empty, or only spaces, means no label. Both commands refuse anything else.
+
+A heading in products.csv is that column if it reads `labeldays`, in any case, once everything but A to Z and 0 to 9 is dropped. So `Label (days)` is, and `label_days_2` isn't. Two such columns are refused. **Any other spelling is ignored, and then no lot's label is checked.**
 
 `age_days` is how long the lot had been in storage when it set out. For a leg with no logger, leave `logger` and `interval_min` empty. A row with an `interval_min` and no `logger` is refused, and a cell of only spaces is empty.
 
@@ -119,7 +121,7 @@ Proved, for all inputs:
 - **The costliest leg.** For each quality of each lot, no leg was charged more than the one that's picked, and no earlier leg as much.
 - **Holds.** A lot is held exactly if a reading on one of its legs reached `freeze_c` or `melt_c`, as recorded or as smoothed, a gap was charged at or past either, or a quality or its label has less than a day left. If a leg has no reading in its first minute, those of the last logged minute before it count too, as long as their interval reaches into the leg.
 - **Retests.** Any other lot needs a retest exactly if it meets a condition listed under How life is counted. So no lot is released unless the fit of each of its qualities is good.
-- **Labels.** A lot's label days left are its product's `label_days`, less its age and its journey's length. A labeled lot is released only if that's a day or more, and every quality has at least as many left. Once the `label_days` column has been found, a cell that isn't empty is never taken for no label. Finding it is only tested: **a heading that's misspelled, or has a no-break space, is ignored, and then no lot's label is checked.**
+- **Labels.** A lot's label days left are its product's `label_days`, less its age and its journey's length. A labeled lot is released only if that's a day or more, and every quality has at least as many left. Once the `label_days` column has been found, a cell that isn't empty is never taken for no label. Finding it is only tested.
 - **Weak fits.** A fit is good exactly if it meets none of the conditions for a weak one. If any result contradicts it, it names the coolest oven that has one. The arithmetic that gives R², and says whether one result contradicts the fit, is only tested.
 - **Loggers.** A row of the manifest gives a leg with no logger only if `logger` and `interval_min` are both empty. Splitting the row into its cells is only tested, and so is the fast path's reuse of a leg whose text it has seen.
 - **The report.** Each lot that was read from the manifest gets one section, or a CSV row for each quality, which begins with its name, its product and its verdict. For names with unusual characters, the proof leaves out the quotes and apostrophes that the CSV adds. The summary names exactly the lots to hold and to retest. A finished report exits with 0 if every lot is released, and with 1 if not.
@@ -137,7 +139,7 @@ Only tested:
 - That a day-0 result other than 100 gets an error that names its line, that one of 100 changes no answer, and that each later result counts in its quality's fit.
 - The fit's energy, life and R², and all that `fit` prints, including its note of a cap. So is giving each product its own temperatures, limits and oven results.
 - The value of the cautious bound. It's compared with the formula as it's written above (src/plain.tests), and with the true life in 1,000 simulated studies. Each value of t is checked against Student's distribution.
-- Which `label_days` cells are refused, and that the others give the right number.
+- Which heading is the `label_days` column, which of its cells are refused, and that the others give the right number.
 - Whether a result contradicts a fit, which is compared with a plain version (src/plain.tests), since the claims share that formula with the code.
 - That the options take effect: `--cautious` picks the cautious life and changes nothing else, and the logs are smoothed by the N of `--smooth-spikes`, or not at all without it.
 - Which values of N are refused, and the wording of its line. Smoothing is also compared with a plain version (src/plain.tests).

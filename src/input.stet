@@ -14,6 +14,20 @@ pub BadInput is Shown {
 // `names` are the columns' names, in the order of `cells`.
 pub data Row { file: Str, line: Int, names: [Text], cells: [Str] }
 
+fn letters_and_digits(name: Str) -> List<u8> {
+  name.bytes.filter(byte => byte is 'a'..='z' | '0'..='9')
+}
+
+// An optional column that's missed gets no error, so only its letters and digits have to match.
+fn column_name(heading: Str, optional: [Str]) -> Text {
+  name = heading.trim().lower_ascii()
+  for column in optional {
+    if letters_and_digits(name) == letters_and_digits(column) { return column }
+  }
+
+  name
+}
+
 // Returns the columns' names. They're found whatever their case and order, and any but `columns`
 // and `optional` are ignored, so those may be repeated.
 fn read_header(
@@ -23,7 +37,7 @@ fn read_header(
   optional: [Str] = [],
 ) -> List<Text> {
   names: List<Text> = if reader.next() {
-    reader.row.map(name => name.trim().lower_ascii())
+    reader.row.map(heading => column_name(heading, optional))
   } else {
     []
   }
