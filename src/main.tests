@@ -1284,3 +1284,53 @@ test "the label column is found by its letters and digits, and two are refused" 
     expect run_command("fit lab") == refusal("products.csv:1: two columns have the same name")
   })
 }
+
+test "a lot that froze is one lot, and held, whatever spaces are in its name" with scenarios {
+  with_cream(() => {
+    write_scent_lab(three_ovens, [
+      "RC 1,cream,0,plane,{first_day},,,-10",
+      "RC 2,cream,0,van,{first_day},,,25",
+      "RC 1\u{a0},cream,0,dock,2026-07-02T00:00:00Z,2026-07-03T00:00:00Z,,,25",
+      "\u{2003}RC\u{202f}1,cream,0,van,2026-07-03T00:00:00Z,2026-07-03T12:00:00Z,,,25\n",
+    ])
+    expect run_command("report lab") == CommandResult {
+      exit_code: 1,
+      stdout: """
+        RC 1 (cream): HOLD
+          ! may have frozen in a gap on leg 1 (plane)
+          Days left: 1010, limited by scent, which lost most on leg 2 (dock)
+
+          leg                   minutes      in gaps  logged °C   scent
+          1 plane                  1440  1440 at -10       none     0.0
+          2 dock                   1440   1440 at 25       none     1.0
+          3 van                     720    720 at 25       none     0.5
+          days used in transit                                      1.5
+          days used before                                          0.0
+          shelf life                                             1012.3
+          days left                                              1010.8
+
+        RC 2 (cream): RELEASE
+          Days left: 1011, limited by scent, which lost most on leg 1 (van)
+
+          leg                   minutes     in gaps  logged °C   scent
+          1 van                    1440  1440 at 25       none     1.0
+          days used in transit                                     1.0
+          days used before                                         0.0
+          shelf life                                            1012.3
+          days left                                             1011.3
+
+        Lots to hold: RC 1
+        Lots to retest: none
+
+        """,
+    }
+  })
+}
+
+test "a lot's name that's only spaces is refused as empty" with scenarios {
+  name = each(" ", "\u{a0}", "\u{3000}\t\u{2009}")
+  with_cream(() => {
+    write_scent_lab(three_ovens, ["{name},cream,0,van,{first_day},,,25"])
+    expect run_command("report lab") == refusal("manifest.csv:2: lot is empty")
+  })
+}
