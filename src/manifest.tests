@@ -188,3 +188,47 @@ test "a row that's longer than the overhang is left to the full parser" {
   expect parse_in_pieces(text, 10) fails Unusual {}
   expect is_same(parse_in_pieces(text, text.size), parse(text, known_products))
 }
+
+// All of Unicode's space separators.
+const spaces = (
+  " \u{a0}\u{1680}\u{2000}\u{2001}\u{2002}\u{2003}\u{2004}\u{2005}\u{2006}\u{2007}"
+    + "\u{2008}\u{2009}\u{200a}\u{202f}\u{205f}\u{3000}"
+).char_list()
+
+// Gives each space in the name any kind, and may add more of them, or tabs, at either end.
+fn respaced(edit rng: random.Rng, name: Str) -> Text {
+  ends: [Str; 5] = ["", "", " ", "  ", " \t "]
+  var written = ""
+  for character in "{ends[rng.below(5)]}{name}{ends[rng.below(5)]}".chars {
+    written.push_char(if character == ' ' { spaces[rng.below(spaces.size)] } else { character })
+  }
+
+  written
+}
+
+test "the kind of space in a lot's name changes nothing, for either parser" (seed: u64) {
+  var rng = random.new(seed)
+  var rows = random_rows(edit rng)
+  prefix = each("", "RC ", "crème  de 口红 ")
+  for edit row in rows { row[0] = "{prefix}{row[0]}" }
+  var changed = copy rows
+  for edit row in changed { row[0] = respaced(edit rng, row[0]) }
+
+  // The same numbers give both files the same layout.
+  var twin = copy rng
+  expected = parse(random_file(edit twin, rows), known_products)
+  text = random_file(edit rng, changed)
+  expect expected.lot_name(0).starts_with("{prefix}L")
+  expect is_same(parse(text, known_products), expected)
+  expect is_same(parse_in_pieces(text, 1 + rng.below(text.size)), expected)
+}
+
+test "any other difference makes another lot, unless it's a control character" {
+  leg = "cream,7,dock,{at("02:00")},{at("03:00")},,,45"
+  other = each("RC1", "rc 1", "RC  1", "RC-1", "RC 1\u{200b}", "RC\u{feff}1", "RC \u{ff11}")
+  found = parse_rows(["RC 1,{leg}", "{other},{leg}"])
+  expect found.lot_name(0) == "RC 1" and found.lot_name(1) == other
+  for name in ["RC\t1", "RC\u{2028}1", "RC\u{a0}1\u{85}"] {
+    expect error_of("{name},{leg}") == "lot has a control character"
+  }
+}
