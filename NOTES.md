@@ -2,6 +2,7 @@
 
 ## Open questions about the spec
 - Should `--smooth-spikes` excuse a spike that reached `melt_c`? The ticket doesn't name that limit, and SPEC.md says that such a lot is always held, so it still is. The spike is smoothed for all else, so the leg's `logged °C` may not show the reading that held the lot.
+- Is a zero-width character, such as U+200B or U+FEFF, a space in a lot's name? It's taken not to be, since Unicode doesn't class it as one, and inside a name it doesn't look like one. So it makes another lot that looks the same, which may be released while the first is held.
 
 ## Rules that must always hold
 1. Every minute of a lot's journey is counted exactly once.
@@ -20,7 +21,7 @@
 14. A labeled lot is released only if its label has a day left, and every quality lasts at least as long as the label.
 15. Smoothing never changes a leg's minutes, or its minutes in gaps.
 16. A reading that isn't a spike keeps its own temperature.
-17. The kind of space in the label's heading never changes an answer.
+17. The kind of space in a lot's name, or in the label's heading, never changes an answer.
 
 ## Other rules that a user would notice
 - Seconds are dropped from every time, and digits after the third decimal from every temperature.
@@ -30,7 +31,8 @@
 - A log that the manifest names has to exist, and is refused if it changes while it's being read. One with only its header is all gap.
 - In `logger`, `interval_min` and `label_days`, tabs and no-break or other Unicode spaces count as spaces, so a cell with nothing else is empty.
 - A link may not lead out of the folder.
-- A log has just its two columns, in order. In the other files, columns may come in any order and extra ones are ignored, even if they share a name. A needed column that's there twice is an error. Names of products, qualities and lots are matched exactly.
+- A log has just its two columns, in order. In the other files, columns may come in any order and extra ones are ignored, even if they share a name. A needed column that's there twice is an error. Names of products and qualities are matched exactly.
+- A tab at either end of a name is dropped. Inside one, a tab or a line break is refused as a control character, even in a lot's.
 - Every row of a lot has to give the same product and `age_days`, and a manifest with no lots is an error.
 - Times are from 1970 on, and `interval_min` is at most a week.
 - An oven result's `day` and `percent_left` are compared as numbers, to about 16 digits, so `0.0` is day 0 and `100.00` is 100.

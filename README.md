@@ -47,6 +47,8 @@ A limit that's already a share of the start stays as it is.
 
 A heading in products.csv is that column if it reads `labeldays`, in any case, once everything but A to Z and 0 to 9 is dropped. So `Label (days)` is, and `label_days_2` isn't. Two such columns are refused. **Any other spelling is ignored, and then no lot's label is checked.**
 
+In a lot's name, each no-break or other Unicode space is read as an ordinary one. So it's dropped at either end, and elsewhere it's matched and printed as an ordinary space. A name with nothing else is refused as empty. **Any other difference makes another lot,** even a capital letter, a doubled space or a zero-width character.
+
 `age_days` is how long the lot had been in storage when it set out. For a leg with no logger, leave `logger` and `interval_min` empty. A row with an `interval_min` and no `logger` is refused, and a cell of only spaces is empty.
 
 A file needs no final line ending, since many programs save CSV without one. So a file that was cut short, even inside its last number, may be read as whole.
@@ -135,7 +137,7 @@ Checked on every run:
 
 Only tested:
 - Remaining life matches a plain minute-by-minute version (src/plain.tests), to within 1 part in 50,000 of the days used. This is what checks the formula for a rate, which the claims share with the code, and the rounding.
-- Reading the files: which input is refused, including a log that changes as it's read, that each line gives the right values, that a lot gets the legs on its own rows, and that a logger's name leads to its file. That includes the fast paths below for logs and the manifest, which are compared with the full parsers.
+- Reading the files: which input is refused, including a log that changes as it's read, that each line gives the right values, that a lot gets the legs on its own rows, whatever kinds of space are in its name, and that a logger's name leads to its file. That includes the fast paths below for logs and the manifest, which are compared with the full parsers.
 - That a day-0 result other than 100 gets an error that names its line, that one of 100 changes no answer, and that each later result counts in its quality's fit.
 - The fit's energy, life and R², and all that `fit` prints, including its note of a cap. So is giving each product its own temperatures, limits and oven results.
 - The value of the cautious bound. It's compared with the formula as it's written above (src/plain.tests), and with the true life in 1,000 simulated studies. Each value of t is checked against Student's distribution.

@@ -1,6 +1,7 @@
 // Reads the rows of the exporter's CSV files, and says where a mistake is.
 import csv
 import parallel
+import unicode
 import ./units { Minute, Temperature }
 
 pub data BadInput { file: Text, line: Int?, message: Text }
@@ -100,17 +101,36 @@ pub inline fn Row.cell(self, column: Str) -> Str {
 
 const printable_ascii = ascii_set_where(byte => byte is ' '..='~')
 
-// A name is printed in reports, so it can't hold what would garble a terminal.
 pub inline fn Row.name(self, column: Str) -> Str {
   from self
 
   name = @cell(column)
+  @check_name(column, name)
+  name
+}
+
+// Reads each no-break or other Unicode space as an ordinary one, since they all look alike.
+pub fn Row.name_with_ordinary_spaces(self, column: Str) -> Text {
+  cell = @cell(column)
+  if cell.is_ascii() { return @name(column) }
+  var respaced = ""
+  for character in cell.chars {
+    respaced.push_char(
+      if unicode.category(character) is :space_separator { ' ' } else { character }
+    )
+  }
+
+  name = respaced.trim()
+  @check_name(column, name)
+  name
+}
+
+// A name is printed in reports, so it can't hold what would garble a terminal.
+inline fn Row.check_name(self, column: Str, name: Str) {
   if name.is_empty() { fail @error("{column} is empty") }
   if not name.bytes.all(byte => printable_ascii.has(byte)) and has_control_character(name) {
     fail @error("{column} has a control character")
   }
-
-  name
 }
 
 fn has_control_character(name: Str) -> Bool {

@@ -151,7 +151,7 @@ pub fn parse(text: Str, products: Catalog) -> Manifest {
 
   var drafts = Map<Text, Draft>(), names = Names {}
   each_row(manifest_file, text, columns, row => {
-    name = row.name("lot")
+    name = row.name_with_ordinary_spaces("lot")
     lot = parse_lot(row, products)
     edit draft = drafts.get_or_insert(name, Draft { lot })
     if draft.lot != lot {

@@ -86,7 +86,7 @@ pub fn Piece.of(
 
     head = rest[..if header.is_split { head_end + 1 } else { 0 }]
     row = Row { file: manifest_file, line: 0, names: header.names[..header.lot_columns], cells }
-    name = row.name("lot") catch _ { fail Unusual {} }
+    name = row.name_with_ordinary_spaces("lot") catch _ { fail Unusual {} }
     lot = parse_lot(row, products) catch _ { fail Unusual {} }
     piece.lot_names.add(name)
     name_hash = fnv.hash_64(name)
