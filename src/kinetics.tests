@@ -71,6 +71,21 @@ test "results that can't be fitted are refused" {
   expect fit_two_ovens(100.0, 90.0) fails :too_steep
 }
 
+// In each of these, a higher energy always fits better, though soon by less than is rounded off.
+test "a frozen control's noise doesn't make up an energy" {
+  hot: List<(Temperature, F64, F64)> = [
+    (45_000, 30.0, 96.5),
+    (45_000, 60.0, 93.6),
+    (45_000, 90.0, 90.4),
+  ]
+  for other in [(Temperature(-80_000), 90.0, 100.3), (Temperature(-20_000), 90.0, 100.0)] {
+    expect fit(samples(hot + [(-80_000, 90.0, 99.9), other]), 25_000, 80.0) fails :too_steep
+  }
+
+  // A real loss still gives one.
+  expect fit(samples(hot + [(-20_000, 90.0, 99.9)]), 25_000, 80.0).energy.is_near(47.5, 0.05)
+}
+
 // The plain version of the search, which tries one energy at a time.
 data PlainLine { daily_loss: F64, squared_error: F64 }
 

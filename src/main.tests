@@ -1334,3 +1334,18 @@ test "a lot's name that's only spaces is refused as empty" with scenarios {
     expect run_command("report lab") == refusal("manifest.csv:2: lot is empty")
   })
 }
+
+test "one oven and a control that lost nothing are refused, in either order" with scenarios {
+  control = each("4,90,100", "-20,90,100")
+  with_cream(() => {
+    lot = "A,cream,0,dock,2026-07-01T00:00:00Z,2026-08-16T00:00:00Z,,,50"
+    due = refusal(
+      "oven.csv: scent of cream fades too little in the cooler ovens to tell how heat affects it"
+    )
+
+    write_scent_lab([control, "45,30,96.5", "45,60,93.6", "45,90,90.4"], [lot])
+    expect run_command("fit lab") == due and run_command("report lab") == due
+    write_scent_lab([control, "45,90,90.4", "45,30,96.5", "45,60,93.6"], [lot])
+    expect run_command("fit lab") == due and run_command("report lab") == due
+  })
+}
