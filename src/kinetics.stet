@@ -232,6 +232,13 @@ pub fn fit(all_samples: [Sample], storage: Temperature, limit_percent: F64) -> F
       }
   }
 
+  // The harm: with no loss in a cooler oven, nothing says how long it would last in the cool.
+  claim if succeeds {
+    any sample in all_samples {
+      sample.oven < result.hottest_oven and sample.percent_left < 100.0
+    }
+  }
+
   samples = samples_to_fit(all_samples)
   if not has_two_ovens(samples) { fail FitProblem.too_few_ovens }
 

@@ -177,3 +177,36 @@ test "a good fit never gives much over twice the life that a clear loss points t
     expect found.is_weak() or life_in_oven < 2.1 * life_at_its_pace
   }
 }
+
+// Results from one oven that lost clearly, and from cooler ones that each had one of `percents`.
+fn one_oven_and_controls(edit rng: random.Rng, percents: [F64]) -> List<Sample> {
+  hottest = 30_000 + rng.below(40_000)
+  hot = List.filled_by(1 + rng.below(6), _ => {
+    days = F64(30 + rng.below(90))
+    Sample { oven: Temperature(hottest), days, percent_left: 100.0 - days / 10.0 - rng.float() }
+  })
+
+  cooler = List.filled_by(2, _ => Temperature(rng.below(hottest + 100_000) - 100_000))
+  hot + List.filled_by(1 + rng.below(3), _ => {
+    percent_left = percents[rng.below(percents.size)]
+    Sample { oven: cooler[rng.below(2)], days: F64(30 * (1 + rng.below(3))), percent_left }
+  })
+}
+
+test "a loss in only the hottest oven is refused, however cold the others were" (seed: u64) {
+  var rng = random.new(seed)
+  var given = one_oven_and_controls(edit rng, [100.0, 100.0, 100.1, 100.4])
+  rng.shuffle(edit given)
+  expect fit(given, 25_000, 80.0) fails :too_steep
+}
+
+// The harm: a life that comes from rounding, and not from the results.
+test "the order of the results decides neither a refusal nor a life" (seed: u64) {
+  var rng = random.new(seed)
+  var given = one_oven_and_controls(edit rng, [99.5, 99.9, 100.0, 100.1, 100.3])
+  before: F64? = fit(given, 25_000, 80.0).life_days catch _ { none }
+  rng.shuffle(edit given)
+  after: F64? = fit(given, 25_000, 80.0).life_days catch _ { none }
+  expect (before is none) == (after is none)
+  if (before, after) is (some(first), some(second)) { expect first.is_near(second, first / 1000.0) }
+}
