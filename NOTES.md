@@ -22,6 +22,7 @@
 15. Smoothing never changes a leg's minutes, or its minutes in gaps.
 16. A reading that isn't a spike keeps its own temperature.
 17. The kind of space in a lot's name, or in the label's heading, never changes an answer.
+18. A quality that lost nothing except in its hottest oven is refused, however cold the others were, and in any order of rows.
 
 ## Other rules that a user would notice
 - Seconds are dropped from every time, and digits after the third decimal from every temperature.
@@ -36,7 +37,7 @@
 - Every row of a lot has to give the same product and `age_days`, and a manifest with no lots is an error.
 - Times are from 1970 on, and `interval_min` is at most a week.
 - An oven result's `day` and `percent_left` are compared as numbers, to about 16 digits, so `0.0` is day 0 and `100.00` is 100.
-- A quality is refused if it doesn't fade, doesn't fade faster with heat, or would need an activation energy above 299 kJ/mol.
+- A quality is refused if it doesn't fade, doesn't fade faster with heat, or would need an activation energy above 299 kJ/mol. So is one that 300 kJ/mol fits as well as any other, apart from rounding.
 - `fit` doesn't say `capped by a result` if the cap took off less than a millionth of the life. That's only rounding, in a fit that passes through the failed result. The life is capped all the same.
 - If results are so lopsided that the cautious bound can't be worked out, the cautious life is 0.
 - `label_days` is written in digits, like `interval_min`, so `730.0` is refused.

@@ -33,7 +33,7 @@ example/ has each of these, with made-up data. Temperatures are in °C, from -10
 |-|-|-|
 | products.csv | `product,storage_c,freeze_c,melt_c`, and optionally `label_days` | product |
 | limits.csv | `product,quality,min_percent` | quality, whose life ends when it's down to `min_percent` |
-| oven.csv | `product,quality,oven_c,day,percent_left` | oven result, where day 0 is 100 percent. A quality needs two oven temperatures or more |
+| oven.csv | `product,quality,oven_c,day,percent_left` | oven result, where day 0 is 100 percent. A quality needs two oven temperatures or more, and some loss in one that isn't the hottest |
 | manifest.csv | `lot,product,age_days,leg,start,end,logger,interval_min,worst_c` | leg of a lot's journey. Each has to start when the one before it ends |
 | logs/LOGGER.csv | `time,temp_c` | reading, in any order |
 
@@ -125,6 +125,7 @@ Proved, for all inputs:
 - **Retests.** Any other lot needs a retest exactly if it meets a condition listed under How life is counted. So no lot is released unless the fit of each of its qualities is good.
 - **Labels.** A lot's label days left are its product's `label_days`, less its age and its journey's length. A labeled lot is released only if that's a day or more, and every quality has at least as many left. Once the `label_days` column has been found, a cell that isn't empty is never taken for no label. Finding it is only tested.
 - **Weak fits.** A fit is good exactly if it meets none of the conditions for a weak one. If any result contradicts it, it names the coolest oven that has one. The arithmetic that gives R², and says whether one result contradicts the fit, is only tested.
+- **One oven.** A quality that lost nothing except in its hottest oven never gets a fit. Which error it gets is only tested.
 - **Loggers.** A row of the manifest gives a leg with no logger only if `logger` and `interval_min` are both empty. Splitting the row into its cells is only tested, and so is the fast path's reuse of a leg whose text it has seen.
 - **The report.** Each lot that was read from the manifest gets one section, or a CSV row for each quality, which begins with its name, its product and its verdict. For names with unusual characters, the proof leaves out the quotes and apostrophes that the CSV adds. The summary names exactly the lots to hold and to retest. A finished report exits with 0 if every lot is released, and with 1 if not.
 - **Bad input.** Once a file has been refused, no report is printed and the exit code is 2. Noticing that a file is missing, unreadable or mistaken is only tested.
@@ -140,6 +141,7 @@ Only tested:
 - Reading the files: which input is refused, including a log that changes as it's read, that each line gives the right values, that a lot gets the legs on its own rows, whatever kinds of space are in its name, and that a logger's name leads to its file. That includes the fast paths below for logs and the manifest, which are compared with the full parsers.
 - That a day-0 result other than 100 gets an error that names its line, that one of 100 changes no answer, and that each later result counts in its quality's fit.
 - The fit's energy, life and R², and all that `fit` prints, including its note of a cap. So is giving each product its own temperatures, limits and oven results.
+- That a quality is refused if only rounding would decide its energy, as with a frozen control whose results scatter around 100.
 - The value of the cautious bound. It's compared with the formula as it's written above (src/plain.tests), and with the true life in 1,000 simulated studies. Each value of t is checked against Student's distribution.
 - Which heading is the `label_days` column, which of its cells are refused, and that the others give the right number.
 - Whether a result contradicts a fit, which is compared with a plain version (src/plain.tests), since the claims share that formula with the code.

@@ -135,6 +135,18 @@ simd fn Study.best_energy(self) -> F64 {
   (low + high) / 2.0
 }
 
+// Whether the highest energy misses the losses by more than `squared_error`, rounding aside. If the
+// cooler ovens are very cold, the error can go on falling by less than is rounded off, and then
+// `best_energy` stops anywhere.
+fn Study.rules_out_max_energy(self, squared_error: F64) -> Bool {
+  var speeds = List.filled(@ovens.size, [0.0])
+  steepest = @lines([F64(max_energy)], edit speeds)
+  rounding = 4.0 * F64(@points.size) * F64.epsilon() * @squared_losses().sqrt()
+  steepest.squared_error[0].sqrt() - squared_error.sqrt() > rounding
+}
+
+fn Study.squared_losses(self) -> F64 { @points.sum(point => point.loss.powi(2)) }
+
 fn has_two_ovens(samples: [Sample]) -> Bool { samples.any(each => each.oven != samples[0].oven) }
 
 spec fn ovens_5_apart_lost_2_percent(samples: [Sample]) -> Bool {
@@ -249,14 +261,20 @@ pub fn fit(all_samples: [Sample], storage: Temperature, limit_percent: F64) -> F
   life_days = loss(limit_percent) / line.daily_loss[0]
   if not (life_days > 0.0 and life_days.is_finite()) { fail FitProblem.no_fading }
   if energy < 1.0 { fail FitProblem.not_faster_in_heat }
-  if energy > F64(max_energy - 1) { fail FitProblem.too_steep }
 
-  r_squared = 1.0 - line.squared_error[0] / study.points.sum(point => point.loss.powi(2))
+  hottest_oven = samples.map(sample => sample.oven).max() else panic("there are two ovens")
+  if not samples.any(sample => sample.oven < hottest_oven and sample.percent_left < 100.0)
+      or energy > F64(max_energy - 1)
+      or not study.rules_out_max_energy(line.squared_error[0]) {
+    fail FitProblem.too_steep
+  }
+
+  r_squared = 1.0 - line.squared_error[0] / study.squared_losses()
   Fit {
     energy,
     life_days,
     r_squared,
-    hottest_oven: samples.map(sample => sample.oven).max() else panic("there are two ovens"),
+    hottest_oven,
     grade: grade_of(Curve { energy, life_days, storage, limit_percent }, r_squared, samples),
   }
 }
