@@ -1349,3 +1349,48 @@ test "one oven and a control that lost nothing are refused, in either order" wit
     expect run_command("fit lab") == due and run_command("report lab") == due
   })
 }
+
+test "a spike is shown as it was recorded, for just the lots that it holds" with scenarios {
+  van = "van,2026-07-01T00:00:00Z,2026-07-01T03:00:00Z,box,30,25"
+  with_cream(() => {
+    write_scent_lab(three_ovens, ["A,cream,0,{van}", "B,gel,0,{van}\n"])
+    write_file(
+      "lab/products.csv",
+      "product,storage_c,freeze_c,melt_c\ncream,25,-2,52\ngel,25,-2,60\n",
+    )
+    write_file("lab/limits.csv", "product,quality,min_percent\ncream,scent,80\ngel,scent,80\n")
+    results = three_ovens.map(row => "cream,scent,{row}\ngel,scent,{row}\n")
+    write_file("lab/oven.csv", "product,quality,oven_c,day,percent_left\n" + results.join(""))
+    write_log("box", "00:00 25, 00:30 25, 01:00 52, 01:30 26, 02:00 25, 02:30 25")
+    expect run_command("report lab --smooth-spikes 8") == CommandResult {
+      exit_code: 1,
+      stdout: """
+        A (cream): HOLD
+          ! reached its melting limit on leg 1 (van)
+          Days left: 1012, limited by scent, which lost most on leg 1 (van)
+
+          leg                   minutes  in gaps  logged °C   scent
+          1 van                     180        0   25 to 52     0.1
+          days used in transit                                  0.1
+          days used before                                      0.0
+          shelf life                                         1012.3
+          days left                                          1012.2
+
+        B (gel): RELEASE
+          Days left: 1012, limited by scent, which lost most on leg 1 (van)
+
+          leg                   minutes  in gaps  logged °C   scent
+          1 van                     180        0   25 to 26     0.1
+          days used in transit                                  0.1
+          days used before                                      0.0
+          shelf life                                         1012.3
+          days left                                          1012.2
+
+        Lots to hold: A
+        Lots to retest: none
+        Spikes smoothed: over 8 °C
+
+        """,
+    }
+  })
+}
