@@ -1,7 +1,7 @@
 // The plain version of the report's layout, which leaves all the work to the libraries.
 import csv
 import unicode
-import ./assessment { Concern, Life }
+import ./assessment { Concern, Finding, Life }
 import ./passage { Passage }
 import ./shipment { AssessedLot }
 import ./units { celsius }
@@ -59,7 +59,9 @@ fn days_table(lot: AssessedLot, legs: Legs) -> Text {
         "0"
       },
       if passage.logged is some(logged) {
-        "{celsius(logged.coldest)} to {celsius(logged.hottest)}"
+        has_melted = lot.assessment.findings.has(Finding { concern: :melted, subject: index })
+        hottest = if has_melted { passage.peak else panic("it melted") } else { logged.hottest }
+        "{celsius(logged.coldest)} to {celsius(hottest)}"
       } else {
         "none"
       },

@@ -62,7 +62,8 @@ fn random_catalog(
   var products = List<List<Text>>(), limits = List<List<Text>>(), oven = List<List<Text>>()
   for number in 1..=2 {
     product = random_name(edit rng, odds, number)
-    products.push([product, "25", "-5", "48", ["", "1", "31", "160", "400", "36500"][rng.below(6)]])
+    melt = ["48", "42.5"][rng.below(2)]
+    products.push([product, "25", "-5", melt, ["", "1", "31", "160", "400", "36500"][rng.below(6)]])
     for position in 1..=1 + rng.below(3) {
       quality = random_name(edit rng, odds, position)
       days = ["0.01", "30", "200", "5e7"][rng.below(4)]
@@ -106,8 +107,13 @@ fn random_shipment(edit rng: random.Rng, has_labels: Bool, estimate: Estimate = 
   header = "lot,product,age_days,leg,start,end,logger,interval_min,worst_c"
   var measured = Shipment(products, manifest.parse(file_of(header, rows), products), :each_leg)
   unit = [1000, 100, 1][rng.below(3)]
-  temperatures = List.filled_by(8, _ => Temperature((rng.below(56_000) - 6000) / unit * unit))
-  log = Readings(List.filled_by(8, i => Minute(i * 900)), temperatures)
+
+  // In a burst of three readings, the middle one may be a spike.
+  burst = [1, 3][rng.below(2)]
+  minutes = List.filled_by(8 * burst, i => Minute(i / burst * 900 + i % burst))
+  temperatures = minutes.map(_ => Temperature((rng.below(56_000) - 6000) / unit * unit))
+  var log = Readings(minutes, temperatures)
+  if rng.below(4) > 0 { log.smooth_spikes(8) }
   for job in measured.jobs() { measured.record(measured.measure(job, log)) }
   measured
 }

@@ -3,7 +3,8 @@ import random
 import ./log_file
 import ./plain { Reading }
 import ./readings { SpikeThreshold }
-import ./units { Minute, minute_text }
+import ./report
+import ./units { Minute, Temperature, minute_text, parse_temperature }
 
 const products = catalog.parse(
   "product,storage_c,freeze_c,melt_c,label_days\ncream,25,0,50,365\nbalm,20,-10,45,",
@@ -76,22 +77,27 @@ fn parse_log(log: [Reading], threshold: SpikeThreshold?) -> Readings {
 // `leg_days` has a list for each quality.
 data Found { assessment: Assessment, costliest_legs: List<Int>, leg_days: List<List<F64>> }
 
-fn assess_shipment(
+fn measure_shipment(
   plain_lots: [PlainLot],
   logs: [List<Reading>],
   threshold: SpikeThreshold?,
-) -> List<Found> {
+) -> Shipment {
   var shipment = Shipment(products, manifest.parse(manifest_text(plain_lots), products), :each_leg)
   for job in shipment.jobs() {
     logger = shipment.manifest.names.loggers.key_at(job.logger).to_int() else panic("it's a number")
     shipment.record(shipment.measure(job, parse_log(logs[logger], threshold)))
   }
 
-  policy = Policy { min_days_left: 0.0, max_percent_used: 100.0 }
+  shipment
+}
+
+const lenient = Policy { min_days_left: 0.0, max_percent_used: 100.0 }
+
+fn assess_shipment(shipment: Shipment) -> List<Found> {
   var assessments = List<Found>()
   for consignment in 0..shipment.manifest.consignments.size {
     made = shipment.voyage_of(consignment)
-    for lot in shipment.assess_lots(consignment, made, policy) {
+    for lot in shipment.assess_lots(consignment, made, lenient) {
       qualities = List.filled_by(lot.product.qualities.size, quality => quality)
       assessments.push(Found {
         assessment: lot.assessment,
@@ -129,7 +135,7 @@ test "a shipment's lots get the plain version's lives, labels and holds" (seed: 
     lots.insert(index, PlainLot { ..random_lot(edit rng), legs: lots[index].legs })
   }
 
-  assessments = assess_shipment(lots, recorded, threshold)
+  assessments = assess_shipment(measure_shipment(lots, recorded, threshold))
   expect assessments.size == lots.size
 
   for index, lot in lots {
@@ -165,5 +171,56 @@ test "a shipment's lots get the plain version's lives, labels and holds" (seed: 
     is_spoiled =
       (seen + by_leg.flatten()).any(each => each <= product.freezes_at or each >= product.melts_at)
     expect (found.verdict() == :hold) == is_spoiled
+  }
+}
+
+// Returns the coldest and hottest that a lot's table has for a leg, which is counted from 1.
+fn printed_range(rows: Str, leg: Int) -> (Temperature?, Temperature?) {
+  lines = rows.lines()
+  row = lines.first_where(line => line.starts_with("  {leg} sea")) else panic("each leg has a row")
+  words = row.words().list()
+  to = words.find("to") else return (none, none)
+  (parse_temperature(words[to - 1]), parse_temperature(words[to + 1]))
+}
+
+test "a leg that's named for melting shows why, and any other shows no spike" (seed: u64) {
+  var rng = random.new(seed)
+  var recorded = List.filled_by(2, _ => random_log(edit rng))
+  for edit log in recorded {
+    for _ in 0..rng.below(6) {
+      temperature = [44_999, 45_000, 47_250, 50_000, 60_000][rng.below(5)]
+      log.push(Reading { minute: rng.below(150), temperature })
+    }
+  }
+
+  // Most share a journey, though they melt at different temperatures.
+  shared = random_lot(edit rng)
+  lots = List.filled_by(5, _ => {
+    lot = random_lot(edit rng)
+    if rng.below(4) > 0 { PlainLot { ..lot, legs: shared.legs } } else { lot }
+  })
+
+  measured = measure_shipment(lots, recorded, 8)
+  [batch] = report.batches(measured) else panic("a few lots make one batch")
+  text = report.Writer(measured, :text, lenient).part_of(batch).output.utf8_lossy()
+  paragraphs = text.split_text("\n\n").list()
+  for index, lot in lots {
+    melts_at = products.get(lot.product)?.melts_at else panic("it's known")
+    (reasons, rows) = (paragraphs[2 * index].lines(), paragraphs[2 * index + 1])
+    for position, leg in lot.legs {
+      (coldest, hottest) = printed_range(rows, position + 1)
+      is_named = reasons.any(line => {
+        line.contains("reached its melting limit") and line.contains("leg {position + 1} (")
+      })
+
+      expect is_named == (hottest is some(degrees) and degrees >= melts_at)
+
+      log = leg.log(recorded)
+      melting = plain.temperatures_seen(log, leg.start, leg.end, leg.interval)
+        .filter(each => each >= melts_at)
+      due = melting
+        + plain.temperatures_seen(plain.smoothed(log, 8), leg.start, leg.end, leg.interval)
+      expect coldest == due.min() and hottest == due.max()
+    }
   }
 }
