@@ -1,7 +1,6 @@
 # Notes
 
 ## Open questions about the spec
-- Should `--smooth-spikes` excuse a spike that reached `melt_c`? The ticket doesn't name that limit, and SPEC.md says that such a lot is always held, so it still is. The spike is smoothed for all else, so the leg's `logged °C` may not show the reading that held the lot.
 - Is a zero-width character, such as U+200B or U+FEFF, a space in a lot's name? It's taken not to be, since Unicode doesn't class it as one, and inside a name it doesn't look like one. So it makes another lot that looks the same, which may be released while the first is held.
 
 ## Rules that must always hold
@@ -23,6 +22,7 @@
 16. A reading that isn't a spike keeps its own temperature.
 17. The kind of space in a lot's name, or in the label's heading, never changes an answer.
 18. A quality that lost nothing except in its hottest oven is refused, however cold the others were, and in any order of rows.
+19. A leg that's named for `reached its melting limit` always shows a `logged °C` at or past it.
 
 ## Other rules that a user would notice
 - Seconds are dropped from every time, and digits after the third decimal from every temperature.

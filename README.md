@@ -107,7 +107,7 @@ So a log's first and last readings are never spikes, nor is a cold dip.
 
 A spike takes the temperature of its hotter neighbor, for the same minutes. That's what is charged, shown in `logged °C`, and compared with the hottest oven, `worst_c` and `freeze_c`. The text report ends with a line such as `Spikes smoothed: over 8 °C`, whether or not it found any. The CSV's columns don't change.
 
-**A spike that was recorded at or past `melt_c` still holds the lot.** It's smoothed for all else, so run the report without the option to see that reading in `logged °C`.
+**A spike that was recorded at or past `melt_c` still holds the lot.** That lot's `logged °C` shows it as it was recorded, on each leg that it holds the lot for. It's smoothed for all else.
 
 ## What's proved, and what's tested
 The proofs run from the values that were read out of the files to the printed verdicts and the exit code, for every run that finishes. Reading the files is only tested, apart from two rules below on empty cells. Days are worked out in floating point, so a lot that's exactly at a threshold may fall on either side of it. In the code, a spec function named `due_…` says what an answer has to be, and src/proofs/ has the lemmas.
@@ -122,6 +122,7 @@ Proved, for all inputs:
 - **Life left.** It's the shelf life, less the lot's age and the days used. No quality has less left than the one that's picked as limiting the lot.
 - **The costliest leg.** For each quality of each lot, no leg was charged more than the one that's picked, and no earlier leg as much.
 - **Holds.** A lot is held exactly if a reading on one of its legs reached `freeze_c` or `melt_c`, as recorded or as smoothed, a gap was charged at or past either, or a quality or its label has less than a day left. If a leg has no reading in its first minute, those of the last logged minute before it count too, as long as their interval reaches into the leg.
+- **Evidence of a melt.** If a leg is found to have reached `melt_c`, the range that's worked out for its `logged °C` reaches it too. Printing that range is only tested.
 - **Retests.** Any other lot needs a retest exactly if it meets a condition listed under How life is counted. So no lot is released unless the fit of each of its qualities is good.
 - **Labels.** A lot's label days left are its product's `label_days`, less its age and its journey's length. A labeled lot is released only if that's a day or more, and every quality has at least as many left. Once the `label_days` column has been found, a cell that isn't empty is never taken for no label. Finding it is only tested.
 - **Weak fits.** A fit is good exactly if it meets none of the conditions for a weak one. If any result contradicts it, it names the coolest oven that has one. The arithmetic that gives R², and says whether one result contradicts the fit, is only tested.

@@ -332,6 +332,14 @@ pub proof fn one_spoiling_reading_holds_a_lot(
   claim assess(product, age_days, passages, days_used, policy).verdict() == :hold
 }
 
+// The harm: a hold that shows no evidence could be overruled as a mistake.
+pub proof fn a_melt_is_shown(product: Product, leg: Leg, log: Readings) {
+  spec measured = measure(leg, log).passage
+  claim if leg_concerns(product, measured).has(:melted) {
+    measured.shown(product.melts_at) is some(shown) and shown.hottest >= product.melts_at
+  }
+}
+
 // Whether two products differ only in their shelf lives, and none of the first one's is longer.
 spec fn has_no_longer_lives(cautious: Product, best: Product) -> Bool {
   identical(cautious, Product { ..best, qualities: cautious.qualities })

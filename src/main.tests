@@ -983,15 +983,29 @@ test "a spike at the melting limit is smoothed, and still holds its lot" with sc
   with_cream(() => {
     write_inspection("54.999")
     released = run_command("report lab --smooth-spikes 8")
-    expect released.exit_code == 0
+    expect released.exit_code == 0 and released.stdout.contains(" 24 to 26.5 ")
 
     write_inspection("55")
     reason = "reached its melting limit on leg 1 (truck)"
     expect run_command("report lab --smooth-spikes 8") == CommandResult {
       exit_code: 1,
-      stdout: released.stdout
-        .replace("RELEASE", "HOLD\n  ! {reason}")
-        .replace("hold: none", "hold: A1"),
+      stdout: """
+        A1 (cream): HOLD
+          ! {reason}
+          Days left: 927, limited by retinol, which lost most on leg 1 (truck)
+
+          leg                   minutes  in gaps  logged °C  retinol
+          1 truck                   180        0   24 to 55      0.1
+          days used in transit                                   0.1
+          days used before                                      30.0
+          shelf life                                           957.4
+          days left                                            927.3
+
+        Lots to hold: A1
+        Lots to retest: none
+        Spikes smoothed: over 8 °C
+
+        """,
     }
 
     rows = run_command("report lab --smooth-spikes 8 --csv").stdout

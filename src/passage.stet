@@ -131,6 +131,22 @@ pub proof fn smoothing_moves_no_minute(leg: Leg, log: Readings, smoothed: Readin
   claim measure(leg, smoothed).passage.leg == leg
 }
 
+// The range that's printed for a lot. A spike that reached the lot's melting limit is the evidence
+// for its hold, so that's shown as it was recorded.
+pub fn Passage.shown(self, melts_at: Temperature) -> Extremes? {
+  logged = try @logged
+  if @peak is some(peak) and peak >= melts_at {
+    Extremes { ..logged, hottest: peak }
+  } else {
+    logged
+  }
+}
+
+// The hottest reading, as it was recorded, if smoothing took it out of the logged range.
+pub fn Passage.smoothed_peak(self) -> Temperature? {
+  if @peak == @logged?.hottest { none } else { @peak }
+}
+
 // The temperature that the leg's gaps were charged at, if it had any.
 pub fn Passage.gap_temperature(self) -> Temperature? {
   if @gap_minutes > 0 { @leg.worst } else { none }

@@ -1,6 +1,6 @@
 // Lays out the report's section for each lot. Its table has a row for each leg and a column of days
-// for each quality. The columns before those are the same for a whole consignment, so they're laid
-// out just once.
+// for each quality. The columns before those are the same for all of a consignment's lots that are
+// shown the same spikes, so they're laid out just once.
 import unicode
 import ./figures
 import ./manifest { Names }
@@ -27,7 +27,7 @@ fn display_width(text: Str) -> Int {
   if text.is_ascii() { text.size } else { unicode.display_width(text) }
 }
 
-fn Margin.of(passages: [Passage], names: Names) -> Margin {
+fn Margin.of(passages: [Passage], names: Names, melts_at: Temperature) -> Margin {
   var cells = Cells {}
   for heading in ["leg", "minutes", "in gaps", "logged °C"] {
     cells.add((edit out) => out.add(heading))
@@ -42,7 +42,7 @@ fn Margin.of(passages: [Passage], names: Names) -> Margin {
     })
 
     cells.add((edit out) => {
-      logged = passage.logged else return out.add("none")
+      logged = passage.shown(melts_at) else return out.add("none")
       add_celsius(edit out, "", logged.coldest)
       add_celsius(edit out, " to ", logged.hottest)
     })
@@ -101,10 +101,22 @@ fn Cells.aligned(self) -> Margin {
 }
 
 // Writes the sections of one consignment's lots. `widths` is scratch space.
-pub type Sections { leg_labels: List<Text>, margin: Margin, widths: List<Int> = [] }
+pub type Sections {
+  passages: [Passage],
+  names: read Names,
+  leg_labels: List<Text>,
+  smoothed_peaks: List<Temperature>,
+  margins: Map<Int, Margin> = Map(),  // by how many of those peaks they show
+  widths: List<Int> = [],
+}
 
 pub fn Sections.new(passages: [Passage], names: Names) -> Sections {
-  Sections { leg_labels: wording.leg_labels(passages, names), margin: Margin.of(passages, names) }
+  Sections {
+    passages,
+    names,
+    leg_labels: wording.leg_labels(passages, names),
+    smoothed_peaks: passages.filter_map(passage => passage.smoothed_peak()),
+  }
 }
 
 // Whether `text` begins with the lot's name, its product and its verdict.
@@ -151,17 +163,20 @@ fn Sections.add_details(edit self, edit out: List<u8>, lot: AssessedLot) {
   }
 
   out.extend("\n\n")
-  @add_headings(edit out, lot)
-  @margin.add_rows(edit out, lot, @widths)
+  melts_at = lot.product.melts_at
+  peaks_shown = @smoothed_peaks.count(peak => peak >= melts_at)
+  edit margin = @margins.get_or_insert_by(peaks_shown, () => Margin.of(@passages, @names, melts_at))
+  margin.add_headings(edit out, lot, edit @widths)
+  margin.add_rows(edit out, lot, @widths)
   out.push('\n')
 }
 
 // Also works out `widths`, each of which includes its gutter.
-fn Sections.add_headings(edit self, edit out: List<u8>, lot: AssessedLot) {
+fn Margin.add_headings(self, edit out: List<u8>, lot: AssessedLot, edit widths: List<Int>) {
   claim (old out).is_prefix_of(out)
 
-  out.extend(@margin.row(0))
-  @widths.clear()
+  out.extend(@row(0))
+  widths.clear()
   for index, life in lot.assessment.lives {
     name = lot.product.qualities[index].name
     name_width = display_width(name)
@@ -169,7 +184,7 @@ fn Sections.add_headings(edit self, edit out: List<u8>, lot: AssessedLot) {
     // No leg's days are more than their total, and the days left are less than the shelf life.
     var width = max(name_width, figures.size(max(life.used, max(lot.age_days, life.total)), 1))
     if life.left < 0.0 { width = max(width, figures.size(life.left, 1)) }
-    @widths.push(gutter + width)
+    widths.push(gutter + width)
     out.grow_by(gutter + width - name_width, ' ')
     out.extend(name)
   }
