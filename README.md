@@ -122,7 +122,7 @@ Proved, for all inputs:
 - **Life left.** It's the shelf life, less the lot's age and the days used. No quality has less left than the one that's picked as limiting the lot.
 - **The costliest leg.** For each quality of each lot, no leg was charged more than the one that's picked, and no earlier leg as much.
 - **Holds.** A lot is held exactly if a reading on one of its legs reached `freeze_c` or `melt_c`, as recorded or as smoothed, a gap was charged at or past either, or a quality or its label has less than a day left. If a leg has no reading in its first minute, those of the last logged minute before it count too, as long as their interval reaches into the leg.
-- **Evidence of a melt.** If a leg is found to have reached `melt_c`, the range that's worked out for its `logged °C` reaches it too. Printing that range is only tested.
+- **Evidence of a melt.** If a leg's readings hold a lot for reaching `melt_c`, the range that's worked out for its `logged °C` reaches it too. That the lot's table prints that range is only tested.
 - **Retests.** Any other lot needs a retest exactly if it meets a condition listed under How life is counted. So no lot is released unless the fit of each of its qualities is good.
 - **Labels.** A lot's label days left are its product's `label_days`, less its age and its journey's length. A labeled lot is released only if that's a day or more, and every quality has at least as many left. Once the `label_days` column has been found, a cell that isn't empty is never taken for no label. Finding it is only tested.
 - **Weak fits.** A fit is good exactly if it meets none of the conditions for a weak one. If any result contradicts it, it names the coolest oven that has one. The arithmetic that gives R², and says whether one result contradicts the fit, is only tested.
