@@ -1,11 +1,12 @@
 import random
+import ./files { rows_of }
 
 // Adds rows to a valid catalog, and returns the error.
 fn error_after(products: Str, limits: Str, oven: Str) -> Text {
   _ = parse(
-    "product,storage_c,freeze_c,melt_c\ncream,25,0,50\n{products}",
-    "product,quality,min_percent\ncream,scent,80\n{limits}",
-    "product,quality,oven_c,day,percent_left\ncream,scent,35,60,95\ncream,scent,45,60,88\n{oven}",
+    files.products(["cream,25,0,50"]) + products,
+    files.limits(["cream,scent,80"]) + limits,
+    files.oven(["cream,scent,35,60,95", "cream,scent,45,60,88"]) + oven,
   ) catch e {
     return "{e}"
   }
@@ -49,16 +50,14 @@ test "mistakes in the oven results" {
 const studies: [Str; 3] = ["cream,scent", "cream,color", "balm,scent"]
 
 // Each study has these results, which are enough for a fit.
-const usual_rows = studies.flat_map(study => {
-  ["35,60,95", "45,30,94", "45,60,88"].map(row => "{study},{row}")
-})
+const usual_rows = studies.flat_map(study => rows_of(study, ["35,60,95", "45,30,94", "45,60,88"]))
 
 // Returns every quality's fit, in the order of `studies`.
 fn fits_of(rows: [Text]) -> List<Fit> {
   products = parse(
-    "product,storage_c,freeze_c,melt_c\ncream,25,0,50\nbalm,20,-10,45",
-    "product,quality,min_percent\n" + studies.map(study => "{study},80\n").join(""),
-    "product,quality,oven_c,day,percent_left\n" + rows.join("\n"),
+    files.products(["cream,25,0,50", "balm,20,-10,45"]),
+    files.limits(studies.map(study => "{study},80")),
+    files.oven(rows),
   )
 
   products.values().flat_map(product => product.qualities.map(quality => quality.fit))
@@ -112,19 +111,20 @@ type Degrees = Int where 0 <= it <= 30
 test "each product has its own temperatures, and each quality its own life" (
   products: [(Degrees, Degrees, Degrees); 2],
 ) {
-  var listed = "melt_c,product,freeze_c,storage_c\n", limits = "product,quality,min_percent\n"
-  var oven = "product,quality,oven_c,day,percent_left\n"
+  var listed = List<Text>(), limits = List<Text>(), oven = List<Text>()
   for p, (storage, below, above) in products {
-    listed.add("{storage + 1 + above},p{p},{storage - 1 - below},{storage}\n")
+    listed.push("{storage + 1 + above},p{p},{storage - 1 - below},{storage}")
     for q in 0..2 {
       // The quality reaches its limit after this many days at the storage temperature.
       (limit, life) = (90 - 10 * q - p, 400 + 100 * q + 10 * p)
-      limits.add("p{p},q{q},{limit}\n")
-      oven.add("p{p},q{q},{storage},{life},{limit}\np{p},q{q},{storage + 10},{life / 2},{limit}\n")
+      limits.push("p{p},q{q},{limit}")
+      oven.push("p{p},q{q},{storage},{life},{limit}")
+      oven.push("p{p},q{q},{storage + 10},{life / 2},{limit}")
     }
   }
 
-  found = parse(listed, limits, oven)
+  reordered = files.products(listed, headings: "melt_c,product,freeze_c,storage_c")
+  found = parse(reordered, files.limits(limits), files.oven(oven))
   expect found.keys() == ["p0", "p1"]
   for p, (storage, below, above) in products {
     product = found.value_at(p)
@@ -141,9 +141,9 @@ test "each product has its own temperatures, and each quality its own life" (
 // Gives the cream these extra columns and cells, and returns its label or the error.
 fn label_from(columns: Str, cells: Str) -> Text {
   found = parse(
-    "product,storage_c,freeze_c,melt_c,{columns}\ncream,25,0,50,{cells}",
-    "product,quality,min_percent\ncream,scent,80",
-    "product,quality,oven_c,day,percent_left\ncream,scent,35,60,95\ncream,scent,45,60,88",
+    files.products(["cream,25,0,50,{cells}"], headings: "{files.product_headings},{columns}"),
+    files.limits(["cream,scent,80"]),
+    files.oven(["cream,scent,35,60,95", "cream,scent,45,60,88"]),
   ) catch e {
     return "{e}"
   }

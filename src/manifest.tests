@@ -1,15 +1,15 @@
 import random
+import ./files
 
 const known_products = catalog.parse(
-  "product,storage_c,freeze_c,melt_c\ncream,25,0,50\ngel,25,0,50",
-  "product,quality,min_percent\ncream,scent,80\ngel,scent,80",
-  "product,quality,oven_c,day,percent_left\n"
-    + "cream,scent,35,60,95\ncream,scent,45,60,88\ngel,scent,35,60,95\ngel,scent,45,60,88",
+  files.products(["cream,25,0,50", "gel,25,0,50"]),
+  files.limits(["cream,scent,80", "gel,scent,80"]),
+  files.oven([
+    "cream,scent,35,60,95", "cream,scent,45,60,88", "gel,scent,35,60,95", "gel,scent,45,60,88",
+  ]),
 )
 
-fn parse_rows(rows: [Str]) -> Manifest {
-  parse("{columns.join(",")}\n{rows.join("\n")}", known_products)
-}
+fn parse_rows(rows: [Text]) -> Manifest { parse(files.manifest(rows), known_products) }
 
 // Returns the error for a row that follows a valid one.
 fn error_of(row: Str) -> Text {
@@ -45,7 +45,7 @@ test "neighbors that made the same journey share a consignment, up to its limit"
     "{lot},cream,7,van,{at("01:00")},{at("02:00")},,,{if lot == 2 { 31 } else { 30 }}"
   })
 
-  found = parse_rows([rows.join("\n")])
+  found = parse_rows(rows)
   expect found.consignments.map(each => (each.first_lot, each.lot_count))
     == [(0, 2), (2, 1), (3, 64), (67, 3)]
 }
@@ -183,8 +183,7 @@ test "a row with no logger is accepted only if it has no interval, by both parse
 }
 
 test "a row that's longer than the overhang is left to the full parser" {
-  text =
-    "{columns.join(",")}\nA,cream,7,{"x".repeat(2 * overhang)},{at("01:00")},{at("02:00")},,,30\n"
+  text = files.manifest(["A,cream,7,{"x".repeat(2 * overhang)},{at("01:00")},{at("02:00")},,,30"])
   expect parse_in_pieces(text, 10) fails Unusual {}
   expect is_same(parse_in_pieces(text, text.size), parse(text, known_products))
 }

@@ -3,6 +3,7 @@ import csv
 import random
 import ./assessment { Assessment }
 import ./catalog
+import ./files
 import ./kinetics { Fit }
 import ./manifest
 import ./plain { Curve, OvenResult }
@@ -47,10 +48,11 @@ fn random_name(edit rng: random.Rng, odds: Int, number: Int) -> Text {
   pieces.join("").trim()
 }
 
-fn file_of(header: Str, rows: [List<Text>]) -> Text {
+// Joins each row's cells, with quotes where they're needed.
+fn lines_of(rows: [List<Text>]) -> List<Text> {
   var writer = csv.Writer.for_programs(',')
   for row in rows { writer.write_row(row) }
-  "{header}\n{writer.take_text()}"
+  writer.take_text().lines().map(line => copy line)
 }
 
 fn random_catalog(
@@ -76,9 +78,9 @@ fn random_catalog(
 
   last_column = if has_labels { "label_days" } else { "note" }
   catalog.parse(
-    file_of("product,storage_c,freeze_c,melt_c,{last_column}", products),
-    file_of("product,quality,min_percent", limits),
-    file_of("product,quality,oven_c,day,percent_left", oven),
+    files.products(lines_of(products), headings: "{files.product_headings},{last_column}"),
+    files.limits(lines_of(limits)),
+    files.oven(lines_of(oven)),
     estimate,
   )
 }
@@ -104,8 +106,8 @@ fn random_shipment(edit rng: random.Rng, has_labels: Bool, estimate: Estimate = 
     }
   }
 
-  header = "lot,product,age_days,leg,start,end,logger,interval_min,worst_c"
-  var measured = Shipment(products, manifest.parse(file_of(header, rows), products), :each_leg)
+  lots = manifest.parse(files.manifest(lines_of(rows)), products)
+  var measured = Shipment(products, lots, :each_leg)
   unit = [1000, 100, 1][rng.below(3)]
 
   // In a burst of three readings, the middle one may be a spike.
@@ -188,8 +190,7 @@ fn random_study(edit rng: random.Rng) -> List<OvenResult> {
 
 // Whether a new lot of the cream is released after one cool minute, which only its fits can stop.
 fn releases_new_lot(products: Catalog, format: Format) -> Bool {
-  text = "lot,product,age_days,leg,start,end,logger,interval_min,worst_c\n"
-    + "A,cream,0,van,{minute_text(0)},{minute_text(1)},,,5"
+  text = files.manifest(["A,cream,0,van,{minute_text(0)},{minute_text(1)},,,5"])
   measured = Shipment(products, manifest.parse(text, products), :each_leg)
   [batch] = batches(measured) else panic("one lot makes one batch")
   policy = Policy { min_days_left: 0.0, max_percent_used: 100.0 }
@@ -204,17 +205,17 @@ test "fits get the plain version's lives and labels, and a lot is released only 
     storage = [20, 25][rng.below(2)]
     studies = List.filled_by(1 + rng.below(2), _ => random_study(edit rng))
     limits = studies.map(_ => [50.0, 80.0, 90.0, 95.0][rng.below(4)])
-    var limit_rows = "product,quality,min_percent\n"
-    var oven_rows = "product,quality,oven_c,day,percent_left\n"
+    var limit_rows = List<Text>(), oven_rows = List<Text>()
     for q, study in studies {
-      limit_rows.add("cream,q{q},{limits[q]}\n")
+      limit_rows.push("cream,q{q},{limits[q]}")
       for each in study {
-        oven_rows.add("cream,q{q},{F64(each.oven) / 1000.0},{each.day},{each.percent_left}\n")
+        oven_rows.push("cream,q{q},{F64(each.oven) / 1000.0},{each.day},{each.percent_left}")
       }
     }
 
-    listed = "product,storage_c,freeze_c,melt_c\ncream,{storage},0,70"
-    products = catalog.parse(listed, limit_rows, oven_rows) catch _ { continue }
+    listed = files.products(["cream,{storage},0,70"])
+    (limited, results) = (files.limits(limit_rows), files.oven(oven_rows))
+    products = catalog.parse(listed, limited, results) catch _ { continue }
     qualities = products.value_at(0).qualities
     curves = List.filled_by(studies.size, q => {
       Fit { energy, life_days, r_squared, .. } = qualities[q].fit
@@ -231,8 +232,7 @@ test "fits get the plain version's lives and labels, and a lot is released only 
       expect line.ends_with("  {labels[q]}{note}")
     }
 
-    for q, cautious in catalog.parse(listed, limit_rows, oven_rows, :cautious)
-        .value_at(0).qualities {
+    for q, cautious in catalog.parse(listed, limited, results, :cautious).value_at(0).qualities {
       bound = curves[q].cautious_life(studies[q])
       days = min(bound, curves[q].first_failure(studies[q]) else bound)
       expect cautious.life.days.is_near(days, 0.000_001 * curves[q].life_days)

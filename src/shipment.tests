@@ -1,5 +1,6 @@
 // Compares whole shipments, from the text of their files, with the plain version.
 import random
+import ./files
 import ./log_file
 import ./plain { Reading }
 import ./readings { SpikeThreshold }
@@ -7,17 +8,16 @@ import ./report
 import ./units { Minute, Temperature, minute_text, parse_temperature }
 
 const products = catalog.parse(
-  "product,storage_c,freeze_c,melt_c,label_days\ncream,25,0,50,365\nbalm,20,-10,45,",
-  "product,quality,min_percent\ncream,scent,80\ncream,retinol,90\nbalm,color,90",
-  """
-    product,quality,oven_c,day,percent_left
-    cream,scent,35,60,95
-    cream,scent,45,60,90
-    cream,retinol,35,60,97
-    cream,retinol,45,60,85
-    balm,color,30,60,97
-    balm,color,40,60,92
-    """,
+  files.labeled_products(["cream,25,0,50,365", "balm,20,-10,45,"]),
+  files.limits(["cream,scent,80", "cream,retinol,90", "balm,color,90"]),
+  files.oven([
+    "cream,scent,35,60,95",
+    "cream,scent,45,60,90",
+    "cream,retinol,35,60,97",
+    "cream,retinol,45,60,85",
+    "balm,color,30,60,97",
+    "balm,color,40,60,92",
+  ]),
 )
 
 // `logger` indexes the logs.
@@ -47,28 +47,22 @@ fn random_lot(edit rng: random.Rng) -> PlainLot {
 }
 
 fn manifest_text(lots: [PlainLot]) -> Text {
-  var text = "lot,product,age_days,leg,start,end,logger,interval_min,worst_c\n"
+  var rows = List<Text>()
   for index, lot in lots {
     for leg in reverse lot.legs {
       times = "{minute_text(Minute(leg.start))},{minute_text(Minute(leg.end))}"
       logger = leg.logger.map(n => "{n},{leg.interval}") else ","
-      text.add("{index},{lot.product},{lot.age_days},sea,{times},{logger},{leg.worst / 1000}\n")
+      rows.push("{index},{lot.product},{lot.age_days},sea,{times},{logger},{leg.worst / 1000}")
     }
   }
 
-  text
+  files.manifest(rows)
 }
 
 fn parse_log(log: [Reading], threshold: SpikeThreshold?) -> Readings {
+  rows = log.map(each => "{minute_text(Minute(each.minute))},{F64(each.temperature) / 1000.0}")
   var parser = log_file.Parser("a")
-  parser.add(
-    "time,temp_c\n"
-      + log
-        .map(reading => {
-          "{minute_text(Minute(reading.minute))},{F64(reading.temperature) / 1000.0}\n"
-        })
-        .join("")
-  )
+  parser.add(files.log(rows))
   var parsed = parser.finish()
   parsed.smooth_spikes(threshold)
   parsed
