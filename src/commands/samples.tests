@@ -63,3 +63,31 @@ pub fn cream_lab(limits: [Text], results: [Text], legs: [Text] = []) -> Folder {
     manifest: files.manifest(legs),
   }
 }
+
+// With a limit of 90, the loose results give the longer life, but the less sure one.
+pub const tight_results: List<Text> = [
+  "30,90,98.1", "40,45,97.2", "40,90,94.5", "50,45,92.7", "50,90,85.8",
+]
+
+pub const loose_results: List<Text> = [
+  "30,90,99.3", "40,45,96.9", "40,90,96.1", "50,45,93.4", "50,90,86.1",
+]
+
+// The scent limits this lot by the best guess, and the color does by the cautious one.
+pub const sea_trip = Folder {
+  products: files.products(["cream,25,0,55"]),
+  limits: files.limits(["cream,scent,90", "cream,color,90"]),
+  oven: files.oven(rows_of("cream,scent", tight_results) + rows_of("cream,color", loose_results)),
+  manifest: files.manifest([
+    "A1,cream,30,sea,2026-07-01T00:00:00Z,2026-07-15T00:00:00Z,box,10080,35",
+    "A1,cream,30,dock,2026-07-15T00:00:00Z,2026-07-22T00:00:00Z,box,10080,50",
+  ]),
+  logs: [
+    (
+      "box",
+      files.log([
+        "2026-07-01T00:00:00Z,26.5", "2026-07-08T00:00:00Z,29.0", "2026-07-15T00:00:00Z,44.5",
+      ]),
+    ),
+  ],
+}
