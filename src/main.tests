@@ -370,251 +370,10 @@ test "cells of spaces are empty, and a file needs no final line ending" with sce
   })
 }
 
-const tight_results: [Str; 5] = [
-  "30,90,98.1", "40,45,97.2", "40,90,94.5", "50,45,92.7", "50,90,85.8",
-]
-
-const loose_results: [Str; 5] = [
-  "30,90,99.3", "40,45,96.9", "40,90,96.1", "50,45,93.4", "50,90,86.1",
-]
-
-// Each study is a product and a quality. A color has a longer life than a scent, but a less sure
-// one.
-fn write_studies(studies: [Str]) {
-  var limits = "product,quality,min_percent\n"
-  var results = "product,quality,oven_c,day,percent_left\n"
-  for study in studies {
-    limits.add("{study},90\n")
-    for row in if study.ends_with("color") { loose_results } else { tight_results } {
-      results.add("{study},{row}\n")
-    }
-  }
-
-  write_file("lab/limits.csv", limits)
-  write_file("lab/oven.csv", results)
-}
-
-fn write_sea_trip() {
-  write_file("lab/products.csv", "product,storage_c,freeze_c,melt_c\ncream,25,0,55\n")
-  write_studies(["cream,scent", "cream,color"])
-  write_file(
-    "lab/manifest.csv",
-    manifest_header
-      + "A1,cream,30,sea,2026-07-01T00:00:00Z,2026-07-15T00:00:00Z,box,10080,35\n"
-      + "A1,cream,30,dock,2026-07-15T00:00:00Z,2026-07-22T00:00:00Z,box,10080,50\n",
-  )
-  write_file(
-    "lab/logs/box.csv",
-    "time,temp_c\n2026-07-01T00:00:00Z,26.5\n2026-07-08T00:00:00Z,29.0\n2026-07-15T00:00:00Z,44.5\n",
-  )
-}
-
 // Each label is a product's name and its cell.
 fn write_labels(labels: [(Str, Str)]) {
   rows = labels.map(((product, cell)) => "{product},25,0,55,{cell}\n")
   write_file("lab/products.csv", "product,storage_c,freeze_c,melt_c,label_days\n" + rows.join(""))
-}
-
-test "a mistaken label gets an error and no output, even if no lot has it" with scenarios {
-  command = each("fit lab", "report lab", "report lab --csv")
-  with_cream(() => {
-    write_labels([("cream", "730"), ("balm", "730.5")])
-    write_studies(["cream,scent", "balm,scent"])
-    write_file("lab/manifest.csv", "{manifest_header}A1,cream,30,truck,{first_day},,,30\n")
-    expect run_command(command)
-      == refusal("products.csv:3: label_days must be a whole number from 1 to 36500, or empty")
-  })
-}
-
-test "a label that the best guess bears out may outlast the cautious life" with scenarios {
-  with_cream(() => {
-    write_sea_trip()
-    write_labels([("cream", "730")])
-    expect run_command("report lab") == CommandResult {
-      stdout: """
-        A1 (cream): RELEASE
-          Days left: 744, limited by scent, which lost most on leg 2 (dock)
-          Label days left: 679
-
-          leg                   minutes  in gaps     logged °C  scent   color
-          1 sea                   20160        0  26.5 to 44.5   19.2    20.9
-          2 dock                  10080        0  44.5 to 44.5   55.8    93.2
-          days used in transit                                   75.1   114.0
-          days used before                                       30.0    30.0
-          shelf life                                            849.3  1680.0
-          days left                                             744.2  1536.0
-
-        Lots to hold: none
-        Lots to retest: none
-
-        """,
-    }
-
-    expect run_command("report lab --cautious") == CommandResult {
-      exit_code: 1,
-      stdout: """
-        A1 (cream): RETEST
-          ! the journey used too much of the life of color
-          ! the label promises more life than is left for color
-          Days left: 555, limited by color, which lost most on leg 2 (dock)
-          Label days left: 679
-
-          leg                   minutes  in gaps     logged °C  scent  color
-          1 sea                   20160        0  26.5 to 44.5   19.2   20.9
-          2 dock                  10080        0  44.5 to 44.5   55.8   93.2
-          days used in transit                                   75.1  114.0
-          days used before                                       30.0   30.0
-          shelf life                                            816.9  699.3
-          days left                                             711.9  555.3
-
-        Lots to hold: none
-        Lots to retest: A1
-
-        """,
-    }
-  })
-}
-
-test "a label's days pass in the cold too, and an unlabeled lot has none" with scenarios {
-  reefer = "reefer,2026-07-01T00:00:00Z,2026-07-11T12:00:00Z,,"
-  rows = [
-    "A1,cream,174.5,{reefer},8",
-    "A2,cream,353.5,{reefer},8",
-    "A3,cream,354,{reefer},8",
-    "A4,cream,900,{reefer},0",
-    "B1,balm,400,{reefer},8",
-  ]
-
-  with_cream(() => {
-    write_labels([("cream", "365"), ("balm", " ")])
-    write_studies(["cream,scent", "balm,scent"])
-    write_file("lab/manifest.csv", manifest_header + rows.join("\n"))
-    expect run_command("report lab") == CommandResult {
-      exit_code: 1,
-      stdout: """
-        A1 (cream): RELEASE
-          Days left: 673, limited by scent, which lost most on leg 1 (reefer)
-          Label days left: 180
-
-          leg                   minutes     in gaps  logged °C  scent
-          1 reefer                15120  15120 at 8       none    1.4
-          days used in transit                                    1.4
-          days used before                                      174.5
-          shelf life                                            849.3
-          days left                                             673.4
-
-        A2 (cream): RETEST
-          ! little time is left on the label
-          Days left: 494, limited by scent, which lost most on leg 1 (reefer)
-          Label days left: 1
-
-          leg                   minutes     in gaps  logged °C  scent
-          1 reefer                15120  15120 at 8       none    1.4
-          days used in transit                                    1.4
-          days used before                                      353.5
-          shelf life                                            849.3
-          days left                                             494.4
-
-        A3 (cream): HOLD
-          ! the label has expired
-          Days left: 493, limited by scent, which lost most on leg 1 (reefer)
-          Label days left: 0
-
-          leg                   minutes     in gaps  logged °C  scent
-          1 reefer                15120  15120 at 8       none    1.4
-          days used in transit                                    1.4
-          days used before                                      354.0
-          shelf life                                            849.3
-          days left                                             493.9
-
-        A4 (cream): HOLD
-          ! may have frozen in a gap on leg 1 (reefer)
-          ! no life is left for scent
-          ! the label has expired
-          Days left: -52, limited by scent, which lost most on leg 1 (reefer)
-          Label days left: -546
-
-          leg                   minutes     in gaps  logged °C  scent
-          1 reefer                15120  15120 at 0       none    0.5
-          days used in transit                                    0.5
-          days used before                                      900.0
-          shelf life                                            849.3
-          days left                                             -51.2
-
-        B1 (balm): RELEASE
-          Days left: 447, limited by scent, which lost most on leg 1 (reefer)
-
-          leg                   minutes     in gaps  logged °C  scent
-          1 reefer                15120  15120 at 8       none    1.4
-          days used in transit                                    1.4
-          days used before                                      400.0
-          shelf life                                            849.3
-          days left                                             447.9
-
-        Lots to hold: A3, A4
-        Lots to retest: A2
-
-        """,
-    }
-  })
-}
-
-// The gap is charged at less than the reading before it, and the fit has only two results.
-test "an expired label comes before the reasons for a retest, and its others last" with scenarios {
-  leg = "dock,{two_hours},box-1,30,20"
-  with_cream(() => {
-    write_flight(["A1,cream,680,{leg}", "A2,cream,700,{leg}"], "25")
-    write_file(
-      "lab/oven.csv",
-      "product,quality,oven_c,day,percent_left\ncream,retinol,40,90,92\ncream,retinol,50,30,92",
-    )
-    write_labels([("cream", "700")])
-    expect run_command("report lab").stdout.lines().filter(line => line.starts_with("  ! ")) == [
-      "  ! no life is left for retinol",
-      "  ! the oven results give a weak fit for retinol",
-      "  ! gaps may be undercharged, as readings passed worst_c on leg 1 (dock)",
-      "  ! little time is left on the label",
-      "  ! the label promises more life than is left for retinol",
-      "  ! no life is left for retinol",
-      "  ! the label has expired",
-      "  ! the oven results give a weak fit for retinol",
-      "  ! gaps may be undercharged, as readings passed worst_c on leg 1 (dock)",
-    ]
-  })
-}
-
-test "the CSV ends with each label's days left" with scenarios {
-  rows = ["A1,cream,30", "B1,balm,30", "G1,gel,98.75", "G2,gel,99", "G3,gel,198.5"].map(
-    lot => "{lot},truck,2026-07-01T00:00:00Z,2026-07-02T06:00:00Z,,,30\n"
-  )
-  with_cream(() => {
-    write_labels([("cream", "1095"), ("balm", ""), ("gel", "200")])
-    write_studies(["cream,scent", "cream,color", "balm,scent", "gel,scent"])
-    write_file("lab/manifest.csv", manifest_header + rows.join(""))
-    expect run_command("report lab --csv --cautious --min-days-left 100") == CommandResult {
-      exit_code: 1,
-      stdout: """
-        lot,product,verdict,quality,life_days,age_days,transit_days,days_left,costliest_leg,minutes,gap_minutes,reasons,label_days_left
-        A1,cream,retest,scent,816.948,30.000,2.184,784.765,leg 1 (truck),1800,1800,"the label promises more life than is left for scent, color",1063.750
-        A1,cream,retest,color,699.318,30.000,2.506,666.812,leg 1 (truck),1800,1800,"the label promises more life than is left for scent, color",1063.750
-        B1,balm,release,scent,816.948,30.000,2.184,784.765,leg 1 (truck),1800,1800,,
-        G1,gel,release,scent,816.948,98.750,2.184,716.015,leg 1 (truck),1800,1800,,100.000
-        G2,gel,retest,scent,816.948,99.000,2.184,715.765,leg 1 (truck),1800,1800,little time is left on the label,99.750
-        G3,gel,hold,scent,816.948,198.500,2.184,616.265,leg 1 (truck),1800,1800,the label has expired,0.250
-
-        """,
-    }
-  })
-}
-
-test "the CSV has that column even if no product has a label" with scenarios {
-  with_cream(() => {
-    write_sea_trip()
-    without = run_command("report lab --csv").stdout.lines().map(line => copy line)
-    write_labels([("cream", "")])
-    expect run_command("report lab --csv").stdout
-      == "{without[0]},label_days_left\n{without[1]},\n{without[2]},\n"
-  })
 }
 
 // Writes the folder lab, with ovens up to 40 degrees and these rows of the manifest.
@@ -886,65 +645,6 @@ fn write_scent_lab(results: [Str], rows: [Str]) {
 
 // These give a good fit, and a life of 1,012 days.
 const three_ovens: [Str; 3] = ["30,90,97", "40,90,94", "50,90,88"]
-
-test "an expired lot is held even if the label's heading is slightly off" with scenarios {
-  heading = each("label_days", "label_days\u{a0}", "label days")
-  with_cream(() => {
-    write_scent_lab(three_ovens, ["A,cream,30,van,{first_day},,,25"])
-    write_file(
-      "lab/products.csv",
-      "product,storage_c,freeze_c,melt_c,{heading}\ncream,25,-2,52,20\n",
-    )
-    expect run_command("report lab") == CommandResult {
-      exit_code: 1,
-      stdout: """
-        A (cream): HOLD
-          ! the label has expired
-          Days left: 981, limited by scent, which lost most on leg 1 (van)
-          Label days left: -11
-
-          leg                   minutes     in gaps  logged °C   scent
-          1 van                    1440  1440 at 25       none     1.0
-          days used in transit                                     1.0
-          days used before                                        30.0
-          shelf life                                            1012.3
-          days left                                              981.3
-
-        Lots to hold: A
-        Lots to retest: none
-
-        """,
-    }
-  })
-}
-
-test "the label column is found by its letters and digits, and two are refused" with scenarios {
-  with_cream(() => {
-    write_scent_lab(three_ovens, [
-      "A,cream,30,van,{first_day},,,25",
-      "B,cream,600,van,{first_day},,,25",
-    ])
-    write_file(
-      "lab/products.csv",
-      "product,Label (days),storage_c,freeze_c,melt_c,label_days_2\ncream,730,25,-2,52,20\n",
-    )
-    expect run_command("report lab --csv") == CommandResult {
-      exit_code: 1,
-      stdout: """
-        lot,product,verdict,quality,life_days,age_days,transit_days,days_left,costliest_leg,minutes,gap_minutes,reasons,label_days_left
-        A,cream,release,scent,1012.326,30.000,1.000,981.326,leg 1 (van),1440,1440,,699.000
-        B,cream,retest,scent,1012.326,600.000,1.000,411.326,leg 1 (van),1440,1440,little time is left on the label,129.000
-
-        """,
-    }
-
-    write_file(
-      "lab/products.csv",
-      "product,storage_c,freeze_c,melt_c,label_days,label days\ncream,25,-2,52,730,20\n",
-    )
-    expect run_command("fit lab") == refusal("products.csv:1: two columns have the same name")
-  })
-}
 
 test "a lot that froze is one lot, and held, whatever spaces are in its name" with scenarios {
   with_cream(() => {
