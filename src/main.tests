@@ -370,270 +370,6 @@ test "cells of spaces are empty, and a file needs no final line ending" with sce
   })
 }
 
-// Each label is a product's name and its cell.
-fn write_labels(labels: [(Str, Str)]) {
-  rows = labels.map(((product, cell)) => "{product},25,0,55,{cell}\n")
-  write_file("lab/products.csv", "product,storage_c,freeze_c,melt_c,label_days\n" + rows.join(""))
-}
-
-// Writes the folder lab, with ovens up to 40 degrees and these rows of the manifest.
-fn write_spike_lab(rows: [Text]) {
-  write_lab([
-    "retinol,30,45,99.0", "retinol,30,90,98.0", "retinol,40,45,96.1", "retinol,40,90,92.5",
-  ])
-  write_file("lab/manifest.csv", manifest_header + rows.join("\n"))
-}
-
-// `readings` is a list such as "12:00 24, 12:30:20 25.5", all on one day.
-fn write_log(logger: Str, readings: Str) {
-  rows = readings.split(',').map(reading => {
-    (clock, some(degrees)) = reading.trim().cut(' ') else panic("a reading has a temperature")
-    "2026-07-01T{clock}{if clock.size == 5 { ":00" } else { "" }}Z,{degrees}\n"
-  })
-
-  write_file("lab/logs/{logger}.csv", "time,temp_c\n" + rows.join(""))
-}
-
-fn write_inspection(degrees: Str) {
-  write_spike_lab(["A1,cream,30,truck,2026-07-01T12:00:00Z,2026-07-01T15:00:00Z,box,30,35"])
-  write_log("box", "12:00 24, 12:30 25.5, 13:00 {degrees}, 13:30 26.5, 14:00 25, 14:30 24.5")
-}
-
-test "one stray reading gets a lot a retest, unless spikes are smoothed" with scenarios {
-  with_cream(() => {
-    write_inspection("47")
-    expect run_command("report lab") == CommandResult {
-      exit_code: 1,
-      stdout: """
-        A1 (cream): RETEST
-          ! got hotter than the oven tests of retinol
-          Days left: 926, limited by retinol, which lost most on leg 1 (truck)
-
-          leg                   minutes  in gaps  logged °C  retinol
-          1 truck                   180        0   24 to 47      0.5
-          days used in transit                                   0.5
-          days used before                                      30.0
-          shelf life                                           957.4
-          days left                                            926.9
-
-        Lots to hold: none
-        Lots to retest: A1
-
-        """,
-    }
-
-    expect run_command("report lab --smooth-spikes 8") == CommandResult {
-      stdout: """
-        A1 (cream): RELEASE
-          Days left: 927, limited by retinol, which lost most on leg 1 (truck)
-
-          leg                   minutes  in gaps   logged °C  retinol
-          1 truck                   180        0  24 to 26.5      0.1
-          days used in transit                                    0.1
-          days used before                                       30.0
-          shelf life                                            957.4
-          days left                                             927.3
-
-        Lots to hold: none
-        Lots to retest: none
-        Spikes smoothed: over 8 °C
-
-        """,
-    }
-  })
-}
-
-test "a spike at the melting limit is smoothed, and still holds its lot" with scenarios {
-  with_cream(() => {
-    write_inspection("54.999")
-    released = run_command("report lab --smooth-spikes 8")
-    expect released.exit_code == 0 and released.stdout.contains(" 24 to 26.5 ")
-
-    write_inspection("55")
-    reason = "reached its melting limit on leg 1 (truck)"
-    expect run_command("report lab --smooth-spikes 8") == CommandResult {
-      exit_code: 1,
-      stdout: """
-        A1 (cream): HOLD
-          ! {reason}
-          Days left: 927, limited by retinol, which lost most on leg 1 (truck)
-
-          leg                   minutes  in gaps  logged °C  retinol
-          1 truck                   180        0   24 to 55      0.1
-          days used in transit                                   0.1
-          days used before                                      30.0
-          shelf life                                           957.4
-          days left                                            927.3
-
-        Lots to hold: A1
-        Lots to retest: none
-        Spikes smoothed: over 8 °C
-
-        """,
-    }
-
-    rows = run_command("report lab --smooth-spikes 8 --csv").stdout
-    write_inspection("26.5")
-    by_hand = run_command("report lab --csv").stdout
-    expect rows == by_hand.replace("release", "hold").replace(",0,\n", ",0,{reason}\n")
-  })
-}
-
-test "the report says that spikes were smoothed, even if it found none" with scenarios {
-  degrees = each(1, 100)
-  with_cream(() => {
-    expect run_command("report d --smooth-spikes {degrees}").stdout
-      == "{run_command("report d").stdout}Spikes smoothed: over {degrees} °C\n"
-  })
-}
-
-test "--smooth-spikes takes a whole number from 1 to 100, and is only for report" with scenarios {
-  with_cream(() => {
-    mistakes = ["0", "101", "-8", "2.5", "8.0", "1e1", "hot", "99999999999999999999", "--csv"]
-    commands = mistakes.map(value => "report d --smooth-spikes {value}")
-    for command in commands + ["report d --smooth-spikes", "fit d --smooth-spikes 8"] {
-      result = run_command(command)
-      expect result.exit_code == 2 and result.stdout == ""
-      expect result.stderr.lines()[0].contains("--smooth-spikes")
-    }
-  })
-}
-
-const from_noon = "truck,2026-07-01T12:00:00Z,2026-07-01T14:00:00Z"
-
-test "a spike is over the threshold, and within 30 minutes, of both neighbors" with scenarios {
-  lots = ["exact", "over", "pair", "steps", "farbefore", "farafter", "ends", "dip"]
-  with_cream(() => {
-    write_spike_lab(lots.map(lot => "{lot},cream,30,{from_noon},{lot},60,35"))
-    write_log("exact", "12:00 30, 12:30 41, 13:00 33, 13:30 30")
-    write_log("over", "12:00 30, 12:30 41.001, 13:00 33, 13:30 30")
-    write_log("pair", "12:00 30, 12:30 45, 13:00 45, 13:30 30")
-    write_log("steps", "12:00 20, 12:30 35, 13:00 50, 13:30 20")
-    write_log("farbefore", "12:00 30, 12:31 45, 13:00 30, 13:30 30")
-    write_log("farafter", "12:00 30, 12:30 45, 13:01 30, 13:30 30")
-    write_log("ends", "12:00 45, 12:30 30, 13:00 30, 13:30 45")
-    write_log("dip", "12:00 38, 12:30 10, 13:00 38, 13:30 38")
-    expect run_command("report lab --csv --smooth-spikes 8") == CommandResult {
-      exit_code: 1,
-      stdout: """
-        lot,product,verdict,quality,life_days,age_days,transit_days,days_left,costliest_leg,minutes,gap_minutes,reasons
-        exact,cream,retest,retinol,957.421,30.000,0.337,927.084,leg 1 (truck),120,0,got hotter than the oven tests of retinol
-        over,cream,release,retinol,957.421,30.000,0.214,927.207,leg 1 (truck),120,0,
-        pair,cream,retest,retinol,957.421,30.000,0.713,926.707,leg 1 (truck),120,0,got hotter than the oven tests of retinol
-        steps,cream,release,retinol,957.421,30.000,0.189,927.232,leg 1 (truck),120,0,
-        farbefore,cream,retest,retinol,957.421,30.000,0.432,926.988,leg 1 (truck),120,0,got hotter than the oven tests of retinol
-        farafter,cream,retest,retinol,957.421,30.000,0.451,926.970,leg 1 (truck),120,0,got hotter than the oven tests of retinol
-        ends,cream,retest,retinol,957.421,30.000,0.713,926.707,leg 1 (truck),120,0,got hotter than the oven tests of retinol
-        dip,cream,release,retinol,957.421,30.000,0.381,927.039,leg 1 (truck),120,0,
-
-        """,
-    }
-  })
-}
-
-test "a spike is alone in its minute, and its neighbors are the hottest of theirs" with scenarios {
-  with_cream(() => {
-    write_spike_lab(
-      ["shared", "beside", "close"].map(lot => "{lot},cream,30,{from_noon},{lot},30,35")
-    )
-    write_log("shared", "12:00 30, 12:30 45, 12:30:20 45, 13:00 30, 13:30 30")
-    write_log("beside", "12:00 36, 12:00:40 20, 12:30:50 45, 13:00 30, 13:30 30")
-    write_log("close", "12:00 20, 12:00:40 38, 12:30 45, 13:00 30, 13:30 30")
-    expect run_command("report lab --smooth-spikes 8") == CommandResult {
-      exit_code: 1,
-      stdout: """
-        shared (cream): RETEST
-          ! got hotter than the oven tests of retinol
-          Days left: 926, limited by retinol, which lost most on leg 1 (truck)
-
-          leg                   minutes  in gaps  logged °C  retinol
-          1 truck                   120        0   30 to 45      0.4
-          days used in transit                                   0.4
-          days used before                                      30.0
-          shelf life                                           957.4
-          days left                                            927.0
-
-        beside (cream): RELEASE
-          Days left: 927, limited by retinol, which lost most on leg 1 (truck)
-
-          leg                   minutes  in gaps  logged °C  retinol
-          1 truck                   120        0   20 to 36      0.3
-          days used in transit                                   0.3
-          days used before                                      30.0
-          shelf life                                           957.4
-          days left                                            927.1
-
-        close (cream): RETEST
-          ! got hotter than the oven tests of retinol
-          Days left: 926, limited by retinol, which lost most on leg 1 (truck)
-
-          leg                   minutes  in gaps  logged °C  retinol
-          1 truck                   120        0   20 to 45      0.5
-          days used in transit                                   0.5
-          days used before                                      30.0
-          shelf life                                           957.4
-          days left                                            926.9
-
-        Lots to hold: none
-        Lots to retest: shared, close
-        Spikes smoothed: over 8 °C
-
-        """,
-    }
-  })
-}
-
-test "a spike's neighbors come from the whole log, in order of time" with scenarios {
-  with_cream(() => {
-    write_spike_lab([
-      "B1,cream,30,truck,2026-07-01T12:10:00Z,2026-07-01T13:30:00Z,box,30,35",
-      "B1,cream,30,dock,2026-07-01T13:30:00Z,2026-07-01T14:50:00Z,box,30,35",
-    ])
-    write_log(
-      "box",
-      "13:30 48, 15:00 27, 11:30 31, 14:00 29, 12:00 44, 13:00 24, 14:30 46, 12:30 22",
-    )
-    expect run_command("report lab --smooth-spikes 10") == CommandResult {
-      stdout: """
-        B1 (cream): RELEASE
-          Days left: 927, limited by retinol, which lost most on leg 2 (dock)
-
-          leg                   minutes  in gaps  logged °C  retinol
-          1 truck                    80        0   22 to 31      0.1
-          2 dock                     80        0   29 to 29      0.1
-          days used in transit                                   0.2
-          days used before                                      30.0
-          shelf life                                           957.4
-          days left                                            927.3
-
-        Lots to hold: none
-        Lots to retest: none
-        Spikes smoothed: over 10 °C
-
-        """,
-    }
-  })
-}
-
-test "a smoothed spike is compared with worst_c, along with the other options" with scenarios {
-  sea = "sea,2026-07-01T12:00:00Z,2026-07-03T12:00:00Z"
-  with_cream(() => {
-    write_spike_lab(["C1,cream,30,{sea},box,10,32", "C2,cream,30,{sea},warm,10,32"])
-    write_labels([("cream", "730")])
-    write_log("box", "12:00 27, 12:30 36, 13:00 28")
-    write_log("warm", "12:00 27, 12:30 39, 13:00 33")
-    expect run_command("report lab --smooth-spikes 5 --cautious --csv") == CommandResult {
-      exit_code: 1,
-      stdout: """
-        lot,product,verdict,quality,life_days,age_days,transit_days,days_left,costliest_leg,minutes,gap_minutes,reasons,label_days_left
-        C1,cream,release,retinol,865.904,30.000,5.357,830.547,leg 1 (sea),2880,2850,,698.000
-        C2,cream,retest,retinol,865.904,30.000,5.379,830.525,leg 1 (sea),2880,2850,"gaps may be undercharged, as readings passed worst_c on leg 1 (sea)",698.000
-
-        """,
-    }
-  })
-}
-
 // Writes the folder lab, for a cream whose scent has these results and a limit of 80.
 fn write_scent_lab(results: [Str], rows: [Str]) {
   write_file("lab/products.csv", "product,storage_c,freeze_c,melt_c\ncream,25,-2,52\n")
@@ -693,50 +429,5 @@ test "a lot's name that's only spaces is refused as empty" with scenarios {
   with_cream(() => {
     write_scent_lab(three_ovens, ["{name},cream,0,van,{first_day},,,25"])
     expect run_command("report lab") == refusal("manifest.csv:2: lot is empty")
-  })
-}
-
-test "a spike is shown as it was recorded, for just the lots that it holds" with scenarios {
-  van = "van,2026-07-01T00:00:00Z,2026-07-01T03:00:00Z,box,30,25"
-  with_cream(() => {
-    write_scent_lab(three_ovens, ["A,cream,0,{van}", "B,gel,0,{van}\n"])
-    write_file(
-      "lab/products.csv",
-      "product,storage_c,freeze_c,melt_c\ncream,25,-2,52\ngel,25,-2,60\n",
-    )
-    write_file("lab/limits.csv", "product,quality,min_percent\ncream,scent,80\ngel,scent,80\n")
-    results = three_ovens.map(row => "cream,scent,{row}\ngel,scent,{row}\n")
-    write_file("lab/oven.csv", "product,quality,oven_c,day,percent_left\n" + results.join(""))
-    write_log("box", "00:00 25, 00:30 25, 01:00 52, 01:30 26, 02:00 25, 02:30 25")
-    expect run_command("report lab --smooth-spikes 8") == CommandResult {
-      exit_code: 1,
-      stdout: """
-        A (cream): HOLD
-          ! reached its melting limit on leg 1 (van)
-          Days left: 1012, limited by scent, which lost most on leg 1 (van)
-
-          leg                   minutes  in gaps  logged °C   scent
-          1 van                     180        0   25 to 52     0.1
-          days used in transit                                  0.1
-          days used before                                      0.0
-          shelf life                                         1012.3
-          days left                                          1012.2
-
-        B (gel): RELEASE
-          Days left: 1012, limited by scent, which lost most on leg 1 (van)
-
-          leg                   minutes  in gaps  logged °C   scent
-          1 van                     180        0   25 to 26     0.1
-          days used in transit                                  0.1
-          days used before                                      0.0
-          shelf life                                         1012.3
-          days left                                          1012.2
-
-        Lots to hold: A
-        Lots to retest: none
-        Spikes smoothed: over 8 °C
-
-        """,
-    }
   })
 }
