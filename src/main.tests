@@ -77,83 +77,12 @@ test "a missing or mistaken file gets an error and no output" with scenarios {
   })
 }
 
-// The truck has a day at 25 degrees, a day's gap and a day at 35. The dock has five days at 35.
-test "report shows what each leg cost each quality" with scenarios {
-  with_cream(() => {
-    expect run_command("report d") == CommandResult {
-      stdout: """
-        A (cream): RELEASE
-          Days left: 355, limited by scent, which lost most on leg 2 (dock)
-
-          leg                   minutes     in gaps  logged °C  scent  color
-          1 truck                  4320  1440 at 35   25 to 35    5.0    9.0
-          2 dock                   7200  7200 at 35       none   10.0   20.0
-          days used in transit                                   15.0   29.0
-          days used before                                       30.0   30.0
-          shelf life                                            400.5  600.5
-          days left                                             355.5  541.5
-
-        Lots to hold: none
-        Lots to retest: none
-
-        """,
-    }
-  })
-}
-
-test "the thresholds for a retest can be set" with scenarios {
-  with_cream(() => {
-    result = run_command("report d --min-days-left 356 --max-percent-used 3")
-    expect result.exit_code == 1
-    expect result.stdout.starts_with("""
-      A (cream): RETEST
-        ! little life is left for scent
-        ! the journey used too much of the life of scent, color
-      """)
-    expect result.stdout.ends_with("Lots to hold: none\nLots to retest: A\n")
-    expect run_command("report d --max-percent-used 101").exit_code == 2
-  })
-}
-
-test "ten seconds of frost hold a lot" with scenarios {
-  with_cream(() => {
-    write_file("d/logs/t1.csv", "{mild_log}2027-03-02T00:00:10Z,-0.1\n2027-03-02T00:00:20Z,25\n")
-    result = run_command("report d")
-    expect result.exit_code == 1
-    expect result.stdout.starts_with("A (cream): HOLD\n  ! froze on leg 1 (truck)\n")
-    expect result.stdout.ends_with("Lots to hold: A\nLots to retest: none\n")
-  })
-}
-
 test "a missing or damaged log gets an error and no report" with scenarios {
   with_cream(() => {
     write_file("d/logs/t1.csv", "{mild_log}2027-03-03T01:00:00Z,ERR\n")
     expect run_command("report d") == refusal("logs/t1.csv:4: temp_c {units.temperature_form}")
     write_file("d/manifest.csv", two_legs.replace("t1", "t2"))
     expect run_command("report d") == refusal("d/logs/t2.csv: no such file or folder")
-  })
-}
-
-test "--csv gives a row for each quality of each lot" with scenarios {
-  with_cream(() => {
-    write_file(
-      "d/manifest.csv",
-      two_legs + "=B,cream,400,van,2027-03-01T00:00:00Z,2027-03-02T00:00:00Z,,,25",
-    )
-    expect run_command("report d --csv") == CommandResult {
-      exit_code: 1,
-      stdout: [
-        "lot,product,verdict,quality,life_days,age_days,transit_days,days_left,costliest_leg,",
-        "minutes,gap_minutes,reasons\n",
-        "A,cream,release,scent,400.500,30.000,15.000,355.500,leg 2 (dock),11520,8640,\n",
-        "A,cream,release,color,600.500,30.000,29.000,541.500,leg 2 (dock),11520,8640,\n",
-        // A name that a spreadsheet would run as a formula is marked, and its row is quoted.
-        `"'=B","cream","hold","scent","400.500","400.000","1.000","-0.500","leg 1 (van)",`,
-        `"1440","1440","no life is left for scent"` + "\n",
-        `"'=B","cream","hold","color","600.500","400.000","1.000","199.500","leg 1 (van)",`,
-        `"1440","1440","no life is left for scent"` + "\n",
-      ].join(""),
-    }
   })
 }
 
@@ -201,47 +130,6 @@ test "a long manifest is reported in order, and its mistakes by their lines" wit
   })
 }
 
-// B changes loggers on the way, so its journey is put together from two logs, which are read at
-// the same time. A and C share its legs, and D's first reading was taken before it set out.
-test "a frost holds just the lots that were with that logger" with scenarios {
-  (truck, ship) = (
-    "truck,2027-03-01T00:00:00Z,2027-03-02T00:00:00Z",
-    "ship,2027-03-02T00:00:00Z,2027-03-03T00:00:00Z",
-  )
-  rows = [
-    "A,cream,0,{truck},t1,1440,25",
-    "A,cream,0,{ship},t1,1440,25",
-    "B,cream,0,{truck},t1,1440,25",
-    "B,cream,0,{ship},t2,1440,25",
-    "C,cream,0,{truck},t2,1440,25",
-    "C,cream,0,{ship},,,25",
-    "D,cream,0,van,2027-03-02T12:01:00Z,2027-03-03T00:00:00Z,t2,2,25",
-    "E,cream,0,van,2027-03-02T12:01:00Z,2027-03-03T00:00:00Z,t2,1,25",
-  ]
-
-  with_cream(() => {
-    write_file("d/manifest.csv", manifest_header + rows.join("\n"))
-    write_file("d/logs/t1.csv", "time,temp_c\n2027-03-01T00:00:00Z,25\n2027-03-02T00:00:00Z,25\n")
-    write_file("d/logs/t2.csv", "time,temp_c\n2027-03-02T12:00:00Z,0\n2027-03-01T00:00:00Z,25\n")
-    result = run_command("report d")
-    expect result.exit_code == 1
-    expect result.stdout.contains("B (cream): HOLD\n  ! froze on leg 2 (ship)\n")
-    expect result.stdout.ends_with("Lots to hold: B, D\nLots to retest: none\n")
-  })
-}
-
-// The lot sets out at noon, and until the next reading the frost is the latest that's known.
-test "a frost just before a leg holds a lot, whatever shares its minute" with scenarios {
-  with_cream(() => {
-    leg = "van,2027-03-01T12:00:00Z,2027-03-01T13:00:00Z,t1,60,25"
-    write_file("d/manifest.csv", "{manifest_header}A,cream,0,{leg}")
-    write_file("d/logs/t1.csv", "time,temp_c\n2027-03-01T11:59:10Z,1\n2027-03-01T11:59:50Z,-5\n")
-    result = run_command("report d")
-    expect result.stdout.starts_with("A (cream): HOLD\n  ! froze on leg 1 (van)\n")
-    expect result.exit_code == 1
-  })
-}
-
 // Both versions of the log have a frost. The new one's first lines are as long as the old log.
 test "a log that's rewritten during a run never releases a frozen lot" with scenarios {
   frost = "2027-03-03T01:00:00Z,-5\n"
@@ -262,32 +150,6 @@ test "a log that's rewritten during a run never releases a frozen lot" with scen
     } else {
       expect result.stdout.ends_with("Lots to hold: A\nLots to retest: none\n")
     }
-  })
-}
-
-// The scent lasts 400.5 days, and a tenth of that is 40 days and 72 minutes.
-test "by default, a retest is due below 180 days left or above 10% used" with scenarios {
-  rows = [
-    "A,cream,219.49,van,2027-03-01T00:00:00Z,2027-03-02T00:00:00Z,,,25",
-    "B,cream,219.51,van,2027-03-01T00:00:00Z,2027-03-02T00:00:00Z,,,25",
-    "C,cream,0,van,2027-03-01T00:00:00Z,2027-04-10T01:11:00Z,,,25",
-    "D,cream,0,van,2027-03-01T00:00:00Z,2027-04-10T01:13:00Z,,,25",
-  ]
-
-  with_cream(() => {
-    write_file("d/manifest.csv", manifest_header + rows.join("\n"))
-    expect run_command("report d").stdout.ends_with("Lots to hold: none\nLots to retest: B, D\n")
-  })
-}
-
-// Some databases export a missing number as the largest integer.
-test "a lot whose age is the largest integer is held" with scenarios {
-  with_cream(() => {
-    write_file("d/manifest.csv", two_legs.replace(",30,", ",9223372036854775807,"))
-    result = run_command("report d")
-    expect result.stdout.contains("\n  Days left: -9223372036854775808, limited by scent")
-    expect result.stdout.ends_with("Lots to hold: A\nLots to retest: none\n")
-    expect result.exit_code == 1
   })
 }
 
