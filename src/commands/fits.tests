@@ -94,6 +94,20 @@ test "one oven and a control that lost nothing are refused, in either order" wit
   expect lab.run("fit lab") == due and lab.run("report lab") == due
 }
 
+test "one oven and a frozen control that scatters around 100 are refused" with scenarios {
+  lab = scent_lab([], results: [
+    "-80,90,99.9", "-80,90,100.3", "45,30,96.5", "45,60,93.6", "45,90,90.4",
+  ])
+  expect lab.run("fit lab") == refusal(
+    "oven.csv: scent of cream fades too little in the cooler ovens to tell how heat affects it"
+  )
+}
+
+test "a quality that fades more slowly in the heat is refused" with scenarios {
+  expect scent_lab([], results: ["30,90,90", "40,90,94", "50,90,95"]).run("fit lab")
+    == refusal("oven.csv: scent of cream doesn't fade faster in the hotter ovens")
+}
+
 test "a good fit needs three results, and losses of 2% in ovens 5 degrees apart" with scenarios {
   results: List<Text> = [
     "retinol,40,90,92", "retinol,40.1,90,91.8",

@@ -3,7 +3,7 @@ import server/scenarios { CommandResult }
 import ../files { rows_of }
 import ../main { Folder, refusal }
 import ./samples {
-  first_day, loose_results, retinol_lab, scent_lab, sea_trip, tight_results, two_hours,
+  first_day, loose_results, retinol_lab, scent_lab, sea_trip, three_ovens, tight_results, two_hours,
 }
 
 // A cream and a balm with the same scent, and these cells of label_days.
@@ -258,4 +258,28 @@ test "the CSV has that column even if no product has a label" with scenarios {
   lab = Folder { ..sea_trip, products: files.labeled_products(["cream,25,0,55,"]) }
   expect lab.run("report lab --csv").stdout
     == "{without[0]},label_days_left\n{without[1]},\n{without[2]},\n"
+}
+
+test "a row whose name needs quotes has the label's cell too" with scenarios {
+  lab = Folder {
+    products: files.labeled_products(["cream,25,-2,52,730", "balm,25,-2,46,"]),
+    limits: files.limits(["cream,scent,80", "balm,scent,80"]),
+    oven: files.oven(rows_of("cream,scent", three_ovens) + rows_of("balm,scent", three_ovens)),
+    manifest: files.manifest([
+      "=A,cream,30,dock,2026-07-01T00:00:00Z,2026-07-06T00:00:00Z,,,40",
+      "\"B, top\",balm,30,dock,2026-07-01T00:00:00Z,2026-07-02T00:00:00Z,,,46",
+      "C,cream,30,dock,2026-07-01T00:00:00Z,2026-07-04T00:00:00Z,,,40",
+    ]),
+  }
+
+  expect lab.run("report lab --csv --max-percent-used 1") == CommandResult {
+    exit_code: 1,
+    stdout: """
+      lot,product,verdict,quality,life_days,age_days,transit_days,days_left,costliest_leg,minutes,gap_minutes,reasons,label_days_left
+      "'=A","cream","retest","scent","1012.326","30.000","15.829","966.497","leg 1 (dock)","7200","7200","the journey used too much of the life of scent","695.000"
+      "B, top",balm,hold,scent,1012.326,30.000,4.870,977.457,leg 1 (dock),1440,1440,may have melted in a gap on leg 1 (dock),
+      C,cream,release,scent,1012.326,30.000,9.498,972.829,leg 1 (dock),4320,4320,,697.000
+
+      """,
+  }
 }

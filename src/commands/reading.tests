@@ -77,6 +77,54 @@ test "a long manifest is reported in order, and its mistakes by their lines" wit
     == refusal("manifest.csv:242: 3 has another product or age_days on an earlier line")
 }
 
+test "a manifest's rows and columns may come in any order, with notes among them" with scenarios {
+  logs: List<(Text, Text)> = [
+    ("t1", files.log(["2026-07-01T00:00:00Z,31.5"])),
+    ("ship", files.log(["2026-07-03T00:00:00Z,22", "2026-07-10T00:00:00Z,33.25"])),
+  ]
+
+  note = "\"left open,\nthen resealed\""
+  lab = Folder {
+    ..scent_lab([], logs),
+    manifest: files.manifest(
+      [
+        "35,10080,ship,2026-07-17T00:00:00Z,2026-07-03T00:00:00Z,sea,A,cream,12.5,{note}",
+        "38,1440,t1,2026-07-03T00:00:00Z,2026-07-01T00:00:00Z,truck,A,cream,12.5,",
+      ],
+      headings: "Worst_C,interval_min,logger,end,start,leg,lot,product,age_days,note",
+    ),
+  }
+
+  expect lab.run("report lab") == CommandResult {
+    stdout: """
+      A (cream): RELEASE
+        Days left: 976, limited by scent, which lost most on leg 2 (sea)
+
+        leg                   minutes     in gaps     logged °C   scent
+        1 truck                  2880  1440 at 38  31.5 to 31.5     4.4
+        2 sea                   20160           0   22 to 33.25    18.9
+        days used in transit                                       23.3
+        days used before                                           12.5
+        shelf life                                               1012.3
+        days left                                                 976.6
+
+      Lots to hold: none
+      Lots to retest: none
+
+      """,
+  }
+}
+
+test "a minute that no leg covers gets an error and no report" with scenarios {
+  lab = scent_lab([
+    "A,cream,30,truck,2026-07-01T00:00:00Z,2026-07-01T12:00:00Z,,,25",
+    "A,cream,30,dock,2026-07-01T12:01:00Z,2026-07-01T18:00:00Z,,,25",
+  ])
+
+  expect lab.run("report lab")
+    == refusal("manifest.csv:3: A: no leg covers 2026-07-01T12:00:00Z to 2026-07-01T12:01:00Z")
+}
+
 fn lost_logger_refusal(line: Int) -> CommandResult {
   refusal(
     "manifest.csv:{line}: interval_min has no logger, so name the logger or empty interval_min"
@@ -157,6 +205,15 @@ test "a missing or damaged log gets an error and no report" with scenarios {
   expect damaged.run("report lab") == refusal("logs/t1.csv:4: temp_c {units.temperature_form}")
   missing = Folder { ..two_legs, manifest: two_legs.manifest.replace("t1", "t2") }
   expect missing.run("report lab") == refusal("lab/logs/t2.csv: no such file or folder")
+}
+
+test "a sensor's error code is refused, even after the journey has ended" with scenarios {
+  leg = "A,cream,30,van,2026-07-01T12:00:00Z,2026-07-01T13:00:00Z,box,30,25"
+  log = files.log([
+    "2026-07-01T12:00:00Z,25", "2026-07-01T12:30:00Z,25", "2026-07-01T18:00:00Z,-999",
+  ])
+  expect scent_lab([leg], [("box", log)]).run("report lab --csv")
+    == refusal("logs/box.csv:4: temp_c {units.temperature_form}")
 }
 
 // Both versions of the log have a frost. The new one's first lines are as long as the old log.

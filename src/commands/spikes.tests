@@ -291,3 +291,88 @@ test "a spike is shown as it was recorded, for just the lots that it holds" with
       """,
   }
 }
+
+// The first spike is at a handover, and only melts the balm. The second melts the cream too.
+test "lots on one journey are each shown the spikes that reach their own limit" with scenarios {
+  legs: List<Text> = [
+    "truck,2026-07-01T00:00:00Z,2026-07-01T01:30:00Z,box,30,25",
+    "dock,2026-07-01T01:30:00Z,2026-07-01T03:00:00Z,box,30,25",
+    "van,2026-07-01T03:00:00Z,2026-07-01T04:30:00Z,box,30,25",
+  ]
+
+  lots = ["A,cream,0", "B,balm,0", "C,gel,0", "D,cream,0"]
+  scents = ["cream,scent", "balm,scent", "gel,scent"]
+  log = log_of(
+    "00:00 25, 00:30 24, 01:00 25, 01:30 47.5, 02:00 26, "
+      + "02:30 25, 03:00 27, 03:30 55.25, 04:00 28, 04:30 25"
+  )
+
+  lab = Folder {
+    products: files.products(["cream,25,-2,52", "balm,25,-2,46", "gel,25,-2,60"]),
+    limits: files.limits(scents.map(scent => "{scent},80")),
+    oven: files.oven(scents.flat_map(scent => rows_of(scent, three_ovens))),
+    manifest: files.manifest(lots.flat_map(lot => rows_of(lot, legs))),
+    logs: [("box", log)],
+  }
+
+  expect lab.run("report lab --smooth-spikes 8") == CommandResult {
+    exit_code: 1,
+    stdout: """
+      A (cream): HOLD
+        ! reached its melting limit on leg 3 (van)
+        Days left: 1012, limited by scent, which lost most on leg 3 (van)
+
+        leg                   minutes  in gaps    logged °C   scent
+        1 truck                    90        0     24 to 26     0.1
+        2 dock                     90        0     25 to 27     0.1
+        3 van                      90        0  25 to 55.25     0.1
+        days used in transit                                    0.2
+        days used before                                        0.0
+        shelf life                                           1012.3
+        days left                                            1012.1
+
+      B (balm): HOLD
+        ! reached its melting limit on leg 1 (truck), leg 2 (dock), leg 3 (van)
+        Days left: 1012, limited by scent, which lost most on leg 3 (van)
+
+        leg                   minutes  in gaps    logged °C   scent
+        1 truck                    90        0   24 to 47.5     0.1
+        2 dock                     90        0   25 to 47.5     0.1
+        3 van                      90        0  25 to 55.25     0.1
+        days used in transit                                    0.2
+        days used before                                        0.0
+        shelf life                                           1012.3
+        days left                                            1012.1
+
+      C (gel): RELEASE
+        Days left: 1012, limited by scent, which lost most on leg 3 (van)
+
+        leg                   minutes  in gaps  logged °C   scent
+        1 truck                    90        0   24 to 26     0.1
+        2 dock                     90        0   25 to 27     0.1
+        3 van                      90        0   25 to 28     0.1
+        days used in transit                                  0.2
+        days used before                                      0.0
+        shelf life                                         1012.3
+        days left                                          1012.1
+
+      D (cream): HOLD
+        ! reached its melting limit on leg 3 (van)
+        Days left: 1012, limited by scent, which lost most on leg 3 (van)
+
+        leg                   minutes  in gaps    logged °C   scent
+        1 truck                    90        0     24 to 26     0.1
+        2 dock                     90        0     25 to 27     0.1
+        3 van                      90        0  25 to 55.25     0.1
+        days used in transit                                    0.2
+        days used before                                        0.0
+        shelf life                                           1012.3
+        days left                                            1012.1
+
+      Lots to hold: A, B, D
+      Lots to retest: none
+      Spikes smoothed: over 8 °C
+
+      """,
+  }
+}

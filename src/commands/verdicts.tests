@@ -2,7 +2,7 @@
 import server/scenarios { CommandResult }
 import ../files
 import ../main { Folder }
-import ./samples { two_legs }
+import ./samples { scent_lab, two_legs }
 
 test "report shows what each leg cost each quality" with scenarios {
   expect two_legs.run("report lab") == CommandResult {
@@ -137,4 +137,52 @@ test "a frost just before a leg holds a lot, whatever shares its minute" with sc
   result = lab.run("report lab")
   expect result.stdout.starts_with("A (cream): HOLD\n  ! froze on leg 1 (van)\n")
   expect result.exit_code == 1
+}
+
+// The frost is at 11:50 in UTC, and B sets out just as its interval is up.
+test "an earlier frost holds only a lot that set out within its interval" with scenarios {
+  log = files.log([
+    "2026-07-01T15:30:00+02:00,21",
+    "2026-07-01T14:20:00+02:00,8.5",
+    "2026-07-01T13:50:40+02:00,4",
+    "2026-07-01T13:50:10+02:00,-2",
+  ])
+
+  lab = scent_lab(
+    [
+      "A,cream,30,van,2026-07-01T12:00:00Z,2026-07-01T14:00:00Z,box,30,25",
+      "B,cream,30,van,2026-07-01T12:20:00Z,2026-07-01T14:00:00Z,box,30,25",
+    ],
+    [("box", log.replace("\n", "\r\n"))],
+  )
+
+  expect lab.run("report lab") == CommandResult {
+    exit_code: 1,
+    stdout: """
+      A (cream): HOLD
+        ! froze on leg 1 (van)
+        Days left: 982, limited by scent, which lost most on leg 1 (van)
+
+        leg                   minutes   in gaps  logged °C   scent
+        1 van                     120  40 at 25   -2 to 21     0.1
+        days used in transit                                   0.1
+        days used before                                      30.0
+        shelf life                                          1012.3
+        days left                                            982.3
+
+      B (cream): RELEASE
+        Days left: 982, limited by scent, which lost most on leg 1 (van)
+
+        leg                   minutes   in gaps  logged °C   scent
+        1 van                     100  40 at 25  8.5 to 21     0.0
+        days used in transit                                   0.0
+        days used before                                      30.0
+        shelf life                                          1012.3
+        days left                                            982.3
+
+      Lots to hold: A
+      Lots to retest: none
+
+      """,
+  }
 }
