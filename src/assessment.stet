@@ -47,14 +47,14 @@ spec fn is_spoiling(product: Product, temperature: Int) -> Bool {
 }
 
 spec fn reached_limit(product: Product, passage: Passage) -> Bool {
-  (passage.logged is some(logged) and logged.coldest <= product.freezes_at)
-    or (passage.peak is some(peak) and peak >= product.melts_at)
+  (passage.charged is some(charged) and charged.coldest <= product.freezes_at)
+    or (passage.recorded_peak is some(peak) and peak >= product.melts_at)
     or (passage.gap_minutes > 0 and is_spoiling(product, passage.leg.worst))
 }
 
 // Whether a reading was hotter than `limit`, or a gap was charged at more than it.
 spec fn got_hotter(passage: Passage, limit: Int) -> Bool {
-  (passage.logged is some(logged) and logged.hottest > limit)
+  (passage.charged is some(charged) and charged.hottest > limit)
     or (passage.gap_minutes > 0 and passage.leg.worst > limit)
 }
 
@@ -88,8 +88,8 @@ spec fn is_sound_quality(
 spec fn is_sound_leg(product: Product, passage: Passage) -> Bool {
   not (reached_limit(product, passage)
     or (passage.gap_minutes > 0
-      and passage.logged is some(logged)
-      and logged.hottest > passage.leg.worst))
+      and passage.charged is some(charged)
+      and charged.hottest > passage.leg.worst))
 }
 
 // What's left of each quality, once the lot's age and the journey are taken off its shelf life.
@@ -249,12 +249,12 @@ fn leg_concerns(product: Product, passage: Passage) -> List<Concern> {
   claim result.is_empty() == is_sound_leg(product, passage)
 
   var concerns = List<Concern>()
-  if passage.logged is some(logged) and logged.coldest <= product.freezes_at {
+  if passage.charged is some(charged) and charged.coldest <= product.freezes_at {
     concerns.push(:froze)
   }
 
   // Smoothing a spike doesn't excuse it from the melting limit.
-  if passage.peak is some(peak) and peak >= product.melts_at { concerns.push(:melted) }
+  if passage.recorded_peak is some(peak) and peak >= product.melts_at { concerns.push(:melted) }
 
   if passage.gap_temperature() is some(worst) {
     if worst <= product.freezes_at { concerns.push(:may_have_frozen) }
@@ -299,7 +299,7 @@ fn quality_concerns(
 }
 
 fn is_hotter_than(passage: Passage, limit: Temperature) -> Bool {
-  (passage.logged is some(logged) and logged.hottest > limit)
+  (passage.charged is some(charged) and charged.hottest > limit)
     or (passage.gap_temperature() is some(worst) and worst > limit)
 }
 
@@ -324,9 +324,9 @@ pub proof fn one_spoiling_reading_holds_a_lot(
   require leg.logger is some(logger)
     and leg.period.start - Int(logger.interval) < taken <= leg.period.end
   require not any later in log.minutes { taken < later <= leg.period.start }
-  require is_spoiling(product, log.temperatures[reading])
-  require 0 <= index < passages.size, passages[index].logged == measure(leg, log).passage.logged
-  require passages[index].peak == measure(leg, log).passage.peak
+  require is_spoiling(product, log.recorded[reading])
+  require 0 <= index < passages.size, passages[index].charged == measure(leg, log).passage.charged
+  require passages[index].recorded_peak == measure(leg, log).passage.recorded_peak
   require days_used.size == product.qualities.size
 
   claim assess(product, age_days, passages, days_used, policy).verdict() == :hold

@@ -12,8 +12,8 @@ import ./units { Minute, Temperature }
 // The readings that bear on a leg, and how many of its minutes each stands for. That may be none,
 // for one that shares its minute with a hotter one or was taken in the minute that the leg ended.
 pub data Coverage {
-  temperatures: [Temperature],  // as they're charged
-  recorded: [Temperature],      // the same, but with no spike smoothed
+  charged: [Temperature],
+  recorded: [Temperature],
   minutes: List<u32>,
   gap_minutes: Int,
 }
@@ -90,12 +90,12 @@ spec fn on_leg(
 }
 
 // What a leg is to be charged: each of these temperatures, for as long as `due_minutes` says.
-pub spec fn due_temperatures(log: Readings, period: Period, interval: Int) -> [Temperature] {
+pub spec fn due_charged(log: Readings, period: Period, interval: Int) -> [Temperature] {
   on_leg(log.minutes, log.charged(), period, interval)
 }
 
 pub spec fn due_recorded(log: Readings, period: Period, interval: Int) -> [Temperature] {
-  on_leg(log.minutes, log.temperatures, period, interval)
+  on_leg(log.minutes, log.recorded, period, interval)
 }
 
 pub spec fn due_minutes(log: Readings, period: Period, interval: Int) -> [u32] {
@@ -113,7 +113,7 @@ pub proof fn each_minute_has_one_reading(log: Readings, interval: Int, minute: I
       if stands_for(log.minutes, reading, interval, minute) and other != reading {
         not stands_for(log.minutes, other, interval, minute)
           and not (taken < other_taken <= minute)
-          and (other_taken != taken or log.temperatures[other] <= log.charged()[reading])
+          and (other_taken != taken or log.recorded[other] <= log.charged()[reading])
       }
     }
   }
@@ -129,11 +129,11 @@ pub fn cover(log: Readings, period: Period, interval: Interval) -> Coverage {
   // The readings get as many minutes as were logged, and the gaps get the rest of the leg.
   claim result.minutes.sum() == count_logged(log.minutes, interval, period.start, period.end)
   claim result.minutes.sum() + result.gap_minutes == period.end - period.start
-  claim result.minutes.size == result.temperatures.size
+  claim result.minutes.size == result.charged.size
 
   // Each reading is charged at its own temperature, once any spikes are smoothed, for just the
   // minutes that it stands for.
-  claim result.temperatures == due_temperatures(log, period, interval)
+  claim result.charged == due_charged(log, period, interval)
   claim result.minutes == due_minutes(log, period, interval)
   claim result.recorded == due_recorded(log, period, interval)
 
@@ -153,8 +153,8 @@ pub fn cover(log: Readings, period: Period, interval: Interval) -> Coverage {
   }
 
   Coverage {
-    temperatures: log.charged()[first..end],
-    recorded: log.temperatures[first..end],
+    charged: log.charged()[first..end],
+    recorded: log.recorded[first..end],
     gap_minutes: period.minutes() - total(minutes),
     minutes,
   }

@@ -7,14 +7,14 @@ fn log_of(pairs: [(Minute, Temperature)]) -> Readings {
 test "readings are cut to the leg, and the rest of it is a gap" {
   log = log_of([(80, 1), (95, 2), (104, 3), (104, 4), (130, 5), (135, 6), (136, 7)])
   covered = cover(log, Period { start: 100, end: 135 }, 10)
-  expect covered.temperatures == [2, 3, 4, 5, 6]
+  expect covered.charged == [2, 3, 4, 5, 6]
   expect covered.minutes == [4, 0, 10, 5, 0]
   expect covered.gap_minutes == 16
 }
 
 test "a leg that a log doesn't reach is all gap" {
   covered = cover(log_of([(90, 1), (201, 2)]), Period { start: 100, end: 200 }, 10)
-  expect covered.gap_minutes == 100 and extremes(covered.temperatures) is none
+  expect covered.gap_minutes == 100 and extremes(covered.charged) is none
 }
 
 test "the longest leg, with readings at its ends" {
@@ -38,7 +38,7 @@ test "each minute gets the temperature that the plain version gives it" (
   log = log_of(pairs.map(pair => (Minute(pair.0), pair.1)))
   covered = cover(log, Period { start, end: start + length }, interval)
   var charged = List<Int>()
-  for i, count in covered.minutes { charged.grow_by(count, covered.temperatures[i]) }
+  for i, count in covered.minutes { charged.grow_by(count, covered.charged[i]) }
 
   plain_log = pairs.map(pair => plain.Reading { minute: pair.0, temperature: pair.1 })
   by_minute = List.filled_by(length, i => plain.temperature_at(plain_log, start + i, interval))
@@ -46,6 +46,6 @@ test "each minute gets the temperature that the plain version gives it" (
   expect covered.gap_minutes == by_minute.count(temperature => temperature is none)
 
   seen = plain.temperatures_seen(plain_log, start, start + length, interval)
-  expect extremes(covered.temperatures).map(found => Int(found.coldest)) == seen.min()
-  expect extremes(covered.temperatures).map(found => Int(found.hottest)) == seen.max()
+  expect extremes(covered.charged).map(found => Int(found.coldest)) == seen.min()
+  expect extremes(covered.charged).map(found => Int(found.hottest)) == seen.max()
 }

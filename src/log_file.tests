@@ -10,7 +10,7 @@ fn parsed(text: [u8], chunk_size: Int = 1 << 20) -> Text {
     return "{e}"
   }
 
-  List.filled_by(found.minutes.size, i => "{found.minutes[i]}={found.temperatures[i]}").join(" ")
+  List.filled_by(found.minutes.size, i => "{found.minutes[i]}={found.recorded[i]}").join(" ")
 }
 
 test "a log reads the same wherever its chunks end" {
@@ -137,7 +137,7 @@ fn is_same_line_by_line(text: [u8], chunk_size: Int = 1 << 20) -> Bool {
     return false
   }
 
-  found.minutes == expected.minutes and found.temperatures == expected.temperatures
+  found.minutes == expected.minutes and found.recorded == expected.recorded
 }
 
 // These are the bytes next to each limit that the vector path tests, and some that look like them.

@@ -124,7 +124,7 @@ fn measure_log(folder: Path, shipment: Shipment, job: Job, spikes: SpikeThreshol
   claim if succeeds {
     any read_log(_, name) returned log {
       log.minutes == result.log.minutes
-        and log.temperatures == result.log.temperatures
+        and log.recorded == result.log.recorded
         and name == shipment.manifest.names.loggers.key_at(result.logger)
     }
   }

@@ -81,7 +81,7 @@ pub proof fn a_spoiled_lot_is_held(
   require leg.logger is some(logger) and shipment.log_of(logger.name) == log
 
   spec product = shipment.products.value_at(lots[position].product)
-  claim if not (product.freezes_at < log.temperatures[reading] < product.melts_at) {
+  claim if not (product.freezes_at < log.recorded[reading] < product.melts_at) {
     shipment.due_outcomes(index, policy).get(position)?.verdict == :hold
   }
 }

@@ -7,15 +7,15 @@ import ./units { Temperature }
 pub data Passage {
   leg: Leg,
   gap_minutes: Int,
-  logged: Extremes?,   // as they're charged, or none if no reading bears on the leg
-  peak: Temperature?,  // the hottest that was recorded, even if it was a spike and was smoothed
+  charged: Extremes?,           // none if no reading bears on the leg
+  recorded_peak: Temperature?,  // above `charged` if the hottest reading was a smoothed spike
 }
 
 pub data Measured { passage: Passage, covered: Coverage }
 
 pub spec fn Measured.is_within_extremes(self) -> Bool {
-  every temperature in @covered.temperatures {
-    @passage.logged is some(logged) and logged.coldest <= temperature <= logged.hottest
+  every temperature in @covered.charged {
+    @passage.charged is some(charged) and charged.coldest <= temperature <= charged.hottest
   }
 }
 
@@ -25,9 +25,9 @@ pub spec fn bears_on(leg: Leg, log: Readings, reading: Int) -> Bool {
     and coverage.bears_on(log.minutes, reading, leg.period, logger.interval)
 }
 
-pub spec fn due_temperatures(leg: Leg, log: Readings) -> [Temperature] {
+pub spec fn due_charged(leg: Leg, log: Readings) -> [Temperature] {
   logger = leg.logger else return []
-  coverage.due_temperatures(log, leg.period, logger.interval)
+  coverage.due_charged(log, leg.period, logger.interval)
 }
 
 spec fn due_recorded(leg: Leg, log: Readings) -> [Temperature] {
@@ -36,7 +36,7 @@ spec fn due_recorded(leg: Leg, log: Readings) -> [Temperature] {
 }
 
 pub spec fn due_minutes(leg: Leg, log: Readings) -> [u32] {
-  claim result.size == due_temperatures(leg, log).size
+  claim result.size == due_charged(leg, log).size
 
   logger = leg.logger else return []
   coverage.due_minutes(log, leg.period, logger.interval)
@@ -68,24 +68,24 @@ pub spec fn due_passage(leg: Leg, log: Readings) -> Passage {
   // Every reading that bears on the leg is within its extremes.
   claim every i, temperature in log.charged() {
     if bears_on(leg, log, i) {
-      result.logged is some(logged) and logged.coldest <= temperature <= logged.hottest
+      result.charged is some(charged) and charged.coldest <= temperature <= charged.hottest
     }
   }
 
   // As it was recorded, it's no colder than those, and no hotter than the peak.
-  claim every i, temperature in log.temperatures {
+  claim every i, temperature in log.recorded {
     if bears_on(leg, log, i) {
-      result.logged is some(logged)
-        and result.peak is some(peak)
-        and logged.coldest <= temperature <= peak
+      result.charged is some(charged)
+        and result.recorded_peak is some(peak)
+        and charged.coldest <= temperature <= peak
     }
   }
 
   Passage {
     leg,
     gap_minutes: due_gap(leg, log),
-    logged: extremes_of(due_temperatures(leg, log)),
-    peak: extremes_of(due_recorded(leg, log))?.hottest,
+    charged: extremes_of(due_charged(leg, log)),
+    recorded_peak: extremes_of(due_recorded(leg, log))?.hottest,
   }
 }
 
@@ -93,15 +93,15 @@ pub spec fn due_passage(leg: Leg, log: Readings) -> Passage {
 pub fn unlogged(leg: Leg) -> Passage {
   proved require leg.logger is none
   claim result.leg == leg and result.gap_minutes == leg.period.end - leg.period.start
-  claim result.logged is none and result.peak is none
+  claim result.charged is none and result.recorded_peak is none
 
-  Passage { leg, gap_minutes: leg.period.minutes(), logged: none, peak: none }
+  Passage { leg, gap_minutes: leg.period.minutes(), charged: none, recorded_peak: none }
 }
 
 // `log` is from the leg's logger, and is ignored if it had none.
 pub fn measure(leg: Leg, log: Readings) -> Measured {
   claim result.passage == due_passage(leg, log)
-  claim result.covered.temperatures == due_temperatures(leg, log)
+  claim result.covered.charged == due_charged(leg, log)
   claim result.covered.minutes == due_minutes(leg, log)
   claim result.is_within_extremes()
 
@@ -112,12 +112,13 @@ pub fn measure(leg: Leg, log: Readings) -> Measured {
   covered = if leg.logger is some(logger) {
     coverage.cover(log, leg.period, logger.interval)
   } else {
-    Coverage { temperatures: [], recorded: [], minutes: [], gap_minutes: leg.period.minutes() }
+    Coverage { charged: [], recorded: [], minutes: [], gap_minutes: leg.period.minutes() }
   }
 
-  logged = coverage.extremes(covered.temperatures)
-  recorded = if log.is_smoothed() { coverage.extremes(covered.recorded) } else { logged }
-  passage = Passage { leg, gap_minutes: covered.gap_minutes, logged, peak: recorded?.hottest }
+  charged = coverage.extremes(covered.charged)
+  recorded = if log.is_smoothed() { coverage.extremes(covered.recorded) } else { charged }
+  recorded_peak = recorded?.hottest
+  passage = Passage { leg, gap_minutes: covered.gap_minutes, charged, recorded_peak }
   Measured { passage, covered }
 }
 
@@ -134,17 +135,17 @@ pub proof fn smoothing_moves_no_minute(leg: Leg, log: Readings, smoothed: Readin
 // The range that's printed for a lot. A spike that reached the lot's melting limit is the evidence
 // for its hold, so that's shown as it was recorded.
 pub fn Passage.shown(self, melts_at: Temperature) -> Extremes? {
-  logged = try @logged
-  if @peak is some(peak) and peak >= melts_at {
-    Extremes { ..logged, hottest: peak }
+  charged = try @charged
+  if @recorded_peak is some(peak) and peak >= melts_at {
+    Extremes { ..charged, hottest: peak }
   } else {
-    logged
+    charged
   }
 }
 
-// The hottest reading, as it was recorded, if smoothing took it out of the logged range.
-pub fn Passage.smoothed_peak(self) -> Temperature? {
-  if @peak == @logged?.hottest { none } else { @peak }
+// The recorded peak, if smoothing took it out of the charged range.
+pub fn Passage.hidden_peak(self) -> Temperature? {
+  if @recorded_peak == @charged?.hottest { none } else { @recorded_peak }
 }
 
 // The temperature that the leg's gaps were charged at, if it had any.

@@ -58,10 +58,15 @@ fn days_table(lot: AssessedLot, legs: Legs) -> Text {
       } else {
         "0"
       },
-      if passage.logged is some(logged) {
+      if passage.charged is some(charged) {
         has_melted = lot.assessment.findings.has(Finding { concern: :melted, subject: index })
-        hottest = if has_melted { passage.peak else panic("it melted") } else { logged.hottest }
-        "{celsius(logged.coldest)} to {celsius(hottest)}"
+        hottest = if has_melted {
+          passage.recorded_peak else panic("it melted")
+        } else {
+          charged.hottest
+        }
+
+        "{celsius(charged.coldest)} to {celsius(hottest)}"
       } else {
         "none"
       },

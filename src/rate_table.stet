@@ -47,7 +47,7 @@ pub spec fn are_due(days: [F64], legs: [Measured], paces: [Pace]) -> Bool {
     every k, pace in paces {
       identical(
         days[i * paces.size + k],
-        aging.due_days(leg.covered.temperatures, leg.covered.minutes, pace),
+        aging.due_days(leg.covered.charged, leg.covered.minutes, pace),
       )
     }
   }
@@ -60,7 +60,7 @@ pub fn storage_days(legs: [Measured], paces: [Pace]) -> List<F64> {
 
   if days_by_table(legs, paces) is some(days) { return days }
   legs.flat_map(leg => {
-    paces.map(pace => aging.storage_days(leg.covered.temperatures, leg.covered.minutes, pace))
+    paces.map(pace => aging.storage_days(leg.covered.charged, leg.covered.minutes, pace))
   })
 }
 
@@ -69,7 +69,7 @@ fn days_by_table(legs: [Measured], paces: [Pace]) -> List<F64>? {
   proved require every leg in legs { leg.is_within_extremes() }
   claim if result is some(days) { are_due(days, legs, paces) }
 
-  extremes = legs.filter_map(leg => leg.passage.logged)
+  extremes = legs.filter_map(leg => leg.passage.charged)
   coldest = try extremes.map(each => each.coldest).min()
   rows = (try extremes.map(each => each.hottest).max() - coldest) / tenth + 1
   readings = legs.sum(leg => leg.covered.minutes.size)
@@ -79,7 +79,7 @@ fn days_by_table(legs: [Measured], paces: [Pace]) -> List<F64>? {
 
   var lookups = List<Lookups>()
   for leg in legs {
-    lookups.push(try Lookups.of(leg.covered.temperatures, leg.covered.minutes, coldest))
+    lookups.push(try Lookups.of(leg.covered.charged, leg.covered.minutes, coldest))
   }
 
   sum_all(lookups, paces, coldest, rows)

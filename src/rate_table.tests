@@ -10,16 +10,16 @@ fn measured(temperatures: [Temperature], take minutes: List<u32>) -> Measured {
     passage: Passage {
       leg,
       gap_minutes: 0,
-      logged: coverage.extremes(temperatures),
-      peak: temperatures.max(),
+      charged: coverage.extremes(temperatures),
+      recorded_peak: temperatures.max(),
     },
-    covered: Coverage { temperatures, recorded: temperatures, minutes, gap_minutes: 0 },
+    covered: Coverage { charged: temperatures, recorded: temperatures, minutes, gap_minutes: 0 },
   }
 }
 
 fn is_same_as_one_by_one(legs: [Measured], paces: [Pace], found: [F64]) -> Bool {
   expected = legs.flat_map(leg => {
-    paces.map(pace => aging.storage_days(leg.covered.temperatures, leg.covered.minutes, pace))
+    paces.map(pace => aging.storage_days(leg.covered.charged, leg.covered.minutes, pace))
   })
 
   found == expected

@@ -42,9 +42,9 @@ fn Margin.of(passages: [Passage], names: Names, melts_at: Temperature) -> Margin
     })
 
     cells.add((edit out) => {
-      logged = passage.shown(melts_at) else return out.add("none")
-      add_celsius(edit out, "", logged.coldest)
-      add_celsius(edit out, " to ", logged.hottest)
+      shown = passage.shown(melts_at) else return out.add("none")
+      add_celsius(edit out, "", shown.coldest)
+      add_celsius(edit out, " to ", shown.hottest)
     })
   }
 
@@ -105,8 +105,8 @@ pub type Sections {
   passages: [Passage],
   names: read Names,
   leg_labels: List<Text>,
-  smoothed_peaks: List<Temperature>,
-  margins: Map<Int, Margin> = Map(),  // by how many of those peaks they show
+  hidden_peaks: List<Temperature>,
+  margins: Map<Int, Margin> = Map(),  // by `count_peaks_shown`
   widths: List<Int> = [],
 }
 
@@ -115,7 +115,7 @@ pub fn Sections.new(passages: [Passage], names: Names) -> Sections {
     passages,
     names,
     leg_labels: wording.leg_labels(passages, names),
-    smoothed_peaks: passages.filter_map(passage => passage.smoothed_peak()),
+    hidden_peaks: passages.filter_map(passage => passage.hidden_peak()),
   }
 }
 
@@ -164,11 +164,17 @@ fn Sections.add_details(edit self, edit out: List<u8>, lot: AssessedLot) {
 
   out.extend("\n\n")
   melts_at = lot.product.melts_at
-  peaks_shown = @smoothed_peaks.count(peak => peak >= melts_at)
+  peaks_shown = @count_peaks_shown(melts_at)
   edit margin = @margins.get_or_insert_by(peaks_shown, () => Margin.of(@passages, @names, melts_at))
   margin.add_headings(edit out, lot, edit @widths)
   margin.add_rows(edit out, lot, @widths)
   out.push('\n')
+}
+
+// Two lots' margins can only differ in which of the hidden peaks they show. A lot is shown those at
+// or above its melting limit. Those are always the hottest, so their count says which they are.
+fn Sections.count_peaks_shown(self, melts_at: Temperature) -> Int {
+  @hidden_peaks.count(peak => peak >= melts_at)
 }
 
 // Also works out `widths`, each of which includes its gutter.

@@ -34,7 +34,7 @@ pub spec fn Column.pace(self) -> Pace { Pace.of(@energy, @storage) }
 // What the leg's readings cost. `log` is from its logger, and is ignored if it had none.
 pub spec fn Column.logged_days(self, leg: Leg, log: Readings) -> F64 {
   if leg.logger is none { return 0.0 }
-  aging.due_days(passage.due_temperatures(leg, log), passage.due_minutes(leg, log), @pace())
+  aging.due_days(passage.due_charged(leg, log), passage.due_minutes(leg, log), @pace())
 }
 
 // What a leg costs in all, if its readings cost `logged_days`.

@@ -19,7 +19,7 @@ fn voyage_of(days: [F64], detail: Detail) -> Voyage {
   leg = Leg { name: 0, period: Period { start: 0, end: 1 }, logger: none, worst: 0 }
   Voyage(
     [cream],
-    days.map(_ => Passage { leg, gap_minutes: 0, logged: none, peak: none }),
+    days.map(_ => Passage { leg, gap_minutes: 0, charged: none, recorded_peak: none }),
     days,
     detail,
   )

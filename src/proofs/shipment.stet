@@ -93,10 +93,10 @@ spec fn Stretch.is_true(self, logger: u32, lots: Manifest) -> Bool {
 
 // Whether `row` has what a logged leg's readings cost at each pace.
 spec fn is_row_for(row: [F64], paces: [Pace], leg: Leg, log: Readings) -> Bool {
-  (temperatures, minutes) = (passage.due_temperatures(leg, log), passage.due_minutes(leg, log))
-  leg.logger is not none and row.size == paces.size and every i, pace in paces {
-    identical(row[i], aging.due_days(temperatures, minutes, pace))
-  }
+  (charged, minutes) = (passage.due_charged(leg, log), passage.due_minutes(leg, log))
+  leg.logger is not none
+    and row.size == paces.size
+    and every i, pace in paces { identical(row[i], aging.due_days(charged, minutes, pace)) }
 }
 
 spec fn are_logged_days(days: [F64], columns: [Column], leg: Leg, log: Readings) -> Bool {
@@ -125,7 +125,7 @@ spec fn Crossing.is_due(
 // This is why legs with the same logger, times and interval may share one measurement.
 proof fn alike_legs_measure_alike(a: Leg, b: Leg, log: Readings) {
   require are_timed_alike(a, b)
-  claim passage.due_temperatures(a, log) == passage.due_temperatures(b, log)
+  claim passage.due_charged(a, log) == passage.due_charged(b, log)
   claim passage.due_minutes(a, log) == passage.due_minutes(b, log)
   claim passage.due_passage(a, log) == Passage { ..passage.due_passage(b, log), leg: a }
 }
