@@ -12,11 +12,23 @@ pub const zero_celsius = 273.15             // kelvin
 const max_energy = 300
 pub type Energy = F64 where 0.0 <= it <= 300.0
 
+// A best energy outside these is at an end of the search, and so isn't a real one.
+const min_fitted_energy = 1.0
+const max_fitted_energy = F64(max_energy - 1)
+
 // A fit that explains less of the loss than this, or rests on less evidence, isn't trusted.
 const min_r_squared = 0.95
 const min_results = 3
 const clear_loss_percent = 2.0
 const min_oven_spread: Temperature = 5000  // between two ovens that each saw a clear loss
+
+// A result contradicts a fit if its loss passes the prediction by either of two margins. The wide
+// one is a share of the predicted or the allowed loss, whichever is larger. The narrow one is for a
+// small loss in a cool oven, which the hot ones outweigh in the fit. It's a share of the predicted
+// loss, but is no less than some points of percent.
+const wide_margin_share = 0.25
+const narrow_margin_share = 0.5
+const min_narrow_margin = 2.0
 
 // What was left of a quality after some days in an oven, if it had 100 percent at the start.
 pub type Sample {
@@ -149,6 +161,11 @@ fn Study.squared_losses(self) -> F64 { @points.sum(point => point.loss.powi(2)) 
 
 fn has_two_ovens(samples: [Sample]) -> Bool { samples.any(each => each.oven != samples[0].oven) }
 
+// Unless a cooler oven lost something, a higher energy always fits better.
+fn has_loss_below(samples: [Sample], oven: Temperature) -> Bool {
+  samples.any(sample => sample.oven < oven and sample.percent_left < 100.0)
+}
+
 spec fn ovens_5_apart_lost_2_percent(samples: [Sample]) -> Bool {
   any a in samples {
     any b in samples {
@@ -171,15 +188,16 @@ fn has_clear_losses(samples: [Sample]) -> Bool {
 // What a fit predicts: a quality is down to `limit_percent` after `life_days` in storage.
 data Curve { energy: F64, life_days: F64, storage: Temperature, limit_percent: F64 }
 
-// Whether the sample lost clearly more than was predicted. The second margin is for a small loss in
-// a cool oven, which the hot ones outweigh in the fit. These losses are in percent, unlike those
-// that are fitted.
+// Whether the sample lost clearly more than was predicted. These losses are in percent, unlike
+// those that are fitted.
 fn Curve.is_contradicted_by(self, sample: Sample) -> Bool {
   storage_days = sample.days * acceleration(@energy, celsius(@storage), celsius(sample.oven))
   predicted = 100.0 - 100.0 * (-loss(@limit_percent) * (storage_days / @life_days)).exp()
   allowed = 100.0 - @limit_percent
   excess = 100.0 - sample.percent_left - predicted
-  excess > max(predicted, allowed) / 4.0 or excess > max(predicted / 2.0, 2.0)
+  wide_margin = wide_margin_share * max(predicted, allowed)
+  narrow_margin = max(narrow_margin_share * predicted, min_narrow_margin)
+  excess > wide_margin or excess > narrow_margin
 }
 
 fn grade_of(curve: Curve, r_squared: F64, samples: [Sample]) -> Grade {
@@ -260,14 +278,12 @@ pub fn fit(all_samples: [Sample], storage: Temperature, limit_percent: F64) -> F
   line = study.lines([energy], edit speeds)
   life_days = loss(limit_percent) / line.daily_loss[0]
   if not (life_days > 0.0 and life_days.is_finite()) { fail FitProblem.no_fading }
-  if energy < 1.0 { fail FitProblem.not_faster_in_heat }
+  if energy < min_fitted_energy { fail FitProblem.not_faster_in_heat }
 
   hottest_oven = samples.map(sample => sample.oven).max() else panic("there are two ovens")
-  if not samples.any(sample => sample.oven < hottest_oven and sample.percent_left < 100.0)
-      or energy > F64(max_energy - 1)
-      or not study.rules_out_max_energy(line.squared_error[0]) {
-    fail FitProblem.too_steep
-  }
+  if not has_loss_below(samples, hottest_oven) { fail FitProblem.too_steep }
+  if energy > max_fitted_energy { fail FitProblem.too_steep }
+  if not study.rules_out_max_energy(line.squared_error[0]) { fail FitProblem.too_steep }
 
   r_squared = 1.0 - line.squared_error[0] / study.squared_losses()
   Fit {
