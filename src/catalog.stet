@@ -1,7 +1,7 @@
 // The exporter's products, each with its limits and a fit for every way that it can spoil.
 import parallel
 import ./input { BadInput, Row, each_row }
-import ./kinetics { Fit, Sample }
+import ./kinetics { Fit, Sample, Study }
 import ./shelf_life { Estimate, ShelfLife }
 import ./units { Temperature }
 
@@ -32,16 +32,17 @@ pub fn Product.has_label_column(self) -> Bool { @label is not :no_column }
 pub type Catalog = Map<Text, Product>
 
 // A product and its qualities, while their rows are still being read.
-data Draft {
+data ProductDraft {
   line: Int,
   storage: Temperature,
   freezes_at: Temperature,
   melts_at: Temperature,
   label: Label,
-  studies: Map<Text, Study> = Map(),
+  qualities: Map<Text, QualityDraft> = Map(),
 }
 
-data Study { limit_percent: F64, samples: List<Sample> = [] }
+// Its storage temperature is its product's.
+data QualityDraft { limit_percent: F64, samples: List<Sample> = [] }
 
 pub fn parse(products: Str, limits: Str, oven: Str, estimate: Estimate = :best) -> Catalog {
   var drafts = parse_products(products)
@@ -55,13 +56,13 @@ pub fn parse(products: Str, limits: Str, oven: Str, estimate: Estimate = :best) 
   Map.of(fitted, product => (product.name, product))
 }
 
-fn parse_products(text: Str) -> Map<Text, Draft> {
-  var drafts = Map<Text, Draft>()
+fn parse_products(text: Str) -> Map<Text, ProductDraft> {
+  var drafts = Map<Text, ProductDraft>()
   columns: [Str; 4] = ["product", "storage_c", "freeze_c", "melt_c"]
   each_row(products_file, text, columns, optional: ["label_days"], handle: row => {
     name = row.name("product")
     if drafts.has(name) { fail row.error("{name} is listed twice") }
-    draft = Draft {
+    draft = ProductDraft {
       line: row.line,
       storage: row.temperature("storage_c"),
       freezes_at: row.temperature("freeze_c"),
@@ -92,13 +93,13 @@ fn parse_label(row: Row) -> Label {
   fail row.error("label_days must be a whole number from 1 to 36500, or empty")
 }
 
-fn add_limits(edit drafts: Map<Text, Draft>, text: Str) {
+fn add_limits(edit drafts: Map<Text, ProductDraft>, text: Str) {
   each_row(limits_file, text, ["product", "quality", "min_percent"], row => {
     (product, quality) = (row.name("product"), row.name("quality"))
     edit draft = drafts.get(product) else fail row.error("{product} isn't in {products_file}")
-    if draft.studies.has(quality) { fail row.error("{quality} of {product} is listed twice") }
+    if draft.qualities.has(quality) { fail row.error("{quality} of {product} is listed twice") }
     limit_percent = row.number("min_percent", "above 0 and below 100", n => 0.0 < n < 100.0)
-    draft.studies[quality] = Study { limit_percent }
+    draft.qualities[quality] = QualityDraft { limit_percent }
   })
 }
 
@@ -108,7 +109,7 @@ const oven_piece_size = 64 * 1024
 // Results for one quality that stand together in the file, with its position and its product's.
 data Series { product: Size, quality: Size, samples: List<Sample> = [] }
 
-fn add_samples(edit drafts: Map<Text, Draft>, text: Str) {
+fn add_samples(edit drafts: Map<Text, ProductDraft>, text: Str) {
   pieces = input.read_in_pieces<Series>(
     oven_file,
     text,
@@ -125,7 +126,7 @@ fn add_samples(edit drafts: Map<Text, Draft>, text: Str) {
 
   for piece in take pieces {
     for series in take piece {
-      edit samples = drafts.value_at(series.product).studies.value_at(series.quality).samples
+      edit samples = drafts.value_at(series.product).qualities.value_at(series.quality).samples
       if samples.is_empty() {
         samples = take series.samples
       } else {
@@ -135,17 +136,17 @@ fn add_samples(edit drafts: Map<Text, Draft>, text: Str) {
   }
 }
 
-fn Series.of(row: Row, drafts: Map<Text, Draft>) -> Series {
+fn Series.of(row: Row, drafts: Map<Text, ProductDraft>) -> Series {
   (name, quality_name) = (row.name("product"), row.name("quality"))
   product = drafts.position(name) else fail row.error("{name} isn't in {products_file}")
-  quality = drafts.value_at(product).studies.position(quality_name)
+  quality = drafts.value_at(product).qualities.position(quality_name)
     else fail row.error("{quality_name} of {name} isn't in {limits_file}")
   Series { product, quality }
 }
 
-fn Series.is_continued_by(self, row: Row, drafts: Map<Text, Draft>) -> Bool {
+fn Series.is_continued_by(self, row: Row, drafts: Map<Text, ProductDraft>) -> Bool {
   row.cell("product") == drafts.key_at(@product)
-    and row.cell("quality") == drafts.value_at(@product).studies.key_at(@quality)
+    and row.cell("quality") == drafts.value_at(@product).qualities.key_at(@quality)
 }
 
 fn parse_sample(row: Row) -> Sample {
@@ -160,24 +161,26 @@ fn parse_sample(row: Row) -> Sample {
   )
 }
 
-fn fit_product(name: Str, draft: Draft, estimate: Estimate) -> Product {
+fn fit_product(name: Str, draft: ProductDraft, estimate: Estimate) -> Product {
   // No quality's life runs past a failure among its own results.
   claim if succeeds {
-    result.qualities.size == draft.studies.size and every i, quality in result.qualities {
-      Study { samples, limit_percent } = draft.studies.value_at(i)
-      not shelf_life.outlasts_a_failure(quality.life.days, samples, draft.storage, limit_percent)
+    result.qualities.size == draft.qualities.size and every i, quality in result.qualities {
+      QualityDraft { samples, limit_percent } = draft.qualities.value_at(i)
+      own_study = Study { samples, storage: draft.storage, limit_percent }
+      not shelf_life.outlasts_a_failure(quality.life.days, own_study)
     }
   }
 
   claim if succeeds { result.label == draft.label }
 
   var qualities = List<Quality>()
-  for quality, study in draft.studies {
-    fit = kinetics.fit(study.samples, draft.storage, study.limit_percent) catch e {
+  for quality, QualityDraft { samples, limit_percent } in draft.qualities {
+    study = Study { samples, storage: draft.storage, limit_percent }
+    fit = kinetics.fit(study) catch e {
       fail BadInput { file: oven_file, line: none, message: "{quality} of {name} {e.message}" }
     }
 
-    life = ShelfLife.of(fit, study.samples, draft.storage, study.limit_percent, estimate)
+    life = ShelfLife.of(fit, study, estimate)
     qualities.push(Quality { name: quality, fit, life })
   }
 

@@ -43,6 +43,9 @@ pub fn Sample.of(oven: Temperature, days: F64, percent_left: F64) -> Sample? {
   if days > 0.0 or percent_left == 100.0 { Sample { oven, days, percent_left } } else { none }
 }
 
+// One quality's oven results. Its life ends when it's down to `limit_percent`, in `storage`.
+pub data Study { samples: [Sample], storage: Temperature, limit_percent: F64 }
+
 // A fit that's contradicted is weak too, and names the coolest oven whose results it doesn't match.
 pub type Grade = good | weak | contradicted(Temperature)
 
@@ -77,17 +80,17 @@ pub fn loss(percent_left: F64) -> F64 { (100.0 / percent_left).ln() }
 
 // The samples, with all that doesn't depend on the energy worked out once. `ovens` has each oven's
 // distance from the storage temperature, in reciprocal kelvins, and a point's `oven` indexes it.
-data Study { ovens: List<F64>, points: List<Point> }
+data Regression { ovens: List<F64>, points: List<Point> }
 data Point { oven: Size, days: F64, loss: F64 }
 
-fn Study.of(samples: [Sample], storage: Temperature) -> Study {
+fn Regression.of(samples: [Sample], storage: Temperature) -> Regression {
   var ovens = Map<Temperature, Size>()
   points = samples.map(sample => {
     oven = ovens.get_or_insert(sample.oven, ovens.size)
     Point { oven, days: sample.days, loss: loss(sample.percent_left) }
   })
 
-  Study { ovens: ovens.map((oven, _) => warming(celsius(storage), celsius(oven))), points }
+  Regression { ovens: ovens.map((oven, _) => warming(celsius(storage), celsius(oven))), points }
 }
 
 // For each of `n` energies, the least-squares line through the origin, of a sample's loss against
@@ -95,7 +98,7 @@ fn Study.of(samples: [Sample], storage: Temperature) -> Study {
 data Lines<n> { daily_loss: [F64; n], squared_error: [F64; n] }
 
 // Each energy has a lane. `speeds` is scratch space, with a row for each oven.
-inline fn Study.lines<n>(self, energies: [F64; n], edit speeds: [[F64; n]]) -> Lines<n> {
+inline fn Regression.lines<n>(self, energies: [F64; n], edit speeds: [[F64; n]]) -> Lines<n> {
   require speeds.size == @ovens.size
 
   for index, oven in @ovens {
@@ -126,7 +129,7 @@ inline fn Study.lines<n>(self, energies: [F64; n], edit speeds: [[F64; n]]) -> L
 const lanes = 16
 
 // The error can have several dips, so this tries every whole number before it narrows in on one.
-simd fn Study.best_energy(self) -> F64 {
+simd fn Regression.best_energy(self) -> F64 {
   var errors = List<F64>(), wide = List.filled(@ovens.size, [0.0; lanes])
   for first in 0..=max_energy by lanes {
     var energies = [0.0; lanes]
@@ -150,14 +153,14 @@ simd fn Study.best_energy(self) -> F64 {
 // Whether the highest energy misses the losses by more than `squared_error`, rounding aside. If the
 // cooler ovens are very cold, the error can go on falling by less than is rounded off, and then
 // `best_energy` stops anywhere.
-fn Study.rules_out_max_energy(self, squared_error: F64) -> Bool {
+fn Regression.rules_out_max_energy(self, squared_error: F64) -> Bool {
   var speeds = List.filled(@ovens.size, [0.0])
   steepest = @lines([F64(max_energy)], edit speeds)
   rounding = 4.0 * F64(@points.size) * F64.epsilon() * @squared_losses().sqrt()
   steepest.squared_error[0].sqrt() - squared_error.sqrt() > rounding
 }
 
-fn Study.squared_losses(self) -> F64 { @points.sum(point => point.loss.powi(2)) }
+fn Regression.squared_losses(self) -> F64 { @points.sum(point => point.loss.powi(2)) }
 
 fn has_two_ovens(samples: [Sample]) -> Bool { samples.any(each => each.oven != samples[0].oven) }
 
@@ -185,15 +188,16 @@ fn has_clear_losses(samples: [Sample]) -> Bool {
     and hottest - coolest >= min_oven_spread
 }
 
-// What a fit predicts: a quality is down to `limit_percent` after `life_days` in storage.
-data Curve { energy: F64, life_days: F64, storage: Temperature, limit_percent: F64 }
+// What a fit predicts: the study's quality is down to its limit after `life_days` in storage.
+data Curve { study: Study, energy: F64, life_days: F64 }
 
 // Whether the sample lost clearly more than was predicted. These losses are in percent, unlike
 // those that are fitted.
 fn Curve.is_contradicted_by(self, sample: Sample) -> Bool {
-  storage_days = sample.days * acceleration(@energy, celsius(@storage), celsius(sample.oven))
-  predicted = 100.0 - 100.0 * (-loss(@limit_percent) * (storage_days / @life_days)).exp()
-  allowed = 100.0 - @limit_percent
+  Study { storage, limit_percent, .. } = @study
+  storage_days = sample.days * acceleration(@energy, celsius(storage), celsius(sample.oven))
+  predicted = 100.0 - 100.0 * (-loss(limit_percent) * (storage_days / @life_days)).exp()
+  allowed = 100.0 - limit_percent
   excess = 100.0 - sample.percent_left - predicted
   wide_margin = wide_margin_share * max(predicted, allowed)
   narrow_margin = max(narrow_margin_share * predicted, min_narrow_margin)
@@ -224,13 +228,13 @@ fn samples_to_fit(samples: [Sample]) -> List<Sample> {
   samples.filter(sample => sample.days > 0.0)
 }
 
-pub fn fit(all_samples: [Sample], storage: Temperature, limit_percent: F64) -> Fit {
+pub fn fit(study: Study) -> Fit {
   claim if succeeds { result.life_days > 0.0 and result.life_days.is_finite() }
 
   // If any result after day 0 contradicts the fit, its grade names the coolest oven that has one.
   claim if succeeds {
-    curve = Curve { energy: result.energy, life_days: result.life_days, storage, limit_percent }
-    every sample in all_samples {
+    curve = Curve { study, energy: result.energy, life_days: result.life_days }
+    every sample in study.samples {
       if sample.days > 0.0 and curve.is_contradicted_by(sample) {
         result.grade is :contradicted(oven) and oven <= sample.oven
       }
@@ -239,8 +243,8 @@ pub fn fit(all_samples: [Sample], storage: Temperature, limit_percent: F64) -> F
 
   // No oven is named without such a result.
   claim if succeeds and result.grade is :contradicted(oven) {
-    curve = Curve { energy: result.energy, life_days: result.life_days, storage, limit_percent }
-    any sample in all_samples {
+    curve = Curve { study, energy: result.energy, life_days: result.life_days }
+    any sample in study.samples {
       sample.days > 0.0 and sample.oven == oven and curve.is_contradicted_by(sample)
     }
   }
@@ -250,47 +254,47 @@ pub fn fit(all_samples: [Sample], storage: Temperature, limit_percent: F64) -> F
   claim if succeeds and result.grade is not :contradicted(_) {
     (result.grade is :good)
       == (result.r_squared >= 0.95
-        and all_samples.count(sample => sample.days > 0.0) >= 3
-        and ovens_5_apart_lost_2_percent(all_samples))
+        and study.samples.count(sample => sample.days > 0.0) >= 3
+        and ovens_5_apart_lost_2_percent(study.samples))
   }
 
   // A result from day 0 doesn't count as an oven test.
   claim if succeeds {
-    (any sample in all_samples { sample.days > 0.0 and sample.oven == result.hottest_oven })
-      and every sample in all_samples {
+    (any sample in study.samples { sample.days > 0.0 and sample.oven == result.hottest_oven })
+      and every sample in study.samples {
         if sample.days > 0.0 { sample.oven <= result.hottest_oven }
       }
   }
 
   // The harm: with no loss in a cooler oven, nothing says how long it would last in the cool.
   claim if succeeds {
-    any sample in all_samples {
+    any sample in study.samples {
       sample.oven < result.hottest_oven and sample.percent_left < 100.0
     }
   }
 
-  samples = samples_to_fit(all_samples)
+  samples = samples_to_fit(study.samples)
   if not has_two_ovens(samples) { fail FitProblem.too_few_ovens }
 
-  study = Study.of(samples, storage)
-  energy = study.best_energy()
-  var speeds = List.filled(study.ovens.size, [0.0])
-  line = study.lines([energy], edit speeds)
-  life_days = loss(limit_percent) / line.daily_loss[0]
+  regression = Regression.of(samples, study.storage)
+  energy = regression.best_energy()
+  var speeds = List.filled(regression.ovens.size, [0.0])
+  line = regression.lines([energy], edit speeds)
+  life_days = loss(study.limit_percent) / line.daily_loss[0]
   if not (life_days > 0.0 and life_days.is_finite()) { fail FitProblem.no_fading }
   if energy < min_fitted_energy { fail FitProblem.not_faster_in_heat }
 
   hottest_oven = samples.map(sample => sample.oven).max() else panic("there are two ovens")
   if not has_loss_below(samples, hottest_oven) { fail FitProblem.too_steep }
   if energy > max_fitted_energy { fail FitProblem.too_steep }
-  if not study.rules_out_max_energy(line.squared_error[0]) { fail FitProblem.too_steep }
+  if not regression.rules_out_max_energy(line.squared_error[0]) { fail FitProblem.too_steep }
 
-  r_squared = 1.0 - line.squared_error[0] / study.squared_losses()
+  r_squared = 1.0 - line.squared_error[0] / regression.squared_losses()
   Fit {
     energy,
     life_days,
     r_squared,
     hottest_oven,
-    grade: grade_of(Curve { energy, life_days, storage, limit_percent }, r_squared, samples),
+    grade: grade_of(Curve { study, energy, life_days }, r_squared, samples),
   }
 }

@@ -4,10 +4,14 @@ fn samples(rows: [(Temperature, F64, F64)]) -> List<Sample> {
   rows.map(((oven, days, percent_left)) => Sample { oven, days, percent_left })
 }
 
+fn fit_at_25(given: [Sample], limit_percent: F64) -> Fit {
+  fit(Study { samples: given, storage: 25_000, limit_percent })
+}
+
 // Textbooks give 52.9 kJ/mol for a rate that doubles from 25 to 35 degrees.
 test "a rate that doubles in ten degrees" {
   given = samples([(25_000, 200.0, 50.0), (35_000, 100.0, 50.0), (35_000, 200.0, 25.0)])
-  found = fit(given, 25_000, 25.0)
+  found = fit_at_25(given, 25.0)
   expect found.energy.is_near(52.95, 0.01)
   expect found.life_days.is_near(400.0, 0.001)
   expect acceleration(found.energy, 25.0, 35.0).is_near(2.0, 0.00001)
@@ -27,7 +31,7 @@ test "the fit recovers the constants that made the samples" (whole: RealEnergy, 
     }
   }
 
-  found = fit(samples(rows), 25_000, 90.0)
+  found = fit_at_25(samples(rows), 90.0)
   expect found.energy.is_near(energy, 0.0001)
   expect found.life_days.is_near(F64(life), 0.01)
   expect found.r_squared > 0.999_999
@@ -35,35 +39,31 @@ test "the fit recovers the constants that made the samples" (whole: RealEnergy, 
 
 test "noise in a cool oven hardly moves the fit" {
   rows: List<(Temperature, F64, F64)> = [(40_000, 60.0, 94.0), (50_000, 60.0, 83.0)]
-  without = fit(samples(rows), 25_000, 90.0)
-  noisy = fit(samples(rows + [(25_000, 7.0, 100.2)]), 25_000, 90.0)
+  without = fit_at_25(samples(rows), 90.0)
+  noisy = fit_at_25(samples(rows + [(25_000, 7.0, 100.2)]), 90.0)
   expect noisy.life_days.is_near(without.life_days, without.life_days / 50.0)
 }
 
 test "scattered results, or a clear loss in only one oven, make a weak fit" {
   scattered = samples([(40_000, 30.0, 80.0), (40_000, 60.0, 97.0), (50_000, 60.0, 75.0)])
-  expect fit(scattered, 25_000, 90.0).is_weak()
-  expect fit(scattered, 25_000, 10.0).grade == :contradicted(40_000)
+  expect fit_at_25(scattered, 90.0).is_weak()
+  expect fit_at_25(scattered, 10.0).grade == :contradicted(40_000)
 
   // With so much loss allowed, none of these contradicts the fit, and only its R² is against it.
   uneven = samples([(40_000, 60.0, 92.0), (50_000, 60.0, 75.0), (50_000, 60.0, 87.0)])
-  expect fit(uneven, 25_000, 10.0).grade == :weak
+  expect fit_at_25(uneven, 10.0).grade == :weak
 
   faint = samples([(40_000, 60.0, 99.0), (50_000, 30.0, 95.0), (50_000, 60.0, 90.0)])
-  expect fit(faint, 25_000, 90.0).grade == :weak
+  expect fit_at_25(faint, 90.0).grade == :weak
 }
 
 fn fit_two_ovens(cool_percent: F64, hot_percent: F64) -> Fit {
-  fit(samples([(40_000, 30.0, cool_percent), (50_000, 30.0, hot_percent)]), 25_000, 90.0)
+  fit_at_25(samples([(40_000, 30.0, cool_percent), (50_000, 30.0, hot_percent)]), 90.0)
 }
 
 test "results that can't be fitted are refused" {
-  expect fit([], 25_000, 90.0) fails :too_few_ovens
-  expect fit(
-    samples([(40_000, 0.0, 100.0), (50_000, 9.0, 90.0)]),
-    25_000,
-    90.0,
-  ) fails :too_few_ovens
+  expect fit_at_25([], 90.0) fails :too_few_ovens
+  expect fit_at_25(samples([(40_000, 0.0, 100.0), (50_000, 9.0, 90.0)]), 90.0) fails :too_few_ovens
   expect fit_two_ovens(100.0, 100.0) fails :no_fading
   expect fit_two_ovens(101.0, 103.0) fails :no_fading
   expect fit_two_ovens(90.0, 90.0) fails :not_faster_in_heat
@@ -79,11 +79,11 @@ test "a frozen control's noise doesn't make up an energy" {
     (45_000, 90.0, 90.4),
   ]
   for other in [(Temperature(-80_000), 90.0, 100.3), (Temperature(-20_000), 90.0, 100.0)] {
-    expect fit(samples(hot + [(-80_000, 90.0, 99.9), other]), 25_000, 80.0) fails :too_steep
+    expect fit_at_25(samples(hot + [(-80_000, 90.0, 99.9), other]), 80.0) fails :too_steep
   }
 
   // A real loss still gives one.
-  expect fit(samples(hot + [(-20_000, 90.0, 99.9)]), 25_000, 80.0).energy.is_near(47.5, 0.05)
+  expect fit_at_25(samples(hot + [(-20_000, 90.0, 99.9)]), 80.0).energy.is_near(47.5, 0.05)
 }
 
 // The plain version of the search, which tries one energy at a time.
@@ -125,9 +125,9 @@ test "a fit has exactly the plain version's numbers" (seed: u64) {
   })
 
   energy = plain_energy(given, storage)
-  expect Study.of(given, storage).best_energy() == energy
+  expect Regression.of(given, storage).best_energy() == energy
 
-  found = fit(given, storage, 90.0) catch _ { return }
+  found = fit(Study { samples: given, storage, limit_percent: 90.0 }) catch _ { return }
   line = plain_line(given, storage, energy)
   expect found.life_days == loss(90.0) / line.daily_loss
   expect found.r_squared
@@ -150,7 +150,7 @@ test "a good fit's life is never half as long again as one that the lab saw end"
       (60_000, 90.0, 5.0 + 40.0 * rng.float()),
     ]
 
-    found = fit(samples(rows), 25_000, F64(limit)) catch _ { continue }
+    found = fit_at_25(samples(rows), F64(limit)) catch _ { continue }
     expect found.is_weak() or found.life_days < 1.5 * days
   }
 }
@@ -170,7 +170,7 @@ test "a good fit never gives much over twice the life that a clear loss points t
     Sample { oven: Temperature(1000 * oven), days: 90.0, percent_left }
   })
 
-  found = fit(given, 25_000, F64(limit))
+  found = fit_at_25(given, F64(limit))
   for sample in given.filter(each => 70.0 <= each.percent_left <= 96.0) {
     life_in_oven = found.life_days / acceleration(found.energy, 25.0, celsius(sample.oven))
     life_at_its_pace = sample.days * loss(F64(limit)) / loss(sample.percent_left)
@@ -197,16 +197,16 @@ test "a loss in only the hottest oven is refused, however cold the others were" 
   var rng = random.new(seed)
   var given = one_oven_and_controls(edit rng, [100.0, 100.0, 100.1, 100.4])
   rng.shuffle(edit given)
-  expect fit(given, 25_000, 80.0) fails :too_steep
+  expect fit_at_25(given, 80.0) fails :too_steep
 }
 
 // The harm: a life that comes from rounding, and not from the results.
 test "the order of the results decides neither a refusal nor a life" (seed: u64) {
   var rng = random.new(seed)
   var given = one_oven_and_controls(edit rng, [99.5, 99.9, 100.0, 100.1, 100.3])
-  before: F64? = fit(given, 25_000, 80.0).life_days catch _ { none }
+  before: F64? = fit_at_25(given, 80.0).life_days catch _ { none }
   rng.shuffle(edit given)
-  after: F64? = fit(given, 25_000, 80.0).life_days catch _ { none }
+  after: F64? = fit_at_25(given, 80.0).life_days catch _ { none }
   expect (before is none) == (after is none)
   if (before, after) is (some(first), some(second)) { expect first.is_near(second, first / 1000.0) }
 }

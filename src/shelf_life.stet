@@ -1,6 +1,6 @@
 // Decides the shelf life that's printed, and that lots are judged by.
-import ./kinetics { Fit, Sample, acceleration, loss, warming }
-import ./units { Temperature, celsius }
+import ./kinetics { Fit, Study, acceleration, loss, warming }
+import ./units { celsius }
 
 // Whether a life starts from the fit's best guess, or from its one-sided 95% lower bound.
 pub type Estimate = best | cautious
@@ -12,32 +12,23 @@ pub data ShelfLife { days: F64, is_capped: Bool = false }
 const fit_rounding = 0.000_001
 
 // The harm: the lab saw a sample fail, in no more heat than storage, before `days` were up.
-pub spec fn outlasts_a_failure(
-  days: F64,
-  samples: [Sample],
-  storage: Temperature,
-  limit_percent: F64,
-) -> Bool {
-  any sample in samples {
-    sample.oven <= storage and sample.percent_left <= limit_percent and sample.days < days
+pub spec fn outlasts_a_failure(days: F64, study: Study) -> Bool {
+  any sample in study.samples {
+    sample.oven <= study.storage
+      and sample.percent_left <= study.limit_percent
+      and sample.days < days
   }
 }
 
-pub fn ShelfLife.of(
-  fit: Fit,
-  samples: [Sample],
-  storage: Temperature,
-  limit_percent: F64,
-  estimate: Estimate,
-) -> ShelfLife {
-  claim not outlasts_a_failure(result.days, samples, storage, limit_percent)
+pub fn ShelfLife.of(fit: Fit, study: Study, estimate: Estimate) -> ShelfLife {
+  claim not outlasts_a_failure(result.days, study)
 
   life_days = match estimate {
     :best => fit.life_days
-    :cautious => lower_bound(fit, samples, storage, limit_percent)
+    :cautious => lower_bound(fit, study)
   }
 
-  capped(life_days, samples, storage, limit_percent)
+  capped(life_days, study)
 }
 
 // Student's one-sided 95% values, from 1 degree of freedom up. The last serves for any more.
@@ -50,12 +41,12 @@ const student_t = [
 // A result's m², x and r in README.md's formula.
 data Term { weight: F64, warmth: F64, residual: F64 }
 
-fn lower_bound(fit: Fit, samples: [Sample], storage: Temperature, limit_percent: F64) -> F64 {
+fn lower_bound(fit: Fit, study: Study) -> F64 {
   claim if fit.life_days > 0.0 { result <= fit.life_days }
 
-  daily_loss = loss(limit_percent) / fit.life_days
-  terms = samples.filter(sample => sample.days > 0.0).map(sample => {
-    (storage_c, oven_c) = (celsius(storage), celsius(sample.oven))
+  daily_loss = loss(study.limit_percent) / fit.life_days
+  terms = study.samples.filter(sample => sample.days > 0.0).map(sample => {
+    (storage_c, oven_c) = (celsius(study.storage), celsius(sample.oven))
     predicted = daily_loss * (sample.days * acceleration(fit.energy, storage_c, oven_c))
     Term {
       weight: predicted * predicted,
@@ -81,24 +72,19 @@ fn lower_bound(fit: Fit, samples: [Sample], storage: Temperature, limit_percent:
   if bound <= fit.life_days { bound } else { 0.0 }
 }
 
-fn capped(
-  life_days: F64,
-  samples: [Sample],
-  storage: Temperature,
-  limit_percent: F64,
-) -> ShelfLife {
-  claim not outlasts_a_failure(result.days, samples, storage, limit_percent)
+fn capped(life_days: F64, study: Study) -> ShelfLife {
+  claim not outlasts_a_failure(result.days, study)
 
   // Nothing else shortens a life.
-  claim identical(result.days, life_days) or any sample in samples {
-    sample.oven <= storage
-      and sample.percent_left <= limit_percent
+  claim identical(result.days, life_days) or any sample in study.samples {
+    sample.oven <= study.storage
+      and sample.percent_left <= study.limit_percent
       and sample.days == result.days < life_days
   }
 
   var days = life_days
-  for sample in samples {
-    has_failed = sample.oven <= storage and sample.percent_left <= limit_percent
+  for sample in study.samples {
+    has_failed = sample.oven <= study.storage and sample.percent_left <= study.limit_percent
     if has_failed and sample.days < days { days = sample.days }
   }
 
@@ -106,14 +92,8 @@ fn capped(
 }
 
 // The harm: with or without a cap, caution never makes a life longer.
-pub proof fn a_cautious_life_is_no_longer(
-  fit: Fit,
-  samples: [Sample],
-  storage: Temperature,
-  limit_percent: F64,
-) {
+pub proof fn a_cautious_life_is_no_longer(fit: Fit, study: Study) {
   require fit.life_days > 0.0
 
-  claim ShelfLife.of(fit, samples, storage, limit_percent, :cautious).days
-    <= ShelfLife.of(fit, samples, storage, limit_percent, :best).days
+  claim ShelfLife.of(fit, study, :cautious).days <= ShelfLife.of(fit, study, :best).days
 }

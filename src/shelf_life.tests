@@ -1,13 +1,19 @@
 import math { pi }
 import random
+import ./kinetics { Sample }
+import ./units { Temperature }
 
 fn samples(rows: [(Temperature, F64, F64)]) -> List<Sample> {
   rows.map(((oven, days, percent_left)) => Sample.of(oven, days, percent_left) else panic("valid"))
 }
 
-// The life of a quality that's fitted at 1,000 days, with a limit of 90% at 25 degrees.
+fn study_of(given: [Sample]) -> Study {
+  Study { samples: given, storage: 25_000, limit_percent: 90.0 }
+}
+
+// The life of a quality that's fitted at 1,000 days.
 fn after_cap(rows: [(Temperature, F64, F64)]) -> ShelfLife {
-  capped(1000.0, samples(rows), 25_000, 90.0)
+  capped(1000.0, study_of(samples(rows)))
 }
 
 test "the earliest sample to fail, in no more heat than storage, caps a life" {
@@ -30,8 +36,8 @@ type Day = Int where 300 <= it <= 3000
 // With one result at each of two temperatures, or repeats at the hot one, the fit meets the first.
 test "a fit that passes through a failed sample isn't called capped" (day: Day, repeats: Bool) {
   given = samples([(25_000, F64(day), 90.0), (45_000, 90.0, 85.0), (45_000, 90.0, 80.0)])
-  study = given.first_items(if repeats { 3 } else { 2 })
-  found = ShelfLife.of(kinetics.fit(study, 25_000, 90.0), study, 25_000, 90.0, :best)
+  study = study_of(given.first_items(if repeats { 3 } else { 2 }))
+  found = ShelfLife.of(kinetics.fit(study), study, :best)
   expect found.days <= F64(day) and found.days.is_near(F64(day), 0.001) and not found.is_capped
 }
 
@@ -55,7 +61,7 @@ test "each of Student's values is right to three decimals" {
 }
 
 // Twelve weeks in three ovens, for a cream that lasts 900 days, with a scatter of half a percent.
-fn noisy_study(edit rng: random.Rng) -> List<Sample> {
+fn noisy_samples(edit rng: random.Rng) -> List<Sample> {
   var rows = List<(Temperature, F64, F64)>()
   for oven in [25, 40, 45] {
     for days in [28.0, 56.0, 84.0] {
@@ -72,8 +78,9 @@ fn noisy_study(edit rng: random.Rng) -> List<Sample> {
 test "about one cautious life in twenty is longer than the true one" {
   var rng = random.new(1), too_long = 0
   for _ in 0..1000 {
-    study = noisy_study(edit rng)
-    found = ShelfLife.of(kinetics.fit(study, 25_000, 90.0), study, 25_000, 90.0, :cautious)
+    given = noisy_samples(edit rng)
+    study = study_of(given)
+    found = ShelfLife.of(kinetics.fit(study), study, :cautious)
     if found.days > 900.0 { too_long += 1 }
   }
 
@@ -82,6 +89,6 @@ test "about one cautious life in twenty is longer than the true one" {
 
 test "results that give no number for the bound give no life" {
   fit = Fit { energy: 80.0, life_days: 900.0, r_squared: 1.0, hottest_oven: 45_000, grade: :weak }
-  study = samples([(25_000, 300.0, 96.0), (25_000, 600.0, 94.0), (45_000, 1e-200, 100.0)])
-  expect lower_bound(fit, study, 25_000, 90.0) == 0.0
+  given = samples([(25_000, 300.0, 96.0), (25_000, 600.0, 94.0), (45_000, 1e-200, 100.0)])
+  expect lower_bound(fit, study_of(given)) == 0.0
 }
