@@ -105,7 +105,7 @@ pub spec fn due_lives(product: Product, age_days: F64, days_used: [F64]) -> [Lif
 
 // What's left on the label, once the lot's age and the journey's length are taken off it.
 pub spec fn due_label_left(product: Product, age_days: F64, passages: [Passage]) -> F64? {
-  :days(label_days) = product.label else return none
+  label_days = product.label_days else return none
   start = passages.first()?.leg.period.start else 0
   end = passages.last()?.leg.period.end else 0
   F64(label_days) - age_days - F64(Int(end) - Int(start)) / 1440.0
@@ -159,7 +159,7 @@ pub fn assess(
   }
 
   // Nor past its printed expiry, or with a quality that would run out before then.
-  claim if result.verdict() == :release and product.label is :days(_) {
+  claim if result.verdict() == :release and product.label_days is not none {
     result.label_left is some(days)
       and days >= 1.0
       and every life in result.lives { life.left >= days }
@@ -230,7 +230,7 @@ fn life_of(quality: Quality, age_days: F64, used: F64) -> Life {
 
 // A label's days pass at the same pace whatever the temperature.
 fn label_left_of(product: Product, age_days: F64, passages: [Passage]) -> F64? {
-  :days(label_days) = product.label else return none
+  label_days = product.label_days else return none
   minutes = Int(passages[passages.size - 1].leg.period.end) - Int(passages[0].leg.period.start)
   F64(label_days) - age_days - F64(minutes) / F64(minutes_per_day)
 }

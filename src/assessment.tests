@@ -1,5 +1,5 @@
 import ./aging { Pace }
-import ./catalog { Label }
+import ./catalog { LabelDays }
 import ./kinetics { Fit, Grade }
 import ./manifest { Leg, Logger, Period }
 import ./rate_table
@@ -17,7 +17,7 @@ fn cream(grade: Grade = :good) -> Product {
     storage: 25_000,
     freezes_at: 0,
     melts_at: 50_000,
-    label: :no_column,
+    label_days: none,
     qualities: [
       Quality { name: "scent", fit, life: ShelfLife { days: 400.0 } },
       Quality {
@@ -52,8 +52,8 @@ fn assess_trips(product: Product, age_days: F64, trips: [Trip]) -> Assessment {
   assess(product, age_days, made.passages, made.days_used, policy)
 }
 
-fn findings(trips: [Trip], age_days: F64 = 0.0, label: Label = :no_column) -> Text {
-  found = assess_trips(Product { ..cream(), label }, age_days, trips)
+fn findings(trips: [Trip], age_days: F64 = 0.0, label_days: LabelDays? = none) -> Text {
+  found = assess_trips(Product { ..cream(), label_days }, age_days, trips)
   listed = found.findings.map(finding => {
     Finding { concern, subject } = finding
     match concern.scope {
@@ -111,7 +111,7 @@ test "a hard journey or a weak fit calls for a retest" {
 }
 
 test "a lot that's running out of label is retested, and then held" {
-  (day, label) = ([daily(1, [])], Label.days(200))
+  (day, label) = ([daily(1, [])], LabelDays(200))
   expect findings(day, 19.0, label) == "release: "
   expect findings(day, each(19.001, 198.0), label) == "retest: little_on_label"
   expect findings(day, 198.001, label) == "hold: label_expired"
@@ -120,13 +120,12 @@ test "a lot that's running out of label is retested, and then held" {
 // A day's gap at the storage temperature costs the label and each quality exactly a day.
 test "a label may promise just the life that's left, and no more" {
   day = [daily(1, [], worst: 25_000)]
-  expect findings(day, 0.0, :days(400)) == "release: "
-  expect findings(day, 0.0, :days(401)) == "retest: label_overpromises scent"
-  expect findings(day, 0.0, :days(601))
-    == "retest: label_overpromises scent, label_overpromises color"
-  expect findings(day, 448.0, :days(450))
+  expect findings(day, 0.0, 400) == "release: "
+  expect findings(day, 0.0, 401) == "retest: label_overpromises scent"
+  expect findings(day, 0.0, 601) == "retest: label_overpromises scent, label_overpromises color"
+  expect findings(day, 448.0, 450)
     == "hold: little_on_label, expired scent, label_overpromises scent, little_left color"
-  expect findings(day, 448.5, :days(450)) == "hold: label_expired, expired scent, little_left color"
+  expect findings(day, 448.5, 450) == "hold: label_expired, expired scent, little_left color"
 }
 
 // A leg from minute 10 to 15, whose one reading is a spike. Its neighbors don't bear on the leg.

@@ -15,21 +15,19 @@ pub data Quality { name: Text, fit: Fit, life: ShelfLife }
 // The days from manufacture to the printed expiry.
 pub type LabelDays = Int where 1 <= it <= 36_500
 
-// What products.csv says of a product's label. If it has no such column, nor has the report.
-pub type Label = no_column | unlabeled | days(LabelDays)
-
 pub data Product {
   name: Text,
   storage: Temperature,
   freezes_at: Temperature,
   melts_at: Temperature,
-  label: Label,
+  label_days: LabelDays?,
   qualities: List<Quality>,
 } where qualities.size > 0
 
-pub fn Product.has_label_column(self) -> Bool { @label is not :no_column }
+pub type Products = Map<Text, Product>
 
-pub type Catalog = Map<Text, Product>
+// products.csv may have the column label_days even if no product has a label.
+pub data Catalog { products: Products, has_label_column: Bool }
 
 // A product and its qualities, while their rows are still being read.
 data ProductDraft {
@@ -37,7 +35,7 @@ data ProductDraft {
   storage: Temperature,
   freezes_at: Temperature,
   melts_at: Temperature,
-  label: Label,
+  label_days: LabelDays?,
   qualities: Map<Text, QualityDraft> = Map(),
 }
 
@@ -45,7 +43,8 @@ data ProductDraft {
 data QualityDraft { limit_percent: F64, samples: List<Sample> = [] }
 
 pub fn parse(products: Str, limits: Str, oven: Str, estimate: Estimate = :best) -> Catalog {
-  var drafts = parse_products(products)
+  var drafts = Map<Text, ProductDraft>()
+  has_label_column = add_products(edit drafts, products)
   add_limits(edit drafts, limits)
   add_samples(edit drafts, oven)
 
@@ -53,11 +52,12 @@ pub fn parse(products: Str, limits: Str, oven: Str, estimate: Estimate = :best) 
     fit_product(drafts.key_at(i), drafts.value_at(i), estimate)
   })
 
-  Map.of(fitted, product => (product.name, product))
+  Catalog { products: Map.of(fitted, product => (product.name, product)), has_label_column }
 }
 
-fn parse_products(text: Str) -> Map<Text, ProductDraft> {
-  var drafts = Map<Text, ProductDraft>()
+// Returns whether the rows have the column label_days.
+fn add_products(edit drafts: Map<Text, ProductDraft>, text: Str) -> Bool {
+  var has_label_column = false
   columns: [Str; 4] = ["product", "storage_c", "freeze_c", "melt_c"]
   each_row(products_file, text, columns, optional: ["label_days"], handle: row => {
     name = row.name("product")
@@ -67,7 +67,7 @@ fn parse_products(text: Str) -> Map<Text, ProductDraft> {
       storage: row.temperature("storage_c"),
       freezes_at: row.temperature("freeze_c"),
       melts_at: row.temperature("melt_c"),
-      label: parse_label(row),
+      label_days: parse_label(row),
     }
 
     if not (draft.freezes_at < draft.storage < draft.melts_at) {
@@ -75,21 +75,22 @@ fn parse_products(text: Str) -> Map<Text, ProductDraft> {
     }
 
     drafts[name] = draft
+    has_label_column = row.has_column("label_days")
   })
 
-  drafts
+  has_label_column
 }
 
-fn parse_label(row: Row) -> Label {
+fn parse_label(row: Row) -> LabelDays? {
   // The harm: a label that's passed over could let an expired lot out.
   claim if succeeds {
-    (result is :days(_)) == (row.has_column("label_days") and not row.cell("label_days").is_blank())
+    (result is not none) == (row.has_column("label_days") and not row.cell("label_days").is_blank())
   }
 
-  if not row.has_column("label_days") { return :no_column }
+  if not row.has_column("label_days") { return none }
   cell = row.cell("label_days")
-  if cell.is_blank() { return :unlabeled }
-  if cell.to_int() is some(number) and LabelDays.of(number) is some(days) { return :days(days) }
+  if cell.is_blank() { return none }
+  if cell.to_int() is some(number) and LabelDays.of(number) is some(days) { return days }
   fail row.error("label_days must be a whole number from 1 to 36500, or empty")
 }
 
@@ -171,7 +172,7 @@ fn fit_product(name: Str, draft: ProductDraft, estimate: Estimate) -> Product {
     }
   }
 
-  claim if succeeds { result.label == draft.label }
+  claim if succeeds { result.label_days == draft.label_days }
 
   var qualities = List<Quality>()
   for quality, QualityDraft { samples, limit_percent } in draft.qualities {
@@ -194,7 +195,7 @@ fn fit_product(name: Str, draft: ProductDraft, estimate: Estimate) -> Product {
     storage: draft.storage,
     freezes_at: draft.freezes_at,
     melts_at: draft.melts_at,
-    label: draft.label,
+    label_days: draft.label_days,
     qualities,
   }
 }

@@ -54,13 +54,13 @@ const usual_rows = studies.flat_map(study => rows_of(study, ["35,60,95", "45,30,
 
 // Returns every quality's fit, in the order of `studies`.
 fn fits_of(rows: [Text]) -> List<Fit> {
-  products = parse(
+  found = parse(
     files.products(["cream,25,0,50", "balm,20,-10,45"]),
     files.limits(studies.map(study => "{study},80")),
     files.oven(rows),
   )
 
-  products.values().flat_map(product => product.qualities.map(quality => quality.fit))
+  found.products.values().flat_map(product => product.qualities.map(quality => quality.fit))
 }
 
 fn pick(edit rng: random.Rng, choices: [Str]) -> Text { choices[rng.below(choices.size)] }
@@ -124,7 +124,7 @@ test "each product has its own temperatures, and each quality its own life" (
   }
 
   reordered = files.products(listed, headings: "melt_c,product,freeze_c,storage_c")
-  found = parse(reordered, files.limits(limits), files.oven(oven))
+  found = parse(reordered, files.limits(limits), files.oven(oven)).products
   expect found.keys() == ["p0", "p1"]
   for p, (storage, below, above) in products {
     product = found.value_at(p)
@@ -148,10 +148,11 @@ fn label_from(columns: Str, cells: Str) -> Text {
     return "{e}"
   }
 
-  match found.value_at(0).label {
-    :no_column => "no column"
-    :unlabeled => "no label"
-    :days(days) => "{days} days"
+  match (found.has_label_column, found.products.value_at(0).label_days) {
+    (false, none) => "no column"
+    (false, some(_)) => panic("a label needs its column")
+    (true, none) => "no label"
+    (true, some(days)) => "{days} days"
   }
 }
 

@@ -4,7 +4,7 @@ import cores
 import io
 import system
 import ./assessment { Policy }
-import ./catalog { Catalog }
+import ./catalog { Catalog, Products }
 import ./input { BadInput }
 import ./log_file
 import ./manifest { Header, Joiner, Manifest, Piece, Unusual }
@@ -63,14 +63,14 @@ fn read_catalog(folder: Path, estimate: Estimate) -> Catalog {
 
 const manifest_piece_size = 256 * 1024
 
-fn read_manifest(path: Path, products: Catalog) -> Manifest {
+fn read_manifest(path: Path, products: Products) -> Manifest {
   claim if succeeds { result.is_complete() }
 
   // The full parser meets whatever stopped the fast path, and reports it if it's a mistake.
   read_manifest_quickly(path, products) catch _ { manifest.parse(io.read_text(path), products) }
 }
 
-fn read_manifest_quickly(path: Path, products: Catalog) -> Manifest {
+fn read_manifest_quickly(path: Path, products: Products) -> Manifest {
   claim if succeeds { result.is_complete() }
 
   // A pipe couldn't be read a second time.
@@ -148,9 +148,9 @@ fn read_shipment(
   detail: Detail,
   spikes: SpikeThreshold?,
 ) -> Shipment {
-  products = read_catalog(folder, estimate)
-  lots = read_manifest("{folder}/{manifest.manifest_file}", products)
-  var shipment = Shipment(products, lots, detail)
+  listed = read_catalog(folder, estimate)
+  lots = read_manifest("{folder}/{manifest.manifest_file}", listed.products)
+  var shipment = Shipment(listed, lots, detail)
   spec planned = shipment
   for findings in take measure_logs(folder, shipment, spikes) {
     invariant identical(shipment.products, planned.products)
@@ -238,7 +238,7 @@ fn print_report(shipment: Shipment, options: ReportOptions) -> u8 {
   ReportOptions { csv, min_days_left, max_percent_used, .. } = options
   format = if csv { Format.csv } else { :text }
   writer = Writer(shipment, format, Policy { min_days_left, max_percent_used })
-  Stdout.write(report.opening(format, shipment.products))
+  Stdout.write(report.opening(format, shipment))
   summary = print_parts(writer, report.batches(shipment))
   print_ending(format, summary, options.smooth_spikes)
   if summary.is_all_released() { 0 } else { exit_not_all_released }
@@ -246,8 +246,8 @@ fn print_report(shipment: Shipment, options: ReportOptions) -> u8 {
 
 fn print(results: Results) -> u8 {
   match results {
-    :fits(products) => {
-      io.with_stdout(add => add(report.fits(products)))
+    :fits(listed) => {
+      io.with_stdout(add => add(report.fits(listed.products)))
       0
     }
     :lots(shipment, options) => print_report(shipment, options)

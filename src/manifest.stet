@@ -2,7 +2,7 @@
 part quick_manifest
 
 import fnv
-import ./catalog { Catalog }
+import ./catalog { Products }
 import ./input { BadInput, Row, each_row }
 import ./units { Minute, Temperature, minute_text }
 
@@ -146,7 +146,7 @@ const columns: [Str; 9] = [
 ]
 
 // The rows may come in any order.
-pub fn parse(text: Str, products: Catalog) -> Manifest {
+pub fn parse(text: Str, products: Products) -> Manifest {
   claim if succeeds { result.is_complete() }
 
   var drafts = Map<Text, Draft>(), names = Names {}
@@ -170,7 +170,7 @@ pub fn parse(text: Str, products: Catalog) -> Manifest {
   manifest
 }
 
-fn parse_lot(row: Row, products: Catalog) -> Lot {
+fn parse_lot(row: Row, products: Products) -> Lot {
   name = row.name("product")
   product = products.position(name) else fail row.error("{name} isn't in {catalog.products_file}")
   Lot { product: u32(product), age_days: row.number("age_days", "from 0 up", n => n >= 0.0) }

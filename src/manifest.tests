@@ -7,7 +7,7 @@ const known_products = catalog.parse(
   files.oven([
     "cream,scent,35,60,95", "cream,scent,45,60,88", "gel,scent,35,60,95", "gel,scent,45,60,88",
   ]),
-)
+).products
 
 fn parse_rows(rows: [Text]) -> Manifest { parse(files.manifest(rows), known_products) }
 

@@ -63,7 +63,7 @@ pub fn Piece.of(
   size: Size,
   is_file_end: Bool,
   header: Header,
-  products: Catalog,
+  products: Products,
 ) -> Piece {
   require size < bytes.size
 

@@ -3,7 +3,7 @@ part proofs/report
 
 import unicode
 import ./assessment { Policy, Verdict }
-import ./catalog { Catalog }
+import ./catalog { Products }
 import ./kinetics { Grade }
 import ./manifest
 import ./passage { Passage }
@@ -28,7 +28,7 @@ fn grade_text(grade: Grade) -> Text {
   }
 }
 
-pub fn fits(products: Catalog) -> Text {
+pub fn fits(products: Products) -> Text {
   var rows: List<List<Text>> = [
     ["product", "quality", "storage °C", "life in days", "kJ/mol", "per 10 °C", "R²", "fit"],
   ]
@@ -121,8 +121,8 @@ fn add_names(edit list: Text, names: Str) {
 }
 
 // A report is its opening, then each batch's part, and then its ending.
-pub fn opening(format: Format, products: Catalog) -> Text {
-  if format is :csv { sheet.header(products) } else { "" }
+pub fn opening(format: Format, measured: Shipment) -> Text {
+  if format is :csv { sheet.header(measured.has_label_column) } else { "" }
 }
 
 pub spec fn due_ending(format: Format, outcomes: [Outcome], spikes: SpikeThreshold?) -> [u8] {
@@ -273,7 +273,7 @@ fn Writer.add_lots(self, edit made: Part, passages: [Passage], lots: [AssessedLo
   names = @measured.manifest.names
   var layout = match made.format {
     :text => Layout.text(Sections(passages, names))
-    :csv => :csv(sheet.Rows(passages, names))
+    :csv => :csv(sheet.Rows(passages, names, @measured.has_label_column))
   }
 
   for lot in lots {

@@ -2,7 +2,7 @@
 import csv
 import random
 import ./assessment { Assessment }
-import ./catalog
+import ./catalog { Catalog }
 import ./files
 import ./kinetics { Fit }
 import ./manifest
@@ -87,7 +87,7 @@ fn random_catalog(
 
 fn random_shipment(edit rng: random.Rng, has_labels: Bool, estimate: Estimate = :best) -> Shipment {
   odds = [2, 8, 1000][rng.below(3)]
-  products = random_catalog(edit rng, odds, has_labels, estimate)
+  listed = random_catalog(edit rng, odds, has_labels, estimate)
   var rows = List<List<Text>>()
   for consignment in 1..=2 {
     legs = List.filled_by([1, 3, 11][rng.below(3)], index => {
@@ -101,13 +101,13 @@ fn random_shipment(edit rng: random.Rng, has_labels: Bool, estimate: Estimate = 
     for number in 1..=3 {
       age = ["0", "-0", "30.25", "0.0625", "150", "2000", "123456.7", "1e300"][rng.below(8)]
       name = random_name(edit rng, odds, 1000 * consignment + number)
-      lot: List<Text> = [name, products.key_at(rng.below(2)), age]
+      lot: List<Text> = [name, listed.products.key_at(rng.below(2)), age]
       for leg in legs { rows.push(lot + leg) }
     }
   }
 
-  lots = manifest.parse(files.manifest(lines_of(rows)), products)
-  var measured = Shipment(products, lots, :each_leg)
+  lots = manifest.parse(files.manifest(lines_of(rows)), listed.products)
+  var measured = Shipment(listed, lots, :each_leg)
   unit = [1000, 100, 1][rng.below(3)]
 
   // In a burst of three readings, the middle one may be a spike.
@@ -189,9 +189,9 @@ fn random_study(edit rng: random.Rng) -> List<OvenResult> {
 }
 
 // Whether a new lot of the cream is released after one cool minute, which only its fits can stop.
-fn releases_new_lot(products: Catalog, format: Format) -> Bool {
+fn releases_new_lot(listed: Catalog, format: Format) -> Bool {
   text = files.manifest(["A,cream,0,van,{minute_text(0)},{minute_text(1)},,,5"])
-  measured = Shipment(products, manifest.parse(text, products), :each_leg)
+  measured = Shipment(listed, manifest.parse(text, listed.products), :each_leg)
   [batch] = batches(measured) else panic("one lot makes one batch")
   policy = Policy { min_days_left: 0.0, max_percent_used: 100.0 }
   Writer(measured, format, policy).part_of(batch).summary.is_all_released()
@@ -213,17 +213,17 @@ test "fits get the plain version's lives and labels, and a lot is released only 
       }
     }
 
-    listed = files.products(["cream,{storage},0,70"])
+    product = files.products(["cream,{storage},0,70"])
     (limited, results) = (files.limits(limit_rows), files.oven(oven_rows))
-    products = catalog.parse(listed, limited, results) catch _ { continue }
-    qualities = products.value_at(0).qualities
+    listed = catalog.parse(product, limited, results) catch _ { continue }
+    qualities = listed.products.value_at(0).qualities
     curves = List.filled_by(studies.size, q => {
       Fit { energy, life_days, r_squared, .. } = qualities[q].fit
       Curve { min_percent: limits[q], storage: 1000 * storage, energy, life_days, r_squared }
     })
 
     labels = List.filled_by(studies.size, q => curves[q].label(studies[q]))
-    printed = fits(products)
+    printed = fits(listed.products)
     for q, line in printed.lines()[1..] {
       uncapped = curves[q].life_days
       days = min(uncapped, curves[q].first_failure(studies[q]) else uncapped)
@@ -232,7 +232,8 @@ test "fits get the plain version's lives and labels, and a lot is released only 
       expect line.ends_with("  {labels[q]}{note}")
     }
 
-    for q, cautious in catalog.parse(listed, limited, results, :cautious).value_at(0).qualities {
+    by_bound = catalog.parse(product, limited, results, :cautious).products.value_at(0)
+    for q, cautious in by_bound.qualities {
       bound = curves[q].cautious_life(studies[q])
       days = min(bound, curves[q].first_failure(studies[q]) else bound)
       expect cautious.life.days.is_near(days, 0.000_001 * curves[q].life_days)
@@ -240,7 +241,7 @@ test "fits get the plain version's lives and labels, and a lot is released only 
     }
 
     for format in Format.all {
-      expect releases_new_lot(products, format) == labels.all(label => label == "good")
+      expect releases_new_lot(listed, format) == labels.all(label => label == "good")
     }
   }
 }

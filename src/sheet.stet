@@ -4,7 +4,7 @@
 // byte to do so. A lot whose names are all ordinary is written here instead, in just the same way.
 import csv
 import ./assessment { Verdict }
-import ./catalog { Catalog, Product }
+import ./catalog { Product }
 import ./figures
 import ./manifest { Names }
 import ./passage { Passage }
@@ -14,9 +14,8 @@ import ./wording
 const usual_columns = "lot,product,verdict,quality,life_days,age_days,transit_days,days_left,"
   + "costliest_leg,minutes,gap_minutes,reasons"
 
-pub fn header(products: Catalog) -> Text {
-  has_labels = products.any((_, product) => product.has_label_column())
-  if has_labels { "{usual_columns},label_days_left\n" } else { "{usual_columns}\n" }
+pub fn header(has_label_column: Bool) -> Text {
+  if has_label_column { "{usual_columns},label_days_left\n" } else { "{usual_columns}\n" }
 }
 
 // Letters include those from À to the end of UTF-8's two-byte characters, such as Greek.
@@ -45,6 +44,7 @@ pub fn has_ordinary_names(product: Product) -> Bool {
 
 // Writes the rows of one consignment's lots. `reasons` is scratch space.
 pub type Rows {
+  has_label_column: Bool,
   leg_labels: List<Text>,
   has_ordinary_legs: Bool,
   minutes: Text,
@@ -52,8 +52,9 @@ pub type Rows {
   reasons: List<u8> = [],
 }
 
-pub fn Rows.new(passages: [Passage], names: Names) -> Rows {
+pub fn Rows.new(passages: [Passage], names: Names, has_label_column: Bool) -> Rows {
   Rows {
+    has_label_column,
     leg_labels: wording.leg_labels(passages, names),
     has_ordinary_legs: passages.all(passage => is_ordinary(names.legs.key_at(passage.leg.name))),
     minutes: "{passages.sum(passage => passage.leg.period.minutes())}",
@@ -137,7 +138,7 @@ inline fn Rows.add_quoted(
   out.push('"')
   @add_cells(edit out, lot, verdict, quality, `","`)
   out.extend(@reasons)
-  add_label_cell(edit out, lot, `","`)
+  @add_label_cell(edit out, lot, `","`)
   out.extend("\"\n")
 }
 
@@ -156,14 +157,14 @@ inline fn Rows.add_plain(
   if has_comma { out.push('"') }
   out.extend(@reasons)
   if has_comma { out.push('"') }
-  add_label_cell(edit out, lot, ",")
+  @add_label_cell(edit out, lot, ",")
   out.push('\n')
 }
 
-inline fn add_label_cell(edit out: List<u8>, lot: AssessedLot, separator: Str) {
+inline fn Rows.add_label_cell(self, edit out: List<u8>, lot: AssessedLot, separator: Str) {
   claim (old out).is_prefix_of(out)
 
-  if lot.product.has_label_column() { out.extend(separator) }
+  if @has_label_column { out.extend(separator) }
   if lot.assessment.label_left is some(days) { figures.add(edit out, days, 3) }
 }
 
@@ -218,7 +219,7 @@ fn Rows.add_by_library(self, edit out: List<u8>, lot: AssessedLot, quality: Int)
     @reasons.utf8() else panic("reasons are made of text"),
   ]
 
-  if lot.product.has_label_column() {
+  if @has_label_column {
     cells.push(if lot.assessment.label_left is some(days) { days.to_fixed(3) } else { "" })
   }
 

@@ -5,7 +5,7 @@ part outcomes, proofs/shipment
 
 import ./aging { Pace }
 import ./assessment { Assessment, Life, Policy, Verdict }
-import ./catalog { Catalog, Product }
+import ./catalog { Catalog, Product, Products }
 import ./manifest { Consignment, Leg, Logger, Lot, Manifest }
 import ./passage { Passage }
 import ./rate_table
@@ -37,7 +37,7 @@ pub type Findings {
 }
 
 // Whether each voyage and crossing is just what its own legs and lots are due, by the log.
-pub spec fn Findings.are_due(self, products: Catalog, lots: Manifest) -> Bool {
+pub spec fn Findings.are_due(self, products: Products, lots: Manifest) -> Bool {
   (every crossing in @crossings { crossing.is_due(@logger, @log, products, lots) })
     and every (index, made) in @voyages {
       legs = legs_in(lots, index)
@@ -48,7 +48,8 @@ pub spec fn Findings.are_due(self, products: Catalog, lots: Manifest) -> Bool {
 }
 
 pub type Shipment {
-  pub readonly products: Catalog,
+  pub readonly products: Products,
+  pub readonly has_label_column: Bool,
   pub readonly manifest: Manifest,
   paces: List<List<Pace>>,  // for each product, of its qualities
   detail: Detail,
@@ -83,15 +84,16 @@ pub spec fn Shipment.is_voyage_of(self, index: Int, made: Voyage) -> Bool {
     }
 }
 
-pub fn Shipment.new(take products: Catalog, take lots: Manifest, detail: Detail) -> Shipment {
+pub fn Shipment.new(take listed: Catalog, take lots: Manifest, detail: Detail) -> Shipment {
   proved require lots.is_complete()
 
+  Catalog { products, has_label_column } = take listed
   paces = products.map((_, product) => {
     product.qualities.map(quality => Pace.of(quality.fit.energy, product.storage))
   })
 
   findings = List<Findings?>.filled(lots.names.loggers.size, none)
-  Shipment { products, manifest: lots, paces, detail, findings }
+  Shipment { products, has_label_column, manifest: lots, paces, detail, findings }
 }
 
 // The jobs are in the order that the lots need them.

@@ -7,7 +7,7 @@ import ./readings { SpikeThreshold }
 import ./report
 import ./units { Minute, Temperature, minute_text, parse_temperature }
 
-const products = catalog.parse(
+const listed = catalog.parse(
   files.labeled_products(["cream,25,0,50,365", "balm,20,-10,45,"]),
   files.limits(["cream,scent,80", "cream,retinol,90", "balm,color,90"]),
   files.oven([
@@ -76,7 +76,8 @@ fn measure_shipment(
   logs: [List<Reading>],
   threshold: SpikeThreshold?,
 ) -> Shipment {
-  var shipment = Shipment(products, manifest.parse(manifest_text(plain_lots), products), :each_leg)
+  lots = manifest.parse(manifest_text(plain_lots), listed.products)
+  var shipment = Shipment(listed, lots, :each_leg)
   for job in shipment.jobs() {
     logger = shipment.manifest.names.loggers.key_at(job.logger).to_int() else panic("it's a number")
     shipment.record(shipment.measure(job, parse_log(logs[logger], threshold)))
@@ -134,7 +135,7 @@ test "a shipment's lots get the plain version's lives, labels and holds" (seed: 
 
   for index, lot in lots {
     (found, product) =
-      (assessments[index].assessment, products.get(lot.product) else panic("it's known"))
+      (assessments[index].assessment, listed.products.get(lot.product) else panic("it's known"))
     by_leg = lot.legs.map(leg => leg.each_minute(logs))
     for position, quality in product.qualities {
       costs = by_leg.map(minutes => {
@@ -199,7 +200,7 @@ test "a leg that's named for melting shows why, and any other shows no spike" (s
   text = report.Writer(measured, :text, lenient).part_of(batch).output.utf8_lossy()
   paragraphs = text.split_text("\n\n").list()
   for index, lot in lots {
-    melts_at = products.get(lot.product)?.melts_at else panic("it's known")
+    melts_at = listed.products.get(lot.product)?.melts_at else panic("it's known")
     (reasons, rows) = (paragraphs[2 * index].lines(), paragraphs[2 * index + 1])
     for position, leg in lot.legs {
       (coldest, hottest) = printed_range(rows, position + 1)

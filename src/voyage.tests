@@ -12,7 +12,7 @@ fn voyage_of(days: [F64], detail: Detail) -> Voyage {
     storage: 25_000,
     freezes_at: 0,
     melts_at: 50_000,
-    label: :no_column,
+    label_days: none,
     qualities,
   }
 

@@ -1,11 +1,11 @@
 part of shipment
 
 // A position that's out of range has no columns, and no lots.
-spec fn columns_of(products: Catalog, product: Int) -> [Column] {
+spec fn columns_of(products: Products, product: Int) -> [Column] {
   if 0 <= product < products.size { voyage.columns_of(products.value_at(product)) } else { [] }
 }
 
-spec fn columns_of_lots(products: Catalog, lots: [Lot]) -> [Column] {
+spec fn columns_of_lots(products: Products, lots: [Lot]) -> [Column] {
   lots.flat_map(lot => columns_of(products, lot.product))
 }
 
@@ -25,7 +25,7 @@ spec fn trips_with(legs: [Leg], log: Readings) -> [Trip] {
   legs.map(leg => Trip { leg, log: if leg.logger is none { readings.empty() } else { log } })
 }
 
-spec fn columns_at(products: Catalog, lots: Manifest, index: Int) -> [Column] {
+spec fn columns_at(products: Products, lots: Manifest, index: Int) -> [Column] {
   columns_of_lots(products, lots_in(lots, index))
 }
 
@@ -36,13 +36,13 @@ spec fn are_at(paces: [Pace], start: Int, end: Int, columns: [Column]) -> Bool {
     and every i, column in columns { identical(paces[start + i], column.pace()) }
 }
 
-spec fn are_paces_of(paces: [List<Pace>], products: Catalog) -> Bool {
+spec fn are_paces_of(paces: [List<Pace>], products: Products) -> Bool {
   paces.size == products.size and every product, its_paces in paces {
     are_at(its_paces, 0, its_paces.size, columns_of(products, product))
   }
 }
 
-spec fn SharedPaces.is_true(self, all: Catalog) -> Bool {
+spec fn SharedPaces.is_true(self, all: Products) -> Bool {
   @starts.size == @products.size + 1 and every i, product in @products {
     are_at(@paces, @starts[i], @starts[i + 1], columns_of(all, product))
   }
@@ -109,7 +109,7 @@ spec fn Crossing.is_due(
   self,
   logger: u32,
   log: Readings,
-  products: Catalog,
+  products: Products,
   lots: Manifest,
 ) -> Bool {
   @stop.is_logged_by(logger, lots)
@@ -135,7 +135,7 @@ spec fn Crossing.is_due_on(
   self,
   index: Int,
   trips: [Trip],
-  products: Catalog,
+  products: Products,
   lots: Manifest,
 ) -> Bool {
   if @stop.consignment == index and trips.get(@stop.leg) is some(trip) {
@@ -163,7 +163,7 @@ proof fn rows_give_due_costs(days: [F64], columns: [Column], trips: [Trip]) {
 }
 
 // A lot's columns come straight after those of the lots before it.
-proof fn columns_are_own(products: Catalog, lots: [Lot], position: Int) {
+proof fn columns_are_own(products: Products, lots: [Lot], position: Int) {
   require 0 <= position < lots.size
 
   spec before = columns_of_lots(products, lots[..position])
