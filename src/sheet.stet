@@ -11,11 +11,42 @@ import ./passage { Passage }
 import ./shipment { AssessedLot, Outcome }
 import ./wording
 
-const usual_columns = "lot,product,verdict,quality,life_days,age_days,transit_days,days_left,"
-  + "costliest_leg,minutes,gap_minutes,reasons"
-
+// The columns are listed just here, first by their headings and then by their cells.
+// `has_label_column` says whether products.csv has label_days.
 pub fn header(has_label_column: Bool) -> Text {
-  if has_label_column { "{usual_columns},label_days_left\n" } else { "{usual_columns}\n" }
+  "lot,product,verdict,quality,life_days,age_days,transit_days,days_left,costliest_leg,minutes,"
+    + "gap_minutes,reasons"
+    + if has_label_column { ",label_days_left\n" } else { "\n" }
+}
+
+// The reasons are the only cell of an ordinary row that may have a comma.
+type Cell = text([u8]) | days(F64) | reasons([u8])
+
+// This isn't a loop over a table of columns, which made a long report 6% slower.
+inline fn Rows.each_cell(self, lot: AssessedLot, verdict: Verdict, quality: Int, add: fn(Cell)) {
+  life = lot.assessment.lives[quality]
+  add(:text(lot.name))
+  add(:text(lot.product.name))
+  add(:text(verdict.name))
+  add(:text(lot.product.qualities[quality].name))
+  add(:days(life.total))
+  add(:days(lot.age_days))
+  add(:days(life.used))
+  add(:days(life.left))
+  add(:text(@leg_labels[lot.costliest_leg(quality)]))
+  add(:text(@minutes))
+  add(:text(@gap_minutes))
+  add(:reasons(@reasons))
+  if @has_label_column {
+    if lot.assessment.label_left is some(days) { add(:days(days)) } else { add(:text("")) }
+  }
+}
+
+inline fn Cell.write(self, edit out: List<u8>) {
+  match self {
+    :text(text) | :reasons(text) => out.extend(text)
+    :days(days) => figures.add(edit out, days, 3)
+  }
 }
 
 // Letters include those from À to the end of UTF-8's two-byte characters, such as Greek.
@@ -116,112 +147,54 @@ pub fn Rows.add(edit self, edit out: List<u8>, lot: AssessedLot, is_ordinary_pro
     invariant (old out).is_prefix_of(out) and are_rows(out[old out.size..], lot.outcome(), index)
 
     if not is_direct {
-      @add_by_library(edit out, lot, index)
+      @add_by_library(edit out, lot, verdict, index)
     } else if has_semicolon or is_past_label or life.left < 0.0 {
-      @add_quoted(edit out, lot, verdict, index)
+      @add_directly(edit out, lot, verdict, index, :every_cell)
     } else {
-      @add_plain(edit out, lot, verdict, index, has_comma)
+      @add_directly(edit out, lot, verdict, index, if has_comma { :reasons } else { :no_cell })
     }
   }
 }
 
-inline fn Rows.add_quoted(
+// Which of a row's cells are in quotes.
+type Quoted = no_cell | reasons | every_cell
+
+inline fn Rows.add_directly(
   self,
   edit out: List<u8>,
   lot: AssessedLot,
   verdict: Verdict,
   quality: Int,
+  quoted: Quoted,
 ) {
   proved require verdict == lot.outcome().verdict
   claim (old out).is_prefix_of(out) and is_row(out[old out.size..], lot.outcome())
 
-  out.push('"')
-  @add_cells(edit out, lot, verdict, quality, `","`)
-  out.extend(@reasons)
-  @add_label_cell(edit out, lot, `","`)
-  out.extend("\"\n")
-}
+  (edge, separator): (Str, Str) = if quoted is :every_cell { ("\"", `","`) } else { ("", ",") }
+  out.extend(edge)
+  @each_cell(lot, verdict, quality, cell => {
+    has_own_quotes = quoted is :reasons and cell is :reasons(_)
+    if has_own_quotes { out.push('"') }
+    cell.write(edit out)
+    if has_own_quotes { out.push('"') }
+    out.extend(separator)
+  })
 
-inline fn Rows.add_plain(
-  self,
-  edit out: List<u8>,
-  lot: AssessedLot,
-  verdict: Verdict,
-  quality: Int,
-  has_comma: Bool,
-) {
-  proved require verdict == lot.outcome().verdict
-  claim (old out).is_prefix_of(out) and is_row(out[old out.size..], lot.outcome())
-
-  @add_cells(edit out, lot, verdict, quality, ",")
-  if has_comma { out.push('"') }
-  out.extend(@reasons)
-  if has_comma { out.push('"') }
-  @add_label_cell(edit out, lot, ",")
+  out.truncate(out.size - separator.size)
+  out.extend(edge)
   out.push('\n')
 }
 
-inline fn Rows.add_label_cell(self, edit out: List<u8>, lot: AssessedLot, separator: Str) {
-  claim (old out).is_prefix_of(out)
-
-  if @has_label_column { out.extend(separator) }
-  if lot.assessment.label_left is some(days) { figures.add(edit out, days, 3) }
-}
-
-// Adds a row's cells up to its reasons, with `separator` after each.
-inline fn Rows.add_cells(
-  self,
-  edit out: List<u8>,
-  lot: AssessedLot,
-  verdict: Verdict,
-  quality: Int,
-  separator: Str,
-) {
+fn Rows.add_by_library(self, edit out: List<u8>, lot: AssessedLot, verdict: Verdict, quality: Int) {
   proved require verdict == lot.outcome().verdict
-  claim (old out + first_cells(lot.outcome(), separator)).is_prefix_of(out)
-
-  life = lot.assessment.lives[quality]
-  for text in [lot.name, lot.product.name[..], verdict.name] {
-    out.extend(text)
-    out.extend(separator)
-  }
-
-  prove out == old out + first_cells(lot.outcome(), separator)
-  out.extend(lot.product.qualities[quality].name)
-  out.extend(separator)
-  for days in [life.total, lot.age_days, life.used, life.left] {
-    figures.add(edit out, days, 3)
-    out.extend(separator)
-  }
-
-  for text in [@leg_labels[lot.costliest_leg(quality)][..], @minutes[..], @gap_minutes[..]] {
-    out.extend(text)
-    out.extend(separator)
-  }
-}
-
-fn Rows.add_by_library(self, edit out: List<u8>, lot: AssessedLot, quality: Int) {
   claim (old out).is_prefix_of(out) and is_row(out[old out.size..], lot.outcome())
 
-  life = lot.assessment.lives[quality]
-  var cells: List<Text> = [
-    lot.name,
-    lot.product.name,
-    lot.assessment.verdict().name,
-    lot.product.qualities[quality].name,
-    life.total.to_fixed(3),
-    lot.age_days.to_fixed(3),
-    life.used.to_fixed(3),
-    life.left.to_fixed(3),
-    @leg_labels[lot.costliest_leg(quality)],
-    @minutes,
-    @gap_minutes,
-    @reasons.utf8() else panic("reasons are made of text"),
-  ]
-
-  if @has_label_column {
-    cells.push(if lot.assessment.label_left is some(days) { days.to_fixed(3) } else { "" })
-  }
+  var cells = List<Text>()
+  @each_cell(lot, verdict, quality, cell => {
+    var text = List<u8>()
+    cell.write(edit text)
+    cells.push(text.into_text() else panic("a cell is made of text"))
+  })
 
   var writer = csv.Writer.for_people(',', line_ending: :lf)
   writer.write_row(cells)
