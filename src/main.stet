@@ -1,4 +1,4 @@
-// The command line, and all reading of files. The other modules use no ports.
+// The command line, and all reading of files and printing. No other module does either.
 import cli
 import cores
 import io
@@ -7,7 +7,7 @@ import ./assessment { Policy }
 import ./catalog { Catalog, Products }
 import ./input { BadInput }
 import ./log_file
-import ./manifest { Header, Joiner, Manifest, Piece, Unusual }
+import ./manifest { Manifest, Unusual }
 import ./readings { Readings, SpikeThreshold }
 import ./report { Batch, Format, Part, Summary, Writer }
 import ./shelf_life { Estimate }
@@ -77,27 +77,10 @@ fn read_manifest_quickly(path: Path, products: Products) -> Manifest {
   if io.stat(path)?.kind != :file { fail Unusual {} }
   file = io.open(path)
   file.fail_if_changed(() => {
-    size = file.size()
-    header = Header.of(read_part(file, 0, min(size, manifest.overhang)))
-    count = (size - header.size).ceil_div(manifest_piece_size)
-    joiner = cores.fold(
-      List.filled_by(count, index => header.size + index * manifest_piece_size),
-      :in_order,
-      Joiner(count),
-      start => {
-        own_end = min(start + manifest_piece_size, size)
-        end = min(own_end + manifest.overhang, size)
-        Piece.of(read_part(file, start - 1, end), own_end - start, end == size, header, products)
-      },
-      (edit so_far, take piece) => so_far.add(piece),
-    )
-
-    joiner.finish()
+    manifest.parse_in_pieces(file.size(), manifest_piece_size, products, (start, end) => {
+      file.read_exact(start, end - start) else fail Unusual {}
+    })
   })
-}
-
-fn read_part(file: io.File, start: Int, end: Int) -> List<u8> {
-  file.read_exact(start, end - start) else fail Unusual {}
 }
 
 fn read_log(folder: Path, logger: Str) -> Readings {

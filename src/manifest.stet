@@ -1,6 +1,7 @@
 // The lots that were shipped, and the legs of each one's journey.
 part quick_manifest
 
+import cores
 import fnv
 import ./catalog { Products }
 import ./input { BadInput, Row, each_row }

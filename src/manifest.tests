@@ -75,18 +75,8 @@ test "other mistakes in a manifest" {
   expect error_of("B,cream,7,dock,{times},t1,10,") == "worst_c {units.temperature_form}"
 }
 
-// Cuts the text as main cuts the file.
-fn parse_in_pieces(text: [u8], piece_size: Size) -> Manifest {
-  header = Header.of(text)
-  var joiner = Joiner((text.size - header.size).ceil_div(piece_size))
-  for start in header.size..text.size by piece_size {
-    own_end = min(start + piece_size, text.size)
-    end = min(own_end + overhang, text.size)
-    bytes = text[start - 1..end]
-    joiner.add(Piece.of(bytes, own_end - start, end == text.size, header, known_products))
-  }
-
-  joiner.finish()
+fn parse_quickly(text: [u8], piece_size: Size) -> Manifest {
+  parse_in_pieces(text.size, piece_size, known_products, (start, end) => copy text[start..end])
 }
 
 fn is_same(a: Manifest, b: Manifest) -> Bool {
@@ -138,7 +128,7 @@ test "the fast path reads a valid manifest as the full parser does, wherever it'
   text = random_manifest(edit rng)
   expected = parse(text, known_products)
   for piece_size in [1, 1 + rng.below(300), text.size] {
-    expect is_same(parse_in_pieces(text, piece_size), expected)
+    expect is_same(parse_quickly(text, piece_size), expected)
   }
 }
 
@@ -150,7 +140,7 @@ test "the fast path accepts a changed manifest only if the full parser agrees" (
     position = rng.below(changed.size)
     added = ["", ",", "\"", "\"\"", "\r", "\n", " ", "0", "1", "\u{feff}", "\t"][rng.below(11)]
     changed.replace_range(position, position + rng.below(2), copy added.bytes)
-    found = parse_in_pieces(changed, 1 + rng.below(2000)) catch _ { continue }
+    found = parse_quickly(changed, 1 + rng.below(2000)) catch _ { continue }
     expect is_same(found, parse(changed.utf8() else panic("it wasn't text"), known_products))
   }
 }
@@ -176,16 +166,16 @@ test "a row with no logger is accepted only if it has no interval, by both parse
       message: "interval_min has no logger, so name the logger or empty interval_min",
     }
 
-    expect parse_in_pieces(text, piece_size) fails Unusual {}
+    expect parse_quickly(text, piece_size) fails Unusual {}
   } else {
-    expect is_same(parse_in_pieces(text, piece_size), parse(text, known_products))
+    expect is_same(parse_quickly(text, piece_size), parse(text, known_products))
   }
 }
 
 test "a row that's longer than the overhang is left to the full parser" {
   text = files.manifest(["A,cream,7,{"x".repeat(2 * overhang)},{at("01:00")},{at("02:00")},,,30"])
-  expect parse_in_pieces(text, 10) fails Unusual {}
-  expect is_same(parse_in_pieces(text, text.size), parse(text, known_products))
+  expect parse_quickly(text, 10) fails Unusual {}
+  expect is_same(parse_quickly(text, text.size), parse(text, known_products))
 }
 
 // All of Unicode's space separators.
@@ -219,7 +209,7 @@ test "the kind of space in a lot's name changes nothing, for either parser" (see
   text = random_file(edit rng, changed)
   expect expected.lot_name(0).starts_with("{prefix}L")
   expect is_same(parse(text, known_products), expected)
-  expect is_same(parse_in_pieces(text, 1 + rng.below(text.size)), expected)
+  expect is_same(parse_quickly(text, 1 + rng.below(text.size)), expected)
 }
 
 test "any other difference makes another lot, unless it's a control character" {

@@ -8,11 +8,38 @@ part of manifest
 
 pub data Unusual {}
 
+// Reads a file of `size` bytes. `read_part` returns those from one position up to another.
+pub fn parse_in_pieces<E: Copy>(
+  size: Size,
+  piece_size: Size,
+  products: Products,
+  read_part: concurrent fn(Int, Int) -> List<u8> fails E,
+) -> Manifest {
+  require piece_size > 0
+  claim if succeeds { result.is_complete() }
+
+  header = Header.of(read_part(0, min(size, overhang)))
+  count = (size - header.size).ceil_div(piece_size)
+  joiner = cores.fold(
+    List.filled_by(count, index => header.size + index * piece_size),
+    :in_order,
+    Joiner(count),
+    start => {
+      own_end = min(start + piece_size, size)
+      end = min(own_end + overhang, size)
+      Piece.of(read_part(start - 1, end), own_end - start, end == size, header, products)
+    },
+    (edit so_far, take piece) => so_far.add(piece),
+  )
+
+  joiner.finish()
+}
+
 // The first `lot_columns` include all of a lot's own. If none of them is a leg's, `is_split`.
-pub type Header { pub readonly size: Size, names: List<Text>, lot_columns: Size, is_split: Bool }
+type Header { size: Size, names: List<Text>, lot_columns: Size, is_split: Bool }
 
 // `start` is the first bytes of the file.
-pub fn Header.of(start: [u8]) -> Header {
+fn Header.of(start: [u8]) -> Header {
   size = (start.find('\n') else fail Unusual {}) + 1
   line = start[..size].utf8() else fail Unusual {}
   names = input.column_names(line, columns) else fail Unusual {}
@@ -24,7 +51,7 @@ pub fn Header.of(start: [u8]) -> Header {
 
 // A piece has the lines that begin in its part of the file. To find them, it's given the byte
 // before that part, and up to this many after it.
-pub const overhang = 4096
+const overhang = 4096
 
 // Returns the whole lines that begin in `bytes[1..=size]`.
 fn own_lines(bytes: [u8], size: Size, is_file_end: Bool) -> Str {
@@ -46,7 +73,7 @@ data Span { start: Size, end: Size }
 // Rows of one lot that stand together. Its name ends at `name_end` in the piece's `lot_names`.
 data Run { name_end: Size, name_hash: u64, lot: Lot, legs: Span }
 
-pub type Piece {
+type Piece {
   names: Names = Names {},
   legs: List<Leg> = [],
   lot_names: Text = "",
@@ -58,7 +85,7 @@ data KnownLeg { text: Str, leg: Leg }
 
 // `bytes` is the byte before the piece's part of the file, the part's `size`, and then the
 // overhang.
-pub fn Piece.of(
+fn Piece.of(
   bytes: [u8],
   size: Size,
   is_file_end: Bool,
@@ -168,7 +195,7 @@ fn blank_row_size(text: Str, count: Size) -> Size {
 }
 
 // Joins the pieces, in order. `found` has the lots so far, but no consignments until the end.
-pub type Joiner {
+type Joiner {
   piece_count: Size,
   found: Manifest = Manifest { names: Names {} },
   name_hashes: Set<u64> = Set(),  // in the order of the lots
@@ -179,9 +206,9 @@ pub type Joiner {
   claim @found.consignments.is_empty()
     and @first_legs.sum(((_, count)) => count) == @found.lots.size
 
-pub fn Joiner.new(piece_count: Size) -> Joiner { Joiner { piece_count } }
+fn Joiner.new(piece_count: Size) -> Joiner { Joiner { piece_count } }
 
-pub fn Joiner.add(edit self, piece: Piece) {
+fn Joiner.add(edit self, piece: Piece) {
   if @first_legs.is_empty() { @reserve_for(piece) }
   leg_names = piece.names.legs.map(name => number_in(edit @found.names.legs, name))
   loggers = piece.names.loggers.map(name => number_in(edit @found.names.loggers, name))
@@ -222,7 +249,7 @@ fn Joiner.reserve_for(edit self, first: Piece) {
   @legs.reserve(first.legs.size * @piece_count)
 }
 
-pub fn Joiner.finish(take self) -> Manifest {
+fn Joiner.finish(take self) -> Manifest {
   claim if succeeds { result.is_complete() }
 
   if @first_legs.is_empty() { fail Unusual {} }
