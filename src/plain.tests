@@ -98,7 +98,7 @@ pub fn Curve.first_failure(self, study: [OvenResult]) -> F64? {
 }
 
 // Returns the last column of `fit`, up to any note of a cap.
-pub fn Curve.label(self, study: [OvenResult]) -> Text {
+pub fn Curve.grade(self, study: [OvenResult]) -> Text {
   later = study.filter(each => each.day > 0.0).sorted_by(each => each.oven)
   if later.first_where(each => @is_contradicted_by(each)) is some(coolest) {
     return "weak: contradicted at {F64(coolest.oven) / 1000.0} °C"

@@ -13,7 +13,7 @@ pub data Legs { passages: [Passage], names: read Set<Text> }
 fn Legs.name(self, index: Int) -> Str { @names.key_at(@passages[index].leg.name) }
 
 // Legs are numbered, since a journey may have two with one name.
-fn Legs.label(self, index: Int) -> Text { "leg {index + 1} ({@name(index)})" }
+fn Legs.title(self, index: Int) -> Text { "leg {index + 1} ({@name(index)})" }
 
 pub fn lot_section(lot: AssessedLot, legs: Legs) -> Text {
   limiting = lot.assessment.limiting_quality()
@@ -21,7 +21,7 @@ pub fn lot_section(lot: AssessedLot, legs: Legs) -> Text {
   var text = "{lot.name} ({lot.product.name}): {lot.assessment.verdict().name.upper_ascii()}\n"
   for reason in reasons(lot, legs) { text.add("  ! {reason}\n") }
   text.add("  Days left: {whole_days(life.left)}, limited by {quality.name}, ")
-  text.add("which lost most on {legs.label(lot.costliest_leg(limiting))}\n")
+  text.add("which lost most on {legs.title(lot.costliest_leg(limiting))}\n")
   if lot.assessment.label_left is some(days) { text.add("  Label days left: {whole_days(days)}\n") }
   text.add("\n")
   for line in days_table(lot, legs).lines() { text.add("  {line}\n") }
@@ -35,7 +35,7 @@ fn reasons(lot: AssessedLot, legs: Legs) -> List<Text> {
     if concern.scope is :lot and not found.is_empty() { return "{concern.message}" }
     subjects = found.map(each => {
       if concern.scope is :leg {
-        legs.label(each.subject)
+        legs.title(each.subject)
       } else {
         lot.product.qualities[each.subject].name
       }
@@ -106,7 +106,7 @@ pub fn lot_rows(lot: AssessedLot, legs: Legs, has_labels: Bool) -> Text {
       lot.age_days.to_fixed(3),
       life.used.to_fixed(3),
       life.left.to_fixed(3),
-      legs.label(lot.costliest_leg(index)),
+      legs.title(lot.costliest_leg(index)),
       "{minutes}",
       "{gap_minutes}",
       why,

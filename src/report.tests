@@ -197,7 +197,7 @@ fn releases_new_lot(listed: Catalog, format: Format) -> Bool {
   Writer(measured, format, policy).part_of(batch).summary.is_all_released()
 }
 
-test "fits get the plain version's lives and labels, and a lot is released only if all are good" (
+test "fits get the plain version's lives and grades, and a lot is released only if all are good" (
   seed: u64,
 ) {
   var rng = random.new(seed)
@@ -222,14 +222,14 @@ test "fits get the plain version's lives and labels, and a lot is released only 
       Curve { min_percent: limits[q], storage: 1000 * storage, energy, life_days, r_squared }
     })
 
-    labels = List.filled_by(studies.size, q => curves[q].label(studies[q]))
+    grades = List.filled_by(studies.size, q => curves[q].grade(studies[q]))
     printed = fits(listed.products)
     for q, line in printed.lines()[1..] {
       uncapped = curves[q].life_days
       days = min(uncapped, curves[q].first_failure(studies[q]) else uncapped)
       expect qualities[q].life.days == days
       note = if days < 0.999_999 * uncapped { ", capped by a result" } else { "" }
-      expect line.ends_with("  {labels[q]}{note}")
+      expect line.ends_with("  {grades[q]}{note}")
     }
 
     by_bound = catalog.parse(product, limited, results, :cautious).products.value_at(0)
@@ -241,7 +241,7 @@ test "fits get the plain version's lives and labels, and a lot is released only 
     }
 
     for format in Format.all {
-      expect releases_new_lot(listed, format) == labels.all(label => label == "good")
+      expect releases_new_lot(listed, format) == grades.all(grade => grade == "good")
     }
   }
 }

@@ -104,7 +104,7 @@ fn Cells.aligned(self) -> Margin {
 pub type Sections {
   passages: [Passage],
   names: read Names,
-  leg_labels: List<Text>,
+  leg_titles: List<Text>,
   hidden_peaks: List<Temperature>,
   margins: Map<Int, Margin> = Map(),  // by `count_peaks_shown`
   widths: List<Int> = [],
@@ -114,7 +114,7 @@ pub fn Sections.new(passages: [Passage], names: Names) -> Sections {
   Sections {
     passages,
     names,
-    leg_labels: wording.leg_labels(passages, names),
+    leg_titles: wording.leg_titles(passages, names),
     hidden_peaks: passages.filter_map(passage => passage.hidden_peak()),
   }
 }
@@ -148,7 +148,7 @@ pub fn Sections.add(edit self, edit out: List<u8>, lot: AssessedLot) {
 fn Sections.add_details(edit self, edit out: List<u8>, lot: AssessedLot) {
   claim (old out).is_prefix_of(out)
 
-  wording.add_reasons(edit out, lot, @leg_labels, "\n  ! ")
+  wording.add_reasons(edit out, lot, @leg_titles, "\n  ! ")
   limiting = lot.assessment.limiting_quality()
   life = lot.assessment.lives[limiting]
   out.extend("\n  Days left: ")
@@ -156,7 +156,7 @@ fn Sections.add_details(edit self, edit out: List<u8>, lot: AssessedLot) {
   out.extend(", limited by ")
   out.extend(lot.product.qualities[limiting].name)
   out.extend(", which lost most on ")
-  out.extend(@leg_labels[lot.costliest_leg(limiting)])
+  out.extend(@leg_titles[lot.costliest_leg(limiting)])
   if lot.assessment.label_left is some(days) {
     out.extend("\n  Label days left: ")
     wording.add_whole_days(edit out, days)

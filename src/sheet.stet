@@ -33,7 +33,7 @@ inline fn Rows.each_cell(self, lot: AssessedLot, verdict: Verdict, quality: Int,
   add(:days(lot.age_days))
   add(:days(life.used))
   add(:days(life.left))
-  add(:text(@leg_labels[lot.costliest_leg(quality)]))
+  add(:text(@leg_titles[lot.costliest_leg(quality)]))
   add(:text(@minutes))
   add(:text(@gap_minutes))
   add(:reasons(@reasons))
@@ -76,7 +76,7 @@ pub fn has_ordinary_names(product: Product) -> Bool {
 // Writes the rows of one consignment's lots. `reasons` is scratch space.
 pub type Rows {
   has_label_column: Bool,
-  leg_labels: List<Text>,
+  leg_titles: List<Text>,
   has_ordinary_legs: Bool,
   minutes: Text,
   gap_minutes: Text,
@@ -86,7 +86,7 @@ pub type Rows {
 pub fn Rows.new(passages: [Passage], names: Names, has_label_column: Bool) -> Rows {
   Rows {
     has_label_column,
-    leg_labels: wording.leg_labels(passages, names),
+    leg_titles: wording.leg_titles(passages, names),
     has_ordinary_legs: passages.all(passage => is_ordinary(names.legs.key_at(passage.leg.name))),
     minutes: "{passages.sum(passage => passage.leg.period.minutes())}",
     gap_minutes: "{passages.sum(passage => passage.gap_minutes)}",
@@ -136,7 +136,7 @@ pub fn Rows.add(edit self, edit out: List<u8>, lot: AssessedLot, is_ordinary_pro
     and are_rows(out[old out.size..], lot.outcome(), lot.assessment.lives.size)
 
   @reasons.clear()
-  wording.add_reasons(edit @reasons, lot, @leg_labels, "; ")
+  wording.add_reasons(edit @reasons, lot, @leg_titles, "; ")
   is_direct = is_ordinary_product and @has_ordinary_legs and is_ordinary(lot.name)
 
   // A semicolon or a minus sign puts every cell of its row in quotes, and a comma only its own.

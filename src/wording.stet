@@ -17,12 +17,12 @@ pub fn add_whole_days(edit out: List<u8>, days: F64) {
 }
 
 // Legs are numbered, since a journey may have two with one name.
-pub fn leg_labels(passages: [Passage], names: Names) -> List<Text> {
+pub fn leg_titles(passages: [Passage], names: Names) -> List<Text> {
   List.filled_by(passages.size, i => "leg {i + 1} ({names.legs.key_at(passages[i].leg.name)})")
 }
 
 // Adds one sentence for each of the lot's concerns, with the gravest first.
-pub fn add_reasons(edit out: List<u8>, lot: AssessedLot, leg_labels: [Text], between: Str) {
+pub fn add_reasons(edit out: List<u8>, lot: AssessedLot, leg_titles: [Text], between: Str) {
   claim (old out).is_prefix_of(out)
 
   var raised = 0
@@ -34,7 +34,7 @@ pub fn add_reasons(edit out: List<u8>, lot: AssessedLot, leg_labels: [Text], bet
     for finding in lot.assessment.findings {
       if finding.concern != concern { continue }
       subject = match concern.scope {
-        :leg => leg_labels[finding.subject][..]
+        :leg => leg_titles[finding.subject][..]
         :quality => lot.product.qualities[finding.subject].name[..]
         :lot => continue
       }
