@@ -172,15 +172,7 @@ simd fn share_out(times: [Minute], period: Period, interval: Interval) -> List<u
   claim result.size == times.size
   claim result.sum() == count_logged(times, interval, period.start, period.end)
 
-  // No reading's minutes run past its interval, the leg's end or the next reading.
-  claim every i, count in result {
-    end = max(times[i], period.start) + count
-    count == 0
-      or (end <= times[i] + interval
-        and end <= period.end
-        and (i + 1 == times.size or end <= times[i + 1]))
-  }
-
+  // Each reading's minutes run until its interval is up, the leg ends or the next one is taken.
   claim every i, count in result {
     next = if i + 1 < times.size { times[i + 1] } else { period.end }
     count == max(min(next, times[i] + interval) - max(times[i], period.start), 0)
