@@ -12,7 +12,7 @@ pub type Verdict = release | retest | hold
 pub type Scope = leg | quality | lot
 
 // A concern's message is followed by the legs or the qualities that raised it, unless it's about
-// the whole lot.
+// the whole lot. A report gives its reasons in the order of these rows, so the gravest come first.
 pub table Concern    | verdict: Verdict | scope: Scope | message: Str {
   froze              | :hold            | :leg         | "froze on"
   melted             | :hold            | :leg         | "reached its melting limit on"

@@ -21,10 +21,13 @@ pub fn leg_titles(passages: [Passage], names: Names) -> List<Text> {
   List.filled_by(passages.size, i => "leg {i + 1} ({names.legs.key_at(passages[i].leg.name)})")
 }
 
-// Adds one sentence for each of the lot's concerns, with the gravest first.
+// Adds one sentence for each of the lot's concerns, in the order of `Concern.all`.
 pub fn add_reasons(edit out: List<u8>, lot: AssessedLot, leg_titles: [Text], between: Str) {
   claim (old out).is_prefix_of(out)
 
+  // Bit n is set if the lot has the nth concern. This runs for every lot, and most have few or
+  // none, so walking the bits saves searching the findings for each concern, or making a sorted
+  // list.
   var raised = 0
   for finding in lot.assessment.findings { raised |= 1 << Int(finding.concern) }
   while raised != 0 {
@@ -44,7 +47,7 @@ pub fn add_reasons(edit out: List<u8>, lot: AssessedLot, leg_titles: [Text], bet
       separator = ", "
     }
 
-    raised &= raised - 1
+    raised &= raised - 1  // This clears the lowest bit.
     if raised != 0 { out.extend(between) }
   }
 }
