@@ -1,8 +1,18 @@
 #!/bin/sh
 # Runs the built program on a season's exports: 5,000 lots, and 500 loggers that each took a reading
-# a minute for 60 days, with some gaps. Every lot is compared with a sum that awk makes minute by
-# minute. The logs are links to five files, so the 43 million readings take little room.
+# a minute for 60 days, with some gaps. The logs are links to five files, so the 43 million readings
+# take little room. It checks that:
+# - every lot matches a sum that awk makes minute by minute, on all cores or on one
+# - with a label and --cautious, just the lots that won't last as long as the label get a retest
+# - --smooth-spikes gives the report that editing the logs by hand does
 set -eu
+
+# Reports on the season, with these options. Some lots always froze, so the exit code has to be 1.
+report() {
+  code=0
+  "$PROGRAM" report season "$@" || code=$?
+  [ "$code" = 1 ] || { echo "report season $*: exit code $code, not 1" >&2; exit 1; }
+}
 
 mkdir -p season/logs
 cd season
@@ -47,9 +57,7 @@ awk '
 for logger in $(seq 5 499); do ln "logs/$((logger % 5)).csv" "logs/$logger.csv"; done
 cd ..
 
-code=0
-"$PROGRAM" report season --csv > out || code=$?
-[ "$code" = 1 ]
+report --csv > out
 
 # The margin is the tolerance, plus the rounding of the three decimals that are printed.
 awk -F, '
@@ -73,9 +81,7 @@ STET_CORES=1 "$PROGRAM" report season --csv | cmp - out
 
 # After 30 days in storage and 60 on the way, the label has 1,860 left. The warmer lots have fewer.
 printf 'product,storage_c,freeze_c,melt_c,label_days\ncream,25,0,50,1950\n' > season/products.csv
-code=0
-"$PROGRAM" report season --csv --cautious > labeled || code=$?
-[ "$code" = 1 ]
+report --csv --cautious > labeled
 
 awk -F, '
   NR == FNR { verdict[FNR] = $3; left[FNR] = $8; next }
@@ -89,9 +95,7 @@ awk -F, '
 
 # Smoothing gives the report that editing the logs by hand does. Here every reading is alone in its
 # minute, and no gap lasts 30 minutes. Each file is written over in place, so its links change too.
-code=0
-"$PROGRAM" report season --cautious --smooth-spikes 1 > smoothed || code=$?
-[ "$code" = 1 ]
+report --cautious --smooth-spikes 1 > smoothed
 
 for n in 0 1 2 3 4; do
   awk -F, '
@@ -110,8 +114,6 @@ for n in 0 1 2 3 4; do
   cat edited > "season/logs/$n.csv"
 done
 
-code=0
-"$PROGRAM" report season --cautious > by_hand || code=$?
-[ "$code" = 1 ]
+report --cautious > by_hand
 echo 'Spikes smoothed: over 1 °C' >> by_hand
 cmp smoothed by_hand
