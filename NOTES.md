@@ -44,5 +44,4 @@
 ### The report
 - The lot's costliest leg is the one that cost its limiting quality the most. The CSV gives it for each quality. Exact ties go to the first leg, and to the first quality in limits.csv. Of two legs whose costs are within the tolerance of each other, such as a logged day and a day's gap at one temperature, either may be named.
 - A lot's headline rounds its days left down. They're negative if it's past its life, as its label's are if it's past its printed expiry.
-- The summary lists names as they are, so a lot that's called `none`, or has a comma in its name, can be misread there. Its own section and the exit code are unambiguous.
 - In the CSV, a name that a spreadsheet would run as a formula gets a ' before it.

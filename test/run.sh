@@ -14,12 +14,23 @@ expect_line() {
   grep -qxF -- "$2" "$1" || { echo "expected '$2', but got: $(cat "$1")"; exit 1; }
 }
 
-cp -R "$(dirname "$0")/../example" example
+project=$(dirname "$0")/..
+cp -R "$project/example" example
+
+# Compares the last output with the indented block that README.md shows under this command.
+expect_as_shown() {
+  awk -v prompt="    \$ tmp/main $1" '
+    $0 == prompt { is_in_block = 1; next }
+    /^[^ ]/ { is_in_block = 0 }
+    is_in_block { print substr($0, 5) }' "$project/README.md" | sed '$d' | diff - out
+}
 
 expect_exit 0 fit example
+expect_as_shown 'fit example'
 expect_line out 'rose cream  retinol          25           989   111.2      ×4.29  1.000  good'
 
 expect_exit 1 report example
+expect_as_shown 'report example'
 expect_line out '  Days left: 743, limited by scent, which lost most on leg 3 (Jebel Ali dock)'
 expect_line out 'Lots to hold: LB-207'
 expect_line out 'Lots to retest: RC-101'
